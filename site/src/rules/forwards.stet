@@ -1,0 +1,111 @@
+// The forwarding list, which can never hold a loop.
+import ./walks { after, ends_within }
+
+// `max_hops` is the evidence that there's no loop: a visitor who starts at any address has stopped
+// being forwarded after that many hops. It exists only in proofs.
+pub type Forwards { pub readonly targets: Map<Text, Text>, max_hops: ProofOnly<Hops> }
+  claim @max_hops.count >= 0
+  claim every start: Text { ends_within(@targets, start, @max_hops.count) }
+
+spec data Hops { count: Int }
+
+pub fn Forwards.new() -> Forwards {
+  claim result.targets.is_empty()
+
+  Forwards { targets: Map(), max_hops: proof_only(Hops { count: 0 }) }
+}
+
+// Where a visitor ends up, by following the forwards one at a time until there are no more.
+pub spec fn Forwards.end_of(self, start: Text) -> Text {
+  claim not @targets.has(result)
+  claim @targets.has(start) or result == start
+
+  after(@targets, start, @max_hops.count)
+}
+
+// Returns every address that a visitor passes, from `start` to the end.
+pub fn Forwards.journey(self, start: Text) -> List<Text> {
+  claim terminates
+  claim result.first() == start and result.last() == @end_of(start)
+  claim every i in 1..result.size { @targets.get(result[i - 1]) == result[i] }
+
+  var stops: List<Text> = [start], here = copy start
+  spec var hops_left = @max_hops.count
+  while @targets.get(here) is some(next) {
+    invariant hops_left >= 0 and after(@targets, here, hops_left) == @end_of(start)
+    invariant stops.first() == start and stops.last() == here
+    decreases hops_left
+
+    stops.push(next)
+    here = next
+    spec hops_left -= 1
+  }
+
+  stops
+}
+
+pub fn Forwards.destination(self, start: Text) -> Text {
+  claim result == @end_of(start)
+
+  @journey(start).last() else panic("a journey includes its start")
+}
+
+// Those who used to stop at `from` now go on to wherever `to` leads.
+pub fn Forwards.add(edit self, from: Text, to: Text) {
+  proved require not @targets.has(from) and @end_of(to) != from
+  claim walks.differ_only_at(old @targets, @targets, from) and @targets.get(from) == to
+  claim every start: Text {
+    @end_of(start) == (old self).end_of(if (old self).end_of(start) == from { to } else { start })
+  }
+
+  spec before = @targets
+  spec hops = @max_hops.count
+  @targets[from] = to
+  @max_hops = proof_only(Hops { count: 2 * hops + 1 })
+  prove every start: Text {
+    after(@targets, start, 2 * hops + 1)
+      == after(before, if after(before, start, hops) == from { to } else { start }, hops)
+  } by {
+    walks.adding(before, @targets, from, to, start, hops, hops)
+  }
+}
+
+// Those who used to pass through `from` now stop there.
+pub fn Forwards.remove(edit self, from: Text) {
+  claim walks.differ_only_at(old @targets, @targets, from) and not @targets.has(from)
+  claim every start: Text {
+    @end_of(start) == (old self).end_of(start)
+      or (@end_of(start) == from and (old self).end_of(start) == (old self).end_of(from))
+  }
+
+  spec before = @targets
+  spec hops = @max_hops.count
+  @targets.swap_remove(from)
+  prove every start: Text {
+    after(@targets, start, hops) == after(before, start, hops)
+      or (after(@targets, start, hops) == from
+        and after(before, start, hops) == after(before, from, hops))
+  } by {
+    walks.removing(before, @targets, from, start, hops, hops)
+  }
+}
+
+// Points a forward straight at the end of its chain.
+pub fn Forwards.shorten(edit self, from: Text) {
+  claim every start: Text { @end_of(start) == (old self).end_of(start) }
+  claim walks.differ_only_at(old @targets, @targets, from)
+  claim if (old @targets).has(from) {
+    @targets.get(from) == @end_of(from)
+  } else {
+    not @targets.has(from)
+  }
+
+  if not @targets.has(from) { return }
+  spec before = @targets
+  spec hops = @max_hops.count
+  end = @destination(from)
+  @targets[from] = end
+  prove every start: Text { after(@targets, start, hops) == after(before, start, hops) } by {
+    walks.shortening(before, @targets, from, start, hops, hops)
+  }
+}
