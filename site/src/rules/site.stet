@@ -1,0 +1,223 @@
+// A website's pages, forwards and printed links. Other modules can't write these fields, so the
+// claims below hold for whatever a dialog, a paste or a saved file does.
+import ./forwards { Forwards }
+
+pub data Page { title: Text, links: List<Text> = [] }
+
+pub type Site {
+  pub readonly domain: Text,
+  pub readonly pages: Map<Text, Page> = Map(),
+  pub readonly forwards: Forwards = Forwards(),
+  // Each printed address has a note of where it's printed.
+  pub readonly printed: Map<Text, Text> = Map(),
+  // The titles of pages that were retired with no replacement, which help to suggest one later.
+  pub readonly retired: Map<Text, Text> = Map(),
+}
+  // No forward hides a live page.
+  claim every address, _ in @pages { not @forwards.targets.has(address) }
+  claim every method { keeps_printed_links(old self, self) }
+
+pub type Refusal =
+  | outside_site(Text)
+  | not_a_page(Text)
+  | already_a_page(Text)
+  | already_forwards(from: Text, to: Text)
+  | hides_page(Text)
+  | makes_loop(from: Text, to: Text)
+  | leads_nowhere(Text)
+  | strands_printed(address: Text, link: Text)
+
+// An address on this site is a path, and any other is a whole URL.
+pub fn is_outside(address: Str) -> Bool { not address.starts_with("/") }
+
+// A visitor to this address ends up on a live page, or is handed on to another website.
+pub spec fn Site.works(self, address: Text) -> Bool {
+  @pages.has(@end_of(address)) or @end_of(address).bytes.first() != '/'
+}
+
+pub spec fn Site.end_of(self, address: Text) -> Text { @forwards.end_of(address) }
+
+// A printed link that worked still works, for as long as it's registered as printed.
+pub spec fn keeps_printed_links(was: Site, now: Site) -> Bool {
+  every link, _ in now.printed {
+    if was.works(link) { now.works(link) }
+  }
+}
+
+// Whoever ended up at `from` now ends up at `to`, and no other working address is affected.
+pub spec fn reroutes(was: Site, now: Site, from: Text, to: Text) -> Bool {
+  every start: Text {
+    if was.works(start) {
+      now.end_of(start) == if was.end_of(start) == from { to } else { was.end_of(start) }
+    }
+  }
+}
+
+pub fn Site.new(domain: Str) -> Site { Site { domain } }
+
+pub fn Site.arrives(self, address: Text) -> Bool {
+  claim result == @works(address)
+
+  end = @forwards.destination(address)
+  @pages.has(end) or is_outside(end)
+}
+
+pub fn Site.add_page(edit self, address: Text, title: Str) {
+  claim if fails { identical(self, old self) } else { @pages.has(address) }
+
+  if is_outside(address) { fail Refusal.outside_site(address) }
+  if @pages.has(address) { fail Refusal.already_a_page(address) }
+  if @forwards.targets.get(address) is some(to) { fail Refusal.already_forwards(address, to) }
+  @pages[address] = Page { title }
+  @retired.swap_remove(address)
+}
+
+pub fn Site.set_links(edit self, address: Text, links: [Text]) {
+  edit page = @pages.get(address) else fail Refusal.not_a_page(address)
+  page.links = Set.of(links).into_list()
+}
+
+pub fn Site.mark_printed(edit self, address: Text, note: Str) {
+  claim if succeeds { @printed.has(address) }
+
+  if is_outside(address) { fail Refusal.outside_site(address) }
+  @printed[address] = note
+}
+
+pub fn Site.unmark_printed(edit self, address: Text) { @printed.swap_remove(address) }
+
+// Records a forward as it is, even if it leads nowhere, since a real site's redirects may.
+pub fn Site.add_forward(edit self, from: Text, to: Text) {
+  spec is_free = not (is_outside(from) or old @pages.has(from) or old @forwards.targets.has(from))
+  claim succeeds == (is_free and (old self).end_of(to) != from)
+  claim if fails { identical(self, old self) } else { @forwards.targets.get(from) == to }
+  claim identical(@pages, old @pages) and identical(@printed, old @printed)
+
+  if is_outside(from) { fail Refusal.outside_site(from) }
+  if @pages.has(from) { fail Refusal.hides_page(from) }
+  if @forwards.targets.get(from) is some(target) { fail Refusal.already_forwards(from, target) }
+  if @forwards.destination(to) == from { fail Refusal.makes_loop(from, to) }
+  @forwards.add(from, to)
+  @retired.swap_remove(from)
+}
+
+// Sends a dead end, or an existing forward, straight to the page that `to` leads to.
+pub fn Site.point_forward(edit self, from: Text, to: Text) {
+  claim if fails {
+    identical(self, old self)
+  } else {
+    @end_of(from) == (old self).end_of(to) and @works(from)
+  }
+
+  claim every start: Text {
+    if (old self).works(start) { @works(start) }
+  }
+
+  claim identical(@pages, old @pages) and identical(@printed, old @printed)
+
+  if is_outside(from) { fail Refusal.outside_site(from) }
+  if @pages.has(from) { fail Refusal.hides_page(from) }
+  if @forwards.journey(to).has(from) { fail Refusal.makes_loop(from, to) }
+  if not @arrives(to) { fail Refusal.leads_nowhere(to) }
+  end = @forwards.destination(to)
+  @forwards.remove(from)
+  @forwards.add(from, end)
+  @retired.swap_remove(from)
+}
+
+pub fn Site.remove_forward(edit self, from: Text) {
+  claim if fails { identical(self, old self) } else { not @forwards.targets.has(from) }
+  claim identical(@pages, old @pages) and identical(@printed, old @printed)
+
+  var rest = copy @forwards
+  rest.remove(from)
+  for link, _ in @printed {
+    if @arrives(link) and rest.destination(link) == from {
+      fail Refusal.strands_printed(from, link)
+    }
+  }
+
+  @forwards = rest
+}
+
+pub fn Site.shorten(edit self, from: Text) {
+  claim every start: Text { @end_of(start) == (old self).end_of(start) }
+  claim identical(@pages, old @pages) and identical(@printed, old @printed)
+
+  @forwards.shorten(from)
+}
+
+// A page can move onto an old address only if that takes no visitors away from another page.
+pub fn Site.move_page(edit self, from: Text, to: Text) {
+  claim if fails { identical(self, old self) } else { reroutes(old self, self, from, to) }
+  claim if succeeds { @pages.has(to) and @pages.get(to) == (old @pages).get(from) }
+  claim every other, page in old @pages { other == from or @pages.get(other) == page }
+  claim identical(@printed, old @printed)
+
+  page = copy (@pages.get(from) else fail Refusal.not_a_page(from))
+  if is_outside(to) { fail Refusal.outside_site(to) }
+  if @pages.has(to) { fail Refusal.already_a_page(to) }
+  end = @forwards.destination(to)
+  if end != from and @arrives(to) { fail Refusal.already_forwards(to, end) }
+
+  @forwards.remove(to)
+  @forwards.add(from, to)
+  @pages.swap_remove(from)
+  @pages[to] = page
+  @retired.swap_remove(to)
+}
+
+// Deletes a page, and sends its visitors to wherever `replacement` leads.
+pub fn Site.replace_page(edit self, address: Text, replacement: Text) {
+  claim if fails {
+    identical(self, old self)
+  } else {
+    reroutes(old self, self, address, (old self).end_of(replacement))
+  }
+
+  claim if succeeds { not @pages.has(address) }
+  claim every start: Text {
+    if (old self).works(start) { @works(start) }
+  }
+
+  claim every other, page in old @pages { other == address or @pages.get(other) == page }
+  claim identical(@printed, old @printed)
+
+  if not @pages.has(address) { fail Refusal.not_a_page(address) }
+  end = @forwards.destination(replacement)
+  if end == address { fail Refusal.makes_loop(address, replacement) }
+  if not @arrives(replacement) { fail Refusal.leads_nowhere(replacement) }
+  @forwards.add(address, end)
+  @pages.swap_remove(address)
+}
+
+// Deletes a page and leaves nothing in its place.
+pub fn Site.delete_page(edit self, address: Text) {
+  spec is_in_print = any link, _ in old @printed { (old self).end_of(link) == address }
+  claim succeeds == ((old @pages).has(address) and not is_in_print)
+  claim if fails { identical(self, old self) } else { not @pages.has(address) }
+  claim every other, page in old @pages { other == address or @pages.get(other) == page }
+  claim identical(@printed, old @printed)
+
+  title = copy (@pages.get(address) else fail Refusal.not_a_page(address)).title
+  for link, _ in @printed {
+    if @forwards.destination(link) == address { fail Refusal.strands_printed(address, link) }
+  }
+
+  @pages.swap_remove(address)
+  @retired[address] = title
+}
+
+pub fn Refusal.message(self) -> Text {
+  match self {
+    :outside_site(address) => "{address} is on another website."
+    :not_a_page(address) => "{address} isn't a live page."
+    :already_a_page(address) => "There's already a page at {address}."
+    :already_forwards(from, to) => "{from} already forwards to {to}."
+    :hides_page(address) => "A forward would hide the live page at {address}."
+    :makes_loop(from, to) => "Forwarding {from} to {to} would make a loop."
+    :leads_nowhere(address) => "{address} doesn't lead to a live page."
+    :strands_printed(address, link) =>
+      "The printed link {link} relies on {address}, so that needs a replacement."
+  }
+}
