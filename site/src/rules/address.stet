@@ -1,0 +1,110 @@
+// The rules compare addresses as text, so every address is given one spelling as it comes in. One
+// on this site becomes a path such as "/visit/hours", and any other stays a whole URL.
+import unicode
+
+// These leave out whatever has a special meaning in a web server's configuration.
+const plain_in_path = ascii_set_where(
+  c => c is 'a'..='z' | 'A'..='Z' | '0'..='9' | '-' | '.' | '_' | '~' | '+' | '@' | '='
+)
+
+const plain_in_url =
+  ascii_set_where(c => c is '!'..='~' and c is not '"' | '$' | '\\' | '{' | '}' | '<' | '>')
+
+pub fn parse(typed: Str, domain: Str) -> Text? {
+  text = unicode.trim(typed)
+  if text.starts_with("/") and not text.starts_with("//") { return tidy_path(text) }
+  (host, rest) = try split_host(text)
+  if without_www(host) == domain { return tidy_path(rest) }
+
+  // With no scheme and no path, "about.html" is likelier to be a file than a website.
+  if rest.is_empty() and not text.contains("//") { return none }
+  scheme = if text.lower_ascii().starts_with("http:") { "http" } else { "https" }
+  "{scheme}://{host}{rest.percent_encode(plain_in_url)}"
+}
+
+// Reads "example.org" from that, or from a URL such as "https://www.Example.org/about".
+pub fn parse_domain(typed: Str) -> Text? {
+  (host, _) = try split_host(unicode.trim(typed))
+  without_www(host)
+}
+
+// Whether the text goes on past its path, with a part that `parse` drops from this site's
+// addresses.
+pub fn has_ending(typed: Str) -> Bool { typed.has('?') or typed.has('#') }
+
+// "/news" holds itself and "/news/may", but not "/newsletter".
+pub fn is_within(path: Str, section: Str) -> Bool {
+  section == "/" or path == section or path.starts_with("{section}/")
+}
+
+// Returns what a path becomes when its section is renamed.
+pub fn moved(path: Str, from_section: Str, to_section: Str) -> Text {
+  "/" + (segments(to_section) + segments(path)[segments(from_section).size..]).join("/")
+}
+
+pub fn segments(path: Str) -> List<Text> {
+  path.split('/').list().filter(part => not part.is_empty()).map(part => "{part}")
+}
+
+pub fn parent(path: Str) -> Text? {
+  if path == "/" { return none }
+  (before, _) = path.cut_last('/')
+  if before.is_empty() { "/" } else { before }
+}
+
+// Writes the letters outside ASCII as escapes, as a server has to send them.
+pub fn to_ascii(address: Str) -> Text { address.percent_encode(plain_in_url) }
+
+fn split_host(text: Str) -> (Text, Text)? {
+  lower = text.lower_ascii()
+  start =
+    ["https://", "http://", "//"].first_where(prefix => lower.starts_with(prefix))?.size else 0
+  rest = text[start..]
+  end = rest.bytes.find_where(c => c is '/' | '?' | '#') else rest.size
+  host = rest[..end].lower_ascii()
+  if not is_host(host) { return none }
+  (host.strip_suffix(":443") else host.strip_suffix(":80") else host, rest[end..])
+}
+
+fn is_host(host: Str) -> Bool {
+  (name, port) = host.cut(':')
+  (start, ending) = name.cut_last('.')
+  not start.is_empty()
+    and ending?.bytes.first() is some('a'..='z' | 0x80..=0xff)
+    and name.bytes.all(c => c is 'a'..='z' | '0'..='9' | '-' | '.' | 0x80..=0xff)
+    and (port else "").bytes.all(c => c.is_digit())
+}
+
+fn without_www(host: Str) -> Text { host.strip_prefix("www.") else host }
+
+fn tidy_path(text: Str) -> Text {
+  var parts = List<Text>()
+  for part in text.cut('#').0.cut('?').0.split('/') {
+    match tidy_segment(part) {
+      "" | "." => continue
+      ".." => _ = parts.pop()
+      segment => parts.push(segment)
+    }
+  }
+
+  "/" + parts.join("/")
+}
+
+// "caf%C3%A9" and "café" are one address, which is kept in the form that people can read.
+fn tidy_segment(segment: Str) -> Text {
+  bytes: List<u8> = segment.bytes.percent_decode() else segment.bytes
+  decoded = bytes.utf8() else return bytes.percent_encode(plain_in_path)
+  var tidy = ""
+  for char in decoded.chars {
+    letter = "{char}"
+    tidy.add(
+      if letter.size > 1 and unicode.trim(letter) == letter {
+        letter
+      } else {
+        letter.percent_encode(plain_in_path)
+      }
+    )
+  }
+
+  tidy
+}

@@ -1,0 +1,50 @@
+fn read(text: Str) -> Text? { parse(text, "example.org") }
+
+test "every spelling of an address on this site gives the same path" {
+  spelling = each(
+    "/visit/café",
+    " /visit/café/ ",
+    "/visit//caf%c3%a9",
+    "/shop/../visit/./café",
+    "/visit/café?from=poster#menu",
+    "HTTP://WWW.Example.org/visit/café",
+    "example.org/visit/café",
+    "//example.org:443/visit/café",
+  )
+  expect read(spelling) == "/visit/café"
+}
+
+expect read("https://example.org") == "/" and read("example.org?x=1") == "/"
+expect read("/Visit") == "/Visit"
+expect read("/annual report.pdf") == "/annual%20report.pdf"
+expect read("/100%") == "/100%25" and read("/a%2Fb") == "/a%2Fb"
+expect read("https://Shop.example.org/Mugs/?a=$1") == "https://shop.example.org/Mugs/?a=%241"
+expect read("tiny.example/x") == "https://tiny.example/x"
+
+test "other text isn't an address" {
+  expect read(
+    each(
+      "",
+      "About us",
+      "about.html",
+      "301",
+      "1.5/2",
+      "mailto:a@example.org",
+      "javascript:a.b/c",
+      "https://",
+    )
+  ) is none
+}
+
+test "an address that has been read doesn't change when it's read again" (text: Text) {
+  start = each("/", "/%", "https://other.example/")
+  if read("{start}{text}") is some(once) { expect read(once) == once }
+}
+
+expect parse_domain(" https://www.Example.org/about") == "example.org"
+expect parse_domain("my site") is none
+
+expect is_within("/news/may", "/news") and not is_within("/newsletter", "/news")
+expect moved("/news/may", "/news", "/about/stories") == "/about/stories/may"
+expect moved("/news", "/news", "/") == "/" and moved("/may", "/", "/en") == "/en/may"
+expect parent("/news/may") == "/news" and parent("/news") == "/" and parent("/") is none
