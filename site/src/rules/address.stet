@@ -92,7 +92,7 @@ fn tidy_path(text: Str) -> Text {
 
 // "caf%C3%A9" and "café" are one address, which is kept in the form that people can read.
 fn tidy_segment(segment: Str) -> Text {
-  bytes: List<u8> = segment.bytes.percent_decode() else segment.bytes
+  bytes: List<u8> = segment.bytes.percent_decode() else (copy segment.bytes)
   decoded = bytes.utf8() else return bytes.percent_encode(plain_in_path)
   var tidy = ""
   for char in decoded.chars {

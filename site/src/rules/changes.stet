@@ -1,0 +1,149 @@
+// The bulk changes that an editor makes. Each is worked out on a copy of the site, so it can be
+// shown before it's saved, and it's either made in full or refused.
+import ./address
+import ./site { Refusal, Site }
+
+pub data Forward { from: Text, to: Text }
+pub data Link { page: Text, target: Text }
+pub data Retirement { page: Text, replacement: Text? }
+
+pub type Change =
+  | move(List<Forward>)
+  | combine(pages: List<Text>, into: Text)
+  | retire(List<Retirement>)
+  | add_page(path: Text, title: Text)
+  | forward(List<Forward>)
+  | remove_forwards(List<Text>)
+  | shorten(List<Text>)
+  | mark_printed(path: Text, note: Text, target: Text?)
+  | unmark_printed(List<Text>)
+  | mend_links(List<Link>)
+
+// Every printed link is still registered, and each one that worked still does.
+spec fn honors_print(was: Site, now: Site) -> Bool {
+  every link, _ in was.printed {
+    now.printed.has(link) and (now.works(link) or not was.works(link))
+  }
+}
+
+spec fn keeps_working(was: Site, now: Site) -> Bool {
+  every start: Text {
+    if was.works(start) { now.works(start) }
+  }
+}
+
+spec fn has_same_ends(was: Site, now: Site) -> Bool {
+  identical(now.pages, was.pages)
+    and identical(now.printed, was.printed)
+    and every start: Text { now.end_of(start) == was.end_of(start) }
+}
+
+pub fn apply(before: Site, change: Change) -> Site {
+  claim if succeeds and change is not :unmark_printed(_) { honors_print(before, result) }
+  claim if change is :shorten(_) { succeeds and has_same_ends(before, result) }
+
+  // Only retiring a page or removing a forward can leave any visitor at a new dead end.
+  claim if succeeds and change is not :retire(_) | :remove_forwards(_) {
+    keeps_working(before, result)
+  }
+
+  var site = copy before
+  match change {
+    :move(moves) => move_pages(edit site, moves)
+    :combine(pages, into) => combine(edit site, pages, into)
+    :retire(retirements) => retire(edit site, retirements)
+    :add_page(path, title) => site.add_page(path, title)
+    :forward(forwards) => point_forwards(edit site, forwards)
+    :remove_forwards(paths) => remove_forwards(edit site, paths)
+    :shorten(paths) => shorten(edit site, paths)
+    :mark_printed(path, note, target) => {
+      if target is some(to) { site.point_forward(path, to) }
+      site.mark_printed(path, note)
+    }
+    :unmark_printed(paths) => for path in paths { site.unmark_printed(path) }
+    :mend_links(links) => mend_links(edit site, links)
+  }
+
+  // Older forwards follow a page to its new address, so that a change adds no chain.
+  rerouted = site.forwards.targets.keys()
+    .filter(from => site.forwards.destination(from) != before.forwards.destination(from))
+  shorten(edit site, rerouted)
+  site
+}
+
+// Lists the moves that rename a section, with every page in it.
+pub fn section_moves(site: Site, from: Str, to: Str) -> List<Forward> {
+  pages = site.pages.keys().filter(path => address.is_within(path, from))
+  pages.sorted().map(path => Forward { from: path, to: address.moved(path, from, to) })
+}
+
+fn move_pages(edit site: Site, moves: [Forward]) {
+  claim keeps_working(old site, site) and identical(site.printed, old site.printed)
+
+  for move in moves { site.move_page(move.from, move.to) }
+}
+
+// The page that stays takes on the others' links, since it takes on their content.
+fn combine(edit site: Site, pages: [Text], into: Text) {
+  claim keeps_working(old site, site) and identical(site.printed, old site.printed)
+
+  var links = copy (site.pages.get(into) else fail Refusal.not_a_page(into)).links
+  for page in pages {
+    if page == into { continue }
+    inherited = (site.pages.get(page) else fail Refusal.not_a_page(page)).links
+    links.extend(inherited.filter(target => not pages.has(site.forwards.destination(target))))
+    site.replace_page(page, into)
+  }
+
+  site.set_links(into, links)
+}
+
+// Deletions go first, so that a page that's being deleted is refused as a replacement.
+fn retire(edit site: Site, retirements: [Retirement]) {
+  claim honors_print(old site, site)
+
+  for retirement in retirements {
+    if retirement.replacement is none { site.delete_page(retirement.page) }
+  }
+
+  for retirement in retirements {
+    if retirement.replacement is some(replacement) {
+      site.replace_page(retirement.page, replacement)
+    }
+  }
+}
+
+fn point_forwards(edit site: Site, forwards: [Forward]) {
+  claim keeps_working(old site, site) and identical(site.printed, old site.printed)
+
+  for forward in forwards { site.point_forward(forward.from, forward.to) }
+}
+
+fn remove_forwards(edit site: Site, paths: [Text]) {
+  claim honors_print(old site, site)
+
+  for path in paths { site.remove_forward(path) }
+}
+
+fn shorten(edit site: Site, paths: [Text]) {
+  claim has_same_ends(old site, site)
+
+  // Each of these forwards now takes one hop.
+  claim every path in paths {
+    if site.forwards.targets.get(path) is some(to) { not site.forwards.targets.has(to) }
+  }
+
+  for path in paths { site.shorten(path) }
+}
+
+// Records that each link now points straight at its page, or has been taken out if it has none.
+fn mend_links(edit site: Site, links: [Link]) {
+  claim keeps_working(old site, site) and identical(site.printed, old site.printed)
+
+  for link in links {
+    page = site.pages.get(link.page) else fail Refusal.not_a_page(link.page)
+    var targets = page.links.filter(target => target != link.target)
+    if site.arrives(link.target) { targets.push(site.forwards.destination(link.target)) }
+    site.set_links(link.page, targets)
+  }
+}
