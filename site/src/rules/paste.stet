@@ -1,0 +1,149 @@
+// Adds pasted lists to a site. A line that breaks a rule is left out, with a remark that says why.
+import ./address
+import ./line { Line }
+import ./site { Refusal, Site, is_outside }
+
+// The lists are read in this order, so that a live page wins over a redirect that would hide it.
+pub table Kind | title: Str {
+  pages        | "Pages"
+  redirects    | "Redirects"
+  links        | "Links between pages"
+  printed      | "Printed short links"
+}
+
+pub data Lists { pages: Text = "", redirects: Text = "", links: Text = "", printed: Text = "" }
+pub data Remark { kind: Kind, line_number: Size, message: Text, is_left_out: Bool }
+pub data Reading { site: Site, remarks: List<Remark> }
+
+type Unreadable { why: Text }
+
+const redirect_words: List<Text> = [
+  "redirect", "permanent", "to", "->", "=>", "→", "301", "301!", "308",
+]
+
+const temporary_words: List<Text> = ["temp", "302", "302!", "307"]
+
+pub fn Lists.text(self, kind: Kind) -> Str {
+  match kind {
+    :pages => @pages
+    :redirects => @redirects
+    :links => @links
+    :printed => @printed
+  }
+}
+
+// The site's domain, if its pages were pasted as whole URLs.
+pub fn Lists.guess_domain(self) -> Text? {
+  for text in @pages.lines() {
+    if line.read(text, "").addresses.first() is some(found) {
+      return address.parse_domain(found.path)
+    }
+  }
+
+  none
+}
+
+pub fn read(take site: Site, lists: Lists) -> Reading {
+  var remarks = List<Remark>()
+  for kind in Kind.all {
+    for index, text in lists.text(kind).lines() {
+      if text.is_blank() or text.trim().starts_with("#") { continue }
+      line_number = index + 1
+      caveat = add_line(edit site, kind, line.read(text, site.domain)) catch e {
+        message = match e {
+          Refusal(refusal) => refusal.message()
+          Unreadable(unreadable) => unreadable.why
+        }
+
+        remarks.push(Remark { kind, line_number, message, is_left_out: true })
+        continue
+      }
+
+      if caveat is some(message) {
+        remarks.push(Remark { kind, line_number, message, is_left_out: false })
+      }
+    }
+  }
+
+  Reading { site, remarks }
+}
+
+// Returns a caveat if the line was kept, but not quite as it was written.
+fn add_line(edit site: Site, kind: Kind, pasted: Line) -> Text? {
+  if pasted.addresses.is_empty() {
+    fail Unreadable { why: "There's no address here. One starts with / or https://." }
+  }
+
+  match kind {
+    :pages => add_page(edit site, pasted)
+    :redirects => return add_redirect(edit site, pasted)
+    :links => add_link(edit site, pasted)
+    :printed => return add_printed(edit site, pasted)
+  }
+
+  none
+}
+
+fn add_page(edit site: Site, pasted: Line) {
+  path = exact_path(pasted.addresses[0])
+  if not site.pages.has(path) { site.add_page(path, pasted.label()) }
+}
+
+fn add_redirect(edit site: Site, pasted: Line) -> Text? {
+  words = pasted.words.map(word => word.lower_ascii())
+  is_plain =
+    pasted.has_columns or words.all(word => redirect_words.has(word) or temporary_words.has(word))
+  if pasted.addresses.size != 2 or not is_plain {
+    fail Unreadable { why: "A redirect is an old address and then a new one." }
+  }
+
+  caveat = add_forward(edit site, exact_path(pasted.addresses[0]), pasted.addresses[1])
+  if not words.any(word => temporary_words.has(word)) { return caveat }
+  "This temporary redirect is kept as a permanent one. {caveat else ""}".trim()
+}
+
+fn add_forward(edit site: Site, from: Text, to: line.Found) -> Text? {
+  if site.forwards.targets.get(from) != to.path { site.add_forward(from, to.path) }
+  if is_outside(to.path) or not address.has_ending(to.written) { return none }
+  "This forwards to {to.path}, without the part after ? or #."
+}
+
+fn add_link(edit site: Site, pasted: Line) {
+  [from, to, ..] = pasted.addresses
+    else fail Unreadable { why: "A link is a page and then the address that it links to." }
+  page = site.forwards.destination(from.path)
+  known = site.pages.get(page) else fail Refusal.not_a_page(from.path)
+  if not is_outside(to.path) { site.set_links(page, known.links + [to.path]) }
+}
+
+// A link that's in print is registered even if its forward is refused, since it still needs care.
+fn add_printed(edit site: Site, pasted: Line) -> Text? {
+  link = pasted.addresses[0]
+  target = pasted.addresses.get(1)
+
+  // Another service's short link can't be changed from here, so its target is what has to last.
+  if is_outside(link.path) and target is some(to) {
+    site.mark_printed(to.path, "{pasted.label()} (as {link.written})".trim())
+    return none
+  }
+
+  site.mark_printed(link.path, pasted.label())
+  add_forward(edit site, link.path, try target) catch Refusal(refusal) {
+    return "This is registered without its forward. {refusal.message()}"
+  }
+}
+
+// A pattern or a query would be mistaken for the plain path that it starts with.
+fn exact_path(found: line.Found) -> Text {
+  if found.written.has('*') or found.written.contains("/:") {
+    fail Unreadable { why: "A pattern can't be registered. Give each address a line." }
+  }
+
+  if found.written.has('?') {
+    fail Unreadable {
+      why: "An address with a ? can't be registered, since only paths are told apart.",
+    }
+  }
+
+  found.path
+}

@@ -1,0 +1,73 @@
+fn pasted(lists: Lists) -> Reading { read(Site("example.org"), lists) }
+
+fn remarks_of(reading: Reading) -> List<Text> {
+  reading.remarks.map(
+    it => "{it.line_number} {if it.is_left_out { "out" } else { "kept" }}: {it.message}"
+  )
+}
+
+test "a page's title is found beside its address, however they're divided" {
+  pages = each(
+    "/cafe Tea, cake",
+    "/cafe\tTea, cake",
+    `/cafe,"Tea, cake"`,
+    `"Tea, cake",https://example.org/cafe/`,
+    "/cafe\t200\tTea, cake\r\n",
+  )
+  expect pasted(Lists { pages }).site.pages.get("/cafe")?.title == "Tea, cake"
+}
+
+test "a redirect is read in its usual forms, and may be pasted twice" {
+  redirect = each(
+    "/a /b",
+    "/a -> /b",
+    "/a,/b,301",
+    "/a, /b",
+    "/a\t/b\tmoved in May",
+    "Redirect 301 /a https://example.org/b/",
+  )
+  reading = pasted(Lists { redirects: "# Old rules\n{redirect}\n\n{redirect}" })
+  expect reading.site.forwards.journey("/a") == ["/a", "/b"] and reading.remarks.is_empty()
+}
+
+test "a redirect that can't be kept as written gets a remark, and the rest are read" {
+  redirects = "/a /b\n/b /a\n/home /a\n/a /c\n/old/* /new\n/p?id=4 /home\n/annual report /home\n/q /home?from=q\n/t /home 302\nFrom,To"
+  reading = pasted(Lists { pages: "/home", redirects })
+  expect reading.site.forwards.targets.keys() == ["/a", "/q", "/t"]
+  expect remarks_of(reading) == [
+    "2 out: Forwarding /b to /a would make a loop.",
+    "3 out: A forward would hide the live page at /home.",
+    "4 out: /a already forwards to /b.",
+    "5 out: A pattern can't be registered. Give each address a line.",
+    "6 out: An address with a ? can't be registered, since only paths are told apart.",
+    "7 out: A redirect is an old address and then a new one.",
+    "8 kept: This forwards to /home, without the part after ? or #.",
+    "9 kept: This temporary redirect is kept as a permanent one.",
+    "10 out: There's no address here. One starts with / or https://.",
+  ]
+}
+
+test "links are kept once each, on live pages, and only within the site" {
+  links = "/a /b\n/a /b#top\n/old /c\n/a https://other.example/\n/x /a"
+  reading = pasted(Lists { pages: "/a", redirects: "/old /a", links })
+  expect reading.site.pages["/a"].links == ["/b", "/c"]
+  expect remarks_of(reading) == ["5 out: /x isn't a live page."]
+}
+
+test "a printed link may bring its forward, or belong to another service" {
+  printed = "/go, /a, Poster\ntiny.example/x /b Mug\n/c /a Flyer"
+  reading = pasted(Lists { pages: "/a\n/b\n/c", printed })
+  expect reading.site.printed.map((path, note) => "{path} {note}")
+    == ["/go Poster", "/b Mug (as tiny.example/x)", "/c Flyer"]
+  expect reading.site.forwards.targets.keys() == ["/go"]
+  expect remarks_of(reading)
+    == ["3 kept: This is registered without its forward. A forward would hide the live page at /c."]
+}
+
+expect Lists { pages: "URL\nhttps://www.example.org/a" }.guess_domain() == "example.org"
+expect Lists { pages: "/a" }.guess_domain() is none
+
+test "any text can be pasted" (lists: Lists) {
+  site = pasted(lists).site
+  expect site.pages.all((path, _) => address.parse(path, "example.org") == path)
+}
