@@ -1,0 +1,29 @@
+import ./helpers { site_of }
+
+fn surveyed() -> Survey {
+  Survey(
+    site_of(
+      pages: "/home\n/shop",
+      redirects: "/older /old\n/old /home\n/out https://other.example/\n/x /y\n/y /gone",
+      links: "/shop /older\n/shop /home\n/home /missing",
+      printed: "/older\n/poster",
+    )
+  )
+}
+
+test "every known address is listed once, with how it turns out" {
+  expect surveyed().routes.map(it => "{it.start} {it.hops} {it.outcome.name}") == [
+    "/gone 0 broken", "/home 0 live", "/missing 0 broken", "/old 1 forwarded", "/older 2 chained",
+    "/out 1 forwarded", "/poster 0 broken", "/shop 0 live", "/x 2 broken", "/y 1 broken",
+  ]
+  expect surveyed().chains() == ["/older", "/x"]
+}
+
+test "dead ends in print come first, and then those that pages link to" {
+  expect surveyed().dead_ends == ["/poster", "/missing", "/gone"]
+}
+
+test "what leads to a page includes what gets there through forwards" {
+  expect surveyed().inbound_to("/home").summary() == "1 printed link, 2 page links, 2 forwards"
+  expect surveyed().inbound_to("/shop").summary() == "Nothing leads here"
+}
