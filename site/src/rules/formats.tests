@@ -1,0 +1,50 @@
+import ./helpers { site_of }
+
+fn exported() -> Site {
+  var site = site_of(
+    pages: "/café\n/sale",
+    redirects: "/tea.html /café\n/shop https://shop.example/?a=1,2\n/old /tea.html",
+  )
+  site.delete_page("/sale")
+  site
+}
+
+test "each format has every forward, in order" {
+  expect write(exported(), :csv).lines() == [
+    "from,to,status",
+    "/old,/tea.html,301",
+    `/shop,"https://shop.example/?a=1,2",301`,
+    "/tea.html,/café,301",
+  ]
+  expect write(exported(), :netlify).lines()
+    == ["/old /tea.html 301", "/shop https://shop.example/?a=1,2 301", "/tea.html /caf%C3%A9 301"]
+  expect write(exported(), :apache).lines() == [
+    "RewriteEngine On",
+    `RewriteRule ^/?old/?$ /tea.html [R=301,NE,L]`,
+    `RewriteRule ^/?shop/?$ https://shop.example/?a=1,2 [R=301,NE,L]`,
+    `RewriteRule ^/?tea\.html/?$ /caf\%C3\%A9 [R=301,NE,L]`,
+    `RewriteRule ^/?sale/?$ - [G]`,
+  ]
+  expect write(exported(), :nginx).lines() == [
+    `location ~ ^/old/?$ { return 301 "/tea.html"; }`,
+    `location ~ ^/shop/?$ { return 301 "https://shop.example/?a=1,2"; }`,
+    `location ~ ^/tea\.html/?$ { return 301 "/caf%C3%A9"; }`,
+    `location ~ ^/sale/?$ { return 410; }`,
+  ]
+}
+
+test "a final slash goes on pages, but not on files, the home page or other sites" {
+  expect ["/a/b", "/a.pdf", "/", "https://shop.example/a"].map(to => with_slash(to))
+    == ["/a/b/", "/a.pdf", "/", "https://shop.example/a"]
+}
+
+test "a list that's copied out can be pasted back in" (a: Text, b: Text) {
+  var site = Site("example.org")
+  from = address.parse("/a{a.percent_encode()}", site.domain) else panic("it's a path")
+  site.add_forward(
+    from,
+    address.parse("/b{b.percent_encode()}", site.domain) else panic("it's a path"),
+  )
+  expect site_of(redirects: write(site, each(Format.csv, Format.netlify))).forwards.targets
+    == site.forwards.targets
+}
