@@ -1,0 +1,58 @@
+// Small pieces that several screens share.
+import icons { Icon }
+import text_search
+import widgets/combobox
+import ../navigation
+import ../register
+import ../rules/survey { Outcome }
+
+const max_options = 8
+
+// Wherever an address is shown, it opens its own journey.
+pub view AddressLink(address: Str) {
+  <a class="address" href={navigation.trace_link(address)}>{address}</a>
+}
+
+pub view OutcomeLabel(outcome: Outcome) {
+  <span class="outcome is-{outcome.name}">{outcome.label}</span>
+}
+
+pub view PrintBadge(text: Str) {
+  <span class="badge hue-5 in-print"><Icon name={icons.printer}/>{text}</span>
+}
+
+// Takes any text, and offers those of `choices` whose address or title matches it.
+pub view AddressField(text: Str, choices: [Text], on.input: Text, on.pick: Text, ...input) {
+  live options = matching(choices, text)
+
+  <combobox.Combobox
+    class="address"
+    autocapitalize="off"
+    spellcheck="false"
+    text={text}
+    options={@options}
+    no_options=""
+    on.input={on.input(value)}
+    on.pick={on.pick(value)}
+    ...
+  >
+    view row(path) {
+      <span class="address">{path}</span>
+      <small class="muted">{title_of(path)}</small>
+    }
+  </combobox.Combobox>
+}
+
+pub fn title_of(path: Str) -> Text { register.site.pages.get(path)?.title else "" }
+
+fn matching(choices: [Text], text: Str) -> List<Text> {
+  var found = List<Text>()
+  for path in choices {
+    if found.size == max_options { break }
+    if path != text and text_search.contains("{path} {title_of(path)}", text.trim()) {
+      found.push(path)
+    }
+  }
+
+  found
+}

@@ -1,0 +1,34 @@
+import test_tabs { css, open_tab }
+
+with test_tabs
+
+test "a whole URL is traced through every stop" {
+  tab = open_tab("/")
+  tab.type("Address to trace", "https://www.harbormuseum.example/open/")
+  tab.click("Trace")
+  expect tab.texts(css(".journey a"))
+    == ["/open", "/info/hours", "/visiting/hours", "/visit/opening-hours"]
+  expect tab.is_visible("Visitors arrive after 3 forwards.")
+    and tab.is_visible("Sign on the harbor gate")
+  expect tab.is_visible("1 printed link, 2 page links, 4 forwards")
+  expect tab.texts(css(".linked-from a")) == ["/about/contact", "/visit"]
+  expect tab.texts(css("[role=treeitem][aria-level='3']")) == ["/info/hours"]
+  expect tab.count(css("[role=treeitem][aria-level='4']")) == 2
+}
+
+test "a stop opens its own journey, and Back returns to the last one" {
+  tab = open_tab("/?trace=/education")
+  tab.click(css(".journey a", text: "/schools"))
+  expect tab.is_visible("Visitors arrive after 1 forward.")
+  tab.back()
+  expect tab.is_visible("Visitors arrive after 2 forwards.")
+  tab.click("Close")
+  expect tab.count(css("dialog")) == 0
+}
+
+test "an unknown address, another site and plain words are each explained" {
+  expect open_tab("/?trace=/nothing").is_visible("Visitors find no page.")
+  expect open_tab("/?trace=/shop").is_visible("Visitors leave for another website after 1 forward.")
+  expect open_tab("/?trace=hello")
+    .is_visible("That isn't an address. One starts with / or https://.")
+}
