@@ -46,3 +46,13 @@ dialog.trace { width: min(34rem, 100vw); max-width: 100vw }
 .journey a { font-weight: 600 }
 .journey small { color: var(--muted-foreground) }
 .forward-tree { max-height: 16rem; font-family: var(--font-address) }
+
+/* On the map, outcomes differ in shape as well as in color. */
+.address-map { display: flex; flex-wrap: wrap; gap: 0.5rem; list-style: none; padding: 0 }
+.address-map li { flex: 1 1 auto; margin: 0; padding: 0.6rem 0.8rem 0.8rem; border-radius: var(--radius); background: var(--muted) }
+.dots { display: flex; flex-wrap: wrap; align-items: center; gap: 0.3rem; max-width: 28rem; margin-top: 0.4rem }
+.dot { box-sizing: border-box; width: 1.1rem; height: 1.1rem; border-radius: 50%; background: var(--tone); transition: scale 0.1s }
+.dot:hover { scale: 1.35 }
+.dot.is-forwarded { background: none; border: 0.25rem solid var(--tone) }
+.dot.is-chained { background: none; border: 0.42rem double var(--tone) }
+.dot.is-broken { border-radius: 0.2rem }

@@ -1,0 +1,23 @@
+import test_tabs { css, open_tab }
+
+with test_tabs
+
+// The sample has 25 pages, 14 forwards and 4 dead ends. Two of the forwards lead to dead ends.
+test "the figures count every known address once" {
+  tab = open_tab("/")
+  expect tab.texts(css(".stats dt")) == ["Live page", "One hop", "Chain", "Leads nowhere"]
+  expect tab.texts(css(".stats dd")) == ["25", "8", "4", "6"]
+  expect tab.is_visible("37 of 43 known addresses lead somewhere.")
+}
+
+test "the map has a dot for each address, which opens its journey" {
+  tab = open_tab("/")
+  expect tab.texts(css(".address-map .address")) == [
+    "/visit", "/events", "/collection", "/about", "/learn", "/support", "/friends", "/visiting",
+    "Others",
+  ]
+  expect tab.count(css(".dot")) == 43 and tab.count(css(".dot.is-broken")) == 6
+  expect tab.count(css(".address-map li:first-child .dot.is-live")) == 6
+  tab.click("/education: Chain")
+  expect tab.texts(css(".journey a")) == ["/education", "/schools", "/learn/school-visits"]
+}
