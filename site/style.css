@@ -11,7 +11,7 @@ h1 { font-size: 1.9rem; overflow-wrap: anywhere }
 
 /* An outcome has the same color wherever it's drawn. */
 .is-live { --tone: var(--success-mark) }
-.is-forwarded { --tone: light-dark(#3b7dd8, #6ea8f5) }
+.is-forwarded { --tone: #4688e0 }
 .is-chained { --tone: var(--warning-mark) }
 .is-broken { --tone: var(--destructive) }
 
@@ -21,7 +21,7 @@ h1 { font-size: 1.9rem; overflow-wrap: anywhere }
 .address { font-family: var(--font-address); font-size: 0.92em; overflow-wrap: anywhere }
 a.address { color: inherit; text-decoration: underline dotted var(--input); text-underline-offset: 0.25em }
 a.address:hover { color: var(--primary-text); text-decoration: underline }
-.in-print { white-space: normal; height: auto }
+.in-print { height: auto; white-space: normal; color: color-mix(in oklab, #8250df 60%, var(--foreground)); background: #8250df22 }
 
 .top-bar { display: flex; flex-wrap: wrap; align-items: center; gap: 0.5rem }
 .trace-box { display: flex; flex-flow: row nowrap; flex: 1 1 18rem; gap: 0.5rem; max-width: 28rem; margin-inline-end: auto }
@@ -56,3 +56,15 @@ dialog.trace { width: min(34rem, 100vw); max-width: 100vw }
 .dot.is-forwarded { background: none; border: 0.25rem solid var(--tone) }
 .dot.is-chained { background: none; border: 0.42rem double var(--tone) }
 .dot.is-broken { border-radius: 0.2rem }
+
+.to-dos { --column-width: 24rem; --gap: 2.5rem; align-items: start }
+.to-do > header { min-height: 2.25rem }
+.to-do h2 { font-size: 1.25rem }
+.to-do h2 .badge { font-family: var(--font-sans); vertical-align: middle }
+.to-do .stack { --gap: 0.35rem }
+.suggestions { --gap: 0.35rem }
+.suggestions button { height: auto; white-space: normal; text-align: start }
+.all-clear { display: flex; align-items: center; gap: 0.5rem; padding: 1rem; border-radius: var(--radius); color: var(--success); background: var(--success-soft) }
+.stops { display: flex; flex: 1; flex-wrap: wrap; gap: 0.25rem 0; list-style: none; margin: 0; padding: 0 }
+.stops li { margin: 0 }
+.stops li + li::before { content: "→"; margin-inline: 0.4rem; color: var(--tone); font-weight: 700 }

@@ -1,9 +1,11 @@
 import icons { Icon }
 import site
+import widgets/toasts
 import ./navigation { Screen }
 import ./register
 import ./views/overview { Overview }
-import ./views/trace { TraceBox, TraceSheet }
+import ./views/top_bar { TopBar }
+import ./views/trace { TraceSheet }
 
 const config = site.Config { base: "./" }
 
@@ -24,16 +26,18 @@ view Page() {
           </a>
         }
       </nav>
+      <small class="muted wide-only">
+        "Your work is kept in this browser, and is sent nowhere."
+      </small>
     </header>
     <main class="flow">
-      <div class="top-bar">
-        <TraceBox/>
-      </div>
+      <TopBar/>
       match navigation.screen {
         :overview => <Overview/>
       }
     </main>
     if navigation.traced is some(typed) { <TraceSheet typed={typed}/> }
+    <toasts.ToastList/>
   </div>
 }
 

@@ -1,6 +1,81 @@
-// The site that's being worked on, and what's known about it.
+// The site that's being worked on, with its history. It's saved in the browser after each change.
+import json
+import storage
+import extra/undo
+import widgets/toasts
+import ./rules/changes { Change }
 import ./rules/sample
+import ./rules/saved { Saved }
+import ./rules/site { Refusal, Site }
+import ./rules/suggest { Finder }
 import ./rules/survey { Survey }
 
-pub var site = sample.museum()
+const max_undo_steps = 50
+
+// `summary` says what was done to get this version.
+type Version { site: Site, summary: Text = "" }
+
+live stored = storage.slot(
+  "register",
+  Saved(sample.museum()),
+  from_text: read_valid,
+  on.outside_change: reload(),
+)
+
+var current = Version { site: stored_site() }
+var history = undo.History<Version>.new(max_undo_steps)
+
+pub live site = @current.site
 pub live survey = Survey(@site)
+pub live finder = Finder(@site)
+pub live page_paths = @site.pages.keys().sorted()
+pub live is_sample = @site.domain == sample.domain
+pub live is_unreadable = @stored.is_unreadable
+pub live is_unsaved = @stored.has_failed
+pub live can_undo = @history.can_undo()
+pub live can_redo = @history.can_redo()
+
+pub fn make_change(change: Change, summary: Str) {
+  changed = changes.apply(@site, change) catch Refusal(refusal) {
+    toasts.show(refusal.message(), kind: :error)
+    return
+  }
+
+  replace_site(changed, summary)
+}
+
+pub fn replace_site(take next: Site, summary: Str) {
+  @history.record(@current)
+  @current = Version { site: next, summary }
+  save(summary)
+}
+
+pub fn go_back() {
+  summary = copy @current.summary
+  if @history.undo(edit @current) { save("Undone: {summary}") }
+}
+
+pub fn go_forward() {
+  if @history.redo(edit @current) { save("Redone: {@current.summary}") }
+}
+
+fn save(news: Str) {
+  @stored.set(Saved(@current.site))
+  toasts.show(news, kind: :success)
+}
+
+// Another tab has saved, and undoing from here would erase its work.
+fn reload() {
+  @current = Version { site: stored_site() }
+  @history.clear()
+}
+
+fn stored_site() -> Site {
+  @stored.value.restore() else panic("only a valid site is read")
+}
+
+fn read_valid(text: Str) -> Saved? {
+  found = try json.try_decode<Saved>(text)
+  _ = try found.restore()
+  found
+}

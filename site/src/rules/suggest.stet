@@ -22,6 +22,7 @@ pub data Suggestion { key page: Text, reason: Reason }
 // word order. `pages_with` finds the pages that have a run, by their places in `pages`.
 pub type Finder { pages: List<Candidate> = [], pages_with: Map<Text, List<Size>> = Map() }
 
+// A page is a candidate with its title and without, so that a long title can't drown out its name.
 type Candidate { path: Text, name: Text, run_count: Size }
 
 // `leaving` has the pages that are about to go, which mustn't be suggested.
@@ -30,12 +31,14 @@ pub fn Finder.new(site: Site, leaving: Set<Text> = Set()) -> Finder {
   for path, page in site.pages {
     if leaving.has(path) { continue }
     name = name_of(path)
-    runs = letter_runs("{name} {page.title}")
-    for run in runs {
-      finder.pages_with.get_or_insert(run, []).push(finder.pages.size)
-    }
+    for wording in ["{name}", "{name} {page.title}"] {
+      runs = letter_runs(wording)
+      for run in runs {
+        finder.pages_with.get_or_insert(run, []).push(finder.pages.size)
+      }
 
-    finder.pages.push(Candidate { path, name, run_count: runs.size })
+      finder.pages.push(Candidate { path, name, run_count: runs.size })
+    }
   }
 
   finder
@@ -78,7 +81,7 @@ fn Finder.namesakes(self, path: Str, title: Str) -> List<Suggestion> {
   }
 
   scored.sort_by(((score, it)) => (-score, it.page[..]))
-  scored.map(((_, it)) => it)
+  Set.of(scored.map(((_, it)) => it)).into_list()
 }
 
 // A section that has been renamed is followed to its new address.

@@ -14,6 +14,8 @@ expect suggested("/opening-hours/index.php") == ["/visit/opening-hours: same nam
 expect suggested("/visit/openning-hour")
   == ["/visit/opening-hours: similar name", "/visit: its section"]
 
+expect suggested("/pricse") == ["/visit/prices: similar name"]
+
 test "a title counts as well as an address" {
   expect suggested("/tickets") == ["/visit/prices: similar name"]
 }

@@ -3,6 +3,7 @@ import ../register
 import ../rules/survey { Outcome }
 import ./address_map { AddressMap }
 import ./parts { OutcomeLabel }
+import ./to_do { Chains, DeadEnds }
 
 pub view Overview() {
   live routes = register.survey.routes
@@ -25,4 +26,8 @@ pub view Overview() {
     }
   </dl>
   <AddressMap/>
+  <div class="columns to-dos">
+    <DeadEnds/>
+    <Chains/>
+  </div>
 }

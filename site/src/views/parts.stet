@@ -18,7 +18,7 @@ pub view OutcomeLabel(outcome: Outcome) {
 }
 
 pub view PrintBadge(text: Str) {
-  <span class="badge hue-5 in-print"><Icon name={icons.printer}/>{text}</span>
+  <span class="badge in-print"><Icon name={icons.printer}/>{text}</span>
 }
 
 // Takes any text, and offers those of `choices` whose address or title matches it.

@@ -65,10 +65,10 @@ view Journey(route: Route) {
     for stop in register.site.forwards.journey(route.start) {
       <li>
         <AddressLink address={stop}/>
-        <small>{describe_stop(stop)}</small>
         if register.site.printed.get(stop) is some(note) {
           <PrintBadge text={if note.is_empty() { "In print" } else { note }}/>
         }
+        <small>{describe_stop(stop)}</small>
       </li>
     }
   </ol>

@@ -1,0 +1,39 @@
+import test_tabs { css, open_tab }
+
+with test_tabs
+
+test "a change, its undoing and its redoing each outlast a reload" {
+  tab = open_tab("/")
+  (clicks, chains) = each(("", "0"), ("Undo", "4"), ("Undo Redo", "0"))
+  expect tab.is_disabled("Undo") and tab.is_disabled("Redo")
+  tab.click("Shorten all")
+  for button in clicks.words() { tab.click(button) }
+  tab.reload()
+  expect tab.texts(css(".chains .badge")) == [chains]
+}
+
+test "another tab's change shows here, and can't be undone from here" {
+  first = open_tab("/")
+  first.click("Shorten /education")
+  open_tab("/").click("Shorten all")
+  expect first.texts(css(".chains .badge")) == ["0"] and first.is_disabled("Undo")
+}
+
+test "a saved register that has a loop isn't loaded" {
+  tab = open_tab("/")
+  tab.store(
+    :local,
+    "register",
+    `{"domain":"a.org","pages":{},"forwards":{"/a":"/a"},"printed":{},"retired":{}}`,
+  )
+  tab.reload()
+  expect tab.has_text(css(".alert.danger"), "can't be read")
+}
+
+test "when the browser is full, the change stays on the screen with a warning" {
+  tab = open_tab("/")
+  tab.set_storage_full(true)
+  tab.click("Shorten all")
+  expect tab.texts(css(".chains .badge")) == ["0"]
+  expect tab.has_text(css(".alert.danger"), "couldn't save")
+}

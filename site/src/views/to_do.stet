@@ -1,0 +1,101 @@
+// The dead ends and chains that are left, each with a way to mend it in one click.
+import icons { Icon }
+import ../register
+import ../rules/changes { Forward }
+import ./parts { AddressLink, PrintBadge }
+
+const max_listed = 5
+
+pub view DeadEnds() {
+  live ends = register.survey.dead_ends
+
+  <section class="to-do dead-ends">
+    <header class="row">
+      <h2>
+        "Dead ends " <span class="badge" class.danger={not @ends.is_empty()}>{@ends.size}</span>
+      </h2>
+    </header>
+    <ul class="list">
+      for end in @ends[..min(@ends.size, max_listed)] {
+        inbound = register.survey.inbound_to(end)
+        <li>
+          <div class="stack">
+            <div class="row">
+              <AddressLink address={end}/>
+              if not inbound.printed.is_empty() { <PrintBadge text={inbound.printed.join(", ")}/> }
+            </div>
+            <small>"Reached by {inbound.summary()}"</small>
+            <QuickFixes end={end}/>
+          </div>
+        </li>
+      }
+    </ul>
+    <ListEnd total={@ends.size} all_clear="Every known address leads somewhere."/>
+  </section>
+}
+
+pub view QuickFixes(end: Str) {
+  <div class="row suggestions">
+    for suggestion in register.finder.suggest(register.site, end) {
+      page = suggestion.page
+      <button
+        class="small"
+        aria-label="Forward {end} to {page}"
+        on.click={register.make_change(
+          :forward([Forward { from: end, to: page }]),
+          "Forwarded {end} to {page}.",
+        )}
+      >
+        <Icon name={icons.corner_down_right}/>
+        <span class="address">{page}</span>
+        <span class="muted">{suggestion.reason.label}</span>
+      </button>
+    }
+  </div>
+}
+
+pub view Chains() {
+  live starts = register.survey.chains()
+
+  <section class="to-do chains">
+    <header class="row">
+      <h2>
+        "Chains " <span class="badge" class.warning={not @starts.is_empty()}>{@starts.size}</span>
+      </h2>
+      if not @starts.is_empty() {
+        <button class="end" on.click={shorten(copy @starts)}>
+          <Icon name={icons.scissors}/>"Shorten all"
+        </button>
+      }
+    </header>
+    <ul class="list">
+      for start in @starts[..min(@starts.size, max_listed)] {
+        <li>
+          <ol class="stops is-chained">
+            for stop in register.site.forwards.journey(start) {
+              <li><AddressLink address={stop}/></li>
+            }
+          </ol>
+          <button class="ghost small" aria-label="Shorten {start}" on.click={shorten([start])}>
+            "Shorten"
+          </button>
+        </li>
+      }
+    </ul>
+    <ListEnd total={@starts.size} all_clear="Every forward takes just one hop."/>
+  </section>
+}
+
+view ListEnd(total: Int, all_clear: Str) {
+  if total == 0 {
+    <p class="all-clear"><Icon name={icons.circle_check}/>{all_clear}</p>
+  }
+  if total > max_listed {
+    <p class="muted">"And {(total - max_listed).with_commas()} more."</p>
+  }
+}
+
+// This needs no dialog, since it's proved not to change where anyone ends up.
+pub fn shorten(starts: [Text]) {
+  register.make_change(:shorten(starts), "Shortened {starts.size.with_noun("chain", "chains")}.")
+}

@@ -1,0 +1,25 @@
+import icons { Icon }
+import ../register
+import ./trace { TraceBox }
+
+pub view TopBar() {
+  <div class="top-bar">
+    <TraceBox/>
+    <button class="ghost" disabled={not register.can_undo} on.click={register.go_back()}>
+      <Icon name={icons.undo_2}/>"Undo"
+    </button>
+    <button class="ghost" disabled={not register.can_redo} on.click={register.go_forward()}>
+      <Icon name={icons.redo_2}/>"Redo"
+    </button>
+  </div>
+  if register.is_unreadable {
+    <p class="alert danger">
+      "The register that was saved in this browser can't be read, so this is the sample."
+    </p>
+  }
+  if register.is_unsaved {
+    <p class="alert danger">
+      "This browser couldn't save your last change. It will be lost if you close the page."
+    </p>
+  }
+}
