@@ -68,3 +68,18 @@ dialog.trace { width: min(34rem, 100vw); max-width: 100vw }
 .stops { display: flex; flex: 1; flex-wrap: wrap; gap: 0.25rem 0; list-style: none; margin: 0; padding: 0 }
 .stops li { margin: 0 }
 .stops li + li::before { content: "→"; margin-inline: 0.4rem; color: var(--tone); font-weight: 700 }
+
+td .address, th .address { overflow-wrap: normal }
+
+/* A dialog hangs from the top, so that its fields stay put while its preview grows. */
+dialog.change { width: min(46rem, 100vw - 1rem); max-width: none; max-height: 90dvh; margin-top: 5dvh }
+.change form { max-width: none }
+.pair { display: grid; grid-template-columns: repeat(auto-fit, minmax(14rem, 1fr)); gap: 1rem; align-items: start }
+.preview { display: grid; gap: 0.9rem; padding: 0.9rem 1rem; border-radius: var(--radius); background: var(--muted) }
+.preview:has(> .alert:only-child) { padding: 0 }
+.preview .alert { max-height: 9rem; overflow: auto; overflow-wrap: anywhere }
+.preview h3 { font: 600 0.85rem var(--font-sans) }
+.preview ul { max-height: 9.5rem; overflow: auto; list-style: none; margin: 0.3rem 0 0; padding: 0 }
+.preview li.address { display: grid; grid-template-columns: 1fr auto 1fr; gap: 0.6rem; margin: 0; padding-block: 0.15rem }
+.preview b { font-weight: 400; color: var(--primary-text) }
+.preview .removed li { text-decoration: line-through }

@@ -1,9 +1,11 @@
 import icons { Icon }
 import site
 import widgets/toasts
+import ./dialogs/open_dialog { OpenDialog }
 import ./navigation { Screen }
 import ./register
 import ./views/overview { Overview }
+import ./views/pages { Pages }
 import ./views/top_bar { TopBar }
 import ./views/trace { TraceSheet }
 
@@ -34,9 +36,11 @@ view Page() {
       <TopBar/>
       match navigation.screen {
         :overview => <Overview/>
+        :pages => <Pages/>
       }
     </main>
     if navigation.traced is some(typed) { <TraceSheet typed={typed}/> }
+    <OpenDialog/>
     <toasts.ToastList/>
   </div>
 }
@@ -44,5 +48,6 @@ view Page() {
 view ScreenIcon(screen: Screen) {
   match screen {
     :overview => <Icon name={icons.gauge}/>
+    :pages => <Icon name={icons.files}/>
   }
 }

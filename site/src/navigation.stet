@@ -4,6 +4,7 @@ import router
 
 pub table Screen | title: Str {
   overview       | "Overview"
+  pages          | "Pages"
 }
 
 pub live screen = Screen.from_name(router.query("view") else "") else Screen.overview

@@ -39,12 +39,16 @@ pub fn is_within(path: Str, section: Str) -> Bool {
 
 // Returns what a path becomes when its section is renamed.
 pub fn moved(path: Str, from_section: Str, to_section: Str) -> Text {
+  require is_within(path, from_section) and to_section.starts_with("/")
+
   "/" + (segments(to_section) + segments(path)[segments(from_section).size..]).join("/")
 }
 
 pub fn segments(path: Str) -> List<Text> {
   path.split('/').list().filter(part => not part.is_empty()).map(part => "{part}")
 }
+
+pub fn top_section(path: Str) -> Text { "/{segments(path).first() else ""}" }
 
 pub fn parent(path: Str) -> Text? {
   if path == "/" { return none }

@@ -9,7 +9,7 @@ pub data Group { key name: Text, routes: List<Route> }
 pub fn group_routes(routes: [Route], max_groups: Size) -> List<Group> {
   var by_section = Map<Text, List<Route>>()
   for route in routes {
-    by_section.get_or_insert("/{address.segments(route.start).first() else ""}", []).push(route)
+    by_section.get_or_insert(address.top_section(route.start), []).push(route)
   }
 
   var groups = List<Group>(), others = List<Route>()
@@ -25,3 +25,16 @@ pub fn group_routes(routes: [Route], max_groups: Size) -> List<Group> {
   for edit group in groups { group.routes.sort_by(route => -Int(route.outcome)) }
   groups
 }
+
+// Returns the pages and every section above them, whether or not that has a page of its own.
+pub fn all_paths(pages: [Text]) -> List<Text> {
+  var paths = Set<Text>()
+  for page in pages {
+    var next: Text? = page
+    while next is some(path) and paths.add(path) { next = address.parent(path) }
+  }
+
+  paths.into_list().sorted()
+}
+
+expect all_paths(["/a/b/c", "/a/d"]) == ["/", "/a", "/a/b", "/a/b/c", "/a/d"]

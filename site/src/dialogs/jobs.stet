@@ -1,0 +1,9 @@
+// Which dialog is open, and what it was opened for.
+
+pub type Job = rename(section: Text) | add_page(path: Text)
+
+pub var current: Job? = none
+
+pub fn open(take job: Job) { @current = job }
+
+pub fn close() { @current = none }
