@@ -83,3 +83,6 @@ dialog.change { width: min(46rem, 100vw - 1rem); max-width: none; max-height: 90
 .preview li.address { display: grid; grid-template-columns: 1fr auto 1fr; gap: 0.6rem; margin: 0; padding-block: 0.15rem }
 .preview b { font-weight: 400; color: var(--primary-text) }
 .preview .removed li { text-decoration: line-through }
+.replacements { list-style: none; margin: 0; padding: 0 }
+.replacements > li { row-gap: 0.5rem; margin: 0; padding-block: 0.75rem; border-top: 1px solid var(--border) }
+.replacements .stack { --gap: 0.35rem }

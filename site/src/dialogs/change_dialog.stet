@@ -5,7 +5,7 @@ import ../register
 import ../rules/address
 import ../rules/changes { Change, Forward }
 import ../rules/impact { Impact }
-import ../rules/site { Refusal }
+import ../rules/site { Refusal, is_outside }
 import ./jobs
 
 const max_listed = 100
@@ -20,9 +20,18 @@ type Preview = fine(Impact) | stuck(Snag)
 
 // `prompt` asks for the address, if it's blank.
 pub fn read_address(typed: Str, prompt: Str) -> Text {
-  if typed.is_blank() { fail Snag.unfinished(prompt) }
-  address.parse(typed, register.site.domain)
+  read_optional_address(typed) else fail Snag.unfinished(prompt)
+}
+
+pub fn read_optional_address(typed: Str) -> Text? {
+  if typed.is_blank() { return none }
+  found = address.parse(typed, register.site.domain)
     else fail Snag.mistake("“{typed.trim()}” isn't an address. One starts with / or https://.")
+  if address.has_ending(typed) and not is_outside(found) {
+    fail Snag.mistake("Leave off the part from ? or #, since only paths are told apart.")
+  }
+
+  found
 }
 
 pub fn draft_of(propose: fn() -> Proposal fails Snag) -> Draft {

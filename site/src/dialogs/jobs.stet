@@ -1,6 +1,11 @@
 // Which dialog is open, and what it was opened for.
 
-pub type Job = rename(section: Text) | add_page(path: Text)
+pub type Job =
+  | rename(section: Text)
+  | add_page(path: Text)
+  | combine(pages: List<Text>)
+  | retire(pages: List<Text>)
+  | mend(dead_ends: List<Text>)
 
 pub var current: Job? = none
 

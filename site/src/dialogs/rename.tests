@@ -40,6 +40,7 @@ test "a rename that can't be made says why, and Enter doesn't save it" {
   (from, to, why) = each(
     ("/learn", "/visit", "There's already a page at /visit."),
     ("/learn", "/lens", "/lens already forwards to /collection/lighthouse-lens."),
+    ("/learn", "/x?a=1", "Leave off the part from ? or #, since only paths are told apart."),
     ("/lear", "/x", "There's no page to move at /lear."),
     ("/learn", "/learn/", "Give it a different address."),
     ("/learn", "https://other.example/a", "https://other.example/a is on another website."),

@@ -22,6 +22,12 @@ pub view Pages() {
   live table = data_table.table(@rows, row => row.path, @columns, selectable: true)
   live chosen = @table.selected_rows().map(row => row.path)
 
+  task clear_ticks {
+    restart on @rows
+
+    @table.clear_selection()
+  }
+
   <header>
     <hgroup>
       <h1>"Pages"</h1>
@@ -36,6 +42,14 @@ pub view Pages() {
     </button>
   </header>
   <DataTable table={@table} label="Pages" empty="There are no pages yet. Paste some in.">
+    view buttons() {
+      <button disabled={@chosen.size < 2} on.click={jobs.open(:combine(@chosen))}>
+        <Icon name={icons.merge}/>"Combine…"
+      </button>
+      <button disabled={@chosen.is_empty()} on.click={jobs.open(:retire(@chosen))}>
+        <Icon name={icons.archive}/>"Retire…"
+      </button>
+    }
     view cell(row, field) {
       match field {
         "path" => <AddressLink address={row.path}/>

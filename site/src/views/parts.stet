@@ -4,6 +4,7 @@ import text_search
 import widgets/combobox
 import ../navigation
 import ../register
+import ../rules/suggest { Suggestion }
 import ../rules/survey { Outcome }
 
 const max_options = 8
@@ -19,6 +20,12 @@ pub view OutcomeLabel(outcome: Outcome) {
 
 pub view PrintBadge(text: Str) {
   <span class="badge in-print"><Icon name={icons.printer}/>{text}</span>
+}
+
+pub view SuggestionLabel(suggestion: Suggestion) {
+  <Icon name={icons.corner_down_right}/>
+  <span class="address">{suggestion.page}</span>
+  <span class="muted">{suggestion.reason.label}</span>
 }
 
 // Takes any text, and offers those of `choices` whose address or title matches it.

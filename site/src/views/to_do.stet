@@ -1,10 +1,12 @@
 // The dead ends and chains that are left, each with a way to mend it in one click.
 import icons { Icon }
+import ../dialogs/jobs
 import ../register
 import ../rules/changes { Forward }
 import ./parts { AddressLink, PrintBadge }
 
 const max_listed = 5
+const max_mended_at_once = 50
 
 pub view DeadEnds() {
   live ends = register.survey.dead_ends
@@ -14,6 +16,14 @@ pub view DeadEnds() {
       <h2>
         "Dead ends " <span class="badge" class.danger={not @ends.is_empty()}>{@ends.size}</span>
       </h2>
+      if not @ends.is_empty() {
+        <button
+          class="end"
+          on.click={jobs.open(:mend(@ends[..min(@ends.size, max_mended_at_once)]))}
+        >
+          <Icon name={icons.wrench}/>"Mend several…"
+        </button>
+      }
     </header>
     <ul class="list">
       for end in @ends[..min(@ends.size, max_listed)] {
@@ -46,9 +56,7 @@ pub view QuickFixes(end: Str) {
           "Forwarded {end} to {page}.",
         )}
       >
-        <Icon name={icons.corner_down_right}/>
-        <span class="address">{page}</span>
-        <span class="muted">{suggestion.reason.label}</span>
+        <parts.SuggestionLabel suggestion={suggestion}/>
       </button>
     }
   </div>
