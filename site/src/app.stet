@@ -4,6 +4,7 @@ import widgets/toasts
 import ./dialogs/open_dialog { OpenDialog }
 import ./navigation { Screen }
 import ./register
+import ./views/forwards { Forwards }
 import ./views/overview { Overview }
 import ./views/pages { Pages }
 import ./views/top_bar { TopBar }
@@ -37,6 +38,7 @@ view Page() {
       match navigation.screen {
         :overview => <Overview/>
         :pages => <Pages/>
+        :forwards => <Forwards/>
       }
     </main>
     if navigation.traced is some(typed) { <TraceSheet typed={typed}/> }
@@ -49,5 +51,6 @@ view ScreenIcon(screen: Screen) {
   match screen {
     :overview => <Icon name={icons.gauge}/>
     :pages => <Icon name={icons.files}/>
+    :forwards => <Icon name={icons.corner_down_right}/>
   }
 }

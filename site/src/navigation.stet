@@ -5,6 +5,7 @@ import router
 pub table Screen | title: Str {
   overview       | "Overview"
   pages          | "Pages"
+  forwards       | "Forwards"
 }
 
 pub live screen = Screen.from_name(router.query("view") else "") else Screen.overview

@@ -6,6 +6,8 @@ pub type Job =
   | combine(pages: List<Text>)
   | retire(pages: List<Text>)
   | mend(dead_ends: List<Text>)
+  | forward(path: Text)
+  | remove_forwards(paths: List<Text>)
 
 pub var current: Job? = none
 

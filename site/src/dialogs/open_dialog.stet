@@ -1,9 +1,10 @@
 import ./add_page { AddPageDialog }
 import ./combine { CombineDialog }
 import ./dead_ends { DeadEndsDialog }
-import ./retire { RetireDialog }
+import ./forward { ForwardDialog, RemoveForwardsDialog }
 import ./jobs
 import ./rename { RenameDialog }
+import ./retire { RetireDialog }
 
 pub view OpenDialog() {
   job = jobs.current else return
@@ -14,5 +15,7 @@ pub view OpenDialog() {
     :combine(pages) => <CombineDialog pages={pages}/>
     :retire(pages) => <RetireDialog pages={pages}/>
     :mend(ends) => <DeadEndsDialog ends={ends}/>
+    :forward(path) => <ForwardDialog path={path}/>
+    :remove_forwards(paths) => <RemoveForwardsDialog paths={paths}/>
   }
 }

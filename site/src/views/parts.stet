@@ -1,6 +1,7 @@
 // Small pieces that several screens share.
 import icons { Icon }
 import text_search
+import extra/data_table
 import widgets/combobox
 import ../navigation
 import ../register
@@ -16,6 +17,11 @@ pub view AddressLink(address: Str) {
 
 pub view OutcomeLabel(outcome: Outcome) {
   <span class="outcome is-{outcome.name}">{outcome.label}</span>
+}
+
+pub fn outcome_column() -> data_table.Column {
+  options = Outcome.all.map(it => data_table.FilterOption { value: it.name, label: it.label })
+  data_table.column("outcome", "Outcome", options: options)
 }
 
 pub view PrintBadge(text: Str) {

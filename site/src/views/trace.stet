@@ -10,6 +10,7 @@ import ../rules/address
 import ../rules/site { is_outside }
 import ../rules/survey { Route }
 import ./parts { AddressField, AddressLink, OutcomeLabel, PrintBadge }
+import ./trace_actions { TraceActions }
 
 pub view TraceBox() {
   var typed = ""
@@ -52,6 +53,7 @@ pub view TraceSheet(typed: Str) {
     if @start is some(start) {
       route = survey.route(register.site, start)
       <Journey route={route}/>
+      <TraceActions route={route}/>
       <Arrivals route={route} key={route.end}/>
     } else {
       <p class="alert">"That isn't an address. One starts with / or https://."</p>

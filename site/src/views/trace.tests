@@ -32,3 +32,13 @@ test "an unknown address, another site and plain words are each explained" {
   expect open_tab("/?trace=hello")
     .is_visible("That isn't an address. One starts with / or https://.")
 }
+
+test "a journey follows the changes that are made from it" {
+  tab = open_tab("/?trace=/open")
+  tab.click("Shorten to one hop")
+  expect tab.texts(css(".journey a")) == ["/open", "/visit/opening-hours"]
+  tab.click("Change this forward…")
+  tab.type("Forward to", "/visit/access")
+  tab.click("Save forward")
+  expect tab.texts(css(".journey a")) == ["/open", "/visit/access"]
+}

@@ -1,0 +1,52 @@
+import ../register
+import ../rules/changes { Forward }
+import ../views/parts { AddressField }
+import ./change_dialog { ChangeDialog, Proposal, draft_of, read_address }
+
+pub view ForwardDialog(path: Str) {
+  var from: Text = path
+  var to = ""
+  live draft = draft_of(() => propose(@from, @to))
+
+  <ChangeDialog
+    title="Forward an address"
+    intro="Send its visitors to a live page, or to another website."
+    accept="Save forward"
+    draft={@draft}
+  >
+    <div class="pair">
+      <label>
+        "Old address"
+        <input class="address" placeholder="/old-page" autocapitalize="off" value={edit @from}/>
+      </label>
+      <label>
+        "Forward to"
+        <AddressField
+          autofocus={not path.is_empty()}
+          text={@to}
+          choices={register.page_paths}
+          on.input={@to = value}
+          on.pick={@to = value}
+        />
+      </label>
+    </div>
+  </ChangeDialog>
+}
+
+pub view RemoveForwardsDialog(paths: [Text]) {
+  live counted = paths.size.with_noun("forward", "forwards")
+  live proposal = Proposal { change: :remove_forwards(paths), summary: "Removed {@counted}." }
+
+  <ChangeDialog
+    title="Remove {@counted}"
+    intro="Anyone who still has one of these addresses will find no page there."
+    accept="Remove"
+    draft={:ready(@proposal)}
+  ></ChangeDialog>
+}
+
+fn propose(typed_from: Str, typed_to: Str) -> Proposal {
+  from = read_address(typed_from, "Give the old address.")
+  to = read_address(typed_to, "Choose where it should lead.")
+  Proposal { change: :forward([Forward { from, to }]), summary: "Forwarded {from} to {to}." }
+}
