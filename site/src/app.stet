@@ -5,8 +5,10 @@ import ./dialogs/open_dialog { OpenDialog }
 import ./navigation { Screen }
 import ./register
 import ./views/forwards { Forwards }
+import ./views/links { PageLinks }
 import ./views/overview { Overview }
 import ./views/pages { Pages }
+import ./views/printed { PrintedLinks }
 import ./views/top_bar { TopBar }
 import ./views/trace { TraceSheet }
 
@@ -39,6 +41,8 @@ view Page() {
         :overview => <Overview/>
         :pages => <Pages/>
         :forwards => <Forwards/>
+        :printed => <PrintedLinks/>
+        :links => <PageLinks/>
       }
     </main>
     if navigation.traced is some(typed) { <TraceSheet typed={typed}/> }
@@ -52,5 +56,7 @@ view ScreenIcon(screen: Screen) {
     :overview => <Icon name={icons.gauge}/>
     :pages => <Icon name={icons.files}/>
     :forwards => <Icon name={icons.corner_down_right}/>
+    :printed => <Icon name={icons.printer}/>
+    :links => <Icon name={icons.link}/>
   }
 }

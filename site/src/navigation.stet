@@ -6,6 +6,8 @@ pub table Screen | title: Str {
   overview       | "Overview"
   pages          | "Pages"
   forwards       | "Forwards"
+  printed        | "In print"
+  links          | "Links"
 }
 
 pub live screen = Screen.from_name(router.query("view") else "") else Screen.overview

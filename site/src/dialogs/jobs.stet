@@ -8,6 +8,8 @@ pub type Job =
   | mend(dead_ends: List<Text>)
   | forward(path: Text)
   | remove_forwards(paths: List<Text>)
+  | print
+  | out_of_print(paths: List<Text>)
 
 pub var current: Job? = none
 

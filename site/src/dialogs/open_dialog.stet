@@ -3,6 +3,7 @@ import ./combine { CombineDialog }
 import ./dead_ends { DeadEndsDialog }
 import ./forward { ForwardDialog, RemoveForwardsDialog }
 import ./jobs
+import ./print { OutOfPrintDialog, PrintDialog }
 import ./rename { RenameDialog }
 import ./retire { RetireDialog }
 
@@ -17,5 +18,7 @@ pub view OpenDialog() {
     :mend(ends) => <DeadEndsDialog ends={ends}/>
     :forward(path) => <ForwardDialog path={path}/>
     :remove_forwards(paths) => <RemoveForwardsDialog paths={paths}/>
+    :print => <PrintDialog/>
+    :out_of_print(paths) => <OutOfPrintDialog paths={paths}/>
   }
 }
