@@ -86,3 +86,9 @@ dialog.change { width: min(46rem, 100vw - 1rem); max-width: none; max-height: 90
 .replacements { list-style: none; margin: 0; padding: 0 }
 .replacements > li { row-gap: 0.5rem; margin: 0; padding-block: 0.75rem; border-top: 1px solid var(--border) }
 .replacements .stack { --gap: 0.35rem }
+
+.paste { --code-min-height: 13rem; --code-max-height: 22rem }
+.paste .domain { max-width: 22rem }
+.remarks { padding: 0.9rem 1rem; border-radius: var(--radius); background: var(--warning-soft) }
+.remarks ul { max-height: 14rem; overflow: auto; overflow-wrap: anywhere; list-style: none; margin: 0.5rem 0 0; padding: 0 }
+.remarks li b { font-weight: 400; color: var(--warning) }

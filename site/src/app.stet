@@ -8,6 +8,7 @@ import ./views/forwards { Forwards }
 import ./views/links { PageLinks }
 import ./views/overview { Overview }
 import ./views/pages { Pages }
+import ./views/paste_in { PasteIn }
 import ./views/printed { PrintedLinks }
 import ./views/top_bar { TopBar }
 import ./views/trace { TraceSheet }
@@ -43,6 +44,7 @@ view Page() {
         :forwards => <Forwards/>
         :printed => <PrintedLinks/>
         :links => <PageLinks/>
+        :paste => <PasteIn/>
       }
     </main>
     if navigation.traced is some(typed) { <TraceSheet typed={typed}/> }
@@ -58,5 +60,6 @@ view ScreenIcon(screen: Screen) {
     :forwards => <Icon name={icons.corner_down_right}/>
     :printed => <Icon name={icons.printer}/>
     :links => <Icon name={icons.link}/>
+    :paste => <Icon name={icons.clipboard_paste}/>
   }
 }

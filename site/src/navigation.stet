@@ -8,6 +8,7 @@ pub table Screen | title: Str {
   forwards       | "Forwards"
   printed        | "In print"
   links          | "Links"
+  paste          | "Paste in"
 }
 
 pub live screen = Screen.from_name(router.query("view") else "") else Screen.overview

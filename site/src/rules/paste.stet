@@ -23,6 +23,15 @@ const redirect_words: List<Text> = [
 
 const temporary_words: List<Text> = ["temp", "302", "302!", "307"]
 
+pub fn Kind.count_in(self, site: Site) -> Int {
+  match self {
+    :pages => site.pages.size
+    :redirects => site.forwards.targets.size
+    :links => site.pages.map((_, page) => page.links.size).sum()
+    :printed => site.printed.size
+  }
+}
+
 pub fn Lists.text(self, kind: Kind) -> Str {
   match kind {
     :pages => @pages

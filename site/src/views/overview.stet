@@ -1,4 +1,5 @@
 // How the site stands, and what to mend next.
+import ../navigation
 import ../register
 import ../rules/survey { Outcome }
 import ./address_map { AddressMap }
@@ -13,9 +14,13 @@ pub view Overview() {
     <hgroup>
       <h1>{register.site.domain}</h1>
       <p>
+        if register.is_sample { "This is a sample site to try things on. " }
         "{@working.with_commas()} of {@routes.size.with_noun("known address leads", "known addresses lead")} somewhere."
       </p>
     </hgroup>
+    if register.is_sample {
+      <a class="button primary" href={navigation.link_to(:paste)}>"Start with your own site"</a>
+    }
   </header>
   <dl class="stats">
     for outcome in Outcome.all {

@@ -7,7 +7,9 @@ test "the figures count every known address once" {
   tab = open_tab("/")
   expect tab.texts(css(".stats dt")) == ["Live page", "One hop", "Chain", "Leads nowhere"]
   expect tab.texts(css(".stats dd")) == ["25", "8", "4", "6"]
-  expect tab.is_visible("37 of 43 known addresses lead somewhere.")
+  expect tab.is_visible(
+    "This is a sample site to try things on. 37 of 43 known addresses lead somewhere."
+  )
 }
 
 test "the map has a dot for each address, which opens its journey" {

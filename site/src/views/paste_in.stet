@@ -1,0 +1,137 @@
+import router
+import extra/code_view { CodeField, Mark }
+import widgets/tabs
+import ../navigation
+import ../register
+import ../rules/address
+import ../rules/paste { Kind, Lists, Remark }
+import ../rules/saved { Saved }
+import ../rules/site { Site }
+
+// These outlast the screen, so that a look at another one doesn't lose what has been pasted.
+var lists = Lists {}
+var typed_domain = ""
+var starts_over = false
+
+table hint(kind: Kind) -> Str {
+  :pages     => "An address on each line, and its title if you have it: /about/team Our team"
+  :redirects => "The old address and then the new one: /staff.html /about/team"
+  :links     => "The page and then the address that it links to: /about /about/team"
+  :printed   => "The short link, its target unless that's among the redirects, and where it's printed: /team /about/team Business cards"
+}
+
+pub view PasteIn() {
+  var kind = Kind.pages
+  live is_new = register.is_sample or @starts_over
+  live domain = if @typed_domain.is_blank() {
+    @lists.guess_domain()
+  } else {
+    address.parse_domain(@typed_domain)
+  }
+
+  live before = if @is_new { Site(@domain else "") } else { register.site }
+  live reading = paste.read(@before, @lists)
+  live lacks_domain = @is_new and @domain is none
+  live has_news = Saved(@reading.site) != Saved(@before)
+
+  fn save() {
+    register.replace_site(@reading.site, "Pasted into {@reading.site.domain}.")
+    (@lists, @typed_domain, @starts_over) = (Lists {}, "", false)
+    router.push(navigation.link_to(:overview))
+  }
+
+  <header>
+    <hgroup>
+      <h1>"Paste in"</h1>
+      <p>
+        "Copy from a spreadsheet, a crawler's report or plain text. Paths and whole URLs both work."
+      </p>
+    </hgroup>
+  </header>
+  <div class="stack paste">
+    if not register.is_sample {
+      <label>
+        <input type="checkbox" checked={edit @starts_over}/>
+        "Start a new register, in place of {register.site.domain}"
+      </label>
+    }
+    if @is_new {
+      <label class="domain">
+        "Your site's domain"
+        <input
+          class="address"
+          autocapitalize="off"
+          placeholder={@domain else "example.org"}
+          value={edit @typed_domain}
+        />
+      </label>
+    }
+    <tabs.Tabs
+      id="lists"
+      aria-label="Lists"
+      items={Kind.all}
+      selected={@kind}
+      on.select={@kind = value}
+    >
+      view label(item) { {item.title} }
+    </tabs.Tabs>
+    <tabs.Panel id="lists" class="stack">
+      <p class="muted">{hint(@kind)}</p>
+      match @kind {
+        :pages => <ListField kind={:pages} text={edit @lists.pages} remarks={@reading.remarks}/>
+        :redirects => <ListField
+          kind={:redirects}
+          text={edit @lists.redirects}
+          remarks={@reading.remarks}
+        />
+        :links => <ListField kind={:links} text={edit @lists.links} remarks={@reading.remarks}/>
+        :printed => <ListField
+          kind={:printed}
+          text={edit @lists.printed}
+          remarks={@reading.remarks}
+        />
+      }
+    </tabs.Panel>
+    <dl class="stats">
+      for each_kind in Kind.all {
+        added = each_kind.count_in(@reading.site) - each_kind.count_in(@before)
+        <div><dt>{each_kind.title}</dt><dd>"+{added.with_commas()}"</dd></div>
+      }
+    </dl>
+    <Remarks remarks={@reading.remarks}/>
+    <div class="row">
+      <button class="primary" disabled={@lacks_domain or not @has_news} on.click={save()}>
+        if @is_new { "Start the register" } else { "Add to the register" }
+      </button>
+      if @lacks_domain { <span class="muted">"Give your site's domain first."</span> }
+    </div>
+  </div>
+}
+
+view ListField(kind: Kind, edit text: Text, remarks: [Remark]) {
+  live marks = marks_for(@text, remarks.filter(remark => remark.kind == kind))
+
+  <CodeField aria-label="{kind.title} to add" value={edit @text} marks={@marks} indent="\t"/>
+}
+
+view Remarks(remarks: [Remark]) {
+  if remarks.is_empty() { return }
+
+  left_out = remarks.count(remark => remark.is_left_out)
+
+  <div class="remarks">
+    <b>
+      "{left_out.with_noun("line", "lines")} will be left out, and {remarks.size - left_out} altered."
+    </b>
+    <ul tabindex="0">
+      for remark in remarks key (remark.kind, remark.line_number) row_height 24 {
+        <li><b>"{remark.kind.title}, line {remark.line_number}: "</b>{remark.message}</li>
+      }
+    </ul>
+  </div>
+}
+
+fn marks_for(text: Str, remarks: [Remark]) -> List<Mark> {
+  lines = text.lines()
+  remarks.map(it => Mark { line: it.line_number, start: 0, end: lines[it.line_number - 1].size })
+}
