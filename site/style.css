@@ -92,3 +92,6 @@ dialog.change { width: min(46rem, 100vw - 1rem); max-width: none; max-height: 90
 .remarks { padding: 0.9rem 1rem; border-radius: var(--radius); background: var(--warning-soft) }
 .remarks ul { max-height: 14rem; overflow: auto; overflow-wrap: anywhere; list-style: none; margin: 0.5rem 0 0; padding: 0 }
 .remarks li b { font-weight: 400; color: var(--warning) }
+
+.copy-out { --code-max-height: 24rem }
+.backup { --gap: 1.5rem; align-items: end }

@@ -4,6 +4,7 @@ import widgets/toasts
 import ./dialogs/open_dialog { OpenDialog }
 import ./navigation { Screen }
 import ./register
+import ./views/copy_out { CopyOut }
 import ./views/forwards { Forwards }
 import ./views/links { PageLinks }
 import ./views/overview { Overview }
@@ -45,6 +46,7 @@ view Page() {
         :printed => <PrintedLinks/>
         :links => <PageLinks/>
         :paste => <PasteIn/>
+        :copy_out => <CopyOut/>
       }
     </main>
     if navigation.traced is some(typed) { <TraceSheet typed={typed}/> }
@@ -61,5 +63,6 @@ view ScreenIcon(screen: Screen) {
     :printed => <Icon name={icons.printer}/>
     :links => <Icon name={icons.link}/>
     :paste => <Icon name={icons.clipboard_paste}/>
+    :copy_out => <Icon name={icons.clipboard_copy}/>
   }
 }

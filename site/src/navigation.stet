@@ -9,6 +9,7 @@ pub table Screen | title: Str {
   printed        | "In print"
   links          | "Links"
   paste          | "Paste in"
+  copy_out       | "Copy out"
 }
 
 pub live screen = Screen.from_name(router.query("view") else "") else Screen.overview

@@ -34,6 +34,7 @@ pub view Replacements(paths: [Text], edit typed: List<Text>) {
   }
   <ul class="replacements">
     for i, path in paths key path {
+      // allow(old-index): The rows are fixed for as long as the dialog is open.
       <Replacement
         path={path}
         text={edit @typed[i]}
