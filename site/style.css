@@ -23,8 +23,9 @@ a.address { color: inherit; text-decoration: underline dotted var(--input); text
 a.address:hover { color: var(--primary-text); text-decoration: underline }
 .in-print { height: auto; white-space: normal; color: color-mix(in oklab, #8250df 60%, var(--foreground)); background: #8250df22 }
 
-.top-bar { display: flex; flex-wrap: wrap; align-items: center; gap: 0.5rem }
-.trace-box { display: flex; flex-flow: row nowrap; flex: 1 1 18rem; gap: 0.5rem; max-width: 28rem; margin-inline-end: auto }
+.privacy { white-space: normal }
+.top-bar { display: flex; align-items: center; gap: 0.25rem; margin-bottom: 0.75rem }
+.trace-box { display: flex; flex-flow: row nowrap; flex: 1; gap: 0.5rem; min-width: 0; max-width: 28rem; margin-inline-end: auto }
 .trace-box input { flex: 1; min-width: 0 }
 
 /* A journey is drawn as a railway line, with a ring at each stop and a solid terminus. */
@@ -45,6 +46,7 @@ dialog.trace { width: min(34rem, 100vw); max-width: 100vw }
 .journey.is-broken li:last-child::after { top: 0.35rem; height: 0.5rem; border-radius: 0.1rem }
 .journey a { font-weight: 600 }
 .journey small { color: var(--muted-foreground) }
+.linked-from > li { align-items: baseline }
 .forward-tree { max-height: 16rem; font-family: var(--font-address) }
 
 /* On the map, outcomes differ in shape as well as in color. */
@@ -83,8 +85,8 @@ dialog.change { width: min(46rem, 100vw - 1rem); max-width: none; max-height: 90
 .preview li.address { display: grid; grid-template-columns: 1fr auto 1fr; gap: 0.6rem; margin: 0; padding-block: 0.15rem }
 .preview b { font-weight: 400; color: var(--primary-text) }
 .preview .removed li { text-decoration: line-through }
-.replacements { list-style: none; margin: 0; padding: 0 }
-.replacements > li { row-gap: 0.5rem; margin: 0; padding-block: 0.75rem; border-top: 1px solid var(--border) }
+.replacements { max-height: 46dvh; overflow: auto; list-style: none; margin: 0; padding: 0 }
+.replacements > li { row-gap: 0.5rem; margin: 0; padding: 0.75rem 0.25rem; border-top: 1px solid var(--border) }
 .replacements .stack { --gap: 0.35rem }
 
 .paste { --code-min-height: 13rem; --code-max-height: 22rem }
@@ -93,5 +95,6 @@ dialog.change { width: min(46rem, 100vw - 1rem); max-width: none; max-height: 90
 .remarks ul { max-height: 14rem; overflow: auto; overflow-wrap: anywhere; list-style: none; margin: 0.5rem 0 0; padding: 0 }
 .remarks li b { font-weight: 400; color: var(--warning) }
 
+main > .alert, .all-clear { max-width: none }
 .copy-out { --code-max-height: 24rem }
 .backup { --gap: 1.5rem; align-items: end }

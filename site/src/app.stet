@@ -33,7 +33,7 @@ view Page() {
           </a>
         }
       </nav>
-      <small class="muted wide-only">
+      <small class="muted wide-only privacy">
         "Your work is kept in this browser, and is sent nowhere."
       </small>
     </header>

@@ -30,4 +30,5 @@ pub view AddressMap() {
       </li>
     }
   </ul>
+  <small class="muted">"Each dot is an address. Open one to trace its journey."</small>
 }

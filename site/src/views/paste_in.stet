@@ -14,10 +14,17 @@ var typed_domain = ""
 var starts_over = false
 
 table hint(kind: Kind) -> Str {
-  :pages     => "An address on each line, and its title if you have it: /about/team Our team"
-  :redirects => "The old address and then the new one: /staff.html /about/team"
-  :links     => "The page and then the address that it links to: /about /about/team"
-  :printed   => "The short link, its target unless that's among the redirects, and where it's printed: /team /about/team Business cards"
+  :pages     => "Each line has a live page's address, and its title if you have it."
+  :redirects => "Each line has an old address and then its new one."
+  :links     => "Each line has a page and then an address that it links to."
+  :printed   => "Each line has a short link, its target if that's new, and where it's printed."
+}
+
+table example(kind: Kind) -> Str {
+  :pages     => "/about About us\n/about/team Our team"
+  :redirects => "/staff.html /about/team\nRedirect 301 /who /about"
+  :links     => "/about /about/team\n/about /staff.html"
+  :printed   => "/who Spring brochure\n/team /about/team Business cards"
 }
 
 pub view PasteIn() {
@@ -64,6 +71,7 @@ pub view PasteIn() {
           placeholder={@domain else "example.org"}
           value={edit @typed_domain}
         />
+        <small>"Leave this blank if your pages are whole URLs."</small>
       </label>
     }
     <tabs.Tabs
@@ -111,7 +119,13 @@ pub view PasteIn() {
 view ListField(kind: Kind, edit text: Text, remarks: [Remark]) {
   live marks = marks_for(@text, remarks.filter(remark => remark.kind == kind))
 
-  <CodeField aria-label="{kind.title} to add" value={edit @text} marks={@marks} indent="\t"/>
+  <CodeField
+    aria-label="{kind.title} to add"
+    value={edit @text}
+    placeholder={example(kind)}
+    marks={@marks}
+    indent="\t"
+  />
 }
 
 view Remarks(remarks: [Remark]) {
@@ -119,9 +133,12 @@ view Remarks(remarks: [Remark]) {
 
   left_out = remarks.count(remark => remark.is_left_out)
 
+  altered = remarks.size - left_out
+
   <div class="remarks">
     <b>
-      "{left_out.with_noun("line", "lines")} will be left out, and {remarks.size - left_out} altered."
+      if left_out > 0 { "{left_out.with_noun("line", "lines")} will be left out. " }
+      if altered > 0 { "{altered.with_noun("line", "lines")} will be altered." }
     </b>
     <ul tabindex="0">
       for remark in remarks key (remark.kind, remark.line_number) row_height 24 {

@@ -20,7 +20,7 @@ test "a pasted site replaces the sample, without the lines that break a rule" {
   fill(tab, "Links between pages", "/ /loaf")
   fill(tab, "Printed short links", "/bag /bread Paper bags")
   expect tab.texts(css(".stats dd")) == ["+2", "+4", "+1", "+1"]
-  expect tab.is_visible("2 lines will be left out, and 0 altered.")
+  expect tab.is_visible("2 lines will be left out.")
   expect tab.is_visible("Redirects, line 2: Forwarding /b to /a would make a loop.")
   expect tab.is_visible("Redirects, line 3: A forward would hide the live page at /bread.")
   tab.click("Start the register")
@@ -42,7 +42,7 @@ test "a later paste adds to the register, unless it's asked to start over" {
   tab.click("Start a new register, in place of bakery.example")
   fill(tab, "Pages", "/tulips")
   expect tab.is_disabled("Start the register") and tab.is_visible("Give your site's domain first.")
-  tab.type("Your site's domain", "florist.example")
+  tab.type(css(".domain input"), "florist.example")
   tab.click("Start the register")
   expect tab.texts(css(".stats dd"))[0] == "1"
   tab.click("Undo")

@@ -45,8 +45,11 @@ pub view DeadEnds() {
 }
 
 pub view QuickFixes(end: Str) {
+  live suggestions = register.finder.suggest(register.site, end)
+
   <div class="row suggestions">
-    for suggestion in register.finder.suggest(register.site, end) {
+    if not @suggestions.is_empty() { <span class="muted">"Forward to"</span> }
+    for suggestion in @suggestions {
       page = suggestion.page
       <button
         class="small"

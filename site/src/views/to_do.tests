@@ -12,7 +12,7 @@ test "dead ends are listed by urgency, with what reaches them and a replacement"
     "Reached by 1 page link, 1 forward",
     "Reached by 1 page link",
   ]
-  expect tab.texts(css(".suggestions button:first-child .address"))
+  expect tab.texts(css(".suggestions button:first-of-type .address"))
     == ["/support/membership", "/visit/tickets", "/collection/ship-models", "/events"]
 }
 

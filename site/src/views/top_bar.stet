@@ -5,11 +5,21 @@ import ./trace { TraceBox }
 pub view TopBar() {
   <div class="top-bar">
     <TraceBox/>
-    <button class="ghost" disabled={not register.can_undo} on.click={register.go_back()}>
-      <Icon name={icons.undo_2}/>"Undo"
+    <button
+      class="ghost"
+      aria-label="Undo"
+      disabled={not register.can_undo}
+      on.click={register.go_back()}
+    >
+      <Icon name={icons.undo_2}/><span class="wide-only">"Undo"</span>
     </button>
-    <button class="ghost" disabled={not register.can_redo} on.click={register.go_forward()}>
-      <Icon name={icons.redo_2}/>"Redo"
+    <button
+      class="ghost"
+      aria-label="Redo"
+      disabled={not register.can_redo}
+      on.click={register.go_forward()}
+    >
+      <Icon name={icons.redo_2}/><span class="wide-only">"Redo"</span>
     </button>
   </div>
   if register.is_unreadable {

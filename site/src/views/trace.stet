@@ -31,7 +31,9 @@ pub view TraceBox() {
       on.input={@typed = value}
       on.pick={open(value)}
     />
-    <button><Icon name={icons.route}/>"Trace"</button>
+    <button aria-label="Trace">
+      <Icon name={icons.route}/><span class="wide-only">"Trace"</span>
+    </button>
   </form>
 }
 
