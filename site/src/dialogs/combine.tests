@@ -15,8 +15,12 @@ test "the pages that don't stay are forwarded to the one that does" {
   expect tab.texts(css("tbody a")) == ["/events/summer-fair-2024"]
 }
 
-test "it takes two pages to combine" {
+test "it takes two pages to combine, and the second can be found in the dialog" {
   tab = open_tab("/?view=pages")
   tab.click("Select /about")
-  expect tab.is_disabled("Combine…") and not tab.is_disabled("Retire…")
+  tab.click("Combine…")
+  expect tab.is_disabled("Combine")
+  tab.type("Pages to combine", "work with")
+  tab.click(css("[role=option]", text: "/about/jobs"))
+  expect tab.texts(css(".added li")) == ["/about/jobs → /about"]
 }

@@ -13,7 +13,7 @@ pub view OpenDialog() {
   match job {
     :rename(section) => <RenameDialog section={section}/>
     :add_page(path) => <AddPageDialog path={path}/>
-    :combine(pages) => <CombineDialog pages={pages}/>
+    :combine(pages) => <CombineDialog ticked={pages}/>
     :retire(pages) => <RetireDialog pages={pages}/>
     :mend(ends) => <DeadEndsDialog ends={ends}/>
     :forward(path) => <ForwardDialog path={path}/>

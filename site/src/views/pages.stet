@@ -43,7 +43,7 @@ pub view Pages() {
   </header>
   <DataTable table={@table} label="Pages" empty="There are no pages yet. Paste some in.">
     view buttons() {
-      <button disabled={@chosen.size < 2} on.click={jobs.open(:combine(@chosen))}>
+      <button on.click={jobs.open(:combine(@chosen))}>
         <Icon name={icons.merge}/>"Combine…"
       </button>
       <button disabled={@chosen.is_empty()} on.click={jobs.open(:retire(@chosen))}>

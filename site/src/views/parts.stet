@@ -36,7 +36,7 @@ pub view SuggestionLabel(suggestion: Suggestion) {
 
 // Takes any text, and offers those of `choices` whose address or title matches it.
 pub view AddressField(text: Str, choices: [Text], on.input: Text, on.pick: Text, ...input) {
-  live options = matching(choices, text)
+  live options = matching(choices, text).filter(path => path != text)
 
   <combobox.Combobox
     class="address"
@@ -58,13 +58,11 @@ pub view AddressField(text: Str, choices: [Text], on.input: Text, on.pick: Text,
 
 pub fn title_of(path: Str) -> Text { register.site.pages.get(path)?.title else "" }
 
-fn matching(choices: [Text], text: Str) -> List<Text> {
+pub fn matching(choices: [Text], text: Str) -> List<Text> {
   var found = List<Text>()
   for path in choices {
     if found.size == max_options { break }
-    if path != text and text_search.contains("{path} {title_of(path)}", text.trim()) {
-      found.push(path)
-    }
+    if text_search.contains("{path} {title_of(path)}", text.trim()) { found.push(path) }
   }
 
   found
