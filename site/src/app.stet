@@ -16,8 +16,14 @@ import ./views/trace { TraceSheet }
 
 const config = site.Config { base: "./" }
 
+task start_each_screen_at_the_top {
+  restart on navigation.screen
+
+  Window.scroll_to("frame")
+}
+
 view Page() {
-  <div class="shell side">
+  <div class="shell side" id="frame">
     <header>
       <a class="brand" href={navigation.link_to(:overview)}>
         <Icon name={icons.signpost}/>"Page Move Register"

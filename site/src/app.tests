@@ -15,3 +15,19 @@ test "every screen fits a phone" {
     expect not tab.overflows_horizontally(css("html"))
   }
 }
+
+test "a screen starts at its top, but a journey leaves the screen where it was" {
+  tab = open_tab("/?view=pages")
+  tab.resize(1200, 500)
+  tab.click("/visit/tickets")
+  tab.click("Close")
+  expect tab.bounding_box(css("h1")).y < 0
+  tab.click("Forwards")
+  expect tab.bounding_box(css("h1")).y > 0
+}
+
+test "random use doesn't break any screen" {
+  set_time_limit(120s)
+  tab = open_tab("/?view={Screen.all[each(0..7)].name}")
+  tab.run_random_steps(40)
+}

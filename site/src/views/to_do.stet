@@ -54,10 +54,7 @@ pub view QuickFixes(end: Str) {
       <button
         class="small"
         aria-label="Forward {end} to {page}"
-        on.click={register.make_change(
-          :forward([Forward { from: end, to: page }]),
-          "Forwarded {end} to {page}.",
-        )}
+        on.click={if is_first_click(event) { forward(end, page) }}
       >
         <parts.SuggestionLabel suggestion={suggestion}/>
       </button>
@@ -87,7 +84,11 @@ pub view Chains() {
               <li><AddressLink address={stop}/></li>
             }
           </ol>
-          <button class="ghost small" aria-label="Shorten {start}" on.click={shorten([start])}>
+          <button
+            class="ghost small"
+            aria-label="Shorten {start}"
+            on.click={if is_first_click(event) { shorten([start]) }}
+          >
             "Shorten"
           </button>
         </li>
@@ -104,6 +105,13 @@ view ListEnd(total: Int, all_clear: Str) {
   if total > max_listed {
     <p class="muted">"And {(total - max_listed).with_commas()} more."</p>
   }
+}
+
+// A mended row goes at once, so the rest of a double click would land on the next row.
+fn is_first_click(event: PointerEvent) -> Bool { event.click_count <= 1 }
+
+fn forward(from: Str, to: Str) {
+  register.make_change(:forward([Forward { from, to }]), "Forwarded {from} to {to}.")
 }
 
 // This needs no dialog, since it's proved not to change where anyone ends up.

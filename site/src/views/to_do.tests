@@ -36,3 +36,13 @@ test "chains are shortened one at a time, or all at once" {
     and tab.is_visible("Every forward takes just one hop.")
   expect tab.texts(css(".stats dd")) == ["25", "12", "0", "6"]
 }
+
+test "a double click mends only the row that it began on" {
+  tab = open_tab("/")
+  tab.resize(1360, 900)
+  (button, left) =
+    each(("Forward /visit/tikets to /visit/tickets", "3 4"), ("Shorten /hours.html", "4 3"))
+  expect tab.bounding_box(button).width > 0  // This moves the test to a browser that has layout.
+  tab.double_click(button)
+  expect tab.texts(css("h2 .badge")).join(" ") == left
+}
