@@ -51,11 +51,7 @@ pub view QuickFixes(end: Str) {
     if not @suggestions.is_empty() { <span class="muted">"Forward to"</span> }
     for suggestion in @suggestions {
       page = suggestion.page
-      <button
-        class="small"
-        aria-label="Forward {end} to {page}"
-        on.click={if is_first_click(event) { forward(end, page) }}
-      >
+      <button class="small" aria-label="Forward {end} to {page}" on.click={forward(end, page)}>
         <parts.SuggestionLabel suggestion={suggestion}/>
       </button>
     }
@@ -84,11 +80,7 @@ pub view Chains() {
               <li><AddressLink address={stop}/></li>
             }
           </ol>
-          <button
-            class="ghost small"
-            aria-label="Shorten {start}"
-            on.click={if is_first_click(event) { shorten([start]) }}
-          >
+          <button class="ghost small" aria-label="Shorten {start}" on.click={shorten([start])}>
             "Shorten"
           </button>
         </li>
@@ -106,9 +98,6 @@ view ListEnd(total: Int, all_clear: Str) {
     <p class="muted">"And {(total - max_listed).with_commas()} more."</p>
   }
 }
-
-// A mended row goes at once, so the rest of a double click would land on the next row.
-fn is_first_click(event: PointerEvent) -> Bool { event.click_count <= 1 }
 
 fn forward(from: Str, to: Str) {
   register.make_change(:forward([Forward { from, to }]), "Forwarded {from} to {to}.")
