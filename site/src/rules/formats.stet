@@ -28,8 +28,8 @@ fn forward_line(format: Format, from: Str, to: Str) -> Text {
   target = address.to_ascii(to)
   match format {
     :csv => csv_line([from, to, "301"])
-    :apache => "RewriteRule ^/?{pattern(from)} {target.replace("%", `\%`)} [R=301,NE,L]"
-    :nginx => "location ~ ^/{pattern(from)} \{ return 301 \"{target}\"; }"
+    :apache => apache_rule(from, "{target.replace("%", `\%`)} [R=301,NE,L]")
+    :nginx => nginx_rule(from, "301 \"{target}\"")
     :netlify => "{address.to_ascii(from)} {target} 301"
   }
 }
@@ -37,18 +37,36 @@ fn forward_line(format: Format, from: Str, to: Str) -> Text {
 // Tells search engines that a retired page has gone for good, in the formats that can.
 fn gone_line(format: Format, path: Str) -> Text? {
   match format {
-    :apache => "RewriteRule ^/?{pattern(path)} - [G]"
-    :nginx => "location ~ ^/{pattern(path)} \{ return 410; }"
+    :apache => apache_rule(path, "- [G]")
+    :nginx => nginx_rule(path, "410")
     :csv | :netlify => none
   }
 }
 
-// Matches the whole of a path after its first slash. A rule that matched only the start, as
-// Apache's Redirect does, would hide the live pages beneath it. Both servers decode a path before
-// matching.
+fn apache_rule(path: Str, answer: Str) -> Text {
+  rule = "RewriteRule ^/?{pattern(path)}$ {answer}"
+  if is_index_file(path) { `RewriteCond %{THE_REQUEST} /index\.` + "\n{rule}" } else { rule }
+}
+
+fn nginx_rule(path: Str, answer: Str) -> Text {
+  condition = if is_index_file(path) {
+    "if ($request_uri ~ \"^/{pattern(path).replace(`\x`, "%")}(\\?|$)\")"
+  } else {
+    "location ~ ^/{pattern(path)}$"
+  }
+
+  "{condition} \{ return {answer}; }"
+}
+
+// A server looks up /index.html by itself when it's asked for /, so a plain rule from the one to
+// the other would loop. The rule for such a file has to test what the visitor asked for.
+fn is_index_file(path: Str) -> Bool { (path.cut_last('/').1 else "").starts_with("index.") }
+
+// Matches a path after its first slash, once the server has decoded it. Each rule anchors this at
+// both ends, since one that matched just the start would hide the live pages beneath it.
 fn pattern(path: Str) -> Text {
   escaped = address.to_ascii(path[1..]).replace(".", `\.`).replace("+", `\+`).replace("%", `\x`)
-  "{escaped}/?$"
+  "{escaped}/?"
 }
 
 fn with_slash(to: Str) -> Text {

@@ -33,6 +33,14 @@ test "each format has every forward, in order" {
   ]
 }
 
+test "an index file is forwarded only when a visitor asks for it by name" {
+  site = site_of(pages: "/", redirects: "/index.html /")
+  expect write(site, :apache).lines()[1..]
+    == [`RewriteCond %{THE_REQUEST} /index\.`, `RewriteRule ^/?index\.html/?$ / [R=301,NE,L]`]
+  expect write(site, :nginx).lines()
+    == [`if ($request_uri ~ "^/index\.html/?(\?|$)") { return 301 "/"; }`]
+}
+
 test "a final slash goes on pages, but not on files, the home page or other sites" {
   expect ["/a/b", "/a.pdf", "/", "https://shop.example/a"].map(to => with_slash(to))
     == ["/a/b/", "/a.pdf", "/", "https://shop.example/a"]
