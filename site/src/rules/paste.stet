@@ -148,9 +148,9 @@ fn exact_path(found: line.Found) -> Text {
     fail Unreadable { why: "A pattern can't be registered. Give each address a line." }
   }
 
-  if found.written.has('?') {
+  if address.has_ending(found.written) {
     fail Unreadable {
-      why: "An address with a ? can't be registered, since only paths are told apart.",
+      why: "An address with ? or # can't be registered, since only paths are told apart.",
     }
   }
 

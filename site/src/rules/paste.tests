@@ -39,12 +39,21 @@ test "a redirect that can't be kept as written gets a remark, and the rest are r
     "3 out: A forward would hide the live page at /home.",
     "4 out: /a already forwards to /b.",
     "5 out: A pattern can't be registered. Give each address a line.",
-    "6 out: An address with a ? can't be registered, since only paths are told apart.",
+    "6 out: An address with ? or # can't be registered, since only paths are told apart.",
     "7 out: A redirect is an old address and then a new one.",
     "8 kept: This forwards to /home, without the part after ? or #.",
     "9 kept: This temporary redirect is kept as a permanent one.",
     "10 out: There's no address here. One starts with / or https://.",
   ]
+}
+
+test "a redirect from part of a page isn't taken for one from the whole page" {
+  expect pasted(Lists { redirects: "/a#part /b" }).site.forwards.targets.is_empty()
+}
+
+test "a link that's printed in several places keeps each note" {
+  site = pasted(Lists { printed: "/a Poster\n/a\n/a Flyer\n/a Poster" }).site
+  expect site.printed.get("/a") == "Poster; Flyer"
 }
 
 test "links are kept once each, on live pages, and only within the site" {

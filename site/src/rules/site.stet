@@ -81,7 +81,11 @@ pub fn Site.mark_printed(edit self, address: Text, note: Str) {
   claim if succeeds { @printed.has(address) }
 
   if is_outside(address) { fail Refusal.outside_site(address) }
-  @printed[address] = note
+  @printed[address] = join_notes(@printed.get(address) else "", note)
+}
+
+fn join_notes(earlier: Str, note: Str) -> Text {
+  if earlier.contains(note) { earlier } else if earlier.is_empty() { note } else { "{earlier}; {note}" }
 }
 
 pub fn Site.unmark_printed(edit self, address: Text) { @printed.swap_remove(address) }
