@@ -38,6 +38,16 @@ spec fn has_same_ends(was: Site, now: Site) -> Bool {
     and every start: Text { now.end_of(start) == was.end_of(start) }
 }
 
+// The editor chose this page to be moved, combined into another or retired.
+spec fn Change.takes_away(self, page: Text) -> Bool {
+  match self {
+    :move(moves) => moves.any(move => move.from == page)
+    :combine(pages, into) => pages.has(page) and page != into
+    :retire(retirements) => retirements.any(it => it.page == page)
+    else => false
+  }
+}
+
 pub fn apply(before: Site, change: Change) -> Site {
   claim if succeeds and change is not :unmark_printed(_) { honors_print(before, result) }
   claim if change is :shorten(_) { succeeds and has_same_ends(before, result) }
@@ -45,6 +55,10 @@ pub fn apply(before: Site, change: Change) -> Site {
   // Only retiring a page or removing a forward can leave any visitor at a new dead end.
   claim if succeeds and change is not :retire(_) | :remove_forwards(_) {
     keeps_working(before, result)
+  }
+
+  claim if succeeds {
+    every page, _ in before.pages { result.pages.has(page) or change.takes_away(page) }
   }
 
   var site = copy before
@@ -78,6 +92,7 @@ pub fn section_moves(site: Site, from: Str, to: Str) -> List<Forward> {
 }
 
 fn move_pages(edit site: Site, moves: [Forward]) {
+  claim every page, _ in old site.pages { site.pages.has(page) or moves.any(it => it.from == page) }
   claim keeps_working(old site, site) and identical(site.printed, old site.printed)
 
   for move in moves { site.move_page(move.from, move.to) }
@@ -85,6 +100,10 @@ fn move_pages(edit site: Site, moves: [Forward]) {
 
 // The page that stays takes on the others' links, since it takes on their content.
 fn combine(edit site: Site, pages: [Text], into: Text) {
+  claim every path, _ in old site.pages {
+    site.pages.has(path) or (pages.has(path) and path != into)
+  }
+
   claim keeps_working(old site, site) and identical(site.printed, old site.printed)
 
   var links = copy (site.pages.get(into) else fail Refusal.not_a_page(into)).links
@@ -100,6 +119,10 @@ fn combine(edit site: Site, pages: [Text], into: Text) {
 
 // Deletions go first, so that a page that's being deleted is refused as a replacement.
 fn retire(edit site: Site, retirements: [Retirement]) {
+  claim every page, _ in old site.pages {
+    site.pages.has(page) or retirements.any(it => it.page == page)
+  }
+
   claim honors_print(old site, site)
 
   for retirement in retirements {
@@ -114,12 +137,14 @@ fn retire(edit site: Site, retirements: [Retirement]) {
 }
 
 fn point_forwards(edit site: Site, forwards: [Forward]) {
+  claim identical(site.pages, old site.pages)
   claim keeps_working(old site, site) and identical(site.printed, old site.printed)
 
   for forward in forwards { site.point_forward(forward.from, forward.to) }
 }
 
 fn remove_forwards(edit site: Site, paths: [Text]) {
+  claim identical(site.pages, old site.pages)
   claim honors_print(old site, site)
 
   for path in paths { site.remove_forward(path) }
@@ -138,6 +163,7 @@ fn shorten(edit site: Site, paths: [Text]) {
 
 // Records that each link now points straight at its page, or has been taken out if it has none.
 fn mend_links(edit site: Site, links: [Link]) {
+  claim every path, _ in old site.pages { site.pages.has(path) }
   claim keeps_working(old site, site) and identical(site.printed, old site.printed)
 
   for link in links {

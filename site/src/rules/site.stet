@@ -85,7 +85,13 @@ pub fn Site.mark_printed(edit self, address: Text, note: Str) {
 }
 
 fn join_notes(earlier: Str, note: Str) -> Text {
-  if earlier.contains(note) { earlier } else if earlier.is_empty() { note } else { "{earlier}; {note}" }
+  if earlier.contains(note) {
+    earlier
+  } else if earlier.is_empty() {
+    note
+  } else {
+    "{earlier}; {note}"
+  }
 }
 
 pub fn Site.unmark_printed(edit self, address: Text) { @printed.swap_remove(address) }
