@@ -108,7 +108,6 @@ pub proof fn shortening(
 
   if start == from {
     staying(was, from, hops, most)
-    staying(now, after(was, from, most), 0, hops - 1)
   } else if was.get(start) is some(next) {
     shortening(was, now, from, next, hops - 1, most)
   }
