@@ -39,7 +39,7 @@ a.address:hover { color: var(--primary-text); text-decoration: underline }
 }
 
 .privacy { white-space: normal }
-.top-bar { display: flex; align-items: center; gap: 0.25rem; margin-bottom: 0.75rem }
+.top-bar { display: flex; align-items: center; gap: 0.25rem; padding-bottom: 1rem }
 .trace-box {
   display: flex;
   flex-flow: row nowrap;
@@ -196,7 +196,7 @@ dialog.change {
 }
 .preview b { font-weight: 400; color: var(--primary-text) }
 .preview .removed li { text-decoration: line-through }
-.replacements { max-height: 46dvh; overflow: auto; list-style: none; margin: 0; padding: 0 }
+.replacements { list-style: none; margin: 0; padding: 0 }
 .replacements > li {
   row-gap: 0.5rem;
   margin: 0;
@@ -204,6 +204,9 @@ dialog.change {
   border-top: 1px solid var(--border);
 }
 .replacements .stack { --gap: 0.35rem }
+@media (width > 40rem) {
+  .replacements { max-height: 52dvh; overflow: auto }
+}
 
 .paste { --code-min-height: 13rem; --code-max-height: 22rem }
 .paste .domain { max-width: 22rem }
@@ -220,4 +223,3 @@ dialog.change {
 
 main > .alert, .all-clear { max-width: none }
 .copy-out { --code-max-height: 24rem }
-.backup { --gap: 1.5rem; align-items: end }

@@ -1,6 +1,7 @@
 import icons { Icon }
 import site
 import widgets/toasts
+import widgets/tooltips
 import ./dialogs/open_dialog { OpenDialog }
 import ./navigation { Screen }
 import ./register
@@ -57,6 +58,7 @@ view Page() {
     </main>
     if navigation.traced is some(typed) { <TraceSheet typed={typed}/> }
     <OpenDialog/>
+    <tooltips.Tooltips/>
     <toasts.ToastList/>
   </div>
 }

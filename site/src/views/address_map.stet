@@ -18,7 +18,7 @@ pub view AddressMap() {
             <a
               class="dot is-{route.outcome.name}"
               href={navigation.trace_link(route.start)}
-              title={route.start}
+              data-tip="{route.start}"
               aria-label="{route.start}: {route.outcome.label}"
               tabindex="-1"
             ></a>

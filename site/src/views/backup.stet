@@ -1,10 +1,9 @@
 import browser
 import json
+import uploads
 import widgets/toasts
 import ../register
 import ../rules/saved { Saved }
-
-var files_opened = 0
 
 action open_backup(file: File) {
   queue if running
@@ -15,9 +14,6 @@ action open_backup(file: File) {
   } else {
     toasts.show("That file isn't a valid backup.", kind: :error)
   }
-
-  // A new key replaces the field, so that the same file can be chosen again.
-  @files_opened += 1
 }
 
 pub view Backup() {
@@ -28,17 +24,11 @@ pub view Backup() {
         "A backup has the whole register, to keep or to give to a colleague. Opening one replaces this register."
       </p>
     </hgroup>
-    <div class="row backup">
+    <div class="row">
       <button on.click={download()}>"Download a backup"</button>
-      <label>
+      <uploads.FileButton accept=".json" on.files={for file in value { open_backup(file) }}>
         "Open a backup"
-        <input
-          type="file"
-          accept=".json"
-          key={@files_opened}
-          on.change={for file in event.files { open_backup(file) }}
-        />
-      </label>
+      </uploads.FileButton>
     </div>
   </section>
 }
