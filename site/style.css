@@ -160,7 +160,8 @@ dialog.trace { width: min(34rem, 100vw); max-width: 100vw }
 .stops li { margin: 0 }
 .stops li + li::before { content: "→"; margin-inline: 0.4rem; color: var(--tone); font-weight: 700 }
 
-td .address, th .address { overflow-wrap: normal }
+/* A long address wraps, so that it doesn't push a table's last columns out of sight. */
+tbody .address { display: inline-block; min-width: 8rem; white-space: normal }
 
 /* A dialog hangs from the top, so that its fields stay put while its preview grows. */
 dialog.change {
