@@ -74,6 +74,7 @@ fn is_host(host: Str) -> Bool {
   (name, port) = host.cut(':')
   (start, ending) = name.cut_last('.')
   not start.is_empty()
+    and unicode.trim(name) == name
     and ending?.bytes.first() is some('a'..='z' | 0x80..=0xff)
     and name.bytes.all(c => c is 'a'..='z' | '0'..='9' | '-' | '.' | 0x80..=0xff)
     and (port else "").bytes.all(c => c.is_digit())

@@ -15,6 +15,7 @@ test "every spelling of an address on this site gives the same path" {
 }
 
 expect read("https://example.org") == "/" and read("example.org?x=1") == "/"
+expect read("https://other.example\u{a0}:443") is none
 expect read("/Visit") == "/Visit"
 expect read("/annual report.pdf") == "/annual%20report.pdf"
 expect read("/100%") == "/100%25" and read("/a%2Fb") == "/a%2Fb"
