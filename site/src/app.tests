@@ -1,4 +1,7 @@
-import test_tabs { css, open_tab }
+import json
+import test_tabs { BrowserTab, css, open_tab }
+import ./rules/helpers { site_of }
+import ./rules/saved { Saved }
 
 with test_tabs
 
@@ -30,4 +33,41 @@ test "random use doesn't break any screen" {
   set_time_limit(120s)
   tab = open_tab("/?view={Screen.all[each(0..7)].name}")
   tab.run_random_steps(40)
+}
+
+// Opens a site whose pages are all in one section, and whose redirects all lead nowhere.
+fn open_site(page_count: Size, redirect_count: Size) -> BrowserTab {
+  pages = List.filled_by(page_count, i => "/news/{i}").join("\n")
+  redirects = List.filled_by(redirect_count, i => "/old{i} /lost{i}").join("\n")
+  tab = open_tab("/")
+  tab.store(:local, "register", json.encode(Saved(site_of(pages: pages, redirects: redirects))))
+  tab.reload()
+  tab
+}
+
+test "a large site's lists say what they leave off, and a change still covers it all" {
+  set_time_limit(120s)
+  tab = open_site(3000, 60)
+  expect tab.texts(css(".dots small")) == ["+2960", "+80"] and tab.is_visible("And 55 more.")
+  tab.click("Mend several…")
+  expect tab.is_visible("Mend 50 dead ends")
+  for button in ["Cancel", "Pages", "Rename a section…"] { tab.click(button) }
+  tab.type("Current address", "/news")
+  tab.type("New address", "/stories")
+  expect tab.is_visible("New forwards (3,000)") and tab.count(css(".added li")) == 100
+  for button in ["Rename", "Copy out", "Netlify", "Copy the list"] { tab.click(button) }
+  expect tab.copied()?.lines().size == 3060
+}
+
+test "each empty list says so" {
+  tab = open_site(0, 0)
+  for (screen, sentence) in [
+    ("Pages", "There are no pages yet. Paste some in."),
+    ("Forwards", "There are no forwards yet."),
+    ("In print", "No printed links are registered yet."),
+    ("Links", "No links need editing."),
+  ] {
+    tab.click(css("nav a", text: screen))
+    expect tab.is_visible(sentence)
+  }
 }
