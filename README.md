@@ -36,7 +36,7 @@ An address *works* if following its forwards ends at a live page or at another w
 - **Shortening never changes where any address ends,** and a forward that's shortened takes one hop.
 - **A page that a printed link reaches can't be deleted without a replacement,** however many forwards lie between. Any other page can be.
 - **No change breaks a printed link that worked,** including the removal of a forward along its way.
-- **When a page is moved or replaced, its visitors follow it,** and every other working address ends where it did.
+- **When a page is moved or replaced, its visitors follow it,** and every other working address ends where it did. That a bulk change does this for each chosen page is only tested.
 - **Only retiring a page or removing a forward can stop an address from working.**
 
 The claims are in forwards.stet, site.stet and changes.stet, in site/src/rules. They compare addresses as text. Undo, opening a backup and starting a new register replace the whole register: the one that comes in has no loop or hidden page, but it needn't have the last one's pages or printed links.
