@@ -80,3 +80,20 @@ test "any text can be pasted" (lists: Lists) {
   site = pasted(lists).site
   expect site.pages.all((path, _) => address.parse(path, "example.org") == path)
 }
+
+fn titles_of(site: Site) -> List<Text> { site.pages.map((path, page) => "{path} ({page.title})") }
+
+test "only a whole number in the status column is a page's status" {
+  pages = "Address,Visits,Status,Title\n/a,404,200,1984\n/b,7,403,Members\n/c,301,Published,\n/d,2,410,Sale"
+  reading = pasted(Lists { pages })
+  expect titles_of(reading.site) == ["/a (1984)", "/b (Members)", "/c ()"]
+  expect remarks_of(reading) == [
+    "3 kept: This page is kept, but with status 403 it may be locked or down.",
+    "5 out: Status 410 says that this page is missing.",
+  ]
+}
+
+test "with no heading line, a number could be a count" {
+  reading = pasted(Lists { pages: "/a,404,Tea" })
+  expect titles_of(reading.site) == ["/a (Tea)"] and reading.remarks.is_empty()
+}

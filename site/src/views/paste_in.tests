@@ -55,3 +55,61 @@ test "what has been pasted outlasts a look at another screen" {
   tab.click("Paste in")
   expect tab.texts(css(".stats dd"))[0] == "+2"
 }
+
+const crawl = """
+  Address,Content Type,Status Code,Status,Title 1
+  https://example.org/,text/html,200,OK,Home
+  https://example.org/new,text/html,200,OK,Opening hours
+  https://example.org/old,text/html,301,Moved Permanently,
+  https://example.org/lost,text/html,404,Not Found,Page not found
+  """
+
+fn crawled(separator: Str = ",", quote: Str = "") -> BrowserTab {
+  rows = crawl.lines().map(row => "{quote}{row.replace(",", "{quote}{separator}{quote}")}{quote}")
+  tab = open_tab("/?view=paste")
+  fill(tab, "Pages", rows.join("\n"))
+  fill(tab, "Redirects", "/old /new")
+  fill(tab, "Links between pages", "/ /lost")
+  fill(tab, "Printed short links", "/flyer /lost Spring flyer\n/card /new Card")
+  tab
+}
+
+test "a crawler's moved and missing pages aren't taken as live" {
+  tab = crawled(separator: each(",", "\t"), quote: each("", `"`))
+  expect tab.texts(css(".remarks li")) == [
+    "Pages, line 4: Status 301 says that this page has moved.",
+    "Pages, line 5: Status 404 says that this page is missing.",
+  ]
+  tab.click("Start the register")
+  expect tab.texts(css(".dead-ends a")) == ["/lost"]
+  expect tab.is_visible("Reached by 1 printed link, 1 page link, 1 forward")
+  tab.visit("/?view=pages")
+  expect tab.texts(css("tbody a")) == ["/", "/new"]
+  expect tab.is_visible("Home") and tab.is_visible("Opening hours")
+  for button in ["Copy out", "Netlify", "Copy the list"] { tab.click(button) }
+  expect tab.has_text(css(".alert"), "has 1 dead end and 0 chains.")
+  expect tab.copied() == "/card /new 301\n/flyer /lost 301\n/old /new 301\n"
+}
+
+test "a crawler's missing page can't be a replacement" {
+  tab = crawled()
+  tab.click("Start the register")
+  tab.visit("/?view=pages")
+  for button in ["Select /new", "Retire…"] { tab.click(button) }
+  tab.type("Replacement for /new", "/lost")
+  expect tab.is_visible("/lost doesn't lead to a live page.") and tab.is_disabled("Retire")
+}
+
+test "a later report that a page is missing doesn't take it away" {
+  tab = crawled()
+  for button in ["Start the register", "Paste in"] { tab.click(button) }
+  fill(tab, "Pages", "URL,status\n/new,404\n/shop,200")
+  expect tab.is_visible("1 line will be left out.")
+  expect tab.is_visible("Pages, line 2: Status 404 says that this page is missing.")
+  tab.click("Add to the register")
+  tab.visit("/?view=pages")
+  expect tab.texts(css("tbody a")) == ["/", "/new", "/shop"]
+  tab.visit("/?trace=/card")
+  expect tab.texts(css(".journey a")) == ["/card", "/new"]
+  expect tab.is_visible("Visitors arrive after 1 forward.")
+}
