@@ -1,0 +1,107 @@
+// Draws reports with their columns in any order, in each way of writing them, and works out from
+// the rows themselves what pasting them should give.
+import ./paste { Lists, Reading }
+import ./site { Site }
+
+type Meaning = ok | unsaid | doubtful | permanent | temporary | missing
+
+table Status | cell: Str              | meaning: Meaning {
+  ok         | "200"                  | :ok
+  blank      | ""                     | :unsaid
+  word       | "Published"            | :unsaid
+  fraction   | "404.5"                | :unsaid
+  no_answer  | "0"                    | :doubtful
+  unchanged  | "304"                  | :doubtful
+  locked     | "403"                  | :doubtful
+  down       | "503"                  | :doubtful
+  huge       | "99999999999999999999" | :doubtful
+  moved      | "301"                  | :permanent
+  permanent  | "308"                  | :permanent
+  found      | "302"                  | :temporary
+  see_other  | "303"                  | :temporary
+  temporary  | "307"                  | :temporary
+  not_found  | "404"                  | :missing
+  padded     | " 404 "                | :missing
+  gone       | "410"                  | :missing
+}
+
+// Most of these could be mistaken for a status, an address, a heading or the end of a column.
+const titles: List<Text> = [
+  "Tea", "", "404", "Status", "Tea, cake", `5" nails`, `"Big" sale`, "example.org",
+  "Node.js/Express guide", "Read / write",
+]
+
+const path_endings: List<Text> = ["", " report.pdf", ",2"]
+const status_headings: List<Text> = ["Status Code", "HTTP STATUS", "code", "Status", "Visits"]
+const title_headings: List<Text> = ["TITLE", "Title 1", "page title", "Content Type"]
+
+data Row { status: Status, count: Status, title_pick: u8, path_pick: u8 }
+
+data Layout {
+  has_tabs: Bool,
+  quotes_all: Bool,
+  status_pick: u8,
+  title_pick: u8,
+  column_order: [u8; 5],
+}
+
+fn Row.title(self) -> Text { titles[@title_pick % titles.size] }
+
+fn Row.path(self, index: Int) -> Text { "/p{index}{path_endings[@path_pick % path_endings.size]}" }
+
+// Each heading that counts comes with the next in rank, which doesn't.
+fn Layout.heading(self) -> Text {
+  (status, title) = (@status_pick % 4, @title_pick % 3)
+  @write(["URL"] + status_headings[status..status + 2] + title_headings[title..title + 2])
+}
+
+fn Layout.write(self, cells: [Text]) -> Text {
+  order = List.filled_by(5, i => i).sorted_by(i => @column_order[i])
+  order.map(i => @quoted(cells[i])).join(if @has_tabs { "\t" } else { "," })
+}
+
+fn Layout.quoted(self, cell: Str) -> Text {
+  needs_quotes = @quotes_all or (cell.has(',') and not @has_tabs)
+  if needs_quotes { `"` + cell.replace(`"`, `""`) + `"` } else { cell }
+}
+
+// Says "none", or else whether the row was "kept" or left "out", and then the remark.
+fn remark_on(reading: Reading, index: Int) -> (Text, Text) {
+  remark = reading.remarks.first_where(it => it.line_number == index + 2) else return ("none", "")
+  (if remark.is_left_out { "out" } else { "kept" }, remark.message)
+}
+
+test "a report's pages are just its rows that haven't moved or gone missing" (
+  layout: Layout,
+  rows: List<Row>,
+) {
+  var lines: List<Text> = [layout.heading()], live_pages = List<(Text, Text)>()
+  for i, row in rows {
+    lines.push(layout.write([
+      row.path(i),
+      row.status.cell,
+      row.count.cell,
+      row.title(),
+      "text/html",
+    ]))
+    if row.status.meaning is :ok | :unsaid | :doubtful {
+      live_pages.push((row.path(i), row.title()))
+    }
+  }
+
+  reading = paste.read(Site("example.org"), Lists { pages: lines.join("\n") })
+  expect reading.site.pages.map((path, page) => (unescaped(path), page.title)) == live_pages
+  expect reading.remarks.all(it => it.line_number > 1)
+  for i, row in rows {
+    (verdict, message) = remark_on(reading, i)
+    expect verdict == match row.status.meaning {
+      :ok | :unsaid => "none"
+      :doubtful => "kept"
+      :permanent | :temporary | :missing => "out"
+    }
+
+    expect verdict == "none" or message.contains(row.status.cell.trim())
+  }
+}
+
+fn unescaped(path: Str) -> Text { path.replace("%20", " ").replace("%2C", ",") }
