@@ -50,6 +50,22 @@ The claims are in forwards.stet, site.stet and changes.stet, in site/src/rules. 
 - Saving, backups, Undo, and keeping two tabs in step.
 - The text that's copied out. It's compared with lists written by hand, and hasn't been run on a real Apache, nginx or Netlify.
 
+### Pasting a report
+
+In Pages, paste a report with its heading line. **With no heading line, a number could be a count, so it isn't taken as a status:** `/a,404,Tea` is a live page titled Tea.
+
+A heading line has columns (tabs or commas, quoted or not), no address, and at least one of these headings, whatever its capitals. Of several of one kind, the first in this order counts.
+
+- For the status: Status Code, HTTP Status, Code, Status.
+- For the title: Title, Title 1, Page Title.
+
+It gets no remark, and governs the lines with columns below it, until the next heading line. It may start with `#`, which otherwise begins a comment. Only a whole number in the status column is a status, and numbers in other columns then say nothing about it. A line with no status is judged by the other rules alone.
+
+- A page with status 301, 302, 303, 307, 308, 404 or 410 is left out, with a remark. It makes no forward, and takes away no page that's already registered.
+- A page with any other status but 200 may only be locked or down, so it's kept, with a remark.
+- A new page's title is what its title column holds, even a number, an address or nothing. With no such column, it's the first that holds other text.
+- If a quote that isn't closed on its line hides a row's status, the row is left out, with a remark.
+
 ### Other things that you may notice
 
 - `www.`, a final slash and percent-escapes don't make an address different, but capital letters in its path do. A register has one domain.

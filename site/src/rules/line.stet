@@ -3,17 +3,45 @@
 import csv
 import unicode
 import ./address
+import ./heading { Heading }
 
 // `written` is an address as it was pasted, and `path` is its one spelling.
 pub data Found { written: Text, path: Text }
-pub data Line { addresses: List<Found>, words: List<Text>, has_columns: Bool }
 
-pub fn read(text: Str, domain: Str) -> Line {
-  columns = split_columns(text, domain)
-  var line = Line { addresses: [], words: [], has_columns: columns is not none }
-  for part in columns else text.words().list().map(word => "{word}") {
+pub data Line {
+  addresses: List<Found> = [],
+  words: List<Text> = [],
+  has_columns: Bool,
+  // The rest are known only for a line that a heading governs.
+  title: Text? = none,
+  status: Text? = none,
+  is_status_cut_off: Bool = false,
+}
+
+// Reads one list from the top, and remembers the last heading line that it passed.
+pub data Reader { domain: Text, takes_headings: Bool, heading: Heading? = none }
+
+// Returns none for a heading line, a blank line or a comment.
+pub fn Reader.read(edit self, text: Str) -> Line? {
+  // This comes before comments, since a report's first column may be headed "#".
+  if @takes_headings and Heading.read(text, @domain) is some(found) {
+    @heading = found
+    return none
+  }
+
+  if text.is_blank() or text.trim().starts_with("#") { return none }
+  columns = @heading?.split_row(text, @domain) else split_columns(text, @domain)
+  var line = Line { has_columns: columns is not none }
+  if @heading is some(above) and columns is some(cells) {
+    line.title = above.title_in(cells)
+    line.status = above.status_in(cells)
+    line.is_status_cut_off = above.is_status_cut_off(text, cells)
+  }
+
+  for column, part in columns else text.words().list().map(word => "{word}") {
     written = unicode.trim(part)
-    if address.parse(written, domain) is some(path) {
+    is_title = line.has_columns and @heading?.title_column == column
+    if not is_title and address.parse(written, @domain) is some(path) {
       line.addresses.push(Found { written, path })
     } else if not written.is_empty() {
       line.words.push(written)
@@ -23,9 +51,10 @@ pub fn read(text: Str, domain: Str) -> Line {
   line
 }
 
-// The title or note that goes with the line's addresses. A column that's only a number is taken to
-// be a crawler's status code or count.
+// The title or note that goes with the line's addresses. Unless it's the title column, a column
+// that's only a number is taken to be a crawler's status code or count.
 pub fn Line.label(self) -> Text {
+  if @title is some(title) { return title }
   if @has_columns {
     @words.first_where(word => word.to_int() is none) else ""
   } else {

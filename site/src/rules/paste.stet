@@ -43,8 +43,9 @@ pub fn Lists.text(self, kind: Kind) -> Str {
 
 // The site's domain, if its pages were pasted as whole URLs.
 pub fn Lists.guess_domain(self) -> Text? {
+  var reader = line.Reader { domain: "", takes_headings: true }
   for text in @pages.lines() {
-    if line.read(text, "").addresses.first() is some(found) {
+    if reader.read(text)?.addresses.first() is some(found) {
       return address.parse_domain(found.path)
     }
   }
@@ -55,10 +56,11 @@ pub fn Lists.guess_domain(self) -> Text? {
 pub fn read(take site: Site, lists: Lists) -> Reading {
   var remarks = List<Remark>()
   for kind in Kind.all {
+    var reader = line.Reader { domain: site.domain, takes_headings: kind is :pages }
     for index, text in lists.text(kind).lines() {
-      if text.is_blank() or text.trim().starts_with("#") { continue }
+      pasted = reader.read(text) else continue
       line_number = index + 1
-      caveat = add_line(edit site, kind, line.read(text, site.domain)) catch e {
+      caveat = add_line(edit site, kind, pasted) catch e {
         message = match e {
           Refusal(refusal) => refusal.message()
           Unreadable(unreadable) => unreadable.why
@@ -79,12 +81,24 @@ pub fn read(take site: Site, lists: Lists) -> Reading {
 
 // Returns a caveat if the line was kept, but not quite as it was written.
 fn add_line(edit site: Site, kind: Kind, pasted: Line) -> Text? {
+  // A row that has moved or is missing never becomes a live page, and in Pages it changes nothing.
+  spec is_gone = pasted.status is some("301" | "302" | "303" | "307" | "308" | "404" | "410")
+  claim if is_gone {
+    every path, _ in site.pages { (old site.pages).has(path) }
+  }
+
+  claim if is_gone and kind is :pages { fails and identical(site, old site) }
+
   if pasted.addresses.is_empty() {
     fail Unreadable { why: "There's no address here. One starts with / or https://." }
   }
 
+  if pasted.is_status_cut_off {
+    fail Unreadable { why: "A quote isn't closed on this line, so its status can't be read." }
+  }
+
   match kind {
-    :pages => add_page(edit site, pasted)
+    :pages => return add_page(edit site, pasted)
     :redirects => return add_redirect(edit site, pasted)
     :links => add_link(edit site, pasted)
     :printed => return add_printed(edit site, pasted)
@@ -93,9 +107,21 @@ fn add_line(edit site: Site, kind: Kind, pasted: Line) -> Text? {
   none
 }
 
-fn add_page(edit site: Site, pasted: Line) {
+fn add_page(edit site: Site, pasted: Line) -> Text? {
+  if pasted.status is some(status) {
+    if status is "301" | "302" | "303" | "307" | "308" {
+      fail Unreadable { why: "Status {status} says that this page has moved." }
+    }
+
+    if status is "404" | "410" {
+      fail Unreadable { why: "Status {status} says that this page is missing." }
+    }
+  }
+
   path = exact_path(pasted.addresses[0])
   if not site.pages.has(path) { site.add_page(path, pasted.label()) }
+  if pasted.status == "200" { return none }
+  "This page is kept, but with status {try pasted.status} it may be locked or down."
 }
 
 fn add_redirect(edit site: Site, pasted: Line) -> Text? {

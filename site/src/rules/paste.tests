@@ -97,3 +97,75 @@ test "with no heading line, a number could be a count" {
   reading = pasted(Lists { pages: "/a,404,Tea" })
   expect titles_of(reading.site) == ["/a (Tea)"] and reading.remarks.is_empty()
 }
+
+test "a heading governs the lines with columns below it, until the next heading" {
+  pages = """
+    /a,404,Tea
+    URL,Status
+    /b,404
+
+    # Added by hand
+    /c Tea, cake
+    /d\t404\t1,200
+    Address,Visits
+    /e,404
+    Title\tURL
+    404\t/f
+    \t/g h.pdf
+    """
+  reading = pasted(Lists { pages })
+  expect titles_of(reading.site) == ["/a (Tea)", "/c (Tea, cake)", "/f (404)", "/g%20h.pdf ()"]
+  expect reading.remarks.map(it => it.line_number) == [3, 7, 8, 9]
+}
+
+test "a line with an address, or with no columns, isn't a heading" {
+  first = each("/x,Status", "Status", "URL Status", `"URL,Status"`)
+  expect pasted(Lists { pages: "{first}\n/a,404\n404,/b" }).site.pages
+    .keys()
+    .ends_with(["/a", "/b"])
+}
+
+test "a heading may start with # or a byte order mark, or have spaces around its quotes" {
+  first = each("#,URL,Status", "\u{feff}Row,URL,Status", `"Row", "URL", "Status" `)
+  expect remarks_of(pasted(Lists { pages: "{first}\r\n1,/a,404\r\n" }))
+    == ["2 out: Status 404 says that this page is missing."]
+}
+
+test "an untidy row's status is still found" {
+  row = each(
+    `/a,"Big,404`,
+    `/a,"1,200,000",404,"Not`,
+    "/a,Tea\tcake,404",
+    "/a,Tea,0404",
+    "/a?b,Tea,404",
+    "/a b, Tea, 404, 7",
+  )
+  expect remarks_of(pasted(Lists { pages: "URL,Title,Status\n{row}" }))
+    == ["2 out: Status 404 says that this page is missing."]
+}
+
+test "a row whose status may be on its next line is left out" {
+  reading = pasted(Lists { pages: "URL,Title,Status\n/a,\"Not\nfound\",404\n/b" })
+  expect titles_of(reading.site) == ["/b ()"]
+  expect remarks_of(reading)[0]
+    == "2 out: A quote isn't closed on this line, so its status can't be read."
+}
+
+test "a page stays live when another spelling of it has moved" {
+  rows = each("/a,301\n/a/,200", "/a/,200\n/a,301")
+  expect pasted(Lists { pages: "URL,Status\n{rows}" }).site.pages.keys() == ["/a"]
+}
+
+test "a title is found among the other columns only if there's no title column" {
+  pages = "URL,Status,Name\n/a,200,Tea\nURL,Type,Title\n/b,text/html"
+  expect titles_of(pasted(Lists { pages }).site) == ["/a (Tea)", "/b ()"]
+}
+
+test "links and printed links have no heading lines" {
+  reading = pasted(Lists { links: "From,To,Status", printed: "URL,Status,Title\n/a,404,1984,Mug" })
+  expect reading.remarks.map(it => it.line_number) == [1, 1]
+  expect reading.site.printed.get("/a") == "Mug"
+}
+
+expect Lists { pages: "Title,URL\nNode.js/Express,https://example.org/a" }.guess_domain()
+  == "example.org"

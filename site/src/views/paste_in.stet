@@ -14,7 +14,7 @@ var typed_domain = ""
 var starts_over = false
 
 table hint(kind: Kind) -> Str {
-  :pages     => "Each line has a live page's address, and its title if you have it."
+  :pages     => "Each line has a live page's address, and its title if you have it. With a report, paste its heading line too, so that statuses and titles can be read."
   :redirects => "Each line has an old address and then its new one."
   :links     => "Each line has a page and then an address that it links to."
   :printed   => "Each line has a short link, its target if that's new, and where it's printed."
@@ -133,11 +133,17 @@ view Remarks(remarks: [Remark]) {
 
   left_out = remarks.count(remark => remark.is_left_out)
 
-  altered = remarks.size - left_out
+  // A page that's kept has a remark only for its status, and isn't altered.
+  doubtful = remarks.count(remark => remark.kind is :pages and not remark.is_left_out)
+
+  altered = remarks.size - left_out - doubtful
 
   <div class="remarks">
     <b>
       if left_out > 0 { "{left_out.with_noun("line", "lines")} will be left out. " }
+      if doubtful > 0 {
+        "{doubtful.with_noun("page", "pages")} may be locked or down. "
+      }
       if altered > 0 { "{altered.with_noun("line", "lines")} will be altered." }
     </b>
     <ul tabindex="0">

@@ -113,3 +113,11 @@ test "a later report that a page is missing doesn't take it away" {
   expect tab.texts(css(".journey a")) == ["/card", "/new"]
   expect tab.is_visible("Visitors arrive after 1 forward.")
 }
+
+test "a page that may be locked isn't counted as left out or altered" {
+  tab = open_tab("/?view=paste")
+  fill(tab, "Pages", "URL,Status\n/a,403\n/b,500\n/c,410")
+  fill(tab, "Redirects", "/d /a 302")
+  expect tab.texts(css(".remarks > b"))
+    == ["1 line will be left out. 2 pages may be locked or down. 1 line will be altered."]
+}

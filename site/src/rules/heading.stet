@@ -1,0 +1,88 @@
+// A report's heading line, which says where the rows below it have their status and their title.
+import csv
+import unicode
+import ./address
+
+// Of several in one line, the first in this order counts.
+const status_names: List<Text> = ["status code", "http status", "code", "status"]
+const title_names: List<Text> = ["title", "title 1", "page title"]
+
+pub type Heading {
+  separator: csv.Separator,
+  column_count: Size,
+  pub readonly status_column: Size?,
+  pub readonly title_column: Size?,
+}
+
+// Returns none if the text isn't a heading line.
+pub fn Heading.read(text: Str, domain: Str) -> Heading? {
+  separator: csv.Separator = if text.trim().has('\t') { '\t' } else { ',' }
+  if not text.has(separator) { return none }
+  cells = split_cells(text, separator)
+  if cells.any(cell => address.parse(cell, domain) is not none) { return none }
+  names = cells.map(cell => unicode.trim(cell).lower_ascii())
+  status_column = status_names.filter_map(name => names.find(name)).first()
+  title_column = title_names.filter_map(name => names.find(name)).first()
+  if status_column is none and title_column is none { return none }
+  Heading { separator, column_count: cells.size, status_column, title_column }
+}
+
+// Returns none for plain text such as "/cafe Tea, cake". A row may have a space in its address too,
+// so it's also known by its status, or by having the heading's shape and not the spacing of prose.
+pub fn Heading.split_row(self, text: Str, domain: Str) -> List<Text>? {
+  other: csv.Separator = if @separator == ',' { '\t' } else { ',' }
+  for separator in [@separator, other] {
+    cells = split_cells(text, separator)
+    found = cells.filter(cell => address.parse(cell, domain) is not none)
+    if cells.size < 2 or found.any(cell => cell.trim().has('\t')) { continue }
+    has_same_shape = separator == @separator
+      and cells.size == @column_count
+      and not cells[1..].all(cell => cell.starts_with(" "))
+    if has_same_shape
+        or @status_in(cells) is not none
+        or found.any(cell => not cell.trim().has(' ')) {
+      return cells
+    }
+  }
+
+  none
+}
+
+// A status is kept as its digits, since a whole number of any size is one.
+pub fn Heading.status_in(self, cells: [Text]) -> Text? {
+  cell = unicode.trim(try cells.get(try @status_column))
+  if cell.is_empty() or not cell.bytes.all(c => c.is_digit()) { return none }
+  if cell.to_int() is some(number) { "{number}" } else { cell }
+}
+
+pub fn Heading.title_in(self, cells: [Text]) -> Text? {
+  unicode.trim(cells.get(try @title_column) else "")
+}
+
+// A quoted cell may run on to the next line, and take the row's status with it.
+pub fn Heading.is_status_cut_off(self, text: Str, cells: [Text]) -> Bool {
+  column = @status_column else return false
+  opened = cells.find_where(cell => cell.trim().starts_with(`"`)) else return false
+  opened < column and text.bytes.count(c => c == '"') % 2 == 1 and @status_in(cells) is none
+}
+
+// A stray quote in a title mustn't hide the row's status, so this never refuses a line. From a quote
+// that isn't closed onward, every separator divides it.
+fn split_cells(text: Str, separator: csv.Separator) -> List<Text> {
+  if parse_cells(text, separator) is some(cells) { return cells }
+  if text.bytes.find_last_bytes([separator, '"']) is some(at)
+    and parse_cells(text[..at], separator) is some(cells) {
+    return cells + text[at + 1..].split(separator).list().map(cell => "{cell}")
+  }
+
+  text.split(separator).list().map(cell => "{cell}")
+}
+
+fn parse_cells(text: Str, separator: csv.Separator) -> List<Text>? {
+  leniency = csv.Leniency { quotes: :allow_stray, trim_around_quotes: true }
+  rows = csv.rows(csv.repair(text, separator, leniency), separator) catch csv.ParseError(_) {
+    return none
+  }
+
+  rows.first()
+}
