@@ -169,3 +169,22 @@ test "links and printed links have no heading lines" {
 
 expect Lists { pages: "Title,URL\nNode.js/Express,https://example.org/a" }.guess_domain()
   == "example.org"
+
+test "only a redirect's status column says whether it's a redirect, and of which kind" {
+  redirects = """
+    from,to,hits,status
+    /a,/new,302,301
+    /b,/new,5,303
+    /app,/new,9,200
+    /gone,/new,1,410
+    /d,/new,307,
+    """
+  reading = pasted(Lists { pages: "/new", redirects })
+  expect reading.site.forwards.targets.map((from, to) => "{from} {to}")
+    == ["/a /new", "/b /new", "/d /new"]
+  expect remarks_of(reading) == [
+    "3 kept: This temporary redirect is kept as a permanent one.",
+    "4 out: Status 200 says that this isn't a redirect.",
+    "5 out: Status 410 says that this isn't a redirect.",
+  ]
+}
