@@ -49,6 +49,14 @@ fn Row.title(self) -> Text { titles[@title_pick % titles.size] }
 
 fn Row.path(self, index: Int) -> Text { "/p{index}{path_endings[@path_pick % path_endings.size]}" }
 
+fn Row.cells(self, index: Int) -> List<Text> {
+  [@path(index), @status.cell, @count.cell, @title(), "text/html"]
+}
+
+fn Layout.separator(self) -> Text {
+  if @has_tabs { "\t" } else { "," }
+}
+
 // Each heading that counts comes with the next in rank, which doesn't.
 fn Layout.heading(self) -> Text {
   (status, title) = (@status_pick % 4, @title_pick % 3)
@@ -57,13 +65,15 @@ fn Layout.heading(self) -> Text {
 
 fn Layout.write(self, cells: [Text]) -> Text {
   order = List.filled_by(5, i => i).sorted_by(i => @column_order[i])
-  order.map(i => @quoted(cells[i])).join(if @has_tabs { "\t" } else { "," })
+  order.map(i => @quoted(cells[i])).join(@separator())
 }
 
 fn Layout.quoted(self, cell: Str) -> Text {
   needs_quotes = @quotes_all or (cell.has(',') and not @has_tabs)
   if needs_quotes { `"` + cell.replace(`"`, `""`) + `"` } else { cell }
 }
+
+fn unescaped(path: Str) -> Text { path.replace("%20", " ").replace("%2C", ",") }
 
 // Says "none", or else whether the row was "kept" or left "out", and then the remark.
 fn remark_on(reading: Reading, index: Int) -> (Text, Text) {
@@ -77,13 +87,7 @@ test "a report's pages are just its rows that haven't moved or gone missing" (
 ) {
   var lines: List<Text> = [layout.heading()], live_pages = List<(Text, Text)>()
   for i, row in rows {
-    lines.push(layout.write([
-      row.path(i),
-      row.status.cell,
-      row.count.cell,
-      row.title(),
-      "text/html",
-    ]))
+    lines.push(layout.write(row.cells(i)))
     if row.status.meaning is :ok | :unsaid | :doubtful {
       live_pages.push((row.path(i), row.title()))
     }
@@ -104,4 +108,28 @@ test "a report's pages are just its rows that haven't moved or gone missing" (
   }
 }
 
-fn unescaped(path: Str) -> Text { path.replace("%20", " ").replace("%2C", ",") }
+test "a report's forwards are just its rows with a redirect's status, or with none" (
+  layout: Layout,
+  rows: List<Row>,
+) {
+  var lines: List<Text> = ["{layout.heading()}{layout.separator()}To"]
+  var forwards = List<(Text, Text)>()
+  for i, row in rows {
+    lines.push("{layout.write(row.cells(i))}{layout.separator()}{layout.quoted("/new{i}")}")
+    if row.status.meaning is :permanent | :temporary | :unsaid {
+      forwards.push((row.path(i), "/new{i}"))
+    }
+  }
+
+  reading = paste.read(Site("example.org"), Lists { redirects: lines.join("\n") })
+  expect reading.site.forwards.targets.map((from, to) => (unescaped(from), to)) == forwards
+  expect reading.remarks.all(it => it.line_number > 1)
+  for i, row in rows {
+    (verdict, message) = remark_on(reading, i)
+    expect match row.status.meaning {
+      :permanent | :unsaid => verdict == "none"
+      :temporary => verdict == "kept" and message.contains("temporary")
+      :ok | :doubtful | :missing => verdict == "out" and message.contains(row.status.cell.trim())
+    }
+  }
+}
