@@ -52,7 +52,7 @@ The claims are in forwards.stet, site.stet and changes.stet, in site/src/rules. 
 
 ### Pasting a report
 
-In Pages, paste a report with its heading line. **With no heading line, a number could be a count, so it isn't taken as a status:** `/a,404,Tea` is a live page titled Tea.
+In Pages and Redirects, paste a report with its heading line. **With no heading line, a number could be a count, so no line is left out for one:** `/a,404,Tea` is a live page titled Tea, and `/a,/b,410` is a forward. A 302 or 307 beside a redirect only earns a remark.
 
 A heading line has columns (tabs or commas, quoted or not), no address, and at least one of these headings, whatever its capitals. Of several of one kind, the first in this order counts.
 
@@ -64,6 +64,7 @@ It gets no remark, and governs the lines with columns below it, until the next h
 - A page with status 301, 302, 303, 307, 308, 404 or 410 is left out, with a remark. It makes no forward, and takes away no page that's already registered.
 - A page with any other status but 200 may only be locked or down, so it's kept, with a remark.
 - A new page's title is what its title column holds, even a number, an address or nothing. With no such column, it's the first that holds other text.
+- A redirect with 301 or 308 is kept. One with 302, 303 or 307 is kept as permanent, with a remark. Any other status leaves it out, with a remark.
 - If a quote that isn't closed on its line hides a row's status, the row is left out, with a remark.
 
 ### Other things that you may notice

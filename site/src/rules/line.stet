@@ -14,6 +14,7 @@ pub data Line {
   has_columns: Bool,
   // The rest are known only for a line that a heading governs.
   title: Text? = none,
+  has_status_column: Bool = false,
   status: Text? = none,
   is_status_cut_off: Bool = false,
 }
@@ -34,6 +35,7 @@ pub fn Reader.read(edit self, text: Str) -> Line? {
   var line = Line { has_columns: columns is not none }
   if @heading is some(above) and columns is some(cells) {
     line.title = above.title_in(cells)
+    line.has_status_column = above.status_column is not none
     line.status = above.status_in(cells)
     line.is_status_cut_off = above.is_status_cut_off(text, cells)
   }

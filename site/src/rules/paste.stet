@@ -16,6 +16,15 @@ pub data Remark { kind: Kind, line_number: Size, message: Text, is_left_out: Boo
 pub data Reading { site: Site, remarks: List<Remark> }
 
 type Unreadable { why: Text }
+type Meaning = ok | permanent | temporary | missing | doubtful
+
+table meaning_of(status: Str) -> Meaning {
+  "200"                   => :ok
+  "301" or "308"          => :permanent
+  "302" or "303" or "307" => :temporary
+  "404" or "410"          => :missing
+  else                    => :doubtful
+}
 
 const redirect_words: List<Text> = [
   "redirect", "permanent", "to", "->", "=>", "→", "301", "301!", "308",
@@ -56,7 +65,7 @@ pub fn Lists.guess_domain(self) -> Text? {
 pub fn read(take site: Site, lists: Lists) -> Reading {
   var remarks = List<Remark>()
   for kind in Kind.all {
-    var reader = line.Reader { domain: site.domain, takes_headings: kind is :pages }
+    var reader = line.Reader { domain: site.domain, takes_headings: kind is :pages | :redirects }
     for index, text in lists.text(kind).lines() {
       pasted = reader.read(text) else continue
       line_number = index + 1
@@ -79,7 +88,7 @@ pub fn read(take site: Site, lists: Lists) -> Reading {
   Reading { site, remarks }
 }
 
-// Returns a caveat if the line was kept, but not quite as it was written.
+// Returns a caveat if the line was kept, but with a doubt or not quite as it was written.
 fn add_line(edit site: Site, kind: Kind, pasted: Line) -> Text? {
   // A row that has moved or is missing never becomes a live page, and in Pages it changes nothing.
   spec is_gone = pasted.status is some("301" | "302" | "303" | "307" | "308" | "404" | "410")
@@ -88,6 +97,12 @@ fn add_line(edit site: Site, kind: Kind, pasted: Line) -> Text? {
   }
 
   claim if is_gone and kind is :pages { fails and identical(site, old site) }
+
+  // A row whose status isn't a redirect's never becomes a forward.
+  claim if kind is :redirects
+      and pasted.status is not none | some("301" | "302" | "303" | "307" | "308") {
+    fails and identical(site, old site)
+  }
 
   if pasted.addresses.is_empty() {
     fail Unreadable { why: "There's no address here. One starts with / or https://." }
@@ -108,23 +123,28 @@ fn add_line(edit site: Site, kind: Kind, pasted: Line) -> Text? {
 }
 
 fn add_page(edit site: Site, pasted: Line) -> Text? {
+  var caveat: Text? = none
   if pasted.status is some(status) {
-    if status is "301" | "302" | "303" | "307" | "308" {
-      fail Unreadable { why: "Status {status} says that this page has moved." }
-    }
-
-    if status is "404" | "410" {
-      fail Unreadable { why: "Status {status} says that this page is missing." }
+    match meaning_of(status) {
+      :permanent | :temporary => fail Unreadable {
+        why: "Status {status} says that this page has moved.",
+      }
+      :missing => fail Unreadable { why: "Status {status} says that this page is missing." }
+      :ok => {}
+      :doubtful => caveat = "This page is kept, but with status {status} it may be locked or down."
     }
   }
 
   path = exact_path(pasted.addresses[0])
   if not site.pages.has(path) { site.add_page(path, pasted.label()) }
-  if pasted.status == "200" { return none }
-  "This page is kept, but with status {try pasted.status} it may be locked or down."
+  caveat
 }
 
 fn add_redirect(edit site: Site, pasted: Line) -> Text? {
+  if pasted.status is some(status) and meaning_of(status) is not :permanent | :temporary {
+    fail Unreadable { why: "Status {status} says that this isn't a redirect." }
+  }
+
   words = pasted.words.map(word => word.lower_ascii())
   is_plain =
     pasted.has_columns or words.all(word => redirect_words.has(word) or temporary_words.has(word))
@@ -133,7 +153,12 @@ fn add_redirect(edit site: Site, pasted: Line) -> Text? {
   }
 
   caveat = add_forward(edit site, exact_path(pasted.addresses[0]), pasted.addresses[1])
-  if not words.any(word => temporary_words.has(word)) { return caveat }
+
+  // Where there's a status column, a number in any other is only a count.
+  clues = words.filter(word => not pasted.has_status_column or word.to_int() is none)
+  is_temporary = pasted.status.map(meaning_of) is some(:temporary)
+    or clues.any(word => temporary_words.has(word))
+  if not is_temporary { return caveat }
   "This temporary redirect is kept as a permanent one. {caveat else ""}".trim()
 }
 

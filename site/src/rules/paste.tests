@@ -188,3 +188,23 @@ test "only a redirect's status column says whether it's a redirect, and of which
     "5 out: Status 410 says that this isn't a redirect.",
   ]
 }
+
+test "a redirect with no status may still say that it's temporary" {
+  redirects = each(
+    "From,To,Status\n/a,/b,temp",
+    "From,To,Type,Title\n/a,/b,302,Tea",
+    "From,To,Status\n/a /b 307",
+  )
+  expect remarks_of(pasted(Lists { redirects }))
+    == ["2 kept: This temporary redirect is kept as a permanent one."]
+}
+
+test "a row that's gone has its status given, though it has no target" {
+  expect remarks_of(pasted(Lists { redirects: "From,To,Code\n/a,,410" }))
+    == ["2 out: Status 410 says that this isn't a redirect."]
+}
+
+test "the heading of Pages doesn't govern Redirects" {
+  reading = pasted(Lists { pages: "URL,Title,Status", redirects: "/a,/b,410\n/c,/b,303" })
+  expect reading.site.forwards.targets.keys() == ["/a", "/c"] and reading.remarks.is_empty()
+}

@@ -121,3 +121,9 @@ test "a page that may be locked isn't counted as left out or altered" {
   expect tab.texts(css(".remarks > b"))
     == ["1 line will be left out. 2 pages may be locked or down. 1 line will be altered."]
 }
+
+test "the hints for Pages and Redirects ask for the heading line" {
+  tab = open_tab("/?view=paste")
+  tab.click(role(:tab, each("Pages", "Redirects")))
+  expect tab.has_text(css("[role=tabpanel] > p"), "paste its heading line too")
+}
