@@ -1,0 +1,41 @@
+import json
+import test_tabs { BrowserTab, css, open_tab }
+import ../rules/helpers { site_of }
+import ../rules/saved { Saved }
+
+with test_tabs
+
+const pattern_refusal = "A pattern isn't an address. Give one address, without * or /:."
+
+fn open_register(redirects: Str = "") -> BrowserTab {
+  tab = open_tab("/?view=forwards")
+  tab.store(:local, "register", json.encode(Saved(site_of(pages: "/new", redirects: redirects))))
+  tab.reload()
+  tab
+}
+
+test "a pattern can't be forwarded, or be a page's new address" {
+  (screen, button, fields) = each(
+    ("Forwards", "Add a forward…", [("Forward to", "/new"), ("Old address", "/old/*")]),
+    ("Pages", "Rename a section…", [("Current address", "/new"), ("New address", "/news/*")]),
+    ("Pages", "Rename a section…", [("Current address", "/new"), ("New address", "/news/:slug")]),
+  )
+  tab = open_register()
+  tab.click(css("nav a", text: screen))
+  tab.click(button)
+  for (field, text) in fields { tab.type(field, text) }
+  tab.press("enter")
+  expect tab.is_visible(pattern_refusal)
+  tab.click("Cancel")
+  expect tab.is_disabled("Undo")
+}
+
+test "a saved forward that was typed as a pattern still opens, and can be changed" {
+  tab = open_register(redirects: "/old/%2A /new")
+  tab.click("/old/%2A")
+  expect tab.texts(css(".journey a")) == ["/old/%2A", "/new"]
+  tab.click("Change this forward…")
+  tab.type("Forward to", "https://archive.example/*/old")
+  tab.click("Save forward")
+  expect tab.texts(css(".journey a")) == ["/old/%2A", "https://archive.example/*/old"]
+}
