@@ -39,3 +39,24 @@ test "a saved forward that was typed as a pattern still opens, and can be change
   tab.click("Save forward")
   expect tab.texts(css(".journey a")) == ["/old/%2A", "https://archive.example/*/old"]
 }
+
+test "every field that takes an address refuses a pattern on this site" {
+  (start, button, earlier, field) = each(
+    ("view=pages", "Add a page…", "", "Page address"),
+    ("view=pages", "Rename a section…", "", "Current address"),
+    ("view=pages", "Rename a section…", "Current address", "New address"),
+    ("view=forwards", "Add a forward…", "", "Old address"),
+    ("view=forwards", "Add a forward…", "Old address", "Forward to"),
+    ("view=printed", "Add a printed link…", "", "Printed address"),
+    ("view=printed", "Add a printed link…", "Printed address", "Forward to"),
+    ("trace=/about", "Retire this page…", "", "Replacement for /about"),
+    ("trace=/lost", "Choose a replacement…", "", "Replacement for /lost"),
+  )
+  tab = open_tab("/?{start}")
+  tab.click(button)
+  if not earlier.is_empty() { tab.type(earlier, "/learn") }
+  for pattern in ["/a/*", "/a*.html", " /a/:slug/b", "https://www.harbormuseum.example/*"] {
+    tab.type(field, pattern)
+    expect tab.is_visible(pattern_refusal) and tab.is_disabled(css(".change button.primary"))
+  }
+}

@@ -208,3 +208,27 @@ test "the heading of Pages doesn't govern Redirects" {
   reading = pasted(Lists { pages: "URL,Title,Status", redirects: "/a,/b,410\n/c,/b,303" })
   expect reading.site.forwards.targets.keys() == ["/a", "/c"] and reading.remarks.is_empty()
 }
+
+test "a pattern on this site never becomes a page, a printed link or either end of a forward" {
+  pattern = each("/a/*", "/a*.html", "/a/:splat", "https://example.org/*?b")
+  (lists, printed) = each(
+    (Lists { pages: pattern }, ""),
+    (Lists { redirects: "{pattern} /b" }, ""),
+    (Lists { redirects: "/b {pattern}" }, ""),
+    (Lists { printed: pattern }, ""),
+    (Lists { printed: "{pattern} /b" }, ""),
+    (Lists { printed: "tiny.example/b {pattern}" }, ""),
+    (Lists { printed: "/b {pattern}" }, "/b"),
+  )
+  reading = pasted(lists)
+  expect reading.site.pages.is_empty() and reading.site.forwards.targets.is_empty()
+  expect reading.site.printed.keys().join(" ") == printed
+  expect reading.remarks is [only]
+    and only.message.contains("A pattern can't be registered.")
+    and only.is_left_out == printed.is_empty()
+}
+
+test "a star in a target's query, or on another website, isn't taken for a pattern" {
+  site = pasted(Lists { redirects: "/a /find?q=*\n/b https://archive.example/*/b" }).site
+  expect site.forwards.targets.values() == ["/find", "https://archive.example/*/b"]
+}

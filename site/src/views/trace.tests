@@ -42,3 +42,14 @@ test "a journey follows the changes that are made from it" {
   tab.click("Save forward")
   expect tab.texts(css(".journey a")) == ["/open", "/visit/access"]
 }
+
+test "a pattern has no journey, so no forward or page is offered for it" {
+  tab = open_tab("/?trace={each("/events/*", "/events/:slug")}")
+  expect tab.is_visible("A pattern isn't an address. Give one address, without * or /:.")
+  expect tab.count(css(".trace button")) == 1
+}
+
+test "a star in a query, or on another website, isn't taken for a pattern" {
+  expect open_tab("/?trace=/visit%3Fq=*").is_visible("Visitors arrive.")
+  expect open_tab("/?trace=other.example/*").is_visible("Visitors leave for another website.")
+}
