@@ -17,17 +17,14 @@ It's written in Stet, whose pages are experimental. It has been tried only in Ch
     stet test --thorough --scripts    # runs the tests, some of them in Chromium
     stet release                      # writes the site to site/dist
 
-## Open questions
-
-The brief leaves these open, so this is what the page does for now.
-
-- **Can a replacement be on another website?** Yes, even for a printed link. The page can't check that site, and takes it to work.
-- **Are `/p?id=4` and `/old/*` addresses?** No. A pasted page or redirect like those is left out with a remark, so keep such redirects on your server. A pasted target on your own site loses its `?…` or `#…`, also with a remark.
-- **Can a link stop being printed?** Yes, through a dialog of its own, after which it's no longer protected.
-
 ## The rules
 
 An address *works* if following its forwards ends at a live page or at another website.
+
+- **A replacement can be on another website,** even for a printed link. The page can't check that site, and takes it to work.
+- **`/p?id=4` and `/old/*` aren't addresses.** A pasted page or redirect like those is left out with a remark, so keep such redirects on your server. A pasted target on your own site loses its `?…` or `#…`, also with a remark.
+- **Every dialog refuses a pattern on your site,** which is a path with `*` or `/:`, and says why. One can't be traced, or pasted as a target or a printed link, either. A link between pages is taken as it's written, since that's where a click goes. A saved address such as `/old/%2A` stays until you remove it.
+- **A link can stop being printed,** through a dialog of its own, after which it's no longer protected.
 
 ### Proved
 

@@ -32,6 +32,16 @@ pub fn parse_domain(typed: Str) -> Text? {
 // addresses.
 pub fn has_ending(typed: Str) -> Bool { typed.has('?') or typed.has('#') }
 
+pub const pattern_refusal = "A pattern isn't an address. Give one address, without * or /:."
+
+// Whether `parsed` is a path on this site that was typed as a pattern, such as "/old/*" or
+// "/news/:slug". `parse` escapes those signs, which gives a path that nobody visits.
+pub fn is_pattern(typed: Str, parsed: Str) -> Bool {
+  parsed.starts_with("/") and has_wildcard(without_ending(typed))
+}
+
+pub fn has_wildcard(typed: Str) -> Bool { typed.has('*') or typed.contains("/:") }
+
 // "/news" holds itself and "/news/may", but not "/newsletter".
 pub fn is_within(path: Str, section: Str) -> Bool {
   section == "/" or path == section or path.starts_with("{section}/")
@@ -82,9 +92,11 @@ fn is_host(host: Str) -> Bool {
 
 fn without_www(host: Str) -> Text { host.strip_prefix("www.") else host }
 
+fn without_ending(text: Str) -> Str { text.cut('#').0.cut('?').0 }
+
 fn tidy_path(text: Str) -> Text {
   var parts = List<Text>()
-  for part in text.cut('#').0.cut('?').0.split('/') {
+  for part in without_ending(text).split('/') {
     match tidy_segment(part) {
       "" | "." => continue
       ".." => _ = parts.pop()

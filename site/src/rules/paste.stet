@@ -26,6 +26,8 @@ table meaning_of(status: Str) -> Meaning {
   else                    => :doubtful
 }
 
+const pattern_remark = "A pattern can't be registered. Give each address a line."
+
 const redirect_words: List<Text> = [
   "redirect", "permanent", "to", "->", "=>", "→", "301", "301!", "308",
 ]
@@ -163,6 +165,7 @@ fn add_redirect(edit site: Site, pasted: Line) -> Text? {
 }
 
 fn add_forward(edit site: Site, from: Text, to: line.Found) -> Text? {
+  refuse_pattern(to)
   if site.forwards.targets.get(from) != to.path { site.add_forward(from, to.path) }
   if is_outside(to.path) or not address.has_ending(to.written) { return none }
   "This forwards to {to.path}, without the part after ? or #."
@@ -183,22 +186,30 @@ fn add_printed(edit site: Site, pasted: Line) -> Text? {
 
   // Another service's short link can't be changed from here, so its target is what has to last.
   if is_outside(link.path) and target is some(to) {
+    refuse_pattern(to)
     site.mark_printed(to.path, "{pasted.label()} (as {link.written})".trim())
     return none
   }
 
+  refuse_pattern(link)
   site.mark_printed(link.path, pasted.label())
-  add_forward(edit site, link.path, try target) catch Refusal(refusal) {
-    return "This is registered without its forward. {refusal.message()}"
+  add_forward(edit site, link.path, try target) catch e {
+    why = match e {
+      Refusal(refusal) => refusal.message()
+      Unreadable(unreadable) => unreadable.why
+    }
+
+    return "This is registered without its forward. {why}"
   }
+}
+
+fn refuse_pattern(found: line.Found) {
+  if address.is_pattern(found.written, found.path) { fail Unreadable { why: pattern_remark } }
 }
 
 // A pattern or a query would be mistaken for the plain path that it starts with.
 fn exact_path(found: line.Found) -> Text {
-  if found.written.has('*') or found.written.contains("/:") {
-    fail Unreadable { why: "A pattern can't be registered. Give each address a line." }
-  }
-
+  if address.has_wildcard(found.written) { fail Unreadable { why: pattern_remark } }
   if address.has_ending(found.written) {
     fail Unreadable {
       why: "An address with ? or # can't be registered, since only paths are told apart.",

@@ -38,7 +38,9 @@ pub view TraceBox() {
 }
 
 pub view TraceSheet(typed: Str) {
-  live start = address.parse(typed, register.site.domain)
+  live parsed = address.parse(typed, register.site.domain)
+  live is_pattern = @parsed is some(path) and address.is_pattern(typed, path)
+  live start = if @is_pattern { none } else { @parsed }
 
   <dialog.Sheet
     side={:right}
@@ -57,6 +59,8 @@ pub view TraceSheet(typed: Str) {
       <Journey route={route}/>
       <TraceActions route={route}/>
       <Arrivals route={route} key={route.end}/>
+    } else if @is_pattern {
+      <p class="alert">{address.pattern_refusal}</p>
     } else {
       <p class="alert">"That isn't an address. One starts with / or https://."</p>
     }
