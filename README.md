@@ -35,12 +35,15 @@ An address *works* if following its forwards ends at a live page or at another w
 - **No change breaks a printed link that worked,** including the removal of a forward along its way.
 - **When a page is moved or replaced, its visitors follow it,** and every other working address ends where it did. That a bulk change does this for each chosen page is only tested.
 - **Only retiring a page or removing a forward can stop an address from working.**
+- **A paste that adds to the register never takes away a page, a forward or a printed link.** Nor does it change a page's title or a forward's target.
+- **A row whose status says that it has moved or is missing never becomes a live page,** and a row of Redirects whose status isn't a redirect's never becomes a forward. Finding a row's status in the pasted text is only tested.
 
-The claims are in forwards.stet, site.stet and changes.stet, in site/src/rules. They compare addresses as text. Undo, opening a backup and starting a new register replace the whole register: the one that comes in has no loop or hidden page, but it needn't have the last one's pages or printed links.
+The claims are in forwards.stet, site.stet, changes.stet and paste.stet, in site/src/rules. They compare addresses as text. Undo, opening a backup and starting a new register replace the whole register: the one that comes in has no loop or hidden page, but it needn't have the last one's pages or printed links.
 
 ### Only tested
 
-- Giving each address one spelling, and reading pasted lines.
+- Giving each address one spelling, and refusing patterns.
+- Reading pasted lines and their headings, that the other rows are added, and their titles and remarks.
 - Finding the pages in a section, and turning a dialog's fields into a change.
 - That older forwards follow a moved page in one hop.
 - The suggestions, and every figure, list and preview on the screen.

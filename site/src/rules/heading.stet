@@ -66,12 +66,12 @@ pub fn Heading.is_status_cut_off(self, text: Str, cells: [Text]) -> Bool {
   opened < column and text.bytes.count(c => c == '"') % 2 == 1 and @status_in(cells) is none
 }
 
-// A stray quote in a title mustn't hide the row's status, so this never refuses a line. From a quote
-// that isn't closed onward, every separator divides it.
+// A stray quote in a title mustn't hide the row's status, so this never refuses a line. From a
+// quote that isn't closed onward, every separator divides it.
 fn split_cells(text: Str, separator: csv.Separator) -> List<Text> {
   if parse_cells(text, separator) is some(cells) { return cells }
   if text.bytes.find_last_bytes([separator, '"']) is some(at)
-    and parse_cells(text[..at], separator) is some(cells) {
+      and parse_cells(text[..at], separator) is some(cells) {
     return cells + text[at + 1..].split(separator).list().map(cell => "{cell}")
   }
 

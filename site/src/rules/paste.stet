@@ -64,7 +64,16 @@ pub fn Lists.guess_domain(self) -> Text? {
   none
 }
 
+// Every page is still there with its title, every forward with its target, and every printed link.
+spec fn takes_nothing_away(was: Site, now: Site) -> Bool {
+  (every path, page in was.pages { now.pages.get(path)?.title == page.title })
+    and (every from, to in was.forwards.targets { now.forwards.targets.get(from) == to })
+    and (every link, _ in was.printed { now.printed.has(link) })
+}
+
 pub fn read(take site: Site, lists: Lists) -> Reading {
+  claim takes_nothing_away(old site, result.site)
+
   var remarks = List<Remark>()
   for kind in Kind.all {
     var reader = line.Reader { domain: site.domain, takes_headings: kind is :pages | :redirects }
@@ -92,6 +101,8 @@ pub fn read(take site: Site, lists: Lists) -> Reading {
 
 // Returns a caveat if the line was kept, but with a doubt or not quite as it was written.
 fn add_line(edit site: Site, kind: Kind, pasted: Line) -> Text? {
+  claim takes_nothing_away(old site, site)
+
   // A row that has moved or is missing never becomes a live page, and in Pages it changes nothing.
   spec is_gone = pasted.status is some("301" | "302" | "303" | "307" | "308" | "404" | "410")
   claim if is_gone {
