@@ -6,6 +6,7 @@ import ./address
 // Of several in one line, the first in this order counts.
 const status_names: List<Text> = ["status code", "http status", "code", "status"]
 const title_names: List<Text> = ["title", "title 1", "page title"]
+const all_names = status_names + title_names
 
 pub type Heading {
   separator: csv.Separator,
@@ -16,10 +17,14 @@ pub type Heading {
 
 // Returns none if the text isn't a heading line.
 pub fn Heading.read(text: Str, domain: Str) -> Heading? {
+  // Every line comes here, so most are ruled out before the work of splitting them.
+  lower = text.lower_ascii()
+  if not all_names.any(name => lower.contains(name)) { return none }
+
   separator: csv.Separator = if text.trim().has('\t') { '\t' } else { ',' }
   if not text.has(separator) { return none }
   cells = split_cells(text, separator)
-  if cells.any(cell => address.parse(cell, domain) is not none) { return none }
+  if cells.any(cell => is_address(cell, domain)) { return none }
   names = cells.map(cell => unicode.trim(cell).lower_ascii())
   status_column = status_names.filter_map(name => names.find(name)).first()
   title_column = title_names.filter_map(name => names.find(name)).first()
@@ -33,14 +38,16 @@ pub fn Heading.split_row(self, text: Str, domain: Str) -> List<Text>? {
   other: csv.Separator = if @separator == ',' { '\t' } else { ',' }
   for separator in [@separator, other] {
     cells = split_cells(text, separator)
-    found = cells.filter(cell => address.parse(cell, domain) is not none)
-    if cells.size < 2 or found.any(cell => cell.trim().has('\t')) { continue }
+    if cells.size < 2 or cells.any(cell => cell.trim().has('\t') and is_address(cell, domain)) {
+      continue
+    }
+
     has_same_shape = separator == @separator
       and cells.size == @column_count
       and not cells[1..].all(cell => cell.starts_with(" "))
     if has_same_shape
         or @status_in(cells) is not none
-        or found.any(cell => not cell.trim().has(' ')) {
+        or cells.any(cell => not cell.trim().has(' ') and is_address(cell, domain)) {
       return cells
     }
   }
@@ -66,15 +73,22 @@ pub fn Heading.is_status_cut_off(self, text: Str, cells: [Text]) -> Bool {
   opened < column and text.bytes.count(c => c == '"') % 2 == 1 and @status_in(cells) is none
 }
 
+fn is_address(cell: Str, domain: Str) -> Bool { address.parse(cell, domain) is not none }
+
 // A stray quote in a title mustn't hide the row's status, so this never refuses a line. From a
 // quote that isn't closed onward, every separator divides it.
 fn split_cells(text: Str, separator: csv.Separator) -> List<Text> {
+  if not text.has('"') { return split_plainly(text, separator) }
   if parse_cells(text, separator) is some(cells) { return cells }
   if text.bytes.find_last_bytes([separator, '"']) is some(at)
       and parse_cells(text[..at], separator) is some(cells) {
-    return cells + text[at + 1..].split(separator).list().map(cell => "{cell}")
+    return cells + split_plainly(text[at + 1..], separator)
   }
 
+  split_plainly(text, separator)
+}
+
+fn split_plainly(text: Str, separator: csv.Separator) -> List<Text> {
   text.split(separator).list().map(cell => "{cell}")
 }
 
