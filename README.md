@@ -61,7 +61,7 @@ A heading line has columns (tabs or commas, quoted or not), no address, and at l
 
 It gets no remark, and governs the lines with columns below it, until the next heading line. It may start with `#`, which otherwise begins a comment. Only a whole number in the status column is a status, and numbers in other columns then say nothing about it. A line with no status is judged by the other rules alone.
 
-- A page with status 301, 302, 303, 307, 308, 404 or 410 is left out, with a remark. It makes no forward, and takes away no page that's already registered.
+- A page with status 301, 302, 303, 307, 308, 404 or 410 is left out, with a remark. It makes no forward, and takes away no page that's already registered, so retire such a page yourself.
 - A page with any other status but 200 may only be locked or down, so it's kept, with a remark.
 - A new page's title is what its title column holds, even a number, an address or nothing. With no such column, it's the first that holds other text.
 - A redirect with 301 or 308 is kept. One with 302, 303 or 307 is kept as permanent, with a remark. Any other status leaves it out, with a remark.
