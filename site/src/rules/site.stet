@@ -15,6 +15,15 @@ pub type Site {
 }
   // No forward hides a live page.
   claim every address, _ in @pages { not @forwards.targets.has(address) }
+  // A retired address is copied out as gone, which would hide a page or a forward there.
+  claim every address, _ in @retired {
+    not @pages.has(address) and not @forwards.targets.has(address)
+  }
+  // Only a forward's target or a link can be on another website.
+  claim every address, _ in @pages { is_path(address) }
+  claim every address, _ in @forwards.targets { is_path(address) }
+  claim every address, _ in @printed { is_path(address) }
+  claim every address, _ in @retired { is_path(address) }
   claim every method { keeps_printed_links(old self, self) }
 
 pub type Refusal =
@@ -28,11 +37,17 @@ pub type Refusal =
   | strands_printed(address: Text, link: Text)
 
 // An address on this site is a path, and any other is a whole URL.
-pub fn is_outside(address: Str) -> Bool { not address.starts_with("/") }
+pub spec fn is_path(address: Str) -> Bool { address.bytes.first() == '/' }
+
+pub fn is_outside(address: Str) -> Bool {
+  claim result == not is_path(address)
+
+  not address.starts_with("/")
+}
 
 // A visitor to this address ends up on a live page, or is handed on to another website.
 pub spec fn Site.works(self, address: Text) -> Bool {
-  @pages.has(@end_of(address)) or @end_of(address).bytes.first() != '/'
+  @pages.has(@end_of(address)) or not is_path(@end_of(address))
 }
 
 pub spec fn Site.end_of(self, address: Text) -> Text { @forwards.end_of(address) }
