@@ -68,6 +68,23 @@ pub spec fn reroutes(was: Site, now: Site, from: Text, to: Text) -> Bool {
   }
 }
 
+// An address on this site that has neither a page nor a forward.
+pub spec fn Site.is_free(self, address: Text) -> Bool {
+  is_path(address) and not @pages.has(address) and not @forwards.targets.has(address)
+}
+
+pub spec fn Site.is_in_print(self, address: Text) -> Bool {
+  any link, _ in @printed { @end_of(link) == address }
+}
+
+// A page can move onto an old address only if that takes no visitors away from another page.
+pub spec fn Site.can_move(self, from: Text, to: Text) -> Bool {
+  @pages.has(from)
+    and is_path(to)
+    and not @pages.has(to)
+    and (@end_of(to) == from or not @works(to))
+}
+
 pub fn Site.new(domain: Str) -> Site { Site { domain } }
 
 pub fn Site.arrives(self, address: Text) -> Bool {
@@ -78,7 +95,8 @@ pub fn Site.arrives(self, address: Text) -> Bool {
 }
 
 pub fn Site.add_page(edit self, address: Text, title: Str) {
-  claim if fails { identical(self, old self) } else { @pages.has(address) }
+  claim succeeds == (old self).is_free(address)
+  claim if fails { identical(self, old self) } else { @pages.get(address)?.title == title }
 
   if is_outside(address) { fail Refusal.outside_site(address) }
   if @pages.has(address) { fail Refusal.already_a_page(address) }
@@ -93,6 +111,7 @@ pub fn Site.set_links(edit self, address: Text, links: [Text]) {
 }
 
 pub fn Site.mark_printed(edit self, address: Text, note: Str) {
+  claim succeeds == is_path(address)
   claim if succeeds { @printed.has(address) }
 
   if is_outside(address) { fail Refusal.outside_site(address) }
@@ -113,8 +132,7 @@ pub fn Site.unmark_printed(edit self, address: Text) { @printed.swap_remove(addr
 
 // Records a forward as it is, even if it leads nowhere, since a real site's redirects may.
 pub fn Site.add_forward(edit self, from: Text, to: Text) {
-  spec is_free = not (is_outside(from) or old @pages.has(from) or old @forwards.targets.has(from))
-  claim succeeds == (is_free and (old self).end_of(to) != from)
+  claim succeeds == ((old self).is_free(from) and (old self).end_of(to) != from)
   claim if fails { identical(self, old self) } else { @forwards.targets.get(from) == to }
   claim identical(@pages, old @pages) and identical(@printed, old @printed)
 
@@ -168,12 +186,13 @@ pub fn Site.remove_forward(edit self, from: Text) {
 pub fn Site.shorten(edit self, from: Text) {
   claim every start: Text { @end_of(start) == (old self).end_of(start) }
   claim identical(@pages, old @pages) and identical(@printed, old @printed)
+  claim if (old @forwards.targets).has(from) { @forwards.targets.get(from) == @end_of(from) }
 
   @forwards.shorten(from)
 }
 
-// A page can move onto an old address only if that takes no visitors away from another page.
 pub fn Site.move_page(edit self, from: Text, to: Text) {
+  claim succeeds == (old self).can_move(from, to)
   claim if fails { identical(self, old self) } else { reroutes(old self, self, from, to) }
   claim if succeeds { @pages.has(to) and @pages.get(to) == (old @pages).get(from) }
   claim every other, page in old @pages { other == from or @pages.get(other) == page }
@@ -194,6 +213,10 @@ pub fn Site.move_page(edit self, from: Text, to: Text) {
 
 // Deletes a page, and sends its visitors to wherever `replacement` leads.
 pub fn Site.replace_page(edit self, address: Text, replacement: Text) {
+  claim succeeds
+    == ((old @pages).has(address)
+      and (old self).works(replacement)
+      and (old self).end_of(replacement) != address)
   claim if fails {
     identical(self, old self)
   } else {
@@ -218,8 +241,7 @@ pub fn Site.replace_page(edit self, address: Text, replacement: Text) {
 
 // Deletes a page and leaves nothing in its place.
 pub fn Site.delete_page(edit self, address: Text) {
-  spec is_in_print = any link, _ in old @printed { (old self).end_of(link) == address }
-  claim succeeds == ((old @pages).has(address) and not is_in_print)
+  claim succeeds == ((old @pages).has(address) and not (old self).is_in_print(address))
   claim if fails { identical(self, old self) } else { not @pages.has(address) }
   claim every other, page in old @pages { other == address or @pages.get(other) == page }
   claim identical(@printed, old @printed)
