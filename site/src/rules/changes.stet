@@ -95,6 +95,12 @@ fn move_pages(edit site: Site, moves: [Forward]) {
   claim every page, _ in old site.pages { site.pages.has(page) or moves.any(it => it.from == page) }
   claim keeps_working(old site, site) and identical(site.printed, old site.printed)
 
+  // One new address may forward to another, and would seem to be taken once a page had moved there.
+  for move in moves {
+    if not site.pages.has(move.from) { fail Refusal.not_a_page(move.from) }
+    site.remove_dead_forward(move.to)
+  }
+
   for move in moves { site.move_page(move.from, move.to) }
 }
 

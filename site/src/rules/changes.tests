@@ -35,6 +35,14 @@ test "a section can move inside itself, unless two of its pages would collide" {
   expect renamed(newsroom(), "/news", "/news/may") fails Refusal.already_a_page("/news/may")
 }
 
+test "a section can move onto old addresses that lead nowhere, though one forwards to another" {
+  var before = newsroom()
+  (from, to) = each(("/stories/may", "/stories"), ("/stories", "/stories/may"))
+  before.add_forward(from, to)
+  expect forwards_of(renamed(before, "/news", "/stories"))
+    == ["/blog /stories", "/flyer /stories/may", "/news /stories", "/news/may /stories/may"]
+}
+
 test "combining keeps the links, apart from those between the combined pages" {
   site = apply(newsroom(), :combine(["/news", "/news/may"], "/news"))
   expect forwards_of(site) == ["/blog /news", "/flyer /news", "/news/may /news"]

@@ -183,6 +183,16 @@ pub fn Site.remove_forward(edit self, from: Text) {
   @forwards = rest
 }
 
+// Removes a forward if it leads nowhere, and otherwise does nothing.
+pub fn Site.remove_dead_forward(edit self, from: Text) {
+  claim (old self).works(from) or not @forwards.targets.has(from)
+  claim every start: Text {
+    if (old self).works(start) { @end_of(start) == (old self).end_of(start) } else { not @works(start) }
+  }
+
+  if not @arrives(from) { @forwards.remove(from) }
+}
+
 pub fn Site.shorten(edit self, from: Text) {
   claim every start: Text { @end_of(start) == (old self).end_of(start) }
   claim identical(@pages, old @pages) and identical(@printed, old @printed)
