@@ -1,6 +1,7 @@
 // The bulk changes that an editor makes. Each is worked out on a copy of the site, so it can be
 // shown before it's saved, and it's either made in full or refused.
 import ./address
+import ./promises
 import ./site { Refusal, Site }
 
 pub data Forward { from: Text, to: Text }
@@ -49,6 +50,8 @@ spec fn Change.takes_away(self, page: Text) -> Bool {
 }
 
 pub fn apply(before: Site, change: Change) -> Site {
+  claim if promises.is_valid(before, change) { succeeds }
+  claim if succeeds { promises.is_done(before, result, change) }
   claim if succeeds and change is not :unmark_printed(_) { honors_print(before, result) }
   claim if change is :shorten(_) { succeeds and has_same_ends(before, result) }
 
@@ -92,20 +95,60 @@ pub fn section_moves(site: Site, from: Str, to: Str) -> List<Forward> {
 }
 
 fn move_pages(edit site: Site, moves: [Forward]) {
+  claim succeeds == promises.can_move(old site, moves)
+  claim if succeeds { promises.has_moved(old site, site, moves) }
   claim every page, _ in old site.pages { site.pages.has(page) or moves.any(it => it.from == page) }
   claim keeps_working(old site, site) and identical(site.printed, old site.printed)
 
   // One new address may forward to another, and would seem to be taken once a page had moved there.
-  for move in moves {
+  for i, move in moves {
+    invariant identical(site.pages, old site.pages)
+    invariant every it in moves[..i] {
+      site.pages.has(it.from) and ((old site).works(it.to) or not site.forwards.targets.has(it.to))
+    }
+
+    invariant every start: Text {
+      if (old site).works(start) {
+        site.end_of(start) == (old site).end_of(start)
+      } else {
+        not site.works(start)
+      }
+    }
+
     if not site.pages.has(move.from) { fail Refusal.not_a_page(move.from) }
     site.remove_dead_forward(move.to)
   }
 
-  for move in moves { site.move_page(move.from, move.to) }
+  for i, move in moves {
+    invariant promises.can_move(old site, moves[..i])
+    invariant promises.has_moved(old site, site, moves[..i])
+    invariant every path: Text {
+      if not moves[..i].any(it => it.from == path or it.to == path) {
+        site.pages.get(path) == (old site.pages).get(path)
+      }
+    }
+
+    invariant every it in moves {
+      (old site).works(it.to) or not site.forwards.targets.has(it.to)
+    }
+
+    prove (old site.pages).has(move.from)
+    prove every it in moves[..i] { it.to != move.from }
+    prove site.pages.has(move.from) == every j in 0..i { moves[j].from != move.from }
+    prove if site.can_move(move.from, move.to) {
+      every j in 0..i { moves[j].to != move.to }
+    }
+
+    prove if site.can_move(move.from, move.to) { (old site).can_move(move.from, move.to) }
+    prove if promises.can_move(old site, moves) { site.can_move(move.from, move.to) }
+    site.move_page(move.from, move.to)
+  }
 }
 
 // The page that stays takes on the others' links, since it takes on their content.
 fn combine(edit site: Site, pages: [Text], into: Text) {
+  claim succeeds == promises.can_combine(old site, pages, into)
+  claim if succeeds { promises.has_combined(old site, site, pages, into) }
   claim every path, _ in old site.pages {
     site.pages.has(path) or (pages.has(path) and path != into)
   }
@@ -113,7 +156,10 @@ fn combine(edit site: Site, pages: [Text], into: Text) {
   claim keeps_working(old site, site) and identical(site.printed, old site.printed)
 
   var links = copy (site.pages.get(into) else fail Refusal.not_a_page(into)).links
-  for page in pages {
+  for i, page in pages {
+    invariant promises.can_combine(old site, pages[..i], into)
+    invariant promises.has_combined(old site, site, pages[..i], into)
+
     if page == into { continue }
     inherited = (site.pages.get(page) else fail Refusal.not_a_page(page)).links
     links.extend(inherited.filter(target => not pages.has(site.forwards.destination(target))))

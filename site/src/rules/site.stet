@@ -187,7 +187,11 @@ pub fn Site.remove_forward(edit self, from: Text) {
 pub fn Site.remove_dead_forward(edit self, from: Text) {
   claim (old self).works(from) or not @forwards.targets.has(from)
   claim every start: Text {
-    if (old self).works(start) { @end_of(start) == (old self).end_of(start) } else { not @works(start) }
+    if (old self).works(start) {
+      @end_of(start) == (old self).end_of(start)
+    } else {
+      not @works(start)
+    }
   }
 
   if not @arrives(from) { @forwards.remove(from) }
@@ -205,7 +209,10 @@ pub fn Site.move_page(edit self, from: Text, to: Text) {
   claim succeeds == (old self).can_move(from, to)
   claim if fails { identical(self, old self) } else { reroutes(old self, self, from, to) }
   claim if succeeds { @pages.has(to) and @pages.get(to) == (old @pages).get(from) }
+  claim if succeeds { not @pages.has(from) }
   claim every other, page in old @pages { other == from or @pages.get(other) == page }
+  claim every other, _ in @pages { other == to or (old @pages).has(other) }
+  claim every other, _ in @forwards.targets { other == from or (old @forwards.targets).has(other) }
   claim identical(@printed, old @printed)
 
   page = copy (@pages.get(from) else fail Refusal.not_a_page(from))

@@ -1,0 +1,64 @@
+// What `changes.apply` promises for each change: when it's accepted, and what it has then done.
+// Nothing here runs, and each promise compares just the sites before and after the whole change.
+import ./changes { Change, Forward }
+import ./site { Site }
+
+// A valid change is always accepted.
+pub spec fn is_valid(site: Site, change: Change) -> Bool {
+  match change {
+    :move(moves) => can_move(site, moves)
+    :combine(pages, into) => can_combine(site, pages, into)
+    else => false
+  }
+}
+
+// This is true of every change that's accepted.
+pub spec fn is_done(was: Site, now: Site, change: Change) -> Bool {
+  match change {
+    :move(moves) => has_moved(was, now, moves)
+    :combine(pages, into) => has_combined(was, now, pages, into)
+    else => true
+  }
+}
+
+// Each move would be fine alone, and no two have the same page or the same new address.
+pub spec fn can_move(site: Site, moves: [Forward]) -> Bool {
+  (every move in moves { site.can_move(move.from, move.to) })
+    and moves.all_distinct(move => move.from)
+    and moves.all_distinct(move => move.to)
+}
+
+// Each page is at its new address, with its title, links and visitors. No other visitors are moved.
+pub spec fn has_moved(was: Site, now: Site, moves: [Forward]) -> Bool {
+  (every move in moves {
+    now.pages.has(move.to)
+      and now.pages.get(move.to) == was.pages.get(move.from)
+      and not now.pages.has(move.from)
+      and every start: Text {
+        if was.end_of(start) == move.from { now.end_of(start) == move.to }
+      }
+  })
+    and every start: Text {
+      if was.works(start) and not moves.any(move => move.from == was.end_of(start)) {
+        now.end_of(start) == was.end_of(start)
+      }
+    }
+}
+
+// They're all live pages, and none that goes is listed twice.
+pub spec fn can_combine(site: Site, pages: [Text], into: Text) -> Bool {
+  site.pages.has(into) and every i, page in pages {
+    site.pages.has(page) and (page == into or not pages[..i].has(page))
+  }
+}
+
+// The page that stays has the others' visitors. No other visitors are moved.
+pub spec fn has_combined(was: Site, now: Site, pages: [Text], into: Text) -> Bool {
+  now.pages.has(into)
+    and (every path: Text {
+      now.pages.has(path) == (was.pages.has(path) and (path == into or not pages.has(path)))
+    })
+    and every start: Text {
+      now.end_of(start) == if pages.has(was.end_of(start)) { into } else { was.end_of(start) }
+    }
+}
