@@ -176,12 +176,37 @@ fn retire(edit site: Site, retirements: [Retirement]) {
   }
 
   claim honors_print(old site, site)
+  claim if promises.can_retire(old site, retirements) { succeeds }
+  claim if succeeds { promises.has_retired(old site, site, retirements) }
 
-  for retirement in retirements {
+  for i, retirement in retirements {
+    invariant identical(site.forwards, old site.forwards)
+      and identical(site.printed, old site.printed)
+    invariant every path: Text {
+      site.pages.has(path)
+        == ((old site.pages).has(path)
+          and not retirements[..i].any(it => it.page == path and it.replacement is none))
+    }
+
+    invariant every it in retirements[..i] {
+      if it.replacement is none {
+        site.retired.has(it.page) and not (old site).is_in_print(it.page)
+      }
+    }
+
     if retirement.replacement is none { site.delete_page(retirement.page) }
   }
 
-  for retirement in retirements {
+  spec deleted = site
+  for i, retirement in retirements {
+    invariant identical(site.retired, deleted.retired)
+    invariant every path: Text {
+      site.pages.has(path)
+        == (deleted.pages.has(path) and not retirements[..i].any(it => it.page == path))
+    }
+
+    invariant promises.has_retired(old site, site, retirements[..i])
+
     if retirement.replacement is some(replacement) {
       site.replace_page(retirement.page, replacement)
     }

@@ -1,6 +1,6 @@
 // What `changes.apply` promises for each change: when it's accepted, and what it has then done.
 // Nothing here runs, and each promise compares just the sites before and after the whole change.
-import ./changes { Change, Forward }
+import ./changes { Change, Forward, Retirement }
 import ./site { Site }
 
 // A valid change is always accepted.
@@ -8,6 +8,7 @@ pub spec fn is_valid(site: Site, change: Change) -> Bool {
   match change {
     :move(moves) => can_move(site, moves)
     :combine(pages, into) => can_combine(site, pages, into)
+    :retire(retirements) => can_retire(site, retirements)
     else => false
   }
 }
@@ -17,6 +18,7 @@ pub spec fn is_done(was: Site, now: Site, change: Change) -> Bool {
   match change {
     :move(moves) => has_moved(was, now, moves)
     :combine(pages, into) => has_combined(was, now, pages, into)
+    :retire(retirements) => has_retired(was, now, retirements)
     else => true
   }
 }
@@ -60,5 +62,32 @@ pub spec fn has_combined(was: Site, now: Site, pages: [Text], into: Text) -> Boo
     })
     and every start: Text {
       now.end_of(start) == if pages.has(was.end_of(start)) { into } else { was.end_of(start) }
+    }
+}
+
+// Each is a different live page, and either has a replacement that works or isn't in print. This
+// leaves out a replacement that's replaced in its turn, though that can be accepted too.
+pub spec fn can_retire(site: Site, retirements: [Retirement]) -> Bool {
+  retirements.all_distinct(it => it.page) and every retirement in retirements {
+    site.pages.has(retirement.page) and match retirement.replacement {
+      some(to) => site.works(to) and not retirements.any(it => it.page == site.end_of(to))
+      none => not site.is_in_print(retirement.page)
+    }
+  }
+}
+
+// Each page has gone, and its visitors end where its replacement leads. One that has no replacement
+// wasn't in print. No other visitors are moved.
+pub spec fn has_retired(was: Site, now: Site, retirements: [Retirement]) -> Bool {
+  (every retirement in retirements {
+    not now.pages.has(retirement.page) and match retirement.replacement {
+      some(to) => now.works(to) and now.end_of(retirement.page) == now.end_of(to)
+      none => now.retired.has(retirement.page) and not was.is_in_print(retirement.page)
+    }
+  })
+    and every start: Text {
+      now.end_of(start) == now.end_of(was.end_of(start))
+        and (now.end_of(start) == was.end_of(start)
+          or retirements.any(it => it.page == was.end_of(start)))
     }
 }

@@ -242,6 +242,10 @@ pub fn Site.replace_page(edit self, address: Text, replacement: Text) {
 
   claim if succeeds { not @pages.has(address) }
   claim every start: Text {
+    if not (old self).works(start) { @end_of(start) == (old self).end_of(start) }
+  }
+
+  claim every start: Text {
     if (old self).works(start) { @works(start) }
   }
 
@@ -260,6 +264,7 @@ pub fn Site.replace_page(edit self, address: Text, replacement: Text) {
 pub fn Site.delete_page(edit self, address: Text) {
   claim succeeds == ((old @pages).has(address) and not (old self).is_in_print(address))
   claim if fails { identical(self, old self) } else { not @pages.has(address) }
+  claim every other, _ in @pages { (old @pages).has(other) }
   claim every other, page in old @pages { other == address or @pages.get(other) == page }
   claim identical(@printed, old @printed)
 
