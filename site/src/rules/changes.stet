@@ -1,6 +1,7 @@
 // The bulk changes that an editor makes. Each is worked out on a copy of the site, so it can be
 // shown before it's saved, and it's either made in full or refused.
 import ./address
+import ./forwards { untouched_journeys }
 import ./promises
 import ./site { Refusal, Site }
 
@@ -36,7 +37,7 @@ spec fn keeps_working(was: Site, now: Site) -> Bool {
 spec fn has_same_ends(was: Site, now: Site) -> Bool {
   identical(now.pages, was.pages)
     and identical(now.printed, was.printed)
-    and every start: Text { now.end_of(start) == was.end_of(start) }
+    and promises.ends_alike(was, now)
 }
 
 // The editor chose this page to be moved, combined into another or retired.
@@ -64,6 +65,13 @@ pub fn apply(before: Site, change: Change) -> Site {
     every page, _ in before.pages { result.pages.has(page) or change.takes_away(page) }
   }
 
+  // A forward that ends somewhere new gets there in one hop.
+  claim if succeeds {
+    every from, to in result.forwards.targets {
+      result.end_of(from) == before.end_of(from) or to == result.end_of(from)
+    }
+  }
+
   var site = copy before
   match change {
     :move(moves) => move_pages(edit site, moves)
@@ -75,17 +83,32 @@ pub fn apply(before: Site, change: Change) -> Site {
     :shorten(paths) => shorten(edit site, paths)
     :mark_printed(path, note, target) => {
       if target is some(to) { site.point_forward(path, to) }
+      proof untouched_journeys(before.forwards, site.forwards)
       site.mark_printed(path, note)
     }
-    :unmark_printed(paths) => for path in paths { site.unmark_printed(path) }
+    :unmark_printed(paths) => unmark_printed(edit site, paths)
     :mend_links(links) => mend_links(edit site, links)
   }
 
-  // Older forwards follow a page to its new address, so that a change adds no chain.
+  shorten_rerouted(edit site, before)
+  site
+}
+
+// Older forwards follow a page to its new address, so that a change adds no chain.
+fn shorten_rerouted(edit site: Site, before: Site) {
+  claim has_same_ends(old site, site) and identical(site.retired, old site.retired)
+  claim every from: Text {
+    site.forwards.targets.get(from)
+      == if (old site.forwards.targets).has(from) and site.end_of(from) != before.end_of(from) {
+        some(site.end_of(from))
+      } else {
+        (old site.forwards.targets).get(from)
+      }
+  }
+
   rerouted = site.forwards.targets.keys()
     .filter(from => site.forwards.destination(from) != before.forwards.destination(from))
   shorten(edit site, rerouted)
-  site
 }
 
 // Lists the moves that rename a section, with every page in it.
@@ -216,19 +239,73 @@ fn retire(edit site: Site, retirements: [Retirement]) {
 fn point_forwards(edit site: Site, forwards: [Forward]) {
   claim identical(site.pages, old site.pages)
   claim keeps_working(old site, site) and identical(site.printed, old site.printed)
+  claim if promises.can_forward(old site, forwards) {
+    succeeds and promises.has_forwarded(old site, site, forwards)
+  }
 
-  for forward in forwards { site.point_forward(forward.from, forward.to) }
+  for i, forward in forwards {
+    invariant every path: Text {
+      site.forwards.targets.get(path) == (old site.forwards.targets).get(path)
+        or forwards[..i].any(it => it.from == path)
+    }
+
+    invariant if promises.can_forward(old site, forwards) {
+      every it in forwards[..i] {
+        site.forwards.targets.get(it.from) == (old site).end_of(it.to)
+      }
+    }
+
+    proof untouched_journeys(old site.forwards, site.forwards)
+    site.point_forward(forward.from, forward.to)
+  }
+
+  proof untouched_journeys(old site.forwards, site.forwards)
 }
 
 fn remove_forwards(edit site: Site, paths: [Text]) {
   claim identical(site.pages, old site.pages)
   claim honors_print(old site, site)
+  claim if promises.can_remove(old site, paths) { succeeds }
+  claim if succeeds { promises.has_removed(old site, site, paths) }
 
-  for path in paths { site.remove_forward(path) }
+  for i, path in paths {
+    invariant every from: Text {
+      site.forwards.targets.get(from)
+        == if paths[..i].has(from) { none } else { (old site.forwards.targets).get(from) }
+    }
+
+    invariant every start: Text {
+      if site.works(start) { (old site).works(start) }
+    }
+
+    proof untouched_journeys(old site.forwards, site.forwards)
+    site.remove_forward(path)
+  }
+
+  proof untouched_journeys(old site.forwards, site.forwards)
+}
+
+fn unmark_printed(edit site: Site, paths: [Text]) {
+  claim identical(site.pages, old site.pages) and identical(site.forwards, old site.forwards)
+  claim promises.has_unmarked(old site, site, paths)
+
+  for i, path in paths {
+    invariant promises.has_unmarked(old site, site, paths[..i])
+
+    site.unmark_printed(path)
+  }
 }
 
 fn shorten(edit site: Site, paths: [Text]) {
-  claim has_same_ends(old site, site)
+  claim has_same_ends(old site, site) and identical(site.retired, old site.retired)
+  claim every path: Text {
+    site.forwards.targets.get(path)
+      == if paths.has(path) and (old site.forwards.targets).has(path) {
+        some((old site).end_of(path))
+      } else {
+        (old site.forwards.targets).get(path)
+      }
+  }
 
   // Each of these forwards now takes one hop.
   claim every path in paths {
@@ -240,7 +317,9 @@ fn shorten(edit site: Site, paths: [Text]) {
 
 // Records that each link now points straight at its page, or has been taken out if it has none.
 fn mend_links(edit site: Site, links: [Link]) {
-  claim every path, _ in old site.pages { site.pages.has(path) }
+  claim succeeds == every link in links { (old site.pages).has(link.page) }
+  claim every path: Text { site.pages.has(path) == (old site.pages).has(path) }
+  claim identical(site.forwards, old site.forwards)
   claim keeps_working(old site, site) and identical(site.printed, old site.printed)
 
   for link in links {

@@ -23,17 +23,27 @@ pub spec fn Forwards.end_of(self, start: Text) -> Text {
   after(@targets, start, @max_hops.count)
 }
 
+// Whether `stop` is on the journey from `start`, counting both of its ends.
+pub spec fn Forwards.passes(self, start: Text, stop: Text) -> Bool {
+  walks.passes(@targets, start, stop, @max_hops.count)
+}
+
 // Returns every address that a visitor passes, from `start` to the end.
 pub fn Forwards.journey(self, start: Text) -> List<Text> {
   claim terminates
   claim result.first() == start and result.last() == @end_of(start)
   claim every i in 1..result.size { @targets.get(result[i - 1]) == result[i] }
+  claim every stop: Text { result.has(stop) == @passes(start, stop) }
 
   var stops: List<Text> = [start], here = copy start
   spec var hops_left = @max_hops.count
   while @targets.get(here) is some(next) {
     invariant hops_left >= 0 and after(@targets, here, hops_left) == @end_of(start)
     invariant stops.first() == start and stops.last() == here
+    invariant every stop: Text {
+      @passes(start, stop) == (stops.has(stop) or walks.passes(@targets, here, stop, hops_left))
+    }
+
     decreases hops_left
 
     stops.push(next)
@@ -108,4 +118,48 @@ pub fn Forwards.shorten(edit self, from: Text) {
   prove every start: Text { after(@targets, start, hops) == after(before, start, hops) } by {
     walks.shortening(before, @targets, from, start, hops, hops)
   }
+}
+
+// No forward has been added, changed or removed along the journey from `start`.
+pub spec fn is_untouched(was: Forwards, now: Forwards, start: Text) -> Bool {
+  every stop: Text {
+    if was.passes(start, stop) { now.targets.get(stop) == was.targets.get(stop) }
+  }
+}
+
+pub spec fn has_same_journey(was: Forwards, now: Forwards, start: Text) -> Bool {
+  now.end_of(start) == was.end_of(start)
+    and every stop: Text { now.passes(start, stop) == was.passes(start, stop) }
+}
+
+// However many edits were made, a journey that met none of them is as it was.
+pub proof fn untouched_journeys(was: Forwards, now: Forwards) {
+  claim every start: Text {
+    if is_untouched(was, now, start) { has_same_journey(was, now, start) }
+  } by {
+    retracing(was, now, start, was.max_hops.count)
+  }
+}
+
+proof fn retracing(was: Forwards, now: Forwards, start: Text, hops: Int) {
+  require hops >= 0 and ends_within(was.targets, start, hops) and is_untouched(was, now, start)
+  claim has_same_journey(was, now, start)
+  decreases hops
+
+  if was.targets.get(start) is some(next) {
+    first_hop(was, start, next)
+    first_hop(now, start, next)
+    retracing(was, now, next, hops - 1)
+  }
+}
+
+// A journey is its first address, and then the journey from the next.
+proof fn first_hop(forwards: Forwards, start: Text, next: Text) {
+  require forwards.targets.get(start) == next
+  claim forwards.end_of(start) == forwards.end_of(next)
+  claim every stop: Text {
+    forwards.passes(start, stop) == (stop == start or forwards.passes(next, stop))
+  }
+
+  walks.staying(forwards.targets, next, forwards.max_hops.count - 1, forwards.max_hops.count)
 }

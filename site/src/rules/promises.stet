@@ -1,7 +1,7 @@
 // What `changes.apply` promises for each change: when it's accepted, and what it has then done.
 // Nothing here runs, and each promise compares just the sites before and after the whole change.
 import ./changes { Change, Forward, Retirement }
-import ./site { Site }
+import ./site { Site, is_path }
 
 // A valid change is always accepted.
 pub spec fn is_valid(site: Site, change: Change) -> Bool {
@@ -9,7 +9,13 @@ pub spec fn is_valid(site: Site, change: Change) -> Bool {
     :move(moves) => can_move(site, moves)
     :combine(pages, into) => can_combine(site, pages, into)
     :retire(retirements) => can_retire(site, retirements)
-    else => false
+    :add_page(path, _) => site.is_free(path)
+    :forward(forwards) => can_forward(site, forwards)
+    :remove_forwards(paths) => can_remove(site, paths)
+    :mark_printed(from, _, some(to)) => can_forward(site, [Forward { from, to }])
+    :mark_printed(path, _, none) => is_path(path)
+    :shorten(_) | :unmark_printed(_) => true
+    :mend_links(links) => every link in links { site.pages.has(link.page) }
   }
 }
 
@@ -19,7 +25,15 @@ pub spec fn is_done(was: Site, now: Site, change: Change) -> Bool {
     :move(moves) => has_moved(was, now, moves)
     :combine(pages, into) => has_combined(was, now, pages, into)
     :retire(retirements) => has_retired(was, now, retirements)
-    else => true
+    :add_page(path, title) => now.pages.get(path)?.title == title and ends_alike(was, now)
+    :forward(forwards) => if can_forward(was, forwards) { has_forwarded(was, now, forwards) }
+    :remove_forwards(paths) => has_removed(was, now, paths)
+    :shorten(paths) => has_shortened(was, now, paths)
+    :mark_printed(path, _, some(to)) =>
+      now.printed.has(path) and has_forwarded(was, now, [Forward { from: path, to }])
+    :mark_printed(path, _, none) => now.printed.has(path) and ends_alike(was, now)
+    :unmark_printed(paths) => has_unmarked(was, now, paths) and ends_alike(was, now)
+    :mend_links(_) => ends_alike(was, now)
   }
 }
 
@@ -90,4 +104,52 @@ pub spec fn has_retired(was: Site, now: Site, retirements: [Retirement]) -> Bool
         and (now.end_of(start) == was.end_of(start)
           or retirements.any(it => it.page == was.end_of(start)))
     }
+}
+
+// Each forward would be fine alone, no two are from one address, and no target leads through one.
+pub spec fn can_forward(site: Site, forwards: [Forward]) -> Bool {
+  forwards.all_distinct(it => it.from) and every forward in forwards {
+    site.can_forward(forward.from, forward.to)
+      and every other in forwards { not site.forwards.passes(forward.to, other.from) }
+  }
+}
+
+// Each address ends where its target did. No visitors are moved but those who passed through one.
+pub spec fn has_forwarded(was: Site, now: Site, forwards: [Forward]) -> Bool {
+  (every forward in forwards { now.end_of(forward.from) == was.end_of(forward.to) })
+    and every start: Text {
+      now.end_of(start) == was.end_of(start)
+        or any forward in forwards { was.forwards.passes(start, forward.from) }
+    }
+}
+
+pub spec fn can_remove(site: Site, paths: [Text]) -> Bool {
+  every path in paths { not site.carries_print(path) }
+}
+
+// These forwards have gone and no others. No visitors are moved but those who passed through one.
+pub spec fn has_removed(was: Site, now: Site, paths: [Text]) -> Bool {
+  every start: Text {
+    now.forwards.targets.has(start) == (was.forwards.targets.has(start) and not paths.has(start))
+      and (now.end_of(start) == was.end_of(start)
+        or any path in paths { was.forwards.passes(start, path) })
+  }
+}
+
+// Each of these forwards points straight at where it used to end.
+pub spec fn has_shortened(was: Site, now: Site, paths: [Text]) -> Bool {
+  every path in paths {
+    if was.forwards.targets.has(path) { now.forwards.targets.get(path) == was.end_of(path) }
+  }
+}
+
+// These links are out of print, and no others.
+pub spec fn has_unmarked(was: Site, now: Site, paths: [Text]) -> Bool {
+  every link: Text {
+    now.printed.has(link) == (was.printed.has(link) and not paths.has(link))
+  }
+}
+
+pub spec fn ends_alike(was: Site, now: Site) -> Bool {
+  every start: Text { now.end_of(start) == was.end_of(start) }
 }

@@ -85,6 +85,16 @@ pub spec fn Site.can_move(self, from: Text, to: Text) -> Bool {
     and (@end_of(to) == from or not @works(to))
 }
 
+pub spec fn Site.can_forward(self, from: Text, to: Text) -> Bool {
+  is_path(from) and not @pages.has(from) and @works(to) and not @forwards.passes(to, from)
+}
+
+// A printed link that works is forwarded at this address.
+pub spec fn Site.carries_print(self, address: Text) -> Bool {
+  @forwards.targets.has(address)
+    and any link, _ in @printed { @works(link) and @forwards.passes(link, address) }
+}
+
 pub fn Site.new(domain: Str) -> Site { Site { domain } }
 
 pub fn Site.arrives(self, address: Text) -> Bool {
@@ -146,6 +156,8 @@ pub fn Site.add_forward(edit self, from: Text, to: Text) {
 
 // Sends a dead end, or an existing forward, straight to the page that `to` leads to.
 pub fn Site.point_forward(edit self, from: Text, to: Text) {
+  claim succeeds == (old self).can_forward(from, to)
+  claim if succeeds { @forwards.targets.get(from) == (old self).end_of(to) }
   claim if fails {
     identical(self, old self)
   } else {
@@ -169,11 +181,14 @@ pub fn Site.point_forward(edit self, from: Text, to: Text) {
 }
 
 pub fn Site.remove_forward(edit self, from: Text) {
+  claim succeeds or (old self).carries_print(from)
   claim if fails { identical(self, old self) } else { not @forwards.targets.has(from) }
   claim identical(@pages, old @pages) and identical(@printed, old @printed)
 
+  if not @forwards.targets.has(from) { return }
   var rest = copy @forwards
   rest.remove(from)
+  proof forwards.untouched_journeys(@forwards, rest)
   for link, _ in @printed {
     if @arrives(link) and rest.destination(link) == from {
       fail Refusal.strands_printed(from, link)

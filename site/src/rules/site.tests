@@ -39,6 +39,12 @@ test "a forward that a printed link passes through stays until the link is out o
   expect not site.arrives("/poster")
 }
 
+test "removing a forward that isn't there strands no printed link" {
+  var site = small_site()
+  site.remove_forward("/hours")
+  expect site.forwards.targets == small_site().forwards.targets
+}
+
 test "a page can move back to its own old address, but not onto another page's" {
   var site = small_site()
   expect site.move_page("/visit", "/times") fails Refusal.already_forwards("/times", "/hours")

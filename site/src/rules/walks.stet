@@ -12,6 +12,14 @@ pub spec fn ends_within(targets: Map<Text, Text>, start: Text, hops: Int) -> Boo
   not targets.has(after(targets, start, hops))
 }
 
+// Whether a visitor is at `stop` at some time, counting the start, within `hops` forwards.
+pub spec fn passes(targets: Map<Text, Text>, start: Text, stop: Text, hops: Int) -> Bool {
+  decreases max(hops, 0)
+
+  start == stop
+    or (hops > 0 and targets.get(start) is some(next) and passes(targets, next, stop, hops - 1))
+}
+
 pub spec fn differ_only_at(was: Map<Text, Text>, now: Map<Text, Text>, from: Text) -> Bool {
   every other: Text { other == from or now.get(other) == was.get(other) }
 }
@@ -20,6 +28,10 @@ pub spec fn differ_only_at(was: Map<Text, Text>, now: Map<Text, Text>, from: Tex
 pub proof fn staying(targets: Map<Text, Text>, start: Text, hops: Int, more: Int) {
   require 0 <= hops <= more and ends_within(targets, start, hops)
   claim after(targets, start, more) == after(targets, start, hops)
+  claim every stop: Text {
+    passes(targets, start, stop, more) == passes(targets, start, stop, hops)
+  }
+
   decreases hops
 
   if targets.get(start) is some(next) { staying(targets, next, hops - 1, more - 1) }
