@@ -44,6 +44,11 @@ pub fn has_wildcard(typed: Str) -> Bool { typed.has('*') or typed.contains("/:")
 
 // "/news" holds itself and "/news/may", but not "/newsletter".
 pub fn is_within(path: Str, section: Str) -> Bool {
+  claim result
+    == (section == "/"
+      or (section.bytes.is_prefix_of(path.bytes)
+        and path.bytes.get(section.size) is none | some('/')))
+
   section == "/" or path == section or path.starts_with("{section}/")
 }
 

@@ -50,6 +50,15 @@ spec fn Change.takes_away(self, page: Text) -> Bool {
   }
 }
 
+// The editor gave this as the address of a page that's new or has moved.
+spec fn Change.brings(self, page: Text) -> Bool {
+  match self {
+    :move(moves) => moves.any(move => move.to == page)
+    :add_page(path, _) => path == page
+    else => false
+  }
+}
+
 pub fn apply(before: Site, change: Change) -> Site {
   claim if promises.is_valid(before, change) { succeeds }
   claim if succeeds { promises.is_done(before, result, change) }
@@ -62,7 +71,13 @@ pub fn apply(before: Site, change: Change) -> Site {
   }
 
   claim if succeeds {
-    every page, _ in before.pages { result.pages.has(page) or change.takes_away(page) }
+    every page, kept in before.pages {
+      result.pages.get(page)?.title == kept.title or change.takes_away(page)
+    }
+  }
+
+  claim if succeeds {
+    every page, _ in result.pages { before.pages.has(page) or change.brings(page) }
   }
 
   // A forward that ends somewhere new gets there in one hop.
@@ -113,14 +128,27 @@ fn shorten_rerouted(edit site: Site, before: Site) {
 
 // Lists the moves that rename a section, with every page in it.
 pub fn section_moves(site: Site, from: Str, to: Str) -> List<Forward> {
+  claim every path: Text {
+    result.any(move => move.from == path)
+      == (site.pages.has(path) and address.is_within(path, from))
+  }
+
+  claim result.all_distinct(move => move.from)
+
   pages = site.pages.keys().filter(path => address.is_within(path, from))
+  prove pages.all_distinct(path => path)
+  proof permutation_distinct(pages.sorted(), pages, path => path)
   pages.sorted().map(path => Forward { from: path, to: address.moved(path, from, to) })
 }
 
 fn move_pages(edit site: Site, moves: [Forward]) {
   claim succeeds == promises.can_move(old site, moves)
   claim if succeeds { promises.has_moved(old site, site, moves) }
-  claim every page, _ in old site.pages { site.pages.has(page) or moves.any(it => it.from == page) }
+  claim every path, page in old site.pages {
+    site.pages.get(path) == page or moves.any(it => it.from == path)
+  }
+
+  claim every path, _ in site.pages { (old site.pages).has(path) or moves.any(it => it.to == path) }
   claim keeps_working(old site, site) and identical(site.printed, old site.printed)
 
   // One new address may forward to another, and would seem to be taken once a page had moved there.
@@ -172,8 +200,8 @@ fn move_pages(edit site: Site, moves: [Forward]) {
 fn combine(edit site: Site, pages: [Text], into: Text) {
   claim succeeds == promises.can_combine(old site, pages, into)
   claim if succeeds { promises.has_combined(old site, site, pages, into) }
-  claim every path, _ in old site.pages {
-    site.pages.has(path) or (pages.has(path) and path != into)
+  claim every path, page in old site.pages {
+    site.pages.get(path)?.title == page.title or (pages.has(path) and path != into)
   }
 
   claim keeps_working(old site, site) and identical(site.printed, old site.printed)
@@ -194,10 +222,11 @@ fn combine(edit site: Site, pages: [Text], into: Text) {
 
 // Deletions go first, so that a page that's being deleted is refused as a replacement.
 fn retire(edit site: Site, retirements: [Retirement]) {
-  claim every page, _ in old site.pages {
-    site.pages.has(page) or retirements.any(it => it.page == page)
+  claim every path, page in old site.pages {
+    site.pages.get(path) == page or retirements.any(it => it.page == path)
   }
 
+  claim every path, _ in site.pages { (old site.pages).has(path) }
   claim honors_print(old site, site)
   claim if promises.can_retire(old site, retirements) { succeeds }
   claim if succeeds { promises.has_retired(old site, site, retirements) }
@@ -318,7 +347,10 @@ fn shorten(edit site: Site, paths: [Text]) {
 // Records that each link now points straight at its page, or has been taken out if it has none.
 fn mend_links(edit site: Site, links: [Link]) {
   claim succeeds == every link in links { (old site.pages).has(link.page) }
-  claim every path: Text { site.pages.has(path) == (old site.pages).has(path) }
+  claim every path: Text {
+    site.pages.get(path)?.title == (old site.pages).get(path)?.title
+  }
+
   claim identical(site.forwards, old site.forwards)
   claim keeps_working(old site, site) and identical(site.printed, old site.printed)
 
