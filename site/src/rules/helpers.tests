@@ -1,6 +1,41 @@
+import random { Rng }
 import ./paste { Lists }
-import ./site { Site }
+import ./site { Refusal, Site }
 
 pub fn site_of(pages: Str = "", redirects: Str = "", links: Str = "", printed: Str = "") -> Site {
   paste.read(Site("example.org"), Lists { pages, redirects, links, printed }).site
+}
+
+pub const other_site = "https://other.example/a%20b?c=1&d=2#e"
+
+pub fn pick(edit rng: Rng, choices: [Text]) -> Text { choices[rng.below(choices.size)] }
+
+// Each path may be a page, retired, forwarded or unused, and may be in print. So there are chains,
+// dead ends and printed links that are broken already.
+pub fn draw_site(edit rng: Rng, paths: [Text]) -> Site {
+  var site = Site("example.org")
+  for path in paths {
+    use_address(edit rng, edit site, path, paths) catch Refusal(_) { continue }
+  }
+
+  for path in paths {
+    if rng.below(4) == 0 { site.mark_printed(path, "Poster of {path}") }
+  }
+
+  site
+}
+
+fn use_address(edit rng: Rng, edit site: Site, path: Text, paths: [Text]) {
+  match rng.below(8) {
+    0..=2 => {
+      site.add_page(path, "First at {path}")
+      site.set_links(path, [pick(edit rng, paths)])
+    }
+    3..=5 => site.add_forward(path, pick(edit rng, paths + [other_site]))
+    6 => {
+      site.add_page(path, "Once at {path}")
+      site.delete_page(path)
+    }
+    else => {}
+  }
 }
