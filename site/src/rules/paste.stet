@@ -71,8 +71,16 @@ spec fn takes_nothing_away(was: Site, now: Site) -> Bool {
     and (every link, _ in was.printed { now.printed.has(link) })
 }
 
+// Every address that worked, whether or not it's in print, still works and ends where it did.
+spec fn keeps_ends(was: Site, now: Site) -> Bool {
+  every start: Text {
+    if was.works(start) { now.works(start) and now.end_of(start) == was.end_of(start) }
+  }
+}
+
 pub fn read(take site: Site, lists: Lists) -> Reading {
   claim takes_nothing_away(old site, result.site)
+  claim keeps_ends(old site, result.site)
 
   var remarks = List<Remark>()
   for kind in Kind.all {
@@ -101,7 +109,7 @@ pub fn read(take site: Site, lists: Lists) -> Reading {
 
 // Returns a caveat if the line was kept, but with a doubt or not quite as it was written.
 fn add_line(edit site: Site, kind: Kind, pasted: Line) -> Text? {
-  claim takes_nothing_away(old site, site)
+  claim takes_nothing_away(old site, site) and keeps_ends(old site, site)
 
   // A row that has moved or is missing never becomes a live page, and in Pages it changes nothing.
   spec is_gone = pasted.status is some("301" | "302" | "303" | "307" | "308" | "404" | "410")
