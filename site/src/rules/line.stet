@@ -9,6 +9,7 @@ import ./heading { Heading }
 pub data Found { written: Text, path: Text }
 
 pub data Line {
+  number: Size,
   addresses: List<Found> = [],
   words: List<Text> = [],
   has_columns: Bool,
@@ -23,7 +24,7 @@ pub data Line {
 pub data Reader { domain: Text, takes_headings: Bool, heading: Heading? = none }
 
 // Returns none for a heading line, a blank line or a comment.
-pub fn Reader.read(edit self, text: Str) -> Line? {
+pub fn Reader.read(edit self, number: Size, text: Str) -> Line? {
   // This comes before comments, since a report's first column may be headed "#".
   if @takes_headings and Heading.read(text, @domain) is some(found) {
     @heading = found
@@ -32,7 +33,7 @@ pub fn Reader.read(edit self, text: Str) -> Line? {
 
   if text.is_blank() or text.trim().starts_with("#") { return none }
   columns = @heading?.split_row(text, @domain) else split_columns(text, @domain)
-  var line = Line { has_columns: columns is not none }
+  var line = Line { number, has_columns: columns is not none }
   if @heading is some(above) and columns is some(cells) {
     line.title = above.title_in(cells)
     line.has_status_column = above.status_column is not none

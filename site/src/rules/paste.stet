@@ -1,6 +1,10 @@
 // Adds pasted lists to a site. A line that breaks a rule is left out, with a remark that says why.
 import ./address
 import ./line { Line }
+import ./paste_promises {
+  adds_only, gives_forward, gives_page, has_taken, is_gone, keeps_ends, may_redirect, only_extends,
+  takes_nothing_away,
+}
 import ./site { Refusal, Site, is_outside }
 
 // The lists are read in this order, so that a live page wins over a redirect that would hide it.
@@ -55,8 +59,8 @@ pub fn Lists.text(self, kind: Kind) -> Str {
 // The site's domain, if its pages were pasted as whole URLs.
 pub fn Lists.guess_domain(self) -> Text? {
   var reader = line.Reader { domain: "", takes_headings: true }
-  for text in @pages.lines() {
-    if reader.read(text)?.addresses.first() is some(found) {
+  for index, text in @pages.lines() {
+    if reader.read(index + 1, text)?.addresses.first() is some(found) {
       return address.parse_domain(found.path)
     }
   }
@@ -64,66 +68,97 @@ pub fn Lists.guess_domain(self) -> Text? {
   none
 }
 
-// Every page is still there with its title, every forward with its target, and every printed link.
-spec fn takes_nothing_away(was: Site, now: Site) -> Bool {
-  (every path, page in was.pages { now.pages.get(path)?.title == page.title })
-    and (every from, to in was.forwards.targets { now.forwards.targets.get(from) == to })
-    and (every link, _ in was.printed { now.printed.has(link) })
-}
-
-// Every address that worked, whether or not it's in print, still works and ends where it did.
-spec fn keeps_ends(was: Site, now: Site) -> Bool {
-  every start: Text {
-    if was.works(start) { now.works(start) and now.end_of(start) == was.end_of(start) }
-  }
-}
-
 pub fn read(take site: Site, lists: Lists) -> Reading {
   claim takes_nothing_away(old site, result.site)
   claim keeps_ends(old site, result.site)
 
+  // Each new page is from a row of Pages whose status doesn't say that it has moved or is missing.
+  claim every path, _ in result.site.pages {
+    (old site.pages).has(path)
+      or any row in lists.rows(:pages, old site.domain) { gives_page(row, path) }
+  }
+
+  // Each new forward is from a row of Redirects with a redirect's status or none, or a printed
+  // link.
+  claim every from, to in result.site.forwards.targets {
+    (old site.forwards.targets).has(from)
+      or (any row in lists.rows(:redirects, old site.domain) {
+        gives_forward(row, from, to) and may_redirect(row)
+      })
+      or any row in lists.rows(:printed, old site.domain) { gives_forward(row, from, to) }
+  }
+
+  claim every kind: Kind {
+    every row in lists.rows(kind, old site.domain) { has_taken(old site, result.site, kind, row) }
+  }
+
   var remarks = List<Remark>()
-  for kind in Kind.all {
-    var reader = line.Reader { domain: site.domain, takes_headings: kind is :pages | :redirects }
-    for index, text in lists.text(kind).lines() {
-      pasted = reader.read(text) else continue
-      line_number = index + 1
-      caveat = add_line(edit site, kind, pasted) catch e {
-        message = match e {
-          Refusal(refusal) => refusal.message()
-          Unreadable(unreadable) => unreadable.why
-        }
-
-        remarks.push(Remark { kind, line_number, message, is_left_out: true })
-        continue
-      }
-
-      if caveat is some(message) {
-        remarks.push(Remark { kind, line_number, message, is_left_out: false })
-      }
+  for i, kind in Kind.all {
+    invariant i > 0 or identical(site, old site)
+    invariant every done in Kind.all[..i] {
+      every row in lists.rows(done, old site.domain) { has_taken(old site, site, done, row) }
     }
+
+    rows = lists.rows(kind, site.domain)
+    remarks.append(add_rows(edit site, kind, rows))
   }
 
   Reading { site, remarks }
 }
 
+// The lines of one list, apart from its headings, comments and blank lines.
+fn Lists.rows(self, kind: Kind, domain: Str) -> List<Line> {
+  var reader = line.Reader { domain, takes_headings: kind is :pages | :redirects }
+  var rows = List<Line>()
+  for index, text in @text(kind).lines() {
+    if reader.read(index + 1, text) is some(row) { rows.push(row) }
+  }
+
+  rows
+}
+
+fn add_rows(edit site: Site, kind: Kind, rows: [Line]) -> List<Remark> {
+  claim takes_nothing_away(old site, site) and keeps_ends(old site, site)
+  claim only_extends(old site, site)
+  claim adds_only(old site, site, kind, rows)
+  claim every row in rows { has_taken(old site, site, kind, row) }
+
+  var remarks = List<Remark>()
+  for row in rows {
+    caveat = add_line(edit site, kind, row) catch e {
+      message = match e {
+        Refusal(refusal) => refusal.message()
+        Unreadable(unreadable) => unreadable.why
+      }
+
+      remarks.push(Remark { kind, line_number: row.number, message, is_left_out: true })
+      continue
+    }
+
+    if caveat is some(message) {
+      remarks.push(Remark { kind, line_number: row.number, message, is_left_out: false })
+    }
+  }
+
+  remarks
+}
+
 // Returns a caveat if the line was kept, but with a doubt or not quite as it was written.
 fn add_line(edit site: Site, kind: Kind, pasted: Line) -> Text? {
   claim takes_nothing_away(old site, site) and keeps_ends(old site, site)
+  claim only_extends(old site, site)
+  claim adds_only(old site, site, kind, [pasted])
+  claim has_taken(old site, site, kind, pasted)
 
   // A row that has moved or is missing never becomes a live page, and in Pages it changes nothing.
-  spec is_gone = pasted.status is some("301" | "302" | "303" | "307" | "308" | "404" | "410")
-  claim if is_gone {
+  claim if is_gone(pasted) {
     every path, _ in site.pages { (old site.pages).has(path) }
   }
 
-  claim if is_gone and kind is :pages { fails and identical(site, old site) }
+  claim if is_gone(pasted) and kind is :pages { fails and identical(site, old site) }
 
   // A row whose status isn't a redirect's never becomes a forward.
-  claim if kind is :redirects
-      and pasted.status is not none | some("301" | "302" | "303" | "307" | "308") {
-    fails and identical(site, old site)
-  }
+  claim if kind is :redirects and not may_redirect(pasted) { fails and identical(site, old site) }
 
   if pasted.addresses.is_empty() {
     fail Unreadable { why: "There's no address here. One starts with / or https://." }

@@ -24,6 +24,7 @@ pub type Site {
   claim every address, _ in @forwards.targets { is_path(address) }
   claim every address, _ in @printed { is_path(address) }
   claim every address, _ in @retired { is_path(address) }
+  claim every method { @domain == old @domain }
   claim every method { keeps_printed_links(old self, self) }
 
 pub type Refusal =

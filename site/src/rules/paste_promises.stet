@@ -1,0 +1,84 @@
+// What the claims in paste.stet say of a paste. Nothing here runs.
+import ./address
+import ./line { Line }
+import ./paste { Kind }
+import ./site { Site, is_path }
+
+// Every page is still there with its title, every forward with its target, and every printed link.
+pub spec fn takes_nothing_away(was: Site, now: Site) -> Bool {
+  (every path, page in was.pages { now.pages.get(path)?.title == page.title })
+    and (every from, to in was.forwards.targets { now.forwards.targets.get(from) == to })
+    and (every link, _ in was.printed { now.printed.has(link) })
+}
+
+// Every address that worked, whether or not it's in print, still works and ends where it did.
+pub spec fn keeps_ends(was: Site, now: Site) -> Bool {
+  every start: Text {
+    if was.works(start) { now.works(start) and now.end_of(start) == was.end_of(start) }
+  }
+}
+
+pub spec fn is_gone(row: Line) -> Bool {
+  row.status is some("301" | "302" | "303" | "307" | "308" | "404" | "410")
+}
+
+pub spec fn may_redirect(row: Line) -> Bool {
+  row.status is none | some("301" | "302" | "303" | "307" | "308")
+}
+
+pub spec fn gives_page(row: Line, path: Text) -> Bool {
+  row.addresses.first()?.path == path and not is_gone(row) and not row.is_status_cut_off
+}
+
+pub spec fn gives_forward(row: Line, from: Text, to: Text) -> Bool {
+  row.addresses.first()?.path == from and row.addresses.get(1)?.path == to
+}
+
+// The row starts with an address on this site, which is no pattern and has no ? or #.
+spec fn is_readable(row: Line) -> Bool {
+  row.addresses.first() is some(first)
+    and is_path(first.path)
+    and not address.has_wildcard(first.written)
+    and not address.has_ending(first.written)
+    and not row.is_status_cut_off
+}
+
+// The site has what a readable row asks for, though this says nothing of links between pages.
+// - A page is only left out for its status, or for a forward from before the paste.
+// - A redirect, in columns or as just two addresses, is only left out for its status, a pattern, a
+//   loop, or a page or another forward at its address.
+pub spec fn has_taken(was: Site, now: Site, kind: Kind, row: Line) -> Bool {
+  if not is_readable(row) { return true }
+  path = row.addresses[0].path
+  match kind {
+    :pages => now.pages.has(path) or is_gone(row) or was.forwards.targets.has(path)
+    :printed => now.printed.has(path)
+    :links => true
+    :redirects => if may_redirect(row)
+        and (row.has_columns or row.words.is_empty())
+        and row.addresses is [_, to]
+        and not address.is_pattern(to.written, to.path) {
+      now.forwards.targets.has(path) or now.pages.has(path) or now.end_of(to.path) == path
+    }
+  }
+}
+
+// It's the same site, and a journey only goes further if its end has been given a forward.
+pub spec fn only_extends(was: Site, now: Site) -> Bool {
+  now.domain == was.domain and every start: Text {
+    now.end_of(start) == was.end_of(start) or now.forwards.targets.has(was.end_of(start))
+  }
+}
+
+// Each new page or forward is from one of these rows.
+pub spec fn adds_only(was: Site, now: Site, kind: Kind, rows: [Line]) -> Bool {
+  (every path, _ in now.pages {
+    was.pages.has(path) or (kind is :pages and any row in rows { gives_page(row, path) })
+  })
+    and every from, to in now.forwards.targets {
+      was.forwards.targets.has(from) or any row in rows {
+        gives_forward(row, from, to)
+          and (kind is :printed or (kind is :redirects and may_redirect(row)))
+      }
+    }
+}
