@@ -12,6 +12,20 @@ test "a change, its undoing and its redoing each outlast a reload" {
   expect tab.texts(css(".chains .badge")) == [chains]
 }
 
+test "a printed link still protects its page after a reload, and in another tab" {
+  tab = open_tab("/?view=printed")
+  other = open_tab("/?view=printed")
+  tab.click("Add a printed link…")
+  tab.type("Printed address", "/about/jobs")
+  tab.click("Register link")
+  tab.reload()
+  for reopened in [tab, other] {
+    for button in ["Pages", "Select /about/jobs", "Retire…"] { reopened.click(button) }
+    expect reopened.is_disabled("Retire")
+    expect reopened.has_text(css(".alert.danger"), "The printed link /about/jobs relies on")
+  }
+}
+
 test "another tab's change shows here, and can't be undone from here" {
   first = open_tab("/")
   first.click("Shorten /education")

@@ -153,6 +153,18 @@ proof fn retracing(was: Forwards, now: Forwards, start: Text, hops: Int) {
   }
 }
 
+// Forwards that are taken from a list with no loop can be added in any order, and none is refused.
+pub proof fn part_has_no_loop(whole: Forwards, some_of: Forwards, from: Text, to: Text) {
+  require every start, next in some_of.targets { whole.targets.get(start) == next }
+  require whole.targets.get(from) == to
+  claim some_of.end_of(to) != from
+
+  hops = some_of.max_hops.count
+  if some_of.end_of(to) == from {
+    walks.circling(whole.targets, some_of.targets, from, to, hops, to, hops, whole.max_hops.count)
+  }
+}
+
 // A journey is its first address, and then the journey from the next.
 proof fn first_hop(forwards: Forwards, start: Text, next: Text) {
   require forwards.targets.get(start) == next

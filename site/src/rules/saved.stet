@@ -1,7 +1,8 @@
 // A site as it's kept in the browser or in a backup file.
 import json { Json }
 import ./address
-import ./site { Refusal, Site }
+import ./forwards { has_same_journey, part_has_no_loop, untouched_journeys }
+import ./site { Page, Refusal, Site }
 
 pub data SavedPage { title: Text, links: List<Text> }
 
@@ -16,7 +17,45 @@ pub data Saved {
 pub SavedPage is Json
 pub Saved is Json
 
+// The site has just what's saved here. A page's links are compared in any order, and an address
+// that has a page or a forward doesn't count as retired.
+pub spec fn Saved.describes(self, site: Site) -> Bool {
+  site.domain == @domain and every path: Text {
+    is_same_page(@pages.get(path), site.pages.get(path))
+      and site.forwards.targets.get(path) == @forwards.get(path)
+      and site.printed.get(path) == @printed.get(path)
+      and site.retired.get(path)
+        == if @pages.has(path) or @forwards.has(path) { none } else { @retired.get(path) }
+  }
+}
+
+spec fn is_same_page(saved: SavedPage?, page: Page?) -> Bool {
+  page?.title == saved?.title
+    and every link: Text { page?.links.has(link) == saved?.links.has(link) }
+}
+
+// A register that comes back has the same printed links, and every address has the same journey and
+// works if it did. Only an address's spelling can stop it from coming back.
+pub proof fn survives_a_reload(site: Site) {
+  claim match Saved(site).restore() {
+    some(back) => every start: Text {
+      back.printed.get(start) == site.printed.get(start)
+        and has_same_journey(site.forwards, back.forwards, start)
+        and back.works(start) == site.works(start)
+    }
+    none => not Saved(site).is_well_spelled()
+  }
+
+  if Saved(site).restore() is some(back) { untouched_journeys(site.forwards, back.forwards) }
+}
+
+pub proof fn reads_back_from_json(saved: Saved) {
+  claim json.try_decode<Saved>(json.encode(saved)) == saved
+}
+
 pub fn Saved.new(site: Site) -> Saved {
+  claim result.describes(site)
+
   Saved {
     domain: site.domain,
     pages: Map.of_pairs(
@@ -31,8 +70,15 @@ pub fn Saved.new(site: Site) -> Saved {
 // A file may have been edited by hand, so the site is built again through its rules. Returns none
 // if it breaks one.
 pub fn Saved.restore(self) -> Site? {
-  if not @addresses().all(it => address.parse(it, @domain) == it) { return none }
+  claim if result is some(site) { @describes(site) and @is_well_spelled() }
+  claim if @is_well_spelled() and any site: Site { @describes(site) } { result is not none }
+
+  if not @is_well_spelled() { return none }
   @rebuild() catch Refusal(_) { return none }
+}
+
+pub fn Saved.is_well_spelled(self) -> Bool {
+  @addresses().all(it => address.parse(it, @domain) == it)
 }
 
 fn Saved.addresses(self) -> List<Text> {
@@ -41,18 +87,66 @@ fn Saved.addresses(self) -> List<Text> {
 }
 
 fn Saved.rebuild(self) -> Site {
+  claim if succeeds { @describes(result) }
+  claim every original: Site {
+    if @describes(original) { succeeds }
+  }
+
   var site = Site(@domain)
   for path, title in @retired {
+    invariant every other: Text {
+      not site.pages.has(other)
+        and site.retired.get(other) == if _rest.has(other) { none } else { @retired.get(other) }
+    }
+
     site.add_page(path, title)
     site.delete_page(path)
   }
 
   for path, page in @pages {
+    invariant every other: Text {
+      if _rest.has(other) {
+        not site.pages.has(other)
+      } else {
+        is_same_page(@pages.get(other), site.pages.get(other))
+      }
+    }
+
+    invariant every other: Text {
+      site.pages.has(other) or site.retired.get(other) == @retired.get(other)
+    }
+
     site.add_page(path, page.title)
     site.set_links(path, page.links)
   }
 
-  for from, to in @forwards { site.add_forward(from, to) }
-  for path, note in @printed { site.mark_printed(path, note) }
+  for from, to in @forwards {
+    invariant every other: Text {
+      site.forwards.targets.get(other) == if _rest.has(other) { none } else { @forwards.get(other) }
+    }
+
+    invariant every other: Text {
+      site.pages.has(other)
+        or site.forwards.targets.has(other)
+        or site.retired.get(other) == @retired.get(other)
+    }
+
+    prove every original: Site {
+      if @describes(original) { site.end_of(to) != from }
+    } by {
+      part_has_no_loop(original.forwards, site.forwards, from, to)
+    }
+
+    site.add_forward(from, to)
+  }
+
+  for path, note in @printed {
+    invariant every other: Text {
+      site.printed.get(other) == if _rest.has(other) { none } else { @printed.get(other) }
+    }
+
+    site.mark_printed(path, note)
+  }
+
   site
 }

@@ -1,3 +1,4 @@
+import ./changes { Forward }
 import ./paste
 import ./sample
 
@@ -20,4 +21,40 @@ test "a file with a loop, a hidden page or a second spelling is refused" {
   (from, to) = each(("/friends/membership", "/join"), ("/visit", "/"), ("/visit/", "/"))
   saved.forwards[from] = to
   expect saved.restore() is none
+}
+
+// The proof that a register comes back rests on this, since one odd spelling would lose all of it.
+test "a register comes back, whatever addresses were typed" (a: Text, b: Text, c: Text) {
+  start = each("/", "/%", "/%2e", "/café ", "https://www.example.org/", "//other.example", "//a.b:")
+  typed =
+    ["example.org/{a}", "/new/{b}", "{start}{c}"].filter_map(it => address.parse(it, "example.org"))
+  [page, section, target] = typed else return
+  var site = Site("example.org")
+  site.add_page(page, c)
+  site.set_links(page, [target])
+  site.mark_printed(page, b)
+  site = changes.apply(site, :move(changes.section_moves(site, "/", section))) catch Refusal(_) {
+    site
+  }
+
+  site = changes.apply(site, :forward([Forward { from: "/out", to: target }])) catch Refusal(_) {
+    site
+  }
+
+  expect Saved(site).restore().map(back => Saved(back)) == Saved(site)
+}
+
+// Don't edit these spellings. If they're ever refused, so are the registers that people have saved.
+test "a register that was saved with today's spellings still opens" {
+  path =
+    each("/Café", "/a%20b.pdf", "/a%2Fb", "/100%25", "/old/%2A", "/%FF", "/a%2Cb", "/~a+b@c=d_e")
+  saved = Saved {
+    domain: "example.org",
+    pages: Map(),
+    forwards: Map.of_pairs([(path, "http://www.other.example:8080/A/?b=%24#c")]),
+    printed: Map.of_pairs([(path, "Poster")]),
+    retired: Map(),
+  }
+
+  expect saved.restore() is not none
 }

@@ -124,3 +124,34 @@ pub proof fn shortening(
     shortening(was, now, from, next, hops - 1, most)
   }
 }
+
+// If some of the forwards lead from `to` back to `from`, whoever they bring there never stops.
+pub proof fn circling(
+  whole: Map<Text, Text>,
+  some_of: Map<Text, Text>,
+  from: Text,
+  to: Text,
+  lap: Int,
+  start: Text,
+  ahead: Int,
+  hops: Int,
+) {
+  require every here, next in some_of { whole.get(here) == next }
+  require whole.get(from) == to and after(some_of, to, lap) == from
+  require hops >= 0 and after(some_of, start, ahead) == from
+  claim not ends_within(whole, start, hops)
+  decreases hops
+
+  if hops > 0 and whole.get(start) is some(next) {
+    circling(
+      whole,
+      some_of,
+      from,
+      to,
+      lap,
+      next,
+      if start == from { lap } else { ahead - 1 },
+      hops - 1,
+    )
+  }
+}
