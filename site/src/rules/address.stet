@@ -99,7 +99,7 @@ fn without_www(host: Str) -> Text { host.strip_prefix("www.") else host }
 
 fn without_ending(text: Str) -> Str { text.cut('#').0.cut('?').0 }
 
-fn tidy_path(text: Str) -> Text {
+pub fn tidy_path(text: Str) -> Text {
   var parts = List<Text>()
   for part in without_ending(text).split('/') {
     match tidy_segment(part) {

@@ -2,6 +2,7 @@
 import csv
 import ./address
 import ./site { Site, is_outside }
+import ./survey
 
 pub table Format | label: Str | file_name: Str  | advice: Str {
   csv            | "CSV"      | "forwards.csv"  | "For a spreadsheet, or a redirect plugin's import."
@@ -10,52 +11,81 @@ pub table Format | label: Str | file_name: Str  | advice: Str {
   netlify        | "Netlify"  | "_redirects"    | "Save this as _redirects, in the folder that you publish."
 }
 
+const hex_digit_patterns: List<Text> = [
+  "0", "1", "2", "3", "4", "5", "6", "7", "8", "9", "[Aa]", "[Bb]", "[Cc]", "[Dd]", "[Ee]", "[Ff]",
+]
+
 // `ends_in_slash` is for a site whose pages are served as /about/ and not as /about.
 pub fn write(site: Site, format: Format, ends_in_slash: Bool = false) -> Text {
+  ambiguous = ambiguous_paths(site)
   var lines = List<Text>()
   if format is :csv { lines.push("from,to,status") }
   if format is :apache { lines.push("RewriteEngine On") }
   for from in site.forwards.targets.keys().sorted() {
-    to = site.forwards.targets[from]
-    lines.push(forward_line(format, from, if ends_in_slash { with_slash(to) } else { to }))
+    target = site.forwards.targets[from]
+    to = if ends_in_slash { with_slash(target) } else { target }
+    lines.push(forward_line(format, from, to, ambiguous.has(from)))
   }
 
-  lines.extend(site.retired.keys().sorted().filter_map(path => gone_line(format, path)))
+  lines.extend(
+    site.retired.keys().sorted().filter_map(path => gone_line(format, path, ambiguous.has(path)))
+  )
   lines.map(line => "{line}\n").join("")
 }
 
-fn forward_line(format: Format, from: Str, to: Str) -> Text {
+fn forward_line(format: Format, from: Str, to: Str, is_ambiguous: Bool) -> Text {
   target = address.to_ascii(to)
   match format {
     :csv => csv_line([from, to, "301"])
-    :apache => apache_rule(from, "{target.replace("%", `\%`)} [R=301,NE,L]")
-    :nginx => nginx_rule(from, "301 \"{target}\"")
+    :apache => apache_rule(from, is_ambiguous, "{target.replace("%", `\%`)} [R=301,NE,L]")
+    :nginx => nginx_rule(from, is_ambiguous, "301 \"{target}\"")
     :netlify => "{address.to_ascii(from)} {target} 301"
   }
 }
 
 // Tells search engines that a retired page has gone for good, in the formats that can.
-fn gone_line(format: Format, path: Str) -> Text? {
+fn gone_line(format: Format, path: Str, is_ambiguous: Bool) -> Text? {
   match format {
-    :apache => apache_rule(path, "- [G]")
-    :nginx => nginx_rule(path, "410")
+    :apache => apache_rule(path, is_ambiguous, "- [G]")
+    :nginx => nginx_rule(path, is_ambiguous, "410")
     :csv | :netlify => none
   }
 }
 
-fn apache_rule(path: Str, answer: Str) -> Text {
+fn apache_rule(path: Str, is_ambiguous: Bool, answer: Str) -> Text {
+  if is_ambiguous {
+    return `RewriteCond %{THE_REQUEST} \s` + "{request_pattern(path)}[?\\s]\nRewriteRule ^ {answer}"
+  }
+
   rule = "RewriteRule ^/?{pattern(path)}$ {answer}"
   if is_index_file(path) { `RewriteCond %{THE_REQUEST} /index\.` + "\n{rule}" } else { rule }
 }
 
-fn nginx_rule(path: Str, answer: Str) -> Text {
-  condition = if is_index_file(path) {
-    "if ($request_uri ~ \"^/{pattern(path).replace(`\x`, "%")}(\\?|$)\")"
+fn nginx_rule(path: Str, is_ambiguous: Bool, answer: Str) -> Text {
+  condition = if is_ambiguous or is_index_file(path) {
+    "if ($request_uri ~ \"^{request_pattern(path)}(\\?|$)\")"
   } else {
     "location ~ ^/{pattern(path)}$"
   }
 
   "{condition} \{ return {answer}; }"
+}
+
+// A server may come to one of these paths when it was asked for another, so a plain rule could loop
+// or hide a live page. The rule for one has to test what the visitor asked for.
+fn ambiguous_paths(site: Site) -> Set<Text> {
+  known = survey.known_addresses(site) + site.retired.keys()
+  disguised = Set.of(known.filter(path => blurred(path) != path).map(path => blurred(path)))
+  Set.of(known.filter(path => disguised.has(blurred(path))))
+}
+
+// A server decodes %2F to a slash before it tries its rules, and their $ overlooks a final %0A.
+fn blurred(path: Str) -> Text {
+  if path.has('%') {
+    address.tidy_path(path.replace("%2F", "/").replace("%0A", ""))
+  } else {
+    path
+  }
 }
 
 // A server looks up /index.html by itself when it's asked for /, so a plain rule from the one to
@@ -67,6 +97,27 @@ fn is_index_file(path: Str) -> Bool { (path.cut_last('/').1 else "").starts_with
 fn pattern(path: Str) -> Text {
   escaped = address.to_ascii(path[1..]).replace(".", `\.`).replace("+", `\+`).replace("%", `\x`)
   "{escaped}/?"
+}
+
+// Matches a whole path as a browser sends it, however its signs and accented letters are escaped.
+fn request_pattern(path: Str) -> Text {
+  parts = address.segments(path).map(part => {
+    bytes: List<u8> = part.bytes.percent_decode() else panic("an address is escaped properly")
+    bytes.map(byte => sent_byte_pattern(byte)).join("")
+  })
+
+  "/{parts.join("/")}/?"
+}
+
+fn sent_byte_pattern(byte: u8) -> Text {
+  escaped = "%{hex_digit_patterns[byte / 16]}{hex_digit_patterns[byte % 16]}"
+  match byte {
+    'a'..='z' | 'A'..='Z' | '0'..='9' | '-' | '_' => "{Char(byte)}"
+    '.' => `\.`
+    // Written plainly, these would mean something else.
+    0..=' ' | '/' | '?' | '#' | '%' => escaped
+    else => "({escaped}|\\x{byte.hex(2)})"
+  }
 }
 
 fn with_slash(to: Str) -> Text {

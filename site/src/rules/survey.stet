@@ -66,7 +66,7 @@ pub fn Inbound.summary(self) -> Text {
   if parts.is_empty() { "Nothing leads here" } else { parts.join(", ") }
 }
 
-fn known_addresses(site: Site) -> List<Text> {
+pub fn known_addresses(site: Site) -> List<Text> {
   var known = Set.of(site.pages.keys() + site.forwards.targets.keys() + site.printed.keys())
   known.extend(site.forwards.targets.values().filter(target => not is_outside(target)))
   for _, page in site.pages { known.extend(page.links) }

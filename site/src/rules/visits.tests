@@ -1,0 +1,143 @@
+// Follows the Apache and nginx lists as a server would, and expects each visitor to make the
+// journey that the register shows. So a loop, a hidden page or a different end fails.
+import random
+import ./address
+import ./formats { Format }
+import ./helpers { draw_site, site_of }
+import ./server { Hosting, Server }
+import ./site { Site }
+import ./survey { Survey }
+
+fn serve(site: Site, format: Format, hosting: Hosting, ends_in_slash: Bool = false) -> Server {
+  list = formats.write(site, format, ends_in_slash)
+  if format is :apache {
+    Server.apache(list, site.pages.keys(), hosting)
+  } else {
+    Server.nginx(list, site.pages.keys(), hosting)
+  }
+}
+
+fn promised(site: Site, start: Text) -> List<Text> {
+  stops = site.forwards.journey(start)
+  end = stops[stops.size - 1]
+  outcome = match end {
+    _ if site.pages.has(end) => "200 {end}"
+    _ if site.retired.has(end) => "410"
+    _ if end.starts_with("/") => "404"
+    else => "away"
+  }
+
+  stops[1..] + [outcome]
+}
+
+// Another website's address has to be exactly as it was given.
+fn is_same_stop(a: Str, b: Str) -> Bool {
+  a == b or (a.starts_with("/") and server.parts_of(a) == server.parts_of(b))
+}
+
+const printable = ascii_set_where(c => c is '!'..='~')
+
+// The ways in which a link may spell one address, each as a path and a query.
+fn requests_for(path: Str) -> List<(Text, Text)> {
+  sent = path.percent_encode(printable)
+  casual = sent
+    .replace("%2C", ",")
+    .replace("%28", "(")
+    .replace("%29", ")")
+    .replace("%2A", "*")
+    .replace("+", "%2b")
+    .replace("~", "%7E")
+    .replace("%C3%A9", "%c3%a9")
+    .replace("%2F", "%2f")
+  [(sent, ""), (casual, ""), (if path == "/" { sent } else { "{sent}/" }, "?from=/a")]
+}
+
+// Describes each visit that doesn't go as the register says.
+fn wrong_visits(site: Site, host: Server, paths: [Text]) -> List<Text> {
+  var wrong = List<Text>()
+  for path in paths {
+    expected = promised(site, path)
+    for (sent, query) in requests_for(path) {
+      seen = host.visit(sent, query)
+      if seen.size != expected.size or any i, stop in seen { not is_same_stop(stop, expected[i]) } {
+        wrong.push("{sent}{query} gets {seen.join(" ")}, and not {expected.join(" ")}")
+      }
+    }
+  }
+
+  wrong
+}
+
+// Within each family, a rule for one address could be mistaken for another's.
+const families: List<Text> = [
+  "/ /a /A /ab /a/b /b/a /a/a",
+  "/a.b /axb /a+b /aab /a%20b /a%2520b /a%2Cb /café /%FF",
+  "/a /a%3Fb /a%23b /a%241 /a%3B /a%22 /%28a%29 /a%2A /a%5C",
+  "/a /a/b /a%2Fb /a%2F /%2Fa /b%2F..%2Fa /a%0A /a/%0A",
+]
+
+test "a server sends each visitor where the register does" (
+  seed: u32,
+  hosting: Hosting,
+  ends_in_slash: Bool,
+) {
+  set_time_limit(120s)
+  paths = families[each(0..families.size)].words().list().map(word => "{word}")
+  var rng = random.new(seed)
+  site = draw_site(edit rng, paths)
+
+  // If the register has never heard of /a%2Fb, a server is free to take it for /a/b.
+  known = Survey(site).routes.map(route => route.start) + site.retired.keys()
+  visited = paths.filter(it => known.has(it) or not (it.contains("%2F") or it.ends_with("%0A")))
+  for format in [Format.apache, :nginx] {
+    expect wrong_visits(site, serve(site, format, hosting, ends_in_slash), visited) == []
+  }
+}
+
+test "no sign in an address has a meaning of its own to a server" (text: Text, hosting: Hosting) {
+  tail = text.percent_encode()
+  [from, to, away] = ["/a{tail}", "/b{tail}", "https://other.example/{text}"].filter_map(
+    typed => address.parse(typed, "example.org")
+  ) else panic("they're addresses")
+  var site = Site("example.org")
+  site.add_page(to, "")
+  site.add_forward(from, to)
+  site.add_forward("/out", away)
+  for format in [Format.apache, :nginx] {
+    expect wrong_visits(site, serve(site, format, hosting), [from, to, "/out"]) == []
+  }
+}
+
+test "the model shows what careless rules would do" {
+  pages: List<Text> = ["/", "/a/b"]
+  host = each(
+    Server.apache(
+      "RewriteEngine On\nRewriteRule ^a /c [R=301,NE,L]\nRewriteRule ^index.html$ / [R=301,NE,L]",
+      pages,
+      :index_file,
+    ),
+    Server.nginx(
+      `location ~ ^/a { return 301 /c; }` + "\n" + `location ~ ^/index.html$ { return 301 /; }`,
+      pages,
+      :index_file,
+    ),
+  )
+  expect host.visit("/a/b") == ["/c", "404"] and host.visit("/") == ["/", "loop"]
+}
+
+fn visit(
+  format: Format,
+  hosting: Hosting,
+  pages: Str,
+  redirects: Str,
+  path: Str,
+  query: Str = "",
+) -> Text {
+  serve(site_of(pages: pages, redirects: redirects), format, hosting).visit(path, query).join(" ")
+}
+
+test "a forward between two addresses that a server decodes alike doesn't loop" {
+  (from, to) = each(("/a%2Fb", "/a/b"), ("/a/b", "/a%2Fb"), ("/a", "/a%0A"))
+  expect visit(each(Format.apache, Format.nginx), :direct, to, "{from} {to}", from)
+    == "{to} 200 {to}"
+}
