@@ -54,15 +54,14 @@ fn gone_line(format: Format, path: Str, is_ambiguous: Bool) -> Text? {
 
 fn apache_rule(path: Str, is_ambiguous: Bool, answer: Str) -> Text {
   if is_ambiguous {
-    return `RewriteCond %{THE_REQUEST} \s` + "{request_pattern(path)}[?\\s]\nRewriteRule ^ {answer}"
+    `RewriteCond %{THE_REQUEST} \s` + "{request_pattern(path)}[?\\s]\nRewriteRule ^ {answer}"
+  } else {
+    "RewriteRule ^/?{pattern(path)}$ {answer}"
   }
-
-  rule = "RewriteRule ^/?{pattern(path)}$ {answer}"
-  if is_index_file(path) { `RewriteCond %{THE_REQUEST} /index\.` + "\n{rule}" } else { rule }
 }
 
 fn nginx_rule(path: Str, is_ambiguous: Bool, answer: Str) -> Text {
-  condition = if is_ambiguous or is_index_file(path) {
+  condition = if is_ambiguous {
     "if ($request_uri ~ \"^{request_pattern(path)}(\\?|$)\")"
   } else {
     "location ~ ^/{pattern(path)}$"
@@ -76,7 +75,8 @@ fn nginx_rule(path: Str, is_ambiguous: Bool, answer: Str) -> Text {
 fn ambiguous_paths(site: Site) -> Set<Text> {
   known = survey.known_addresses(site) + site.retired.keys()
   disguised = Set.of(known.filter(path => blurred(path) != path).map(path => blurred(path)))
-  Set.of(known.filter(path => disguised.has(blurred(path))))
+  pages = Set.of(site.pages.keys().map(path => blurred(path)))
+  Set.of(known.filter(path => disguised.has(blurred(path)) or may_hold_page(blurred(path), pages)))
 }
 
 // A server decodes %2F to a slash before it tries its rules, and their $ overlooks a final %0A.
@@ -88,9 +88,12 @@ fn blurred(path: Str) -> Text {
   }
 }
 
-// A server looks up /index.html by itself when it's asked for /, so a plain rule from the one to
-// the other would loop. The rule for such a file has to test what the visitor asked for.
-fn is_index_file(path: Str) -> Bool { (path.cut_last('/').1 else "").starts_with("index.") }
+// A server looks up /index.html by itself when it's asked for /, and may look up /about.html when
+// it's asked for /about.
+fn may_hold_page(path: Str, pages: Set<Text>) -> Bool {
+  name = path.cut_last('/').1 else ""
+  name.starts_with("index.") or (name.has('.') and pages.has(path.cut_last('.').0))
+}
 
 // Matches a path after its first slash, once the server has decoded it. Each rule anchors this at
 // both ends, since one that matched just the start would hide the live pages beneath it.

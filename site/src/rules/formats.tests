@@ -36,7 +36,7 @@ test "each format has every forward, in order" {
 test "an index file is forwarded only when a visitor asks for it by name" {
   site = site_of(pages: "/", redirects: "/index.html /")
   expect write(site, :apache).lines()[1..]
-    == [`RewriteCond %{THE_REQUEST} /index\.`, `RewriteRule ^/?index\.html/?$ / [R=301,NE,L]`]
+    == [`RewriteCond %{THE_REQUEST} \s/index\.html/?[?\s]`, `RewriteRule ^ / [R=301,NE,L]`]
   expect write(site, :nginx).lines()
     == [`if ($request_uri ~ "^/index\.html/?(\?|$)") { return 301 "/"; }`]
 }

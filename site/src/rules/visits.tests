@@ -49,7 +49,7 @@ fn requests_for(path: Str) -> List<(Text, Text)> {
     .replace("~", "%7E")
     .replace("%C3%A9", "%c3%a9")
     .replace("%2F", "%2f")
-  [(sent, ""), (casual, ""), (if path == "/" { sent } else { "{sent}/" }, "?from=/a")]
+  [(sent, ""), (casual, ""), (if path == "/" { sent } else { "{sent}/" }, "?from=/index.html")]
 }
 
 // Describes each visit that doesn't go as the register says.
@@ -74,6 +74,8 @@ const families: List<Text> = [
   "/a.b /axb /a+b /aab /a%20b /a%2520b /a%2Cb /café /%FF",
   "/a /a%3Fb /a%23b /a%241 /a%3B /a%22 /%28a%29 /a%2A /a%5C",
   "/a /a/b /a%2Fb /a%2F /%2Fa /b%2F..%2Fa /a%0A /a/%0A",
+  "/ /index.html /index.php /index.php/a /a /a/index.html /a.html",
+  "/index.old /index.old/index.html /~é%2C+ /~é%2C+/index.html /~é%2C+.html /a%2Fb /a/b.html /a%2Findex.html /a",
 ]
 
 test "a server sends each visitor where the register does" (
@@ -140,4 +142,17 @@ test "a forward between two addresses that a server decodes alike doesn't loop" 
   (from, to) = each(("/a%2Fb", "/a/b"), ("/a/b", "/a%2Fb"), ("/a", "/a%0A"))
   expect visit(each(Format.apache, Format.nginx), :direct, to, "{from} {to}", from)
     == "{to} 200 {to}"
+}
+
+test "a forward from a file doesn't loop when the server finds a page in that file" {
+  format = each(Format.apache, Format.nginx)
+  expect visit(format, :hidden_extension, "/about", "/about.html /about", "/about.html")
+    == "/about 200 /about"
+  expect visit(format, :index_file, "/", "/index.html /", "/", "?from=/index.html") == "200 /"
+}
+
+test "a forward from the script that serves every page hides none of them" {
+  page = each("/index.php/about", "/news/index.html")
+  expect visit(each(Format.apache, Format.nginx), :one_script, "/\n{page}", "/index.php /", page)
+    == "200 {page}"
 }
