@@ -5,6 +5,7 @@ import widgets/tooltips
 import ./dialogs/open_dialog { OpenDialog }
 import ./navigation { Screen }
 import ./register
+import ./views/backup { Backup }
 import ./views/copy_out { CopyOut }
 import ./views/forwards { Forwards }
 import ./views/links { PageLinks }
@@ -16,6 +17,9 @@ import ./views/top_bar { TopBar }
 import ./views/trace { TraceSheet }
 
 const config = site.Config { base: "./" }
+
+// Apart from a paste or a backup, no screen or dialog can go around `changes.apply` and its rules.
+claim never uses register.replace_site except [register.make_change, PasteIn, Backup]
 
 task start_each_screen_at_the_top {
   restart on navigation.screen

@@ -36,6 +36,12 @@ pub live can_undo = @history.can_undo()
 pub live can_redo = @history.can_redo()
 
 pub fn make_change(change: Change, summary: Str) {
+  claim before replace_site(next, _) {
+    last changes.apply(_, asked) returned made
+      and identical(asked, change)
+      and identical(made, next)
+  }
+
   changed = changes.apply(@site, change) catch Refusal(refusal) {
     toasts.show(refusal.message(), kind: :error)
     return
