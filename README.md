@@ -28,27 +28,57 @@ An address *works* if following its forwards ends at a live page or at another w
 
 ### Proved
 
-- **There's never a forwarding loop.** From any address, following the forwards comes to an end.
-- **No forward hides a live page.** No address has both, and a change takes away only the pages that were chosen to be moved, combined or retired.
-- **Shortening never changes where any address ends,** and a forward that's shortened takes one hop.
-- **A page that a printed link reaches can't be deleted without a replacement,** however many forwards lie between. Any other page can be.
-- **No change breaks a printed link that worked,** including the removal of a forward along its way.
-- **When a page is moved or replaced, its visitors follow it,** and every other working address ends where it did. That a bulk change does this for each chosen page is only tested.
-- **Only retiring a page or removing a forward can stop an address from working.**
-- **A paste that adds to the register never takes away a page, a forward or a printed link.** Nor does it change a page's title or a forward's target.
-- **A row whose status says that it has moved or is missing never becomes a live page,** and a row of Redirects whose status isn't a redirect's never becomes a forward. Finding a row's status in the pasted text is only tested.
+Of every register:
 
-The claims are in forwards.stet, site.stet, changes.stet and paste.stet, in site/src/rules. They compare addresses as text. Undo, opening a backup and starting a new register replace the whole register: the one that comes in has no loop or hidden page, but it needn't have the last one's pages or printed links.
+- **There's never a forwarding loop.** From any address, following the forwards comes to an end.
+- **No forward hides a live page.** No address has both, and one that's retired with no replacement has neither.
+
+Of the changes that dialogs and buttons make:
+
+- **Shortening never changes where any address ends,** and each chosen forward then takes one hop.
+- **A page that a printed link reaches can't be deleted without a replacement,** however many forwards lie between. Any other page can be.
+- **No change breaks a printed link that worked,** including the removal of a forward along its way. Only the links that are chosen go out of print.
+- **When pages are moved, combined or replaced, each one's visitors end at its new address or its replacement,** and every other working address ends where it did. A forward that ends somewhere new gets there in one hop.
+- **A change takes away or adds only the pages that were chosen.** The pages found for a section are just those in it. Working out their new addresses is only tested.
+- **Only retiring a page or removing a forward can stop an address from working.**
+- **A valid change is accepted.** A bulk change is valid if each part would be accepted alone, and no two parts have the same old address or move to the same new one. Parts that depend on each other are only tested: a replacement that's retired in the same change, or a target that leads through another forward that's being set. So is where the visitors of such dependent forwards end.
+
+Of a paste that adds to the register:
+
+- **It never takes away a page, a forward or a printed link.** Nor does it change a page's title or a forward's target.
+- **Every address that worked, in print or not, still ends where it did.**
+- **Each new page is from a row of Pages whose status doesn't say that it has moved or is missing.** Each new forward is from a printed link, or from a row of Redirects with a redirect's status or none.
+- **A row that starts with a plain address on your site is taken,** unless a quote hides its status. Such a printed link is always registered. A page is only left out for its status or a forward from before the paste. A redirect, in columns or as just two addresses, is only left out for its status, a pattern, a loop, or a page or forward at its address.
+
+Of a reload or a backup:
+
+- **A register comes back with the same pages, forwards, printed links and retired addresses,** so every journey and every protection is as it was.
+- **Only an address's spelling could stop it from coming back.** That the page never saves such a spelling is only tested.
+
+### Where the proofs stop
+
+The claims are in site/src/rules, where promises.stet and paste_promises.stet spell out the longer ones. They cover the calls that finish.
+
+- They compare addresses as text, so a second domain for your own site counts as another website.
+- Those about a paste start from its rows. Finding the rows, addresses and statuses in the pasted text is only tested.
+- Those about a reload go as far as the JSON, and leave out the browser's storage and files.
+- Claims in app.stet and register.stet stop any screen but Paste in and Backup from going around the rules for changes. That a change or a paste is given the current register is only tested.
+- Undo, opening a backup and starting a new register replace the whole register: the one that comes in has no loop or hidden page, but it needn't have the last one's pages or printed links.
+
+### Checked as it runs
+
+A saved register or a backup is built again through the rules each time that it's opened. One with a loop, a hidden page or a second spelling of an address is refused whole.
 
 ### Only tested
 
 - Giving each address one spelling, and refusing patterns.
-- Reading pasted lines and their headings, that the other rows are added, and their titles and remarks.
-- Finding the pages in a section, and turning a dialog's fields into a change.
-- That older forwards follow a moved page in one hop.
+- Reading pasted lines and their headings, and their titles and remarks.
+- Pasting, combining and mending the links between pages.
+- Turning a dialog's fields into a change.
+- Bulk changes whose parts depend on each other, which model.tests compares with a plain model on drawn sites.
 - The suggestions, and every figure, list and preview on the screen.
-- Saving, backups, Undo, and keeping two tabs in step.
-- The text that's copied out. It's compared with lists written by hand, and hasn't been run on a real Apache, nginx or Netlify.
+- Storing in the browser, backup files, Undo, and keeping two tabs in step.
+- The text that's copied out. visits.tests follows the Apache and nginx lists through a model of each server, and expects every visitor to make the register's journey. The model has index files, hidden extensions and a site that's served by /index.php, but none of your server's other rules. The CSV and Netlify lists are only compared with text and pasted back in. **No list has been run on a real server.**
 
 ### Pasting a report
 
@@ -74,6 +104,7 @@ It gets no remark, and governs the lines with columns below it, until the next h
 - A short link on another service is pasted with its target, and that target is what's protected.
 - A page can move onto an old address only if that led to the same page, or nowhere.
 - Every forward is copied out as permanent (301). For Apache and nginx, a page that was retired with no replacement is marked as gone (410).
+- Where Apache or nginx could mistake one address for another, its rule tests what the visitor asked for. That's so for an index file, for `/about.html` when `/about` is a live page, and for `/a%2Fb` and `/a/b`. Apache refuses any address with `%2F` unless AllowEncodedSlashes is on.
 - With 3,000 pages, 3,000 redirects and 20,000 links, an edit of the pasted text took about a second, and the other steps that were timed took a third of a second or less.
 
 ## The code

@@ -60,8 +60,10 @@ spec fn Change.brings(self, page: Text) -> Bool {
 }
 
 pub fn apply(before: Site, change: Change) -> Site {
+  // A valid change is accepted, and one that's accepted has been made in full.
   claim if promises.is_valid(before, change) { succeeds }
   claim if succeeds { promises.is_done(before, result, change) }
+
   claim if succeeds and change is not :unmark_printed(_) { honors_print(before, result) }
   claim if change is :shorten(_) { succeeds and has_same_ends(before, result) }
 
@@ -70,6 +72,7 @@ pub fn apply(before: Site, change: Change) -> Site {
     keeps_working(before, result)
   }
 
+  // No page goes, comes or is retitled unless the editor chose it.
   claim if succeeds {
     every page, kept in before.pages {
       result.pages.get(page)?.title == kept.title or change.takes_away(page)
@@ -183,6 +186,7 @@ fn move_pages(edit site: Site, moves: [Forward]) {
       (old site).works(it.to) or not site.forwards.targets.has(it.to)
     }
 
+    // The earlier moves only get in this one's way if they share its page or its new address.
     prove (old site.pages).has(move.from)
     prove every it in moves[..i] { it.to != move.from }
     prove site.pages.has(move.from) == every j in 0..i { moves[j].from != move.from }

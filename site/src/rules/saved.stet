@@ -71,6 +71,8 @@ pub fn Saved.new(site: Site) -> Saved {
 // if it breaks one.
 pub fn Saved.restore(self) -> Site? {
   claim if result is some(site) { @describes(site) and @is_well_spelled() }
+
+  // What was saved from a real site is never refused for a loop or a hidden page.
   claim if @is_well_spelled() and any site: Site { @describes(site) } { result is not none }
 
   if not @is_well_spelled() { return none }
