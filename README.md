@@ -41,7 +41,7 @@ Of the changes that dialogs and buttons make:
 - **When pages are moved, combined or replaced, each one's visitors end at its new address or its replacement,** and every other working address ends where it did. A forward that ends somewhere new gets there in one hop.
 - **A change takes away or adds only the pages that were chosen.** The pages found for a section are just those in it. Working out their new addresses is only tested.
 - **Only retiring a page or removing a forward can stop an address from working.**
-- **A valid change is accepted.** A bulk change is valid if each part would be accepted alone, and no two parts have the same old address or move to the same new one. Parts that depend on each other are only tested: a replacement that's retired in the same change, or a target that leads through another forward that's being set. So is where the visitors of such dependent forwards end.
+- **A valid change is accepted.** That's one whose chosen pages are live, whose new addresses are available and whose targets work, which makes no loop, hides no page and strands no printed link, and in which no old address or page's new address comes twice. Parts that depend on each other are only tested: a replacement that's retired in the same change, or a target that leads through another forward that's being set. So is where the visitors of such dependent forwards end.
 
 Of a paste that adds to the register:
 
