@@ -55,3 +55,11 @@ test "Escape abandons a half-filled dialog, which starts afresh next time" {
   tab.click("Retire…")
   expect tab.value("Replacement for {fair}") == ""
 }
+
+test "a path that lacks its first slash doesn't pass for a replacement on another website" {
+  tab = act_on("pages", [fair], "Retire…")
+  for typed in ["index.php/events", "events.html#fair"] {
+    tab.type("Replacement for {fair}", typed)
+    expect tab.is_disabled("Retire")
+  }
+}
