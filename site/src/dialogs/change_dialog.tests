@@ -60,3 +60,25 @@ test "every field that takes an address refuses a pattern on this site" {
     expect tab.is_visible(pattern_refusal) and tab.is_disabled(css(".change button.primary"))
   }
 }
+
+test "every field that takes a target takes another website just if it's typed as one" {
+  (start, button, earlier, field) = each(
+    ("view=forwards", "Add a forward…", "Old address", "Forward to"),
+    ("view=printed", "Add a printed link…", "Printed address", "Forward to"),
+    ("trace=/about", "Retire this page…", "", "Replacement for /about"),
+    ("trace=/lost", "Choose a replacement…", "", "Replacement for /lost"),
+  )
+  tab = open_tab("/?{start}")
+  tab.click(button)
+  if not earlier.is_empty() { tab.type(earlier, "/go") }
+  for (typed, is_taken) in [
+    (" HTTPS://other.example/a", true),
+    ("other.example/a", false),
+    ("harbormuseum.example/visit", true),
+    ("go.php?to=https://other.example", false),
+  ] {
+    tab.type(field, typed)
+    expect tab.is_disabled(css(".change button.primary")) != is_taken
+    expect tab.has_text(css(".preview"), "Start it with / or https://.") != is_taken
+  }
+}

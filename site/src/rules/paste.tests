@@ -232,3 +232,20 @@ test "a star in a target's query, or on another website, isn't taken for a patte
   site = pasted(Lists { redirects: "/a /find?q=*\n/b https://archive.example/*/b" }).site
   expect site.forwards.targets.values() == ["/find", "https://archive.example/*/b"]
 }
+
+test "a target is on another website just if it says so, and a doubtful one gets a remark" (
+  text: Text,
+) {
+  name = each("index.php", "about.html", "v2.beta", "other.example")
+  target = "{name}{each("/", "?", "#")}{text.percent_encode()}"
+  for start in ["https://", "HTTP://", "//", ""] {
+    row = "/a {start}{target}"
+    for lists in [Lists { redirects: row }, Lists { printed: row }] {
+      reading = pasted(lists)
+      expect reading.site.arrives("/a") == (start != "")
+      expect reading.remarks.is_empty() == (start != "")
+    }
+
+    expect pasted(Lists { pages: "/a", links: row }).remarks.is_empty() == (start != "")
+  }
+}
