@@ -42,6 +42,18 @@ pub fn is_pattern(typed: Str, parsed: Str) -> Bool {
 
 pub fn has_wildcard(typed: Str) -> Bool { typed.has('*') or typed.contains("/:") }
 
+// Whether `parse` had to guess that this is another website. It can't tell "bit.ly/x" from
+// "index.php/x", and a wrong guess would pass for an address that works.
+pub fn is_guess(typed: Str, parsed: Str) -> Bool {
+  claim if result { parsed.bytes.first() != '/' }
+
+  not parsed.starts_with("/") and host_start(unicode.trim(typed)) == 0
+}
+
+pub fn guess_refusal(typed: Str) -> Text {
+  "“{typed.trim()}” could be a page here or another website. Start it with / or https://."
+}
+
 // "/news" holds itself and "/news/may", but not "/newsletter".
 pub fn is_within(path: Str, section: Str) -> Bool {
   claim result
@@ -74,11 +86,13 @@ pub fn parent(path: Str) -> Text? {
 // Writes the letters outside ASCII as escapes, as a server has to send them.
 pub fn to_ascii(address: Str) -> Text { address.percent_encode(plain_in_url) }
 
-fn split_host(text: Str) -> (Text, Text)? {
+fn host_start(text: Str) -> Size {
   lower = text.lower_ascii()
-  start =
-    ["https://", "http://", "//"].first_where(prefix => lower.starts_with(prefix))?.size else 0
-  rest = text[start..]
+  ["https://", "http://", "//"].first_where(prefix => lower.starts_with(prefix))?.size else 0
+}
+
+fn split_host(text: Str) -> (Text, Text)? {
+  rest = text[host_start(text)..]
   end = rest.bytes.find_where(c => c is '/' | '?' | '#') else rest.size
   host = rest[..end].lower_ascii()
   if not is_host(host) { return none }

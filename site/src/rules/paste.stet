@@ -220,6 +220,7 @@ fn add_redirect(edit site: Site, pasted: Line) -> Text? {
 
 fn add_forward(edit site: Site, from: Text, to: line.Found) -> Text? {
   refuse_pattern(to)
+  refuse_guess(to)
   if site.forwards.targets.get(from) != to.path { site.add_forward(from, to.path) }
   if is_outside(to.path) or not address.has_ending(to.written) { return none }
   "This forwards to {to.path}, without the part after ? or #."
@@ -230,6 +231,7 @@ fn add_link(edit site: Site, pasted: Line) {
     else fail Unreadable { why: "A link is a page and then the address that it links to." }
   page = site.forwards.destination(from.path)
   known = site.pages.get(page) else fail Refusal.not_a_page(from.path)
+  refuse_guess(to)
   if not is_outside(to.path) { site.set_links(page, known.links + [to.path]) }
 }
 
@@ -259,6 +261,12 @@ fn add_printed(edit site: Site, pasted: Line) -> Text? {
 
 fn refuse_pattern(found: line.Found) {
   if address.is_pattern(found.written, found.path) { fail Unreadable { why: pattern_remark } }
+}
+
+fn refuse_guess(found: line.Found) {
+  if address.is_guess(found.written, found.path) {
+    fail Unreadable { why: address.guess_refusal(found.written) }
+  }
 }
 
 // A pattern or a query would be mistaken for the plain path that it starts with.

@@ -46,7 +46,7 @@ spec fn is_readable(row: Line) -> Bool {
 // The site has what a readable row asks for, though this says nothing of links between pages.
 // - A page is only left out for its status, or for a forward from before the paste.
 // - A redirect, in columns or as just two addresses, is only left out for its status, a pattern, a
-//   loop, or a page or another forward at its address.
+//   target with no / or https://, a loop, or a page or another forward at its address.
 pub spec fn has_taken(was: Site, now: Site, kind: Kind, row: Line) -> Bool {
   if not is_readable(row) { return true }
   path = row.addresses[0].path
@@ -57,7 +57,8 @@ pub spec fn has_taken(was: Site, now: Site, kind: Kind, row: Line) -> Bool {
     :redirects => if may_redirect(row)
         and (row.has_columns or row.words.is_empty())
         and row.addresses is [_, to]
-        and not address.is_pattern(to.written, to.path) {
+        and not address.is_pattern(to.written, to.path)
+        and not address.is_guess(to.written, to.path) {
       now.forwards.targets.has(path) or now.pages.has(path) or now.end_of(to.path) == path
     }
   }
