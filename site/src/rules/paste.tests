@@ -249,3 +249,22 @@ test "a target is on another website just if it says so, and a doubtful one gets
     expect pasted(Lists { pages: "/a", links: row }).remarks.is_empty() == (start != "")
   }
 }
+
+test "a printed link with a query protects its target, and doesn't forward its bare path" {
+  var site = pasted(Lists { pages: "/about", printed: "example.org/?p=123 /about Poster" }).site
+  expect site.forwards.targets.is_empty()
+  expect site.delete_page("/about") fails Refusal.strands_printed("/about", "/about")
+  expect site.printed.get("/about") == "Poster (as example.org/?p=123)"
+}
+
+test "a printed address that loses its query gets a remark" {
+  printed = "/?p=123 Mug\ntiny.example/x /item?id=4\n/go?c=1 /item?id=5\n/go?c=2 /new/*"
+  reading = pasted(Lists { printed })
+  expect reading.site.printed.keys() == ["/", "/item", "/go"]
+  expect remarks_of(reading) == [
+    "1 kept: This protects /, without the part after ? or #.",
+    "2 kept: This protects /item, without the part after ? or #.",
+    "3 kept: This protects /go, without the part after ? or #. It gets no forward, so /item is protected too.",
+    "4 kept: This protects /go, without the part after ? or #. It gets no forward.",
+  ]
+}
