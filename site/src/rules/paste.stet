@@ -3,9 +3,9 @@ import ./address
 import ./line { Line }
 import ./paste_promises {
   adds_only, gives_forward, gives_page, has_taken, is_gone, keeps_ends, may_redirect, only_extends,
-  takes_nothing_away,
+  protects_target, takes_nothing_away,
 }
-import ./site { Refusal, Site, is_outside }
+import ./site { Refusal, Site, is_outside, is_path }
 
 // The lists are read in this order, so that a live page wins over a redirect that would hide it.
 pub table Kind | title: Str {
@@ -92,6 +92,8 @@ pub fn read(take site: Site, lists: Lists) -> Reading {
     every row in lists.rows(kind, old site.domain) { has_taken(old site, result.site, kind, row) }
   }
 
+  claim every row in lists.rows(:printed, old site.domain) { protects_target(result.site, row) }
+
   var remarks = List<Remark>()
   for i, kind in Kind.all {
     invariant i > 0 or identical(site, old site)
@@ -122,6 +124,7 @@ fn add_rows(edit site: Site, kind: Kind, rows: [Line]) -> List<Remark> {
   claim only_extends(old site, site)
   claim adds_only(old site, site, kind, rows)
   claim every row in rows { has_taken(old site, site, kind, row) }
+  claim every row in rows { kind is not :printed or protects_target(site, row) }
 
   var remarks = List<Remark>()
   for row in rows {
@@ -149,6 +152,7 @@ fn add_line(edit site: Site, kind: Kind, pasted: Line) -> Text? {
   claim only_extends(old site, site)
   claim adds_only(old site, site, kind, [pasted])
   claim has_taken(old site, site, kind, pasted)
+  claim if kind is :printed { protects_target(site, pasted) }
 
   // A row that has moved or is missing never becomes a live page, and in Pages it changes nothing.
   claim if is_gone(pasted) {
@@ -159,6 +163,13 @@ fn add_line(edit site: Site, kind: Kind, pasted: Line) -> Text? {
 
   // A row whose status isn't a redirect's never becomes a forward.
   claim if kind is :redirects and not may_redirect(pasted) { fails and identical(site, old site) }
+
+  // Except in a link between pages, no address loses its ? or # without a remark.
+  claim every i, found in pasted.addresses {
+    if succeeds and is_path(found.path) and address.has_ending(found.written) {
+      result is not none or kind is :links or i >= if kind is :pages { 1 } else { 2 }
+    }
+  }
 
   if pasted.addresses.is_empty() {
     fail Unreadable { why: "There's no address here. One starts with / or https://." }

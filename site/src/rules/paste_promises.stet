@@ -27,11 +27,11 @@ pub spec fn may_redirect(row: Line) -> Bool {
 }
 
 pub spec fn gives_page(row: Line, path: Text) -> Bool {
-  row.addresses.first()?.path == path and not is_gone(row) and not row.is_status_cut_off
+  is_readable(row) and row.addresses[0].path == path and not is_gone(row)
 }
 
 pub spec fn gives_forward(row: Line, from: Text, to: Text) -> Bool {
-  row.addresses.first()?.path == from and row.addresses.get(1)?.path == to
+  is_readable(row) and row.addresses[0].path == from and row.addresses.get(1)?.path == to
 }
 
 // The row starts with an address on this site, which is no pattern and has no ? or #.
@@ -61,6 +61,19 @@ pub spec fn has_taken(was: Site, now: Site, kind: Kind, row: Line) -> Bool {
         and not address.is_guess(to.written, to.path) {
       now.forwards.targets.has(path) or now.pages.has(path) or now.end_of(to.path) == path
     }
+  }
+}
+
+// The register can't follow a printed link that's on another service or has a ? or #. So if the row
+// gives its target on this site, that target is in print.
+pub spec fn protects_target(now: Site, row: Line) -> Bool {
+  if row.addresses is [link, to, ..]
+      and (not is_path(link.path) or address.has_ending(link.written))
+      and is_path(to.path)
+      and not address.is_pattern(link.written, link.path)
+      and not address.is_pattern(to.written, to.path)
+      and not row.is_status_cut_off {
+    now.printed.has(to.path)
   }
 }
 
