@@ -22,7 +22,7 @@ It's written in Stet, whose pages are experimental. It has been tried only in Ch
 An address *works* if following its forwards ends at a live page or at another website.
 
 - **A replacement can be on another website,** even for a printed link. The page can't check that site, and takes it to work. So a target there needs its `https://`, and one like `index.php/about` or `shop.example/mugs` is refused.
-- **`/p?id=4` and `/old/*` aren't addresses.** A pasted page or redirect like those is left out with a remark, so keep such redirects on your server. A pasted target on your own site loses its `?…` or `#…`, also with a remark.
+- **`/p?id=4` and `/old/*` aren't addresses.** A pasted page or redirect like those is left out with a remark, so keep such redirects on your server. A pasted target or printed link on your own site loses its `?…` or `#…`, also with a remark.
 - **Every dialog refuses a pattern on your site,** which is a path with `*` or `/:`, and says why. One can't be traced, or pasted as a target or a printed link, either. A link between pages is taken as it's written, since that's where a click goes. A saved address such as `/old/%2A` stays until you remove it.
 - **A link can stop being printed,** through a dialog of its own, after which it's no longer protected.
 
@@ -47,7 +47,8 @@ Of a paste that adds to the register:
 
 - **It never takes away a page, a forward or a printed link.** Nor does it change a page's title or a forward's target.
 - **Every address that worked, in print or not, still ends where it did.**
-- **Each new page is from a row of Pages whose status doesn't say that it has moved or is missing.** Each new forward is from a printed link, or from a row of Redirects with a redirect's status or none.
+- **Each new page is from a row of Pages whose status doesn't say that it has moved or is missing.** Each new forward is from a printed link, or from a row of Redirects with a redirect's status or none. Neither is from an address with a pattern, `?` or `#`.
+- **If a printed link is on another service or has a `?` or `#`, the target on your site that's pasted with it is protected.**
 - **A row that starts with a plain address on your site is taken,** unless a quote hides its status. Such a printed link is always registered. A page is only left out for its status or a forward from before the paste. A redirect, in columns or as just two addresses, is only left out for its status, a pattern, a target with no `/` or `https://`, a loop, or a page or forward at its address.
 
 Of a reload or a backup:
@@ -101,7 +102,7 @@ It gets no remark, and governs the lines with columns below it, until the next h
 
 - `www.`, a final slash and percent-escapes don't make an address different, but capital letters in its path do. A register has one domain.
 - If pasted lines conflict, a page wins over a redirect in the same paste, and otherwise what came first stays. Links to other websites are ignored.
-- A short link on another service is pasted with its target, and that target is what's protected.
+- A short link on another service is pasted with its target, and that target is what's protected. Do the same for one like `/?p=123`, which gets no forward.
 - A page can move onto an old address only if that led to the same page, or nowhere.
 - Every forward is copied out as permanent (301). For Apache and nginx, a page that was retired with no replacement is marked as gone (410).
 - Where Apache or nginx could mistake one address for another, its rule tests what the visitor asked for. That's so for an index file, for `/about.html` when `/about` is a live page, and for `/a%2Fb` and `/a/b`. Apache refuses any address with `%2F` unless AllowEncodedSlashes is on.

@@ -251,16 +251,17 @@ fn add_printed(edit site: Site, pasted: Line) -> Text? {
   link = pasted.addresses[0]
   target = pasted.addresses.get(1)
 
-  // Another service's short link can't be changed from here, so its target is what has to last.
-  if is_outside(link.path) and target is some(to) {
-    refuse_pattern(to)
-    site.mark_printed(to.path, "{pasted.label()} (as {link.written})".trim())
-    return none
+  // A link on another service, or with a query, can't be forwarded from here, so its target is what
+  // has to last.
+  target_note = "{pasted.label()} (as {link.written})"
+  if is_outside(link.path) and target is some(to) { return protect(edit site, to, target_note) }
+  if protect(edit site, link, pasted.label()) is some(caveat) {
+    to = target else return caveat
+    _ = protect(edit site, to, target_note) catch _ { return "{caveat} It gets no forward." }
+    return "{caveat} It gets no forward, so {to.path} is protected too."
   }
 
-  refuse_pattern(link)
-  site.mark_printed(link.path, pasted.label())
-  add_forward(edit site, link.path, try target) catch e {
+  add_forward(edit site, exact_path(link), try target) catch e {
     why = match e {
       Refusal(refusal) => refusal.message()
       Unreadable(unreadable) => unreadable.why
@@ -268,6 +269,14 @@ fn add_printed(edit site: Site, pasted: Line) -> Text? {
 
     return "This is registered without its forward. {why}"
   }
+}
+
+// Puts an address in print, and returns a caveat if it has lost a ? or #.
+fn protect(edit site: Site, found: line.Found, note: Str) -> Text? {
+  refuse_pattern(found)
+  site.mark_printed(found.path, note.trim())
+  if not address.has_ending(found.written) { return none }
+  "This protects {found.path}, without the part after ? or #."
 }
 
 fn refuse_pattern(found: line.Found) {
