@@ -268,3 +268,12 @@ test "a printed address that loses its query gets a remark" {
     "4 kept: This protects /go, without the part after ? or #. It gets no forward.",
   ]
 }
+
+test "a slash or a domain in a note isn't the printed link's target" {
+  printed = "/map Spring / summer brochure\ntiny.example/x Cards for example.org"
+  reading = pasted(Lists { pages: "/\n/faq Questions / answers", printed })
+  expect not reading.site.arrives("/map")
+  expect reading.site.printed.into_list() == [("/map", "Spring / summer brochure")]
+  expect remarks_of(reading) == ["2 out: https://tiny.example/x is on another website."]
+  expect reading.site.pages["/faq"].title == "Questions / answers"
+}
