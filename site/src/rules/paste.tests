@@ -277,3 +277,27 @@ test "a slash or a domain in a note isn't the printed link's target" {
   expect remarks_of(reading) == ["2 out: https://tiny.example/x is on another website."]
   expect reading.site.pages["/faq"].title == "Questions / answers"
 }
+
+// Most of these could be mistaken for an address, or for an arrow to one.
+const prose: List<Text> = [
+  "/", "/shop", "example.org", "Node.js/Express", "https://other.example/a", "to", "->", "sale",
+]
+
+fn prose_of(picks: [u8]) -> Text { picks.map(pick => prose[pick % prose.size]).join(" ") }
+
+test "in plain text, all that follows a page's address is its title" (picks: List<u8>) {
+  reading = pasted(Lists { pages: "/a {prose_of(picks)}" })
+  expect titles_of(reading.site) == ["/a ({prose_of(picks)})"] and reading.remarks.is_empty()
+}
+
+test "in plain text, a printed link's note is kept whole, and has no say in where it leads" (
+  picks: List<u8>,
+) {
+  start = each("/go", "/go /a", "/go -> /a", "/go → /a", "/go to /a", "tiny.example/x /a")
+  note = "{each("Poster", "Афиша", "2027")} {prose_of(picks)}".trim()
+  (bare, noted) = (pasted(Lists { printed: start }), pasted(Lists { printed: "{start} {note}" }))
+  expect noted.site.forwards.targets == bare.site.forwards.targets and noted.remarks.is_empty()
+  expect noted.site.printed.into_list() is [(link, kept)]
+    and kept.contains(note)
+    and noted.site.forwards.destination(link) == if start == "/go" { "/go" } else { "/a" }
+}
