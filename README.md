@@ -102,6 +102,7 @@ It gets no remark, and governs the lines with columns below it, until the next h
 
 - `www.`, a final slash and percent-escapes don't make an address different, but capital letters in its path do. A register has one domain.
 - If pasted lines conflict, a page wins over a redirect in the same paste, and otherwise what came first stays. Links to other websites are ignored.
+- In plain text, a printed link's target comes before its note, and a note or a title may hold anything. In columns, the second address is the target.
 - A short link on another service is pasted with its target, and that target is what's protected. Do the same for one like `/?p=123`, which gets no forward.
 - A page can move onto an old address only if that led to the same page, or nowhere.
 - Every forward is copied out as permanent (301). For Apache and nginx, a page that was retired with no replacement is marked as gone (410).

@@ -21,7 +21,13 @@ pub data Line {
 }
 
 // Reads one list from the top, and remembers the last heading line that it passed.
-pub data Reader { domain: Text, takes_headings: Bool, heading: Heading? = none }
+pub data Reader {
+  domain: Text,
+  takes_headings: Bool,
+  // If the list has titles or notes, this is the most addresses that can come before one.
+  addresses_before_label: Size? = none,
+  heading: Heading? = none,
+}
 
 // Returns none for a heading line, a blank line or a comment.
 pub fn Reader.read(edit self, number: Size, text: Str) -> Line? {
@@ -41,17 +47,32 @@ pub fn Reader.read(edit self, number: Size, text: Str) -> Line? {
     line.is_status_cut_off = above.is_status_cut_off(text, cells)
   }
 
+  var is_in_label = false
   for column, part in columns else text.words().list().map(word => "{word}") {
     written = unicode.trim(part)
     is_title = line.has_columns and @heading?.title_column == column
-    if not is_title and address.parse(written, @domain) is some(path) {
+    if not is_title and not is_in_label and address.parse(written, @domain) is some(path) {
       line.addresses.push(Found { written, path })
     } else if not written.is_empty() {
       line.words.push(written)
     }
+
+    is_in_label = is_in_label or @is_rest_a_label(line, written)
   }
 
   line
+}
+
+// In plain text, a title or a note such as "Spring / summer" runs to the end of the line. It begins
+// when the line has all its addresses, or at a word after the first that isn't an arrow or "to".
+fn Reader.is_rest_a_label(self, line: Line, last_part: Str) -> Bool {
+  most = @addresses_before_label else return false
+  last_address = line.addresses.last() else return false
+  if line.has_columns { return false }
+  line.addresses.size == most
+    or (last_part != last_address.written
+      and last_part != "to"
+      and last_part.chars.any(char => unicode.is_word_char(char)))
 }
 
 // The title or note that goes with the line's addresses. Unless it's the title column, a column

@@ -8,11 +8,11 @@ import ./paste_promises {
 import ./site { Refusal, Site, is_outside, is_path }
 
 // The lists are read in this order, so that a live page wins over a redirect that would hide it.
-pub table Kind | title: Str {
-  pages        | "Pages"
-  redirects    | "Redirects"
-  links        | "Links between pages"
-  printed      | "Printed short links"
+pub table Kind | title: Str            | addresses_before_label: Size? {
+  pages        | "Pages"               | 1
+  redirects    | "Redirects"           | none
+  links        | "Links between pages" | none
+  printed      | "Printed short links" | 2
 }
 
 pub data Lists { pages: Text = "", redirects: Text = "", links: Text = "", printed: Text = "" }
@@ -110,7 +110,12 @@ pub fn read(take site: Site, lists: Lists) -> Reading {
 
 // The lines of one list, apart from its headings, comments and blank lines.
 fn Lists.rows(self, kind: Kind, domain: Str) -> List<Line> {
-  var reader = line.Reader { domain, takes_headings: kind is :pages | :redirects }
+  var reader = line.Reader {
+    domain,
+    takes_headings: kind is :pages | :redirects,
+    addresses_before_label: kind.addresses_before_label,
+  }
+
   var rows = List<Line>()
   for index, text in @text(kind).lines() {
     if reader.read(index + 1, text) is some(row) { rows.push(row) }
