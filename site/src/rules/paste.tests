@@ -301,3 +301,17 @@ test "in plain text, a printed link's note is kept whole, and has no say in wher
     and kept.contains(note)
     and noted.site.forwards.destination(link) == if start == "/go" { "/go" } else { "/a" }
 }
+
+test "the second line of a quoted cell isn't a row of its own" {
+  pages = """
+    URL,Status,Title,Canonical
+    /lost,404,"Not
+    found",https://example.org/lost
+    /a,200,"Tea
+    /cake",/a
+    /b,410
+    """
+  reading = pasted(Lists { pages })
+  expect titles_of(reading.site) == ["/a (Tea /cake)"]
+  expect reading.remarks.map(it => it.line_number) == [2, 6]
+}
