@@ -25,10 +25,11 @@ table Status | cell: Str              | meaning: Meaning {
   gone       | "410"                  | :missing
 }
 
-// Most of these could be mistaken for a status, an address, a heading or the end of a column.
+// Most of these could be mistaken for a status, an address, a heading or the end of a column or
+// row.
 const titles: List<Text> = [
   "Tea", "", "404", "Status", "Tea, cake", `5" nails`, `"Big" sale`, "example.org",
-  "Node.js/Express guide", "Read / write",
+  "Node.js/Express guide", "Read / write", "Not\nfound", "See\n/shop\n\nURL,Status\n# \"5\"\n",
 ]
 
 const path_endings: List<Text> = ["", " report.pdf", ",2"]
@@ -69,15 +70,16 @@ fn Layout.write(self, cells: [Text]) -> Text {
 }
 
 fn Layout.quoted(self, cell: Str) -> Text {
-  needs_quotes = @quotes_all or (cell.has(',') and not @has_tabs)
+  needs_quotes = @quotes_all or cell.has('\n') or (cell.has(',') and not @has_tabs)
   if needs_quotes { `"` + cell.replace(`"`, `""`) + `"` } else { cell }
 }
 
 fn unescaped(path: Str) -> Text { path.replace("%20", " ").replace("%2C", ",") }
 
 // Says "none", or else whether the row was "kept" or left "out", and then the remark.
-fn remark_on(reading: Reading, index: Int) -> (Text, Text) {
-  remark = reading.remarks.first_where(it => it.line_number == index + 2) else return ("none", "")
+fn remark_on(reading: Reading, rows: [Row], index: Int) -> (Text, Text) {
+  number = 2 + rows[..index].sum(row => row.title().split('\n').list().size)
+  remark = reading.remarks.first_where(it => it.line_number == number) else return ("none", "")
   (if remark.is_left_out { "out" } else { "kept" }, remark.message)
 }
 
@@ -89,7 +91,7 @@ test "a report's pages are just its rows that haven't moved or gone missing" (
   for i, row in rows {
     lines.push(layout.write(row.cells(i)))
     if row.status.meaning is :ok | :unsaid | :doubtful {
-      live_pages.push((row.path(i), row.title()))
+      live_pages.push((row.path(i), row.title().replace("\n", " ").trim()))
     }
   }
 
@@ -97,7 +99,7 @@ test "a report's pages are just its rows that haven't moved or gone missing" (
   expect reading.site.pages.map((path, page) => (unescaped(path), page.title)) == live_pages
   expect reading.remarks.all(it => it.line_number > 1)
   for i, row in rows {
-    (verdict, message) = remark_on(reading, i)
+    (verdict, message) = remark_on(reading, rows, i)
     expect verdict == match row.status.meaning {
       :ok | :unsaid => "none"
       :doubtful => "kept"
@@ -125,7 +127,7 @@ test "a report's forwards are just its rows with a redirect's status, or with no
   expect reading.site.forwards.targets.map((from, to) => (unescaped(from), to)) == forwards
   expect reading.remarks.all(it => it.line_number > 1)
   for i, row in rows {
-    (verdict, message) = remark_on(reading, i)
+    (verdict, message) = remark_on(reading, rows, i)
     expect match row.status.meaning {
       :permanent | :unsaid => verdict == "none"
       :temporary => verdict == "kept" and message.contains("temporary")
