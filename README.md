@@ -96,7 +96,7 @@ It gets no remark, and governs the lines with columns below it, until the next h
 - A page with any other status but 200 may only be locked or down, so it's kept, with a remark.
 - A new page's title is what its title column holds, even a number, an address or nothing. With no such column, it's the first that holds other text.
 - A redirect with 301 or 308 is kept. One with 302, 303 or 307 is kept as permanent, with a remark. Any other status leaves it out, with a remark.
-- If a quote that isn't closed on its line hides a row's status, the row is left out, with a remark.
+- A quoted cell may run over several lines. If a quote that's never closed hides a row's status, the row is left out, with a remark.
 
 ### Other things that you may notice
 

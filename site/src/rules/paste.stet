@@ -5,6 +5,7 @@ import ./paste_promises {
   adds_only, gives_forward, gives_page, has_taken, is_gone, keeps_ends, may_redirect, only_extends,
   protects_target, takes_nothing_away,
 }
+import ./quoting
 import ./site { Refusal, Site, is_outside, is_path }
 
 // The lists are read in this order, so that a live page wins over a redirect that would hide it.
@@ -59,8 +60,8 @@ pub fn Lists.text(self, kind: Kind) -> Str {
 // The site's domain, if its pages were pasted as whole URLs.
 pub fn Lists.guess_domain(self) -> Text? {
   var reader = line.Reader { domain: "", takes_headings: true }
-  for index, text in @pages.lines() {
-    if reader.read(index + 1, text)?.addresses.first() is some(found) {
+  for (number, text) in quoting.split_rows(@pages) {
+    if reader.read(number, text)?.addresses.first() is some(found) {
       return address.parse_domain(found.path)
     }
   }
@@ -117,8 +118,8 @@ fn Lists.rows(self, kind: Kind, domain: Str) -> List<Line> {
   }
 
   var rows = List<Line>()
-  for index, text in @text(kind).lines() {
-    if reader.read(index + 1, text) is some(row) { rows.push(row) }
+  for (number, text) in quoting.split_rows(@text(kind)) {
+    if reader.read(number, text) is some(row) { rows.push(row) }
   }
 
   rows

@@ -145,10 +145,13 @@ test "an untidy row's status is still found" {
 }
 
 test "a row whose status may be on its next line is left out" {
-  reading = pasted(Lists { pages: "URL,Title,Status\n/a,\"Not\nfound\",404\n/b" })
+  (closing, why) = each(
+    (`"`, "Status 404 says that this page is missing."),
+    ("", "A quote isn't closed on this line, so its status can't be read."),
+  )
+  reading = pasted(Lists { pages: "URL,Title,Status\n/a,\"Not\nfound{closing},404\n/b" })
   expect titles_of(reading.site) == ["/b ()"]
-  expect remarks_of(reading)[0]
-    == "2 out: A quote isn't closed on this line, so its status can't be read."
+  expect remarks_of(reading)[0] == "2 out: {why}"
 }
 
 test "a page stays live when another spelling of it has moved" {
