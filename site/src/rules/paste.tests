@@ -318,3 +318,11 @@ test "the second line of a quoted cell isn't a row of its own" {
   expect titles_of(reading.site) == ["/a (Tea /cake)"]
   expect reading.remarks.map(it => it.line_number) == [2, 6]
 }
+
+test "pasting the site's pages again doesn't bring back one that was retired" {
+  var site = pasted(Lists { pages: "/a\n/sale" }).site
+  site.delete_page("/sale")
+  reading = read(site, Lists { pages: "/a\n/sale\n/new" })
+  expect reading.site.pages.keys() == ["/a", "/new"] and reading.site.retired.has("/sale")
+  expect remarks_of(reading) == ["2 out: /sale was retired. To bring it back, use Add a page."]
+}
