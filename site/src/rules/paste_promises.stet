@@ -5,10 +5,12 @@ import ./paste { Kind }
 import ./site { Site, is_path }
 
 // Every page is still there with its title, every forward with its target, and every printed link.
+// A retired page stays retired, though it may be given a forward.
 pub spec fn takes_nothing_away(was: Site, now: Site) -> Bool {
   (every path, page in was.pages { now.pages.get(path)?.title == page.title })
     and (every from, to in was.forwards.targets { now.forwards.targets.get(from) == to })
     and (every link, _ in was.printed { now.printed.has(link) })
+    and (every path, _ in was.retired { now.retired.has(path) or now.forwards.targets.has(path) })
 }
 
 // Every address that worked, whether or not it's in print, still works and ends where it did.
