@@ -45,11 +45,11 @@ Of the changes that dialogs and buttons make:
 
 Of a paste that adds to the register:
 
-- **It never takes away a page, a forward or a printed link.** Nor does it change a page's title or a forward's target.
+- **It never takes away a page, a forward or a printed link.** Nor does it change a page's title or a forward's target, or bring back a retired page.
 - **Every address that worked, in print or not, still ends where it did.**
 - **Each new page is from a row of Pages whose status doesn't say that it has moved or is missing.** Each new forward is from a printed link, or from a row of Redirects with a redirect's status or none. Neither is from an address with a pattern, `?` or `#`.
 - **If a printed link is on another service or has a `?` or `#`, the target on your site that's pasted with it is protected.**
-- **A row that starts with a plain address on your site is taken,** unless a quote hides its status. Such a printed link is always registered. A page is only left out for its status or a forward from before the paste. A redirect, in columns or as just two addresses, is only left out for its status, a pattern, a target with no `/` or `https://`, a loop, or a page or forward at its address.
+- **A row that starts with a plain address on your site is taken,** unless a quote hides its status. Such a printed link is always registered. A page is only left out for its status, or for a forward or a retirement from before the paste. A redirect, in columns or as just two addresses, is only left out for its status, a pattern, a target with no `/` or `https://`, a loop, or a page or forward at its address.
 
 Of a reload or a backup:
 

@@ -209,6 +209,10 @@ fn add_page(edit site: Site, pasted: Line) -> Text? {
   }
 
   path = exact_path(pasted.addresses[0])
+  if site.retired.has(path) {
+    fail Unreadable { why: "{path} was retired. To bring it back, use Add a page." }
+  }
+
   if not site.pages.has(path) { site.add_page(path, pasted.label()) }
   caveat
 }

@@ -46,14 +46,15 @@ spec fn is_readable(row: Line) -> Bool {
 }
 
 // The site has what a readable row asks for, though this says nothing of links between pages.
-// - A page is only left out for its status, or for a forward from before the paste.
+// - A page is only left out for its status, or for a forward or a retirement from before the paste.
 // - A redirect, in columns or as just two addresses, is only left out for its status, a pattern, a
 //   target with no / or https://, a loop, or a page or another forward at its address.
 pub spec fn has_taken(was: Site, now: Site, kind: Kind, row: Line) -> Bool {
   if not is_readable(row) { return true }
   path = row.addresses[0].path
   match kind {
-    :pages => now.pages.has(path) or is_gone(row) or was.forwards.targets.has(path)
+    :pages =>
+      now.pages.has(path) or is_gone(row) or was.forwards.targets.has(path) or was.retired.has(path)
     :printed => now.printed.has(path)
     :links => true
     :redirects => if may_redirect(row)
@@ -86,11 +87,12 @@ pub spec fn only_extends(was: Site, now: Site) -> Bool {
   }
 }
 
-// Each new page or forward is from one of these rows.
+// Each new page or forward is from one of these rows, and nothing is newly retired.
 pub spec fn adds_only(was: Site, now: Site, kind: Kind, rows: [Line]) -> Bool {
   (every path, _ in now.pages {
     was.pages.has(path) or (kind is :pages and any row in rows { gives_page(row, path) })
   })
+    and (every path, _ in now.retired { was.retired.has(path) })
     and every from, to in now.forwards.targets {
       was.forwards.targets.has(from) or any row in rows {
         gives_forward(row, from, to)
