@@ -326,3 +326,8 @@ test "pasting the site's pages again doesn't bring back one that was retired" {
   expect reading.site.pages.keys() == ["/a", "/new"] and reading.site.retired.has("/sale")
   expect remarks_of(reading) == ["2 out: /sale was retired. To bring it back, use Add a page."]
 }
+
+test "a note is kept though an earlier one contains it" {
+  site = pasted(Lists { printed: "/a Gallery 12\n/a Gallery 1" }).site
+  expect site.printed.get("/a") == "Gallery 12; Gallery 1"
+}
