@@ -61,3 +61,11 @@ test "a deleted page is remembered until its address is used again" {
   site.point_forward("/visit", "/poster")
   expect site.retired.is_empty() and site.forwards.targets.get("/visit") == "/hours"
 }
+
+test "a printed link has each of its notes once, in order" (picks: List<u8>) {
+  notes = picks.map(pick => ["", "1", "2", "12", "Room 1", "Room 12"][pick % 6])
+  var site = Site("example.org")
+  for note in notes { site.mark_printed("/a", note) }
+  distinct = Set.of(notes.filter(note => note != "")).into_list()
+  expect (site.printed.get("/a") else "") == distinct.join("; ")
+}
