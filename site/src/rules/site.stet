@@ -130,7 +130,7 @@ pub fn Site.mark_printed(edit self, address: Text, note: Str) {
 }
 
 fn join_notes(earlier: Str, note: Str) -> Text {
-  if earlier.contains(note) {
+  if note.is_empty() or "; {earlier}; ".contains("; {note}; ") {
     earlier
   } else if earlier.is_empty() {
     note
