@@ -18,3 +18,9 @@ test "ticking off a broken link clears the dead end that only it reached" {
   expect tab.texts(css(".dead-ends a"))
     == ["/friends/membership", "/visit/tikets", "/exhibits/model-ships"]
 }
+
+test "a link that's edited to point at another website doesn't make that a live page" {
+  tab = open_tab("/?view=links")
+  for button in ["Select all rows shown", "Mark as edited", "Overview"] { tab.click(button) }
+  expect tab.texts(css(".stats dd"))[0] == "25"
+}

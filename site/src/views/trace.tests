@@ -53,3 +53,9 @@ test "a star in a query, or on another website, isn't taken for a pattern" {
   expect open_tab("/?trace=/visit%3Fq=*").is_visible("Visitors arrive.")
   expect open_tab("/?trace=other.example/*").is_visible("Visitors leave for another website.")
 }
+
+test "only a page of this site is called a live page" {
+  expect open_tab("/?trace=/visit").texts(css(".verdict")) == ["Live page Visitors arrive."]
+  expect open_tab("/?trace=https://other.example/").texts(css(".verdict"))
+    == ["Visitors leave for another website."]
+}
