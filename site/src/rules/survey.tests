@@ -1,4 +1,5 @@
-import ./helpers { site_of }
+import random
+import ./helpers { draw_site, site_of }
 
 fn surveyed() -> Survey {
   Survey(
@@ -26,4 +27,15 @@ test "dead ends in print come first, and then those that pages link to" {
 test "what leads to a page includes what gets there through forwards" {
   expect surveyed().inbound_to("/home").summary() == "1 printed link, 2 page links, 2 forwards"
   expect surveyed().inbound_to("/shop").summary() == "Nothing leads here"
+}
+
+test "the live routes are just the site's pages, before and after its links are mended" (
+  seed: u32,
+) {
+  var rng = random.new(seed)
+  drawn = draw_site(edit rng, ["/a", "/b", "/c", "/d"])
+  for site in [drawn, changes.apply(drawn, :mend_links(links(drawn)))] {
+    live_routes = Survey(site).routes.filter(it => it.outcome is :live)
+    expect live_routes.map(it => it.start) == site.pages.keys().sorted()
+  }
 }
