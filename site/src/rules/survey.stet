@@ -68,9 +68,9 @@ pub fn Inbound.summary(self) -> Text {
 
 pub fn known_addresses(site: Site) -> List<Text> {
   var known = Set.of(site.pages.keys() + site.forwards.targets.keys() + site.printed.keys())
-  known.extend(site.forwards.targets.values().filter(target => not is_outside(target)))
+  known.extend(site.forwards.targets.values())
   for _, page in site.pages { known.extend(page.links) }
-  known.into_list().sorted()
+  known.into_list().filter(address => not is_outside(address)).sorted()
 }
 
 fn gather_inbound(site: Site) -> Map<Text, Inbound> {

@@ -68,7 +68,10 @@ pub view TraceSheet(typed: Str) {
 }
 
 view Journey(route: Route) {
-  <p class="verdict"><OutcomeLabel outcome={route.outcome}/><span>{verdict(route)}</span></p>
+  <p class="verdict">
+    if not is_outside(route.start) { <OutcomeLabel outcome={route.outcome}/> }
+    <span>{verdict(route)}</span>
+  </p>
   <ol class="journey is-{route.outcome.name}">
     for stop in register.site.forwards.journey(route.start) {
       <li>
