@@ -127,3 +127,10 @@ test "the hints for Pages and Redirects ask for the heading line" {
   tab.click(role(:tab, each("Pages", "Redirects")))
   expect tab.has_text(css("[role=tabpanel] > p"), "paste its heading line too")
 }
+
+test "the browser asks before a reload loses lists that haven't been added" {
+  tab = bakery()
+  tab.click("Forwards")
+  tab.reload()
+  expect tab.browser_messages() == ["Leave site?"]
+}
