@@ -71,3 +71,21 @@ test "each empty list says so" {
     expect tab.is_visible(sentence)
   }
 }
+
+test "the browser asks before a reload just if that would lose something" {
+  (screen, button, field, finish) = each(
+    ("paste", "Redirects", "Redirects to add", "Add to the register"),
+    ("paste", "Links between pages", "Links between pages to add", "Add to the register"),
+    ("paste", "Printed short links", "Printed short links to add", "Add to the register"),
+    ("pages", "Add a page…", "Page address", "Add page"),
+  )
+  (is_finished, is_full) = each((false, false), (true, false), (true, true))
+  tab = open_site(1, 0)
+  tab.visit("/?view={screen}")
+  tab.set_storage_full(is_full)
+  tab.click(button)
+  tab.type(field, if button == "Redirects" { "/go /news/0" } else { "/news/0 /go" })
+  if is_finished { tab.click(finish) }
+  tab.reload()
+  expect tab.browser_messages().size == if is_finished and not is_full { 0 } else { 1 }
+}
