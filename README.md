@@ -8,7 +8,7 @@ A register of a website's pages, old addresses and printed short links, which ke
 4. Click any address, or type one at the top, to **trace** its journey.
 5. **Copy out** the forwarding list as CSV, or for Apache, nginx or Netlify.
 
-Your work is saved in the browser, and Copy out has a backup file too. Undo goes back up to 50 changes, until you reload or another tab saves.
+Your work is saved in the browser, and Copy out has a backup file too. Undo goes back up to 50 changes, until you reload or another tab saves. The browser asks before you leave with a dialog open, lists that you haven't added, or a change that it couldn't save.
 
 It's written in Stet, whose pages are experimental. It has been tried only in Chromium.
 

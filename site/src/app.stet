@@ -1,7 +1,9 @@
+import browser
 import icons { Icon }
 import site
 import widgets/toasts
 import widgets/tooltips
+import ./dialogs/jobs
 import ./dialogs/open_dialog { OpenDialog }
 import ./navigation { Screen }
 import ./register
@@ -25,6 +27,14 @@ task start_each_screen_at_the_top {
   restart on navigation.screen
 
   Window.scroll_to("frame")
+}
+
+// router.ask_before_leaving would also ask between screens, where nothing is lost.
+task ask_before_losing_work {
+  run while paste_in.has_lists or jobs.current is not none or register.is_unsaved
+
+  window.on_beforeunload(leaving => leaving.prevent_default())
+  await until false
 }
 
 view Page() {

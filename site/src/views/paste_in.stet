@@ -13,6 +13,8 @@ var lists = Lists {}
 var typed_domain = ""
 var starts_over = false
 
+pub live has_lists = @lists != (Lists {})
+
 table hint(kind: Kind) -> Str {
   :pages     => "Each line has a live page's address, and its title if you have it. With a report, paste its heading line too, so that statuses and titles can be read."
   :redirects => "Each line has an old address and then its new one. With a report, paste its heading line too, so that statuses can be read."
