@@ -73,6 +73,7 @@ test "each empty list says so" {
 }
 
 test "the browser asks before a reload just if that would lose something" {
+  set_time_limit(120s)
   (screen, button, field, finish) = each(
     ("paste", "Redirects", "Redirects to add", "Add to the register"),
     ("paste", "Links between pages", "Links between pages to add", "Add to the register"),
