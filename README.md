@@ -17,6 +17,17 @@ It's written in Stet, whose pages are experimental. It has been tried only in Ch
     stet test --thorough --scripts    # runs the tests, some of them in Chromium
     stet release                      # writes the site to site/dist
 
+## Open questions
+
+The brief doesn't settle these, and each could hurt. This is what the page does for now.
+
+- **Should a register know your site's other names?** It has one domain. An alias, a `xn--` spelling or your own bit.ly link counts as another website, so it's accepted as a replacement even if it leads back to the retired page, which loops. Changing a backup's domain by hand to `www.…` or to capitals has the same effect. The register could keep a list of aliases and short links.
+- **Should Apache's `Redirect 301 /old /new` get a remark?** On the server it also forwards /old/anything, but it's registered as just /old, with no remark. If the copied list replaces it, the addresses beneath /old stop working, so paste those too or keep the rule.
+- **Should a line with commas or semicolons get a remark?** A line that's just `/story,12,3.html` is read as the page /story, so the real page isn't protected from being hidden. Put a tab and a title after such an address. Semicolons divide nothing, so `/lost;404;Gone` is one live page. Semicolons could divide a report that has a heading line.
+- **Should a register that's replaced be kept?** After you start a new one or open a backup, only Undo has the old one, and a reload ends that. One that can't be read is set aside in the browser, but no screen gets it back. The page could keep the last register, or download it first.
+- **Should saves outlast a crash?** A browser that's killed can lose a minute of them. Stet has storage that doesn't, but the saved registers would have to be moved there.
+- **Should signs be copied out as they were pasted?** `/it's` and `/Help:Me` go out as `/it%27s` and `/Help%3AMe`. Apache and nginx decode a path before they match it, but Netlify or a plugin that reads the CSV may not.
+
 ## The rules
 
 An address *works* if following its forwards ends at a live page or at another website.
@@ -48,7 +59,7 @@ Of a paste that adds to the register:
 - **It never takes away a page, a forward or a printed link.** Nor does it change a page's title or a forward's target, or bring back a retired page.
 - **Every address that worked, in print or not, still ends where it did.**
 - **Each new page is from a row of Pages whose status doesn't say that it has moved or is missing.** Each new forward is from a printed link, or from a row of Redirects with a redirect's status or none. Neither is from an address with a pattern, `?` or `#`.
-- **If a printed link is on another service or has a `?` or `#`, the target on your site that's pasted with it is protected.**
+- **If a printed link is on another service or has a `?` or `#`, the target on your site that's pasted with it is protected,** unless either is a pattern.
 - **A row that starts with a plain address on your site is taken,** unless a quote hides its status. Such a printed link is always registered. A page is only left out for its status, or for a forward or a retirement from before the paste. A redirect, in columns or as just two addresses, is only left out for its status, a pattern, a target with no `/` or `https://`, a loop, or a page or forward at its address.
 
 Of a reload or a backup:
@@ -72,13 +83,13 @@ A saved register or a backup is built again through the rules each time that it'
 
 ### Only tested
 
-- Giving each address one spelling, and refusing patterns.
+- Giving each address one spelling, and telling which are patterns or lack their `https://`.
 - Reading pasted lines and their headings, and their titles and remarks.
 - Pasting, combining and mending the links between pages.
 - Turning a dialog's fields into a change.
 - Bulk changes whose parts depend on each other, which model.tests compares with a plain model on drawn sites.
 - The suggestions, and every figure, list and preview on the screen.
-- Storing in the browser, backup files, Undo, and keeping two tabs in step.
+- Storing in the browser, backup files, Undo, asking before you leave, and keeping two tabs in step.
 - The text that's copied out. visits.tests follows the Apache and nginx lists through a model of each server, and expects every visitor to make the register's journey. The model has index files, hidden extensions and a site that's served by /index.php, but none of your server's other rules. The CSV and Netlify lists are only compared with text and pasted back in. **No list has been run on a real server.**
 
 ### Pasting a report
@@ -102,7 +113,7 @@ It gets no remark, and governs the lines with columns below it, until the next h
 
 - `www.`, a final slash and percent-escapes don't make an address different, but capital letters in its path do. A register has one domain.
 - If pasted lines conflict, a page wins over a redirect in the same paste, and otherwise what came first stays. Links to other websites are ignored.
-- In plain text, a printed link's target comes before its note, and a note or a title may hold anything. In columns, the second address is the target.
+- In plain text, a printed link's target comes straight after it. Any later address is part of its note, as it is of a page's title. In columns, the second address is the target.
 - A short link on another service is pasted with its target, and that target is what's protected. Do the same for one like `/?p=123`, which gets no forward.
 - A page can move onto an old address only if that led to the same page, or nowhere.
 - Every forward is copied out as permanent (301). For Apache and nginx, a page that was retired with no replacement is marked as gone (410).
