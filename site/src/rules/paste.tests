@@ -331,3 +331,18 @@ test "a note is kept though an earlier one contains it" {
   site = pasted(Lists { printed: "/a Gallery 12\n/a Gallery 1" }).site
   expect site.printed.get("/a") == "Gallery 12; Gallery 1"
 }
+
+const short_link_reason =
+  "bit.ly/fair is your short link to /fair, so a forward that ends there could loop."
+
+test "a paste makes no forward that would end at a short link that's known" {
+  go = "/go https://bit.ly/fair"
+  site = pasted(Lists { pages: "/fair", redirects: go, printed: "bit.ly/fair /fair Bus" }).site
+  target = each("https://bit.ly/fair", "http://www.Bit.ly/fair/?s=1", "bit.ly/fair", "/go")
+  reading = read(site, Lists { redirects: "/y {target}\n{go}", printed: "/z {target} Mug" })
+  expect reading.site.forwards.targets.keys() == ["/go"] and reading.site.printed.has("/z")
+  expect remarks_of(reading) == [
+    "1 out: {short_link_reason}",
+    "1 kept: This is registered without its forward. {short_link_reason}",
+  ]
+}
