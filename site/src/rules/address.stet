@@ -28,6 +28,16 @@ pub fn parse_domain(typed: Str) -> Text? {
   without_www(host)
 }
 
+// The one name of a link on another service, such as "bit.ly/fair" for
+// "http://www.Bit.ly/fair/?s=1". A path has none.
+pub fn link_name(url: Str) -> Text? {
+  (host, rest) = try split_host(url)
+  "{without_www(unicode.lower(host))}{tidy_path(rest)}"
+}
+
+// A name has lost one "www.", and may start with another.
+pub fn is_link_name(name: Str) -> Bool { link_name("www.{name}") == name }
+
 // Whether the text goes on past its path, with a part that `parse` drops from this site's
 // addresses.
 pub fn has_ending(typed: Str) -> Bool { typed.has('?') or typed.has('#') }

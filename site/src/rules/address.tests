@@ -49,3 +49,17 @@ expect is_within("/news/may", "/news") and not is_within("/newsletter", "/news")
 expect moved("/news/may", "/news", "/about/stories") == "/about/stories/may"
 expect moved("/news", "/news", "/") == "/" and moved("/may", "/", "/en") == "/en/may"
 expect parent("/news/may") == "/news" and parent("/news") == "/" and parent("/") is none
+
+test "a link on another service has one name, however it's spelled" {
+  typed = each("bit.ly/fair", "http://www.Bit.ly/fair/?s=1", "//BIT.LY:443/f%61ir#top")
+  expect link_name(read(typed) else "") == "bit.ly/fair"
+}
+
+expect link_name("https://bit.ly/Fair") == "bit.ly/Fair" and link_name("/bit.ly/fair") is none
+
+// A register with a name that failed this couldn't be opened again.
+test "a link's name is always taken for one" (text: Text) {
+  start = each("//", "//www.", "//www.www.", "//İΣ", "//a.b/", "//a.b/%")
+  ending = each("", ".example/a")
+  if link_name(read("{start}{text}{ending}") else "") is some(name) { expect is_link_name(name) }
+}

@@ -104,6 +104,7 @@ pub fn read(take site: Site, lists: Lists) -> Reading {
 
     rows = lists.rows(kind, site.domain)
     remarks.append(add_rows(edit site, kind, rows))
+    if kind is :printed { add_short_links(edit site, rows) }
   }
 
   Reading { site, remarks }
@@ -278,6 +279,14 @@ fn add_printed(edit site: Site, pasted: Line) -> Text? {
     }
 
     return "This is registered without its forward. {why}"
+  }
+}
+
+fn add_short_links(edit site: Site, rows: [Line]) {
+  for row in rows {
+    [link, to, ..] = row.addresses else continue
+    name = address.link_name(link.path) else continue
+    if not address.is_pattern(to.written, to.path) { site.add_short_link(name, to.path) }
   }
 }
 

@@ -12,6 +12,7 @@ pub data Saved {
   forwards: Map<Text, Text>,
   printed: Map<Text, Text>,
   retired: Map<Text, Text>,
+  short_links: Map<Text, List<Text>> = Map(),
 }
 
 pub SavedPage is Json
@@ -20,7 +21,7 @@ pub Saved is Json
 // The site has just what's saved here. A page's links are compared in any order, and an address
 // that has a page or a forward doesn't count as retired.
 pub spec fn Saved.describes(self, site: Site) -> Bool {
-  site.domain == @domain and every path: Text {
+  site.domain == @domain and @has_short_links_of(site) and every path: Text {
     is_same_page(@pages.get(path), site.pages.get(path))
       and site.forwards.targets.get(path) == @forwards.get(path)
       and site.printed.get(path) == @printed.get(path)
@@ -29,17 +30,28 @@ pub spec fn Saved.describes(self, site: Site) -> Bool {
   }
 }
 
+// A short link's target only counts if it's in print.
+spec fn Saved.has_short_links_of(self, site: Site) -> Bool {
+  every name: Text, target: Text {
+    site.has_short_link(name, target)
+      == (@printed.has(target) and @short_links.get(name) is some(targets) and targets.has(target))
+  }
+}
+
 spec fn is_same_page(saved: SavedPage?, page: Page?) -> Bool {
   page?.title == saved?.title
     and every link: Text { page?.links.has(link) == saved?.links.has(link) }
 }
 
-// A register that comes back has the same printed links, and every address has the same journey and
-// works if it did. Only an address's spelling can stop it from coming back.
+// A register that comes back has the same printed links and short links, and every address has the
+// same journey and works if it did. Only an address's spelling can stop it from coming back.
 pub proof fn survives_a_reload(site: Site) {
   claim match Saved(site).restore() {
     some(back) => every start: Text {
       back.printed.get(start) == site.printed.get(start)
+        and (every name: Text {
+          back.has_short_link(name, start) == site.has_short_link(name, start)
+        })
         and has_same_journey(site.forwards, back.forwards, start)
         and back.works(start) == site.works(start)
     }
@@ -64,6 +76,7 @@ pub fn Saved.new(site: Site) -> Saved {
     forwards: site.forwards.targets,
     printed: site.printed,
     retired: site.retired,
+    short_links: site.short_links,
   }
 }
 
@@ -81,6 +94,7 @@ pub fn Saved.restore(self) -> Site? {
 
 pub fn Saved.is_well_spelled(self) -> Bool {
   @addresses().all(it => address.parse(it, @domain) == it)
+    and @short_links.keys().all(name => address.is_link_name(name))
 }
 
 fn Saved.addresses(self) -> List<Text> {
@@ -148,6 +162,10 @@ fn Saved.rebuild(self) -> Site {
     }
 
     site.mark_printed(path, note)
+  }
+
+  for name, targets in @short_links {
+    for target in targets { site.add_short_link(name, target) }
   }
 
   site

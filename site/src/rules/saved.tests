@@ -58,3 +58,18 @@ test "a register that was saved with today's spellings still opens" {
 
   expect saved.restore() is not none
 }
+
+test "a short link comes back, but a register from before they were known has none" {
+  saved = Saved(paste.read(Site("example.org"), paste.Lists { printed: "bit.ly/a /a Bus" }).site)
+  expect saved.restore()?.short_links.into_list() == [("bit.ly/a", ["/a"])]
+
+  older = `{"domain":"example.org","pages":{},"forwards":{},"printed":{"/a":"Bus (as bit.ly/a)"},"retired":{}}`
+  expect json.decode<Saved>(older).restore().map(site => Saved(site))
+    == Saved { ..saved, short_links: Map() }
+}
+
+test "a file with a second spelling of a short link is refused" {
+  var saved = Saved(sample.museum())
+  saved.short_links[each("Bit.ly/fair", "https://bit.ly/fair", "bit.ly/fair/")] = ["/fair"]
+  expect saved.restore() is none
+}

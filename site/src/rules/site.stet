@@ -10,6 +10,8 @@ pub type Site {
   pub readonly forwards: Forwards = Forwards(),
   // Each printed address has a note of where it's printed.
   pub readonly printed: Map<Text, Text> = Map(),
+  // The short links on other services, by `link_name`, each with the targets it was pasted with.
+  pub readonly short_links: Map<Text, List<Text>> = Map(),
   // The titles of pages that were retired with no replacement, which help to suggest one later.
   pub readonly retired: Map<Text, Text> = Map(),
 }
@@ -24,6 +26,10 @@ pub type Site {
   claim every address, _ in @forwards.targets { is_path(address) }
   claim every address, _ in @printed { is_path(address) }
   claim every address, _ in @retired { is_path(address) }
+  // A short link is known only while it has a target in print.
+  claim every _, targets in @short_links {
+    not targets.is_empty() and every target in targets { @printed.has(target) }
+  }
   claim every method { @domain == old @domain }
   claim every method { keeps_printed_links(old self, self) }
 
@@ -76,6 +82,10 @@ pub spec fn Site.is_free(self, address: Text) -> Bool {
 
 pub spec fn Site.is_in_print(self, address: Text) -> Bool {
   any link, _ in @printed { @end_of(link) == address }
+}
+
+pub spec fn Site.has_short_link(self, name: Text, target: Text) -> Bool {
+  @short_links.get(name) is some(targets) and targets.has(target)
 }
 
 // A page can move onto an old address only if that takes no visitors away from another page.
@@ -139,7 +149,28 @@ fn join_notes(earlier: Str, note: Str) -> Text {
   }
 }
 
-pub fn Site.unmark_printed(edit self, address: Text) { @printed.swap_remove(address) }
+// This does nothing unless the target is in print.
+pub fn Site.add_short_link(edit self, name: Text, target: Text) {
+  claim every link: Text, to: Text {
+    @has_short_link(link, to)
+      == ((old self).has_short_link(link, to)
+        or (link == name and to == target and @printed.has(to)))
+  }
+
+  if not @printed.has(target) { return }
+  edit targets = @short_links.get_or_insert(name, [])
+  if not targets.has(target) { targets.push(target) }
+}
+
+pub fn Site.unmark_printed(edit self, address: Text) {
+  claim every link: Text, to: Text {
+    @has_short_link(link, to) == ((old self).has_short_link(link, to) and to != address)
+  }
+
+  @printed.swap_remove(address)
+  for _, edit targets in @short_links { targets.retain(target => target != address) }
+  @short_links.retain((_, targets) => not targets.is_empty())
+}
 
 // Records a forward as it is, even if it leads nowhere, since a real site's redirects may.
 pub fn Site.add_forward(edit self, from: Text, to: Text) {
