@@ -28,7 +28,12 @@ pub fn read_optional_address(typed: Str) -> Text? {
   found = address.parse(typed, register.site.domain)
     else fail Snag.mistake("“{typed.trim()}” isn't an address. One starts with / or https://.")
   if address.is_pattern(typed, found) { fail Snag.mistake(address.pattern_refusal) }
-  if address.is_guess(typed, found) { fail Snag.mistake(address.guess_refusal(typed)) }
+
+  // A known short link is no guess, and the change is refused with a better reason.
+  if address.is_guess(typed, found) and not register.site.is_short_link(found) {
+    fail Snag.mistake(address.guess_refusal(typed))
+  }
+
   if address.has_ending(typed) and not is_outside(found) {
     fail Snag.mistake("Leave off the part from ? or #, since only paths are told apart.")
   }

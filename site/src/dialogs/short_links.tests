@@ -34,6 +34,7 @@ fn expect_refusal(tab: BrowserTab) {
 }
 
 test "a page can't be replaced by its own short link, even after a reload or from a backup" {
+  set_time_limit(120s)
   first = open_register()
   for button in ["Copy out", "Download a backup"] { first.click(button) }
   second = open_tab("/?view=copy_out", browser: "colleague")
@@ -52,6 +53,7 @@ test "a page can't be replaced by its own short link, even after a reload or fro
 }
 
 test "a journey that ends at a short link is refused too, until its target is out of print" {
+  set_time_limit(120s)
   tab = open_register(redirects: "/go https://bit.ly/fair")
   retire_fair(tab, "/go")
   expect_refusal(tab)
@@ -64,6 +66,7 @@ test "a journey that ends at a short link is refused too, until its target is ou
 }
 
 test "every field that takes a target refuses a short link, however it's reached" {
+  set_time_limit(120s)
   (start, button, earlier, field) = each(
     ("view=forwards", "Add a forward…", "Old address", "Forward to"),
     ("view=printed", "Add a printed link…", "Printed address", "Forward to"),

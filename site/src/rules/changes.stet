@@ -3,7 +3,7 @@
 import ./address
 import ./forwards { untouched_journeys }
 import ./promises
-import ./site { Refusal, Site }
+import ./site { Refusal, Site, avoids_short_links }
 
 pub data Forward { from: Text, to: Text }
 pub data Link { page: Text, target: Text }
@@ -70,6 +70,16 @@ pub fn apply(before: Site, change: Change) -> Site {
   // Only retiring a page or removing a forward can leave any visitor at a new dead end.
   claim if succeeds and change is not :retire(_) | :remove_forwards(_) {
     keeps_working(before, result)
+  }
+
+  claim if succeeds { avoids_short_links(before, result) }
+
+  // A short link stays known for just as long as its target is in print.
+  claim if succeeds {
+    every name: Text, target: Text {
+      result.has_short_link(name, target)
+        == (before.has_short_link(name, target) and result.printed.has(target))
+    }
   }
 
   // No page goes, comes or is retitled unless the editor chose it.

@@ -2,11 +2,11 @@
 import ./address
 import ./line { Line }
 import ./paste_promises {
-  adds_only, gives_forward, gives_page, has_taken, is_gone, keeps_ends, may_redirect, only_extends,
-  protects_target, takes_nothing_away,
+  adds_only, gives_forward, gives_page, has_taken, is_gone, keeps_ends, learns_short_links,
+  may_redirect, only_extends, protects_target, takes_nothing_away,
 }
 import ./quoting
-import ./site { Refusal, Site, is_outside, is_path }
+import ./site { Refusal, Site, avoids_short_links, is_outside, is_path }
 
 // The lists are read in this order, so that a live page wins over a redirect that would hide it.
 pub table Kind | title: Str            | addresses_before_label: Size? {
@@ -72,6 +72,8 @@ pub fn Lists.guess_domain(self) -> Text? {
 pub fn read(take site: Site, lists: Lists) -> Reading {
   claim takes_nothing_away(old site, result.site)
   claim keeps_ends(old site, result.site)
+  claim avoids_short_links(old site, result.site)
+  claim learns_short_links(old site, result.site, lists.rows(:printed, old site.domain))
 
   // Each new page is from a row of Pages whose status doesn't say that it has moved or is missing.
   claim every path, _ in result.site.pages {
@@ -104,6 +106,8 @@ pub fn read(take site: Site, lists: Lists) -> Reading {
 
     rows = lists.rows(kind, site.domain)
     remarks.append(add_rows(edit site, kind, rows))
+
+    // These come last, so that they refuse no forward of the same paste.
     if kind is :printed { add_short_links(edit site, rows) }
   }
 
@@ -242,7 +246,7 @@ fn add_redirect(edit site: Site, pasted: Line) -> Text? {
 
 fn add_forward(edit site: Site, from: Text, to: line.Found) -> Text? {
   refuse_pattern(to)
-  refuse_guess(to)
+  if not site.is_short_link(to.path) { refuse_guess(to) }
   if site.forwards.targets.get(from) != to.path { site.add_forward(from, to.path) }
   if is_outside(to.path) or not address.has_ending(to.written) { return none }
   "This forwards to {to.path}, without the part after ? or #."

@@ -4,12 +4,15 @@ import ./line { Line }
 import ./paste { Kind }
 import ./site { Site, is_path }
 
-// Every page is still there with its title, every forward with its target, and every printed link.
-// A retired page stays retired, though it may be given a forward.
+// Every page is still there with its title, every forward with its target, and every printed link
+// and short link. A retired page stays retired, though it may be given a forward.
 pub spec fn takes_nothing_away(was: Site, now: Site) -> Bool {
   (every path, page in was.pages { now.pages.get(path)?.title == page.title })
     and (every from, to in was.forwards.targets { now.forwards.targets.get(from) == to })
     and (every link, _ in was.printed { now.printed.has(link) })
+    and (every name: Text, target: Text {
+      if was.has_short_link(name, target) { now.has_short_link(name, target) }
+    })
     and (every path, _ in was.retired { now.retired.has(path) or now.forwards.targets.has(path) })
 }
 
@@ -48,7 +51,8 @@ spec fn is_readable(row: Line) -> Bool {
 // The site has what a readable row asks for, though this says nothing of links between pages.
 // - A page is only left out for its status, or for a forward or a retirement from before the paste.
 // - A redirect, in columns or as just two addresses, is only left out for its status, a pattern, a
-//   target with no / or https://, a loop, or a page or another forward at its address.
+//   target with no / or https://, a loop, a short link that was known before the paste, or a page
+//   or another forward at its address.
 pub spec fn has_taken(was: Site, now: Site, kind: Kind, row: Line) -> Bool {
   if not is_readable(row) { return true }
   path = row.addresses[0].path
@@ -62,7 +66,10 @@ pub spec fn has_taken(was: Site, now: Site, kind: Kind, row: Line) -> Bool {
         and row.addresses is [_, to]
         and not address.is_pattern(to.written, to.path)
         and not address.is_guess(to.written, to.path) {
-      now.forwards.targets.has(path) or now.pages.has(path) or now.end_of(to.path) == path
+      now.forwards.targets.has(path)
+        or now.pages.has(path)
+        or now.end_of(to.path) == path
+        or was.is_short_link(now.end_of(to.path))
     }
   }
 }
@@ -77,6 +84,26 @@ pub spec fn protects_target(now: Site, row: Line) -> Bool {
       and not address.is_pattern(to.written, to.path)
       and not row.is_status_cut_off {
     now.printed.has(to.path)
+  }
+}
+
+// The row pastes this short link on another service with this target on the site.
+pub spec fn gives_short_link(row: Line, name: Text, target: Text) -> Bool {
+  row.addresses is [link, to, ..]
+    and not is_path(link.path)
+    and address.link_name(link.path) == name
+    and to.path == target
+    and is_path(target)
+    and not address.is_pattern(to.written, to.path)
+    and not row.is_status_cut_off
+}
+
+// The known short links are just those that were known, and those of these rows.
+pub spec fn learns_short_links(was: Site, now: Site, rows: [Line]) -> Bool {
+  every name: Text, target: Text {
+    now.has_short_link(name, target)
+      == (was.has_short_link(name, target)
+        or any row in rows { gives_short_link(row, name, target) })
   }
 }
 

@@ -79,12 +79,15 @@ pub spec fn has_combined(was: Site, now: Site, pages: [Text], into: Text) -> Boo
     }
 }
 
-// Each is a different live page, and either has a replacement that works or isn't in print. This
-// leaves out a replacement that's replaced in its turn, though that can be accepted too.
+// Each is a different live page, and either isn't in print or has a replacement that works and
+// doesn't end at a known short link. This leaves out a replacement that's replaced in its turn,
+// though that can be accepted too.
 pub spec fn can_retire(site: Site, retirements: [Retirement]) -> Bool {
   retirements.all_distinct(it => it.page) and every retirement in retirements {
     site.pages.has(retirement.page) and match retirement.replacement {
-      some(to) => site.works(to) and not retirements.any(it => it.page == site.end_of(to))
+      some(to) => site.works(to)
+        and not site.leads_to_short_link(to)
+        and not retirements.any(it => it.page == site.end_of(to))
       none => not site.is_in_print(retirement.page)
     }
   }

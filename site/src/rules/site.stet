@@ -1,5 +1,6 @@
 // A website's pages, forwards and printed links. Other modules can't write these fields, so the
 // claims below hold for whatever a dialog, a paste or a saved file does.
+import ./address { link_name }
 import ./forwards { Forwards }
 
 pub data Page { title: Text, links: List<Text> = [] }
@@ -32,6 +33,7 @@ pub type Site {
   }
   claim every method { @domain == old @domain }
   claim every method { keeps_printed_links(old self, self) }
+  claim every method { avoids_short_links(old self, self) }
 
 pub type Refusal =
   | outside_site(Text)
@@ -41,6 +43,7 @@ pub type Refusal =
   | hides_page(Text)
   | makes_loop(from: Text, to: Text)
   | leads_nowhere(Text)
+  | ends_at_short_link(name: Text, target: Text)
   | strands_printed(address: Text, link: Text)
 
 // An address on this site is a path, and any other is a whole URL.
@@ -66,6 +69,13 @@ pub spec fn keeps_printed_links(was: Site, now: Site) -> Bool {
   }
 }
 
+// No address is sent to a known short link that it didn't already end at.
+pub spec fn avoids_short_links(was: Site, now: Site) -> Bool {
+  every start: Text {
+    if was.is_short_link(now.end_of(start)) { was.end_of(start) == now.end_of(start) }
+  }
+}
+
 // Whoever ended up at `from` now ends up at `to`, and no other working address is affected.
 pub spec fn reroutes(was: Site, now: Site, from: Text, to: Text) -> Bool {
   every start: Text {
@@ -88,6 +98,10 @@ pub spec fn Site.has_short_link(self, name: Text, target: Text) -> Bool {
   @short_links.get(name) is some(targets) and targets.has(target)
 }
 
+pub spec fn Site.leads_to_short_link(self, address: Text) -> Bool {
+  @is_short_link(@end_of(address))
+}
+
 // A page can move onto an old address only if that takes no visitors away from another page.
 pub spec fn Site.can_move(self, from: Text, to: Text) -> Bool {
   @pages.has(from)
@@ -97,7 +111,11 @@ pub spec fn Site.can_move(self, from: Text, to: Text) -> Bool {
 }
 
 pub spec fn Site.can_forward(self, from: Text, to: Text) -> Bool {
-  is_path(from) and not @pages.has(from) and @works(to) and not @forwards.passes(to, from)
+  is_path(from)
+    and not @pages.has(from)
+    and @works(to)
+    and not @forwards.passes(to, from)
+    and not @leads_to_short_link(to)
 }
 
 // A printed link that works is forwarded at this address.
@@ -113,6 +131,18 @@ pub fn Site.arrives(self, address: Text) -> Bool {
 
   end = @forwards.destination(address)
   @pages.has(end) or is_outside(end)
+}
+
+pub fn Site.is_short_link(self, address: Text) -> Bool {
+  is_outside(address) and link_name(address) is some(name) and @short_links.has(name)
+}
+
+fn Site.refuse_short_link(self, end: Text) {
+  claim fails == @is_short_link(end)
+
+  if is_outside(end) and link_name(end) is some(name) and @short_links.get(name) is some(targets) {
+    fail Refusal.ends_at_short_link(name, targets[0])
+  }
 }
 
 pub fn Site.add_page(edit self, address: Text, title: Str) {
@@ -174,14 +204,19 @@ pub fn Site.unmark_printed(edit self, address: Text) {
 
 // Records a forward as it is, even if it leads nowhere, since a real site's redirects may.
 pub fn Site.add_forward(edit self, from: Text, to: Text) {
-  claim succeeds == ((old self).is_free(from) and (old self).end_of(to) != from)
+  claim succeeds
+    == ((old self).is_free(from)
+      and (old self).end_of(to) != from
+      and not (old self).leads_to_short_link(to))
   claim if fails { identical(self, old self) } else { @forwards.targets.get(from) == to }
   claim identical(@pages, old @pages) and identical(@printed, old @printed)
 
   if is_outside(from) { fail Refusal.outside_site(from) }
   if @pages.has(from) { fail Refusal.hides_page(from) }
   if @forwards.targets.get(from) is some(target) { fail Refusal.already_forwards(from, target) }
-  if @forwards.destination(to) == from { fail Refusal.makes_loop(from, to) }
+  end = @forwards.destination(to)
+  if end == from { fail Refusal.makes_loop(from, to) }
+  @refuse_short_link(end)
   @forwards.add(from, to)
   @retired.swap_remove(from)
 }
@@ -204,9 +239,10 @@ pub fn Site.point_forward(edit self, from: Text, to: Text) {
 
   if is_outside(from) { fail Refusal.outside_site(from) }
   if @pages.has(from) { fail Refusal.hides_page(from) }
+  end = @forwards.destination(to)
+  @refuse_short_link(end)
   if @forwards.journey(to).has(from) { fail Refusal.makes_loop(from, to) }
   if not @arrives(to) { fail Refusal.leads_nowhere(to) }
-  end = @forwards.destination(to)
   @forwards.remove(from)
   @forwards.add(from, end)
   @retired.swap_remove(from)
@@ -280,7 +316,8 @@ pub fn Site.replace_page(edit self, address: Text, replacement: Text) {
   claim succeeds
     == ((old @pages).has(address)
       and (old self).works(replacement)
-      and (old self).end_of(replacement) != address)
+      and (old self).end_of(replacement) != address
+      and not (old self).leads_to_short_link(replacement))
   claim if fails {
     identical(self, old self)
   } else {
@@ -303,6 +340,7 @@ pub fn Site.replace_page(edit self, address: Text, replacement: Text) {
   end = @forwards.destination(replacement)
   if end == address { fail Refusal.makes_loop(address, replacement) }
   if not @arrives(replacement) { fail Refusal.leads_nowhere(replacement) }
+  @refuse_short_link(end)
   @forwards.add(address, end)
   @pages.swap_remove(address)
 }
@@ -333,6 +371,8 @@ pub fn Refusal.message(self) -> Text {
     :hides_page(address) => "A forward would hide the live page at {address}."
     :makes_loop(from, to) => "Forwarding {from} to {to} would make a loop."
     :leads_nowhere(address) => "{address} doesn't lead to a live page."
+    :ends_at_short_link(name, target) =>
+      "{name} is your short link to {target}, so a forward that ends there could loop."
     :strands_printed(address, link) =>
       "The printed link {link} relies on {address}, so that needs a replacement."
   }
