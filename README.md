@@ -37,6 +37,7 @@ An address *works* if following its forwards ends at a live page or at another w
 - **Every dialog refuses a pattern on your site,** which is a path with `*` or `/:`, and says why. One can't be traced, or pasted as a target or a printed link, either. A link between pages is taken as it's written, since that's where a click goes. A saved address such as `/old/%2A` stays until you remove it.
 - **A short link on another service is *known*** once it's pasted with a target on your site, and until that target goes out of print. One that's pasted with several is known while any is in print. Its scheme, `www.`, the capitals of its host, a final slash, percent-escapes and any `?…` or `#…` make no difference. A register that was saved before short links were known has none, so paste its printed links again.
 - **A known short link can't be a target or a replacement,** and nor can an address whose journey ends at one. Dialogs refuse it, and a paste makes no such forward if the link was known before that paste. The reason names the link and its first target.
+- **Forwards that end at a short link as it becomes known stay,** even those of the same paste. Its line gets a remark that names one of them, which is the target if that loops.
 - **A link can stop being printed,** through a dialog of its own, after which it's no longer protected.
 
 ### Proved

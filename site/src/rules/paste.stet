@@ -105,13 +105,28 @@ pub fn read(take site: Site, lists: Lists) -> Reading {
     }
 
     rows = lists.rows(kind, site.domain)
-    remarks.append(add_rows(edit site, kind, rows))
+    var found = add_rows(edit site, kind, rows)
 
     // These come last, so that they refuse no forward of the same paste.
-    if kind is :printed { add_short_links(edit site, rows) }
+    if kind is :printed and not rows.is_empty() { found.append(add_short_links(edit site, rows)) }
+    remarks.append(one_for_each_line(found))
   }
 
   Reading { site, remarks }
+}
+
+// Joins the remarks of each line in one list.
+fn one_for_each_line(remarks: [Remark]) -> List<Remark> {
+  var joined = List<Remark>()
+  for remark in remarks.sorted_by(it => it.line_number) {
+    if joined.last()?.line_number == remark.line_number {
+      joined[joined.size - 1].message.add(" {remark.message}")
+    } else {
+      joined.push(remark)
+    }
+  }
+
+  joined
 }
 
 // The lines of one list, apart from its headings, comments and blank lines.
@@ -286,12 +301,36 @@ fn add_printed(edit site: Site, pasted: Line) -> Text? {
   }
 }
 
-fn add_short_links(edit site: Site, rows: [Line]) {
+// A row gets a remark if forwards already end at the link that it makes known.
+fn add_short_links(edit site: Site, rows: [Line]) -> List<Remark> {
+  forwarded = forwards_by_link(site)
+  var remarks = List<Remark>()
   for row in rows {
     [link, to, ..] = row.addresses else continue
     name = address.link_name(link.path) else continue
-    if not address.is_pattern(to.written, to.path) { site.add_short_link(name, to.path) }
+    if is_outside(to.path) or address.is_pattern(to.written, to.path) { continue }
+    if not site.short_links.has(name) and forwarded.get(name) is some(starts) {
+      // If the target is one of them, it loops already.
+      start = if starts.has(to.path) { to.path } else { starts[0] }
+      message = "{start} already ends at {name}, which leads to {to.path}. That forward stays, but it could loop."
+      remarks.push(Remark { kind: :printed, line_number: row.number, message, is_left_out: false })
+    }
+
+    site.add_short_link(name, to.path)
   }
+
+  remarks
+}
+
+// The addresses whose journeys end on another website, by the name of the link there.
+fn forwards_by_link(site: Site) -> Map<Text, List<Text>> {
+  var found = Map<Text, List<Text>>()
+  for from, _ in site.forwards.targets {
+    name = address.link_name(site.forwards.destination(from)) else continue
+    found.get_or_insert(name, []).push(from)
+  }
+
+  found
 }
 
 // Puts an address in print, and returns a caveat if it has lost a ? or #.

@@ -357,3 +357,26 @@ test "a short link is known for as long as any target that it was pasted with is
   site.mark_printed("/b", "Poster")
   expect site.short_links.is_empty()
 }
+
+test "forwards that end at a short link as it becomes known stay, and its line names one" {
+  (go, fair) = ("/go http://www.bit.ly/fair/", "bit.ly/fair /fair Bus")
+  (earlier, lists) = each(
+    (Lists { redirects: go }, Lists { printed: fair }),
+    (Lists {}, Lists { redirects: go, printed: fair }),
+    (Lists {}, Lists { printed: "{fair}\n{go}" }),
+  )
+  reading = read(pasted(earlier).site, Lists { ..lists, pages: "/fair" })
+  expect reading.site.forwards.targets.keys() == ["/go"] and reading.site.printed.has("/fair")
+  expect remarks_of(reading) == [
+    "1 kept: /go already ends at bit.ly/fair, which leads to /fair. That forward stays, but it could loop.",
+  ]
+  expect read(reading.site, lists).remarks.is_empty()
+}
+
+test "a short link's line names the forward that loops, beside its other remarks" {
+  redirects = "/go https://bit.ly/fair\n/fair /go"
+  expect remarks_of(pasted(Lists { redirects, printed: "bit.ly/fair /fair?a\nPoster" })) == [
+    "1 kept: This protects /fair, without the part after ? or #. /fair already ends at bit.ly/fair, which leads to /fair. That forward stays, but it could loop.",
+    "2 out: There's no address here. One starts with / or https://.",
+  ]
+}
