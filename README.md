@@ -21,7 +21,7 @@ It's written in Stet, whose pages are experimental. It has been tried only in Ch
 
 The brief doesn't settle these, and each could hurt. This is what the page does for now.
 
-- **Should a register know your site's other names?** It has one domain. An alias, a `xn--` spelling or your own bit.ly link counts as another website, so it's accepted as a replacement even if it leads back to the retired page, which loops. Changing a backup's domain by hand to `www.…` or to capitals has the same effect. The register could keep a list of aliases and short links.
+- **Should a paste keep a forward that loops through a short link?** If `/fair https://bit.ly/fair` is registered before `bit.ly/fair /fair`, or in the same paste, both stay, though the brief says that no saved change creates a loop. The printed line's remark names /fair, but after that no screen marks it.
 - **Should Apache's `Redirect 301 /old /new` get a remark?** On the server it also forwards /old/anything, but it's registered as just /old, with no remark. If the copied list replaces it, the addresses beneath /old stop working, so paste those too or keep the rule.
 - **Should a line with commas or semicolons get a remark?** A line that's just `/story,12,3.html` is read as the page /story, so the real page isn't protected from being hidden. Put a tab and a title after such an address. Semicolons divide nothing, so `/lost;404;Gone` is one live page. Semicolons could divide a report that has a heading line.
 - **Should a register that's replaced be kept?** After you start a new one or open a backup, only Undo has the old one, and a reload ends that. One that can't be read is set aside in the browser, but no screen gets it back. The page could keep the last register, or download it first.
@@ -53,28 +53,30 @@ Of the changes that dialogs and buttons make:
 - **A page that a printed link reaches can't be deleted without a replacement,** however many forwards lie between. Any other page can be.
 - **No change breaks a printed link that worked,** including the removal of a forward along its way. Only the links that are chosen go out of print.
 - **When pages are moved, combined or replaced, each one's visitors end at its new address or its replacement,** and every other working address ends where it did. A forward that ends somewhere new gets there in one hop.
+- **No change sends an address to a known short link that it didn't already end at.** A link stays known for just as long as its target is in print.
 - **A change takes away or adds only the pages that were chosen.** The pages found for a section are just those in it. Working out their new addresses is only tested.
 - **Only retiring a page or removing a forward can stop an address from working.**
-- **A valid change is accepted.** That's one whose chosen pages are live, whose new addresses are available and whose targets work, which makes no loop, hides no page and strands no printed link, and in which no old address or page's new address comes twice. Parts that depend on each other are only tested: a replacement that's retired in the same change, or a target that leads through another forward that's being set. So is where the visitors of such dependent forwards end.
+- **A valid change is accepted.** That's one whose chosen pages are live, whose new addresses are available and whose targets work and end at no known short link, which makes no loop, hides no page and strands no printed link, and in which no old address or page's new address comes twice. Parts that depend on each other are only tested: a replacement that's retired in the same change, or a target that leads through another forward that's being set. So is where the visitors of such dependent forwards end.
 
 Of a paste that adds to the register:
 
-- **It never takes away a page, a forward or a printed link.** Nor does it change a page's title or a forward's target, or bring back a retired page.
+- **It never takes away a page, a forward, a printed link or a known short link.** Nor does it change a page's title or a forward's target, or bring back a retired page.
 - **Every address that worked, in print or not, still ends where it did.**
 - **Each new page is from a row of Pages whose status doesn't say that it has moved or is missing.** Each new forward is from a printed link, or from a row of Redirects with a redirect's status or none. Neither is from an address with a pattern, `?` or `#`.
 - **If a printed link is on another service or has a `?` or `#`, the target on your site that's pasted with it is protected,** unless either is a pattern.
-- **A row that starts with a plain address on your site is taken,** unless a quote hides its status. Such a printed link is always registered. A page is only left out for its status, or for a forward or a retirement from before the paste. A redirect, in columns or as just two addresses, is only left out for its status, a pattern, a target with no `/` or `https://`, a loop, or a page or forward at its address.
+- **The short links that become known are just those that are pasted with a target on your site** that's no pattern. No address is sent to one that was known before the paste, unless it already ended there.
+- **A row that starts with a plain address on your site is taken,** unless a quote hides its status. Such a printed link is always registered. A page is only left out for its status, or for a forward or a retirement from before the paste. A redirect, in columns or as just two addresses, is only left out for its status, a pattern, a target with no `/` or `https://`, a loop, a short link that was known before the paste, or a page or forward at its address.
 
 Of a reload or a backup:
 
-- **A register comes back with the same pages, forwards, printed links and retired addresses,** so every journey and every protection is as it was.
+- **A register comes back with the same pages, forwards, printed links, known short links and retired addresses,** so every journey and every protection is as it was.
 - **Only an address's spelling could stop it from coming back.** That the page never saves such a spelling is only tested.
 
 ### Where the proofs stop
 
 The claims are in site/src/rules, where promises.stet and paste_promises.stet spell out the longer ones. They cover the calls that finish.
 
-- They compare addresses as text, so a second domain for your own site counts as another website.
+- They compare addresses as text, so a second domain for your own site counts as another website. The one about loops stops at another website, even at a known short link.
 - Those about a paste start from its rows. Finding the rows, addresses and statuses in the pasted text is only tested.
 - Those about a reload go as far as the JSON, and leave out the browser's storage and files.
 - Claims in app.stet and register.stet stop any screen but Paste in and Backup from going around the rules for changes. That a change or a paste is given the current register is only tested.
@@ -86,7 +88,7 @@ A saved register or a backup is built again through the rules each time that it'
 
 ### Only tested
 
-- Giving each address one spelling, and telling which are patterns or lack their `https://`.
+- Giving each address and short link one spelling, and telling which are patterns or lack their `https://`.
 - Reading pasted lines and their headings, and their titles and remarks.
 - Pasting, combining and mending the links between pages.
 - Turning a dialog's fields into a change.

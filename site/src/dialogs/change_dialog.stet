@@ -30,7 +30,7 @@ pub fn read_optional_address(typed: Str) -> Text? {
   if address.is_pattern(typed, found) { fail Snag.mistake(address.pattern_refusal) }
 
   // A known short link is no guess, and the change is refused with a better reason.
-  if address.is_guess(typed, found) and not register.site.is_short_link(found) {
+  if address.is_guess(typed, found) and not register.site.knows_link(found) {
     fail Snag.mistake(address.guess_refusal(typed))
   }
 

@@ -31,6 +31,7 @@ pub fn parse_domain(typed: Str) -> Text? {
 // The one name of a link on another service, such as "bit.ly/fair" for
 // "http://www.Bit.ly/fair/?s=1". A path has none.
 pub fn link_name(url: Str) -> Text? {
+  if url.starts_with("/") { return none }
   (host, rest) = try split_host(url)
   "{without_www(unicode.lower(host))}{tidy_path(rest)}"
 }

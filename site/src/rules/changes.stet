@@ -28,6 +28,14 @@ spec fn honors_print(was: Site, now: Site) -> Bool {
   }
 }
 
+// A short link stays known for just as long as its target is in print.
+spec fn keeps_short_links(was: Site, now: Site) -> Bool {
+  every name: Text, target: Text {
+    now.has_short_link(name, target)
+      == (was.has_short_link(name, target) and now.printed.has(target))
+  }
+}
+
 spec fn keeps_working(was: Site, now: Site) -> Bool {
   every start: Text {
     if was.works(start) { now.works(start) }
@@ -73,14 +81,7 @@ pub fn apply(before: Site, change: Change) -> Site {
   }
 
   claim if succeeds { avoids_short_links(before, result) }
-
-  // A short link stays known for just as long as its target is in print.
-  claim if succeeds {
-    every name: Text, target: Text {
-      result.has_short_link(name, target)
-        == (before.has_short_link(name, target) and result.printed.has(target))
-    }
-  }
+  claim if succeeds { keeps_short_links(before, result) }
 
   // No page goes, comes or is retitled unless the editor chose it.
   claim if succeeds {
@@ -163,6 +164,7 @@ fn move_pages(edit site: Site, moves: [Forward]) {
 
   claim every path, _ in site.pages { (old site.pages).has(path) or moves.any(it => it.to == path) }
   claim keeps_working(old site, site) and identical(site.printed, old site.printed)
+  claim avoids_short_links(old site, site)
 
   // One new address may forward to another, and would seem to be taken once a page had moved there.
   for i, move in moves {
@@ -185,7 +187,7 @@ fn move_pages(edit site: Site, moves: [Forward]) {
 
   for i, move in moves {
     invariant promises.can_move(old site, moves[..i])
-    invariant promises.has_moved(old site, site, moves[..i])
+    invariant promises.has_moved(old site, site, moves[..i]) and avoids_short_links(old site, site)
     invariant every path: Text {
       if not moves[..i].any(it => it.from == path or it.to == path) {
         site.pages.get(path) == (old site.pages).get(path)
@@ -241,7 +243,7 @@ fn retire(edit site: Site, retirements: [Retirement]) {
   }
 
   claim every path, _ in site.pages { (old site.pages).has(path) }
-  claim honors_print(old site, site)
+  claim honors_print(old site, site) and avoids_short_links(old site, site)
   claim if promises.can_retire(old site, retirements) { succeeds }
   claim if succeeds { promises.has_retired(old site, site, retirements) }
 
@@ -265,7 +267,7 @@ fn retire(edit site: Site, retirements: [Retirement]) {
 
   spec deleted = site
   for i, retirement in retirements {
-    invariant identical(site.retired, deleted.retired)
+    invariant identical(site.retired, deleted.retired) and avoids_short_links(old site, site)
     invariant every path: Text {
       site.pages.has(path)
         == (deleted.pages.has(path) and not retirements[..i].any(it => it.page == path))
@@ -282,6 +284,7 @@ fn retire(edit site: Site, retirements: [Retirement]) {
 fn point_forwards(edit site: Site, forwards: [Forward]) {
   claim identical(site.pages, old site.pages)
   claim keeps_working(old site, site) and identical(site.printed, old site.printed)
+  claim avoids_short_links(old site, site)
   claim if promises.can_forward(old site, forwards) {
     succeeds and promises.has_forwarded(old site, site, forwards)
   }
@@ -307,7 +310,7 @@ fn point_forwards(edit site: Site, forwards: [Forward]) {
 
 fn remove_forwards(edit site: Site, paths: [Text]) {
   claim identical(site.pages, old site.pages)
-  claim honors_print(old site, site)
+  claim honors_print(old site, site) and avoids_short_links(old site, site)
   claim if promises.can_remove(old site, paths) { succeeds }
   claim if succeeds { promises.has_removed(old site, site, paths) }
 
@@ -330,10 +333,11 @@ fn remove_forwards(edit site: Site, paths: [Text]) {
 
 fn unmark_printed(edit site: Site, paths: [Text]) {
   claim identical(site.pages, old site.pages) and identical(site.forwards, old site.forwards)
-  claim promises.has_unmarked(old site, site, paths)
+  claim promises.has_unmarked(old site, site, paths) and keeps_short_links(old site, site)
 
   for i, path in paths {
     invariant promises.has_unmarked(old site, site, paths[..i])
+      and keeps_short_links(old site, site)
 
     site.unmark_printed(path)
   }

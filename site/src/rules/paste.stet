@@ -100,6 +100,12 @@ pub fn read(take site: Site, lists: Lists) -> Reading {
   var remarks = List<Remark>()
   for i, kind in Kind.all {
     invariant i > 0 or identical(site, old site)
+    invariant if i < Kind.all.size {
+      identical(site.short_links, old site.short_links)
+    } else {
+      learns_short_links(old site, site, lists.rows(:printed, old site.domain))
+    }
+
     invariant every done in Kind.all[..i] {
       every row in lists.rows(done, old site.domain) { has_taken(old site, site, done, row) }
     }
@@ -147,7 +153,8 @@ fn Lists.rows(self, kind: Kind, domain: Str) -> List<Line> {
 
 fn add_rows(edit site: Site, kind: Kind, rows: [Line]) -> List<Remark> {
   claim takes_nothing_away(old site, site) and keeps_ends(old site, site)
-  claim only_extends(old site, site)
+  claim only_extends(old site, site) and avoids_short_links(old site, site)
+  claim identical(site.short_links, old site.short_links)
   claim adds_only(old site, site, kind, rows)
   claim every row in rows { has_taken(old site, site, kind, row) }
   claim every row in rows { kind is not :printed or protects_target(site, row) }
@@ -175,7 +182,8 @@ fn add_rows(edit site: Site, kind: Kind, rows: [Line]) -> List<Remark> {
 // Returns a caveat if the line was kept, but with a doubt or not quite as it was written.
 fn add_line(edit site: Site, kind: Kind, pasted: Line) -> Text? {
   claim takes_nothing_away(old site, site) and keeps_ends(old site, site)
-  claim only_extends(old site, site)
+  claim only_extends(old site, site) and avoids_short_links(old site, site)
+  claim identical(site.short_links, old site.short_links)
   claim adds_only(old site, site, kind, [pasted])
   claim has_taken(old site, site, kind, pasted)
   claim if kind is :printed { protects_target(site, pasted) }
@@ -261,7 +269,7 @@ fn add_redirect(edit site: Site, pasted: Line) -> Text? {
 
 fn add_forward(edit site: Site, from: Text, to: line.Found) -> Text? {
   refuse_pattern(to)
-  if not site.is_short_link(to.path) { refuse_guess(to) }
+  if not site.knows_link(to.path) { refuse_guess(to) }
   if site.forwards.targets.get(from) != to.path { site.add_forward(from, to.path) }
   if is_outside(to.path) or not address.has_ending(to.written) { return none }
   "This forwards to {to.path}, without the part after ? or #."
@@ -303,12 +311,18 @@ fn add_printed(edit site: Site, pasted: Line) -> Text? {
 
 // A row gets a remark if forwards already end at the link that it makes known.
 fn add_short_links(edit site: Site, rows: [Line]) -> List<Remark> {
+  proved require every row in rows { protects_target(site, row) }
+  claim learns_short_links(old site, site, rows)
+
   forwarded = forwards_by_link(site)
   var remarks = List<Remark>()
-  for row in rows {
+  for i, row in rows {
+    invariant learns_short_links(old site, site, rows[..i])
+
     [link, to, ..] = row.addresses else continue
     name = address.link_name(link.path) else continue
-    if is_outside(to.path) or address.is_pattern(to.written, to.path) { continue }
+    if is_outside(to.path) or row.is_status_cut_off { continue }
+    if address.is_pattern(to.written, to.path) { continue }
     if not site.short_links.has(name) and forwarded.get(name) is some(starts) {
       // If the target is one of them, it loops already.
       start = if starts.has(to.path) { to.path } else { starts[0] }

@@ -2,7 +2,7 @@
 import ./address
 import ./line { Line }
 import ./paste { Kind }
-import ./site { Site, is_path }
+import ./site { Site, is_path, name_of }
 
 // Every page is still there with its title, every forward with its target, and every printed link
 // and short link. A retired page stays retired, though it may be given a forward.
@@ -91,7 +91,7 @@ pub spec fn protects_target(now: Site, row: Line) -> Bool {
 pub spec fn gives_short_link(row: Line, name: Text, target: Text) -> Bool {
   row.addresses is [link, to, ..]
     and not is_path(link.path)
-    and address.link_name(link.path) == name
+    and name_of(link.path) == name
     and to.path == target
     and is_path(target)
     and not address.is_pattern(to.written, to.path)

@@ -33,9 +33,12 @@ pub spec fn Saved.describes(self, site: Site) -> Bool {
 // A short link's target only counts if it's in print.
 spec fn Saved.has_short_links_of(self, site: Site) -> Bool {
   every name: Text, target: Text {
-    site.has_short_link(name, target)
-      == (@printed.has(target) and @short_links.get(name) is some(targets) and targets.has(target))
+    site.has_short_link(name, target) == (@printed.has(target) and @lists_short_link(name, target))
   }
+}
+
+spec fn Saved.lists_short_link(self, name: Text, target: Text) -> Bool {
+  @short_links.get(name) is some(targets) and targets.has(target)
 }
 
 spec fn is_same_page(saved: SavedPage?, page: Page?) -> Bool {
@@ -102,6 +105,33 @@ fn Saved.addresses(self) -> List<Text> {
   @pages.keys() + @forwards.keys() + @forwards.values() + @printed.keys() + @retired.keys() + links
 }
 
+fn Saved.add_short_links(self, edit site: Site) {
+  claim every name: Text, to: Text {
+    site.has_short_link(name, to)
+      == ((old site).has_short_link(name, to)
+        or (site.printed.has(to) and @lists_short_link(name, to)))
+  }
+
+  for name, targets in @short_links {
+    invariant every other: Text, to: Text {
+      site.has_short_link(other, to)
+        == ((old site).has_short_link(other, to)
+          or (site.printed.has(to) and not _rest.has(other) and @lists_short_link(other, to)))
+    }
+
+    spec earlier = site
+    for i, target in targets {
+      invariant every other: Text, to: Text {
+        site.has_short_link(other, to)
+          == (earlier.has_short_link(other, to)
+            or (site.printed.has(to) and other == name and targets[..i].has(to)))
+      }
+
+      site.add_short_link(name, target)
+    }
+  }
+}
+
 fn Saved.rebuild(self) -> Site {
   claim if succeeds { @describes(result) }
   claim every original: Site {
@@ -164,9 +194,7 @@ fn Saved.rebuild(self) -> Site {
     site.mark_printed(path, note)
   }
 
-  for name, targets in @short_links {
-    for target in targets { site.add_short_link(name, target) }
-  }
+  @add_short_links(edit site)
 
   site
 }

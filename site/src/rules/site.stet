@@ -98,6 +98,17 @@ pub spec fn Site.has_short_link(self, name: Text, target: Text) -> Bool {
   @short_links.get(name) is some(targets) and targets.has(target)
 }
 
+// A proof's text can be of any size, but `link_name` only takes what a program can hold.
+pub spec fn name_of(url: Text) -> Text? {
+  opaque
+
+  if url.size <= 1 << 48 { link_name(url) } else { none }
+}
+
+pub spec fn Site.is_short_link(self, address: Text) -> Bool {
+  not is_path(address) and name_of(address) is some(name) and @short_links.has(name)
+}
+
 pub spec fn Site.leads_to_short_link(self, address: Text) -> Bool {
   @is_short_link(@end_of(address))
 }
@@ -133,14 +144,16 @@ pub fn Site.arrives(self, address: Text) -> Bool {
   @pages.has(end) or is_outside(end)
 }
 
-pub fn Site.is_short_link(self, address: Text) -> Bool {
-  is_outside(address) and link_name(address) is some(name) and @short_links.has(name)
+pub fn Site.knows_link(self, address: Text) -> Bool {
+  claim result == @is_short_link(address)
+
+  link_name(address) is some(name) and @short_links.has(name)
 }
 
 fn Site.refuse_short_link(self, end: Text) {
   claim fails == @is_short_link(end)
 
-  if is_outside(end) and link_name(end) is some(name) and @short_links.get(name) is some(targets) {
+  if link_name(end) is some(name) and @short_links.get(name) is some(targets) {
     fail Refusal.ends_at_short_link(name, targets[0])
   }
 }
