@@ -1,0 +1,61 @@
+import json
+import test_tabs { BrowserTab, css, open_tab, wait }
+import ../rules/saved { Saved }
+
+with test_tabs
+
+const download_replaced = "Download the replaced register"
+const download_unreadable = "Download the unreadable register"
+
+fn start_register(tab: BrowserTab, domain: Str, page: Str, in_place_of: Str = "") {
+  tab.click("Paste in")
+  if not in_place_of.is_empty() { tab.click("Start a new register, in place of {in_place_of}") }
+  tab.type(css(".domain input"), domain)
+  tab.type("Pages to add", page)
+  tab.click("Start the register")
+  tab.click("Copy out")
+}
+
+fn fetch(tab: BrowserTab, button: Str) -> Text {
+  wait(1s)
+  tab.click(button)
+  (tab.downloads().last() else panic("nothing was downloaded")).text()
+}
+
+fn open_file(tab: BrowserTab, text: Str) {
+  tab.add_file("backup.json", "application/json", text.bytes)
+  tab.type("Open a backup", "backup.json")
+}
+
+fn offered(tab: BrowserTab) -> List<Text> { tab.texts(css(".replaced b")) }
+
+test "a register that's replaced can be downloaded after a reload, and opened again" {
+  set_time_limit(120s)
+  tab = open_tab("/")
+  start_register(tab, "example.org", "/a")
+  expect offered(tab).is_empty()
+  start_register(tab, "example.net", "/b", in_place_of: "example.org")
+
+  // A paste that adds to the register replaces nothing.
+  tab.click("Paste in")
+  tab.type("Pages to add", "/c")
+  for button in ["Add to the register", "Copy out"] { tab.click(button) }
+  tab.reload()
+  expect offered(tab) == ["example.org"]
+  open_file(tab, fetch(tab, download_replaced))
+  expect offered(tab) == ["example.net"]
+  saved = json.decode<Saved>(fetch(tab, "Download a backup"))
+  expect saved.domain == "example.org" and saved.pages.keys() == ["/a"]
+}
+
+test "a register that couldn't be read can be downloaded as it stood" {
+  set_time_limit(120s)
+  tab = open_tab("/?view=copy_out")
+  expect not tab.is_visible(download_unreadable)
+  tab.store(:local, "register", `{"domain":`)
+  tab.reload()
+  expect fetch(tab, download_unreadable) == `{"domain":`
+  start_register(tab, "example.org", "/a")
+  tab.reload()
+  expect fetch(tab, download_unreadable) == `{"domain":` and offered(tab).is_empty()
+}
