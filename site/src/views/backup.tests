@@ -1,6 +1,7 @@
 import json
 import test_tabs { BrowserTab, css, open_tab, wait }
 import ../rules/saved { Saved }
+import ../rules/site { Site }
 
 with test_tabs
 
@@ -58,4 +59,54 @@ test "a register that couldn't be read can be downloaded as it stood" {
   start_register(tab, "example.org", "/a")
   tab.reload()
   expect fetch(tab, download_unreadable) == `{"domain":` and offered(tab).is_empty()
+}
+
+table Owner | domain: Str {
+  sample    | "harbormuseum.example"
+  org       | "example.org"
+  net       | "example.net"
+}
+
+type Step = open(Owner) | reload | swap_tabs
+type Steps = List<Step> where it.size <= 6
+
+test "Backup always has the last register that was replaced, apart from the sample" (steps: Steps) {
+  set_time_limit(120s)
+  var tabs = [open_tab("/?view=copy_out"), open_tab("/?view=copy_out")]
+  var current: Saved? = none, kept: Saved? = none
+  for i, step in steps {
+    match step {
+      :reload => tabs[0].reload()
+      :swap_tabs => tabs.reverse()
+      :open(owner) => {
+        var site = Site(owner.domain)
+        site.add_page("/{i}", "Page {i}")
+        open_file(tabs[0], json.encode(Saved(site)))
+        if current is not none { kept = current }
+        current = if owner is :sample { none } else { Saved(site) }
+      }
+    }
+
+    expect offered(tabs[0]).first() == kept?.domain
+  }
+
+  if kept is some(saved) {
+    expect fetch(tabs[0], download_replaced) == json.encode(saved)
+  }
+}
+
+test "each text that couldn't be read can be downloaded, before the next save and after it" {
+  texts: List<Text> = each(["[]"], [" é\r\n", "\{"], ["a", "b", "c", "d"])
+  tab = open_tab("/?view=copy_out")
+  for i, text in texts {
+    tab.store(:local, "register", text)
+    expect fetch_unreadable(tab) == texts[..=i]
+    open_file(tab, json.encode(Saved(Site("example.org"))))
+    tab.reload()
+    expect fetch_unreadable(tab) == texts[..=i]
+  }
+}
+
+fn fetch_unreadable(tab: BrowserTab) -> List<Text> {
+  tab.texts(css(".unreadable button")).map(button => fetch(tab, button))
 }
