@@ -8,7 +8,9 @@ A register of a website's pages, old addresses and printed short links, which ke
 4. Click any address, or type one at the top, to **trace** its journey.
 5. **Copy out** the forwarding list as CSV, or for Apache, nginx or Netlify.
 
-Your work is saved in the browser, and Copy out has a backup file too. Undo goes back up to 50 changes, until you reload or another tab saves. The browser asks before you leave with a dialog open, lists that you haven't added, or a change that it couldn't save.
+Your work is saved in the browser, and Copy out has a backup file too. Undo goes back up to 50 changes, until you reload or another tab saves. The browser asks before you leave with a dialog open, lists that you haven't added, or anything that it couldn't save.
+
+When you start a new register or open a backup, the one that it replaces is kept, in place of the last. Backup names its domain and offers it as a backup file. The sample site is never kept, even if you've edited it, and nor is a register that Undo or Redo leaves. Backup also offers each stored register that couldn't be read, as its text stood.
 
 It's written in Stet, whose pages are experimental. It has been tried only in Chromium.
 
@@ -24,7 +26,6 @@ The brief doesn't settle these, and each could hurt. This is what the page does 
 - **Should a paste keep a forward that loops through a short link?** If `/fair https://bit.ly/fair` is registered before `bit.ly/fair /fair`, or in the same paste, both stay, though the brief says that no saved change creates a loop. The printed line's remark names /fair, but after that no screen marks it.
 - **Should Apache's `Redirect 301 /old /new` get a remark?** On the server it also forwards /old/anything, but it's registered as just /old, with no remark. If the copied list replaces it, the addresses beneath /old stop working, so paste those too or keep the rule.
 - **Should a line with commas or semicolons get a remark?** A line that's just `/story,12,3.html` is read as the page /story, so the real page isn't protected from being hidden. Put a tab and a title after such an address. Semicolons divide nothing, so `/lost;404;Gone` is one live page. Semicolons could divide a report that has a heading line.
-- **Should a register that's replaced be kept?** After you start a new one or open a backup, only Undo has the old one, and a reload ends that. One that can't be read is set aside in the browser, but no screen gets it back. The page could keep the last register, or download it first.
 - **Should saves outlast a crash?** A browser that's killed can lose a minute of them. Stet has storage that doesn't, but the saved registers would have to be moved there.
 - **Should signs be copied out as they were pasted?** `/it's` and `/Help:Me` go out as `/it%27s` and `/Help%3AMe`. Apache and nginx decode a path before they match it, but Netlify or a plugin that reads the CSV may not.
 
@@ -94,7 +95,7 @@ A saved register or a backup is built again through the rules each time that it'
 - Turning a dialog's fields into a change.
 - Bulk changes whose parts depend on each other, which model.tests compares with a plain model on drawn sites.
 - The suggestions, and every figure, list and preview on the screen.
-- Storing in the browser, backup files, Undo, asking before you leave, and keeping two tabs in step.
+- Storing in the browser, backup files, keeping a replaced or unreadable register, Undo, asking before you leave, and keeping two tabs in step.
 - The text that's copied out. visits.tests follows the Apache and nginx lists through a model of each server, and expects every visitor to make the register's journey. The model has index files, hidden extensions and a site that's served by /index.php, but none of your server's other rules. The CSV and Netlify lists are only compared with text and pasted back in. **No list has been run on a real server.**
 
 ### Pasting a report

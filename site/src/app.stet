@@ -21,7 +21,8 @@ import ./views/trace { TraceSheet }
 const config = site.Config { base: "./" }
 
 // Apart from a paste or a backup, no screen or dialog can go around `changes.apply` and its rules.
-claim never uses register.replace_site except [register.make_change, PasteIn, Backup]
+claim never uses register.replace_site except [register.make_change, register.start_over, PasteIn]
+claim never uses register.start_over except [PasteIn, Backup]
 
 task start_each_screen_at_the_top {
   restart on navigation.screen
@@ -31,7 +32,7 @@ task start_each_screen_at_the_top {
 
 // router.ask_before_leaving would also ask between screens, where nothing is lost.
 task ask_before_losing_work {
-  run while paste_in.has_lists or jobs.current is not none or register.is_unsaved
+  run while paste_in.has_lists or jobs.current is not none or register.is_unsaved or register.is_replaced_unsaved
 
   window.on_beforeunload(leaving => leaving.prevent_default())
   await until false

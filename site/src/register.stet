@@ -11,17 +11,21 @@ import ./rules/suggest { Finder }
 import ./rules/survey { Survey }
 
 const max_undo_steps = 50
+const storage_key = "register"
 
 // `summary` says what was done to get this version.
 type Version { site: Site, summary: Text = "" }
 
 live stored = storage.slot(
-  "register",
+  storage_key,
   Saved(sample.museum()),
   from_text: read_valid,
   on.outside_change: reload(),
 )
 
+live kept = storage.slot<Saved?>("replaced", none, shows_notice: false)
+
+pub var unreadable_texts = List<Text>()
 var current = Version { site: stored_site() }
 var history = undo.History<Version>.new(max_undo_steps)
 
@@ -32,6 +36,8 @@ pub live page_paths = @site.pages.keys().sorted()
 pub live is_sample = @site.domain == sample.domain
 pub live is_unreadable = @stored.is_unreadable
 pub live is_unsaved = @stored.has_failed
+pub live replaced = @kept.value
+pub live is_replaced_unsaved = @kept.has_failed
 pub live can_undo = @history.can_undo()
 pub live can_redo = @history.can_redo()
 
@@ -48,6 +54,15 @@ pub fn make_change(change: Change, summary: Str) {
   }
 
   replace_site(changed, summary)
+}
+
+// Puts another register in this one's place, and keeps this one unless it's the sample.
+pub fn start_over(take next: Site, summary: Str) {
+  outgoing: Saved? = if @is_sample { none } else { Saved(@site) }
+
+  // This comes first, so that the browser never needs room for two copies of the old one.
+  replace_site(next, summary)
+  if outgoing is not none { @kept.set(outgoing) }
 }
 
 pub fn replace_site(take next: Site, summary: Str) {
@@ -74,6 +89,16 @@ fn save(news: Str) {
 fn reload() {
   @current = Version { site: stored_site() }
   @history.clear()
+}
+
+// A text that can't be read stays where it is until the next save. The slot then sets it aside, as
+// "register.unread", or as "register.unread.2" and so on if that's taken.
+task find_unreadable_texts {
+  restart on @is_unreadable
+
+  var keys = Storage.keys(:local).filter(key => key.starts_with("{storage_key}.unread"))
+  if @is_unreadable { keys.push(storage_key) }
+  @unreadable_texts = Set.of(keys.filter_map(key => Storage.get(:local, key))).into_list()
 }
 
 fn stored_site() -> Site {

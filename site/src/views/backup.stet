@@ -10,7 +10,7 @@ action open_backup(file: File) {
 
   text = await Files.read_text(file) else ""
   if json.try_decode<Saved>(text)?.restore() is some(site) {
-    register.replace_site(site, "Opened the backup of {site.domain}.")
+    register.start_over(site, "Opened the backup of {site.domain}.")
   } else {
     toasts.show("That file isn't a valid backup.", kind: :error)
   }
@@ -25,14 +25,34 @@ pub view Backup() {
       </p>
     </hgroup>
     <div class="row">
-      <button on.click={download()}>"Download a backup"</button>
+      <button on.click={download(Saved(register.site))}>"Download a backup"</button>
       <uploads.FileButton accept=".json" on.files={for file in value { open_backup(file) }}>
         "Open a backup"
       </uploads.FileButton>
     </div>
+    if register.replaced is some(saved) {
+      <div class="row replaced">
+        <span>
+          "The last register that was replaced is " <b class="address">{saved.domain}</b>"."
+        </span>
+        <button on.click={download(saved, "-replaced")}>"Download the replaced register"</button>
+      </div>
+    }
+    for i, text in register.unreadable_texts key i {
+      <div class="row unreadable">
+        <span>"A register that was saved in this browser couldn't be read."</span>
+        <button on.click={Files.download(File([text], "unreadable-register.txt"))}>
+          if i == 0 {
+            "Download the unreadable register"
+          } else {
+            "Download unreadable register {i + 1}"
+          }
+        </button>
+      </div>
+    }
   </section>
 }
 
-fn download() {
-  Files.download(File([json.encode(Saved(register.site))], "{register.site.domain}.json"))
+fn download(saved: Saved, name_ending: Str = "") {
+  Files.download(File([json.encode(saved)], "{saved.domain}{name_ending}.json"))
 }

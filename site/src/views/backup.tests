@@ -1,4 +1,5 @@
 import json
+import random
 import test_tabs { BrowserTab, css, open_tab, wait }
 import ../rules/saved { Saved }
 import ../rules/site { Site }
@@ -68,14 +69,16 @@ table Owner | domain: Str {
 }
 
 type Step = open(Owner) | reload | swap_tabs
-type Steps = List<Step> where it.size <= 6
 
-test "Backup always has the last register that was replaced, apart from the sample" (steps: Steps) {
+const steps: List<Step> = Owner.all.map(owner => Step.open(owner)) + [:reload, :swap_tabs]
+
+test "Backup always has the last register that was replaced, apart from the sample" {
   set_time_limit(120s)
+  var rng = random.new(each(0..3))
   var tabs = [open_tab("/?view=copy_out"), open_tab("/?view=copy_out")]
   var current: Saved? = none, kept: Saved? = none
-  for i, step in steps {
-    match step {
+  for i in 0..20 {
+    match steps[rng.below(steps.size)] {
       :reload => tabs[0].reload()
       :swap_tabs => tabs.reverse()
       :open(owner) => {
@@ -101,7 +104,7 @@ test "each text that couldn't be read can be downloaded, before the next save an
   for i, text in texts {
     tab.store(:local, "register", text)
     expect fetch_unreadable(tab) == texts[..=i]
-    open_file(tab, json.encode(Saved(Site("example.org"))))
+    open_file(tab, json.encode(Saved(Site("site{i}.example"))))
     tab.reload()
     expect fetch_unreadable(tab) == texts[..=i]
   }
@@ -109,4 +112,19 @@ test "each text that couldn't be read can be downloaded, before the next save an
 
 fn fetch_unreadable(tab: BrowserTab) -> List<Text> {
   tab.texts(css(".unreadable button")).map(button => fetch(tab, button))
+}
+
+test "a replaced register that the browser has no room for is still offered, with a warning" {
+  tab = open_tab("/?view=copy_out")
+  first = json.encode(Saved(Site("example.org")))
+  open_file(tab, first)
+  tab.set_storage_full(true)
+  open_file(tab, json.encode(Saved(Site("example.net"))))
+  expect tab.has_text(css("main"), "couldn't keep the register that you replaced")
+  expect fetch(tab, download_replaced) == first
+
+  tab.set_storage_full(false)
+  for button in ["Undo", "Redo"] { tab.click(button) }
+  tab.reload()
+  expect tab.browser_messages() == ["Leave site?"]
 }

@@ -44,7 +44,13 @@ pub view PasteIn() {
   live has_news = Saved(@reading.site) != Saved(@before)
 
   fn save() {
-    register.replace_site(@reading.site, "Pasted into {@reading.site.domain}.")
+    summary = "Pasted into {@reading.site.domain}."
+    if @is_new {
+      register.start_over(@reading.site, summary)
+    } else {
+      register.replace_site(@reading.site, summary)
+    }
+
     (@lists, @typed_domain, @starts_over) = (Lists {}, "", false)
     router.push(navigation.link_to(:overview))
   }

@@ -32,4 +32,9 @@ pub view TopBar() {
       "This browser couldn't save your last change. It will be lost if you close the page."
     </p>
   }
+  if register.is_replaced_unsaved {
+    <p class="alert danger">
+      "This browser couldn't keep the register that you replaced. Download it from Copy out before you close the page."
+    </p>
+  }
 }
