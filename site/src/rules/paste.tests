@@ -380,3 +380,30 @@ test "a short link's line names the forward that loops, beside its other remarks
     "2 out: There's no address here. One starts with / or https://.",
   ]
 }
+
+fn forwards_of(site: Site) -> List<Text> { site.forwards.targets.map((from, to) => "{from} {to}") }
+
+test "a report may be divided by semicolons" {
+  pages = """
+    Address;Status Code;Title 1
+    /a;200;Tea, cakes
+    /b,2.html;200;"Buns; rolls"
+    /lost;404;Gone
+    """
+  reading = pasted(Lists { pages, redirects: "from;to;code\n/old;/a;301" })
+  expect titles_of(reading.site) == ["/a (Tea, cakes)", "/b%2C2.html (Buns; rolls)"]
+  expect forwards_of(reading.site) == ["/old /a"]
+  expect remarks_of(reading) == ["4 out: Status 404 says that this page is missing."]
+}
+
+test "a status may be followed by its name" {
+  pages = "URL,Status,Title\n/a,404 Not Found,Gone\n/b,200 OK,B\n/e,403 Forbidden,E\n/f,Published,F"
+  redirects = "from,to,status\n/c,/b,301 Moved Permanently\n/d,/b,410 Gone"
+  reading = pasted(Lists { pages, redirects })
+  expect reading.site.pages.keys() == ["/b", "/e", "/f"] and forwards_of(reading.site) == ["/c /b"]
+  expect remarks_of(reading) == [
+    "2 out: Status 404 says that this page is missing.",
+    "4 kept: This page is kept, but with status 403 it may be locked or down.",
+    "3 out: Status 410 says that this isn't a redirect.",
+  ]
+}
