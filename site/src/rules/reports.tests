@@ -23,6 +23,15 @@ table Status | cell: Str              | meaning: Meaning {
   not_found  | "404"                  | :missing
   padded     | " 404 "                | :missing
   gone       | "410"                  | :missing
+  named_ok   | "200 OK"               | :ok
+  forbidden  | "403 Forbidden"        | :doubtful
+  named_move | "301 Moved; for good"  | :permanent
+  named_temp | "302 Found"            | :temporary
+  named_lost | "404 Not Found"        | :missing
+  hard_space | "410\u{a0}Gone"        | :missing
+  longer     | "4040 views"           | :unsaid
+  shorter    | "40 views"             | :unsaid
+  joined     | "404s"                 | :unsaid
 }
 
 // Most of these could be mistaken for a status, an address, a heading or the end of a column or
@@ -30,16 +39,23 @@ table Status | cell: Str              | meaning: Meaning {
 const titles: List<Text> = [
   "Tea", "", "404", "Status", "Tea, cake", `5" nails`, `"Big" sale`, "example.org",
   "Node.js/Express guide", "Read / write", "Not\nfound", "See\n/shop\n\nURL,Status\n# \"5\"\n",
+  "Buns; rolls", "Error, code", "Tea; status", `Tea,"big`, `Tea;"big`, `5"`, "a;\nURL;Status",
 ]
 
-const path_endings: List<Text> = ["", " report.pdf", ",2"]
+const path_endings: List<Text> = ["", " report.pdf", ",2", ";2"]
 const status_headings: List<Text> = ["Status Code", "HTTP STATUS", "code", "Status", "Visits"]
 const title_headings: List<Text> = ["TITLE", "Title 1", "page title", "Content Type"]
 
 data Row { status: Status, count: Status, title_pick: u8, path_pick: u8 }
 
+table Separator | sign: Str {
+  tab           | "\t"
+  comma         | ","
+  semicolon     | ";"
+}
+
 data Layout {
-  has_tabs: Bool,
+  separator: Separator,
   quotes_all: Bool,
   status_pick: u8,
   title_pick: u8,
@@ -54,9 +70,8 @@ fn Row.cells(self, index: Int) -> List<Text> {
   [@path(index), @status.cell, @count.cell, @title(), "text/html"]
 }
 
-fn Layout.separator(self) -> Text {
-  if @has_tabs { "\t" } else { "," }
-}
+// The status that a remark should give.
+fn Status.number(self) -> Text { @cell.trim().replace("\u{a0}", " ").cut(' ').0 }
 
 // Each heading that counts comes with the next in rank, which doesn't.
 fn Layout.heading(self) -> Text {
@@ -66,15 +81,17 @@ fn Layout.heading(self) -> Text {
 
 fn Layout.write(self, cells: [Text]) -> Text {
   order = List.filled_by(5, i => i).sorted_by(i => @column_order[i])
-  order.map(i => @quoted(cells[i])).join(@separator())
+  order.map(i => @quoted(cells[i])).join(@separator.sign)
 }
 
 fn Layout.quoted(self, cell: Str) -> Text {
-  needs_quotes = @quotes_all or cell.has('\n') or (cell.has(',') and not @has_tabs)
+  needs_quotes = @quotes_all or cell.has('\n') or cell.contains(@separator.sign)
   if needs_quotes { `"` + cell.replace(`"`, `""`) + `"` } else { cell }
 }
 
-fn unescaped(path: Str) -> Text { path.replace("%20", " ").replace("%2C", ",") }
+fn unescaped(path: Str) -> Text {
+  path.replace("%20", " ").replace("%2C", ",").replace("%3B", ";")
+}
 
 // Says "none", or else whether the row was "kept" or left "out", and then the remark.
 fn remark_on(reading: Reading, rows: [Row], index: Int) -> (Text, Text) {
@@ -106,7 +123,7 @@ test "a report's pages are just its rows that haven't moved or gone missing" (
       :permanent | :temporary | :missing => "out"
     }
 
-    expect verdict == "none" or message.contains(row.status.cell.trim())
+    expect verdict == "none" or message.contains(row.status.number())
   }
 }
 
@@ -114,10 +131,10 @@ test "a report's forwards are just its rows with a redirect's status, or with no
   layout: Layout,
   rows: List<Row>,
 ) {
-  var lines: List<Text> = ["{layout.heading()}{layout.separator()}To"]
+  var lines: List<Text> = ["{layout.heading()}{layout.separator.sign}To"]
   var forwards = List<(Text, Text)>()
   for i, row in rows {
-    lines.push("{layout.write(row.cells(i))}{layout.separator()}{layout.quoted("/new{i}")}")
+    lines.push("{layout.write(row.cells(i))}{layout.separator.sign}{layout.quoted("/new{i}")}")
     if row.status.meaning is :permanent | :temporary | :unsaid {
       forwards.push((row.path(i), "/new{i}"))
     }
@@ -131,7 +148,7 @@ test "a report's forwards are just its rows with a redirect's status, or with no
     expect match row.status.meaning {
       :permanent | :unsaid => verdict == "none"
       :temporary => verdict == "kept" and message.contains("temporary")
-      :ok | :doubtful | :missing => verdict == "out" and message.contains(row.status.cell.trim())
+      :ok | :doubtful | :missing => verdict == "out" and message.contains(row.status.number())
     }
   }
 }
