@@ -102,12 +102,14 @@ A saved register or a backup is built again through the rules each time that it'
 
 In Pages and Redirects, paste a report with its heading line. **With no heading line, a number could be a count, so no line is left out for one:** `/a,404,Tea` is a live page titled Tea, and `/a,/b,410` is a forward. A 302 or 307 beside a redirect only earns a remark.
 
-A heading line has columns (tabs or commas, quoted or not), no address, and at least one of these headings, whatever its capitals. Of several of one kind, the first in this order counts.
+A heading line has columns (tabs, commas or semicolons, quoted or not), no address, and at least one of these headings, whatever its capitals. Of several of one kind, the first in this order counts.
 
 - For the status: Status Code, HTTP Status, Code, Status.
 - For the title: Title, Title 1, Page Title.
 
-It gets no remark, and governs the lines with columns below it, until the next heading line. It may start with `#`, which otherwise begins a comment. Only a whole number in the status column is a status, and numbers in other columns then say nothing about it. A line with no status is judged by the other rules alone.
+It gets no remark, and governs the lines with columns below it, until the next heading line. It may start with `#`, which otherwise begins a comment. If semicolons divide it, they alone divide the lines that it governs, and they divide no others. If both commas and semicolons would make it a heading line, the sign that gives more columns counts.
+
+A status is a whole number in the status column, or three digits and a space there, as in `404 Not Found`. Numbers in other columns then say nothing about it. A line with no status is judged by the other rules alone.
 
 - A page with status 301, 302, 303, 307, 308, 404 or 410 is left out, with a remark. It makes no forward, and takes away no page that's already registered, so retire such a page yourself.
 - A page with any other status but 200 may only be locked or down, so it's kept, with a remark.

@@ -32,7 +32,10 @@ task start_each_screen_at_the_top {
 
 // router.ask_before_leaving would also ask between screens, where nothing is lost.
 task ask_before_losing_work {
-  run while paste_in.has_lists or jobs.current is not none or register.is_unsaved or register.is_replaced_unsaved
+  run while paste_in.has_lists
+    or jobs.current is not none
+    or register.is_unsaved
+    or register.is_replaced_unsaved
 
   window.on_beforeunload(leaving => leaving.prevent_default())
   await until false

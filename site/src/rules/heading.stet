@@ -21,10 +21,23 @@ pub fn Heading.read(text: Str, domain: Str) -> Heading? {
   lower = text.lower_ascii()
   if not all_names.any(name => lower.contains(name)) { return none }
 
-  separator: csv.Separator = if text.trim().has('\t') { '\t' } else { ',' }
-  if not text.has(separator) { return none }
-  cells = split_cells(text, separator)
-  if cells.any(cell => is_address(cell, domain)) { return none }
+  // Either sign may be in a cell of a line that the other divides. So an address by either makes
+  // this a row, as in "404;/a;Error, code", and a heading takes the one that gives more columns.
+  separators: List<csv.Separator> = if text.trim().has('\t') { ['\t'] } else { [',', ';'] }
+  var found: Heading? = none
+  for separator in separators {
+    if not text.has(separator) { continue }
+    cells = split_cells(text, separator)
+    if cells.any(cell => is_address(cell, domain)) { return none }
+    if cells.size > (found?.column_count else 0) and from_cells(cells, separator) is some(heading) {
+      found = heading
+    }
+  }
+
+  found
+}
+
+fn from_cells(cells: [Text], separator: csv.Separator) -> Heading? {
   names = cells.map(cell => unicode.trim(cell).lower_ascii())
   status_column = status_names.filter_map(name => names.find(name)).first()
   title_column = title_names.filter_map(name => names.find(name)).first()
@@ -32,15 +45,22 @@ pub fn Heading.read(text: Str, domain: Str) -> Heading? {
   Heading { separator, column_count: cells.size, status_column, title_column }
 }
 
+pub fn Heading.has_semicolons(self) -> Bool { @separator == ';' }
+
 // Returns none for plain text such as "/cafe Tea, cake". A row may have a space in its address too,
 // so it's also known by its status, or by having the heading's shape and not the spacing of prose.
 pub fn Heading.split_row(self, text: Str, domain: Str) -> List<Text>? {
-  other: csv.Separator = if @separator == ',' { '\t' } else { ',' }
-  for separator in [@separator, other] {
+  separators: List<csv.Separator> = match @separator {
+    ';' => [';']
+    ',' => [',', '\t']
+    else => ['\t', ',']
+  }
+
+  for separator in separators {
     cells = split_cells(text, separator)
-    if cells.size < 2 or cells.any(cell => cell.trim().has('\t') and is_address(cell, domain)) {
-      continue
-    }
+    hides_tabs =
+      separator != ';' and cells.any(cell => cell.trim().has('\t') and is_address(cell, domain))
+    if cells.size < 2 or hides_tabs { continue }
 
     has_same_shape = separator == @separator
       and cells.size == @column_count
@@ -55,11 +75,15 @@ pub fn Heading.split_row(self, text: Str, domain: Str) -> List<Text>? {
   none
 }
 
-// A status is kept as its digits, since a whole number of any size is one.
+// A status is a whole number of any size, so it's kept as its digits. One of three digits may have
+// a space and its name after it.
 pub fn Heading.status_in(self, cells: [Text]) -> Text? {
   cell = unicode.trim(try cells.get(try @status_column))
-  if cell.is_empty() or not cell.bytes.all(c => c.is_digit()) { return none }
-  if cell.to_int() is some(number) { "{number}" } else { cell }
+  end = cell.bytes.find_where(c => not c.is_digit()) else cell.size
+  (digits, rest) = (cell[..end], cell[end..])
+  is_named = digits.size == 3 and unicode.trim(rest) != rest
+  if digits.is_empty() or not (rest.is_empty() or is_named) { return none }
+  if digits.to_int() is some(number) { "{number}" } else { digits }
 }
 
 pub fn Heading.title_in(self, cells: [Text]) -> Text? {

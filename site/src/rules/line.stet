@@ -1,9 +1,10 @@
-// Picks the addresses out of a pasted line, whether it has tabs, commas or spaces between its
-// parts.
+// Picks the addresses out of a pasted line, whether it has tabs, commas, semicolons or spaces
+// between its parts.
 import csv
 import unicode
 import ./address
 import ./heading { Heading }
+import ./quoting
 
 // `written` is an address as it was pasted, and `path` is its one spelling.
 pub data Found { written: Text, path: Text }
@@ -27,10 +28,39 @@ pub data Reader {
   // If the list has titles or notes, this is the most addresses that can come before one.
   addresses_before_label: Size? = none,
   heading: Heading? = none,
+  lines_read: Size = 0,
+}
+
+// Returns the next row of these lines. A line break in a quoted cell becomes a space.
+pub fn Reader.next_row(edit self, lines: [Str]) -> Line? {
+  while @lines_read < lines.size {
+    first = @lines_read
+    @lines_read += @lines_in_row(lines[first..])
+    if @read(first + 1, lines[first..@lines_read].join(" ")) is some(row) { return row }
+  }
+
+  none
+}
+
+fn Reader.lines_in_row(self, lines: [Str]) -> Int {
+  if not lines[0].has('"') { return 1 }
+  has_semicolons = @heading?.has_semicolons() else false
+
+  // This may be a heading line that changes the separator, and has line breaks of its own.
+  if @takes_headings {
+    count = quoting.lines_in_row(lines, not has_semicolons)
+    if count > 1
+        and Heading.read(lines[..count].join(" "), @domain) is some(next)
+        and next.has_semicolons() != has_semicolons {
+      return count
+    }
+  }
+
+  quoting.lines_in_row(lines, has_semicolons)
 }
 
 // Returns none for a heading line, a blank line or a comment.
-pub fn Reader.read(edit self, number: Size, text: Str) -> Line? {
+fn Reader.read(edit self, number: Size, text: Str) -> Line? {
   // This comes before comments, since a report's first column may be headed "#".
   if @takes_headings and Heading.read(text, @domain) is some(found) {
     @heading = found
@@ -38,7 +68,7 @@ pub fn Reader.read(edit self, number: Size, text: Str) -> Line? {
   }
 
   if text.is_blank() or text.trim().starts_with("#") { return none }
-  columns = @heading?.split_row(text, @domain) else split_columns(text, @domain)
+  columns = @columns_of(text)
   var line = Line { number, has_columns: columns is not none }
   if @heading is some(above) and columns is some(cells) {
     line.title = above.title_in(cells)
@@ -50,6 +80,7 @@ pub fn Reader.read(edit self, number: Size, text: Str) -> Line? {
   var is_in_label = false
   for column, part in columns else text.words().list().map(word => "{word}") {
     written = unicode.trim(part)
+    if line.status is not none and @heading?.status_column == column { continue }
     is_title = line.has_columns and @heading?.title_column == column
     if not is_title and not is_in_label and address.parse(written, @domain) is some(path) {
       line.addresses.push(Found { written, path })
@@ -61,6 +92,12 @@ pub fn Reader.read(edit self, number: Size, text: Str) -> Line? {
   }
 
   line
+}
+
+fn Reader.columns_of(self, text: Str) -> List<Text>? {
+  above = @heading else return split_columns(text, @domain)
+  if above.split_row(text, @domain) is some(cells) { return cells }
+  if above.has_semicolons() { none } else { split_columns(text, @domain) }
 }
 
 // In plain text, a title or a note such as "Spring / summer" runs to the end of the line. It begins

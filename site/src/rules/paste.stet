@@ -5,7 +5,6 @@ import ./paste_promises {
   adds_only, gives_forward, gives_page, has_taken, is_gone, keeps_ends, learns_short_links,
   may_redirect, only_extends, protects_target, takes_nothing_away,
 }
-import ./quoting
 import ./site { Refusal, Site, avoids_short_links, is_outside, is_path }
 
 // The lists are read in this order, so that a live page wins over a redirect that would hide it.
@@ -60,10 +59,9 @@ pub fn Lists.text(self, kind: Kind) -> Str {
 // The site's domain, if its pages were pasted as whole URLs.
 pub fn Lists.guess_domain(self) -> Text? {
   var reader = line.Reader { domain: "", takes_headings: true }
-  for (number, text) in quoting.split_rows(@pages) {
-    if reader.read(number, text)?.addresses.first() is some(found) {
-      return address.parse_domain(found.path)
-    }
+  lines = @pages.lines()
+  while reader.next_row(lines) is some(row) {
+    if row.addresses.first() is some(found) { return address.parse_domain(found.path) }
   }
 
   none
@@ -144,9 +142,8 @@ fn Lists.rows(self, kind: Kind, domain: Str) -> List<Line> {
   }
 
   var rows = List<Line>()
-  for (number, text) in quoting.split_rows(@text(kind)) {
-    if reader.read(number, text) is some(row) { rows.push(row) }
-  }
+  lines = @text(kind).lines()
+  while reader.next_row(lines) is some(row) { rows.push(row) }
 
   rows
 }

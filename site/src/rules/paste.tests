@@ -407,3 +407,35 @@ test "a status may be followed by its name" {
     "3 out: Status 410 says that this isn't a redirect.",
   ]
 }
+
+test "semicolons alone divide the lines below their heading, and no others" {
+  pages = """
+    URL;Title;Status
+    /story,12,3.html
+    /a;Tea\tcake;404
+    /b;Tea,"big;200
+    /c;5";404
+    /d Tea; cake
+    URL,Title,Status
+    /e;f,Tea;"big,200
+    /g,5",404
+    """
+  reading = pasted(Lists { pages })
+  expect titles_of(reading.site)
+    == ["/story%2C12%2C3.html ()", `/b (Tea,"big)`, "/d (Tea; cake)", `/e%3Bf (Tea;"big)`]
+  expect reading.remarks.map(it => it.line_number) == [3, 5, 9]
+}
+
+test "a heading's own cells may hold the other sign, or a line break" {
+  (sign, other) = each((";", ","), (",", ";"))
+  name = each("Country{other} code", "\"Page{other}\nnotes\"")
+  pages = "URL{other}Status\nURL{sign}{name}{sign}Status\n/a{sign}200{sign}404"
+  expect pasted(Lists { pages }).remarks is [only]
+    and only.message == "Status 404 says that this page is missing."
+}
+
+test "a status's name isn't taken for a title" {
+  expect titles_of(pasted(Lists { pages: "URL,Status,Name\n/a,200 OK,Tea" }).site) == ["/a (Tea)"]
+}
+
+expect Lists { pages: "Status;URL\n200;https://example.org/a" }.guess_domain() == "example.org"
