@@ -439,3 +439,20 @@ test "a status's name isn't taken for a title" {
 }
 
 expect Lists { pages: "Status;URL\n200;https://example.org/a" }.guess_domain() == "example.org"
+
+test "an address that a comma or a semicolon puts in doubt gets a remark" {
+  pages = "/new\n/story,12,3.html\n/lost;404;Gone\n/c Tea, cakes; buns\n/tale,4.html\tTale"
+  reading = pasted(Lists { pages, redirects: "/x /new;\n/y,/new" })
+  expect reading.site.pages.keys()
+    == ["/new", "/story", "/lost%3B404%3BGone", "/c", "/tale%2C4.html"]
+  expect forwards_of(reading.site) == ["/x /new%3B", "/y /new"]
+  expect remarks_of(reading) == [
+    "2 kept: {doubt_about("/story")}",
+    "3 kept: {doubt_about("/lost%3B404%3BGone")}",
+    "1 kept: {doubt_about("/new%3B")}",
+  ]
+}
+
+fn doubt_about(read_as: Str) -> Text {
+  "This is read as {read_as}. A comma or a semicolon may or may not be part of an address, so put tabs between the columns to be sure."
+}
