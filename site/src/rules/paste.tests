@@ -456,3 +456,44 @@ test "an address that a comma or a semicolon puts in doubt gets a remark" {
 fn doubt_about(read_as: Str) -> Text {
   "This is read as {read_as}. A comma or a semicolon may or may not be part of an address, so put tabs between the columns to be sure."
 }
+
+test "an address with signs in it is read whole, or else a remark says how it was read" (
+  picks: List<u8>,
+) {
+  written = "/a" + picks.map(pick => [",", ";", "b", "12", ".html", `"`][pick % 6]).join("")
+  whole = address.tidy_path(written)
+  for ending in ["", " Tea", ",Tea", "\t"] {
+    reading = pasted(Lists { pages: "{written}{ending}" })
+    [page] = reading.site.pages.keys() else panic("the line has one page")
+    if written.has(',') or written.has(';') or ending == ",Tea" {
+      expect remarks_of(reading) == ["1 kept: {doubt_about(page)}"]
+    } else {
+      expect page == whole and reading.remarks.is_empty()
+    }
+  }
+
+  // A tab settles it.
+  reading = pasted(Lists { pages: "{written}\tTea" })
+  expect reading.site.pages.keys() == [whole] and reading.remarks.is_empty()
+}
+
+test "a semicolon in any kept address gets a remark, unless a tab or a heading line settles it" {
+  (from, to, read_as) = each(
+    ("/a;", "/b", "/a%3B"),
+    ("/a", "/b;c", "/b%3Bc"),
+    ("/a;", "https://b.example/;", "/a%3B and https://b.example/;"),
+  )
+  gap = each(" ", ",", "\t")
+  row = "{from}{gap}{to}"
+  site = pasted(Lists { pages: "{from}\tTea" }).site
+  for reading in [
+    pasted(Lists { redirects: row }),
+    pasted(Lists { printed: row }),
+    read(site, Lists { links: row }),
+  ] {
+    expect reading.remarks.map(it => it.message).join("")
+      == if gap == "\t" { "" } else { doubt_about(read_as) }
+  }
+
+  expect pasted(Lists { redirects: "From,To,Status\n{row}" }).remarks.is_empty()
+}
