@@ -14,6 +14,8 @@ pub data Line {
   addresses: List<Found> = [],
   words: List<Text> = [],
   has_columns: Bool,
+  // The addresses, as they were read, that a comma or a semicolon puts in doubt.
+  unsure: List<Text> = [],
   // The rest are known only for a line that a heading governs.
   title: Text? = none,
   has_status_column: Bool = false,
@@ -25,6 +27,8 @@ pub data Line {
 pub data Reader {
   domain: Text,
   takes_headings: Bool,
+  // Whether a line may be just one address, so that a comma needn't be the end of it.
+  doubts_commas: Bool = false,
   // If the list has titles or notes, this is the most addresses that can come before one.
   addresses_before_label: Size? = none,
   heading: Heading? = none,
@@ -83,6 +87,7 @@ fn Reader.read(edit self, number: Size, text: Str) -> Line? {
     if line.status is not none and @heading?.status_column == column { continue }
     is_title = line.has_columns and @heading?.title_column == column
     if not is_title and not is_in_label and address.parse(written, @domain) is some(path) {
+      if @is_unsure(text, line, written) { line.unsure.push(path) }
       line.addresses.push(Found { written, path })
     } else if not written.is_empty() {
       line.words.push(written)
@@ -98,6 +103,13 @@ fn Reader.columns_of(self, text: Str) -> List<Text>? {
   above = @heading else return split_columns(text, @domain)
   if above.split_row(text, @domain) is some(cells) { return cells }
   if above.has_semicolons() { none } else { split_columns(text, @domain) }
+}
+
+// Only a tab between columns, or a heading line, settles whether a sign is part of an address.
+fn Reader.is_unsure(self, text: Str, line: Line, written: Str) -> Bool {
+  if @heading is not none or text.trim().has('\t') { return false }
+  meets_comma = if line.has_columns { text.contains("{written},") } else { written.has(',') }
+  written.has(';') or (@doubts_commas and meets_comma)
 }
 
 // In plain text, a title or a note such as "Spring / summer" runs to the end of the line. It begins

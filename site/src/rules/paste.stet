@@ -15,8 +15,11 @@ pub table Kind | title: Str            | addresses_before_label: Size? {
   printed      | "Printed short links" | 2
 }
 
+// What becomes of a line that has a remark. A doubtful one is a page that may be locked or down.
+pub type Fate = left_out | doubtful | altered
+
 pub data Lists { pages: Text = "", redirects: Text = "", links: Text = "", printed: Text = "" }
-pub data Remark { kind: Kind, line_number: Size, message: Text, is_left_out: Bool }
+pub data Remark { kind: Kind, line_number: Size, message: Text, fate: Fate }
 pub data Reading { site: Site, remarks: List<Remark> }
 
 type Unreadable { why: Text }
@@ -31,6 +34,8 @@ table meaning_of(status: Str) -> Meaning {
 }
 
 const pattern_remark = "A pattern can't be registered. Give each address a line."
+
+const unsure_advice = "A comma or a semicolon may or may not be part of an address, so put tabs between the columns to be sure."
 
 const redirect_words: List<Text> = [
   "redirect", "permanent", "to", "->", "=>", "→", "301", "301!", "308",
@@ -138,6 +143,7 @@ fn Lists.rows(self, kind: Kind, domain: Str) -> List<Line> {
   var reader = line.Reader {
     domain,
     takes_headings: kind is :pages | :redirects,
+    doubts_commas: kind is :pages,
     addresses_before_label: kind.addresses_before_label,
   }
 
@@ -164,12 +170,19 @@ fn add_rows(edit site: Site, kind: Kind, rows: [Line]) -> List<Remark> {
         Unreadable(unreadable) => unreadable.why
       }
 
-      remarks.push(Remark { kind, line_number: row.number, message, is_left_out: true })
+      remarks.push(Remark { kind, line_number: row.number, message, fate: :left_out })
       continue
     }
 
     if caveat is some(message) {
-      remarks.push(Remark { kind, line_number: row.number, message, is_left_out: false })
+      // A page has a caveat only for its status.
+      fate: Fate = if kind is :pages { :doubtful } else { :altered }
+      remarks.push(Remark { kind, line_number: row.number, message, fate })
+    }
+
+    if not row.unsure.is_empty() {
+      message = "This is read as {row.unsure.join(" and ")}. {unsure_advice}"
+      remarks.push(Remark { kind, line_number: row.number, message, fate: :altered })
     }
   }
 
@@ -324,7 +337,7 @@ fn add_short_links(edit site: Site, rows: [Line]) -> List<Remark> {
       // If the target is one of them, it loops already.
       start = if starts.has(to.path) { to.path } else { starts[0] }
       message = "{start} already ends at {name}, which leads to {to.path}. That forward stays, but it could loop."
-      remarks.push(Remark { kind: :printed, line_number: row.number, message, is_left_out: false })
+      remarks.push(Remark { kind: :printed, line_number: row.number, message, fate: :altered })
     }
 
     site.add_short_link(name, to.path)

@@ -2,7 +2,7 @@ fn pasted(lists: Lists) -> Reading { read(Site("example.org"), lists) }
 
 fn remarks_of(reading: Reading) -> List<Text> {
   reading.remarks.map(
-    it => "{it.line_number} {if it.is_left_out { "out" } else { "kept" }}: {it.message}"
+    it => "{it.line_number} {if it.fate is :left_out { "out" } else { "kept" }}: {it.message}"
   )
 }
 
@@ -95,7 +95,8 @@ test "only a whole number in the status column is a page's status" {
 
 test "with no heading line, a number could be a count" {
   reading = pasted(Lists { pages: "/a,404,Tea" })
-  expect titles_of(reading.site) == ["/a (Tea)"] and reading.remarks.is_empty()
+  expect titles_of(reading.site) == ["/a (Tea)"]
+  expect remarks_of(reading) == ["1 kept: {doubt_about("/a")}"]
 }
 
 test "a heading governs the lines with columns below it, until the next heading" {
@@ -115,7 +116,7 @@ test "a heading governs the lines with columns below it, until the next heading"
     """
   reading = pasted(Lists { pages })
   expect titles_of(reading.site) == ["/a (Tea)", "/c (Tea, cake)", "/f (404)", "/g%20h.pdf ()"]
-  expect reading.remarks.map(it => it.line_number) == [3, 7, 8, 9]
+  expect reading.remarks.map(it => it.line_number) == [1, 3, 7, 8, 9]
 }
 
 test "a line with an address, or with no columns, isn't a heading" {
@@ -228,7 +229,7 @@ test "a pattern on this site never becomes a page, a printed link or either end 
   expect reading.site.printed.keys().join(" ") == printed
   expect reading.remarks is [only]
     and only.message.contains("A pattern can't be registered.")
-    and only.is_left_out == printed.is_empty()
+    and (only.fate is :left_out) == printed.is_empty()
 }
 
 test "a star in a target's query, or on another website, isn't taken for a pattern" {

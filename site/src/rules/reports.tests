@@ -97,7 +97,7 @@ fn unescaped(path: Str) -> Text {
 fn remark_on(reading: Reading, rows: [Row], index: Int) -> (Text, Text) {
   number = 2 + rows[..index].sum(row => row.title().split('\n').list().size)
   remark = reading.remarks.first_where(it => it.line_number == number) else return ("none", "")
-  (if remark.is_left_out { "out" } else { "kept" }, remark.message)
+  (if remark.fate is :left_out { "out" } else { "kept" }, remark.message)
 }
 
 test "a report's pages are just its rows that haven't moved or gone missing" (

@@ -139,12 +139,9 @@ view ListField(kind: Kind, edit text: Text, remarks: [Remark]) {
 view Remarks(remarks: [Remark]) {
   if remarks.is_empty() { return }
 
-  left_out = remarks.count(remark => remark.is_left_out)
-
-  // A page that's kept has a remark only for its status, and isn't altered.
-  doubtful = remarks.count(remark => remark.kind is :pages and not remark.is_left_out)
-
-  altered = remarks.size - left_out - doubtful
+  left_out = remarks.count(remark => remark.fate is :left_out)
+  doubtful = remarks.count(remark => remark.fate is :doubtful)
+  altered = remarks.count(remark => remark.fate is :altered)
 
   <div class="remarks">
     <b>

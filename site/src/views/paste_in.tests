@@ -134,3 +134,13 @@ test "the browser asks before a reload loses lists that haven't been added" {
   tab.reload()
   expect tab.browser_messages() == ["Leave site?"]
 }
+
+test "a page whose address is in doubt is counted as altered, and not as locked" {
+  set_time_limit(120s)
+  tab = open_tab("/?view=paste")
+  fill(tab, "Pages", "/new\n/story,12,3.html\n/lost;404;Gone")
+  fill(tab, "Redirects", "/x /new; 302")
+  expect tab.texts(css(".remarks > b")) == ["3 lines will be altered."]
+  expect tab.has_text(css(".remarks"), "Pages, line 2: This is read as /story.")
+  expect tab.has_text(css(".remarks"), "kept as a permanent one. This is read as /new%3B.")
+}
