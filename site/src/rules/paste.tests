@@ -498,3 +498,17 @@ test "a semicolon in any kept address gets a remark, unless a tab or a heading l
 
   expect pasted(Lists { redirects: "From,To,Status\n{row}" }).remarks.is_empty()
 }
+
+fn beneath(path: Str) -> Text {
+  "Apache's Redirect also forwards the addresses beneath {path}, but they aren't covered here."
+}
+
+test "Apache's Redirect is kept as one forward, with a remark beside any others" {
+  redirects = "Redirect 301 /old /new\nRedirect 302 /t /new\n/z /new 301"
+  reading = pasted(Lists { pages: "/new", redirects })
+  expect forwards_of(reading.site) == ["/old /new", "/t /new", "/z /new"]
+  expect remarks_of(reading) == [
+    "1 kept: {beneath("/old")}",
+    "2 kept: This temporary redirect is kept as a permanent one. {beneath("/t")}",
+  ]
+}
