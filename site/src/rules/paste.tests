@@ -512,3 +512,31 @@ test "Apache's Redirect is kept as one forward, with a remark beside any others"
     "2 kept: This temporary redirect is kept as a permanent one. {beneath("/t")}",
   ]
 }
+
+test "every way of writing Apache's Redirect gets the remark, and shows its others too" {
+  above = each("", "From,To,Status\n", "From;To;Status\n")
+  start = each("Redirect", "  redirect", "REDIRECT permanent", "Redirect 308", "Redirect temp")
+  (gap, to) = (each(" ", "\t"), each("/new", "/new?a", "https://other.example/a,b"))
+  reading = pasted(Lists { redirects: above + "{start} /old/ {to}".replace(" ", gap) })
+  expect reading.site.forwards.targets.keys() == ["/old"]
+  expect reading.remarks is [only]
+    and only.fate is :altered
+    and only.message.contains(beneath("/old"))
+    and only.message.contains("temporary") == start.ends_with("temp")
+    and only.message.contains("without the part after ?") == to.has('?')
+}
+
+test "a line isn't Apache's just for having the word in it" {
+  redirects = each(
+    "/old redirect /new",
+    "/old\t/new\tRedirect",
+    "Redirect,/old,/new",
+    "Type\tFrom\tTo\tStatus\nRedirect\t/old\t/new\t301",
+  )
+  reading = pasted(Lists { redirects })
+  expect forwards_of(reading.site) == ["/old /new"] and reading.remarks.is_empty()
+}
+
+// Apache has this name for it too, which is only read where tabs divide the line.
+expect remarks_of(pasted(Lists { redirects: "RedirectPermanent\t/old\t/new" }))
+  == ["1 kept: {beneath("/old")}"]
