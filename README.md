@@ -24,13 +24,13 @@ It's written in Stet, whose pages are experimental. It has been tried only in Ch
 The brief doesn't settle these, and each could hurt. This is what the page does for now.
 
 - **Should a paste keep a forward that loops through a short link?** If `/fair https://bit.ly/fair` is registered before `bit.ly/fair /fair`, or in the same paste, both stay, though the brief says that no saved change creates a loop. The printed line's remark names /fair, but after that no screen marks it.
-- **Should Apache's `Redirect 301 /old /new` get a remark?** On the server it also forwards /old/anything, but it's registered as just /old, with no remark. If the copied list replaces it, the addresses beneath /old stop working, so paste those too or keep the rule.
 - **Should saves outlast a crash?** A browser that's killed can lose a minute of them. Stet has storage that doesn't, but the saved registers would have to be moved there.
 - **Should signs be copied out as they were pasted?** `/it's` and `/Help:Me` go out as `/it%27s` and `/Help%3AMe`. Apache and nginx decode a path before they match it, but Netlify or a plugin that reads the CSV may not.
 
 ## Limits
 
 - **Plain text can't settle a comma or a semicolon.** The page line `/story,12,3.html` is read as /story, which leaves the real page unprotected, and `/lost;404;Gone` as one live page. So a kept line gets a remark that gives the address as it was read, if that holds a semicolon or, in Pages, runs straight into a comma. A tab between the line's columns settles it, and so does any heading line above it, so those lines get no such remark.
+- **Apache's `Redirect 301 /old /new` is kept as one forward,** with a remark. On the server it also forwards /old/anything, and the copied list doesn't, so paste those addresses too or keep the rule.
 
 ## The rules
 

@@ -6,6 +6,8 @@ import ./address
 import ./heading { Heading }
 import ./quoting
 
+const apache_redirects: List<Text> = ["redirect", "redirectpermanent", "redirecttemp"]
+
 // `written` is an address as it was pasted, and `path` is its one spelling.
 pub data Found { written: Text, path: Text }
 
@@ -16,6 +18,7 @@ pub data Line {
   has_columns: Bool,
   // The addresses, as they were read, that a comma or a semicolon puts in doubt.
   unsure: List<Text> = [],
+  is_apache_redirect: Bool = false,
   // The rest are known only for a line that a heading governs.
   title: Text? = none,
   has_status_column: Bool = false,
@@ -96,7 +99,16 @@ fn Reader.read(edit self, number: Size, text: Str) -> Line? {
     is_in_label = is_in_label or @is_rest_a_label(line, written)
   }
 
+  line.is_apache_redirect = is_apache_redirect(text, line)
   line
+}
+
+// A report's first column may say "Redirect" too, but Apache's line ends with its target.
+fn is_apache_redirect(text: Str, line: Line) -> Bool {
+  [_, target] = line.addresses else return false
+  directive = text.trim().cut(' ').0.cut('\t').0.lower_ascii()
+  apache_redirects.has(directive)
+    and (not line.has_columns or text.trim().ends_with(target.written))
 }
 
 fn Reader.columns_of(self, text: Str) -> List<Text>? {

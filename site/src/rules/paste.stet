@@ -180,13 +180,28 @@ fn add_rows(edit site: Site, kind: Kind, rows: [Line]) -> List<Remark> {
       remarks.push(Remark { kind, line_number: row.number, message, fate })
     }
 
-    if not row.unsure.is_empty() {
-      message = "This is read as {row.unsure.join(" and ")}. {unsure_advice}"
+    for message in doubts_about(kind, row) {
       remarks.push(Remark { kind, line_number: row.number, message, fate: :altered })
     }
   }
 
   remarks
+}
+
+// The ways in which a kept row may have meant more than was read from it.
+fn doubts_about(kind: Kind, row: Line) -> List<Text> {
+  var doubts = List<Text>()
+  if kind is :redirects and row.is_apache_redirect {
+    doubts.push(
+      "Apache's Redirect also forwards the addresses beneath {row.addresses[0].path}, but they aren't covered here."
+    )
+  }
+
+  if not row.unsure.is_empty() {
+    doubts.push("This is read as {row.unsure.join(" and ")}. {unsure_advice}")
+  }
+
+  doubts
 }
 
 // Returns a caveat if the line was kept, but with a doubt or not quite as it was written.

@@ -27,7 +27,12 @@ test "a redirect is read in its usual forms, and may be pasted twice" {
     "Redirect 301 /a https://example.org/b/",
   )
   reading = pasted(Lists { redirects: "# Old rules\n{redirect}\n\n{redirect}" })
-  expect reading.site.forwards.journey("/a") == ["/a", "/b"] and reading.remarks.is_empty()
+  expect reading.site.forwards.journey("/a") == ["/a", "/b"]
+  if redirect.starts_with("Redirect") {
+    expect remarks_of(reading) == ["2 kept: {beneath("/a")}", "4 kept: {beneath("/a")}"]
+  } else {
+    expect reading.remarks.is_empty()
+  }
 }
 
 test "a redirect that can't be kept as written gets a remark, and the rest are read" {

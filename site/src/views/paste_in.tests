@@ -144,3 +144,14 @@ test "a page whose address is in doubt is counted as altered, and not as locked"
   expect tab.has_text(css(".remarks"), "Pages, line 2: This is read as /story.")
   expect tab.has_text(css(".remarks"), "kept as a permanent one. This is read as /new%3B.")
 }
+
+test "a line that earns several remarks shows them all, and is counted once" {
+  set_time_limit(120s)
+  tab = open_tab("/?view=paste")
+  fill(tab, "Redirects", "Redirect 301 /old /new\nRedirect 302 /t /new\n/z /new 301")
+  expect tab.texts(css(".remarks > b")) == ["2 lines will be altered."]
+  expect tab.texts(css(".remarks li")) == [
+    "Redirects, line 1: Apache's Redirect also forwards the addresses beneath /old, but they aren't covered here.",
+    "Redirects, line 2: This temporary redirect is kept as a permanent one. Apache's Redirect also forwards the addresses beneath /t, but they aren't covered here.",
+  ]
+}
