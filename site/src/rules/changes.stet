@@ -3,7 +3,7 @@
 import ./address
 import ./forwards { untouched_journeys }
 import ./promises
-import ./site { Refusal, Site, avoids_short_links }
+import ./site { Refusal, Site, avoids_short_links, keeps_short_links }
 
 pub data Forward { from: Text, to: Text }
 pub data Link { page: Text, target: Text }
@@ -25,14 +25,6 @@ pub type Change =
 spec fn honors_print(was: Site, now: Site) -> Bool {
   every link, _ in was.printed {
     now.printed.has(link) and (now.works(link) or not was.works(link))
-  }
-}
-
-// A short link stays known for just as long as its target is in print.
-spec fn keeps_short_links(was: Site, now: Site) -> Bool {
-  every name: Text, target: Text {
-    now.has_short_link(name, target)
-      == (was.has_short_link(name, target) and now.printed.has(target))
   }
 }
 
@@ -115,7 +107,7 @@ pub fn apply(before: Site, change: Change) -> Site {
       proof untouched_journeys(before.forwards, site.forwards)
       site.mark_printed(path, note)
     }
-    :unmark_printed(paths) => unmark_printed(edit site, paths)
+    :unmark_printed(paths) => site.unmark_printed(paths)
     :mend_links(links) => mend_links(edit site, links)
   }
 
@@ -329,18 +321,6 @@ fn remove_forwards(edit site: Site, paths: [Text]) {
   }
 
   proof untouched_journeys(old site.forwards, site.forwards)
-}
-
-fn unmark_printed(edit site: Site, paths: [Text]) {
-  claim identical(site.pages, old site.pages) and identical(site.forwards, old site.forwards)
-  claim promises.has_unmarked(old site, site, paths) and keeps_short_links(old site, site)
-
-  for i, path in paths {
-    invariant promises.has_unmarked(old site, site, paths[..i])
-      and keeps_short_links(old site, site)
-
-    site.unmark_printed(path)
-  }
 }
 
 fn shorten(edit site: Site, paths: [Text]) {

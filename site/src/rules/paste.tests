@@ -357,9 +357,9 @@ test "a short link is known for as long as any target that it was pasted with is
   printed = "bit.ly/a /a\nwww.bit.ly/a/ /b?c\nbit.ly/a /a\nbit.ly/b\nbit.ly/c https://c.example/"
   var site = pasted(Lists { printed: "{printed}\n/d/%2A\nbit.ly/d /d/*" }).site
   expect site.short_links.into_list() == [("bit.ly/a", ["/a", "/b"])]
-  site.unmark_printed("/a")
+  site.unmark_printed(["/a"])
   expect site.short_links.into_list() == [("bit.ly/a", ["/b"])]
-  site.unmark_printed("/b")
+  site.unmark_printed(["/b"])
   site.mark_printed("/b", "Poster")
   expect site.short_links.is_empty()
 }

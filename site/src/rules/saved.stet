@@ -2,7 +2,7 @@
 import json { Json }
 import ./address
 import ./forwards { has_same_journey, part_has_no_loop, untouched_journeys }
-import ./site { Page, Refusal, Site }
+import ./site { Page, Refusal, Site, lists_target }
 
 pub data SavedPage { title: Text, links: List<Text> }
 
@@ -33,12 +33,9 @@ pub spec fn Saved.describes(self, site: Site) -> Bool {
 // A short link's target only counts if it's in print.
 spec fn Saved.has_short_links_of(self, site: Site) -> Bool {
   every name: Text, target: Text {
-    site.has_short_link(name, target) == (@printed.has(target) and @lists_short_link(name, target))
+    site.has_short_link(name, target)
+      == (@printed.has(target) and lists_target(@short_links, name, target))
   }
-}
-
-spec fn Saved.lists_short_link(self, name: Text, target: Text) -> Bool {
-  @short_links.get(name) is some(targets) and targets.has(target)
 }
 
 spec fn is_same_page(saved: SavedPage?, page: Page?) -> Bool {
@@ -109,14 +106,16 @@ fn Saved.add_short_links(self, edit site: Site) {
   claim every name: Text, to: Text {
     site.has_short_link(name, to)
       == ((old site).has_short_link(name, to)
-        or (site.printed.has(to) and @lists_short_link(name, to)))
+        or (site.printed.has(to) and lists_target(@short_links, name, to)))
   }
 
   for name, targets in @short_links {
     invariant every other: Text, to: Text {
       site.has_short_link(other, to)
         == ((old site).has_short_link(other, to)
-          or (site.printed.has(to) and not _rest.has(other) and @lists_short_link(other, to)))
+          or (site.printed.has(to)
+            and not _rest.has(other)
+            and lists_target(@short_links, other, to)))
     }
 
     spec earlier = site

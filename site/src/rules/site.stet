@@ -76,6 +76,14 @@ pub spec fn avoids_short_links(was: Site, now: Site) -> Bool {
   }
 }
 
+// A short link stays known for just as long as its target is in print.
+pub spec fn keeps_short_links(was: Site, now: Site) -> Bool {
+  every name: Text, target: Text {
+    now.has_short_link(name, target)
+      == (was.has_short_link(name, target) and now.printed.has(target))
+  }
+}
+
 // Whoever ended up at `from` now ends up at `to`, and no other working address is affected.
 pub spec fn reroutes(was: Site, now: Site, from: Text, to: Text) -> Bool {
   every start: Text {
@@ -95,7 +103,11 @@ pub spec fn Site.is_in_print(self, address: Text) -> Bool {
 }
 
 pub spec fn Site.has_short_link(self, name: Text, target: Text) -> Bool {
-  @short_links.get(name) is some(targets) and targets.has(target)
+  lists_target(@short_links, name, target)
+}
+
+pub spec fn lists_target(short_links: Map<Text, List<Text>>, name: Text, target: Text) -> Bool {
+  short_links.get(name) is some(targets) and targets.has(target)
 }
 
 // A proof's text can be of any size, but `link_name` only takes what a program can hold.
@@ -205,14 +217,43 @@ pub fn Site.add_short_link(edit self, name: Text, target: Text) {
   if not targets.has(target) { targets.push(target) }
 }
 
-pub fn Site.unmark_printed(edit self, address: Text) {
-  claim every link: Text, to: Text {
-    @has_short_link(link, to) == ((old self).has_short_link(link, to) and to != address)
+pub fn Site.unmark_printed(edit self, addresses: [Text]) {
+  claim every link: Text {
+    @printed.has(link) == ((old @printed).has(link) and not addresses.has(link))
   }
 
-  @printed.swap_remove(address)
-  for _, edit targets in @short_links { targets.retain(target => target != address) }
-  @short_links.retain((_, targets) => not targets.is_empty())
+  claim keeps_short_links(old self, self)
+
+  for i, address in addresses {
+    invariant every link: Text {
+      @printed.has(link) == ((old @printed).has(link) and not addresses[..i].has(link))
+    }
+
+    @printed.swap_remove(address)
+  }
+
+  @short_links = still_in_print(@short_links, @printed)
+}
+
+fn still_in_print(links: Map<Text, List<Text>>, printed: Map<Text, Text>) -> Map<Text, List<Text>> {
+  claim every _, targets in result { not targets.is_empty() }
+  claim every name: Text, target: Text {
+    lists_target(result, name, target)
+      == (lists_target(links, name, target) and printed.has(target))
+  }
+
+  var kept = Map<Text, List<Text>>()
+  for name, targets in links {
+    invariant every other: Text, target: Text {
+      lists_target(kept, other, target)
+        == (not _rest.has(other) and lists_target(links, other, target) and printed.has(target))
+    }
+
+    in_print = targets.filter(target => printed.has(target))
+    if not in_print.is_empty() { kept[name] = in_print }
+  }
+
+  kept
 }
 
 // Records a forward as it is, even if it leads nowhere, since a real site's redirects may.

@@ -34,7 +34,7 @@ test "a page that a printed link reaches can go only with a replacement" {
 test "a forward that a printed link passes through stays until the link is out of print" {
   var site = small_site()
   expect site.remove_forward("/times") fails Refusal.strands_printed("/times", "/poster")
-  site.unmark_printed("/poster")
+  site.unmark_printed(["/poster"])
   site.remove_forward("/times")
   expect not site.arrives("/poster")
 }
