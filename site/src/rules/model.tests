@@ -3,17 +3,24 @@
 import random { Rng }
 import ./changes { Change, Forward, Retirement }
 import ./helpers { draw_site, other_site, pick }
+import ./paste { Lists }
 import ./site { Refusal, Site }
 
 const paths: List<Text> = ["/a", "/b", "/c", "/d", "/e", "/f"]
 
-data Model { titles: Map<Text, Text>, forwards: Map<Text, Text>, printed: Set<Text> }
+data Model {
+  titles: Map<Text, Text>,
+  forwards: Map<Text, Text>,
+  printed: Set<Text>,
+  is_other_site_known: Bool,
+}
 
 fn Model.new(site: Site) -> Model {
   Model {
     titles: Map.of_pairs(site.pages.map((path, page) => (path, page.title))),
     forwards: site.forwards.targets,
     printed: Set.of(site.printed.keys()),
+    is_other_site_known: not site.short_links.is_empty(),
   }
 }
 
@@ -26,6 +33,11 @@ fn Model.end(self, start: Text) -> Text? {
 
 fn Model.works(self, start: Text) -> Bool {
   @end(start) is some(end) and (@titles.has(end) or end == other_site)
+}
+
+// A forward that's set has to work, and can't end at a known short link.
+fn Model.may_be_set(self, from: Text) -> Bool {
+  @works(from) and not (@is_other_site_known and @end(from) == other_site)
 }
 
 // These return none for a change that should be refused.
@@ -73,7 +85,7 @@ fn Model.retired(self, retirements: [Retirement]) -> Model? {
     if retirement.replacement is some(to) { now.forwards[retirement.page] = to }
   }
 
-  if retirements.all(it => it.replacement is none or now.works(it.page)) { now } else { none }
+  if retirements.all(it => it.replacement is none or now.may_be_set(it.page)) { now } else { none }
 }
 
 // Forwards alone are made in turn, each to where its target leads by then.
@@ -81,7 +93,7 @@ fn Model.forwarded(self, forwards: [Forward]) -> Model? {
   var now = copy self
   for forward in forwards {
     now.forwards[forward.from] = forward.to
-    if now.titles.has(forward.from) or not now.works(forward.from) { return none }
+    if now.titles.has(forward.from) or not now.may_be_set(forward.from) { return none }
     now.forwards[forward.from] = try now.end(forward.from)
   }
 
@@ -112,7 +124,9 @@ test "a bulk change is accepted just when the model's is, and leaves visitors wh
   set_time_limit(120s)
   kind = each("move", "combine", "retire", "forward", "remove")
   var rng = random.new(seed)
-  before = draw_site(edit rng, paths)
+  drawn = draw_site(edit rng, paths)
+  printed: Text = if rng.below(3) == 0 { "{other_site} {pick(edit rng, paths)}" } else { "" }
+  before = paste.read(drawn, Lists { printed }).site
   for _ in 0..200 {
     change = draw_change(edit rng, kind)
     expected = Model(before).changed(change)
