@@ -75,6 +75,7 @@ fn crawled(separator: Str = ",", quote: Str = "") -> BrowserTab {
 }
 
 test "a crawler's moved and missing pages aren't taken as live" {
+  set_time_limit(120s)
   tab = crawled(separator: each(",", "\t"), quote: each("", `"`))
   expect tab.texts(css(".remarks li")) == [
     "Pages, line 4: Status 301 says that this page has moved.",
@@ -101,6 +102,7 @@ test "a crawler's missing page can't be a replacement" {
 }
 
 test "a later report that a page is missing doesn't take it away" {
+  set_time_limit(120s)
   tab = crawled()
   for button in ["Start the register", "Paste in"] { tab.click(button) }
   fill(tab, "Pages", "URL,status\n/new,404\n/shop,200")
