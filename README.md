@@ -21,14 +21,15 @@ It's written in Stet, whose pages are experimental. It has been tried only in Ch
 
 ## Open questions
 
-The brief doesn't settle these, and each could hurt. This is what the page does for now.
+This could hurt, and it's what the page does for now.
 
 - **Should a paste keep a forward that loops through a short link?** If `/fair https://bit.ly/fair` is registered before `bit.ly/fair /fair`, or in the same paste, both stay, though the brief says that no saved change creates a loop. The printed line's remark names /fair, but after that no screen marks it.
-- **Should saves outlast a crash?** A browser that's killed can lose a minute of them. Stet has storage that doesn't, but the saved registers would have to be moved there.
-- **Should signs be copied out as they were pasted?** `/it's` and `/Help:Me` go out as `/it%27s` and `/Help%3AMe`. Apache and nginx decode a path before they match it, but Netlify or a plugin that reads the CSV may not.
 
 ## Limits
 
+- **A register has one domain.** An alias or an `xn--` spelling counts as another website, and so does a short link that isn't known. It's accepted as a replacement even if it leads back to the retired page, which loops. Changing a backup's domain by hand to `www.…` or to capitals has the same effect.
+- **A browser that's killed can lose its last minute of saves.**
+- **Signs are copied out as escapes.** `/it's` and `/Help:Me` go out as `/it%27s` and `/Help%3AMe`. Apache and nginx decode a path before they match it, but Netlify or a plugin that reads the CSV may not.
 - **Plain text can't settle a comma or a semicolon.** The page line `/story,12,3.html` is read as /story, which leaves the real page unprotected, and `/lost;404;Gone` as one live page. So a kept line gets a remark that gives the address as it was read, if that holds a semicolon or, in Pages, runs straight into a comma. A tab between the line's columns settles it, and so does any heading line above it, so those lines get no such remark.
 - **Apache's `Redirect 301 /old /new` is kept as one forward,** with a remark. On the server it also forwards /old/anything, and the copied list doesn't, so paste those addresses too or keep the rule.
 
@@ -83,7 +84,7 @@ The claims are in site/src/rules, where promises.stet and paste_promises.stet sp
 - They compare addresses as text, so a second domain for your own site counts as another website. The one about loops stops at another website, even at a known short link.
 - Those about a paste start from its rows. Finding the rows, addresses and statuses in the pasted text is only tested.
 - Those about a reload go as far as the JSON, and leave out the browser's storage and files.
-- Claims in app.stet and register.stet stop any screen but Paste in and Backup from going around the rules for changes. That a change or a paste is given the current register is only tested.
+- Claims in app.stet and register.stet stop any screen but Paste in and Backup from going around the rules for changes, and Backup from going around the code that keeps a replaced register. That a change or a paste is given the current register is only tested.
 - Undo, opening a backup and starting a new register replace the whole register: the one that comes in has no loop or hidden page, but it needn't have the last one's pages or printed links.
 
 ### Checked as it runs
@@ -122,7 +123,8 @@ A status is a whole number in the status column, or three digits and a space the
 
 ### Other things that you may notice
 
-- `www.`, a final slash and percent-escapes don't make an address different, but capital letters in its path do. A register has one domain.
+- `www.`, a final slash and percent-escapes don't make an address different, but capital letters in its path do.
+- A line that earns several remarks shows them all, and is counted once. One that's kept counts as altered, unless it's a page that may be locked or down.
 - If pasted lines conflict, a page wins over a redirect in the same paste, and otherwise what came first stays. Links to other websites are ignored.
 - In plain text, a printed link's target comes straight after it. Any later address is part of its note, as it is of a page's title. In columns, the second address is the target.
 - A short link on another service is pasted with its target, and that target is what's protected. Do the same for one like `/?p=123`, which gets no forward.
