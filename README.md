@@ -75,7 +75,7 @@ Of a paste that adds to the register:
 Of a reload or a backup:
 
 - **A register comes back with the same pages, forwards, printed links, known short links and retired addresses,** so every journey and every protection is as it was.
-- **Only an address's spelling could stop it from coming back.** That the page never saves such a spelling is only tested.
+- **Only the spelling of an address or a short link could stop it from coming back.** That the page never saves such a spelling is only tested.
 
 ### Where the proofs stop
 
@@ -104,7 +104,7 @@ A saved register or a backup is built again through the rules each time that it'
 
 ### Pasting a report
 
-In Pages and Redirects, paste a report with its heading line. **With no heading line, a number could be a count, so no line is left out for one:** `/a,404,Tea` is a live page titled Tea, and `/a,/b,410` is a forward. A 302 or 307 beside a redirect only earns a remark.
+In Pages and Redirects, paste a report with its heading line. **With no heading line, a number could be a count, so no line is left out for one:** `/a,404,Tea` is a live page titled Tea, with a remark about its comma, and `/a,/b,410` is a forward. A 302 or 307 beside a redirect only earns a remark.
 
 A heading line has columns (tabs, commas or semicolons, quoted or not), no address, and at least one of these headings, whatever its capitals. Of several of one kind, the first in this order counts.
 

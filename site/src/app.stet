@@ -21,6 +21,7 @@ import ./views/trace { TraceSheet }
 const config = site.Config { base: "./" }
 
 // Apart from a paste or a backup, no screen or dialog can go around `changes.apply` and its rules.
+// Backup has to go through `start_over`, which keeps the register that it replaces.
 claim never uses register.replace_site except [register.make_change, register.start_over, PasteIn]
 claim never uses register.start_over except [PasteIn, Backup]
 
