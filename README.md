@@ -19,31 +19,38 @@ It's written in Stet, whose pages are experimental. It has been tried only in Ch
     stet test --thorough --scripts    # runs the tests, some of them in Chromium
     stet release                      # writes the site to site/dist
 
-## Open questions
-
-This could hurt, and it's what the page does for now.
-
-- **Should a paste keep a forward that loops through a short link?** If `/fair https://bit.ly/fair` is registered before `bit.ly/fair /fair`, or in the same paste, both stay, though the brief says that no saved change creates a loop. The printed line's remark names /fair, but after that no screen marks it.
-
 ## Limits
 
 - **A register has one domain.** An alias or an `xn--` spelling counts as another website, and so does a short link that isn't known. It's accepted as a replacement even if it leads back to the retired page, which loops. Changing a backup's domain by hand to `www.…` or to capitals has the same effect.
 - **A browser that's killed can lose its last minute of saves.**
 - **Signs are copied out as escapes.** `/it's` and `/Help:Me` go out as `/it%27s` and `/Help%3AMe`. Apache and nginx decode a path before they match it, but Netlify or a plugin that reads the CSV may not.
 - **Plain text can't settle a comma or a semicolon.** The page line `/story,12,3.html` is read as /story, which leaves the real page unprotected, and `/lost;404;Gone` as one live page. So a kept line gets a remark that gives the address as it was read, if that holds a semicolon or, in Pages, runs straight into a comma. A tab between the line's columns settles it, and so does any heading line above it, so those lines get no such remark.
-- **Apache's `Redirect 301 /old /new` is kept as one forward,** with a remark. On the server it also forwards /old/anything, and the copied list doesn't, so paste those addresses too or keep the rule.
 
 ## The rules
 
 An address *works* if following its forwards ends at a live page or at another website.
 
 - **A replacement can be on another website,** even for a printed link. The page can't check that site, and takes it to work. So a target there needs its `https://`, and one like `index.php/about` or `shop.example/mugs` is refused.
-- **`/p?id=4` and `/old/*` aren't addresses.** A pasted page or redirect like those is left out with a remark, so keep such redirects on your server. A pasted target or printed link on your own site loses its `?…` or `#…`, also with a remark.
-- **Every dialog refuses a pattern on your site,** which is a path with `*` or `/:`, and says why. One can't be traced, or pasted as a target or a printed link, either. A link between pages is taken as it's written, since that's where a click goes. A saved address such as `/old/%2A` stays until you remove it.
+- **`/p?id=4` and `/old/*.html` aren't addresses.** A pasted page or redirect like those is left out with a remark, so keep such redirects on your server. A pasted target or printed link on your own site loses its `?…` or `#…`, also with a remark.
+- **Every dialog refuses a pattern on your site,** which is a path with `*` or `/:`, and says why. The one exception is a section forward. One can't be traced, or pasted as a target or a printed link, either. A link between pages is taken as it's written, since that's where a click goes. A saved address such as `/old/%2A` stays until you remove it.
 - **A short link on another service is *known*** once it's pasted with a target on your site, and until that target goes out of print. One that's pasted with several is known while any is in print. Its scheme, `www.`, the capitals of its host, a final slash, percent-escapes and any `?…` or `#…` make no difference. A register that was saved before short links were known has none, so paste its printed links again.
 - **A known short link can't be a target or a replacement,** and nor can an address whose journey ends at one. Dialogs refuse it, and a paste makes no such forward if the link was known before that paste. The reason names the link and its first target.
-- **Forwards that end at a short link as it becomes known stay,** even those of the same paste. Its line gets a remark that names one of them, which is the target if that loops.
+- **Forwards that end at a short link as it becomes known stay,** even those of the same paste. Its line gets a remark that names one of them, which is the target if that loops. While a printed target's journey ends at its own short link, the Overview and Copy out warn of it, and name both.
 - **A link can stop being printed,** through a dialog of its own, after which it's no longer protected.
+
+### Section forwards
+
+`/old/*` covers every address beneath /old, but not /old or /older. Its target, on your site or another, is either `/new/*` (or `/new/:splat`), which keeps the rest of the address, or one address for them all. There's none from `/*`.
+
+- **An address's own forward wins, and a retired address stays gone.** Of nested section forwards, the deepest wins.
+- **One is refused** if a live page lies beneath it, if its section or one that holds it already has one, or if it would lead into itself, directly or through others. One leads into another if its target could lie beneath the other's section, whatever forwards single addresses have. No page can later be added, pasted or moved beneath one.
+- **The rules on loops, printed links and known short links follow its hops.** So removing a forward is refused if the section forward that takes over would break one of them.
+- **Later changes and shortening never alter one,** and a chain that starts with one isn't offered for shortening. Ordinary forwards are shortened through them.
+- **In Add a forward, a single target must work.** A pasted one that leads nowhere is a dead end.
+- **Rename can add one** to its usual forwards, in the same change. If that's refused, so is the rename.
+- **A paste makes no forward for an address that a section forward already sends on.**
+- **Apache's `Redirect 301 /old /new` also gives `/old/*` → `/new/*`,** unless its old address has a dot. If it gives none, the line gets a remark, with any reason.
+- **They're copied out last,** deepest first. The Apache, nginx and Netlify lists leave out a forward whose hop a section forward makes anyway.
 
 ### Proved
 
