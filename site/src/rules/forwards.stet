@@ -1,47 +1,103 @@
 // The forwarding list, which can never hold a loop.
-import ./walks { after, ends_within }
+import ./section_forwards { SectionForward, Target, deepest, lies_beneath, sent_on }
+import ./section_loops
+import ./walks { Rules, after, ends_within }
 
 // `max_hops` is the evidence that there's no loop: a visitor who starts at any address has stopped
 // being forwarded after that many hops. It exists only in proofs.
-pub type Forwards { pub readonly targets: Map<Text, Text>, max_hops: ProofOnly<Hops> }
+pub type Forwards {
+  pub readonly targets: Map<Text, Text> = Map(),
+  pub readonly sections: Map<Text, Target> = Map(),
+  // The retired addresses, which no section forward sends on.
+  pub readonly gone: Set<Text> = Set(),
+  max_hops: ProofOnly<Hops>,
+}
   claim @max_hops.count >= 0
-  claim every start: Text { ends_within(@targets, start, @max_hops.count) }
+  claim every start: Text {
+    ends_within(
+      Rules { targets: @targets, sections: @sections, gone: @gone },
+      start,
+      @max_hops.count,
+    )
+  }
 
 spec data Hops { count: Int }
 
 pub fn Forwards.new() -> Forwards {
-  claim result.targets.is_empty()
+  claim result.targets.is_empty() and result.sections.is_empty() and result.gone.is_empty()
 
-  Forwards { targets: Map(), max_hops: proof_only(Hops { count: 0 }) }
+  Forwards { max_hops: proof_only(Hops { count: 0 }) }
+}
+
+pub spec fn Forwards.rules(self) -> Rules {
+  Rules { targets: @targets, sections: @sections, gone: @gone }
+}
+
+pub spec fn Forwards.most_hops(self) -> Int {
+  claim result >= 0 and every start: Text { ends_within(@rules(), start, result) }
+
+  @max_hops.count
+}
+
+pub spec fn Forwards.next(self, address: Text) -> Text? { @rules().next(address) }
+
+// The address is sent on, by a forward of its own or by a section forward.
+pub spec fn Forwards.sends(self, address: Text) -> Bool { @next(address) is not none }
+
+// The address lies beneath a section forward, whether or not that's what sends it on.
+pub spec fn Forwards.covers(self, address: Text) -> Bool {
+  any section, _ in @sections { lies_beneath(address, section) }
+}
+
+// No forward, section forward or retirement has changed, apart from those of this one address.
+pub spec fn edits_only(was: Forwards, now: Forwards, from: Text) -> Bool {
+  identical(now.sections, was.sections) and every other: Text {
+    other == from
+      or (now.targets.get(other) == was.targets.get(other)
+        and now.gone.has(other) == was.gone.has(other))
+  }
 }
 
 // Where a visitor ends up, by following the forwards one at a time until there are no more.
 pub spec fn Forwards.end_of(self, start: Text) -> Text {
-  claim not @targets.has(result)
-  claim @targets.has(start) or result == start
+  claim not @sends(result)
+  claim @sends(start) or result == start
 
-  after(@targets, start, @max_hops.count)
+  after(@rules(), start, @max_hops.count)
 }
 
 // Whether `stop` is on the journey from `start`, counting both of its ends.
 pub spec fn Forwards.passes(self, start: Text, stop: Text) -> Bool {
-  walks.passes(@targets, start, stop, @max_hops.count)
+  walks.passes(@rules(), start, stop, @max_hops.count)
+}
+
+pub fn Forwards.hop(self, address: Text) -> Text? {
+  claim result == @next(address)
+
+  if @targets.get(address) is some(target) { return target }
+  if @gone.has(address) { none } else { sent_on(@sections, address) }
+}
+
+// The section whose forward sends this address on, if one does.
+pub fn Forwards.sending_section(self, address: Text) -> Text? {
+  if @targets.has(address) or @gone.has(address) { return none }
+  try deepest(@sections, address)
 }
 
 // Returns every address that a visitor passes, from `start` to the end.
 pub fn Forwards.journey(self, start: Text) -> List<Text> {
   claim terminates
   claim result.first() == start and result.last() == @end_of(start)
-  claim every i in 1..result.size { @targets.get(result[i - 1]) == result[i] }
+  claim every i in 1..result.size { @next(result[i - 1]) == result[i] }
   claim every stop: Text { result.has(stop) == @passes(start, stop) }
 
   var stops: List<Text> = [start], here = copy start
   spec var hops_left = @max_hops.count
-  while @targets.get(here) is some(next) {
-    invariant hops_left >= 0 and after(@targets, here, hops_left) == @end_of(start)
+  while @hop(here) is some(next) {
+    invariant hops_left >= 0 and after(@rules(), here, hops_left) == @end_of(start)
     invariant stops.first() == start and stops.last() == here
     invariant every stop: Text {
-      @passes(start, stop) == (stops.has(stop) or walks.passes(@targets, here, stop, hops_left))
+      @passes(start, stop) == (stops.has(stop) or walks.passes(@rules(), here, stop, hops_left))
     }
 
     decreases hops_left
@@ -62,48 +118,54 @@ pub fn Forwards.destination(self, start: Text) -> Text {
 
 // Those who used to stop at `from` now go on to wherever `to` leads.
 pub fn Forwards.add(edit self, from: Text, to: Text) {
-  proved require not @targets.has(from) and @end_of(to) != from
-  claim walks.differ_only_at(old @targets, @targets, from) and @targets.get(from) == to
+  proved require not @sends(from) and @end_of(to) != from
+  claim edits_only(old self, self, from) and @targets.get(from) == to and not @gone.has(from)
   claim every start: Text {
     @end_of(start) == (old self).end_of(if (old self).end_of(start) == from { to } else { start })
   }
 
-  spec before = @targets
+  spec before = @rules()
   spec hops = @max_hops.count
   @targets[from] = to
+  @gone.swap_remove(from)
   @max_hops = proof_only(Hops { count: 2 * hops + 1 })
+  spec now = Rules { targets: @targets, sections: @sections, gone: @gone }
   prove every start: Text {
-    after(@targets, start, 2 * hops + 1)
+    after(now, start, 2 * hops + 1)
       == after(before, if after(before, start, hops) == from { to } else { start }, hops)
   } by {
-    walks.adding(before, @targets, from, to, start, hops, hops)
+    walks.adding(before, now, from, to, start, hops, hops)
   }
 }
 
-// Those who used to pass through `from` now stop there.
-pub fn Forwards.remove(edit self, from: Text) {
-  claim walks.differ_only_at(old @targets, @targets, from) and not @targets.has(from)
+// Those who used to pass through `from` now stop there. Beneath a section forward, only an address
+// that's gone can stop them.
+pub fn Forwards.remove(edit self, from: Text, is_gone: Bool = false) {
+  proved require is_gone or not @covers(from)
+  claim edits_only(old self, self, from) and not @targets.has(from) and @gone.has(from) == is_gone
   claim every start: Text {
     @end_of(start) == (old self).end_of(start)
       or (@end_of(start) == from and (old self).end_of(start) == (old self).end_of(from))
   }
 
-  spec before = @targets
+  spec before = @rules()
   spec hops = @max_hops.count
   @targets.swap_remove(from)
+  if is_gone { @gone.add(from) } else { @gone.swap_remove(from) }
+  spec now = Rules { targets: @targets, sections: @sections, gone: @gone }
   prove every start: Text {
-    after(@targets, start, hops) == after(before, start, hops)
-      or (after(@targets, start, hops) == from
+    after(now, start, hops) == after(before, start, hops)
+      or (after(now, start, hops) == from
         and after(before, start, hops) == after(before, from, hops))
   } by {
-    walks.removing(before, @targets, from, start, hops, hops)
+    walks.removing(before, now, from, start, hops, hops)
   }
 }
 
 // Points a forward straight at the end of its chain.
 pub fn Forwards.shorten(edit self, from: Text) {
   claim every start: Text { @end_of(start) == (old self).end_of(start) }
-  claim walks.differ_only_at(old @targets, @targets, from)
+  claim edits_only(old self, self, from) and identical(@gone, old @gone)
   claim if (old @targets).has(from) {
     @targets.get(from) == @end_of(from)
   } else {
@@ -111,19 +173,71 @@ pub fn Forwards.shorten(edit self, from: Text) {
   }
 
   if not @targets.has(from) { return }
-  spec before = @targets
+  spec before = @rules()
   spec hops = @max_hops.count
   end = @destination(from)
   @targets[from] = end
-  prove every start: Text { after(@targets, start, hops) == after(before, start, hops) } by {
-    walks.shortening(before, @targets, from, start, hops, hops)
+  spec now = Rules { targets: @targets, sections: @sections, gone: @gone }
+  prove every start: Text { after(now, start, hops) == after(before, start, hops) } by {
+    walks.shortening(before, now, from, start, hops, hops)
   }
+}
+
+// Those who used to stop beneath the section now go on, unless their address is gone.
+pub fn Forwards.add_section(edit self, new: SectionForward) {
+  proved require not @covers(new.section) and not @sections.has(new.section)
+  proved require section_loops.makes_no_loop(self, new)
+  claim identical(@targets, old @targets) and identical(@gone, old @gone)
+  claim every section: Text {
+    @sections.get(section)
+      == if section == new.section { some(new.target) } else { (old @sections).get(section) }
+  }
+
+  claim section_loops.extends(old self, @rules(), new)
+  claim every start: Text {
+    lies_beneath((old self).end_of(start), new.section)
+      or @end_of(start) == (old self).end_of(start)
+  }
+
+  spec was = self
+  spec laps = @targets.size + 1
+  spec hops = @max_hops.count + laps * (@max_hops.count + 1)
+  @sections[new.section] = new.target
+  @max_hops = proof_only(Hops { count: hops })
+  spec now = Rules { targets: @targets, sections: @sections, gone: @gone }
+  proof section_loops.extending(was, now, new)
+  prove every start: Text { ends_within(now, start, hops) } by {
+    section_loops.settling(was, now, new, start, laps, was.most_hops(), hops)
+  }
+
+  prove every start: Text {
+    lies_beneath(was.end_of(start), new.section) or after(now, start, hops) == was.end_of(start)
+  } by {
+    if not lies_beneath(was.end_of(start), new.section) {
+      walks.keeping(was.rules(), now, start, was.most_hops(), hops)
+    }
+  }
+}
+
+// Takes out every section forward, and returns them.
+pub fn Forwards.take_sections(edit self) -> Map<Text, Target> {
+  claim identical(result, old @sections) and @sections.is_empty()
+  claim identical(@targets, old @targets) and identical(@gone, old @gone)
+
+  spec before = @rules()
+  taken = replace(edit @sections, Map())
+  spec now = Rules { targets: @targets, sections: @sections, gone: @gone }
+  prove every start: Text { ends_within(now, start, @max_hops.count) } by {
+    walks.thinning(before, now, start, @max_hops.count)
+  }
+
+  taken
 }
 
 // No forward has been added, changed or removed along the journey from `start`.
 pub spec fn is_untouched(was: Forwards, now: Forwards, start: Text) -> Bool {
   every stop: Text {
-    if was.passes(start, stop) { now.targets.get(stop) == was.targets.get(stop) }
+    if was.passes(start, stop) { now.next(stop) == was.next(stop) }
   }
 }
 
@@ -142,11 +256,11 @@ pub proof fn untouched_journeys(was: Forwards, now: Forwards) {
 }
 
 proof fn retracing(was: Forwards, now: Forwards, start: Text, hops: Int) {
-  require hops >= 0 and ends_within(was.targets, start, hops) and is_untouched(was, now, start)
+  require hops >= 0 and ends_within(was.rules(), start, hops) and is_untouched(was, now, start)
   claim has_same_journey(was, now, start)
   decreases hops
 
-  if was.targets.get(start) is some(next) {
+  if was.next(start) is some(next) {
     first_hop(was, start, next)
     first_hop(now, start, next)
     retracing(was, now, next, hops - 1)
@@ -155,23 +269,24 @@ proof fn retracing(was: Forwards, now: Forwards, start: Text, hops: Int) {
 
 // Forwards that are taken from a list with no loop can be added in any order, and none is refused.
 pub proof fn part_has_no_loop(whole: Forwards, some_of: Forwards, from: Text, to: Text) {
+  require some_of.sections.is_empty()
   require every start, next in some_of.targets { whole.targets.get(start) == next }
   require whole.targets.get(from) == to
   claim some_of.end_of(to) != from
 
   hops = some_of.max_hops.count
   if some_of.end_of(to) == from {
-    walks.circling(whole.targets, some_of.targets, from, to, hops, to, hops, whole.max_hops.count)
+    walks.circling(whole.rules(), some_of.rules(), from, to, hops, to, hops, whole.max_hops.count)
   }
 }
 
 // A journey is its first address, and then the journey from the next.
-proof fn first_hop(forwards: Forwards, start: Text, next: Text) {
-  require forwards.targets.get(start) == next
+pub proof fn first_hop(forwards: Forwards, start: Text, next: Text) {
+  require forwards.next(start) == next
   claim forwards.end_of(start) == forwards.end_of(next)
   claim every stop: Text {
     forwards.passes(start, stop) == (stop == start or forwards.passes(next, stop))
   }
 
-  walks.staying(forwards.targets, next, forwards.max_hops.count - 1, forwards.max_hops.count)
+  walks.staying(forwards.rules(), next, forwards.max_hops.count - 1, forwards.max_hops.count)
 }

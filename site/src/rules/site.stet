@@ -2,6 +2,7 @@
 // claims below hold for whatever a dialog, a paste or a saved file does.
 import ./address { link_name }
 import ./forwards { Forwards }
+import ./section_forwards { pattern }
 
 pub data Page { title: Text, links: List<Text> = [] }
 
@@ -45,6 +46,8 @@ pub type Refusal =
   | leads_nowhere(Text)
   | ends_at_short_link(name: Text, target: Text)
   | strands_printed(address: Text, link: Text)
+  | leads_into_itself(section: Text, through: Text)
+  | section_loops(section: Text, through: Text)
 
 // An address on this site is a path, and any other is a whole URL.
 pub spec fn is_path(address: Str) -> Bool { address.bytes.first() == '/' }
@@ -429,5 +432,11 @@ pub fn Refusal.message(self) -> Text {
       "{name} is your short link to {target}, so a forward that ends there could loop."
     :strands_printed(address, link) =>
       "The printed link {link} relies on {address}, so that needs a replacement."
+    :leads_into_itself(section, through) if through == section =>
+      "{pattern(section)} would lead into itself, which could loop."
+    :leads_into_itself(section, through) =>
+      "{pattern(section)} would lead into itself through {pattern(through)}, which could loop."
+    :section_loops(section, through) =>
+      "The section forward {pattern(section)} would make a loop through {through}."
   }
 }

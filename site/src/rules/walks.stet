@@ -1,68 +1,88 @@
 // What it means to follow forwards, and how each edit of the list changes where that ends. Nothing
 // here runs. Each lemma is an induction that takes the visitor's first hop and then calls itself.
+import ./section_forwards { Target, lies_beneath, sent_on }
 
-// Where a visitor is after `hops` forwards. One who isn't forwarded stays put.
-pub spec fn after(targets: Map<Text, Text>, start: Text, hops: Int) -> Text {
-  decreases max(hops, 0)
+pub spec data Rules { targets: Map<Text, Text>, sections: Map<Text, Target>, gone: Set<Text> }
 
-  if hops > 0 and targets.get(start) is some(next) { after(targets, next, hops - 1) } else { start }
+// An address's own forward wins over a section forward, and a retired address stays gone.
+pub spec fn Rules.next(self, address: Text) -> Text? {
+  if @targets.has(address) { return @targets.get(address) }
+  if @gone.has(address) { none } else { section_hop(@sections, address) }
 }
 
-pub spec fn ends_within(targets: Map<Text, Text>, start: Text, hops: Int) -> Bool {
-  not targets.has(after(targets, start, hops))
+// A proof's text can be of any size, but `sent_on` only takes what a program can hold.
+pub spec fn section_hop(sections: Map<Text, Target>, address: Text) -> Text? {
+  opaque
+
+  claim if result is some(next) {
+    any section, target in sections { lies_beneath(address, section) and target.gives(next) }
+  }
+
+  if address.size <= 1 << 48 { sent_on(sections, address) } else { none }
+}
+
+// Where a visitor is after `hops` forwards. One who isn't forwarded stays put.
+pub spec fn after(rules: Rules, start: Text, hops: Int) -> Text {
+  decreases max(hops, 0)
+
+  if hops > 0 and rules.next(start) is some(next) { after(rules, next, hops - 1) } else { start }
+}
+
+pub spec fn ends_within(rules: Rules, start: Text, hops: Int) -> Bool {
+  rules.next(after(rules, start, hops)) is none
 }
 
 // Whether a visitor is at `stop` at some time, counting the start, within `hops` forwards.
-pub spec fn passes(targets: Map<Text, Text>, start: Text, stop: Text, hops: Int) -> Bool {
+pub spec fn passes(rules: Rules, start: Text, stop: Text, hops: Int) -> Bool {
   decreases max(hops, 0)
 
   start == stop
-    or (hops > 0 and targets.get(start) is some(next) and passes(targets, next, stop, hops - 1))
+    or (hops > 0 and rules.next(start) is some(next) and passes(rules, next, stop, hops - 1))
 }
 
-pub spec fn differ_only_at(was: Map<Text, Text>, now: Map<Text, Text>, from: Text) -> Bool {
-  every other: Text { other == from or now.get(other) == was.get(other) }
+pub spec fn differ_only_at(was: Rules, now: Rules, from: Text) -> Bool {
+  every other: Text { other == from or now.next(other) == was.next(other) }
+}
+
+pub spec fn is_part_of(some_of: Rules, whole: Rules) -> Bool {
+  every here: Text {
+    some_of.next(here) is none or some_of.next(here) == whole.next(here)
+  }
 }
 
 // Once a journey has ended, more hops change nothing.
-pub proof fn staying(targets: Map<Text, Text>, start: Text, hops: Int, more: Int) {
-  require 0 <= hops <= more and ends_within(targets, start, hops)
-  claim after(targets, start, more) == after(targets, start, hops)
+pub proof fn staying(rules: Rules, start: Text, hops: Int, more: Int) {
+  require 0 <= hops <= more and ends_within(rules, start, hops)
+  claim after(rules, start, more) == after(rules, start, hops)
   claim every stop: Text {
-    passes(targets, start, stop, more) == passes(targets, start, stop, hops)
+    passes(rules, start, stop, more) == passes(rules, start, stop, hops)
   }
 
   decreases hops
 
-  if targets.get(start) is some(next) { staying(targets, next, hops - 1, more - 1) }
+  if rules.next(start) is some(next) { staying(rules, next, hops - 1, more - 1) }
 }
 
 // A new forward doesn't affect a journey that ended somewhere else.
-proof fn passing_by(
-  was: Map<Text, Text>,
-  now: Map<Text, Text>,
-  from: Text,
-  start: Text,
-  hops: Int,
-) {
-  require differ_only_at(was, now, from) and not was.has(from)
+proof fn passing_by(was: Rules, now: Rules, from: Text, start: Text, hops: Int) {
+  require differ_only_at(was, now, from) and was.next(from) is none
   require hops >= 0 and after(was, start, hops) != from
   claim after(now, start, hops) == after(was, start, hops)
   decreases hops
 
-  if hops > 0 and was.get(start) is some(next) { passing_by(was, now, from, next, hops - 1) }
+  if hops > 0 and was.next(start) is some(next) { passing_by(was, now, from, next, hops - 1) }
 }
 
 pub proof fn adding(
-  was: Map<Text, Text>,
-  now: Map<Text, Text>,
+  was: Rules,
+  now: Rules,
   from: Text,
   to: Text,
   start: Text,
   hops: Int,
   onward: Int,
 ) {
-  require differ_only_at(was, now, from) and not was.has(from) and now.get(from) == to
+  require differ_only_at(was, now, from) and was.next(from) is none and now.next(from) == to
   require onward >= 0 and ends_within(was, to, onward) and after(was, to, onward) != from
   require hops >= 0 and ends_within(was, start, hops)
   claim after(now, start, hops + 1 + onward)
@@ -74,7 +94,7 @@ pub proof fn adding(
 
   decreases hops
 
-  if was.get(start) is some(next) {
+  if was.next(start) is some(next) {
     adding(was, now, from, to, next, hops - 1, onward)
   } else if start == from {
     passing_by(was, now, from, to, onward)
@@ -82,15 +102,8 @@ pub proof fn adding(
   }
 }
 
-pub proof fn removing(
-  was: Map<Text, Text>,
-  now: Map<Text, Text>,
-  from: Text,
-  start: Text,
-  hops: Int,
-  most: Int,
-) {
-  require differ_only_at(was, now, from) and not now.has(from)
+pub proof fn removing(was: Rules, now: Rules, from: Text, start: Text, hops: Int, most: Int) {
+  require differ_only_at(was, now, from) and now.next(from) is none
   require 0 <= hops <= most and ends_within(was, start, hops)
   claim after(now, start, hops) == after(was, start, hops)
     or (after(now, start, hops) == from and after(was, start, hops) == after(was, from, most))
@@ -98,37 +111,48 @@ pub proof fn removing(
 
   if start == from {
     staying(was, from, hops, most)
-  } else if was.get(start) is some(next) {
+  } else if was.next(start) is some(next) {
     removing(was, now, from, next, hops - 1, most)
   }
 }
 
-pub proof fn shortening(
-  was: Map<Text, Text>,
-  now: Map<Text, Text>,
-  from: Text,
-  start: Text,
-  hops: Int,
-  most: Int,
-) {
+// With more hops to take, a journey is as it was unless its end has gained one.
+pub proof fn keeping(was: Rules, now: Rules, start: Text, hops: Int, more: Int) {
+  require is_part_of(was, now) and 0 <= hops <= more and now.next(after(was, start, hops)) is none
+  claim after(now, start, more) == after(was, start, hops)
+  decreases hops
+
+  if hops > 0 and was.next(start) is some(next) { keeping(was, now, next, hops - 1, more - 1) }
+}
+
+// With fewer hops to take, no journey is longer.
+pub proof fn thinning(was: Rules, now: Rules, start: Text, hops: Int) {
+  require is_part_of(now, was) and hops >= 0 and ends_within(was, start, hops)
+  claim ends_within(now, start, hops)
+  decreases hops
+
+  if now.next(start) is some(next) { thinning(was, now, next, hops - 1) }
+}
+
+pub proof fn shortening(was: Rules, now: Rules, from: Text, start: Text, hops: Int, most: Int) {
   require differ_only_at(was, now, from)
-    and was.has(from)
-    and now.get(from) == after(was, from, most)
+    and was.next(from) is not none
+    and now.next(from) == after(was, from, most)
   require 0 <= hops <= most and ends_within(was, start, hops)
   claim after(now, start, hops) == after(was, start, hops)
   decreases hops
 
   if start == from {
     staying(was, from, hops, most)
-  } else if was.get(start) is some(next) {
+  } else if was.next(start) is some(next) {
     shortening(was, now, from, next, hops - 1, most)
   }
 }
 
 // If some of the forwards lead from `to` back to `from`, whoever they bring there never stops.
 pub proof fn circling(
-  whole: Map<Text, Text>,
-  some_of: Map<Text, Text>,
+  whole: Rules,
+  some_of: Rules,
   from: Text,
   to: Text,
   lap: Int,
@@ -136,13 +160,13 @@ pub proof fn circling(
   ahead: Int,
   hops: Int,
 ) {
-  require every here, next in some_of { whole.get(here) == next }
-  require whole.get(from) == to and after(some_of, to, lap) == from
+  require is_part_of(some_of, whole)
+  require whole.next(from) == to and after(some_of, to, lap) == from
   require hops >= 0 and after(some_of, start, ahead) == from
   claim not ends_within(whole, start, hops)
   decreases hops
 
-  if hops > 0 and whole.get(start) is some(next) {
+  if hops > 0 and whole.next(start) is some(next) {
     circling(
       whole,
       some_of,

@@ -1,0 +1,80 @@
+// A section forward sends on every address beneath a section. The section is kept with its final
+// slash, as "/old/", so those are just the addresses that start with it.
+import ./address { to_ascii }
+
+// If it keeps the rest of each address, `address` is what goes in front of that, such as "/new/".
+pub data Target { address: Text, keeps_rest: Bool }
+pub data SectionForward { section: Text, target: Target }
+
+pub spec fn lies_beneath(address: Str, section: Str) -> Bool {
+  section.bytes.last() == '/' and section.bytes.is_prefix_of(address.bytes)
+}
+
+// The target sends some visitor to this address, or would if there were one to send.
+pub spec fn Target.gives(self, address: Str) -> Bool {
+  if @keeps_rest { @address.bytes.is_prefix_of(address.bytes) } else { address == @address }
+}
+
+pub spec fn Target.leads_beneath(self, section: Str) -> Bool {
+  lies_beneath(@address, section) or @gives(section)
+}
+
+pub fn is_beneath(address: Str, section: Str) -> Bool {
+  claim result == lies_beneath(address, section)
+
+  address.starts_with(section) and section.ends_with("/")
+}
+
+// Returns the deepest of these sections that the address is beneath.
+pub fn deepest(sections: Map<Text, Target>, address: Str) -> Str? {
+  claim terminates
+  claim if result is some(section) { sections.has(section) and lies_beneath(address, section) }
+  claim every other, _ in sections {
+    if lies_beneath(address, other) { result is some(section) and other.size <= section.size }
+  }
+
+  if sections.is_empty() { return none }
+  for i in reverse 0..address.size {
+    invariant every other, _ in sections { not lies_beneath(address, other) or other.size <= i }
+
+    if address[i] == '/' and sections.has(address[..i + 1]) { return address[..i + 1] }
+  }
+
+  none
+}
+
+// Where the section forward that covers this address would send it.
+pub fn sent_on(sections: Map<Text, Target>, address: Str) -> Text? {
+  section = try deepest(sections, address)
+  sections[section].send(section, address)
+}
+
+// Where this target sends an address, if that's beneath the section. On another website, the rest
+// of the address is spelled in ASCII, as any other address there is.
+pub fn Target.send(self, section: Str, address: Str) -> Text? {
+  claim if result is some(next) { lies_beneath(address, section) and @gives(next) }
+
+  if not is_beneath(address, section) { return none }
+  if not @keeps_rest { return @address }
+  rest = address[section.size..]
+  if @address.starts_with("/") { @address + rest } else { @address + to_ascii(rest) }
+}
+
+pub fn Target.could_be(self, address: Str) -> Bool {
+  claim result == @gives(address)
+
+  if @keeps_rest { address.starts_with(@address) } else { address == @address }
+}
+
+pub fn Target.could_lie_beneath(self, section: Str) -> Bool {
+  claim result == @leads_beneath(section)
+
+  is_beneath(@address, section) or @could_be(section)
+}
+
+// A section forward goes by a pattern such as "/old/*", which is no address's spelling.
+pub fn pattern(section: Str) -> Text { "{section}*" }
+
+pub fn Target.written(self) -> Text {
+  if @keeps_rest { pattern(@address) } else { @address }
+}
