@@ -3,6 +3,7 @@
 import ./address
 import ./forwards { untouched_journeys }
 import ./promises
+import ./section_forwards { SectionForward }
 import ./site { Refusal, Site, avoids_short_links, keeps_short_links }
 
 pub data Forward { from: Text, to: Text }
@@ -11,10 +12,12 @@ pub data Retirement { page: Text, replacement: Text? }
 
 pub type Change =
   | move(List<Forward>)
+  | move_section(moves: List<Forward>, rest: SectionForward)
   | combine(pages: List<Text>, into: Text)
   | retire(List<Retirement>)
   | add_page(path: Text, title: Text)
   | forward(List<Forward>)
+  | forward_section(SectionForward)
   | remove_forwards(List<Text>)
   | shorten(List<Text>)
   | mark_printed(path: Text, note: Text, target: Text?)
@@ -43,7 +46,7 @@ spec fn has_same_ends(was: Site, now: Site) -> Bool {
 // The editor chose this page to be moved, combined into another or retired.
 spec fn Change.takes_away(self, page: Text) -> Bool {
   match self {
-    :move(moves) => moves.any(move => move.from == page)
+    :move(moves) | :move_section(moves, _) => moves.any(move => move.from == page)
     :combine(pages, into) => pages.has(page) and page != into
     :retire(retirements) => retirements.any(it => it.page == page)
     else => false
@@ -53,10 +56,16 @@ spec fn Change.takes_away(self, page: Text) -> Bool {
 // The editor gave this as the address of a page that's new or has moved.
 spec fn Change.brings(self, page: Text) -> Bool {
   match self {
-    :move(moves) => moves.any(move => move.to == page)
+    :move(moves) | :move_section(moves, _) => moves.any(move => move.to == page)
     :add_page(path, _) => path == page
     else => false
   }
+}
+
+// The change may add a section forward, remove one, or let one take over from another forward.
+spec fn Change.involves_sections(self, site: Site) -> Bool {
+  self is :move_section(_, _) | :forward_section(_)
+    or (self is :remove_forwards(_) and not site.has_no_sections())
 }
 
 pub fn apply(before: Site, change: Change) -> Site {
@@ -72,7 +81,11 @@ pub fn apply(before: Site, change: Change) -> Site {
     keeps_working(before, result)
   }
 
-  claim if succeeds { avoids_short_links(before, result) }
+  claim if succeeds and not change.involves_sections(before) {
+    avoids_short_links(before, result)
+      and identical(result.forwards.sections, before.forwards.sections)
+  }
+
   claim if succeeds { keeps_short_links(before, result) }
 
   // No page goes, comes or is retitled unless the editor chose it.
@@ -96,10 +109,15 @@ pub fn apply(before: Site, change: Change) -> Site {
   var site = copy before
   match change {
     :move(moves) => move_pages(edit site, moves)
+    :move_section(moves, rest) => {
+      move_pages(edit site, moves)
+      site.point_section(rest)
+    }
     :combine(pages, into) => combine(edit site, pages, into)
     :retire(retirements) => retire(edit site, retirements)
     :add_page(path, title) => site.add_page(path, title)
     :forward(forwards) => point_forwards(edit site, forwards)
+    :forward_section(new) => site.point_section(new)
     :remove_forwards(paths) => remove_forwards(edit site, paths)
     :shorten(paths) => shorten(edit site, paths)
     :mark_printed(path, note, target) => {
@@ -174,6 +192,7 @@ fn move_pages(edit site: Site, moves: [Forward]) {
     }
 
     if not site.pages.has(move.from) { fail Refusal.not_a_page(move.from) }
+    site.refuse_covered(move.to)
     site.remove_dead_forward(move.to)
   }
 
@@ -240,8 +259,7 @@ fn retire(edit site: Site, retirements: [Retirement]) {
   claim if succeeds { promises.has_retired(old site, site, retirements) }
 
   for i, retirement in retirements {
-    invariant identical(site.forwards, old site.forwards)
-      and identical(site.printed, old site.printed)
+    invariant promises.ends_alike(old site, site) and identical(site.printed, old site.printed)
     invariant every path: Text {
       site.pages.has(path)
         == ((old site.pages).has(path)

@@ -195,8 +195,7 @@ pub fn Forwards.add_section(edit self, new: SectionForward) {
 
   claim section_loops.extends(old self, @rules(), new)
   claim every start: Text {
-    lies_beneath((old self).end_of(start), new.section)
-      or @end_of(start) == (old self).end_of(start)
+    @sends((old self).end_of(start)) or @end_of(start) == (old self).end_of(start)
   }
 
   spec was = self
@@ -211,9 +210,9 @@ pub fn Forwards.add_section(edit self, new: SectionForward) {
   }
 
   prove every start: Text {
-    lies_beneath(was.end_of(start), new.section) or after(now, start, hops) == was.end_of(start)
+    now.next(was.end_of(start)) is not none or after(now, start, hops) == was.end_of(start)
   } by {
-    if not lies_beneath(was.end_of(start), new.section) {
+    if now.next(was.end_of(start)) is none {
       walks.keeping(was.rules(), now, start, was.most_hops(), hops)
     }
   }

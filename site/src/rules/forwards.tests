@@ -35,7 +35,7 @@ test "removing a forward ends the journeys that passed through it" {
 fn with_sections(take forwards: Forwards, pairs: [(Text, Text)]) -> Forwards {
   for (section, address) in pairs {
     new = SectionForward { section, target: Target { address, keeps_rest: address.ends_with("/") } }
-    section_loops.refuse_loop(forwards, new)
+    section_loops.refuse_clash(forwards, new)
     forwards.add_section(new)
   }
 

@@ -1,9 +1,16 @@
 import random { Rng }
 import ./paste { Lists }
+import ./section_forwards { SectionForward, Target }
 import ./site { Refusal, Site }
 
 pub fn site_of(pages: Str = "", redirects: Str = "", links: Str = "", printed: Str = "") -> Site {
   paste.read(Site("example.org"), Lists { pages, redirects, links, printed }).site
+}
+
+// Takes the two as they're written, such as "/old/*" and "/new/*".
+pub fn section_forward(from: Str, to: Str) -> SectionForward {
+  target = Target { address: to.strip_suffix("*") else to, keeps_rest: to.ends_with("*") }
+  SectionForward { section: from.strip_suffix("*") else panic("it's a pattern"), target }
 }
 
 pub const other_site = "https://other.example/a%20b?c=1&d=2#e"

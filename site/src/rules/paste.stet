@@ -2,10 +2,10 @@
 import ./address
 import ./line { Line }
 import ./paste_promises {
-  adds_only, gives_forward, gives_page, has_taken, is_gone, keeps_ends, learns_short_links,
-  may_redirect, only_extends, protects_target, takes_nothing_away,
+  adds_only, gives_forward, gives_page, has_taken, is_gone, learns_short_links, may_redirect,
+  only_extends, protects_target, takes_nothing_away,
 }
-import ./site { Refusal, Site, avoids_short_links, is_outside, is_path }
+import ./site { Refusal, Site, avoids_short_links, is_outside, is_path, keeps_ends }
 
 // The lists are read in this order, so that a live page wins over a redirect that would hide it.
 pub table Kind | title: Str            | addresses_before_label: Size? {

@@ -16,13 +16,6 @@ pub spec fn takes_nothing_away(was: Site, now: Site) -> Bool {
     and (every path, _ in was.retired { now.retired.has(path) or now.forwards.targets.has(path) })
 }
 
-// Every address that worked, whether or not it's in print, still works and ends where it did.
-pub spec fn keeps_ends(was: Site, now: Site) -> Bool {
-  every start: Text {
-    if was.works(start) { now.works(start) and now.end_of(start) == was.end_of(start) }
-  }
-}
-
 pub spec fn is_gone(row: Line) -> Bool {
   row.status is some("301" | "302" | "303" | "307" | "308" | "404" | "410")
 }

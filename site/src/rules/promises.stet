@@ -1,16 +1,18 @@
 // What `changes.apply` promises for each change: when it's accepted, and what it has then done.
 // Nothing here runs, and each promise compares just the sites before and after the whole change.
 import ./changes { Change, Forward, Retirement }
-import ./site { Site, is_path }
+import ./section_forwards { SectionForward }
+import ./site { Site, adds_section, is_path, keeps_ends }
 
-// A valid change is always accepted.
+// A valid change is always accepted. When a section forward is accepted is only tested.
 pub spec fn is_valid(site: Site, change: Change) -> Bool {
   match change {
     :move(moves) => can_move(site, moves)
     :combine(pages, into) => can_combine(site, pages, into)
     :retire(retirements) => can_retire(site, retirements)
-    :add_page(path, _) => site.is_free(path)
+    :add_page(path, _) => site.can_add_page(path)
     :forward(forwards) => can_forward(site, forwards)
+    :move_section(_, _) | :forward_section(_) => false
     :remove_forwards(paths) => can_remove(site, paths)
     :mark_printed(from, _, some(to)) => can_forward(site, [Forward { from, to }])
     :mark_printed(path, _, none) => is_path(path)
@@ -23,6 +25,9 @@ pub spec fn is_valid(site: Site, change: Change) -> Bool {
 pub spec fn is_done(was: Site, now: Site, change: Change) -> Bool {
   match change {
     :move(moves) => has_moved(was, now, moves)
+    :move_section(moves, rest) =>
+      has_moved(was, now, moves) and has_forwarded_section(was, now, rest)
+    :forward_section(new) => has_forwarded_section(was, now, new) and keeps_ends(was, now)
     :combine(pages, into) => has_combined(was, now, pages, into)
     :retire(retirements) => has_retired(was, now, retirements)
     :add_page(path, title) => now.pages.get(path)?.title == title and ends_alike(was, now)
@@ -123,6 +128,19 @@ pub spec fn has_forwarded(was: Site, now: Site, forwards: [Forward]) -> Bool {
     and every start: Text {
       now.end_of(start) == was.end_of(start)
         or any forward in forwards { was.forwards.passes(start, forward.from) }
+    }
+}
+
+// The section goes to its target, or straight to the end of a single one, which works.
+pub spec fn has_forwarded_section(was: Site, now: Site, new: SectionForward) -> Bool {
+  now.forwards.sections.get(new.section) is some(target)
+    and adds_section(was, now, SectionForward { ..new, target })
+    and if new.target.keeps_rest {
+      target == new.target
+    } else {
+      not target.keeps_rest
+        and now.works(target.address)
+        and target.address == now.end_of(new.target.address)
     }
 }
 

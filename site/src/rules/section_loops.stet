@@ -2,12 +2,25 @@
 // many. If it doesn't lead into itself, a visitor can only come back to it by way of an ordinary
 // forward, so it's enough to follow those.
 import ./forwards { Forwards, first_hop }
-import ./section_forwards { SectionForward, lies_beneath }
+import ./section_forwards { SectionForward, deepest, lies_beneath, pattern }
 import ./site { Refusal }
 import ./walks { Rules, ends_within }
 
-pub fn refuse_loop(forwards: Forwards, new: SectionForward) {
+// Refuses a section forward that can't go with the forwards that there are.
+pub fn refuse_clash(forwards: Forwards, new: SectionForward) {
+  claim if succeeds {
+    not forwards.sections.has(new.section) and not forwards.covers(new.section)
+  }
+
   claim if succeeds { makes_no_loop(forwards, new) }
+
+  if forwards.sections.get(new.section) is some(target) {
+    fail Refusal.already_forwards(pattern(new.section), target.written())
+  }
+
+  if deepest(forwards.sections, new.section) is some(outer) {
+    fail Refusal.beneath_section(pattern(new.section), outer, forwards.sections[outer].written())
+  }
 
   onward = led_into(forwards, new)
   if onward.first_where(it => it.target.could_lie_beneath(new.section)) is some(last) {

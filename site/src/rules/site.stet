@@ -2,7 +2,9 @@
 // claims below hold for whatever a dialog, a paste or a saved file does.
 import ./address { link_name }
 import ./forwards { Forwards }
-import ./section_forwards { pattern }
+import ./section_forwards { SectionForward, Target, deepest, is_beneath, lies_beneath, pattern }
+import ./section_loops
+import ./section_samples { samples }
 
 pub data Page { title: Text, links: List<Text> = [] }
 
@@ -19,13 +21,17 @@ pub type Site {
 }
   // No forward hides a live page.
   claim every address, _ in @pages { not @forwards.targets.has(address) }
+  claim every address, _ in @pages { not @forwards.covers(address) }
   // A retired address is copied out as gone, which would hide a page or a forward there.
   claim every address, _ in @retired {
     not @pages.has(address) and not @forwards.targets.has(address)
   }
+  // No section forward sends on a retired address.
+  claim every address: Text { @forwards.gone.has(address) == @retired.has(address) }
   // Only a forward's target or a link can be on another website.
   claim every address, _ in @pages { is_path(address) }
   claim every address, _ in @forwards.targets { is_path(address) }
+  claim every section, _ in @forwards.sections { is_path(section) }
   claim every address, _ in @printed { is_path(address) }
   claim every address, _ in @retired { is_path(address) }
   // A short link is known only while it has a target in print.
@@ -34,7 +40,9 @@ pub type Site {
   }
   claim every method { @domain == old @domain }
   claim every method { keeps_printed_links(old self, self) }
-  claim every method { avoids_short_links(old self, self) }
+  claim every method {
+    if (old self).has_no_sections() and @has_no_sections() { avoids_short_links(old self, self) }
+  }
 
 pub type Refusal =
   | outside_site(Text)
@@ -46,6 +54,8 @@ pub type Refusal =
   | leads_nowhere(Text)
   | ends_at_short_link(name: Text, target: Text)
   | strands_printed(address: Text, link: Text)
+  | whole_site
+  | beneath_section(address: Text, section: Text, to: Text)
   | leads_into_itself(section: Text, through: Text)
   | section_loops(section: Text, through: Text)
 
@@ -65,10 +75,19 @@ pub spec fn Site.works(self, address: Text) -> Bool {
 
 pub spec fn Site.end_of(self, address: Text) -> Text { @forwards.end_of(address) }
 
+pub spec fn Site.has_no_sections(self) -> Bool { @forwards.sections.is_empty() }
+
 // A printed link that worked still works, for as long as it's registered as printed.
 pub spec fn keeps_printed_links(was: Site, now: Site) -> Bool {
   every link, _ in now.printed {
     if was.works(link) { now.works(link) }
+  }
+}
+
+// Every address that worked, whether or not it's in print, still works and ends where it did.
+pub spec fn keeps_ends(was: Site, now: Site) -> Bool {
+  every start: Text {
+    if was.works(start) { now.works(start) and now.end_of(start) == was.end_of(start) }
   }
 }
 
@@ -96,9 +115,21 @@ pub spec fn reroutes(was: Site, now: Site, from: Text, to: Text) -> Bool {
   }
 }
 
-// An address on this site that has neither a page nor a forward.
+// The site has this section forward, and its others are as they were.
+pub spec fn adds_section(was: Site, now: Site, new: SectionForward) -> Bool {
+  not was.forwards.sections.has(new.section) and every section: Text {
+    now.forwards.sections.get(section)
+      == if section == new.section { some(new.target) } else { was.forwards.sections.get(section) }
+  }
+}
+
+// An address on this site that has no page, and isn't sent on.
 pub spec fn Site.is_free(self, address: Text) -> Bool {
-  is_path(address) and not @pages.has(address) and not @forwards.targets.has(address)
+  is_path(address) and not @pages.has(address) and not @forwards.sends(address)
+}
+
+pub spec fn Site.can_add_page(self, address: Text) -> Bool {
+  @is_free(address) and not @forwards.covers(address)
 }
 
 pub spec fn Site.is_in_print(self, address: Text) -> Bool {
@@ -133,6 +164,7 @@ pub spec fn Site.can_move(self, from: Text, to: Text) -> Bool {
   @pages.has(from)
     and is_path(to)
     and not @pages.has(to)
+    and not @forwards.covers(to)
     and (@end_of(to) == from or not @works(to))
 }
 
@@ -173,14 +205,25 @@ fn Site.refuse_short_link(self, end: Text) {
   }
 }
 
+// No page can be beneath a section forward, even where that sends nobody on.
+pub fn Site.refuse_covered(self, address: Text) {
+  claim fails == @forwards.covers(address)
+
+  if deepest(@forwards.sections, address) is some(section) {
+    fail Refusal.beneath_section(address, section, @forwards.sections[section].written())
+  }
+}
+
 pub fn Site.add_page(edit self, address: Text, title: Str) {
-  claim succeeds == (old self).is_free(address)
+  claim succeeds == (old self).can_add_page(address)
   claim if fails { identical(self, old self) } else { @pages.get(address)?.title == title }
 
   if is_outside(address) { fail Refusal.outside_site(address) }
   if @pages.has(address) { fail Refusal.already_a_page(address) }
+  @refuse_covered(address)
   if @forwards.targets.get(address) is some(to) { fail Refusal.already_forwards(address, to) }
   @pages[address] = Page { title }
+  @forwards.remove(address)
   @retired.swap_remove(address)
 }
 
@@ -271,11 +314,50 @@ pub fn Site.add_forward(edit self, from: Text, to: Text) {
   if is_outside(from) { fail Refusal.outside_site(from) }
   if @pages.has(from) { fail Refusal.hides_page(from) }
   if @forwards.targets.get(from) is some(target) { fail Refusal.already_forwards(from, target) }
+  if @forwards.hop(from) is not none { @refuse_covered(from) }
   end = @forwards.destination(to)
   if end == from { fail Refusal.makes_loop(from, to) }
   @refuse_short_link(end)
   @forwards.add(from, to)
   @retired.swap_remove(from)
+}
+
+// Records a section forward as it is, even if its target leads nowhere.
+pub fn Site.add_section(edit self, new: SectionForward) {
+  claim if fails { identical(self, old self) } else { adds_section(old self, self, new) }
+  claim keeps_ends(old self, self)
+
+  @refuse_section(new)
+  @forwards.add_section(new)
+}
+
+// Adds a section forward. A single target has to work, and the forward goes straight to its end.
+pub fn Site.point_section(edit self, new: SectionForward) {
+  claim keeps_ends(old self, self)
+
+  if new.target.keeps_rest { return @add_section(new) }
+  to = new.target.address
+  @refuse_section(new)
+  if not @arrives(to) { fail Refusal.leads_nowhere(to) }
+  target = Target { address: @forwards.destination(to), keeps_rest: false }
+  @add_section(SectionForward { ..new, target })
+}
+
+fn Site.refuse_section(self, new: SectionForward) {
+  if is_outside(new.section) { fail Refusal.outside_site(pattern(new.section)) }
+  if new.section == "/" { fail Refusal.whole_site }
+  for page, _ in @pages {
+    if is_beneath(page, new.section) { fail Refusal.hides_page(page) }
+  }
+
+  section_loops.refuse_clash(@forwards, new)
+  if @short_links.is_empty() { return }
+  for start in samples(@forwards, @short_links, new.section, new.target) {
+    if @forwards.hop(start) is not none or @retired.has(start) { continue }
+    if new.target.send(new.section, start) is some(next) {
+      @refuse_short_link(@forwards.destination(next))
+    }
+  }
 }
 
 // Sends a dead end, or an existing forward, straight to the page that `to` leads to.
@@ -300,7 +382,7 @@ pub fn Site.point_forward(edit self, from: Text, to: Text) {
   @refuse_short_link(end)
   if @forwards.journey(to).has(from) { fail Refusal.makes_loop(from, to) }
   if not @arrives(to) { fail Refusal.leads_nowhere(to) }
-  @forwards.remove(from)
+  @forwards.remove(from, is_gone: true)
   @forwards.add(from, end)
   @retired.swap_remove(from)
 }
@@ -325,6 +407,7 @@ pub fn Site.remove_forward(edit self, from: Text) {
 
 // Removes a forward if it leads nowhere, and otherwise does nothing.
 pub fn Site.remove_dead_forward(edit self, from: Text) {
+  proved require not @forwards.covers(from)
   claim (old self).works(from) or not @forwards.targets.has(from)
   claim every start: Text {
     if (old self).works(start) {
@@ -334,7 +417,7 @@ pub fn Site.remove_dead_forward(edit self, from: Text) {
     }
   }
 
-  if not @arrives(from) { @forwards.remove(from) }
+  if @forwards.targets.has(from) and not @arrives(from) { @forwards.remove(from) }
 }
 
 pub fn Site.shorten(edit self, from: Text) {
@@ -358,6 +441,7 @@ pub fn Site.move_page(edit self, from: Text, to: Text) {
   page = copy (@pages.get(from) else fail Refusal.not_a_page(from))
   if is_outside(to) { fail Refusal.outside_site(to) }
   if @pages.has(to) { fail Refusal.already_a_page(to) }
+  @refuse_covered(to)
   end = @forwards.destination(to)
   if end != from and @arrives(to) { fail Refusal.already_forwards(to, end) }
 
@@ -416,6 +500,7 @@ pub fn Site.delete_page(edit self, address: Text) {
   }
 
   @pages.swap_remove(address)
+  @forwards.remove(address, is_gone: true)
   @retired[address] = title
 }
 
@@ -432,6 +517,9 @@ pub fn Refusal.message(self) -> Text {
       "{name} is your short link to {target}, so a forward that ends there could loop."
     :strands_printed(address, link) =>
       "The printed link {link} relies on {address}, so that needs a replacement."
+    :whole_site => "There can't be a forward from /*, which is the whole site."
+    :beneath_section(address, section, to) =>
+      "{address} is beneath {pattern(section)}, which already forwards to {to}."
     :leads_into_itself(section, through) if through == section =>
       "{pattern(section)} would lead into itself, which could loop."
     :leads_into_itself(section, through) =>
