@@ -118,7 +118,10 @@ pub fn apply(before: Site, change: Change) -> Site {
     :add_page(path, title) => site.add_page(path, title)
     :forward(forwards) => point_forwards(edit site, forwards)
     :forward_section(new) => site.point_section(new)
-    :remove_forwards(paths) => remove_forwards(edit site, paths)
+    :remove_forwards(paths) => {
+      site.remove_forwards(paths)
+      proof untouched_journeys(before.forwards, site.forwards)
+    }
     :shorten(paths) => shorten(edit site, paths)
     :mark_printed(path, note, target) => {
       if target is some(to) { site.point_forward(path, to) }
@@ -313,29 +316,6 @@ fn point_forwards(edit site: Site, forwards: [Forward]) {
 
     proof untouched_journeys(old site.forwards, site.forwards)
     site.point_forward(forward.from, forward.to)
-  }
-
-  proof untouched_journeys(old site.forwards, site.forwards)
-}
-
-fn remove_forwards(edit site: Site, paths: [Text]) {
-  claim identical(site.pages, old site.pages)
-  claim honors_print(old site, site) and avoids_short_links(old site, site)
-  claim if promises.can_remove(old site, paths) { succeeds }
-  claim if succeeds { promises.has_removed(old site, site, paths) }
-
-  for i, path in paths {
-    invariant every from: Text {
-      site.forwards.targets.get(from)
-        == if paths[..i].has(from) { none } else { (old site.forwards.targets).get(from) }
-    }
-
-    invariant every start: Text {
-      if site.works(start) { (old site).works(start) }
-    }
-
-    proof untouched_journeys(old site.forwards, site.forwards)
-    site.remove_forward(path)
   }
 
   proof untouched_journeys(old site.forwards, site.forwards)

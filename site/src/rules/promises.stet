@@ -145,14 +145,16 @@ pub spec fn has_forwarded_section(was: Site, now: Site, new: SectionForward) -> 
 }
 
 pub spec fn can_remove(site: Site, paths: [Text]) -> Bool {
-  every path in paths { not site.carries_print(path) }
+  site.has_no_sections() and every path in paths { not site.carries_print(path) }
 }
 
-// These forwards have gone and no others. No visitors are moved but those who passed through one.
+// These ordinary forwards have gone and no others. With no section forwards, no visitors are moved
+// but those who passed through one.
 pub spec fn has_removed(was: Site, now: Site, paths: [Text]) -> Bool {
   every start: Text {
     now.forwards.targets.has(start) == (was.forwards.targets.has(start) and not paths.has(start))
       and (now.end_of(start) == was.end_of(start)
+        or not was.has_no_sections()
         or any path in paths { was.forwards.passes(start, path) })
   }
 }

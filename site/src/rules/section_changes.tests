@@ -91,3 +91,46 @@ test "a section forward is refused just if it would send an address to a known s
       "accepted"
     }
 }
+
+test "a section forward stays while a printed link relies on it" {
+  site = forwarded(site_of(pages: "/stories/a", printed: "/news/a Poster"), "/news/*", "/stories/*")
+  expect reason(site, :remove_forwards(["/news/*"]))
+    == "The printed link /news/a relies on /news/*, so that needs a replacement."
+  unprinted = apply(site, :unmark_printed(["/news/a"]))
+  expect apply(unprinted, :remove_forwards(["/news/*"])).forwards.sections.is_empty()
+}
+
+test "a forward can't be removed if the section forward that takes over would loop" {
+  before = site_of(pages: "/home\n/new/a", redirects: "/old/x /home\n/new/x /old/x\n/go /old/a")
+  var site = copy before
+  site.add_section(section_forward("/old/*", "/new/*"))
+  expect reason(site, :remove_forwards(["/old/x"]))
+    == "The section forward /old/* would make a loop through /new/x."
+  expect reason(site, :remove_forwards(["/old/x", "/new/x"])) == "accepted"
+
+  site = apply(site, :shorten(["/go", "/new/x"]))
+  expect site.forwards.targets.into_list()
+    == [("/old/x", "/home"), ("/new/x", "/home"), ("/go", "/new/a")]
+  expect apply(site, :remove_forwards(["/old/x"])).forwards.journey("/old/x")
+    == ["/old/x", "/new/x", "/home"]
+}
+
+test "a printed link's forward can be removed just if the one that takes over works" {
+  before = site_of(pages: "/new/a", printed: "/old/a /new/a\n/old/b /new/a")
+  site = forwarded(before, "/old/*", "/new/*")
+  expect apply(site, :remove_forwards(["/old/a"])).arrives("/old/a")
+  expect reason(site, :remove_forwards(["/old/b"]))
+    == "The printed link /old/b relies on /old/b, so that needs a replacement."
+}
+
+test "a forward can't be removed if the one that takes over would end at a known short link" {
+  var site = site_of(
+    pages: "/fair",
+    redirects: "/s/fair /fair",
+    printed: "bit.ly/fair /fair\nbit.ly/a/b /fair",
+  )
+  site = forwarded(forwarded(site, "/s/a/*", "/fair"), "/s/*", "https://bit.ly/*")
+  (from, link) = each(("/s/fair", "bit.ly/fair"), ("/s/a/*", "bit.ly/a/b"))
+  expect reason(site, :remove_forwards([from])).starts_with("{link} is your short link")
+  expect reason(site, :remove_forwards([from, "/s/*"])) == "accepted"
+}

@@ -72,6 +72,16 @@ pub fn Target.could_lie_beneath(self, section: Str) -> Bool {
   is_beneath(@address, section) or @could_be(section)
 }
 
+// In this order each one can be added after the others, and a server meets the winner first.
+pub fn deepest_first(sections: Map<Text, Target>) -> List<SectionForward> {
+  claim every it in result { sections.get(it.section) == it.target }
+  claim every section, target in sections { result.has(SectionForward { section, target }) }
+
+  sections
+    .map((section, target) => SectionForward { section, target })
+    .sorted_by(it => (-it.section.bytes.count(c => c == '/'), pattern(it.section)))
+}
+
 // A section forward goes by a pattern such as "/old/*", which is no address's spelling.
 pub fn pattern(section: Str) -> Text { "{section}*" }
 

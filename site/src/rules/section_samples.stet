@@ -32,6 +32,15 @@ pub fn samples(
   found
 }
 
+pub fn all_samples(forwards: Forwards, short_links: Map<Text, List<Text>>) -> List<Text> {
+  var found = List<Text>()
+  for section, target in forwards.sections {
+    found.append(samples(forwards, short_links, section, target))
+  }
+
+  found
+}
+
 // Adds the address beneath the section that becomes `landing` when it's put after `start`.
 fn trace_back(edit found: List<Text>, section: Str, start: Str, landing: Str) {
   if landing.strip_prefix(start) is some(rest) and not rest.is_empty() {

@@ -2,9 +2,11 @@
 // claims below hold for whatever a dialog, a paste or a saved file does.
 import ./address { link_name }
 import ./forwards { Forwards }
-import ./section_forwards { SectionForward, Target, deepest, is_beneath, lies_beneath, pattern }
+import ./section_forwards {
+  SectionForward, Target, deepest, deepest_first, is_beneath, lies_beneath, pattern,
+}
 import ./section_loops
-import ./section_samples { samples }
+import ./section_samples { all_samples, samples }
 
 pub data Page { title: Text, links: List<Text> = [] }
 
@@ -120,6 +122,14 @@ pub spec fn adds_section(was: Site, now: Site, new: SectionForward) -> Bool {
   not was.forwards.sections.has(new.section) and every section: Text {
     now.forwards.sections.get(section)
       == if section == new.section { some(new.target) } else { was.forwards.sections.get(section) }
+  }
+}
+
+// These forwards have gone, and the others are as they were.
+pub spec fn lacks_only(was: Forwards, now: Forwards, paths: [Text]) -> Bool {
+  every from: Text {
+    now.targets.get(from) == (if paths.has(from) { none } else { was.targets.get(from) })
+      and (now.sections.get(from) is none or now.sections.get(from) == was.sections.get(from))
   }
 }
 
@@ -387,22 +397,63 @@ pub fn Site.point_forward(edit self, from: Text, to: Text) {
   @retired.swap_remove(from)
 }
 
-pub fn Site.remove_forward(edit self, from: Text) {
-  claim succeeds or (old self).carries_print(from)
-  claim if fails { identical(self, old self) } else { not @forwards.targets.has(from) }
+// A section forward is named by its pattern. They all go at once, since a section forward that
+// takes over from one of them may lead through another.
+pub fn Site.remove_forwards(edit self, paths: [Text]) {
+  claim if (old self).has_no_sections() {
+    succeeds or any path in paths { (old self).carries_print(path) }
+  }
+
+  claim if fails { identical(self, old self) } else { lacks_only(old @forwards, @forwards, paths) }
   claim identical(@pages, old @pages) and identical(@printed, old @printed)
 
-  if not @forwards.targets.has(from) { return }
-  var rest = copy @forwards
-  rest.remove(from)
+  rest = without(@forwards, paths)
   proof forwards.untouched_journeys(@forwards, rest)
   for link, _ in @printed {
-    if @arrives(link) and rest.destination(link) == from {
-      fail Refusal.strands_printed(from, link)
+    end = rest.destination(link)
+    if @arrives(link) and not @pages.has(end) and not is_outside(end) {
+      fail Refusal.strands_printed(@first_removed(link, paths), link)
+    }
+  }
+
+  if not @short_links.is_empty() and not rest.sections.is_empty() {
+    for start in paths + all_samples(@forwards, @short_links) + all_samples(rest, @short_links) {
+      end = rest.destination(start)
+      if end != @forwards.destination(start) { @refuse_short_link(end) }
     }
   }
 
   @forwards = rest
+}
+
+// The section forwards are added again, which finds any loop that one makes as it takes over.
+fn without(all: Forwards, paths: [Text]) -> Forwards {
+  claim if all.sections.is_empty() { succeeds }
+  claim if succeeds {
+    lacks_only(all, result, paths) and identical(result.gone, all.gone)
+  }
+
+  var rest = copy all
+  sections = rest.take_sections()
+  for path in paths {
+    if rest.targets.has(path) { rest.remove(path) }
+  }
+
+  for kept in deepest_first(sections) {
+    if paths.has(pattern(kept.section)) { continue }
+    section_loops.refuse_clash(rest, kept)
+    rest.add_section(kept)
+  }
+
+  rest
+}
+
+// The first of these forwards that the link's journey takes.
+fn Site.first_removed(self, link: Text, paths: [Text]) -> Text {
+  @forwards.journey(link)
+      .map(stop => @forwards.sending_section(stop).map(section => pattern(section)) else stop)
+      .first_where(from => paths.has(from))
+    else panic("only a removed forward changes a journey")
 }
 
 // Removes a forward if it leads nowhere, and otherwise does nothing.

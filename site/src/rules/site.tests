@@ -33,15 +33,15 @@ test "a page that a printed link reaches can go only with a replacement" {
 
 test "a forward that a printed link passes through stays until the link is out of print" {
   var site = small_site()
-  expect site.remove_forward("/times") fails Refusal.strands_printed("/times", "/poster")
+  expect site.remove_forwards(["/times"]) fails Refusal.strands_printed("/times", "/poster")
   site.unmark_printed(["/poster"])
-  site.remove_forward("/times")
+  site.remove_forwards(["/times"])
   expect not site.arrives("/poster")
 }
 
 test "removing a forward that isn't there strands no printed link" {
   var site = small_site()
-  site.remove_forward("/hours")
+  site.remove_forwards(["/hours"])
   expect site.forwards.targets == small_site().forwards.targets
 }
 
