@@ -122,7 +122,11 @@ fn is_host(host: Str) -> Bool {
 
 fn without_www(host: Str) -> Text { host.strip_prefix("www.") else host }
 
-fn without_ending(text: Str) -> Str { text.cut('#').0.cut('?').0 }
+pub fn without_ending(text: Str) -> Str { text.cut('#').0.cut('?').0 }
+
+pub fn with_final_slash(text: Str) -> Text {
+  if text.ends_with("/") { text } else { "{text}/" }
+}
 
 pub fn tidy_path(text: Str) -> Text {
   var parts = List<Text>()

@@ -2,6 +2,7 @@
 import json { Json }
 import ./address
 import ./forwards { has_same_journey, part_has_no_loop, untouched_journeys }
+import ./section_forwards { Target, deepest_first }
 import ./site { Page, Refusal, Site, lists_target }
 
 pub data SavedPage { title: Text, links: List<Text> }
@@ -13,6 +14,7 @@ pub data Saved {
   printed: Map<Text, Text>,
   retired: Map<Text, Text>,
   short_links: Map<Text, List<Text>> = Map(),
+  sections: Map<Text, Target> = Map(),
 }
 
 pub SavedPage is Json
@@ -24,6 +26,7 @@ pub spec fn Saved.describes(self, site: Site) -> Bool {
   site.domain == @domain and @has_short_links_of(site) and every path: Text {
     is_same_page(@pages.get(path), site.pages.get(path))
       and site.forwards.targets.get(path) == @forwards.get(path)
+      and site.forwards.sections.get(path) == @sections.get(path)
       and site.printed.get(path) == @printed.get(path)
       and site.retired.get(path)
         == if @pages.has(path) or @forwards.has(path) { none } else { @retired.get(path) }
@@ -44,7 +47,8 @@ spec fn is_same_page(saved: SavedPage?, page: Page?) -> Bool {
 }
 
 // A register that comes back has the same printed links and short links, and every address has the
-// same journey and works if it did. Only an address's spelling can stop it from coming back.
+// same journey and works if it did. If it has no section forward, only an address's spelling can
+// stop it from coming back.
 pub proof fn survives_a_reload(site: Site) {
   claim match Saved(site).restore() {
     some(back) => every start: Text {
@@ -55,7 +59,7 @@ pub proof fn survives_a_reload(site: Site) {
         and has_same_journey(site.forwards, back.forwards, start)
         and back.works(start) == site.works(start)
     }
-    none => not Saved(site).is_well_spelled()
+    none => not Saved(site).is_well_spelled() or not site.has_no_sections()
   }
 
   if Saved(site).restore() is some(back) { untouched_journeys(site.forwards, back.forwards) }
@@ -77,6 +81,7 @@ pub fn Saved.new(site: Site) -> Saved {
     printed: site.printed,
     retired: site.retired,
     short_links: site.short_links,
+    sections: site.forwards.sections,
   }
 }
 
@@ -85,8 +90,11 @@ pub fn Saved.new(site: Site) -> Saved {
 pub fn Saved.restore(self) -> Site? {
   claim if result is some(site) { @describes(site) and @is_well_spelled() }
 
-  // What was saved from a real site is never refused for a loop or a hidden page.
-  claim if @is_well_spelled() and any site: Site { @describes(site) } { result is not none }
+  // What was saved from a real site is never refused for a loop or a hidden page. With section
+  // forwards, that's only tested.
+  claim if @is_well_spelled() and @sections.is_empty() and any site: Site { @describes(site) } {
+    result is not none
+  }
 
   if not @is_well_spelled() { return none }
   @rebuild() catch Refusal(_) { return none }
@@ -95,6 +103,9 @@ pub fn Saved.restore(self) -> Site? {
 pub fn Saved.is_well_spelled(self) -> Bool {
   @addresses().all(it => address.parse(it, @domain) == it)
     and @short_links.keys().all(name => address.is_link_name(name))
+    and @sections.all(
+      (section, target) => section_forwards.is_well_spelled(section, target, @domain)
+    )
 }
 
 fn Saved.addresses(self) -> List<Text> {
@@ -131,10 +142,22 @@ fn Saved.add_short_links(self, edit site: Site) {
   }
 }
 
+fn Saved.add_sections(self, edit site: Site) {
+  proved require site.has_no_sections()
+  claim if @sections.is_empty() { succeeds }
+  claim if succeeds {
+    every section: Text {
+      site.forwards.sections.get(section) == @sections.get(section)
+    }
+  }
+
+  for new in deepest_first(@sections) { site.add_section(new) }
+}
+
 fn Saved.rebuild(self) -> Site {
   claim if succeeds { @describes(result) }
   claim every original: Site {
-    if @describes(original) { succeeds }
+    if @describes(original) and @sections.is_empty() { succeeds }
   }
 
   var site = Site(@domain)
@@ -193,6 +216,7 @@ fn Saved.rebuild(self) -> Site {
     site.mark_printed(path, note)
   }
 
+  @add_sections(edit site)
   @add_short_links(edit site)
 
   site

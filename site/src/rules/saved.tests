@@ -1,4 +1,5 @@
 import ./changes { Forward }
+import ./helpers { section_forward }
 import ./paste
 import ./sample
 
@@ -71,5 +72,37 @@ test "a short link comes back, but a register from before they were known has no
 test "a file with a second spelling of a short link is refused" {
   var saved = Saved(sample.museum())
   saved.short_links[each("Bit.ly/fair", "https://bit.ly/fair", "bit.ly/fair/")] = ["/fair"]
+  expect saved.restore() is none
+}
+
+test "nested section forwards come back, and a retired address beneath one stays gone" {
+  var site = sample.museum()
+  site.add_page("/old/sale", "Sale")
+  site.delete_page("/old/sale")
+  site.add_section(section_forward("/old/tag/*", "/events"))
+  site.add_section(section_forward("/old/*", "/visit/*"))
+  var saved = Saved(site)
+  saved.sections = Map.of_pairs(saved.sections.into_list().reversed())
+  back = json.decode<Saved>(json.encode(saved)).restore() else panic("it was just saved")
+  expect ["/old/sale", "/old/tag/a", "/old/parking"].map(it => back.forwards.destination(it))
+    == ["/old/sale", "/events", "/visit/parking"]
+}
+
+test "a file is refused if a section forward in it loops, hides a page or has a second spelling" {
+  var saved = Saved(sample.museum())
+  (from, to) = each(
+    ("/a/*", "/a/b/*"),
+    ("/friends/*", "/join"),
+    ("/visit/*", "/about"),
+    ("/*", "https://other.example/*"),
+    ("/a*", "/about"),
+    ("/a//*", "/about"),
+    ("/a/*", "/about/"),
+    ("/a/*", "/about*"),
+    ("/a/*", "https://other.example*"),
+    ("/a/*", "https://other.example/?a=/*"),
+  )
+  bad = section_forward(from, to)
+  saved.sections[bad.section] = bad.target
   expect saved.restore() is none
 }

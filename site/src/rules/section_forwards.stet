@@ -1,10 +1,46 @@
 // A section forward sends on every address beneath a section. The section is kept with its final
 // slash, as "/old/", so those are just the addresses that start with it.
-import ./address { to_ascii }
+import json { Json }
+import unicode
+import ./address { has_ending, has_wildcard, parse, to_ascii, with_final_slash, without_ending }
 
 // If it keeps the rest of each address, `address` is what goes in front of that, such as "/new/".
 pub data Target { address: Text, keeps_rest: Bool }
 pub data SectionForward { section: Text, target: Target }
+
+pub Target is Json
+
+// Reads "/old/*" as "/old/". Returns none for an address, for "/*" and for any other pattern.
+pub fn read_section(typed: Str, domain: Str) -> Text? {
+  stem = try unicode.trim(typed).strip_suffix("/*")
+  if has_wildcard(stem) or has_ending(stem) { return none }
+  path = try parse("{stem}/", domain)
+  if path.starts_with("/") and path != "/" { "{path}/" } else { none }
+}
+
+// Reads "/new/*", "/new/:splat" or one address. Returns none for any other pattern, even on another
+// website, where the editor's server may well put the rest of the address into it.
+pub fn Target.read(typed: Str, domain: Str) -> Target? {
+  path = without_ending(unicode.trim(typed))
+  stem = path.strip_suffix("/*") else path.strip_suffix("/:splat")
+  if has_wildcard(stem else path) { return none }
+  found = try parse(if stem is some(start) { "{start}/" } else { typed }, domain)
+  if not found.starts_with("/") and has_ending(typed) {
+    if stem is not none or typed.contains(":splat") { return none }
+  }
+
+  if stem is none { return Target { address: found, keeps_rest: false } }
+  Target { address: with_final_slash(found), keeps_rest: true }
+}
+
+pub fn is_well_spelled(section: Str, target: Target, domain: Str) -> Bool {
+  read_section(pattern(section), domain) == section
+    and if target.keeps_rest {
+      Target.read(target.written(), domain) == target
+    } else {
+      parse(target.address, domain) == target.address
+    }
+}
 
 pub spec fn lies_beneath(address: Str, section: Str) -> Bool {
   section.bytes.last() == '/' and section.bytes.is_prefix_of(address.bytes)

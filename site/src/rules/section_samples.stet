@@ -1,6 +1,6 @@
 // A section forward covers endlessly many addresses, but sends them only so many ways. The rule on
 // short links is checked by following a sample of each way.
-import ./address { link_name }
+import ./address { link_name, with_final_slash }
 import ./forwards { Forwards }
 import ./section_forwards { Target, pattern }
 
@@ -15,7 +15,7 @@ pub fn samples(
   var found: List<Text> = [pattern(section)]
   if not target.keeps_rest { return found }
   if link_name(target.address) is some(name) {
-    start: Text = if name.ends_with("/") { name } else { "{name}/" }
+    start = with_final_slash(name)
     for link, _ in short_links { trace_back(edit found, section, start, link) }
     return found
   }
