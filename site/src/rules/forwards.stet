@@ -71,6 +71,8 @@ pub spec fn Forwards.passes(self, start: Text, stop: Text) -> Bool {
   walks.passes(@rules(), start, stop, @max_hops.count)
 }
 
+pub fn Forwards.count(self) -> Int { @targets.size + @sections.size }
+
 pub fn Forwards.hop(self, address: Text) -> Text? {
   claim result == @next(address)
 

@@ -5,6 +5,8 @@ import ./paste_promises {
   adds_only, gives_forward, gives_page, has_taken, is_gone, learns_short_links, may_redirect,
   only_extends, protects_target, takes_nothing_away,
 }
+import ./section_forwards { SectionForward, Target, read_section }
+import ./section_samples { all_samples }
 import ./site { Refusal, Site, avoids_short_links, is_outside, is_path, keeps_ends }
 
 // The lists are read in this order, so that a live page wins over a redirect that would hide it.
@@ -46,7 +48,7 @@ const temporary_words: List<Text> = ["temp", "302", "302!", "307"]
 pub fn Kind.count_in(self, site: Site) -> Int {
   match self {
     :pages => site.pages.size
-    :redirects => site.forwards.targets.size
+    :redirects => site.forwards.count()
     :links => site.pages.map((_, page) => page.links.size).sum()
     :printed => site.printed.size
   }
@@ -75,7 +77,7 @@ pub fn Lists.guess_domain(self) -> Text? {
 pub fn read(take site: Site, lists: Lists) -> Reading {
   claim takes_nothing_away(old site, result.site)
   claim keeps_ends(old site, result.site)
-  claim avoids_short_links(old site, result.site)
+  claim if result.site.has_no_sections() { avoids_short_links(old site, result.site) }
   claim learns_short_links(old site, result.site, lists.rows(:printed, old site.domain))
 
   // Each new page is from a row of Pages whose status doesn't say that it has moved or is missing.
@@ -156,7 +158,8 @@ fn Lists.rows(self, kind: Kind, domain: Str) -> List<Line> {
 
 fn add_rows(edit site: Site, kind: Kind, rows: [Line]) -> List<Remark> {
   claim takes_nothing_away(old site, site) and keeps_ends(old site, site)
-  claim only_extends(old site, site) and avoids_short_links(old site, site)
+  claim only_extends(old site, site)
+  claim if site.has_no_sections() { avoids_short_links(old site, site) }
   claim identical(site.short_links, old site.short_links)
   claim adds_only(old site, site, kind, rows)
   claim every row in rows { has_taken(old site, site, kind, row) }
@@ -180,7 +183,8 @@ fn add_rows(edit site: Site, kind: Kind, rows: [Line]) -> List<Remark> {
       remarks.push(Remark { kind, line_number: row.number, message, fate })
     }
 
-    for message in doubts_about(kind, row) {
+    if not row.unsure.is_empty() {
+      message = "This is read as {row.unsure.join(" and ")}. {unsure_advice}"
       remarks.push(Remark { kind, line_number: row.number, message, fate: :altered })
     }
   }
@@ -188,26 +192,11 @@ fn add_rows(edit site: Site, kind: Kind, rows: [Line]) -> List<Remark> {
   remarks
 }
 
-// The ways in which a kept row may have meant more than was read from it.
-fn doubts_about(kind: Kind, row: Line) -> List<Text> {
-  var doubts = List<Text>()
-  if kind is :redirects and row.is_apache_redirect {
-    doubts.push(
-      "Apache's Redirect also forwards the addresses beneath {row.addresses[0].path}, but they aren't covered here."
-    )
-  }
-
-  if not row.unsure.is_empty() {
-    doubts.push("This is read as {row.unsure.join(" and ")}. {unsure_advice}")
-  }
-
-  doubts
-}
-
 // Returns a caveat if the line was kept, but with a doubt or not quite as it was written.
 fn add_line(edit site: Site, kind: Kind, pasted: Line) -> Text? {
   claim takes_nothing_away(old site, site) and keeps_ends(old site, site)
-  claim only_extends(old site, site) and avoids_short_links(old site, site)
+  claim only_extends(old site, site)
+  claim if site.has_no_sections() { avoids_short_links(old site, site) }
   claim identical(site.short_links, old site.short_links)
   claim adds_only(old site, site, kind, [pasted])
   claim has_taken(old site, site, kind, pasted)
@@ -282,7 +271,19 @@ fn add_redirect(edit site: Site, pasted: Line) -> Text? {
     fail Unreadable { why: "A redirect is an old address and then a new one." }
   }
 
-  caveat = add_forward(edit site, exact_path(pasted.addresses[0]), pasted.addresses[1])
+  (from, to) = (pasted.addresses[0], pasted.addresses[1])
+  var caveat: Text? = none
+  if read_section(from.written, site.domain) is some(section) {
+    target = Target.read(to.written, site.domain) else fail Unreadable { why: pattern_remark }
+    if target.keeps_rest or not site.knows_link(to.path) { refuse_guess(to) }
+    add_section(edit site, SectionForward { section, target })
+    caveat = lost_ending(to, target.written())
+  } else {
+    caveat = add_forward(edit site, exact_path(from), to)
+    if pasted.is_apache_redirect and cover_beneath(edit site, from.path, to.path) is some(why) {
+      caveat = "{caveat else ""} Apache's Redirect also forwards the addresses beneath {from.path}, but they aren't covered here. {why}".trim()
+    }
+  }
 
   // Where there's a status column, a number in any other is only a count.
   clues = words.filter(word => not pasted.has_status_column or word.to_int() is none)
@@ -295,9 +296,31 @@ fn add_redirect(edit site: Site, pasted: Line) -> Text? {
 fn add_forward(edit site: Site, from: Text, to: line.Found) -> Text? {
   refuse_pattern(to)
   if not site.knows_link(to.path) { refuse_guess(to) }
-  if site.forwards.targets.get(from) != to.path { site.add_forward(from, to.path) }
+  if site.forwards.hop(from) != to.path { site.add_forward(from, to.path) }
+  lost_ending(to, to.path)
+}
+
+fn add_section(edit site: Site, new: SectionForward) {
+  if site.forwards.sections.get(new.section) != new.target { site.add_section(new) }
+}
+
+// Adds the section forward that Apache's Redirect gives, or else returns why not. A file's address
+// needs no reason.
+fn cover_beneath(edit site: Site, from: Str, to: Str) -> Text? {
+  if from.has('.') { return "" }
+  target = Target { address: address.with_final_slash(to), keeps_rest: true }
+  if Target.read(target.written(), site.domain) != target {
+    return "The rest of an address can't go after {to}."
+  }
+
+  new = SectionForward { section: address.with_final_slash(from), target }
+  add_section(edit site, new) catch Refusal(refusal) { return refusal.message() }
+  none
+}
+
+fn lost_ending(to: line.Found, kept: Str) -> Text? {
   if is_outside(to.path) or not address.has_ending(to.written) { return none }
-  "This forwards to {to.path}, without the part after ? or #."
+  "This forwards to {kept}, without the part after ? or #."
 }
 
 fn add_link(edit site: Site, pasted: Line) {
@@ -339,8 +362,7 @@ fn add_short_links(edit site: Site, rows: [Line]) -> List<Remark> {
   proved require every row in rows { protects_target(site, row) }
   claim learns_short_links(old site, site, rows)
 
-  forwarded = forwards_by_link(site)
-  var remarks = List<Remark>()
+  var learned = List<(Size, Text, Text)>()
   for i, row in rows {
     invariant learns_short_links(old site, site, rows[..i])
 
@@ -348,25 +370,37 @@ fn add_short_links(edit site: Site, rows: [Line]) -> List<Remark> {
     name = address.link_name(link.path) else continue
     if is_outside(to.path) or row.is_status_cut_off { continue }
     if address.is_pattern(to.written, to.path) { continue }
-    if not site.short_links.has(name) and forwarded.get(name) is some(starts) {
-      // If the target is one of them, it loops already.
-      start = if starts.has(to.path) { to.path } else { starts[0] }
-      message = "{start} already ends at {name}, which leads to {to.path}. That forward stays, but it could loop."
-      remarks.push(Remark { kind: :printed, line_number: row.number, message, fate: :altered })
-    }
-
+    if not site.short_links.has(name) { learned.push((row.number, name, to.path)) }
     site.add_short_link(name, to.path)
+  }
+
+  loop_remarks(site, learned)
+}
+
+// Each short link comes with its line's number and its target.
+fn loop_remarks(site: Site, learned: [(Size, Text, Text)]) -> List<Remark> {
+  var remarks = List<Remark>()
+  if learned.is_empty() { return remarks }
+  forwarded = forwards_by_link(site)
+  for (line_number, name, to) in learned {
+    first = forwarded.get(name) else continue
+
+    // If the target ends there too, it loops already.
+    start = if site.ends_at_link(to, name) { to } else { first }
+    message =
+      "{start} already ends at {name}, which leads to {to}. That forward stays, but it could loop."
+    remarks.push(Remark { kind: :printed, line_number, message, fate: :altered })
   }
 
   remarks
 }
 
-// The addresses whose journeys end on another website, by the name of the link there.
-fn forwards_by_link(site: Site) -> Map<Text, List<Text>> {
-  var found = Map<Text, List<Text>>()
-  for from, _ in site.forwards.targets {
+// The first address whose journey ends at each link on another website, by the link's name.
+fn forwards_by_link(site: Site) -> Map<Text, Text> {
+  var found = Map<Text, Text>()
+  for from in site.forwards.targets.keys() + all_samples(site.forwards, site.short_links) {
     name = address.link_name(site.forwards.destination(from)) else continue
-    found.get_or_insert(name, []).push(from)
+    if not found.has(name) { found[name] = from }
   }
 
   found

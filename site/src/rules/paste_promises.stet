@@ -9,6 +9,7 @@ import ./site { Site, is_path, name_of }
 pub spec fn takes_nothing_away(was: Site, now: Site) -> Bool {
   (every path, page in was.pages { now.pages.get(path)?.title == page.title })
     and (every from, to in was.forwards.targets { now.forwards.targets.get(from) == to })
+    and (every section, to in was.forwards.sections { now.forwards.sections.get(section) == to })
     and (every link, _ in was.printed { now.printed.has(link) })
     and (every name: Text, target: Text {
       if was.has_short_link(name, target) { now.has_short_link(name, target) }
@@ -42,16 +43,20 @@ spec fn is_readable(row: Line) -> Bool {
 }
 
 // The site has what a readable row asks for, though this says nothing of links between pages.
-// - A page is only left out for its status, or for a forward or a retirement from before the paste.
+// - A page is only left out for its status, or for a forward, a section forward or a retirement
+//   from before the paste.
 // - A redirect, in columns or as just two addresses, is only left out for its status, a pattern, a
 //   target with no / or https://, a loop, a short link that was known before the paste, or a page
-//   or another forward at its address.
+//   or another forward at its address, which may be a section forward.
 pub spec fn has_taken(was: Site, now: Site, kind: Kind, row: Line) -> Bool {
   if not is_readable(row) { return true }
   path = row.addresses[0].path
   match kind {
-    :pages =>
-      now.pages.has(path) or is_gone(row) or was.forwards.targets.has(path) or was.retired.has(path)
+    :pages => now.pages.has(path)
+      or is_gone(row)
+      or was.forwards.targets.has(path)
+      or was.forwards.covers(path)
+      or was.retired.has(path)
     :printed => now.printed.has(path)
     :links => true
     :redirects => if may_redirect(row)
@@ -59,7 +64,7 @@ pub spec fn has_taken(was: Site, now: Site, kind: Kind, row: Line) -> Bool {
         and row.addresses is [_, to]
         and not address.is_pattern(to.written, to.path)
         and not address.is_guess(to.written, to.path) {
-      now.forwards.targets.has(path)
+      now.forwards.sends(path)
         or now.pages.has(path)
         or now.end_of(to.path) == path
         or was.is_short_link(now.end_of(to.path))
@@ -103,7 +108,7 @@ pub spec fn learns_short_links(was: Site, now: Site, rows: [Line]) -> Bool {
 // It's the same site, and a journey only goes further if its end has been given a forward.
 pub spec fn only_extends(was: Site, now: Site) -> Bool {
   now.domain == was.domain and every start: Text {
-    now.end_of(start) == was.end_of(start) or now.forwards.targets.has(was.end_of(start))
+    now.end_of(start) == was.end_of(start) or now.forwards.sends(was.end_of(start))
   }
 }
 

@@ -207,6 +207,10 @@ pub fn Site.knows_link(self, address: Text) -> Bool {
   link_name(address) is some(name) and @short_links.has(name)
 }
 
+pub fn Site.ends_at_link(self, start: Text, name: Text) -> Bool {
+  link_name(@forwards.destination(start)) == name
+}
+
 fn Site.refuse_short_link(self, end: Text) {
   claim fails == @is_short_link(end)
 

@@ -17,7 +17,7 @@ pub live has_lists = @lists != (Lists {})
 
 table hint(kind: Kind) -> Str {
   :pages     => "Each line has a live page's address, and its title if you have it. With a report, paste its heading line too, so that statuses and titles can be read."
-  :redirects => "Each line has an old address and then its new one. With a report, paste its heading line too, so that statuses can be read."
+  :redirects => "Each line has an old address and then its new one, or a whole section as /old/* /new/*. With a report, paste its heading line too, so that statuses can be read."
   :links     => "Each line has a page and then an address that it links to."
   :printed   => "Each line has a short link, its target if that's new, and where it's printed."
 }

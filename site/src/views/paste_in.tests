@@ -150,10 +150,10 @@ test "a page whose address is in doubt is counted as altered, and not as locked"
 test "a line that earns several remarks shows them all, and is counted once" {
   set_time_limit(120s)
   tab = open_tab("/?view=paste")
-  fill(tab, "Redirects", "Redirect 301 /old /new\nRedirect 302 /t /new\n/z /new 301")
+  fill(tab, "Redirects", "Redirect 301 /old.html /new\nRedirect 302 /t.html /new\n/z /new 301")
   expect tab.texts(css(".remarks > b")) == ["2 lines will be altered."]
   expect tab.texts(css(".remarks li")) == [
-    "Redirects, line 1: Apache's Redirect also forwards the addresses beneath /old, but they aren't covered here.",
-    "Redirects, line 2: This temporary redirect is kept as a permanent one. Apache's Redirect also forwards the addresses beneath /t, but they aren't covered here.",
+    "Redirects, line 1: Apache's Redirect also forwards the addresses beneath /old.html, but they aren't covered here.",
+    "Redirects, line 2: This temporary redirect is kept as a permanent one. Apache's Redirect also forwards the addresses beneath /t.html, but they aren't covered here.",
   ]
 }
