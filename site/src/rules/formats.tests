@@ -1,4 +1,4 @@
-import ./helpers { site_of }
+import ./helpers { renamed_news, site_of }
 
 fn exported() -> Site {
   var site = site_of(
@@ -55,4 +55,39 @@ test "a list that's copied out can be pasted back in" (a: Text, b: Text) {
   )
   expect site_of(redirects: write(site, each(Format.csv, Format.netlify))).forwards.targets
     == site.forwards.targets
+}
+
+test "a renamed section takes two rules, except in CSV" {
+  expect write(renamed_news(), :csv).lines()[1..]
+    == ["/news,/stories,301", "/news/a,/stories/a,301", "/news/*,/stories/*,301"]
+  expect write(renamed_news(), :netlify).lines()
+    == ["/news /stories 301", "/news/* /stories/:splat 301"]
+  expect write(renamed_news(), :apache).lines()[1..] == [
+    `RewriteRule ^/?news/?$ /stories [R=301,NE,L]`,
+    `RewriteCond %{THE_REQUEST} \s/news/old/?[?\s]`,
+    `RewriteRule ^ - [G]`,
+    `RewriteCond %{THE_REQUEST} \s/news/+([^?\s]*[^/?\s])`,
+    `RewriteRule ^ /stories/%1 [R=301,NE,L]`,
+  ]
+  expect write(renamed_news(), :nginx).lines() == [
+    `location ~ ^/news/?$ { return 301 "/stories"; }`,
+    `if ($request_uri ~ "^/news/old/?(\?|$)") { return 410; }`,
+    `if ($request_uri ~ "^/news/+([^?\s]*[^/?\s])") { return 301 "/stories/$1"; }`,
+  ]
+}
+
+test "section forwards come last and deepest first, and only the deepest can stand in for a forward" {
+  redirects =
+    "/z /b\n/n/t/a /s/t/a\n/n/t/b /é\n/z/* /é\n/n/t/* /é\n/n/* /s/*\n/é/* https://b.example/*"
+  site = site_of(redirects: redirects)
+  expect write(site, :netlify, ends_in_slash: true).lines() == [
+    "/n/t/a /s/t/a/ 301",
+    "/z /b/ 301",
+    "/n/t/* /%C3%A9/ 301",
+    "/n/* /s/:splat 301",
+    "/z/* /%C3%A9/ 301",
+    "/%C3%A9/* https://b.example/:splat 301",
+  ]
+  back = site_of(redirects: write(site, each(Format.csv, Format.netlify)))
+  expect back.forwards.sections == site.forwards.sections
 }

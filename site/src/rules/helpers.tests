@@ -1,4 +1,5 @@
 import random { Rng }
+import ./changes
 import ./paste { Lists }
 import ./section_forwards { SectionForward, Target }
 import ./site { Refusal, Site }
@@ -11,6 +12,14 @@ pub fn site_of(pages: Str = "", redirects: Str = "", links: Str = "", printed: S
 pub fn section_forward(from: Str, to: Str) -> SectionForward {
   target = Target { address: to.strip_suffix("*") else to, keeps_rest: to.ends_with("*") }
   SectionForward { section: from.strip_suffix("*") else panic("it's a pattern"), target }
+}
+
+// /news/old is retired, and then /news becomes /stories, with all that's beneath it.
+pub fn renamed_news() -> Site {
+  var site = site_of(pages: "/news\n/news/a\n/news/old")
+  site.delete_page("/news/old")
+  moves = changes.section_moves(site, "/news", "/stories")
+  changes.apply(site, :move_section(moves, section_forward("/news/*", "/stories/*")))
 }
 
 pub const other_site = "https://other.example/a%20b?c=1&d=2#e"

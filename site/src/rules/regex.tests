@@ -7,6 +7,10 @@ pub type Regex =
   | text_end
   | choice(List<List<Regex>>)
   | repeated(Regex)
+  | captured(Regex)
+
+// How far a match has got. Groups are listed as they close, so one inside another isn't modeled.
+data Progress { at: Int, groups: List<List<u8>> = [] }
 
 const spaces = " \t\r\n"
 
@@ -17,25 +21,41 @@ pub fn Regex.new(pattern: Str) -> Regex {
   regex
 }
 
-pub fn Regex.is_found_in(self, text: [u8]) -> Bool {
-  not @ends(text, List.filled_by(text.size + 1, at => Int(at))).is_empty()
+pub fn Regex.is_found_in(self, text: [u8]) -> Bool { @groups_in(text) is not none }
+
+// Returns what the first match captures.
+pub fn Regex.groups_in(self, text: [u8]) -> List<List<u8>>? {
+  for at in 0..=text.size {
+    if @ends(text, Progress { at }).first() is some(found) { return found.groups }
+  }
+
+  none
 }
 
-// Returns everywhere that a match can end, if it begins at one of `starts`.
-fn Regex.ends(self, text: [u8], starts: [Int]) -> List<Int> {
-  if starts.is_empty() { return [] }
+// Returns everywhere that a match can end, in the order that PCRE tries them.
+fn Regex.ends(self, text: [u8], start: Progress) -> List<Progress> {
+  at = start.at
   match self {
-    :one_of(bytes) => starts.filter(at => at < text.size and bytes.has(text[at])).map(at => at + 1)
-    :none_of(bytes) =>
-      starts.filter(at => at < text.size and not bytes.has(text[at])).map(at => at + 1)
-    :text_start => starts.filter(at => at == 0)
-    :text_end => starts.filter(at => at == text.size or text[at..] == "\n".bytes)
+    :one_of(bytes) | :none_of(bytes) => if at < text.size
+        and bytes.has(text[at]) == (self is :one_of(_)) {
+      [Progress { ..start, at: at + 1 }]
+    } else {
+      []
+    }
+    :text_start => if at == 0 { [start] } else { [] }
+    :text_end => if at == text.size or text[at..] == "\n".bytes { [start] } else { [] }
     :choice(branches) => branches.flat_map(branch => {
-      var reached: List<Int> = starts
-      for piece in branch { reached = piece.ends(text, reached) }
+      var reached: List<Progress> = [start]
+      for piece in branch {
+        if reached.is_empty() { break }
+        reached = reached.flat_map(it => piece.ends(text, it))
+      }
+
       reached
     })
-    :repeated(piece) => starts + @ends(text, piece.ends(text, starts))
+    :repeated(piece) => piece.ends(text, start).flat_map(it => @ends(text, it)) + [start]
+    :captured(group) => group.ends(text, start)
+      .map(end => Progress { ..end, groups: end.groups + [copy text[at..end.at]] })
   }
 }
 
@@ -68,9 +88,10 @@ fn read_piece(edit rest: List<u8>) -> Regex {
     '$' => :text_end
     '.' => :none_of(['\n'])
     '(' => {
+      is_plain = skip(edit rest, '?') and next_byte(edit rest) == ':'
       group = read_choice(edit rest)
       if not skip(edit rest, ')') { panic("a bracket isn't closed") }
-      group
+      if is_plain { group } else { :captured(group) }
     }
     '[' => {
       is_negated = skip(edit rest, '^')
@@ -125,3 +146,5 @@ test finds {
   `^\S+\s[^?]*c[?\s]`, "GET /abc HTTP" => true
   `^\S+\s[^?]*c[?\s]`, "GET /a?c HTTP" => false
 }
+
+expect Regex(`(?:a|b)/+([^?]*[^/?])`).groups_in("b//c/d/?e") == [copy "c/d".bytes]

@@ -8,6 +8,9 @@ pub type Answer = page(Text) | redirect(Text) | gone | missing
 // It then runs its rules again on the file's path, as Apache does and nginx may.
 pub type Hosting = direct | index_file | hidden_extension | one_script
 
+// In a target, this stands for the first group that `asked` captured. No address has it.
+const group_mark = "\t"
+
 // `asked` tests the request as it was sent, and `path` tests its path once that's been decoded.
 data Rule { asked: Regex?, path: Regex?, answer: Answer }
 
@@ -43,7 +46,8 @@ pub fn Server.nginx(list: Str, pages: [Text], hosting: Hosting) -> Server {
     (head, body) = line.cut_text(` { return `)
     answer: Answer = match words_of(body?.strip_suffix("; }") else "") {
       ["410"] => :gone
-      ["301", target] if not target.has('$') => :redirect(nginx_word(target))
+      ["301", target] if not target.replace("$1", "").has('$') =>
+        :redirect(nginx_word(target).replace("$1", group_mark))
       else => panic("this answer isn't modeled")
     }
 
@@ -93,9 +97,15 @@ fn Server.first_match(self, asked: Str, path: Str) -> Answer? {
   var seen = decoded(path)
   while seen.contains("//") { seen = seen.replace("//", "/") }
   if @is_apache { seen.remove(0) }
-  @rules.first_where(
+  rule = try @rules.first_where(
     rule => (rule.path?.is_found_in(seen) else true) and (rule.asked?.is_found_in(asked) else true)
-  )?.answer
+  )
+  if rule.answer is :redirect(to) and to.contains(group_mark) {
+    group = rule.asked?.groups_in(asked)?.first() else panic("nothing was captured")
+    return :redirect(to.replace(group_mark, group.utf8_lossy()))
+  }
+
+  rule.answer
 }
 
 fn Server.file_of(self, page: Str) -> Text {
@@ -110,6 +120,7 @@ fn Server.file_of(self, page: Str) -> Text {
 
 // Unless a backslash comes first, $ and % begin a variable or a part of the match.
 fn apache_target(written: Str) -> Text {
+  if written.strip_suffix("/%1") is some(start) { return "{apache_target(start)}/{group_mark}" }
   if written.replace(`\%`, "").bytes.any(c => c is '%' | '$' | '\\') {
     panic("Apache would expand this target")
   }

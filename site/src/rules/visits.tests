@@ -3,9 +3,9 @@
 import random
 import ./address
 import ./formats { Format }
-import ./helpers { draw_site, site_of }
+import ./helpers { draw_site, pick, section_forward, site_of }
 import ./server { Hosting, Server }
-import ./site { Site }
+import ./site { Refusal, Site }
 import ./survey { Survey }
 
 fn serve(site: Site, format: Format, hosting: Hosting, ends_in_slash: Bool = false) -> Server {
@@ -30,9 +30,15 @@ fn promised(site: Site, start: Text) -> List<Text> {
   stops[1..] + [outcome]
 }
 
-// Another website's address has to be exactly as it was given.
+// A whole section of another website, to which the rest of an address goes as the visitor spelled
+// it.
+const shop = "https://shop.example/%C3%A9/"
+
+// Any other website's address has to be exactly as it was given.
 fn is_same_stop(a: Str, b: Str) -> Bool {
-  a == b or (a.starts_with("/") and server.parts_of(a) == server.parts_of(b))
+  a == b
+    or (a.starts_with("/") and server.parts_of(a) == server.parts_of(b))
+    or (a.starts_with(shop) and a.bytes.percent_decode() == b.bytes.percent_decode())
 }
 
 const printable = ascii_set_where(c => c is '!'..='~')
@@ -94,6 +100,68 @@ test "a server sends each visitor where the register does" (
   for format in [Format.apache, :nginx] {
     expect wrong_visits(site, serve(site, format, hosting, ends_in_slash), visited) == []
   }
+}
+
+// Each has some addresses, and then the rests that visitors add to them.
+const nested_families: List<(Text, Text)> = [
+  ("/ /a /ab /a/a /a/b /b /b/a /b/b /c/a", "a b/a index.html z/z"),
+  (
+    "/a /a/a/b /a/index.html /a.b /axb/a /b /b/a%20b /index.php",
+    "a%2Fb a%20b a%2520b a%3Fb a%23b %0Aa",
+  ),
+  ("/é%2C+ /é%2C+/~ /%28a%29 /%28a%29/é /a%241 /a%2Fb /a/b /a", "é %FF %251 %241 a%2Cb+ %22%5C"),
+]
+
+test "with section forwards, a server sends every address where the register does, listed or not" (
+  seed: u32,
+  hosting: Hosting,
+  ends_in_slash: Bool,
+) {
+  set_time_limit(120s)
+  (listed, rests) = nested_families[each(0..nested_families.size)]
+  paths = listed.words().list().map(word => "{word}")
+  var rng = random.new(seed)
+  var site = draw_site(edit rng, paths)
+  sections = paths.filter(path => path != "/")
+  for _ in 0..6 {
+    to = pick(edit rng, paths + sections.map(path => "{path}/*") + ["{shop}*", helpers.other_site])
+    site.add_section(section_forward("{pick(edit rng, sections)}/*", to)) catch Refusal(_) {
+      continue
+    }
+  }
+
+  // As above, a server is free to take a %2F that no section forward covers for a slash.
+  known = survey.known_addresses(site) + site.retired.keys()
+  beneath = site.forwards.sections.keys()
+    .flat_map(section => rests.words().list().map(rest => "{section}{rest}"))
+  visited = (paths + beneath).filter(path => {
+    end = site.forwards.destination(path)
+    known.has(end) or not end.contains("%2F") or not known.has(end.replace("%2F", "/"))
+  })
+
+  for format in [Format.apache, :nginx] {
+    expect wrong_visits(site, serve(site, format, hosting, ends_in_slash), visited) == []
+  }
+}
+
+test "a renamed section's rule passes escapes on, and leaves a retired address gone" (
+  hosting: Hosting,
+) {
+  site = helpers.renamed_news()
+  host = serve(site, each(Format.apache, Format.nginx), hosting)
+  expect host.visit("/news/my%20file.pdf") == ["/stories/my%20file.pdf", "404"]
+  expect host.visit("/news/a") == ["/stories/a", "200 /stories/a"]
+  expect host.visit("/news/old") == ["410"]
+  expect host.visit("/news/") == ["/stories", "200 /stories"]
+}
+
+test "a section forward doesn't hide the live page at the section's own address" (
+  hosting: Hosting,
+) {
+  format = each(Format.apache, Format.nginx)
+  expect visit(format, hosting, "/events", "/events/* /events", "/events/fair")
+    == "/events 200 /events"
+  expect visit(format, hosting, "/events", "/events/* /events", "/events//") == "200 /events"
 }
 
 test "no sign in an address has a meaning of its own to a server" (text: Text, hosting: Hosting) {
