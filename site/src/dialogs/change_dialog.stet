@@ -100,6 +100,11 @@ view Effects(impact: Impact) {
   <ForwardList class="repointed" title="Forwards that change" forwards={impact.repointed}/>
   <ForwardList class="removed" title="Forwards that go" forwards={impact.removed}/>
   <ForwardList
+    class="taken-over"
+    title="Where section forwards take over"
+    forwards={impact.taken_over}
+  />
+  <ForwardList
     class="printed"
     title="Printed links that end somewhere new"
     forwards={impact.printed}

@@ -36,10 +36,15 @@ pub view ForwardDialog(path: Str) {
 pub view RemoveForwardsDialog(paths: [Text]) {
   live counted = paths.size.with_noun("forward", "forwards")
   live proposal = Proposal { change: :remove_forwards(paths), summary: "Removed {@counted}." }
+  live proviso = if register.site.forwards.sections.is_empty() {
+    ""
+  } else {
+    ", unless a section forward takes over"
+  }
 
   <ChangeDialog
     title="Remove {@counted}"
-    intro="Anyone who still has one of these addresses will find no page there."
+    intro="Anyone who still has one of these addresses will find no page there{@proviso}."
     accept="Remove"
     draft={:ready(@proposal)}
   ></ChangeDialog>

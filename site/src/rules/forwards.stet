@@ -1,5 +1,5 @@
 // The forwarding list, which can never hold a loop.
-import ./section_forwards { SectionForward, Target, deepest, lies_beneath, sent_on }
+import ./section_forwards { SectionForward, Target, deepest, lies_beneath, pattern, sent_on }
 import ./section_loops
 import ./walks { Rules, after, ends_within }
 
@@ -72,6 +72,13 @@ pub spec fn Forwards.passes(self, start: Text, stop: Text) -> Bool {
 }
 
 pub fn Forwards.count(self) -> Int { @targets.size + @sections.size }
+
+// Every forward as it's written, such as "/old/*" with "/new/*" for a section forward.
+pub fn Forwards.written(self) -> Map<Text, Text> {
+  var all = copy @targets
+  for section, target in @sections { all[pattern(section)] = target.written() }
+  all
+}
 
 pub fn Forwards.hop(self, address: Text) -> Text? {
   claim result == @next(address)

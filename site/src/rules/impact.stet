@@ -7,6 +7,8 @@ pub data Impact {
   added: List<Forward> = [],
   repointed: List<Forward> = [],
   removed: List<Forward> = [],
+  // Each forward that's removed, with where a section forward sends its visitors instead.
+  taken_over: List<Forward> = [],
   // Each printed link that ends somewhere new, with where that is.
   printed: List<Forward> = [],
   new_dead_ends: List<Text> = [],
@@ -14,8 +16,9 @@ pub data Impact {
 
 pub fn Impact.new(before: Site, after: Site) -> Impact {
   var impact = Impact {}
-  for forward in sorted_forwards(after) {
-    match before.forwards.targets.get(forward.from) {
+  (earlier, later) = (before.forwards.written(), after.forwards.written())
+  for forward in sorted_forwards(later) {
+    match earlier.get(forward.from) {
       none => impact.added.push(forward)
       some(was) => if was != forward.to { impact.repointed.push(forward) }
     }
@@ -26,14 +29,14 @@ pub fn Impact.new(before: Site, after: Site) -> Impact {
     if to != before.forwards.destination(from) { impact.printed.push(Forward { from, to }) }
   }
 
-  impact.removed = sorted_forwards(before).filter(it => not after.forwards.targets.has(it.from))
+  impact.removed = sorted_forwards(earlier).filter(it => not later.has(it.from))
+  impact.taken_over =
+    impact.removed.filter_map(it => after.forwards.hop(it.from).map(to => Forward { ..it, to }))
   known = Set.of(Survey(before).dead_ends)
   impact.new_dead_ends = Survey(after).dead_ends.filter(end => not known.has(end))
   impact
 }
 
-fn sorted_forwards(site: Site) -> List<Forward> {
-  site.forwards.targets.keys()
-    .sorted()
-    .map(from => Forward { from, to: site.forwards.targets[from] })
+fn sorted_forwards(targets: Map<Text, Text>) -> List<Forward> {
+  targets.keys().sorted().map(from => Forward { from, to: targets[from] })
 }

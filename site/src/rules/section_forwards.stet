@@ -121,6 +121,8 @@ pub fn deepest_first(sections: Map<Text, Target>) -> List<SectionForward> {
 // A section forward goes by a pattern such as "/old/*", which is no address's spelling.
 pub fn pattern(section: Str) -> Text { "{section}*" }
 
+pub fn is_section_pattern(text: Str) -> Bool { text.starts_with("/") and text.ends_with("*") }
+
 pub fn Target.written(self) -> Text {
   if @keeps_rest { pattern(@address) } else { @address }
 }

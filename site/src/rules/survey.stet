@@ -1,5 +1,6 @@
 // Works out where every known address leads, and what leads to each page.
 import ./changes { Link }
+import ./section_forwards { is_section_pattern, pattern }
 import ./site { Site, is_outside }
 
 pub table Outcome | label: Str {
@@ -9,31 +10,38 @@ pub table Outcome | label: Str {
   broken          | "Leads nowhere"
 }
 
-pub data Route { start: Text, end: Text, hops: Int, outcome: Outcome }
+// `section` is that of the section forward that makes the first hop, if one does.
+pub data Route { start: Text, end: Text, hops: Int, outcome: Outcome, section: Text? }
 
 // Everything that sends visitors to one final address, whether directly or through forwards.
+// `forwards` has each known address that's sent there, and each section forward's pattern.
 pub data Inbound { forwards: List<Text> = [], links: List<Link> = [], printed: List<Text> = [] }
 
 pub type Survey {
-  // One for each page, and for each address on this site that a forward, a link or print names.
+  // One for each page, and for each address on this site that a forward, a link or print
+  // names or leads to.
   pub readonly routes: List<Route>,
   // The addresses where visitors are left with no page, starting with the most urgent.
   pub readonly dead_ends: List<Text>,
   inbound: Map<Text, Inbound>,
 }
 
+// A section forward's pattern may end at another pattern, which is no dead end.
 pub fn route(site: Site, start: Text) -> Route {
   stops = site.forwards.journey(start)
   hops = stops.size - 1
   outcome: Outcome = match hops {
-    _ if not site.arrives(start) => :broken
+    _ if not site.arrives(start) and not is_section_pattern(stops[hops]) => :broken
     0 => :live
     1 => :forwarded
     else => :chained
   }
 
-  Route { start, end: stops[hops], hops, outcome }
+  Route { start, end: stops[hops], hops, outcome, section: site.forwards.sending_section(start) }
 }
+
+// Only an address's own forward can be shortened, even if its chain leads nowhere.
+pub fn Route.can_shorten(self) -> Bool { @hops > 1 and @section is none }
 
 pub fn links(site: Site) -> List<Link> {
   site.pages.keys()
@@ -42,18 +50,20 @@ pub fn links(site: Site) -> List<Link> {
 }
 
 pub fn Survey.new(site: Site) -> Survey {
-  inbound = gather_inbound(site)
+  routes = known_addresses(site).map(start => route(site, start))
+  inbound = gather_inbound(site, routes)
   var dead_ends = inbound.keys().filter(end => not site.arrives(end)).sorted()
   dead_ends.sort_by(
     end => (-inbound[end].printed.size, -inbound[end].links.size, -inbound[end].forwards.size)
   )
-  Survey { routes: known_addresses(site).map(start => route(site, start)), dead_ends, inbound }
+  Survey { routes, dead_ends, inbound }
 }
 
 pub fn Survey.inbound_to(self, end: Str) -> Inbound { @inbound.get(end) else Inbound {} }
 
-// The forwards that can be shortened, including those whose chain leads nowhere.
-pub fn Survey.chains(self) -> List<Text> { @routes.filter(it => it.hops > 1).map(it => it.start) }
+pub fn Survey.chains(self) -> List<Text> {
+  @routes.filter(it => it.can_shorten()).map(it => it.start)
+}
 
 pub fn Inbound.summary(self) -> Text {
   var parts = List<Text>()
@@ -70,12 +80,25 @@ pub fn known_addresses(site: Site) -> List<Text> {
   var known = Set.of(site.pages.keys() + site.forwards.targets.keys() + site.printed.keys())
   known.extend(site.forwards.targets.values())
   for _, page in site.pages { known.extend(page.links) }
+  for _, target in site.forwards.sections {
+    if not target.keeps_rest { known.add(target.address) }
+  }
+
+  for start in known.filter(it => site.forwards.sending_section(it) is not none) {
+    known.extend(site.forwards.journey(start))
+  }
+
   known.into_list().filter(address => not is_outside(address)).sorted()
 }
 
-fn gather_inbound(site: Site) -> Map<Text, Inbound> {
+fn gather_inbound(site: Site, routes: [Route]) -> Map<Text, Inbound> {
+  var forwarded = routes.filter_map(it => if it.hops > 0 { some(it.start) } else { none })
+  for section, target in site.forwards.sections {
+    if not target.keeps_rest { forwarded.push(pattern(section)) }
+  }
+
   var inbound = Map<Text, Inbound>()
-  for from in site.forwards.targets.keys().sorted() {
+  for from in forwarded {
     inbound.get_or_insert(site.forwards.destination(from), Inbound {}).forwards.push(from)
   }
 

@@ -39,3 +39,17 @@ test "the live routes are just the site's pages, before and after its links are 
     expect live_routes.map(it => it.start) == site.pages.keys().sorted()
   }
 }
+
+test "links follow section forwards, whose single targets can be dead ends" {
+  site = site_of(
+    pages: "/home\n/new/a",
+    redirects: "/go /old/a\n/new/b /home\n/old/* /new/*\n/sale/* /lost",
+    links: "/home /old/b\n/home /old/c",
+  )
+  expect Survey(site).routes.map(it => "{it.start} {it.hops} {it.outcome.name}") == [
+    "/go 2 chained", "/home 0 live", "/lost 0 broken", "/new/a 0 live", "/new/b 1 forwarded",
+    "/new/c 0 broken", "/old/a 1 forwarded", "/old/b 2 chained", "/old/c 1 broken",
+  ]
+  expect Survey(site).dead_ends == ["/new/c", "/lost"] and Survey(site).chains() == ["/go"]
+  expect Survey(site).inbound_to("/lost").forwards == ["/sale/*"]
+}

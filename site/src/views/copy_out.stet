@@ -28,7 +28,7 @@ pub view CopyOut() {
     <hgroup>
       <h1>"Copy out"</h1>
       <p>
-        "The forwarding list has {register.site.forwards.targets.size.with_noun("forward", "forwards")}. It takes the place of the redirects that were registered."
+        "The forwarding list has {register.site.forwards.count().with_noun("forward", "forwards")}. It takes the place of the redirects that were registered."
       </p>
     </hgroup>
     <button on.click={Files.download(File([@list], @format.file_name))}>

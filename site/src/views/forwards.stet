@@ -12,7 +12,7 @@ data Row { from: Text, to: Text, end: Text, hops: Int, outcome: survey.Outcome }
 pub Row is fields.Fields
 
 pub view Forwards() {
-  live rows = register.site.forwards.targets.map((from, to) => row_for(from, to))
+  live rows = register.site.forwards.written().map((from, to) => row_for(from, to))
   live columns = [
     column("from", "Old address"),
     column("to", "Forwards to"),
@@ -23,7 +23,7 @@ pub view Forwards() {
   live table =
     data_table.table(@rows, row => row.from, @columns, default_sort: "from", selectable: true)
   live chosen = @table.selected_rows().map(row => row.from)
-  live chosen_chains = @table.selected_rows().filter(row => row.hops > 1).map(row => row.from)
+  live chosen_chains = @chosen.filter(from => survey.route(register.site, from).can_shorten())
 
   task clear_ticks {
     restart on @rows

@@ -5,14 +5,19 @@ import extra/data_table
 import widgets/combobox
 import ../navigation
 import ../register
+import ../rules/section_forwards { is_section_pattern }
 import ../rules/suggest { Suggestion }
 import ../rules/survey { Outcome }
 
 const max_options = 8
 
-// Wherever an address is shown, it opens its own journey.
+// Wherever an address is shown, it opens its own journey. A section forward's pattern has none.
 pub view AddressLink(address: Str) {
-  <a class="address" href={navigation.trace_link(address)}>{address}</a>
+  if is_section_pattern(address) {
+    <span class="address">{address}</span>
+  } else {
+    <a class="address" href={navigation.trace_link(address)}>{address}</a>
+  }
 }
 
 pub view OutcomeLabel(outcome: Outcome) {

@@ -60,6 +60,11 @@ pub view QuickFixes(end: Str) {
 
 pub view Chains() {
   live starts = register.survey.chains()
+  live all_clear = if register.survey.routes.any(route => route.hops > 1) {
+    "Any chain that's left starts with a section forward, and can't be shortened."
+  } else {
+    "Every forward takes just one hop."
+  }
 
   <section class="to-do chains">
     <header class="row">
@@ -86,7 +91,7 @@ pub view Chains() {
         </li>
       }
     </ul>
-    <ListEnd total={@starts.size} all_clear="Every forward takes just one hop."/>
+    <ListEnd total={@starts.size} all_clear={@all_clear}/>
   </section>
 }
 

@@ -7,8 +7,9 @@ import widgets/dialog
 import ../navigation
 import ../register
 import ../rules/address
+import ../rules/section_forwards { is_section_pattern, pattern }
 import ../rules/site { is_outside }
-import ../rules/survey { Route }
+import ../rules/survey { Inbound, Route }
 import ./parts { AddressField, AddressLink, OutcomeLabel, PrintBadge }
 import ./trace_actions { TraceActions }
 
@@ -86,7 +87,7 @@ view Journey(route: Route) {
 }
 
 view Arrivals(route: Route) {
-  live inbound = register.survey.inbound_to(route.end)
+  live inbound = inbound_with(route)
 
   <section class="stack">
     <hgroup>
@@ -112,16 +113,23 @@ view ForwardTree(route: Route, forwards: [Text]) {
   live outline = trees.from_records(
     [route.end] + forwards,
     path => tree_item(path),
-    path => register.site.forwards.targets.get(path),
+    path => register.site.forwards.hop(path),
   )
   live tree = tree_view.tree(
     @outline,
     selected: route.start,
     selects_branches: true,
-    on.select: router.push(navigation.trace_link(value)),
+    on.select: if not is_section_pattern(value) { router.push(navigation.trace_link(value)) },
   )
 
   <tree_view.Rows tree={@tree} label="Forwards that end here" class="forward-tree"/>
+}
+
+// A section forward sends on addresses that nothing names, and the traced one may be among them.
+fn inbound_with(route: Route) -> Inbound {
+  known = register.survey.inbound_to(route.end)
+  passed = register.site.forwards.journey(route.start)[..route.hops]
+  Inbound { ..known, forwards: Set.of(known.forwards + passed).into_list() }
 }
 
 fn tree_item(path: Str) -> trees.Item {
@@ -146,6 +154,10 @@ fn verdict(route: Route) -> Text {
 fn describe_stop(stop: Str) -> Text {
   site = register.site
   if site.forwards.targets.has(stop) { return "Forwards to" }
+  if site.forwards.sending_section(stop) is some(section) {
+    return "Forwards by {pattern(section)} to"
+  }
+
   if site.pages.get(stop) is some(page) {
     return if page.title.is_empty() { "A live page" } else { page.title }
   }

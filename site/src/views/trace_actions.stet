@@ -1,6 +1,7 @@
 // What can be done to the address that's being traced.
 import ../dialogs/jobs { Job }
 import ../register
+import ../rules/section_forwards { pattern }
 import ../rules/site { is_outside }
 import ../rules/survey { Route }
 import ./to_do { QuickFixes }
@@ -12,12 +13,15 @@ pub view TraceActions(route: Route) {
   <div class="stack">
     if route.outcome is :broken { <QuickFixes end={route.end}/> }
     <div class="row">
-      if route.hops > 1 {
+      if route.can_shorten() {
         <button class="primary" on.click={to_do.shorten([start])}>"Shorten to one hop"</button>
       }
       if route.outcome is :live {
         <JobButton label="Rename this page…" job={:rename(start)}/>
         <JobButton label="Retire this page…" job={:retire([start])}/>
+      } else if route.section is some(section) {
+        <JobButton label="Give it its own forward…" job={:forward(start)}/>
+        <JobButton label="Remove {pattern(section)}…" job={:remove_forwards([pattern(section)])}/>
       } else if route.hops > 0 {
         <JobButton label="Change this forward…" job={:forward(start)}/>
         <JobButton label="Remove it…" job={:remove_forwards([start])}/>
