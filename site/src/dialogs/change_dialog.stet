@@ -5,6 +5,7 @@ import ../register
 import ../rules/address
 import ../rules/changes { Change, Forward }
 import ../rules/impact { Impact }
+import ../rules/section_forwards { Target }
 import ../rules/site { Refusal, is_outside }
 import ./jobs
 
@@ -28,7 +29,23 @@ pub fn read_optional_address(typed: Str) -> Text? {
   found = address.parse(typed, register.site.domain)
     else fail Snag.mistake("“{typed.trim()}” isn't an address. One starts with / or https://.")
   if address.is_pattern(typed, found) { fail Snag.mistake(address.pattern_refusal) }
+  refuse_doubt(typed, found)
+  found
+}
 
+// Reads a section forward's target, which may be a whole section.
+pub fn read_target(typed: Str, prompt: Str) -> Target {
+  target = Target.read(typed, register.site.domain) else {
+    // If this doesn't say what's wrong, it's a pattern on another website.
+    _ = read_address(typed, prompt)
+    fail Snag.mistake(address.pattern_refusal)
+  }
+
+  refuse_doubt(typed, target.address)
+  target
+}
+
+fn refuse_doubt(typed: Str, found: Text) {
   // A known short link is no guess, and the change is refused with a better reason.
   if address.is_guess(typed, found) and not register.site.knows_link(found) {
     fail Snag.mistake(address.guess_refusal(typed))
@@ -37,8 +54,6 @@ pub fn read_optional_address(typed: Str) -> Text? {
   if address.has_ending(typed) and not is_outside(found) {
     fail Snag.mistake("Leave off the part from ? or #, since only paths are told apart.")
   }
-
-  found
 }
 
 pub fn draft_of(propose: fn() -> Proposal fails Snag) -> Draft {

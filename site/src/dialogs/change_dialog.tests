@@ -16,7 +16,7 @@ fn open_register(redirects: Str = "") -> BrowserTab {
 
 test "a pattern can't be forwarded, or be a page's new address" {
   (screen, button, fields) = each(
-    ("Forwards", "Add a forward…", [("Forward to", "/new"), ("Old address", "/old/*")]),
+    ("Forwards", "Add a forward…", [("Forward to", "/new"), ("Old address", "/old/*.html")]),
     ("Pages", "Rename a section…", [("Current address", "/new"), ("New address", "/news/*")]),
     ("Pages", "Rename a section…", [("Current address", "/new"), ("New address", "/news/:slug")]),
   )
@@ -56,6 +56,8 @@ test "every field that takes an address refuses a pattern on this site" {
   tab.click(button)
   if not earlier.is_empty() { tab.type(earlier, "/learn") }
   for pattern in ["/a/*", "/a*.html", " /a/:slug/b", "https://www.harbormuseum.example/*"] {
+    // This one starts a section forward.
+    if field == "Old address" and pattern == "/a/*" { continue }
     tab.type(field, pattern)
     expect tab.is_visible(pattern_refusal) and tab.is_disabled(css(".change button.primary"))
   }

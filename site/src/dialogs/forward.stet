@@ -1,7 +1,8 @@
 import ../register
 import ../rules/changes { Forward }
+import ../rules/section_forwards { SectionForward, pattern, read_section }
 import ../views/parts { AddressField }
-import ./change_dialog { ChangeDialog, Proposal, draft_of, read_address }
+import ./change_dialog { ChangeDialog, Proposal, draft_of, read_address, read_target }
 
 pub view ForwardDialog(path: Str) {
   var from: Text = path
@@ -10,7 +11,7 @@ pub view ForwardDialog(path: Str) {
 
   <ChangeDialog
     title="Forward an address"
-    intro="Send its visitors to a live page, or to another website."
+    intro="Send its visitors to a live page, or to another website. For a whole section, forward /old/* to /new/* or to one address."
     accept="Save forward"
     draft={@draft}
   >
@@ -51,7 +52,16 @@ pub view RemoveForwardsDialog(paths: [Text]) {
 }
 
 fn propose(typed_from: Str, typed_to: Str) -> Proposal {
+  prompt = "Choose where it should lead."
+  if read_section(typed_from, register.site.domain) is some(section) {
+    target = read_target(typed_to, prompt)
+    return Proposal {
+      change: :forward_section(SectionForward { section, target }),
+      summary: "Forwarded {pattern(section)} to {target.written()}.",
+    }
+  }
+
   from = read_address(typed_from, "Give the old address.")
-  to = read_address(typed_to, "Choose where it should lead.")
+  to = read_address(typed_to, prompt)
   Proposal { change: :forward([Forward { from, to }]), summary: "Forwarded {from} to {to}." }
 }

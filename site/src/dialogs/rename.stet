@@ -1,5 +1,6 @@
 import ../register
 import ../rules/changes
+import ../rules/section_forwards { SectionForward }
 import ../rules/sections
 import ../rules/site
 import ../views/parts { AddressField }
@@ -9,8 +10,9 @@ pub view RenameDialog(section: Str) {
   var from: Text = section
   var to = ""
   var moves_subpages = true
+  var forwards_rest = false
   live choices = sections.all_paths(register.page_paths)
-  live draft = draft_of(() => propose(@from, @to, @moves_subpages))
+  live draft = draft_of(() => propose(@from, @to, @moves_subpages, @forwards_rest))
 
   <ChangeDialog
     title="Rename a section or page"
@@ -43,10 +45,13 @@ pub view RenameDialog(section: Str) {
     <label>
       <input type="checkbox" checked={edit @moves_subpages}/>"Move the pages beneath it too"
     </label>
+    <label>
+      <input type="checkbox" checked={edit @forwards_rest}/>"Forward everything else beneath it too"
+    </label>
   </ChangeDialog>
 }
 
-fn propose(typed_from: Str, typed_to: Str, moves_subpages: Bool) -> Proposal {
+fn propose(typed_from: Str, typed_to: Str, moves_subpages: Bool, forwards_rest: Bool) -> Proposal {
   from = read_address(typed_from, "Choose what to rename.")
   to = read_address(typed_to, "Give it a new address.")
   if to == from { fail Snag.unfinished("Give it a different address.") }
@@ -55,7 +60,11 @@ fn propose(typed_from: Str, typed_to: Str, moves_subpages: Bool) -> Proposal {
     .filter(move => moves_subpages or move.from == from)
   if moves.is_empty() { fail Snag.mistake("There's no page to move at {from}.") }
   Proposal {
-    change: :move(moves),
+    change: if forwards_rest {
+      :move_section(moves, SectionForward.between(from, to))
+    } else {
+      :move(moves)
+    },
     summary: "Moved {moves.size.with_noun("page", "pages")} from {from} to {to}.",
   }
 }

@@ -275,7 +275,7 @@ fn add_redirect(edit site: Site, pasted: Line) -> Text? {
   var caveat: Text? = none
   if read_section(from.written, site.domain) is some(section) {
     target = Target.read(to.written, site.domain) else fail Unreadable { why: pattern_remark }
-    if target.keeps_rest or not site.knows_link(to.path) { refuse_guess(to) }
+    if not site.knows_link(target.address) { refuse_guess(to) }
     add_section(edit site, SectionForward { section, target })
     caveat = lost_ending(to, target.written())
   } else {
@@ -308,12 +308,11 @@ fn add_section(edit site: Site, new: SectionForward) {
 // needs no reason.
 fn cover_beneath(edit site: Site, from: Str, to: Str) -> Text? {
   if from.has('.') { return "" }
-  target = Target { address: address.with_final_slash(to), keeps_rest: true }
-  if Target.read(target.written(), site.domain) != target {
+  new = SectionForward.between(from, to)
+  if Target.read(new.target.written(), site.domain) != new.target {
     return "The rest of an address can't go after {to}."
   }
 
-  new = SectionForward { section: address.with_final_slash(from), target }
   add_section(edit site, new) catch Refusal(refusal) { return refusal.message() }
   none
 }

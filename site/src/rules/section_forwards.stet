@@ -33,6 +33,12 @@ pub fn Target.read(typed: Str, domain: Str) -> Target? {
   Target { address: with_final_slash(found), keeps_rest: true }
 }
 
+// Sends everything beneath one address to the same place beneath another.
+pub fn SectionForward.between(from: Str, to: Str) -> SectionForward {
+  target = Target { address: with_final_slash(to), keeps_rest: true }
+  SectionForward { section: with_final_slash(from), target }
+}
+
 pub fn is_well_spelled(section: Str, target: Target, domain: Str) -> Bool {
   read_section(pattern(section), domain) == section
     and if target.keeps_rest {
