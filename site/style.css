@@ -223,4 +223,5 @@ dialog.change {
 .remarks li b { font-weight: 400; color: var(--warning) }
 
 main > .alert, .all-clear { max-width: none }
+.link-loops ul { max-height: 9rem; overflow: auto; list-style: none; margin: 0; padding: 0 }
 .copy-out { --code-max-height: 24rem }

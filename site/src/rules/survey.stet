@@ -17,6 +17,9 @@ pub data Route { start: Text, end: Text, hops: Int, outcome: Outcome, section: T
 // `forwards` has each known address that's sent there, and each section forward's pattern.
 pub data Inbound { forwards: List<Text> = [], links: List<Link> = [], printed: List<Text> = [] }
 
+// A printed target whose journey ends at its own short link, which leads back to it.
+pub data LinkLoop { target: Text, short_link: Text }
+
 pub type Survey {
   // One for each page, and for each address on this site that a forward, a link or print
   // names or leads to.
@@ -47,6 +50,16 @@ pub fn links(site: Site) -> List<Link> {
   site.pages.keys()
     .sorted()
     .flat_map(page => site.pages[page].links.map(target => Link { page, target }))
+}
+
+pub fn link_loops(site: Site) -> List<LinkLoop> {
+  site.short_links.keys()
+    .sorted()
+    .flat_map(
+      short_link => site.short_links[short_link]
+        .filter(target => site.ends_at_link(target, short_link))
+        .map(target => LinkLoop { target, short_link })
+    )
 }
 
 pub fn Survey.new(site: Site) -> Survey {

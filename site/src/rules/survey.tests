@@ -53,3 +53,12 @@ test "links follow section forwards, whose single targets can be dead ends" {
   expect Survey(site).dead_ends == ["/new/c", "/lost"] and Survey(site).chains() == ["/go"]
   expect Survey(site).inbound_to("/lost").forwards == ["/sale/*"]
 }
+
+test "a target loops just if its journey ends at its own short link, by whatever forwards" {
+  site = site_of(
+    redirects: "/a /s/a\n/s/* http://www.bit.ly/*\n/b https://bit.ly/a",
+    printed: "bit.ly/a /live\nbit.ly/a /a\nbit.ly/b /b\nbit.ly/c /s/c",
+  )
+  expect link_loops(site).map(it => "{it.target} {it.short_link}")
+    == ["/a bit.ly/a", "/s/c bit.ly/c"]
+}

@@ -7,6 +7,7 @@ import ../navigation
 import ../register
 import ../rules/formats { Format }
 import ./backup { Backup }
+import ./parts { LinkLoops }
 
 var format = Format.csv
 var ends_in_slash = false
@@ -38,6 +39,7 @@ pub view CopyOut() {
       <Icon name={icons.clipboard_copy}/>"Copy the list"
     </button>
   </header>
+  <LinkLoops/>
   <Readiness/>
   <tabs.Tabs
     id="formats"

@@ -3,7 +3,7 @@ import ../navigation
 import ../register
 import ../rules/survey { Outcome }
 import ./address_map { AddressMap }
-import ./parts { OutcomeLabel }
+import ./parts { LinkLoops, OutcomeLabel }
 import ./to_do { Chains, DeadEnds }
 
 pub view Overview() {
@@ -22,6 +22,7 @@ pub view Overview() {
       <a class="button primary" href={navigation.link_to(:paste)}>"Start with your own site"</a>
     }
   </header>
+  <LinkLoops/>
   <dl class="stats">
     for outcome in Outcome.all {
       <div>

@@ -1,4 +1,5 @@
 import test_tabs { css, open_tab }
+import ../dialogs/helpers { paste_register }
 
 with test_tabs
 
@@ -22,4 +23,29 @@ test "the map has a dot for each address, which opens its journey" {
   expect tab.count(css(".address-map li:first-child .dot.is-live")) == 6
   tab.click("/education: Chain")
   expect tab.texts(css(".journey a")) == ["/education", "/schools", "/learn/school-visits"]
+}
+
+test "a target that loops through its own short link is warned of until it's forwarded elsewhere" {
+  set_time_limit(120s)
+  redirects = "/fair https://bit.ly/fair"
+  tab = paste_register(
+    pages: "/visit",
+    redirects: redirects,
+    printed: "bit.ly/fair /fair Bus",
+    remarks: 1,
+  )
+  for view_name in ["overview", "copy_out"] {
+    tab.visit("/?view={view_name}")
+    tab.reload()
+    expect tab.texts(css(".link-loops li"))
+      == ["/fair loops through bit.ly/fair, its own short link. Forward it somewhere else."]
+  }
+
+  for button in ["/fair", "Change this forward…"] { tab.click(button) }
+  tab.type("Forward to", "/visit")
+  tab.click("Save forward")
+  for view_name in ["overview", "copy_out"] {
+    tab.visit("/?view={view_name}")
+    expect tab.count(css(".link-loops")) == 0
+  }
 }

@@ -20,6 +20,22 @@ pub view AddressLink(address: Str) {
   }
 }
 
+pub view LinkLoops() {
+  live loops = survey.link_loops(register.site)
+
+  if @loops.is_empty() { return }
+  <div class="alert danger link-loops">
+    <ul>
+      for it in @loops key (it.short_link, it.target) {
+        <li>
+          <AddressLink address={it.target}/>
+          " loops through {it.short_link}, its own short link. Forward it somewhere else."
+        </li>
+      }
+    </ul>
+  </div>
+}
+
 pub view OutcomeLabel(outcome: Outcome) {
   <span class="outcome is-{outcome.name}">{outcome.label}</span>
 }
