@@ -4,7 +4,10 @@ import ./address
 import ./forwards { untouched_journeys }
 import ./promises
 import ./section_forwards { SectionForward }
-import ./site { Refusal, Site, avoids_short_links, keeps_short_links }
+import ./site {
+  Refusal, Site, avoids_short_links, is_ordinary_edit, keeps_forwards, keeps_sections,
+  keeps_short_links,
+}
 
 pub data Forward { from: Text, to: Text }
 pub data Link { page: Text, target: Text }
@@ -82,11 +85,21 @@ pub fn apply(before: Site, change: Change) -> Site {
   }
 
   claim if succeeds and not change.involves_sections(before) {
-    avoids_short_links(before, result)
-      and identical(result.forwards.sections, before.forwards.sections)
+    avoids_short_links(before, result) and keeps_sections(before, result)
   }
 
   claim if succeeds { keeps_short_links(before, result) }
+
+  // A section forward stays as it is until it's removed.
+  claim if succeeds {
+    every section, target in result.forwards.sections {
+      before.forwards.sections.get(section) == target or not before.forwards.sections.has(section)
+    }
+  }
+
+  claim if succeeds and change is not :remove_forwards(_) {
+    every section, _ in before.forwards.sections { result.forwards.sections.has(section) }
+  }
 
   // No page goes, comes or is retitled unless the editor chose it.
   claim if succeeds {
@@ -177,7 +190,7 @@ fn move_pages(edit site: Site, moves: [Forward]) {
 
   claim every path, _ in site.pages { (old site.pages).has(path) or moves.any(it => it.to == path) }
   claim keeps_working(old site, site) and identical(site.printed, old site.printed)
-  claim avoids_short_links(old site, site)
+  claim is_ordinary_edit(old site, site)
 
   // One new address may forward to another, and would seem to be taken once a page had moved there.
   for i, move in moves {
@@ -257,12 +270,12 @@ fn retire(edit site: Site, retirements: [Retirement]) {
   }
 
   claim every path, _ in site.pages { (old site.pages).has(path) }
-  claim honors_print(old site, site) and avoids_short_links(old site, site)
+  claim honors_print(old site, site) and is_ordinary_edit(old site, site)
   claim if promises.can_retire(old site, retirements) { succeeds }
   claim if succeeds { promises.has_retired(old site, site, retirements) }
 
   for i, retirement in retirements {
-    invariant promises.ends_alike(old site, site) and identical(site.printed, old site.printed)
+    invariant keeps_forwards(old site, site) and identical(site.printed, old site.printed)
     invariant every path: Text {
       site.pages.has(path)
         == ((old site.pages).has(path)
@@ -280,7 +293,7 @@ fn retire(edit site: Site, retirements: [Retirement]) {
 
   spec deleted = site
   for i, retirement in retirements {
-    invariant identical(site.retired, deleted.retired) and avoids_short_links(old site, site)
+    invariant identical(site.retired, deleted.retired) and is_ordinary_edit(old site, site)
     invariant every path: Text {
       site.pages.has(path)
         == (deleted.pages.has(path) and not retirements[..i].any(it => it.page == path))
@@ -297,14 +310,15 @@ fn retire(edit site: Site, retirements: [Retirement]) {
 fn point_forwards(edit site: Site, forwards: [Forward]) {
   claim identical(site.pages, old site.pages)
   claim keeps_working(old site, site) and identical(site.printed, old site.printed)
-  claim avoids_short_links(old site, site)
+  claim is_ordinary_edit(old site, site)
   claim if promises.can_forward(old site, forwards) {
     succeeds and promises.has_forwarded(old site, site, forwards)
   }
 
   for i, forward in forwards {
+    invariant is_ordinary_edit(old site, site)
     invariant every path: Text {
-      site.forwards.targets.get(path) == (old site.forwards.targets).get(path)
+      site.forwards.next(path) == (old site.forwards).next(path)
         or forwards[..i].any(it => it.from == path)
     }
 

@@ -12,6 +12,7 @@ pub type Forwards {
   pub readonly gone: Set<Text> = Set(),
   max_hops: ProofOnly<Hops>,
 }
+  claim every from, _ in @targets { not @gone.has(from) }
   claim @max_hops.count >= 0
   claim every start: Text {
     ends_within(

@@ -7,7 +7,7 @@ import ./paste_promises {
 }
 import ./section_forwards { SectionForward, Target, read_section }
 import ./section_samples { all_samples }
-import ./site { Refusal, Site, avoids_short_links, is_outside, is_path, keeps_ends }
+import ./site { Refusal, Site, avoids_short_links, is_outside, is_path, keeps_ends, keeps_sections }
 
 // The lists are read in this order, so that a live page wins over a redirect that would hide it.
 pub table Kind | title: Str            | addresses_before_label: Size? {
@@ -77,7 +77,7 @@ pub fn Lists.guess_domain(self) -> Text? {
 pub fn read(take site: Site, lists: Lists) -> Reading {
   claim takes_nothing_away(old site, result.site)
   claim keeps_ends(old site, result.site)
-  claim if result.site.has_no_sections() { avoids_short_links(old site, result.site) }
+  claim if keeps_sections(old site, result.site) { avoids_short_links(old site, result.site) }
   claim learns_short_links(old site, result.site, lists.rows(:printed, old site.domain))
 
   // Each new page is from a row of Pages whose status doesn't say that it has moved or is missing.
@@ -105,6 +105,8 @@ pub fn read(take site: Site, lists: Lists) -> Reading {
   var remarks = List<Remark>()
   for i, kind in Kind.all {
     invariant i > 0 or identical(site, old site)
+    invariant takes_nothing_away(old site, site) and only_extends(old site, site)
+    invariant if keeps_sections(old site, site) { avoids_short_links(old site, site) }
     invariant if i < Kind.all.size {
       identical(site.short_links, old site.short_links)
     } else {
@@ -159,14 +161,19 @@ fn Lists.rows(self, kind: Kind, domain: Str) -> List<Line> {
 fn add_rows(edit site: Site, kind: Kind, rows: [Line]) -> List<Remark> {
   claim takes_nothing_away(old site, site) and keeps_ends(old site, site)
   claim only_extends(old site, site)
-  claim if site.has_no_sections() { avoids_short_links(old site, site) }
+  claim if keeps_sections(old site, site) { avoids_short_links(old site, site) }
   claim identical(site.short_links, old site.short_links)
   claim adds_only(old site, site, kind, rows)
   claim every row in rows { has_taken(old site, site, kind, row) }
   claim every row in rows { kind is not :printed or protects_target(site, row) }
 
   var remarks = List<Remark>()
-  for row in rows {
+  for i, row in rows {
+    invariant takes_nothing_away(old site, site) and only_extends(old site, site)
+    invariant if keeps_sections(old site, site) { avoids_short_links(old site, site) }
+    invariant adds_only(old site, site, kind, rows)
+    invariant every done in rows[..i] { has_taken(old site, site, kind, done) }
+
     caveat = add_line(edit site, kind, row) catch e {
       message = match e {
         Refusal(refusal) => refusal.message()
@@ -196,7 +203,7 @@ fn add_rows(edit site: Site, kind: Kind, rows: [Line]) -> List<Remark> {
 fn add_line(edit site: Site, kind: Kind, pasted: Line) -> Text? {
   claim takes_nothing_away(old site, site) and keeps_ends(old site, site)
   claim only_extends(old site, site)
-  claim if site.has_no_sections() { avoids_short_links(old site, site) }
+  claim if keeps_sections(old site, site) { avoids_short_links(old site, site) }
   claim identical(site.short_links, old site.short_links)
   claim adds_only(old site, site, kind, [pasted])
   claim has_taken(old site, site, kind, pasted)
@@ -301,6 +308,10 @@ fn add_forward(edit site: Site, from: Text, to: line.Found) -> Text? {
 }
 
 fn add_section(edit site: Site, new: SectionForward) {
+  claim takes_nothing_away(old site, site) and keeps_ends(old site, site)
+  claim only_extends(old site, site)
+  claim identical(site, old site) or not keeps_sections(old site, site)
+
   if site.forwards.sections.get(new.section) != new.target { site.add_section(new) }
 }
 

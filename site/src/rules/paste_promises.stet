@@ -105,18 +105,21 @@ pub spec fn learns_short_links(was: Site, now: Site, rows: [Line]) -> Bool {
   }
 }
 
-// It's the same site, and a journey only goes further if its end has been given a forward.
+// It's the same site, whatever was sent on still is, and a journey only goes further if its end is.
 pub spec fn only_extends(was: Site, now: Site) -> Bool {
   now.domain == was.domain and every start: Text {
-    now.end_of(start) == was.end_of(start) or now.forwards.sends(was.end_of(start))
+    (now.forwards.sends(start) or not was.forwards.sends(start))
+      and (now.end_of(start) == was.end_of(start) or now.forwards.sends(was.end_of(start)))
   }
 }
 
-// Each new page or forward is from one of these rows, and nothing is newly retired.
+// Each new page or forward is from one of these rows, only Redirects adds section forwards, and
+// nothing is newly retired.
 pub spec fn adds_only(was: Site, now: Site, kind: Kind, rows: [Line]) -> Bool {
   (every path, _ in now.pages {
     was.pages.has(path) or (kind is :pages and any row in rows { gives_page(row, path) })
   })
+    and (kind is :redirects or identical(now.forwards.sections, was.forwards.sections))
     and (every path, _ in now.retired { was.retired.has(path) })
     and every from, to in now.forwards.targets {
       was.forwards.targets.has(from) or any row in rows {

@@ -162,6 +162,7 @@ fn Saved.rebuild(self) -> Site {
 
   var site = Site(@domain)
   for path, title in @retired {
+    invariant site.has_no_sections() and every other: Text { not site.forwards.targets.has(other) }
     invariant every other: Text {
       not site.pages.has(other)
         and site.retired.get(other) == if _rest.has(other) { none } else { @retired.get(other) }
@@ -172,6 +173,7 @@ fn Saved.rebuild(self) -> Site {
   }
 
   for path, page in @pages {
+    invariant site.has_no_sections() and every other: Text { not site.forwards.targets.has(other) }
     invariant every other: Text {
       if _rest.has(other) {
         not site.pages.has(other)
@@ -189,6 +191,7 @@ fn Saved.rebuild(self) -> Site {
   }
 
   for from, to in @forwards {
+    invariant site.has_no_sections()
     invariant every other: Text {
       site.forwards.targets.get(other) == if _rest.has(other) { none } else { @forwards.get(other) }
     }

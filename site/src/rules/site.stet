@@ -100,6 +100,26 @@ pub spec fn avoids_short_links(was: Site, now: Site) -> Bool {
   }
 }
 
+pub spec fn keeps_sections(was: Site, now: Site) -> Bool {
+  every section: Text {
+    now.forwards.sections.get(section) == was.forwards.sections.get(section)
+  }
+}
+
+// The section forwards are as they were, and no address is sent to a known short link.
+pub spec fn is_ordinary_edit(was: Site, now: Site) -> Bool {
+  identical(now.forwards.sections, was.forwards.sections) and avoids_short_links(was, now)
+}
+
+// Every forward is as it was, and so is the end of every journey.
+pub spec fn keeps_forwards(was: Site, now: Site) -> Bool {
+  identical(now.forwards.sections, was.forwards.sections) and every start: Text {
+    now.forwards.targets.get(start) == was.forwards.targets.get(start)
+      and now.forwards.next(start) == was.forwards.next(start)
+      and now.end_of(start) == was.end_of(start)
+  }
+}
+
 // A short link stays known for just as long as its target is in print.
 pub spec fn keeps_short_links(was: Site, now: Site) -> Bool {
   every name: Text, target: Text {
@@ -231,6 +251,12 @@ pub fn Site.refuse_covered(self, address: Text) {
 pub fn Site.add_page(edit self, address: Text, title: Str) {
   claim succeeds == (old self).can_add_page(address)
   claim if fails { identical(self, old self) } else { @pages.get(address)?.title == title }
+  claim keeps_forwards(old self, self)
+  claim every other: Text {
+    other == address
+      or (@pages.get(other) == (old @pages).get(other)
+        and @retired.get(other) == (old @retired).get(other))
+  }
 
   if is_outside(address) { fail Refusal.outside_site(address) }
   if @pages.has(address) { fail Refusal.already_a_page(address) }
@@ -242,6 +268,16 @@ pub fn Site.add_page(edit self, address: Text, title: Str) {
 }
 
 pub fn Site.set_links(edit self, address: Text, links: [Text]) {
+  claim succeeds == (old @pages).has(address)
+  claim every other: Text {
+    other == address or @pages.get(other) == (old @pages).get(other)
+  }
+
+  claim if @pages.get(address) is some(page) {
+    (old @pages).get(address)?.title == page.title
+      and every link: Text { page.links.has(link) == links.has(link) }
+  }
+
   edit page = @pages.get(address) else fail Refusal.not_a_page(address)
   page.links = Set.of(links).into_list()
 }
@@ -249,6 +285,10 @@ pub fn Site.set_links(edit self, address: Text, links: [Text]) {
 pub fn Site.mark_printed(edit self, address: Text, note: Str) {
   claim succeeds == is_path(address)
   claim if succeeds { @printed.has(address) }
+  claim if succeeds and not (old @printed).has(address) { @printed.get(address) == note }
+  claim every other: Text {
+    other == address or @printed.get(other) == (old @printed).get(other)
+  }
 
   if is_outside(address) { fail Refusal.outside_site(address) }
   @printed[address] = join_notes(@printed.get(address) else "", note)
@@ -318,11 +358,17 @@ fn still_in_print(links: Map<Text, List<Text>>, printed: Map<Text, Text>) -> Map
 
 // Records a forward as it is, even if it leads nowhere, since a real site's redirects may.
 pub fn Site.add_forward(edit self, from: Text, to: Text) {
+  claim is_ordinary_edit(old self, self)
   claim succeeds
     == ((old self).is_free(from)
       and (old self).end_of(to) != from
       and not (old self).leads_to_short_link(to))
   claim if fails { identical(self, old self) } else { @forwards.targets.get(from) == to }
+  claim forwards.edits_only(old @forwards, @forwards, from)
+  claim every other: Text {
+    other == from or @retired.get(other) == (old @retired).get(other)
+  }
+
   claim identical(@pages, old @pages) and identical(@printed, old @printed)
 
   if is_outside(from) { fail Refusal.outside_site(from) }
@@ -376,8 +422,10 @@ fn Site.refuse_section(self, new: SectionForward) {
 
 // Sends a dead end, or an existing forward, straight to the page that `to` leads to.
 pub fn Site.point_forward(edit self, from: Text, to: Text) {
+  claim is_ordinary_edit(old self, self)
   claim succeeds == (old self).can_forward(from, to)
   claim if succeeds { @forwards.targets.get(from) == (old self).end_of(to) }
+  claim forwards.edits_only(old @forwards, @forwards, from)
   claim if fails {
     identical(self, old self)
   } else {
@@ -405,6 +453,10 @@ pub fn Site.point_forward(edit self, from: Text, to: Text) {
 // takes over from one of them may lead through another.
 pub fn Site.remove_forwards(edit self, paths: [Text]) {
   claim if (old self).has_no_sections() {
+    @has_no_sections() and avoids_short_links(old self, self)
+  }
+
+  claim if (old self).has_no_sections() {
     succeeds or any path in paths { (old self).carries_print(path) }
   }
 
@@ -416,6 +468,15 @@ pub fn Site.remove_forwards(edit self, paths: [Text]) {
   for link, _ in @printed {
     end = rest.destination(link)
     if @arrives(link) and not @pages.has(end) and not is_outside(end) {
+      prove not forwards.is_untouched(@forwards, rest, link)
+      prove every stop: Text {
+        if @has_no_sections()
+            and @forwards.passes(link, stop)
+            and rest.next(stop) != @forwards.next(stop) {
+          paths.has(stop) and @carries_print(stop)
+        }
+      }
+
       fail Refusal.strands_printed(@first_removed(link, paths), link)
     }
   }
@@ -432,24 +493,44 @@ pub fn Site.remove_forwards(edit self, paths: [Text]) {
 
 // The section forwards are added again, which finds any loop that one makes as it takes over.
 fn without(all: Forwards, paths: [Text]) -> Forwards {
-  claim if all.sections.is_empty() { succeeds }
+  claim if succeeds { lacks_only(all, result, paths) }
   claim if succeeds {
-    lacks_only(all, result, paths) and identical(result.gone, all.gone)
+    every path: Text { result.gone.has(path) == all.gone.has(path) }
+  }
+
+  claim if all.sections.is_empty() {
+    succeeds and result.sections.is_empty() and stops_short(all, result)
   }
 
   var rest = copy all
   sections = rest.take_sections()
-  for path in paths {
+  proof forwards.untouched_journeys(all, rest)
+  for i, path in paths {
+    invariant rest.sections.is_empty() and lacks_only(all, rest, paths[..i])
+    invariant every other: Text { rest.gone.has(other) == all.gone.has(other) }
+    invariant if all.sections.is_empty() { stops_short(all, rest) }
+
     if rest.targets.has(path) { rest.remove(path) }
   }
 
+  spec ordinary = rest
   for kept in deepest_first(sections) {
+    invariant lacks_only(all, rest, paths) and identical(rest.gone, ordinary.gone)
+    invariant if all.sections.is_empty() { identical(rest, ordinary) }
+
     if paths.has(pattern(kept.section)) { continue }
     section_loops.refuse_clash(rest, kept)
     rest.add_section(kept)
   }
 
   rest
+}
+
+// Every journey ends where it did, or else at an address that has lost its forward.
+spec fn stops_short(was: Forwards, now: Forwards) -> Bool {
+  every start: Text {
+    now.end_of(start) == was.end_of(start) or was.targets.has(now.end_of(start))
+  }
 }
 
 // The first of these forwards that the link's journey takes.
@@ -484,6 +565,7 @@ pub fn Site.shorten(edit self, from: Text) {
 }
 
 pub fn Site.move_page(edit self, from: Text, to: Text) {
+  claim is_ordinary_edit(old self, self)
   claim succeeds == (old self).can_move(from, to)
   claim if fails { identical(self, old self) } else { reroutes(old self, self, from, to) }
   claim if succeeds { @pages.has(to) and @pages.get(to) == (old @pages).get(from) }
@@ -509,6 +591,7 @@ pub fn Site.move_page(edit self, from: Text, to: Text) {
 
 // Deletes a page, and sends its visitors to wherever `replacement` leads.
 pub fn Site.replace_page(edit self, address: Text, replacement: Text) {
+  claim is_ordinary_edit(old self, self)
   claim succeeds
     == ((old @pages).has(address)
       and (old self).works(replacement)
@@ -521,6 +604,7 @@ pub fn Site.replace_page(edit self, address: Text, replacement: Text) {
   }
 
   claim if succeeds { not @pages.has(address) }
+  claim identical(@retired, old @retired) and every other, _ in @pages { (old @pages).has(other) }
   claim every start: Text {
     if not (old self).works(start) { @end_of(start) == (old self).end_of(start) }
   }
@@ -545,6 +629,7 @@ pub fn Site.replace_page(edit self, address: Text, replacement: Text) {
 pub fn Site.delete_page(edit self, address: Text) {
   claim succeeds == ((old @pages).has(address) and not (old self).is_in_print(address))
   claim if fails { identical(self, old self) } else { not @pages.has(address) }
+  claim keeps_forwards(old self, self)
   claim every other, _ in @pages { (old @pages).has(other) }
   claim every other, page in old @pages { other == address or @pages.get(other) == page }
   claim identical(@printed, old @printed)
