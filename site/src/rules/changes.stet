@@ -251,7 +251,6 @@ fn combine(edit site: Site, pages: [Text], into: Text) {
 
   var links = copy (site.pages.get(into) else fail Refusal.not_a_page(into)).links
   for i, page in pages {
-    invariant promises.can_combine(old site, pages[..i], into)
     invariant promises.has_combined(old site, site, pages[..i], into)
 
     if page == into { continue }
@@ -293,7 +292,6 @@ fn retire(edit site: Site, retirements: [Retirement]) {
 
   spec deleted = site
   for i, retirement in retirements {
-    invariant identical(site.retired, deleted.retired) and is_ordinary_edit(old site, site)
     invariant every path: Text {
       site.pages.has(path)
         == (deleted.pages.has(path) and not retirements[..i].any(it => it.page == path))
@@ -316,7 +314,6 @@ fn point_forwards(edit site: Site, forwards: [Forward]) {
   }
 
   for i, forward in forwards {
-    invariant is_ordinary_edit(old site, site)
     invariant every path: Text {
       site.forwards.next(path) == (old site.forwards).next(path)
         or forwards[..i].any(it => it.from == path)

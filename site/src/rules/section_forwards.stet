@@ -77,8 +77,6 @@ pub fn deepest(sections: Map<Text, Target>, address: Str) -> Str? {
 
   if sections.is_empty() { return none }
   for i in reverse 0..address.size {
-    invariant every other, _ in sections { not lies_beneath(address, other) or other.size <= i }
-
     if address[i] == '/' and sections.has(address[..i + 1]) { return address[..i + 1] }
   }
 

@@ -48,14 +48,11 @@ fn led_into(forwards: Forwards, new: SectionForward) -> List<SectionForward> {
 
   var found: List<SectionForward> = [new], done = 0
   while done < found.size {
-    invariant 0 <= done <= found.size
-      and found.has(new)
-      and is_closed(forwards, found[..done], found)
+    // Whatever the first `done` of them lead into has been found.
+    invariant 0 <= done <= found.size and is_closed(forwards, found[..done], found)
 
-    spec earlier = found
     leading = copy found[done].target
     for section, target in forwards.sections {
-      invariant earlier.is_prefix_of(found)
       invariant every other, its in forwards.sections {
         if not _rest.has(other) and leading.leads_beneath(other) {
           found.has(SectionForward { section: other, target: its })
@@ -194,8 +191,6 @@ pub proof fn settling(
     first_hop(was, start, next)
     settling(was, now, new, next, laps, hops - 1, most - 1)
   } else if now.next(start) is some(next) {
-    prove was.end_of(start) == start
-    prove taken_on(was, new, start) == next
     settling(was, now, new, next, laps - 1, was.most_hops(), most - 1)
   }
 }

@@ -393,6 +393,7 @@ pub fn Site.add_section(edit self, new: SectionForward) {
 
 // Adds a section forward. A single target has to work, and the forward goes straight to its end.
 pub fn Site.point_section(edit self, new: SectionForward) {
+  claim if fails { identical(self, old self) } else { @forwards.sections.has(new.section) }
   claim keeps_ends(old self, self)
 
   if new.target.keeps_rest { return @add_section(new) }
@@ -516,7 +517,6 @@ fn without(all: Forwards, paths: [Text]) -> Forwards {
   spec ordinary = rest
   for kept in deepest_first(sections) {
     invariant lacks_only(all, rest, paths) and identical(rest.gone, ordinary.gone)
-    invariant if all.sections.is_empty() { identical(rest, ordinary) }
 
     if paths.has(pattern(kept.section)) { continue }
     section_loops.refuse_clash(rest, kept)
