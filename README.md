@@ -3,7 +3,7 @@
 A register of a website's pages, old addresses and printed short links, which keeps them all leading somewhere sensible through a cleanup. It runs in the browser, with no server, and opens on a sample site.
 
 1. **Paste in** your pages, redirects, links and printed short links. A line that can't be kept is marked, with the reason.
-2. On **Pages**, rename a section, combine pages or retire them. Each dialog shows the forwards that it will make before you save.
+2. On **Pages**, rename a section, combine pages or retire them. Each dialog shows the forwards that it will make before you save. A rename can forward everything else beneath the section too.
 3. On the **Overview**, shorten chains and pick replacements for dead ends. **Links** lists the links to edit in your own pages.
 4. Click any address, or type one at the top, to **trace** its journey.
 5. **Copy out** the forwarding list as CSV, or for Apache, nginx or Netlify.
@@ -19,12 +19,23 @@ It's written in Stet, whose pages are experimental. It has been tried only in Ch
     stet test --thorough --scripts    # runs the tests, some of them in Chromium
     stet release                      # writes the site to site/dist
 
+## Open questions
+
+- **Must the Apache and nginx lists follow Trace for these spellings too?** The ticket says that they send every address where Trace does. They do for each address as a browser sends it, but not in these two cases. Mending them would make the rules too long to read.
+  - A plain rule sees a decoded path, as it always has. So if the register has never heard of `/a%2Fb`, or of an address that ends in `%2F` or `%0A`, a server may take it for `/a/b`, or for the address without that ending.
+  - The rule for a section forward, or for an address beneath one, tests what the visitor asked for. It misses a needless escape such as `/news/%6Fld`, and a doubled slash.
+
 ## Limits
 
 - **A register has one domain.** An alias or an `xn--` spelling counts as another website, and so does a short link that isn't known. It's accepted as a replacement even if it leads back to the retired page, which loops. Changing a backup's domain by hand to `www.…` or to capitals has the same effect.
 - **A browser that's killed can lose its last minute of saves.**
 - **Signs are copied out as escapes.** `/it's` and `/Help:Me` go out as `/it%27s` and `/Help%3AMe`. Apache and nginx decode a path before they match it, but Netlify or a plugin that reads the CSV may not.
 - **Plain text can't settle a comma or a semicolon.** The page line `/story,12,3.html` is read as /story, which leaves the real page unprotected, and `/lost;404;Gone` as one live page. So a kept line gets a remark that gives the address as it was read, if that holds a semicolon or, in Pages, runs straight into a comma. A tab between the line's columns settles it, and so does any heading line above it, so those lines get no such remark.
+- **CSV and Netlify may differ from Trace** where there's a section forward.
+  - Neither says that an address is gone, so the section forward sends on a retired address beneath it. That can even loop, if the retired address was what ended a journey.
+  - Netlify's `/old/*` may match /old itself, and a file that's still published beneath /old wins over it.
+  - A plugin that reads the CSV may not know `*`, or may not take the first rule that matches.
+- **An earlier build of this page drops section forwards** from a register that it saves.
 
 ## The rules
 
@@ -40,55 +51,58 @@ An address *works* if following its forwards ends at a live page or at another w
 
 ### Section forwards
 
-`/old/*` covers every address beneath /old, but not /old or /older. Its target, on your site or another, is either `/new/*` (or `/new/:splat`), which keeps the rest of the address, or one address for them all. There's none from `/*`.
+`/old/*` covers every address beneath /old, but not /old or /older. Its target, on your site or another, is either `/new/*` (or `/new/:splat`), which keeps the rest of the address, or one address for them all. There's none from `/*`. Any other pattern in its target is refused, even on another website.
 
 - **An address's own forward wins, and a retired address stays gone.** Of nested section forwards, the deepest wins.
 - **One is refused** if a live page lies beneath it, if its section or one that holds it already has one, or if it would lead into itself, directly or through others. One leads into another if its target could lie beneath the other's section, whatever forwards single addresses have. No page can later be added, pasted or moved beneath one.
-- **The rules on loops, printed links and known short links follow its hops.** So removing a forward is refused if the section forward that takes over would break one of them.
+- **The rules on loops, printed links and known short links follow its hops.** So removing a forward is refused if the section forward that takes over would break one of them. Forwards that are removed together are judged together.
 - **Later changes and shortening never alter one,** and a chain that starts with one isn't offered for shortening. Ordinary forwards are shortened through them.
-- **In Add a forward, a single target must work.** A pasted one that leads nowhere is a dead end.
+- **In Add a forward, a single target must work,** and the new forward goes straight to its end, as any other does. A pasted one is kept as it is, and is a dead end if it leads nowhere.
 - **Rename can add one** to its usual forwards, in the same change. If that's refused, so is the rename.
-- **A paste makes no forward for an address that a section forward already sends on.**
-- **Apache's `Redirect 301 /old /new` also gives `/old/*` → `/new/*`,** unless its old address has a dot. If it gives none, the line gets a remark, with any reason.
-- **They're copied out last,** deepest first. The Apache, nginx and Netlify lists leave out a forward whose hop a section forward makes anyway.
+- **A paste makes no forward for an address that a section forward already sends on.** The line gets a remark, unless it gives the same target.
+- **Apache's `Redirect 301 /old /new` also gives `/old/*` → `/new/*`,** unless its old address has a dot. If it gives none, the line gets a remark, with any reason. A line that's left out gives neither.
+- **They're copied out last,** deepest first. The Apache, nginx and Netlify lists leave out a forward whose hop a section forward makes anyway. Apache and nginx pass the rest of an address on as the visitor spelled it. With "My pages end in a slash" they keep its final slash, but add none.
+- **An address that one sends on is only listed or counted** if a link, print or another forward leads there. Any can be traced.
 
 ### Proved
 
-Of every register:
+Of every register, with section forwards or without:
 
 - **There's never a forwarding loop.** From any address, following the forwards comes to an end.
-- **No forward hides a live page.** No address has both, and one that's retired with no replacement has neither.
+- **No forward hides a live page.** No address has both, and no page lies beneath a section forward. An address that's retired with no replacement has no page, and nothing sends it on.
 
-Of the changes that dialogs and buttons make:
+Of the changes that dialogs and buttons make, with section forwards too unless it says otherwise:
 
-- **Shortening never changes where any address ends,** and each chosen forward then takes one hop.
+- **Adding a section forward never changes where a working address ends.** No later change alters one, and only Remove takes one away.
+- **Shortening never changes where any address ends,** and each chosen ordinary forward then takes one hop.
 - **A page that a printed link reaches can't be deleted without a replacement,** however many forwards lie between. Any other page can be.
 - **No change breaks a printed link that worked,** including the removal of a forward along its way. Only the links that are chosen go out of print.
-- **When pages are moved, combined or replaced, each one's visitors end at its new address or its replacement,** and every other working address ends where it did. A forward that ends somewhere new gets there in one hop.
-- **No change sends an address to a known short link that it didn't already end at.** A link stays known for just as long as its target is in print.
+- **When pages are moved, combined or replaced, each one's visitors end at its new address or its replacement,** and every other working address ends where it did. An ordinary forward that ends somewhere new gets there in one hop.
+- **No change sends an address to a known short link that it didn't already end at.** That's only tested of adding a section forward, and of removing any forward from a register that has one. A link stays known for just as long as its target is in print.
 - **A change takes away or adds only the pages that were chosen.** The pages found for a section are just those in it. Working out their new addresses is only tested.
 - **Only retiring a page or removing a forward can stop an address from working.**
-- **A valid change is accepted.** That's one whose chosen pages are live, whose new addresses are available and whose targets work and end at no known short link, which makes no loop, hides no page and strands no printed link, and in which no old address or page's new address comes twice. Parts that depend on each other are only tested: a replacement that's retired in the same change, or a target that leads through another forward that's being set. So is where the visitors of such dependent forwards end.
+- **A valid change is accepted.** That's one whose chosen pages are live, whose new addresses are available and whose targets work and end at no known short link, which makes no loop, hides no page and strands no printed link, and in which no old address or page's new address comes twice. Parts that depend on each other are only tested: a replacement that's retired in the same change, or a target that leads through another forward that's being set. So is where the visitors of such dependent forwards end. It's also only tested when a section forward is accepted, and, in a register that has one, when a removal is and where visitors then end.
 
 Of a paste that adds to the register:
 
-- **It never takes away a page, a forward, a printed link or a known short link.** Nor does it change a page's title or a forward's target, or bring back a retired page.
+- **It never takes away a page, a forward, a section forward, a printed link or a known short link.** Nor does it change a page's title or a forward's target, or bring back a retired page.
 - **Every address that worked, in print or not, still ends where it did.**
-- **Each new page is from a row of Pages whose status doesn't say that it has moved or is missing.** Each new forward is from a printed link, or from a row of Redirects with a redirect's status or none. Neither is from an address with a pattern, `?` or `#`.
+- **Each new page is from a row of Pages whose status doesn't say that it has moved or is missing.** Each new ordinary forward is from a printed link, or from a row of Redirects with a redirect's status or none. Neither is from an address with a pattern, `?` or `#`. Which rows give section forwards is only tested.
 - **If a printed link is on another service or has a `?` or `#`, the target on your site that's pasted with it is protected,** unless either is a pattern.
-- **The short links that become known are just those that are pasted with a target on your site** that's no pattern. No address is sent to one that was known before the paste, unless it already ended there.
-- **A row that starts with a plain address on your site is taken,** unless a quote hides its status. Such a printed link is always registered. A page is only left out for its status, or for a forward or a retirement from before the paste. A redirect, in columns or as just two addresses, is only left out for its status, a pattern, a target with no `/` or `https://`, a loop, a short link that was known before the paste, or a page or forward at its address.
+- **The short links that become known are just those that are pasted with a target on your site** that's no pattern. No address is sent to one that was known before the paste, unless it already ended there. That's only tested of a paste that adds a section forward.
+- **A row that starts with a plain address on your site is taken,** unless a quote hides its status. Such a printed link is always registered. A page is only left out for its status, or for a forward, a section forward or a retirement from before the paste. A redirect, in columns or as just two addresses, is only left out for its status, a pattern, a target with no `/` or `https://`, a loop, a short link that was known before the paste, or a page or forward at its address, which may be a section forward.
 
 Of a reload or a backup:
 
-- **A register comes back with the same pages, forwards, printed links, known short links and retired addresses,** so every journey and every protection is as it was.
-- **Only the spelling of an address or a short link could stop it from coming back.** That the page never saves such a spelling is only tested.
+- **A register comes back with the same pages, forwards, section forwards, printed links, known short links and retired addresses,** so every journey and every protection is as it was.
+- **Only the spelling of an address or a short link could stop it from coming back,** if it has no section forward. With one, that's only tested. That the page never saves such a spelling is only tested.
 
 ### Where the proofs stop
 
 The claims are in site/src/rules, where promises.stet and paste_promises.stet spell out the longer ones. They cover the calls that finish.
 
 - They compare addresses as text, so a second domain for your own site counts as another website. The one about loops stops at another website, even at a known short link.
+- They follow a section forward's hop as `sent_on` works it out. That it finds the deepest section is proved, but that it gives the right address is only tested.
 - Those about a paste start from its rows. Finding the rows, addresses and statuses in the pasted text is only tested.
 - Those about a reload go as far as the JSON, and leave out the browser's storage and files.
 - Claims in app.stet and register.stet stop any screen but Paste in and Backup from going around the rules for changes, and Backup from going around the code that keeps a replaced register. That a change or a paste is given the current register is only tested.
@@ -104,8 +118,8 @@ A saved register or a backup is built again through the rules each time that it'
 - Reading pasted lines and their headings, and their titles and remarks.
 - Pasting, combining and mending the links between pages.
 - Turning a dialog's fields into a change.
-- Bulk changes whose parts depend on each other, which model.tests compares with a plain model on drawn sites.
-- The suggestions, and every figure, list and preview on the screen.
+- Bulk changes whose parts depend on each other, and what's left unproved above of section forwards. model.tests compares those changes with a plain model on drawn sites.
+- The suggestions, and every figure, list, warning and preview on the screen.
 - Storing in the browser, backup files, keeping a replaced or unreadable register, Undo, asking before you leave, and keeping two tabs in step.
 - The text that's copied out. visits.tests follows the Apache and nginx lists through a model of each server, and expects every visitor to make the register's journey. The model has index files, hidden extensions and a site that's served by /index.php, but none of your server's other rules. The CSV and Netlify lists are only compared with text and pasted back in. **No list has been run on a real server.**
 
@@ -139,6 +153,7 @@ A status is a whole number in the status column, or three digits and a space the
 - Every forward is copied out as permanent (301). For Apache and nginx, a page that was retired with no replacement is marked as gone (410).
 - Where Apache or nginx could mistake one address for another, its rule tests what the visitor asked for. That's so for an index file, for `/about.html` when `/about` is a live page, and for `/a%2Fb` and `/a/b`. Apache refuses any address with `%2F` unless AllowEncodedSlashes is on.
 - With 3,000 pages, 3,000 redirects and 20,000 links, an edit of the pasted text took about a second, and the other steps that were timed took a third of a second or less.
+- Each section forward is checked against all the pages and forwards. So with 3,000 pages and 3,000 of Apache's Redirect lines, a paste, a reload or a removal takes a second or two longer. So it does with a chain of 200 section forwards, and that grows with the cube of the chain's length.
 
 ## The code
 
