@@ -21,9 +21,7 @@ It's written in Stet, whose pages are experimental. It has been tried only in Ch
 
 ## Open questions
 
-- **Must the Apache and nginx lists follow Trace for these spellings too?** The ticket says that they send every address where Trace does. They do for each address as a browser sends it, but not in these two cases. Mending them would make the rules too long to read.
-  - A plain rule sees a decoded path, as it always has. So if the register has never heard of `/a%2Fb`, or of an address that ends in `%2F` or `%0A`, a server may take it for `/a/b`, or for the address without that ending.
-  - The rule for a section forward, or for an address beneath one, tests what the visitor asked for. It misses a needless escape such as `/news/%6Fld`, and a doubled slash.
+- **Should shortening a section forward add forwards, where it would otherwise move an address's end?** With `/a/*` → `/b/*` → `/c/*` and `/b/x` → /home, /a/x ends at /home, but `/a/*` → `/c/*` would send it to /c/x. Shortening never changes where an address ends, so for now that chain is left as it is, and the message names /a/x. Once /a/x has a forward of its own, the chain can be shortened.
 
 ## Limits
 
@@ -31,6 +29,9 @@ It's written in Stet, whose pages are experimental. It has been tried only in Ch
 - **A browser that's killed can lose its last minute of saves.**
 - **Signs are copied out as escapes.** `/it's` and `/Help:Me` go out as `/it%27s` and `/Help%3AMe`. Apache and nginx decode a path before they match it, but Netlify or a plugin that reads the CSV may not.
 - **Plain text can't settle a comma or a semicolon.** The page line `/story,12,3.html` is read as /story, which leaves the real page unprotected, and `/lost;404;Gone` as one live page. So a kept line gets a remark that gives the address as it was read, if that holds a semicolon or, in Pages, runs straight into a comma. A tab between the line's columns settles it, and so does any heading line above it, so those lines get no such remark.
+- **The Apache and nginx lists follow Trace for addresses as browsers send them.** They may not for these two spellings.
+  - A plain rule sees a decoded path. So if the register has never heard of `/a%2Fb`, or of an address that ends in `%2F` or `%0A`, a server may take it for `/a/b`, or for the address without that ending.
+  - The rule for a section forward, or for an address beneath one, tests what the visitor asked for. It misses a needless escape such as `/news/%6Fld`, and a doubled slash.
 - **CSV and Netlify may differ from Trace** where there's a section forward.
   - Neither says that an address is gone, so the section forward sends on a retired address beneath it. That can even loop, if the retired address was what ended a journey.
   - Netlify's `/old/*` may match /old itself, and a file that's still published beneath /old wins over it.
@@ -56,7 +57,9 @@ An address *works* if following its forwards ends at a live page or at another w
 - **An address's own forward wins, and a retired address stays gone.** Of nested section forwards, the deepest wins.
 - **One is refused** if a live page lies beneath it, if its section or one that holds it already has one, or if it would lead into itself, directly or through others. One leads into another if its target could lie beneath the other's section, whatever forwards single addresses have. No page can later be added, pasted or moved beneath one.
 - **The rules on loops, printed links and known short links follow its hops.** So removing a forward is refused if the section forward that takes over would break one of them. Forwards that are removed together are judged together.
-- **Later changes and shortening never alter one,** and a chain that starts with one isn't offered for shortening. Ordinary forwards are shortened through them.
+- **One changes only when you shorten it, and goes only when you remove it.** Renaming, combining and retiring never alter one. Ordinary forwards are shortened through them.
+- **One to which Forwards gives two hops or more is a chain.** Shortening points it at what Forwards shows under Ends at, even if that's on another website or leads nowhere. An address with no forward of its own isn't listed as a chain.
+- **Its chain is left as it is if shortening would change where any address ends,** as it may when an address further along has its own forward, is retired or lies beneath a deeper section forward. So is one that would then loop or lead into itself, since that register couldn't be opened again. It stays listed, and a message says why. The other chosen chains are shortened, and only those are counted.
 - **In Add a forward, a single target must work,** and the new forward goes straight to its end, as any other does. A pasted one is kept as it is, and is a dead end if it leads nowhere.
 - **Rename can add one** to its usual forwards, in the same change. If that's refused, so is the rename.
 - **A paste makes no forward for an address that a section forward already sends on.** The line gets a remark, unless it gives the same target.
