@@ -12,6 +12,7 @@ import ./site {
 pub data Forward { from: Text, to: Text }
 pub data Link { page: Text, target: Text }
 pub data Retirement { page: Text, replacement: Text? }
+pub data Unshortened { section: Text, reason: Refusal }
 
 pub type Change =
   | move(List<Forward>)
@@ -135,7 +136,7 @@ pub fn apply(before: Site, change: Change) -> Site {
       site.remove_forwards(paths)
       proof untouched_journeys(before.forwards, site.forwards)
     }
-    :shorten(paths) => shorten(edit site, paths)
+    :shorten(paths) => _ = shorten_chains(edit site, paths)
     :mark_printed(path, note, target) => {
       if target is some(to) { site.point_forward(path, to) }
       proof untouched_journeys(before.forwards, site.forwards)
@@ -330,6 +331,25 @@ fn point_forwards(edit site: Site, forwards: [Forward]) {
   }
 
   proof untouched_journeys(old site.forwards, site.forwards)
+}
+
+// A section forward is named by its pattern. Returns those that had to be left as they were.
+pub fn shorten_chains(edit site: Site, paths: [Text]) -> List<Unshortened> {
+  shorten(edit site, paths)
+
+  // Shortening one may clear the way for another, which would have led into itself through it.
+  var waiting = paths.filter_map(path => path.strip_suffix("*").map(section => "{section}"))
+  loop {
+    var left = List<Unshortened>()
+    for section in waiting {
+      site.shorten_section(section) catch Refusal(reason) {
+        left.push(Unshortened { section, reason })
+      }
+    }
+
+    if left.size == waiting.size { return left }
+    waiting = left.map(it => it.section)
+  }
 }
 
 fn shorten(edit site: Site, paths: [Text]) {

@@ -1,5 +1,5 @@
 // The forwarding list, which can never hold a loop.
-import ./section_forwards { SectionForward, Target, deepest, lies_beneath, pattern, sent_on }
+import ./section_forwards { SectionForward, Target, deepest, is_beneath, lies_beneath, pattern, sent_on }
 import ./section_loops
 import ./walks { Rules, after, ends_within }
 
@@ -240,6 +240,14 @@ pub fn Forwards.take_sections(edit self) -> Map<Text, Target> {
     walks.thinning(before, now, start, @max_hops.count)
   }
 
+  taken
+}
+
+// Takes out a section's forward and those of the sections that hold it, and returns them. So none is
+// left to take over its addresses.
+pub fn Forwards.take_holders(edit self, inner: Text) -> Map<Text, Target> {
+  taken = @sections.filter((section, _) => is_beneath(inner, section))
+  @sections.retain((section, _) => not is_beneath(inner, section))
   taken
 }
 

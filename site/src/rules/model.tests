@@ -115,14 +115,26 @@ fn Model.with_section(self, from: Str, to: Text) -> Model? {
   if @sections.keys().any(it => it == section or is_under(section, it)) { return none }
   var now = copy self
   now.sections[section] = to
+  if now.leads_into_itself(section) { return none }
+  if to.ends_with("*") or @may_be_set(to) { now } else { none }
+}
+
+fn Model.leads_into_itself(self, section: Text) -> Bool {
   var reached: List<Text> = [section]
-  for _ in 0..now.sections.size {
-    reached =
-      now.sections.keys().filter(it => reached.any(by => could_lie_under(now.sections[by], it)))
-    if reached.has(section) { return none }
+  for _ in 0..@sections.size {
+    reached = @sections.keys().filter(it => reached.any(by => could_lie_under(@sections[by], it)))
+    if reached.has(section) { return true }
   }
 
-  if to.ends_with("*") or @may_be_set(to) { now } else { none }
+  false
+}
+
+// The section goes to where its pattern ends, unless that changes where any address ends.
+fn Model.shortened(self, section: Text) -> Model {
+  var now = copy self
+  now.sections[section] = @end("{section}/*") else panic("a register has no loop")
+  keeps_ends = @covered_addresses().all(start => now.end(start) == @end(start))
+  if keeps_ends and not now.leads_into_itself(section) { now } else { self }
 }
 
 fn could_lie_under(to: Str, section: Str) -> Bool {
@@ -259,4 +271,40 @@ test "with section forwards too, a change is accepted just when the model's is, 
       expect back.forwards.journey(path) == site.forwards.journey(path)
     }
   }
+}
+
+// Most of its section forwards lead into others, and some addresses leave those chains on the way.
+fn draw_chains(edit rng: Rng) -> Site {
+  paths = nested_paths + ["/d", "/d/a", "/d/b", "/b/a/a", "/c/a/b"]
+  var site = draw_site(edit rng, paths.filter(_ => rng.below(3) == 0))
+  for _ in 0..16 {
+    (from, to) = (pick(edit rng, paths), pick(edit rng, paths + elsewhere[..1]))
+    target = if rng.below(4) == 0 { copy to } else { "{to}/*" }
+    site.add_section(section_forward("{from}/*", target)) catch Refusal(_) { continue }
+  }
+
+  site
+}
+
+test "a section forward is shortened just when the model's is, and to the same target" (seed: u32) {
+  set_time_limit(120s)
+  var rng = random.new(seed)
+  site = draw_chains(edit rng)
+  for section, _ in Model(site).sections {
+    expect Model(changes.apply(site, :shorten(["{section}/*"]))) == Model(site).shortened(section)
+  }
+}
+
+test "shortening everything moves no end, leaves only what the model does, and lasts" (seed: u32) {
+  set_time_limit(120s)
+  var rng = random.new(seed)
+  site = draw_chains(edit rng)
+  shortened = changes.apply(site, :shorten(site.forwards.written().keys()))
+  (before, after) = (Model(site), Model(shortened))
+  for start in before.covered_addresses() + before.forwards.keys() {
+    expect after.end(start) == before.end(start)
+  }
+
+  for section, _ in before.sections { expect after.shortened(section) == after }
+  expect Saved(shortened).restore().map(back => Model(back)) == after
 }

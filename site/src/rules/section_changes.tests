@@ -48,12 +48,12 @@ test "a section forward that's refused says why" {
   expect reason(site, :forward_section(section_forward(from, to))) == why
 }
 
-test "a new section forward goes straight to the end of a single target, and then stays put" {
+test "a new section forward goes straight to a single target's end, and stays until shortened" {
   site = forwarded(site_of(pages: "/a", redirects: "/go /a"), "/old/*", "/go")
   expect site.forwards.journey("/old/x") == ["/old/x", "/a"]
   moved = apply(site, :move(section_moves(site, "/a", "/b")))
-  expect apply(moved, :shorten(["/old/x", "/old/*"])).forwards.journey("/old/x")
-    == ["/old/x", "/a", "/b"]
+  expect apply(moved, :shorten(["/old/x"])).forwards.journey("/old/x") == ["/old/x", "/a", "/b"]
+  expect apply(moved, :shorten(["/old/*"])).forwards.journey("/old/x") == ["/old/x", "/b"]
 }
 
 test "a rename can forward the rest of its section, which leaves a retired address gone" {

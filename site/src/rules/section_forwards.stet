@@ -89,15 +89,23 @@ pub fn sent_on(sections: Map<Text, Target>, address: Str) -> Text? {
   sections[section].send(section, address)
 }
 
-// Where this target sends an address, if that's beneath the section. On another website, the rest
-// of the address is spelled in ASCII, as any other address there is.
+// Where this target sends an address, if that's beneath the section.
 pub fn Target.send(self, section: Str, address: Str) -> Text? {
   claim if result is some(next) { lies_beneath(address, section) and @gives(next) }
 
   if not is_beneath(address, section) { return none }
+  @with_rest(address[section.size..])
+}
+
+// On another website, the rest of an address is spelled in ASCII, as any other address there is.
+pub fn Target.with_rest(self, rest: Str) -> Text {
   if not @keeps_rest { return @address }
-  rest = address[section.size..]
   if @address.starts_with("/") { @address + rest } else { @address + to_ascii(rest) }
+}
+
+// The target of just those addresses whose rest starts with `folder`, such as "2019/".
+pub fn Target.narrowed(self, folder: Str) -> Target {
+  Target { ..self, address: @with_rest(folder) }
 }
 
 pub fn Target.could_be(self, address: Str) -> Bool {

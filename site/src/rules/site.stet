@@ -2,6 +2,7 @@
 // claims below hold for whatever a dialog, a paste or a saved file does.
 import ./address { link_name }
 import ./forwards { Forwards }
+import ./section_chains
 import ./section_forwards {
   SectionForward, Target, deepest, deepest_first, is_beneath, lies_beneath, pattern,
 }
@@ -60,6 +61,7 @@ pub type Refusal =
   | beneath_section(address: Text, section: Text, to: Text)
   | leads_into_itself(section: Text, through: Text)
   | section_loops(section: Text, through: Text)
+  | changes_end(Text)
 
 // An address on this site is a path, and any other is a whole URL.
 pub spec fn is_path(address: Str) -> Bool { address.bytes.first() == '/' }
@@ -564,6 +566,10 @@ pub fn Site.shorten(edit self, from: Text) {
   @forwards.shorten(from)
 }
 
+pub fn Site.shorten_section(edit self, section: Text) {
+  @forwards = section_chains.shortened(@forwards, section)
+}
+
 pub fn Site.move_page(edit self, from: Text, to: Text) {
   claim is_ordinary_edit(old self, self)
   claim succeeds == (old self).can_move(from, to)
@@ -666,5 +672,6 @@ pub fn Refusal.message(self) -> Text {
       "{pattern(section)} would lead into itself through {pattern(through)}, which could loop."
     :section_loops(section, through) =>
       "The section forward {pattern(section)} would make a loop through {through}."
+    :changes_end(address) => "That would change where {address} ends."
   }
 }
