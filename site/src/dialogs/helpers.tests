@@ -32,6 +32,13 @@ pub fn paste_register(
   tab
 }
 
+pub fn start_renaming(tab: BrowserTab, from: Str, to: Str) {
+  tab.visit("/?view=pages")
+  tab.click("Rename a section…")
+  tab.type("Current address", from)
+  tab.type("New address", to)
+}
+
 // Traces an address, and returns its stops with spaces between them.
 pub fn journey(tab: BrowserTab, start: Str) -> Text {
   tab.visit("/?trace={start}")

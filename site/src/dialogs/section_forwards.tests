@@ -1,5 +1,5 @@
 import test_tabs { BrowserTab, css }
-import ./helpers { journey, paste_register }
+import ./helpers { journey, paste_register, start_renaming }
 
 with test_tabs
 
@@ -10,13 +10,6 @@ fn start_forwarding(tab: BrowserTab, from: Str, to: Str) {
   tab.click("Add a forward…")
   tab.type("Old address", from)
   tab.type("Forward to", to)
-}
-
-fn start_renaming(tab: BrowserTab, from: Str, to: Str) {
-  tab.visit("/?view=pages")
-  tab.click("Rename a section…")
-  tab.type("Current address", from)
-  tab.type("New address", to)
 }
 
 fn start_retiring(tab: BrowserTab, page: Str, replacement: Str) {

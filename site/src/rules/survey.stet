@@ -26,6 +26,8 @@ pub type Survey {
   pub readonly routes: List<Route>,
   // The addresses where visitors are left with no page, starting with the most urgent.
   pub readonly dead_ends: List<Text>,
+  // Each forward that takes two hops or more, with a section forward named by its pattern.
+  pub readonly chains: List<Text>,
   inbound: Map<Text, Inbound>,
 }
 
@@ -43,8 +45,11 @@ pub fn route(site: Site, start: Text) -> Route {
   Route { start, end: stops[hops], hops, outcome, section: site.forwards.sending_section(start) }
 }
 
-// Only an address's own forward can be shortened, even if its chain leads nowhere.
-pub fn Route.can_shorten(self) -> Bool { @hops > 1 and @section is none }
+// A chain starts at an address's own forward or at a section forward's pattern, and may lead
+// nowhere.
+pub fn Route.is_chain(self) -> Bool {
+  @hops > 1 and (@section is none or is_section_pattern(@start))
+}
 
 pub fn links(site: Site) -> List<Link> {
   site.pages.keys()
@@ -69,13 +74,19 @@ pub fn Survey.new(site: Site) -> Survey {
   dead_ends.sort_by(
     end => (-inbound[end].printed.size, -inbound[end].links.size, -inbound[end].forwards.size)
   )
-  Survey { routes, dead_ends, inbound }
+  section_routes = site.forwards.sections.keys().map(section => route(site, pattern(section)))
+  Survey {
+    routes,
+    dead_ends,
+    chains: (chain_starts(routes) + chain_starts(section_routes)).sorted(),
+    inbound,
+  }
 }
 
 pub fn Survey.inbound_to(self, end: Str) -> Inbound { @inbound.get(end) else Inbound {} }
 
-pub fn Survey.chains(self) -> List<Text> {
-  @routes.filter(it => it.can_shorten()).map(it => it.start)
+fn chain_starts(routes: [Route]) -> List<Text> {
+  routes.filter(it => it.is_chain()).map(it => it.start)
 }
 
 pub fn Inbound.summary(self) -> Text {

@@ -1,5 +1,6 @@
 import random
-import ./helpers { draw_site, site_of }
+import ./helpers { draw_site, pick, section_forward, site_of }
+import ./site { Refusal }
 
 fn surveyed() -> Survey {
   Survey(
@@ -17,7 +18,7 @@ test "every known address is listed once, with how it turns out" {
     "/gone 0 broken", "/home 0 live", "/missing 0 broken", "/old 1 forwarded", "/older 2 chained",
     "/out 1 forwarded", "/poster 0 broken", "/shop 0 live", "/x 2 broken", "/y 1 broken",
   ]
-  expect surveyed().chains() == ["/older", "/x"]
+  expect surveyed().chains == ["/older", "/x"]
 }
 
 test "dead ends in print come first, and then those that pages link to" {
@@ -50,7 +51,7 @@ test "links follow section forwards, whose single targets can be dead ends" {
     "/go 2 chained", "/home 0 live", "/lost 0 broken", "/new/a 0 live", "/new/b 1 forwarded",
     "/new/c 0 broken", "/old/a 1 forwarded", "/old/b 2 chained", "/old/c 1 broken",
   ]
-  expect Survey(site).dead_ends == ["/new/c", "/lost"] and Survey(site).chains() == ["/go"]
+  expect Survey(site).dead_ends == ["/new/c", "/lost"] and Survey(site).chains == ["/go"]
   expect Survey(site).inbound_to("/lost").forwards == ["/sale/*"]
 }
 
@@ -61,4 +62,17 @@ test "a target loops just if its journey ends at its own short link, by whatever
   )
   expect link_loops(site).map(it => "{it.target} {it.short_link}")
     == ["/a bit.ly/a", "/s/c bit.ly/c"]
+}
+
+test "the chains are just the forwards that take two hops or more, in order" (seed: u32) {
+  var rng = random.new(seed)
+  paths: List<Text> = ["/a", "/a/a", "/a-b", "/b", "/b/a", "/c"]
+  var site = draw_site(edit rng, paths)
+  for _ in 0..8 {
+    to = "{pick(edit rng, paths)}{pick(edit rng, ["", "/*"])}"
+    site.add_section(section_forward("{pick(edit rng, paths)}/*", to)) catch Refusal(_) { continue }
+  }
+
+  expect Survey(site).chains
+    == site.forwards.written().keys().sorted().filter(from => site.forwards.journey(from).size > 2)
 }

@@ -63,7 +63,7 @@ pub view CopyOut() {
 }
 
 view Readiness() {
-  (dead_ends, chains) = (register.survey.dead_ends.size, register.survey.chains().size)
+  (dead_ends, chains) = (register.survey.dead_ends.size, register.survey.chains.size)
 
   if dead_ends + chains == 0 {
     <p class="all-clear">

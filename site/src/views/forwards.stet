@@ -23,7 +23,7 @@ pub view Forwards() {
   live table =
     data_table.table(@rows, row => row.from, @columns, default_sort: "from", selectable: true)
   live chosen = @table.selected_rows().map(row => row.from)
-  live chosen_chains = @chosen.filter(from => survey.route(register.site, from).can_shorten())
+  live chosen_chains = @chosen.filter(from => survey.route(register.site, from).is_chain())
 
   task clear_ticks {
     restart on @rows

@@ -60,8 +60,10 @@ test "Forwards lists section forwards and removes them, and says what takes over
     "/x/* | /lost | /lost | 1 | Leads nowhere",
     "/y/* | /x/* | /lost | 2 | Leads nowhere",
   ]
-  for row in ["/news/b", "/news/tag/*", "/y/*"] { tab.click("Select {row}") }
+  for row in ["/news/b", "/news/tag/*"] { tab.click("Select {row}") }
   expect tab.is_disabled("Shorten")
+  tab.click("Select /y/*")
+  expect not tab.is_disabled("Shorten")
   tab.click("Remove…")
   expect tab.texts(css(".removed li"))
     == ["/news/b → /events", "/news/tag/* → /events", "/y/* → /x/*"]

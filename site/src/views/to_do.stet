@@ -1,8 +1,10 @@
 // The dead ends and chains that are left, each with a way to mend it in one click.
 import icons { Icon }
+import widgets/toasts
 import ../dialogs/jobs
 import ../register
 import ../rules/changes { Forward }
+import ../rules/section_forwards { pattern }
 import ./parts { AddressLink, PrintBadge }
 
 const max_listed = 5
@@ -59,7 +61,7 @@ pub view QuickFixes(end: Str) {
 }
 
 pub view Chains() {
-  live starts = register.survey.chains()
+  live starts = register.survey.chains
   live all_clear = if register.survey.routes.any(route => route.hops > 1) {
     "Any chain that's left starts with a section forward, and can't be shortened."
   } else {
@@ -108,7 +110,21 @@ fn forward(from: Str, to: Str) {
   register.make_change(:forward([Forward { from, to }]), "Forwarded {from} to {to}.")
 }
 
-// This needs no dialog, since it's proved not to change where anyone ends up.
+// This needs no dialog, since it's proved not to change where anyone ends up. It's tried on a copy
+// first, to count what it shortens.
 pub fn shorten(starts: [Text]) {
-  register.make_change(:shorten(starts), "Shortened {starts.size.with_noun("chain", "chains")}.")
+  var trial = copy register.site
+  left = changes.shorten_chains(edit trial, starts)
+  count = starts.size - left.size
+  if count > 0 {
+    register.make_change(:shorten(starts), "Shortened {count.with_noun("chain", "chains")}.")
+  }
+
+  first = left.first() else return
+  var news = "{pattern(first.section)} wasn't shortened. {first.reason.message()}"
+  if left.size > 1 {
+    news.add(" {(left.size - 1).with_noun("other chain was", "other chains were")} left too.")
+  }
+
+  toasts.show(news, kind: :warning, duration: 15s)
 }

@@ -13,7 +13,7 @@ pub view TraceActions(route: Route) {
   <div class="stack">
     if route.outcome is :broken { <QuickFixes end={route.end}/> }
     <div class="row">
-      if route.can_shorten() {
+      if route.is_chain() {
         <button class="primary" on.click={to_do.shorten([start])}>"Shorten to one hop"</button>
       }
       if route.outcome is :live {
