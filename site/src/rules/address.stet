@@ -97,6 +97,13 @@ pub fn parent(path: Str) -> Text? {
 // Writes the letters outside ASCII as escapes, as a server has to send them.
 pub fn to_ascii(address: Str) -> Text { address.percent_encode(plain_in_url) }
 
+pub spec fn in_ascii(address: Text) -> Text { address.bytes.percent_encoded(plain_in_url, false) }
+
+pub proof fn joins_in_ascii(start: [u8], rest: [u8]) {
+  claim (start + rest).percent_encoded(plain_in_url, false)
+    == start.percent_encoded(plain_in_url, false) + rest.percent_encoded(plain_in_url, false)
+}
+
 fn host_start(text: Str) -> Size {
   lower = text.lower_ascii()
   ["https://", "http://", "//"].first_where(prefix => lower.starts_with(prefix))?.size else 0

@@ -3,7 +3,7 @@
 import ./address
 import ./forwards { untouched_journeys }
 import ./promises
-import ./section_forwards { SectionForward }
+import ./section_forwards { Address, SectionForward }
 import ./site {
   Refusal, Site, avoids_short_links, is_ordinary_edit, keeps_forwards, keeps_sections,
   keeps_short_links,
@@ -36,7 +36,7 @@ spec fn honors_print(was: Site, now: Site) -> Bool {
 }
 
 spec fn keeps_working(was: Site, now: Site) -> Bool {
-  every start: Text {
+  every start: Address {
     if was.works(start) { now.works(start) }
   }
 }
@@ -86,20 +86,26 @@ pub fn apply(before: Site, change: Change) -> Site {
   }
 
   claim if succeeds and not change.involves_sections(before) {
-    avoids_short_links(before, result) and keeps_sections(before, result)
+    avoids_short_links(before, result) and (change is :shorten(_) or keeps_sections(before, result))
   }
 
   claim if succeeds { keeps_short_links(before, result) }
 
-  // A section forward stays as it is until it's removed.
+  // A section forward changes only when it's chosen to be shortened, and goes only when it's chosen
+  // to be removed.
   claim if succeeds {
     every section, target in result.forwards.sections {
-      before.forwards.sections.get(section) == target or not before.forwards.sections.has(section)
+      before.forwards.sections.get(section) == target
+        or not before.forwards.sections.has(section)
+        or (change is :shorten(paths) and paths.has(section + "*"))
     }
   }
 
-  claim if succeeds and change is not :remove_forwards(_) {
-    every section, _ in before.forwards.sections { result.forwards.sections.has(section) }
+  claim if succeeds {
+    every section, _ in before.forwards.sections {
+      result.forwards.sections.has(section)
+        or (change is :remove_forwards(paths) and paths.has(section + "*"))
+    }
   }
 
   // No page goes, comes or is retitled unless the editor chose it.
@@ -200,7 +206,7 @@ fn move_pages(edit site: Site, moves: [Forward]) {
       site.pages.has(it.from) and ((old site).works(it.to) or not site.forwards.targets.has(it.to))
     }
 
-    invariant every start: Text {
+    invariant every start: Address {
       if (old site).works(start) {
         site.end_of(start) == (old site).end_of(start)
       } else {
@@ -299,6 +305,9 @@ fn retire(edit site: Site, retirements: [Retirement]) {
     }
 
     invariant promises.has_retired(old site, site, retirements[..i])
+    invariant identical(site.printed, old site.printed) and identical(site.retired, deleted.retired)
+    invariant honors_print(old site, site) and is_ordinary_edit(old site, site)
+    invariant every path, page in site.pages { (old site.pages).get(path) == page }
 
     if retirement.replacement is some(replacement) {
       site.replace_page(retirement.page, replacement)
@@ -335,13 +344,23 @@ fn point_forwards(edit site: Site, forwards: [Forward]) {
 
 // A section forward is named by its pattern. Returns those that had to be left as they were.
 pub fn shorten_chains(edit site: Site, paths: [Text]) -> List<Unshortened> {
+  claim has_same_ends(old site, site)
+  claim promises.has_shortened(old site, site, paths)
+  claim promises.shortens_only(old site, site, paths)
+
   shorten(edit site, paths)
 
   // Shortening one may clear the way for another, which would have led into itself through it.
   var waiting = paths.filter_map(path => path.strip_suffix("*").map(section => "{section}"))
   loop {
+    invariant has_same_ends(old site, site) and promises.shortens_only(old site, site, paths)
+    invariant every section in waiting { paths.has(section + "*") }
+
     var left = List<Unshortened>()
     for section in waiting {
+      invariant has_same_ends(old site, site) and promises.shortens_only(old site, site, paths)
+      invariant every it in left { paths.has(it.section + "*") }
+
       site.shorten_section(section) catch Refusal(reason) {
         left.push(Unshortened { section, reason })
       }

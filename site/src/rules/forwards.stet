@@ -1,5 +1,7 @@
 // The forwarding list, which can never hold a loop.
-import ./section_forwards { SectionForward, Target, deepest, is_beneath, lies_beneath, pattern, sent_on }
+import ./section_forwards {
+  Address, SectionForward, Target, deepest, is_beneath, lies_beneath, pattern, sent_on,
+}
 import ./section_loops
 import ./walks { Rules, after, ends_within }
 
@@ -14,7 +16,7 @@ pub type Forwards {
 }
   claim every from, _ in @targets { not @gone.has(from) }
   claim @max_hops.count >= 0
-  claim every start: Text {
+  claim every start: Address {
     ends_within(
       Rules { targets: @targets, sections: @sections, gone: @gone },
       start,
@@ -35,7 +37,7 @@ pub spec fn Forwards.rules(self) -> Rules {
 }
 
 pub spec fn Forwards.most_hops(self) -> Int {
-  claim result >= 0 and every start: Text { ends_within(@rules(), start, result) }
+  claim result >= 0 and every start: Address { ends_within(@rules(), start, result) }
 
   @max_hops.count
 }
@@ -99,14 +101,14 @@ pub fn Forwards.journey(self, start: Text) -> List<Text> {
   claim terminates
   claim result.first() == start and result.last() == @end_of(start)
   claim every i in 1..result.size { @next(result[i - 1]) == result[i] }
-  claim every stop: Text { result.has(stop) == @passes(start, stop) }
+  claim every stop: Address { result.has(stop) == @passes(start, stop) }
 
   var stops: List<Text> = [start], here = copy start
   spec var hops_left = @max_hops.count
   while @hop(here) is some(next) {
     invariant hops_left >= 0 and after(@rules(), here, hops_left) == @end_of(start)
     invariant stops.first() == start and stops.last() == here
-    invariant every stop: Text {
+    invariant every stop: Address {
       @passes(start, stop) == (stops.has(stop) or walks.passes(@rules(), here, stop, hops_left))
     }
 
@@ -130,7 +132,7 @@ pub fn Forwards.destination(self, start: Text) -> Text {
 pub fn Forwards.add(edit self, from: Text, to: Text) {
   proved require not @sends(from) and @end_of(to) != from
   claim edits_only(old self, self, from) and @targets.get(from) == to and not @gone.has(from)
-  claim every start: Text {
+  claim every start: Address {
     @end_of(start) == (old self).end_of(if (old self).end_of(start) == from { to } else { start })
   }
 
@@ -140,7 +142,7 @@ pub fn Forwards.add(edit self, from: Text, to: Text) {
   @gone.swap_remove(from)
   @max_hops = proof_only(Hops { count: 2 * hops + 1 })
   spec now = Rules { targets: @targets, sections: @sections, gone: @gone }
-  prove every start: Text {
+  prove every start: Address {
     after(now, start, 2 * hops + 1)
       == after(before, if after(before, start, hops) == from { to } else { start }, hops)
   } by {
@@ -153,7 +155,7 @@ pub fn Forwards.add(edit self, from: Text, to: Text) {
 pub fn Forwards.remove(edit self, from: Text, is_gone: Bool = false) {
   proved require is_gone or not @covers(from)
   claim edits_only(old self, self, from) and not @targets.has(from) and @gone.has(from) == is_gone
-  claim every start: Text {
+  claim every start: Address {
     @end_of(start) == (old self).end_of(start)
       or (@end_of(start) == from and (old self).end_of(start) == (old self).end_of(from))
   }
@@ -163,7 +165,7 @@ pub fn Forwards.remove(edit self, from: Text, is_gone: Bool = false) {
   @targets.swap_remove(from)
   if is_gone { @gone.add(from) } else { @gone.swap_remove(from) }
   spec now = Rules { targets: @targets, sections: @sections, gone: @gone }
-  prove every start: Text {
+  prove every start: Address {
     after(now, start, hops) == after(before, start, hops)
       or (after(now, start, hops) == from
         and after(before, start, hops) == after(before, from, hops))
@@ -174,7 +176,7 @@ pub fn Forwards.remove(edit self, from: Text, is_gone: Bool = false) {
 
 // Points a forward straight at the end of its chain.
 pub fn Forwards.shorten(edit self, from: Text) {
-  claim every start: Text { @end_of(start) == (old self).end_of(start) }
+  claim every start: Address { @end_of(start) == (old self).end_of(start) }
   claim edits_only(old self, self, from) and identical(@gone, old @gone)
   claim if (old @targets).has(from) {
     @targets.get(from) == @end_of(from)
@@ -188,7 +190,7 @@ pub fn Forwards.shorten(edit self, from: Text) {
   end = @destination(from)
   @targets[from] = end
   spec now = Rules { targets: @targets, sections: @sections, gone: @gone }
-  prove every start: Text { after(now, start, hops) == after(before, start, hops) } by {
+  prove every start: Address { after(now, start, hops) == after(before, start, hops) } by {
     walks.shortening(before, now, from, start, hops, hops)
   }
 }
@@ -204,7 +206,7 @@ pub fn Forwards.add_section(edit self, new: SectionForward) {
   }
 
   claim section_loops.extends(old self, @rules(), new)
-  claim every start: Text {
+  claim every start: Address {
     @sends((old self).end_of(start)) or @end_of(start) == (old self).end_of(start)
   }
 
@@ -215,11 +217,11 @@ pub fn Forwards.add_section(edit self, new: SectionForward) {
   @max_hops = proof_only(Hops { count: hops })
   spec now = Rules { targets: @targets, sections: @sections, gone: @gone }
   proof section_loops.extending(was, now, new)
-  prove every start: Text { ends_within(now, start, hops) } by {
+  prove every start: Address { ends_within(now, start, hops) } by {
     section_loops.settling(was, now, new, start, laps, was.most_hops(), hops)
   }
 
-  prove every start: Text {
+  prove every start: Address {
     now.next(was.end_of(start)) is not none or after(now, start, hops) == was.end_of(start)
   } by {
     if now.next(was.end_of(start)) is none {
@@ -236,36 +238,52 @@ pub fn Forwards.take_sections(edit self) -> Map<Text, Target> {
   spec before = @rules()
   taken = replace(edit @sections, Map())
   spec now = Rules { targets: @targets, sections: @sections, gone: @gone }
-  prove every start: Text { ends_within(now, start, @max_hops.count) } by {
+  prove every start: Address { ends_within(now, start, @max_hops.count) } by {
     walks.thinning(before, now, start, @max_hops.count)
   }
 
   taken
 }
 
-// Takes out a section's forward and those of the sections that hold it, and returns them. So none is
-// left to take over its addresses.
+// Takes out a section's forward and those of the sections that hold it, and returns them. So none
+// is left to take over its addresses.
 pub fn Forwards.take_holders(edit self, inner: Text) -> Map<Text, Target> {
+  claim identical(@targets, old @targets) and identical(@gone, old @gone)
+  claim every section: Text {
+    if lies_beneath(inner, section) {
+      result.get(section) == (old @sections).get(section) and not @sections.has(section)
+    } else {
+      @sections.get(section) == (old @sections).get(section) and not result.has(section)
+    }
+  }
+
+  spec before = @rules()
   taken = @sections.filter((section, _) => is_beneath(inner, section))
   @sections.retain((section, _) => not is_beneath(inner, section))
+  spec now = Rules { targets: @targets, sections: @sections, gone: @gone }
+  prove walks.is_part_of(now, before)
+  prove every start: Address { ends_within(now, start, @max_hops.count) } by {
+    walks.thinning(before, now, start, @max_hops.count)
+  }
+
   taken
 }
 
 // No forward has been added, changed or removed along the journey from `start`.
 pub spec fn is_untouched(was: Forwards, now: Forwards, start: Text) -> Bool {
-  every stop: Text {
+  every stop: Address {
     if was.passes(start, stop) { now.next(stop) == was.next(stop) }
   }
 }
 
 pub spec fn has_same_journey(was: Forwards, now: Forwards, start: Text) -> Bool {
   now.end_of(start) == was.end_of(start)
-    and every stop: Text { now.passes(start, stop) == was.passes(start, stop) }
+    and every stop: Address { now.passes(start, stop) == was.passes(start, stop) }
 }
 
 // However many edits were made, a journey that met none of them is as it was.
 pub proof fn untouched_journeys(was: Forwards, now: Forwards) {
-  claim every start: Text {
+  claim every start: Address {
     if is_untouched(was, now, start) { has_same_journey(was, now, start) }
   } by {
     retracing(was, now, start, was.max_hops.count)
@@ -301,9 +319,11 @@ pub proof fn part_has_no_loop(whole: Forwards, some_of: Forwards, from: Text, to
 pub proof fn first_hop(forwards: Forwards, start: Text, next: Text) {
   require forwards.next(start) == next
   claim forwards.end_of(start) == forwards.end_of(next)
-  claim every stop: Text {
+  claim every stop: Address {
     forwards.passes(start, stop) == (stop == start or forwards.passes(next, stop))
   }
+
+  prove ends_within(forwards.rules(), start, forwards.most_hops())
 
   walks.staying(forwards.rules(), next, forwards.max_hops.count - 1, forwards.max_hops.count)
 }

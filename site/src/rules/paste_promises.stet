@@ -2,6 +2,7 @@
 import ./address
 import ./line { Line }
 import ./paste { Kind }
+import ./section_forwards { Address }
 import ./site { Site, is_path, name_of }
 
 // Every page is still there with its title, every forward with its target, and every printed link
@@ -107,7 +108,7 @@ pub spec fn learns_short_links(was: Site, now: Site, rows: [Line]) -> Bool {
 
 // It's the same site, whatever was sent on still is, and a journey only goes further if its end is.
 pub spec fn only_extends(was: Site, now: Site) -> Bool {
-  now.domain == was.domain and every start: Text {
+  now.domain == was.domain and every start: Address {
     (now.forwards.sends(start) or not was.forwards.sends(start))
       and (now.end_of(start) == was.end_of(start) or now.forwards.sends(was.end_of(start)))
   }

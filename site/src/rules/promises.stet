@@ -1,7 +1,8 @@
 // What `changes.apply` promises for each change: when it's accepted, and what it has then done.
 // Nothing here runs, and each promise compares just the sites before and after the whole change.
 import ./changes { Change, Forward, Retirement }
-import ./section_forwards { SectionForward }
+import ./section_chains { is_straight }
+import ./section_forwards { Address, SectionForward }
 import ./site { Site, adds_section, is_path, keeps_ends }
 
 // A valid change is always accepted. When a section forward is accepted is only tested.
@@ -33,7 +34,7 @@ pub spec fn is_done(was: Site, now: Site, change: Change) -> Bool {
     :add_page(path, title) => now.pages.get(path)?.title == title and ends_alike(was, now)
     :forward(forwards) => if can_forward(was, forwards) { has_forwarded(was, now, forwards) }
     :remove_forwards(paths) => has_removed(was, now, paths)
-    :shorten(paths) => has_shortened(was, now, paths)
+    :shorten(paths) => has_shortened(was, now, paths) and shortens_only(was, now, paths)
     :mark_printed(path, _, some(to)) =>
       now.printed.has(path) and has_forwarded(was, now, [Forward { from: path, to }])
     :mark_printed(path, _, none) => now.printed.has(path) and ends_alike(was, now)
@@ -55,11 +56,11 @@ pub spec fn has_moved(was: Site, now: Site, moves: [Forward]) -> Bool {
     now.pages.has(move.to)
       and now.pages.get(move.to) == was.pages.get(move.from)
       and not now.pages.has(move.from)
-      and every start: Text {
+      and every start: Address {
         if was.end_of(start) == move.from { now.end_of(start) == move.to }
       }
   })
-    and every start: Text {
+    and every start: Address {
       if was.works(start) and not moves.any(move => move.from == was.end_of(start)) {
         now.end_of(start) == was.end_of(start)
       }
@@ -79,7 +80,7 @@ pub spec fn has_combined(was: Site, now: Site, pages: [Text], into: Text) -> Boo
     and (every path: Text {
       now.pages.has(path) == (was.pages.has(path) and (path == into or not pages.has(path)))
     })
-    and every start: Text {
+    and every start: Address {
       now.end_of(start) == if pages.has(was.end_of(start)) { into } else { was.end_of(start) }
     }
 }
@@ -107,7 +108,7 @@ pub spec fn has_retired(was: Site, now: Site, retirements: [Retirement]) -> Bool
       none => now.retired.has(retirement.page) and not was.is_in_print(retirement.page)
     }
   })
-    and every start: Text {
+    and every start: Address {
       now.end_of(start) == now.end_of(was.end_of(start))
         and (now.end_of(start) == was.end_of(start)
           or retirements.any(it => it.page == was.end_of(start)))
@@ -125,7 +126,7 @@ pub spec fn can_forward(site: Site, forwards: [Forward]) -> Bool {
 // Each address ends where its target did. No visitors are moved but those who passed through one.
 pub spec fn has_forwarded(was: Site, now: Site, forwards: [Forward]) -> Bool {
   (every forward in forwards { now.end_of(forward.from) == was.end_of(forward.to) })
-    and every start: Text {
+    and every start: Address {
       now.end_of(start) == was.end_of(start)
         or any forward in forwards { was.forwards.passes(start, forward.from) }
     }
@@ -151,7 +152,7 @@ pub spec fn can_remove(site: Site, paths: [Text]) -> Bool {
 // These ordinary forwards have gone and no others. With no section forwards, no visitors are moved
 // but those who passed through one.
 pub spec fn has_removed(was: Site, now: Site, paths: [Text]) -> Bool {
-  every start: Text {
+  every start: Address {
     now.forwards.targets.has(start) == (was.forwards.targets.has(start) and not paths.has(start))
       and (now.end_of(start) == was.end_of(start)
         or not was.has_no_sections()
@@ -166,6 +167,18 @@ pub spec fn has_shortened(was: Site, now: Site, paths: [Text]) -> Bool {
   }
 }
 
+// No section forward comes or goes. One only changes if it's chosen, and then it points straight at
+// where its pattern used to end.
+pub spec fn shortens_only(was: Site, now: Site, paths: [Text]) -> Bool {
+  every section: Text {
+    now.forwards.sections.get(section) == was.forwards.sections.get(section)
+      or (paths.has(section + "*")
+        and was.forwards.sections.has(section)
+        and now.forwards.sections.get(section) is some(target)
+        and is_straight(was.forwards, section, target))
+  }
+}
+
 // These links are out of print, and no others.
 pub spec fn has_unmarked(was: Site, now: Site, paths: [Text]) -> Bool {
   every link: Text {
@@ -174,5 +187,5 @@ pub spec fn has_unmarked(was: Site, now: Site, paths: [Text]) -> Bool {
 }
 
 pub spec fn ends_alike(was: Site, now: Site) -> Bool {
-  every start: Text { now.end_of(start) == was.end_of(start) }
+  every start: Address { now.end_of(start) == was.end_of(start) }
 }

@@ -2,8 +2,9 @@
 import json { Json }
 import ./address
 import ./forwards { has_same_journey, part_has_no_loop, untouched_journeys }
-import ./section_forwards { Target, deepest_first }
+import ./section_forwards { Address, Target, deepest_first }
 import ./site { Page, Refusal, Site, lists_target }
+import ./walks
 
 pub data SavedPage { title: Text, links: List<Text> }
 
@@ -51,7 +52,7 @@ spec fn is_same_page(saved: SavedPage?, page: Page?) -> Bool {
 // stop it from coming back.
 pub proof fn survives_a_reload(site: Site) {
   claim match Saved(site).restore() {
-    some(back) => every start: Text {
+    some(back) => every start: Address {
       back.printed.get(start) == site.printed.get(start)
         and (every name: Text {
           back.has_short_link(name, start) == site.has_short_link(name, start)
@@ -62,7 +63,11 @@ pub proof fn survives_a_reload(site: Site) {
     none => not Saved(site).is_well_spelled() or not site.has_no_sections()
   }
 
-  if Saved(site).restore() is some(back) { untouched_journeys(site.forwards, back.forwards) }
+  if Saved(site).restore() is some(back) {
+    walks.reordering(site.forwards.sections, back.forwards.sections)
+    prove every stop: Address { back.forwards.next(stop) == site.forwards.next(stop) }
+    untouched_journeys(site.forwards, back.forwards)
+  }
 }
 
 pub proof fn reads_back_from_json(saved: Saved) {

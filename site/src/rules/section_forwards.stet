@@ -2,13 +2,20 @@
 // slash, as "/old/", so those are just the addresses that start with it.
 import json { Json }
 import unicode
-import ./address { has_ending, has_wildcard, parse, to_ascii, with_final_slash, without_ending }
+import ./address {
+  has_ending, has_wildcard, in_ascii, parse, to_ascii, with_final_slash, without_ending,
+}
+import ./walks
 
 // If it keeps the rest of each address, `address` is what goes in front of that, such as "/new/".
 pub data Target { address: Text, keeps_rest: Bool }
 pub data SectionForward { section: Text, target: Target }
 
 pub Target is Json
+
+// For proofs, an address of any length. `every start: Text` only covers what a program can hold,
+// and a section forward can make an address longer than that.
+pub type Address = ProofOnly<Text>
 
 // Reads "/old/*" as "/old/". Returns none for an address, for "/*" and for any other pattern.
 pub fn read_section(typed: Str, domain: Str) -> Text? {
@@ -57,6 +64,27 @@ pub spec fn Target.gives(self, address: Str) -> Bool {
   if @keeps_rest { @address.bytes.is_prefix_of(address.bytes) } else { address == @address }
 }
 
+// Where the target sends an address that has this after its section.
+pub spec fn Target.place(self, rest: Text) -> Text {
+  claim @gives(result)
+
+  if not @keeps_rest { return @address }
+  if @address.bytes.first() == '/' { @address + rest } else { @address + in_ascii(rest) }
+}
+
+pub spec fn rest_of(address: Text, section: Text) -> Text {
+  require lies_beneath(address, section)
+  claim address == section + result
+
+  address[section.size..]
+}
+
+pub spec fn is_deepest(sections: Map<Text, Target>, address: Str, section: Str) -> Bool {
+  sections.has(section) and lies_beneath(address, section) and every other, _ in sections {
+    if lies_beneath(address, other) { other.size <= section.size }
+  }
+}
+
 pub spec fn Target.leads_beneath(self, section: Str) -> Bool {
   lies_beneath(@address, section) or @gives(section)
 }
@@ -85,13 +113,16 @@ pub fn deepest(sections: Map<Text, Target>, address: Str) -> Str? {
 
 // Where the section forward that covers this address would send it.
 pub fn sent_on(sections: Map<Text, Target>, address: Str) -> Text? {
+  claim result == walks.section_hop(sections, address)
+
   section = try deepest(sections, address)
   sections[section].send(section, address)
 }
 
 // Where this target sends an address, if that's beneath the section.
 pub fn Target.send(self, section: Str, address: Str) -> Text? {
-  claim if result is some(next) { lies_beneath(address, section) and @gives(next) }
+  claim result
+    == if lies_beneath(address, section) { some(@place(rest_of(address, section))) } else { none }
 
   if not is_beneath(address, section) { return none }
   @with_rest(address[section.size..])
@@ -99,12 +130,19 @@ pub fn Target.send(self, section: Str, address: Str) -> Text? {
 
 // On another website, the rest of an address is spelled in ASCII, as any other address there is.
 pub fn Target.with_rest(self, rest: Str) -> Text {
+  claim result == @place(rest)
+
   if not @keeps_rest { return @address }
   if @address.starts_with("/") { @address + rest } else { @address + to_ascii(rest) }
 }
 
 // The target of just those addresses whose rest starts with `folder`, such as "2019/".
 pub fn Target.narrowed(self, folder: Str) -> Target {
+  require not @address.is_empty()
+  claim every rest: Address { result.place(rest) == @place(folder + rest) } by {
+    address.joins_in_ascii(folder.bytes, rest.bytes)
+  }
+
   Target { ..self, address: @with_rest(folder) }
 }
 

@@ -2,7 +2,7 @@
 // many. If it doesn't lead into itself, a visitor can only come back to it by way of an ordinary
 // forward, so it's enough to follow those.
 import ./forwards { Forwards, first_hop }
-import ./section_forwards { SectionForward, deepest, lies_beneath, pattern }
+import ./section_forwards { Address, SectionForward, deepest, lies_beneath, pattern, rest_of }
 import ./site { Refusal }
 import ./walks { Rules, ends_within }
 
@@ -35,7 +35,7 @@ pub fn refuse_clash(forwards: Forwards, new: SectionForward) {
     }
   }
 
-  prove every start: Text { settles(forwards, new, start, forwards.targets.size + 1) } by {
+  prove every start: Address { settles(forwards, new, start, forwards.targets.size + 1) } by {
     if taken_on(forwards, new, start) is some(next) {
       reaching(forwards, new, onward, next, forwards.most_hops())
     }
@@ -90,7 +90,7 @@ fn stops(forwards: Forwards, new: SectionForward, start: Text, max_laps: Size) -
 // Nothing below here runs.
 
 pub spec fn makes_no_loop(was: Forwards, new: SectionForward) -> Bool {
-  every start: Text { settles(was, new, start, was.targets.size + 1) }
+  every start: Address { settles(was, new, start, was.targets.size + 1) }
 }
 
 // The visitor takes the new section forward at most this many times.
@@ -112,8 +112,8 @@ spec fn new_hop(was: Forwards, new: SectionForward, address: Text) -> Text? {
     lies_beneath(address, new.section) and new.target.gives(next)
   }
 
-  if was.gone.has(address) or address.size > 1 << 48 { return none }
-  new.target.send(new.section, address)
+  if was.gone.has(address) or not lies_beneath(address, new.section) { return none }
+  new.target.place(rest_of(address, new.section))
 }
 
 spec fn reaches(onward: [SectionForward], address: Text) -> Bool {
@@ -130,7 +130,7 @@ spec fn is_closed(was: Forwards, leading: [SectionForward], all: [SectionForward
 
 // Every hop is as it was, except that an address that had none may take the new section forward.
 pub spec fn extends(was: Forwards, now: Rules, new: SectionForward) -> Bool {
-  every address: Text {
+  every address: Address {
     now.next(address) == was.next(address)
       or (not was.sends(address) and now.next(address) == new_hop(was, new, address))
   }

@@ -4,7 +4,7 @@ import ./address { link_name }
 import ./forwards { Forwards }
 import ./section_chains
 import ./section_forwards {
-  SectionForward, Target, deepest, deepest_first, is_beneath, lies_beneath, pattern,
+  Address, SectionForward, Target, deepest, deepest_first, is_beneath, lies_beneath, pattern,
 }
 import ./section_loops
 import ./section_samples { all_samples, samples }
@@ -90,14 +90,14 @@ pub spec fn keeps_printed_links(was: Site, now: Site) -> Bool {
 
 // Every address that worked, whether or not it's in print, still works and ends where it did.
 pub spec fn keeps_ends(was: Site, now: Site) -> Bool {
-  every start: Text {
+  every start: Address {
     if was.works(start) { now.works(start) and now.end_of(start) == was.end_of(start) }
   }
 }
 
 // No address is sent to a known short link that it didn't already end at.
 pub spec fn avoids_short_links(was: Site, now: Site) -> Bool {
-  every start: Text {
+  every start: Address {
     if was.is_short_link(now.end_of(start)) { was.end_of(start) == now.end_of(start) }
   }
 }
@@ -115,7 +115,7 @@ pub spec fn is_ordinary_edit(was: Site, now: Site) -> Bool {
 
 // Every forward is as it was, and so is the end of every journey.
 pub spec fn keeps_forwards(was: Site, now: Site) -> Bool {
-  identical(now.forwards.sections, was.forwards.sections) and every start: Text {
+  identical(now.forwards.sections, was.forwards.sections) and every start: Address {
     now.forwards.targets.get(start) == was.forwards.targets.get(start)
       and now.forwards.next(start) == was.forwards.next(start)
       and now.end_of(start) == was.end_of(start)
@@ -132,7 +132,7 @@ pub spec fn keeps_short_links(was: Site, now: Site) -> Bool {
 
 // Whoever ended up at `from` now ends up at `to`, and no other working address is affected.
 pub spec fn reroutes(was: Site, now: Site, from: Text, to: Text) -> Bool {
-  every start: Text {
+  every start: Address {
     if was.works(start) {
       now.end_of(start) == if was.end_of(start) == from { to } else { was.end_of(start) }
     }
@@ -153,6 +153,11 @@ pub spec fn lacks_only(was: Forwards, now: Forwards, paths: [Text]) -> Bool {
     now.targets.get(from) == (if paths.has(from) { none } else { was.targets.get(from) })
       and (now.sections.get(from) is none or now.sections.get(from) == was.sections.get(from))
   }
+}
+
+// No section forward has gone but those that are named here.
+pub spec fn keeps_other_sections(was: Forwards, now: Forwards, paths: [Text]) -> Bool {
+  every section, _ in was.sections { now.sections.has(section) or paths.has(section + "*") }
 }
 
 // An address on this site that has no page, and isn't sent on.
@@ -435,7 +440,7 @@ pub fn Site.point_forward(edit self, from: Text, to: Text) {
     @end_of(from) == (old self).end_of(to) and @works(from)
   }
 
-  claim every start: Text {
+  claim every start: Address {
     if (old self).works(start) { @works(start) }
   }
 
@@ -464,6 +469,7 @@ pub fn Site.remove_forwards(edit self, paths: [Text]) {
   }
 
   claim if fails { identical(self, old self) } else { lacks_only(old @forwards, @forwards, paths) }
+  claim keeps_other_sections(old @forwards, @forwards, paths)
   claim identical(@pages, old @pages) and identical(@printed, old @printed)
 
   rest = without(@forwards, paths)
@@ -472,7 +478,7 @@ pub fn Site.remove_forwards(edit self, paths: [Text]) {
     end = rest.destination(link)
     if @arrives(link) and not @pages.has(end) and not is_outside(end) {
       prove not forwards.is_untouched(@forwards, rest, link)
-      prove every stop: Text {
+      prove every stop: Address {
         if @has_no_sections()
             and @forwards.passes(link, stop)
             and rest.next(stop) != @forwards.next(stop) {
@@ -496,7 +502,10 @@ pub fn Site.remove_forwards(edit self, paths: [Text]) {
 
 // The section forwards are added again, which finds any loop that one makes as it takes over.
 fn without(all: Forwards, paths: [Text]) -> Forwards {
-  claim if succeeds { lacks_only(all, result, paths) }
+  claim if succeeds {
+    lacks_only(all, result, paths) and keeps_other_sections(all, result, paths)
+  }
+
   claim if succeeds {
     every path: Text { result.gone.has(path) == all.gone.has(path) }
   }
@@ -517,8 +526,12 @@ fn without(all: Forwards, paths: [Text]) -> Forwards {
   }
 
   spec ordinary = rest
-  for kept in deepest_first(sections) {
+  order = deepest_first(sections)
+  for i, kept in order {
     invariant lacks_only(all, rest, paths) and identical(rest.gone, ordinary.gone)
+    invariant every it in order[..i] {
+      rest.sections.has(it.section) or paths.has(it.section + "*")
+    }
 
     if paths.has(pattern(kept.section)) { continue }
     section_loops.refuse_clash(rest, kept)
@@ -530,7 +543,7 @@ fn without(all: Forwards, paths: [Text]) -> Forwards {
 
 // Every journey ends where it did, or else at an address that has lost its forward.
 spec fn stops_short(was: Forwards, now: Forwards) -> Bool {
-  every start: Text {
+  every start: Address {
     now.end_of(start) == was.end_of(start) or was.targets.has(now.end_of(start))
   }
 }
@@ -547,7 +560,7 @@ fn Site.first_removed(self, link: Text, paths: [Text]) -> Text {
 pub fn Site.remove_dead_forward(edit self, from: Text) {
   proved require not @forwards.covers(from)
   claim (old self).works(from) or not @forwards.targets.has(from)
-  claim every start: Text {
+  claim every start: Address {
     if (old self).works(start) {
       @end_of(start) == (old self).end_of(start)
     } else {
@@ -559,7 +572,7 @@ pub fn Site.remove_dead_forward(edit self, from: Text) {
 }
 
 pub fn Site.shorten(edit self, from: Text) {
-  claim every start: Text { @end_of(start) == (old self).end_of(start) }
+  claim every start: Address { @end_of(start) == (old self).end_of(start) }
   claim identical(@pages, old @pages) and identical(@printed, old @printed)
   claim if (old @forwards.targets).has(from) { @forwards.targets.get(from) == @end_of(from) }
 
@@ -567,6 +580,13 @@ pub fn Site.shorten(edit self, from: Text) {
 }
 
 pub fn Site.shorten_section(edit self, section: Text) {
+  claim every start: Address { @end_of(start) == (old self).end_of(start) }
+  claim section_chains.repoints_only(old @forwards, @forwards, section)
+  claim if fails { identical(self, old self) }
+  claim if succeeds and @forwards.sections.get(section) is some(target) {
+    section_chains.is_straight(old @forwards, section, target)
+  }
+
   @forwards = section_chains.shortened(@forwards, section)
 }
 
@@ -611,11 +631,11 @@ pub fn Site.replace_page(edit self, address: Text, replacement: Text) {
 
   claim if succeeds { not @pages.has(address) }
   claim identical(@retired, old @retired) and every other, _ in @pages { (old @pages).has(other) }
-  claim every start: Text {
+  claim every start: Address {
     if not (old self).works(start) { @end_of(start) == (old self).end_of(start) }
   }
 
-  claim every start: Text {
+  claim every start: Address {
     if (old self).works(start) { @works(start) }
   }
 
@@ -635,6 +655,10 @@ pub fn Site.replace_page(edit self, address: Text, replacement: Text) {
 pub fn Site.delete_page(edit self, address: Text) {
   claim succeeds == ((old @pages).has(address) and not (old self).is_in_print(address))
   claim if fails { identical(self, old self) } else { not @pages.has(address) }
+  claim every other: Text {
+    @retired.has(other) == ((old @retired).has(other) or (succeeds and other == address))
+  }
+
   claim keeps_forwards(old self, self)
   claim every other, _ in @pages { (old @pages).has(other) }
   claim every other, page in old @pages { other == address or @pages.get(other) == page }

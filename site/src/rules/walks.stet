@@ -1,6 +1,6 @@
 // What it means to follow forwards, and how each edit of the list changes where that ends. Nothing
 // here runs. Each lemma is an induction that takes the visitor's first hop and then calls itself.
-import ./section_forwards { Target, lies_beneath, sent_on }
+import ./section_forwards { Address, Target, is_deepest, rest_of }
 
 pub spec data Rules { targets: Map<Text, Text>, sections: Map<Text, Target>, gone: Set<Text> }
 
@@ -10,15 +10,22 @@ pub spec fn Rules.next(self, address: Text) -> Text? {
   if @gone.has(address) { none } else { section_hop(@sections, address) }
 }
 
-// A proof's text can be of any size, but `sent_on` only takes what a program can hold.
+// The deepest section forward puts the rest of the address in its place.
 pub spec fn section_hop(sections: Map<Text, Target>, address: Text) -> Text? {
   opaque
 
   claim if result is some(next) {
-    any section, target in sections { lies_beneath(address, section) and target.gives(next) }
+    any section, target in sections {
+      is_deepest(sections, address, section) and target.gives(next)
+    }
   }
 
-  if address.size <= 1 << 48 { sent_on(sections, address) } else { none }
+  claim every section, target in sections {
+    if is_deepest(sections, address, section) { result == target.place(rest_of(address, section)) }
+  }
+
+  section = try sections.keys().first_where(it => is_deepest(sections, address, it))
+  sections[section].place(rest_of(address, section))
 }
 
 // Where a visitor is after `hops` forwards. One who isn't forwarded stays put.
@@ -41,20 +48,26 @@ pub spec fn passes(rules: Rules, start: Text, stop: Text, hops: Int) -> Bool {
 }
 
 pub spec fn differ_only_at(was: Rules, now: Rules, from: Text) -> Bool {
-  every other: Text { other == from or now.next(other) == was.next(other) }
+  every other: Address { other == from or now.next(other) == was.next(other) }
 }
 
 pub spec fn is_part_of(some_of: Rules, whole: Rules) -> Bool {
-  every here: Text {
+  every here: Address {
     some_of.next(here) is none or some_of.next(here) == whole.next(here)
   }
+}
+
+// The order of the section forwards makes no difference.
+pub proof fn reordering(one: Map<Text, Target>, other: Map<Text, Target>) {
+  require every section: Text { one.get(section) == other.get(section) }
+  claim every address: Address { section_hop(one, address) == section_hop(other, address) }
 }
 
 // Once a journey has ended, more hops change nothing.
 pub proof fn staying(rules: Rules, start: Text, hops: Int, more: Int) {
   require 0 <= hops <= more and ends_within(rules, start, hops)
   claim after(rules, start, more) == after(rules, start, hops)
-  claim every stop: Text {
+  claim every stop: Address {
     passes(rules, start, stop, more) == passes(rules, start, stop, hops)
   }
 
