@@ -109,6 +109,7 @@ fn find_parting(all: Forwards, section: Text, fork: Fork) -> Text? {
     if parting_deeper(all, section, fork) is some(start) { return start }
   }
 
+  // Everyone else takes the next hop, which doesn't change where they end.
   ahead = Fork { ..fork, one: next }
   prove every rest: Address {
     if ahead.meets(all, section, rest) { fork.meets(all, section, rest) }
@@ -159,7 +160,6 @@ fn parting_deeper(all: Forwards, section: Text, fork: Fork) -> Text? {
       if lies_beneath(fork.one.address + rest, deeper) { fork.meets(all, section, rest) }
     } by {
       tail = rest_of(fork.one.address + rest, deeper)
-      prove rest == folder + tail
       prove narrower.meets(all, section, tail)
     }
   }
@@ -185,7 +185,6 @@ fn onward(all: Forwards, target: Target) -> Target? {
   next = all.sections[section].narrowed(folder)
   prove every rest: Address { goes_on(all, target, next, rest) } by {
     if is_sent_by(all, target.address + rest, section) {
-      prove rest_of(target.address + rest, section) == folder + rest
       first_hop(all, target.address + rest, next.place(rest))
     }
   }

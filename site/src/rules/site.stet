@@ -477,7 +477,6 @@ pub fn Site.remove_forwards(edit self, paths: [Text]) {
   for link, _ in @printed {
     end = rest.destination(link)
     if @arrives(link) and not @pages.has(end) and not is_outside(end) {
-      prove not forwards.is_untouched(@forwards, rest, link)
       prove every stop: Address {
         if @has_no_sections()
             and @forwards.passes(link, stop)
@@ -519,16 +518,13 @@ fn without(all: Forwards, paths: [Text]) -> Forwards {
   proof forwards.untouched_journeys(all, rest)
   for i, path in paths {
     invariant rest.sections.is_empty() and lacks_only(all, rest, paths[..i])
-    invariant every other: Text { rest.gone.has(other) == all.gone.has(other) }
     invariant if all.sections.is_empty() { stops_short(all, rest) }
 
     if rest.targets.has(path) { rest.remove(path) }
   }
 
-  spec ordinary = rest
   order = deepest_first(sections)
   for i, kept in order {
-    invariant lacks_only(all, rest, paths) and identical(rest.gone, ordinary.gone)
     invariant every it in order[..i] {
       rest.sections.has(it.section) or paths.has(it.section + "*")
     }
