@@ -36,6 +36,7 @@ It's written in Stet, whose pages are experimental. It has been tried only in Ch
   - Neither says that an address is gone, so the section forward sends on a retired address beneath it. That can even loop, if the retired address was what ended a journey.
   - Netlify's `/old/*` may match /old itself, and a file that's still published beneath /old wins over it.
   - A plugin that reads the CSV may not know `*`, or may not take the first rule that matches.
+  - A chain may end at another website's address that has a `*` or `:splat` of its own. A section forward that's pointed there keeps it as one address, but these lists can't tell it from a pattern.
 - **An earlier build of this page drops section forwards** from a register that it saves.
 
 ## The rules
@@ -58,7 +59,7 @@ An address *works* if following its forwards ends at a live page or at another w
 - **One is refused** if a live page lies beneath it, if its section or one that holds it already has one, or if it would lead into itself, directly or through others. One leads into another if its target could lie beneath the other's section, whatever forwards single addresses have. No page can later be added, pasted or moved beneath one.
 - **The rules on loops, printed links and known short links follow its hops.** So removing a forward is refused if the section forward that takes over would break one of them. Forwards that are removed together are judged together.
 - **One changes only when you shorten it, and goes only when you remove it.** Renaming, combining and retiring never alter one. Ordinary forwards are shortened through them.
-- **One to which Forwards gives two hops or more is a chain.** Shortening points it at what Forwards shows under Ends at, even if that's on another website or leads nowhere. An address with no forward of its own isn't listed as a chain.
+- **One to which Forwards gives two hops or more is a chain.** Shortening points it at what Forwards shows under Ends at, even if that's on another website or leads nowhere. An address with no forward of its own isn't listed as a chain. The four figures at the top of the Overview count addresses, and so leave out section forwards.
 - **Its chain is left as it is if shortening would change where any address ends,** as it may when an address further along has its own forward, is retired or lies beneath a deeper section forward. So is one that would then loop or lead into itself, since that register couldn't be opened again. It stays listed, and a message says why. The other chosen chains are shortened, and only those are counted.
 - **In Add a forward, a single target must work,** and the new forward goes straight to its end, as any other does. A pasted one is kept as it is, and is a dead end if it leads nowhere.
 - **Rename can add one** to its usual forwards, in the same change. If that's refused, so is the rename.
@@ -72,12 +73,14 @@ An address *works* if following its forwards ends at a live page or at another w
 Of every register, with section forwards or without:
 
 - **There's never a forwarding loop.** From any address, following the forwards comes to an end.
+- **A section forward's hop is that of the deepest section,** and goes to its single target, or to its target followed by the rest of the address.
 - **No forward hides a live page.** No address has both, and no page lies beneath a section forward. An address that's retired with no replacement has no page, and nothing sends it on.
 
 Of the changes that dialogs and buttons make, with section forwards too unless it says otherwise:
 
-- **Adding a section forward never changes where a working address ends.** No later change alters one, and only Remove takes one away.
-- **Shortening never changes where any address ends,** and each chosen ordinary forward then takes one hop.
+- **Adding a section forward never changes where a working address ends.**
+- **A section forward changes only when it's chosen to be shortened, and goes only when it's chosen to be removed.**
+- **Shortening never changes where any address ends,** whether or not the register names that address. Each chosen ordinary forward then takes one hop. A chosen section forward either points at where its pattern ended, or is left as it was. That it's left only for the reasons above is only tested.
 - **A page that a printed link reaches can't be deleted without a replacement,** however many forwards lie between. Any other page can be.
 - **No change breaks a printed link that worked,** including the removal of a forward along its way. Only the links that are chosen go out of print.
 - **When pages are moved, combined or replaced, each one's visitors end at its new address or its replacement,** and every other working address ends where it did. An ordinary forward that ends somewhere new gets there in one hop.
@@ -105,7 +108,6 @@ Of a reload or a backup:
 The claims are in site/src/rules, where promises.stet and paste_promises.stet spell out the longer ones. They cover the calls that finish.
 
 - They compare addresses as text, so a second domain for your own site counts as another website. The one about loops stops at another website, even at a known short link.
-- They follow a section forward's hop as `sent_on` works it out. That it finds the deepest section is proved, but that it gives the right address is only tested.
 - Those about a paste start from its rows. Finding the rows, addresses and statuses in the pasted text is only tested.
 - Those about a reload go as far as the JSON, and leave out the browser's storage and files.
 - Claims in app.stet and register.stet stop any screen but Paste in and Backup from going around the rules for changes, and Backup from going around the code that keeps a replaced register. That a change or a paste is given the current register is only tested.
@@ -122,7 +124,7 @@ A saved register or a backup is built again through the rules each time that it'
 - Pasting, combining and mending the links between pages.
 - Turning a dialog's fields into a change.
 - Bulk changes whose parts depend on each other, and what's left unproved above of section forwards. model.tests compares those changes with a plain model on drawn sites.
-- The suggestions, and every figure, list, warning and preview on the screen.
+- The suggestions, and every figure, list, warning and preview on the screen. That includes the Overview's chains, and the count of those that were shortened.
 - Storing in the browser, backup files, keeping a replaced or unreadable register, Undo, asking before you leave, and keeping two tabs in step.
 - The text that's copied out. visits.tests follows the Apache and nginx lists through a model of each server, and expects every visitor to make the register's journey. The model has index files, hidden extensions and a site that's served by /index.php, but none of your server's other rules. The CSV and Netlify lists are only compared with text and pasted back in. **No list has been run on a real server.**
 
@@ -157,6 +159,7 @@ A status is a whole number in the status column, or three digits and a space the
 - Where Apache or nginx could mistake one address for another, its rule tests what the visitor asked for. That's so for an index file, for `/about.html` when `/about` is a live page, and for `/a%2Fb` and `/a/b`. Apache refuses any address with `%2F` unless AllowEncodedSlashes is on.
 - With 3,000 pages, 3,000 redirects and 20,000 links, an edit of the pasted text took about a second, and the other steps that were timed took a third of a second or less.
 - Each section forward is checked against all the pages and forwards. So with 3,000 pages and 3,000 of Apache's Redirect lines, a paste, a reload or a removal takes a second or two longer. So it does with a chain of 200 section forwards, and that grows with the cube of the chain's length.
+- In registers of that size, Shorten all took 3 seconds for 1,500 two-hop chains of each kind, and 4 seconds for the chain of 200.
 
 ## The code
 
