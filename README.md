@@ -76,39 +76,47 @@ Of every register, with section forwards or without:
 - **A section forward's hop is that of the deepest section,** and goes to its single target, or to its target followed by the rest of the address.
 - **No forward hides a live page.** No address has both, and no page lies beneath a section forward. An address that's retired with no replacement has no page, and nothing sends it on.
 
-Of the changes that dialogs and buttons make, with section forwards too unless it says otherwise:
+Of the changes that dialogs and buttons make:
 
 - **Adding a section forward never changes where a working address ends.**
-- **A section forward changes only when it's chosen to be shortened, and goes only when it's chosen to be removed.**
+- **A section forward changes only when it's chosen to be shortened, and goes only when it's chosen to be removed.** That removing one does take it away is only tested.
 - **Shortening never changes where any address ends,** whether or not the register names that address. Each chosen ordinary forward then takes one hop. A chosen section forward either points at where its pattern ended, or is left as it was. That it's left only for the reasons above is only tested.
 - **A page that a printed link reaches can't be deleted without a replacement,** however many forwards lie between. Any other page can be.
-- **No change breaks a printed link that worked,** including the removal of a forward along its way. Only the links that are chosen go out of print.
+- **No change breaks a printed link that worked,** including the removal of a forward along its way. It may end at another page afterward, or on another website. Only the links that are chosen go out of print.
 - **When pages are moved, combined or replaced, each one's visitors end at its new address or its replacement,** and every other working address ends where it did. An ordinary forward that ends somewhere new gets there in one hop.
-- **No change sends an address to a known short link that it didn't already end at.** That's only tested of adding a section forward, and of removing any forward from a register that has one. A link stays known for just as long as its target is in print.
+- **No change sends an address to a known short link that it didn't already end at.** That's only tested for a change that adds a section forward, and for a removal from a register that has one. A link stays known for just as long as its target is in print.
 - **A change takes away or adds only the pages that were chosen.** The pages found for a section are just those in it. Working out their new addresses is only tested.
 - **Only retiring a page or removing a forward can stop an address from working.**
-- **A valid change is accepted.** That's one whose chosen pages are live, whose new addresses are available and whose targets work and end at no known short link, which makes no loop, hides no page and strands no printed link, and in which no old address or page's new address comes twice. Parts that depend on each other are only tested: a replacement that's retired in the same change, or a target that leads through another forward that's being set. So is where the visitors of such dependent forwards end. It's also only tested when a section forward is accepted, and, in a register that has one, when a removal is and where visitors then end.
+- **A valid change is accepted.** Its pages must be live and its new addresses available. No old address, or page's new address, may come twice. Its targets must work, and not end at a known short link. It must make no loop, hide no page and break no printed link. These cases are only tested:
+  - Adding a section forward.
+  - Removing a forward from a register that has a section forward, and where visitors then end.
+  - Retiring a page whose replacement leads to a page that's retired in the same change.
+  - Setting several forwards of which one leads through another, and where their visitors then end.
 
-Of a paste that adds to the register:
+Of a paste that adds to the register, once its text has been read into rows:
 
 - **It never takes away a page, a forward, a section forward, a printed link or a known short link.** Nor does it change a page's title or a forward's target, or bring back a retired page.
 - **Every address that worked, in print or not, still ends where it did.**
-- **Each new page is from a row of Pages whose status doesn't say that it has moved or is missing.** Each new ordinary forward is from a printed link, or from a row of Redirects with a redirect's status or none. Neither is from an address with a pattern, `?` or `#`. Which rows give section forwards is only tested.
+- **Each new page is from a row of Pages whose status doesn't say that it has moved or is missing.** Each new ordinary forward is from a printed link, or from a row of Redirects with a redirect's status or none. Neither is from an address with `*`, `/:`, `?` or `#`. Which rows give section forwards is only tested.
 - **If a printed link is on another service or has a `?` or `#`, the target on your site that's pasted with it is protected,** unless either is a pattern.
-- **The short links that become known are just those that are pasted with a target on your site** that's no pattern. No address is sent to one that was known before the paste, unless it already ended there. That's only tested of a paste that adds a section forward.
-- **A row that starts with a plain address on your site is taken,** unless a quote hides its status. Such a printed link is always registered. A page is only left out for its status, or for a forward, a section forward or a retirement from before the paste. A redirect, in columns or as just two addresses, is only left out for its status, a pattern, a target with no `/` or `https://`, a loop, a short link that was known before the paste, or a page or forward at its address, which may be a section forward.
+- **The short links that become known are just those that are pasted with a target on your site** that's no pattern. No address is sent to one that was known before the paste, unless it already ended there. If the paste adds a section forward, that last rule is only tested.
+- **A page, a redirect or a printed link with a plain address on your site is taken,** unless a quote hides its status, or for a reason below.
+  - A printed link is always registered. That it also gets the forward that's pasted with it, which is what protects its page, is only tested.
+  - A page is only left out for its status, or for a forward, a section forward or a retirement from before the paste.
+  - A redirect is only left out for its status, a pattern, a loop, a target with no `/` or `https://`, or a short link that was known before the paste. It's also left out if its old address has a page or is already sent on.
+  - That's proved of a redirect with exactly two addresses, in columns or alone on its line. One with a third address is left out, with a remark. Other lines, such as Apache's, are only tested.
 
 Of a reload or a backup:
 
-- **A register comes back with the same pages, forwards, section forwards, printed links, known short links and retired addresses,** so every journey and every protection is as it was.
-- **Only the spelling of an address or a short link could stop it from coming back,** if it has no section forward. With one, that's only tested. That the page never saves such a spelling is only tested.
+- **A register that opens again has the same pages, forwards, section forwards, printed links, known short links and retired addresses,** so every journey and every protection is as it was.
+- **One with no section forward always opens again,** if its addresses and short links each have their one spelling. That the page saves them so is only tested, and so is opening one that has a section forward.
 
 ### Where the proofs stop
 
-The claims are in site/src/rules, where promises.stet and paste_promises.stet spell out the longer ones. They cover the calls that finish.
+The claims are in site/src/rules, where promises.stet and paste_promises.stet spell out the longer ones. They cover the calls that finish, and say nothing of how long one takes.
 
 - They compare addresses as text, so a second domain for your own site counts as another website. The one about loops stops at another website, even at a known short link.
-- Those about a paste start from its rows. Finding the rows, addresses and statuses in the pasted text is only tested.
+- Those about a paste start from its rows. Finding the rows, addresses and statuses in the pasted text is only tested. A comma or a space can make an address be misread, and then the real page isn't protected. A status counts only under a heading that's listed in Pasting a report.
 - Those about a reload go as far as the JSON, and leave out the browser's storage and files.
 - Claims in app.stet and register.stet stop any screen but Paste in and Backup from going around the rules for changes, and Backup from going around the code that keeps a replaced register. That a change or a paste is given the current register is only tested.
 - Undo, opening a backup and starting a new register replace the whole register: the one that comes in has no loop or hidden page, but it needn't have the last one's pages or printed links.
