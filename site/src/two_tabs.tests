@@ -1,8 +1,10 @@
 // Two tabs of one browser, whose storage may be full.
 import json
+import random
 import test_tabs { BrowserTab, css, open_tab, role, wait }
 import ./dialogs/helpers { paste_register, start_renaming }
 import ./rules/saved { Saved }
+import ./rules/site { Site }
 
 with test_tabs
 
@@ -80,4 +82,130 @@ test "if no other tab saves, a change that didn't fit is saved with the next" {
   expect not says(tab, failure_warning) and not says(tab, drop_warning)
   tab.reload()
   expect listed(tab, "Pages") == ["/", "/big", "/fair", "/small", "/visit"]
+}
+
+type Step = add | open_backup | undo | redo | fill | free | swap_tabs | miss_a_save
+
+// What a tab should have, with each register given by its domain and pages.
+data Expected {
+  current: Text,
+  earlier: List<Text> = [],
+  later: List<Text> = [],
+  is_unsaved: Bool = false,
+  is_behind: Bool = false,
+  unsaved_replaced: Text? = none,
+  dropped: List<Text> = [],
+}
+
+fn Expected.take_up(edit self, stored: Text) {
+  if @is_unsaved { @dropped.push(@current) }
+  self = Expected { current: stored, unsaved_replaced: @unsaved_replaced, dropped: @dropped }
+}
+
+fn outline(saved: Saved) -> Text { ([saved.domain] + saved.pages.keys()).join(" ") }
+
+fn file_of(domain: Str) -> Text { json.encode(Saved(Site(domain))) }
+
+fn open_backup(tab: BrowserTab, domain: Str) {
+  go_to(tab, "Copy out")
+  tab.add_file("backup.json", "application/json", file_of(domain).bytes)
+  tab.type("Open a backup", "backup.json")
+}
+
+// A tab that's frozen misses a save, and so is behind until it next looks.
+test "whatever is done, a tab only saves over a register that it has shown" {
+  set_time_limit(120s)
+  var rng = random.new(each(0..6))
+  var tabs = [paste_register(pages: "/", browser: "tab"), open_tab("/")]
+  tabs[0].reload()
+  var stored = "example.org /", replaced = "", is_full = false
+  var expected = [Expected { current: stored }, Expected { current: stored }]
+  for i in 0..30 {
+    tab = tabs[0]
+    before = copy expected[0]
+    var next = copy before
+    step = Step.all[rng.below(Step.all.size)]
+    match step {
+      :fill => is_full = true
+      :free => is_full = false
+      :swap_tabs => {
+        tabs.reverse()
+        expected.reverse()
+        continue
+      }
+      :miss_a_save => {
+        stored = "missed{i}.example"
+        tabs[1].close()
+        tab.store(:local, "register", file_of(stored), is_heard: false)
+        tabs[1] = open_tab("/")
+        expected = [Expected { ..before, is_behind: true }, Expected { current: stored }]
+        continue
+      }
+      :add => {
+        add_page(tab, "/{i}")
+        next.current.add(" /{i}")
+        (next.earlier, next.later) = (before.earlier + [before.current], [])
+      }
+      :open_backup => {
+        next.current = "opened{i}.example"
+        open_backup(tab, next.current)
+        next.unsaved_replaced = if is_full { some(before.current) } else { none }
+        (next.earlier, next.later) = (before.earlier + [before.current], [])
+      }
+      :undo => {
+        next.current = next.earlier.pop() else continue
+        next.later.push(before.current)
+        tab.click("Undo")
+      }
+      :redo => {
+        next.current = next.later.pop() else continue
+        next.earlier.push(before.current)
+        tab.click("Redo")
+      }
+    }
+
+    if step is :fill | :free {
+      for it in tabs { it.set_storage_full(is_full) }
+    } else if before.is_behind {
+      expected[0].take_up(stored)
+      expected[0].dropped.push(next.current)
+    } else {
+      expected[0] = Expected { ..next, is_unsaved: is_full }
+      if not is_full and stored != next.current {
+        stored = next.current
+        expected[1].take_up(stored)
+      }
+
+      if not is_full and step is :open_backup and replaced != before.current {
+        replaced = before.current
+        if expected[1].unsaved_replaced.take() is some(it) { expected[1].dropped.push(it) }
+      }
+    }
+
+    expect outline(json.decode<Saved>(tab.stored(:local, "register") else "")) == stored
+    for side, it in expected {
+      expect tabs[side].is_disabled("Undo") == it.earlier.is_empty()
+      expect tabs[side].is_disabled("Redo") == it.later.is_empty()
+      expect says(tabs[side], failure_warning) == it.is_unsaved
+      expect says(tabs[side], drop_warning) == not it.dropped.is_empty()
+    }
+  }
+
+  for side, it in expected {
+    expect unsaved_versions(tabs[side]).map(outline).sorted() == it.dropped.sorted()
+    expect outline(fetch(tabs[side], "Download a backup")) == it.current
+  }
+}
+
+test "a tab that couldn't keep a replaced register shows the one that another tab keeps" {
+  set_time_limit(120s)
+  first = paste_register(pages: "/", browser: "tab")
+  first.set_storage_full(true)
+  open_backup(first, "a.example")
+  first.set_storage_full(false)
+  second = open_tab("/")
+  for domain in ["b.example", "c.example"] { open_backup(second, domain) }
+  expect first.texts(css(".replaced b")) == ["b.example"]
+  expect not says(first, "couldn't keep the register")
+  expect unsaved_versions(first).map(outline).sorted() == ["a.example", "example.org /"]
 }
