@@ -10,6 +10,8 @@ A register of a website's pages, old addresses and printed short links, which ke
 
 Your work is saved in the browser, and Copy out has a backup file too. Undo goes back up to 50 changes, until you reload or another tab saves. The browser asks before you leave with a dialog open, lists that you haven't added, or anything that it couldn't save.
 
+No tab saves over work that it hasn't shown. When another tab saves, this one takes up that register. If it had a change that it couldn't save, it says that this was dropped, and Backup offers each such version as a file until the tab is closed or reloaded. The same goes for a replaced register that it couldn't keep, and for a change that's made in a tab that was frozen and hasn't yet heard of the other's save.
+
 When you start a new register or open a backup, the one that it replaces is kept, in place of the last. Backup names its domain and offers it as a backup file. The sample site is never kept, even if you've edited it, and nor is a register that Undo or Redo leaves. Backup also offers each stored register that couldn't be read, as its text stood.
 
 It's written in Stet, whose pages are experimental. It has been tried only in Chromium.
@@ -27,6 +29,7 @@ It's written in Stet, whose pages are experimental. It has been tried only in Ch
 
 - **A register has one domain.** An alias or an `xn--` spelling counts as another website, and so does a short link that isn't known. It's accepted as a replacement even if it leads back to the retired page, which loops. Changing a backup's domain by hand to `www.…` or to capitals has the same effect.
 - **A browser that's killed can lose its last minute of saves.**
+- **Two tabs that save within a few milliseconds can lose one of the changes,** since a browser has no lock on its storage.
 - **Signs are copied out as escapes.** `/it's` and `/Help:Me` go out as `/it%27s` and `/Help%3AMe`. Apache and nginx decode a path before they match it, but Netlify or a plugin that reads the CSV may not.
 - **Plain text can't settle a comma or a semicolon.** The page line `/story,12,3.html` is read as /story, which leaves the real page unprotected, and `/lost;404;Gone` as one live page. So a kept line gets a remark that gives the address as it was read, if that holds a semicolon or, in Pages, runs straight into a comma. A tab between the line's columns settles it, and so does any heading line above it, so those lines get no such remark.
 - **The Apache and nginx lists follow Trace for addresses as browsers send them.** They may not for these two spellings.

@@ -37,6 +37,7 @@ task ask_before_losing_work {
     or jobs.current is not none
     or register.is_unsaved
     or register.is_replaced_unsaved
+    or not register.dropped.is_empty()
 
   window.on_beforeunload(leaving => leaving.prevent_default())
   await until false

@@ -12,21 +12,32 @@ import ./rules/survey { Survey }
 
 const max_undo_steps = 50
 const storage_key = "register"
+const replaced_key = "replaced"
 
 // `summary` says what was done to get this version.
 type Version { site: Site, summary: Text = "" }
 
-live stored = storage.slot(
-  storage_key,
-  Saved(sample.museum()),
-  from_text: read_valid,
-  on.outside_change: reload(),
-)
+// The slots do the saving. One stops following other tabs once a save has failed, so this file does
+// that itself.
+live stored = storage.slot(storage_key, Saved(sample.museum()), from_text: read_valid)
+live kept = storage.slot<Saved?>(replaced_key, none, shows_notice: false)
+live register_saves = storage.watch(storage_key, on.outside_change: catch_up())
+live replaced_saves = storage.watch(replaced_key, on.outside_change: catch_up_on_replaced())
 
-live kept = storage.slot<Saved?>("replaced", none, shows_notice: false)
+// The stored texts, as this tab last read or wrote them.
+var seen = Storage.get(:local, storage_key)
+var seen_replaced = Storage.get(:local, replaced_key)
 
+pub var is_unsaved = false
+pub var is_replaced_unsaved = false
+pub var replaced = @kept.value
+pub var is_unreadable = @stored.is_unreadable
 pub var unreadable_texts = List<Text>()
-var current = Version { site: stored_site() }
+
+// This tab's unsaved versions that gave way to another tab's work, oldest first.
+pub var dropped = List<Saved>()
+
+var current = Version { site: read_site(@seen) else sample.museum() }
 var history = undo.History<Version>.new(max_undo_steps)
 
 pub live site = @current.site
@@ -34,10 +45,6 @@ pub live survey = Survey(@site)
 pub live finder = Finder(@site)
 pub live page_paths = @site.pages.keys().sorted()
 pub live is_sample = @site.domain == sample.domain
-pub live is_unreadable = @stored.is_unreadable
-pub live is_unsaved = @stored.has_failed
-pub live replaced = @kept.value
-pub live is_replaced_unsaved = @kept.has_failed
 pub live can_undo = @history.can_undo()
 pub live can_redo = @history.can_redo()
 
@@ -57,15 +64,17 @@ pub fn make_change(change: Change, summary: Str) {
 }
 
 // Puts another register in this one's place, and keeps this one unless it's the sample.
-pub fn start_over(take next: Site, summary: Str) {
+pub fn start_over(take next: Site, summary: Str) -> ignorable Bool {
   outgoing: Saved? = if @is_sample { none } else { Saved(@site) }
 
   // This comes first, so that the browser never needs room for two copies of the old one.
-  replace_site(next, summary)
-  if outgoing is not none { @kept.set(outgoing) }
+  if not replace_site(next, summary) { return false }
+  if outgoing is some(saved) { keep(saved) }
+  true
 }
 
-pub fn replace_site(take next: Site, summary: Str) {
+// Returns false if another tab has saved first, so that this change is dropped.
+pub fn replace_site(take next: Site, summary: Str) -> ignorable Bool {
   @history.record(@current)
   @current = Version { site: next, summary }
   save(summary)
@@ -80,15 +89,50 @@ pub fn go_forward() {
   if @history.redo(edit @current) { save("Redone: {@current.summary}") }
 }
 
-fn save(news: Str) {
-  @stored.set(Saved(@current.site))
+fn save(news: Str) -> ignorable Bool {
+  version = Saved(@current.site)
+
+  // A tab that was frozen may not have heard of another's save.
+  if catch_up() {
+    @dropped.push(version)
+    toasts.show("That wasn't done, since another tab had saved first.", kind: :error)
+    return false
+  }
+
+  @stored.set(version)
+  @seen = Storage.get(:local, storage_key)
+  @is_unsaved = @stored.has_failed
+  if not @is_unsaved { @is_unreadable = false }
   toasts.show(news, kind: :success)
+  true
 }
 
-// Another tab has saved, and undoing from here would erase its work.
-fn reload() {
-  @current = Version { site: stored_site() }
+fn keep(take outgoing: Saved) {
+  if catch_up_on_replaced() { return @dropped.push(outgoing) }
+  @kept.set(outgoing)
+  @seen_replaced = Storage.get(:local, replaced_key)
+  (@replaced, @is_replaced_unsaved) = (outgoing, @kept.has_failed)
+}
+
+// Takes up what another tab has saved, and returns false if none has. Undoing from here would erase
+// its work.
+fn catch_up() -> ignorable Bool {
+  text = Storage.get(:local, storage_key)
+  if replace(edit @seen, text) == text { return false }
+  if @is_unsaved { @dropped.push(@stored.value) }
+  found = read_site(text)
+  (@is_unsaved, @is_unreadable) = (false, text is not none and found is none)
+  @current = Version { site: found else sample.museum() }
   @history.clear()
+  true
+}
+
+fn catch_up_on_replaced() -> ignorable Bool {
+  text = Storage.get(:local, replaced_key)
+  if replace(edit @seen_replaced, text) == text { return false }
+  if @is_replaced_unsaved and @replaced is some(saved) { @dropped.push(saved) }
+  (@replaced, @is_replaced_unsaved) = (json.try_decode<Saved>(text else ""), false)
+  true
 }
 
 // A text that can't be read stays where it is until the next save. The slot then sets it aside, as
@@ -101,9 +145,7 @@ task find_unreadable_texts {
   @unreadable_texts = Set.of(keys.filter_map(key => Storage.get(:local, key))).into_list()
 }
 
-fn stored_site() -> Site {
-  @stored.value.restore() else panic("only a valid site is read")
-}
+fn read_site(text: Text?) -> Site? { (try json.try_decode<Saved>(try text)).restore() }
 
 fn read_valid(text: Str) -> Saved? {
   found = try json.try_decode<Saved>(text)

@@ -70,7 +70,7 @@ test "a tab that couldn't save takes up another's work, and offers its own as a 
     expect unsaved_versions(tab).is_empty() and not says(tab, drop_warning)
   }
 
-  expect first.browser_messages() == ["Leave site?"] and second.browser_messages().is_empty()
+  expect first.browser_messages() == ["Leave site?"]
 }
 
 test "if no other tab saves, a change that didn't fit is saved with the next" {
@@ -103,6 +103,10 @@ fn Expected.take_up(edit self, stored: Text) {
 }
 
 fn outline(saved: Saved) -> Text { ([saved.domain] + saved.pages.keys()).join(" ") }
+
+fn stored_in(tab: BrowserTab) -> Saved {
+  json.decode<Saved>(tab.stored(:local, "register") else "")
+}
 
 fn file_of(domain: Str) -> Text { json.encode(Saved(Site(domain))) }
 
@@ -149,7 +153,12 @@ test "whatever is done, a tab only saves over a register that it has shown" {
       :open_backup => {
         next.current = "opened{i}.example"
         open_backup(tab, next.current)
-        next.unsaved_replaced = if is_full { some(before.current) } else { none }
+        next.unsaved_replaced = if is_full and replaced != before.current {
+          some(before.current)
+        } else {
+          none
+        }
+
         (next.earlier, next.later) = (before.earlier + [before.current], [])
       }
       :undo => {
@@ -170,7 +179,8 @@ test "whatever is done, a tab only saves over a register that it has shown" {
       expected[0].take_up(stored)
       expected[0].dropped.push(next.current)
     } else {
-      expected[0] = Expected { ..next, is_unsaved: is_full }
+      // Going back to what's stored needs no room.
+      expected[0] = Expected { ..next, is_unsaved: is_full and stored != next.current }
       if not is_full and stored != next.current {
         stored = next.current
         expected[1].take_up(stored)
@@ -182,7 +192,7 @@ test "whatever is done, a tab only saves over a register that it has shown" {
       }
     }
 
-    expect outline(json.decode<Saved>(tab.stored(:local, "register") else "")) == stored
+    expect outline(stored_in(tab)) == stored
     for side, it in expected {
       expect tabs[side].is_disabled("Undo") == it.earlier.is_empty()
       expect tabs[side].is_disabled("Redo") == it.later.is_empty()
@@ -194,6 +204,8 @@ test "whatever is done, a tab only saves over a register that it has shown" {
   for side, it in expected {
     expect unsaved_versions(tabs[side]).map(outline).sorted() == it.dropped.sorted()
     expect outline(fetch(tabs[side], "Download a backup")) == it.current
+    tabs[side].reload()
+    expect outline(stored_in(tabs[side])) == stored
   }
 }
 
@@ -208,4 +220,28 @@ test "a tab that couldn't keep a replaced register shows the one that another ta
   expect first.texts(css(".replaced b")) == ["b.example"]
   expect not says(first, "couldn't keep the register")
   expect unsaved_versions(first).map(outline).sorted() == ["a.example", "example.org /"]
+}
+
+test "a paste that a frozen tab makes too late is still there to add" {
+  set_time_limit(120s)
+  tab = paste_register(pages: "/")
+  go_to(tab, "Paste in")
+  tab.type("Pages to add", "/late")
+  tab.store(:local, "register", file_of("example.net"), is_heard: false)
+  tab.click("Add to the register")
+  expect tab.is_visible("That wasn't done, since another tab had saved first.")
+  expect outline(stored_in(tab)) == "example.net"
+  wait(1s)
+  tab.click("Add to the register")
+  expect outline(stored_in(tab)) == "example.net /late"
+}
+
+test "a tab that couldn't save sets aside a text of another's that it can't read" {
+  set_time_limit(120s)
+  tab = tab_with_unsaved_page()
+  tab.store(:local, "register", "[]")
+  expect says(tab, "can't be read") and says(tab, drop_warning)
+  open_backup(tab, "example.net")
+  expect not says(tab, "can't be read") and tab.stored(:local, "register.unread") == "[]"
+  expect tab.is_visible("Download the unreadable register")
 }

@@ -38,6 +38,17 @@ pub view Backup() {
         <button on.click={download(saved, "-replaced")}>"Download the replaced register"</button>
       </div>
     }
+    for i, saved in register.dropped key i {
+      <div class="row dropped">
+        <span>
+          "An unsaved version of " <b class="address">{saved.domain}</b>
+          " was dropped when another tab saved."
+        </span>
+        <button on.click={download(saved, "-unsaved")}>
+          if i == 0 { "Download the unsaved version" } else { "Download unsaved version {i + 1}" }
+        </button>
+      </div>
+    }
     for i, text in register.unreadable_texts key i {
       <div class="row unreadable">
         <span>"A register that was saved in this browser couldn't be read."</span>

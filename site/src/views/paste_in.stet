@@ -45,12 +45,13 @@ pub view PasteIn() {
 
   fn save() {
     summary = "Pasted into {@reading.site.domain}."
-    if @is_new {
+    is_done = if @is_new {
       register.start_over(@reading.site, summary)
     } else {
       register.replace_site(@reading.site, summary)
     }
 
+    if not is_done { return }
     (@lists, @typed_domain, @starts_over) = (Lists {}, "", false)
     router.push(navigation.link_to(:overview))
   }

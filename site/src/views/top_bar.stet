@@ -32,6 +32,11 @@ pub view TopBar() {
       "This browser couldn't save your last change. It will be lost if you close the page."
     </p>
   }
+  if not register.dropped.is_empty() {
+    <p class="alert warning">
+      "Another tab has saved, so this tab's unsaved change was dropped. You can download it from Copy out until you close or reload the page."
+    </p>
+  }
   if register.is_replaced_unsaved {
     <p class="alert danger">
       "This browser couldn't keep the register that you replaced. Download it from Copy out before you close the page."
