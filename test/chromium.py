@@ -112,4 +112,4 @@ class Tab:
         self.type("main input[type=search]", forward.rstrip("*"))
         self.click(f"Select {forward}")
         self.step(f"trying to remove {forward}", self.click, "Remove…")
-        self.step(f"removing {forward}", self.click, "Remove")
+        self.step(f"removing {forward}", self.click, "Cancel" if self.texts(".preview .danger") else "Remove")
