@@ -19,6 +19,7 @@ It's written in Stet, whose pages are experimental. It has been tried only in Ch
     stet run --watch                  # serves the page
     stet prove --thorough             # proves the claims
     stet test --thorough --scripts    # runs the tests, some of them in Chromium
+    stet build && SITE=site/tmp/site slow/drawn_lists.py    # times drawn Apache lists, in a few minutes
     stet release                      # writes the site to site/dist
 
 ## Open questions
@@ -135,6 +136,7 @@ A saved register or a backup is built again through the rules each time that it'
 - Pasting, combining and mending the links between pages.
 - Turning a dialog's fields into a change.
 - Bulk changes whose parts depend on each other, and what's left unproved above of section forwards. model.tests compares those changes with a plain model on drawn sites.
+- Which forward or short link a section forward's refusal names. section_refusals.tests compares that with a plain search. test/large_lists.py times the built page.
 - The suggestions, and every figure, list, warning and preview on the screen. That includes the Overview's chains, and the count of those that were shortened.
 - Storing in the browser, backup files, keeping a replaced or unreadable register, Undo, asking before you leave, and keeping two tabs in step.
 - The text that's copied out. visits.tests follows the Apache and nginx lists through a model of each server, and expects every visitor to make the register's journey. The model has index files, hidden extensions and a site that's served by /index.php, but none of your server's other rules. The CSV and Netlify lists are only compared with text and pasted back in. **No list has been run on a real server.**
@@ -169,7 +171,7 @@ A status is a whole number in the status column, or three digits and a space the
 - Every forward is copied out as permanent (301). For Apache and nginx, a page that was retired with no replacement is marked as gone (410).
 - Where Apache or nginx could mistake one address for another, its rule tests what the visitor asked for. That's so for an index file, for `/about.html` when `/about` is a live page, and for `/a%2Fb` and `/a/b`. Apache refuses any address with `%2F` unless AllowEncodedSlashes is on.
 - With 3,000 pages, 3,000 redirects and 20,000 links, an edit of the pasted text took about a second, and the other steps that were timed took a third of a second or less.
-- Each section forward is checked against all the pages and forwards. So with 3,000 pages and 3,000 of Apache's Redirect lines, a paste, a reload or a removal takes a second or two longer. So it does with a chain of 200 section forwards, and that grows with the cube of the chain's length.
+- With 3,000 pages and 3,000 of Apache's Redirect lines, in any order, a paste, a key in Paste in, a reload or a removal took about a second, even where the lines go to the home page, or into a section and out of it. With sections that lead into each other several deep, or toward a known short link, the slowest step took 5 seconds. A chain of 200 section forwards took under a second, but that grows with the cube of the chain's length.
 - In registers of that size, Shorten all took 3 seconds for 1,500 two-hop chains of each kind, and 4 seconds for the chain of 200.
 
 ## The code

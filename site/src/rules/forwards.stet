@@ -1,4 +1,5 @@
 // The forwarding list, which can never hold a loop.
+import ./folders { Folders }
 import ./section_forwards {
   Address, SectionForward, Target, deepest, is_beneath, lies_beneath, pattern, sent_on,
 }
@@ -12,9 +13,14 @@ pub type Forwards {
   pub readonly sections: Map<Text, Target> = Map(),
   // The retired addresses, which no section forward sends on.
   pub readonly gone: Set<Text> = Set(),
+  // These find what lies beneath a target. The first may still have a forward that was removed.
+  target_folders: Folders = Folders(),
+  section_folders: Folders = Folders(),
   max_hops: ProofOnly<Hops>,
 }
   claim every from, _ in @targets { not @gone.has(from) }
+  claim every from, _ in @targets { @target_folders.has(from) }
+  claim every section, _ in @sections { @section_folders.has(section) }
   claim @max_hops.count >= 0
   claim every start: Address {
     ends_within(
@@ -96,6 +102,41 @@ pub fn Forwards.sending_section(self, address: Text) -> Text? {
   try deepest(@sections, address)
 }
 
+// Includes each address with a forward of its own that this target could send a visitor to.
+pub fn Forwards.own_reached(self, target: Target) -> List<Text> {
+  claim every from, _ in @targets {
+    if target.gives(from) { result.has(from) }
+  }
+
+  var found = List<Text>()
+  if target.keeps_rest { found.extend(@target_folders.beneath(target.address)) }
+  if @targets.has(target.address) { found.push(target.address) }
+  found
+}
+
+// The sections whose forwards this target leads into. They're in the order of `sections`, since one
+// can't be added after one that holds it.
+pub fn Forwards.sections_reached(self, target: Target) -> List<Text> {
+  claim every section, _ in @sections {
+    if section.bytes.last() == '/' and target.leads_beneath(section) { result.has(section) }
+  }
+
+  address = target.address
+  var found = List<Text>()
+  if target.keeps_rest { found.extend(@section_folders.beneath(address)) }
+  for i in reverse 0..address.size {
+    invariant every section, _ in @sections {
+      if section.bytes.last() == '/' and target.leads_beneath(section) and section.size > i {
+        found.has(section)
+      }
+    }
+
+    if address[i] == '/' and @sections.has(address[..i + 1]) { found.push(address[..i + 1]) }
+  }
+
+  found
+}
+
 // Returns every address that a visitor passes, from `start` to the end.
 pub fn Forwards.journey(self, start: Text) -> List<Text> {
   claim terminates
@@ -139,6 +180,7 @@ pub fn Forwards.add(edit self, from: Text, to: Text) {
   spec before = @rules()
   spec hops = @max_hops.count
   @targets[from] = to
+  @target_folders.add(from)
   @gone.swap_remove(from)
   @max_hops = proof_only(Hops { count: 2 * hops + 1 })
   spec now = Rules { targets: @targets, sections: @sections, gone: @gone }
@@ -214,6 +256,7 @@ pub fn Forwards.add_section(edit self, new: SectionForward) {
   spec laps = @targets.size + 1
   spec hops = @max_hops.count + laps * (@max_hops.count + 1)
   @sections[new.section] = new.target
+  @section_folders.add(new.section)
   @max_hops = proof_only(Hops { count: hops })
   spec now = Rules { targets: @targets, sections: @sections, gone: @gone }
   proof section_loops.extending(was, now, new)
@@ -237,6 +280,7 @@ pub fn Forwards.take_sections(edit self) -> Map<Text, Target> {
 
   spec before = @rules()
   taken = replace(edit @sections, Map())
+  @section_folders = Folders()
   spec now = Rules { targets: @targets, sections: @sections, gone: @gone }
   prove every start: Address { ends_within(now, start, @max_hops.count) } by {
     walks.thinning(before, now, start, @max_hops.count)
@@ -260,6 +304,12 @@ pub fn Forwards.take_holders(edit self, inner: Text) -> Map<Text, Target> {
   spec before = @rules()
   taken = @sections.filter((section, _) => is_beneath(inner, section))
   @sections.retain((section, _) => not is_beneath(inner, section))
+  for section, _ in taken {
+    invariant every kept, _ in @sections { @section_folders.has(kept) }
+
+    @section_folders.remove(section)
+  }
+
   spec now = Rules { targets: @targets, sections: @sections, gone: @gone }
   prove walks.is_part_of(now, before)
   prove every start: Address { ends_within(now, start, @max_hops.count) } by {

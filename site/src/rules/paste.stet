@@ -6,7 +6,7 @@ import ./paste_promises {
   only_extends, protects_target, takes_nothing_away,
 }
 import ./section_forwards { SectionForward, Target, read_section }
-import ./section_samples { all_samples }
+import ./section_samples
 import ./site { Refusal, Site, avoids_short_links, is_outside, is_path, keeps_ends, keeps_sections }
 
 // The lists are read in this order, so that a live page wins over a redirect that would hide it.
@@ -391,7 +391,7 @@ fn add_short_links(edit site: Site, rows: [Line]) -> List<Remark> {
 fn loop_remarks(site: Site, learned: [(Size, Text, Text)]) -> List<Remark> {
   var remarks = List<Remark>()
   if learned.is_empty() { return remarks }
-  forwarded = forwards_by_link(site)
+  forwarded = section_samples.first_to_each(site.forwards, site.short_links)
   for (line_number, name, to) in learned {
     first = forwarded.get(name) else continue
 
@@ -403,17 +403,6 @@ fn loop_remarks(site: Site, learned: [(Size, Text, Text)]) -> List<Remark> {
   }
 
   remarks
-}
-
-// The first address whose journey ends at each link on another website, by the link's name.
-fn forwards_by_link(site: Site) -> Map<Text, Text> {
-  var found = Map<Text, Text>()
-  for from in site.forwards.targets.keys() + all_samples(site.forwards, site.short_links) {
-    name = address.link_name(site.forwards.destination(from)) else continue
-    if not found.has(name) { found[name] = from }
-  }
-
-  found
 }
 
 // Puts an address in print, and returns a caveat if it has lost a ? or #.

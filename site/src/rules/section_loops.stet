@@ -2,7 +2,9 @@
 // many. If it doesn't lead into itself, a visitor can only come back to it by way of an ordinary
 // forward, so it's enough to follow those.
 import ./forwards { Forwards, first_hop }
-import ./section_forwards { Address, SectionForward, deepest, lies_beneath, pattern, rest_of }
+import ./section_forwards {
+  Address, SectionForward, Target, deepest, is_beneath, lies_beneath, pattern, rest_of,
+}
 import ./site { Refusal }
 import ./walks { Rules, ends_within }
 
@@ -22,15 +24,29 @@ pub fn refuse_clash(forwards: Forwards, new: SectionForward) {
     fail Refusal.beneath_section(pattern(new.section), outer, forwards.sections[outer].written())
   }
 
+  if not is_entered(forwards, new) {
+    prove every start: Address { settles(forwards, new, start, forwards.targets.size + 1) } by {
+      if taken_on(forwards, new, start) is some(next) {
+        staying_out(forwards, new.section, next, forwards.most_hops())
+      }
+    }
+
+    return
+  }
+
   onward = led_into(forwards, new)
-  if onward.first_where(it => it.target.could_lie_beneath(new.section)) is some(last) {
-    fail Refusal.leads_into_itself(new.section, last.section)
+  var reached = Set<Text>()
+  for i, target in onward {
+    invariant every from, _ in forwards.targets {
+      if reaches(onward[..i], from) { reached.has(from) }
+    }
+
+    reached.extend(forwards.own_reached(target))
   }
 
   // A visitor who took more laps than there are ordinary forwards would have met one of them twice.
   for from, _ in forwards.targets {
-    if not onward.any(it => it.target.could_be(from)) { continue }
-    if not stops(forwards, new, from, forwards.targets.size) {
+    if reached.has(from) and not stops(forwards, new, from, forwards.targets.size) {
       fail Refusal.section_loops(new.section, from)
     }
   }
@@ -42,32 +58,67 @@ pub fn refuse_clash(forwards: Forwards, new: SectionForward) {
   }
 }
 
-// The new section forward, and each one that it leads into, directly or through others.
-fn led_into(forwards: Forwards, new: SectionForward) -> List<SectionForward> {
-  claim result.has(new) and is_closed(forwards, result, result)
+// Whether any forward, or the new one, could send a visitor beneath the new section.
+fn is_entered(forwards: Forwards, new: SectionForward) -> Bool {
+  new.target.could_lie_beneath(new.section)
+    or forwards.sections.any((_, target) => target.could_lie_beneath(new.section))
+    or forwards.targets.any((_, to) => is_beneath(to, new.section))
+}
 
-  var found: List<SectionForward> = [new], done = 0
-  while done < found.size {
+// The targets of the new section forward and of each that it leads into, directly or through
+// others. It's refused if one leads back into it.
+fn led_into(forwards: Forwards, new: SectionForward) -> List<Target> {
+  claim if succeeds {
+    result.has(new.target) and is_closed(forwards, result, result)
+  }
+
+  claim if succeeds {
+    every it in result { not it.leads_beneath(new.section) }
+  }
+
+  var found = Targets { section: new.section }, done = 0
+  found.add(new.section, new.target)
+  while done < found.list.size {
     // Whatever the first `done` of them lead into has been found.
-    invariant 0 <= done <= found.size and is_closed(forwards, found[..done], found)
+    invariant 0 <= done <= found.list.size and is_closed(forwards, found.list[..done], found.list)
+    invariant found.list.has(new.target) and found.section == new.section
 
-    leading = copy found[done].target
-    for section, target in forwards.sections {
-      invariant every other, its in forwards.sections {
-        if not _rest.has(other) and leading.leads_beneath(other) {
-          found.has(SectionForward { section: other, target: its })
-        }
+    spec earlier = found.list
+    sections = forwards.sections_reached(found.list[done])
+    for i, section in sections {
+      invariant earlier.is_prefix_of(found.list) and found.section == new.section
+      invariant every it in sections[..i] {
+        forwards.sections.get(it) is some(target) and found.list.has(target)
       }
 
-      if not leading.could_lie_beneath(section) { continue }
-      next = SectionForward { section, target }
-      if not found.has(next) { found.push(next) }
+      found.add(section, forwards.sections[section])
     }
 
     done += 1
   }
 
-  found
+  found.list
+}
+
+// Targets that don't lead beneath `section`, each listed once. The sets have their addresses, since
+// a browser looks up a text far faster than a record.
+type Targets {
+  section: Text,
+  list: List<Target> = [],
+  starts: Set<Text> = Set(),
+  singles: Set<Text> = Set(),
+}
+  claim every it in @list { not it.leads_beneath(@section) }
+  claim every address in @starts { @list.has(Target { address, keeps_rest: true }) }
+  claim every address in @singles { @list.has(Target { address, keeps_rest: false }) }
+
+fn Targets.add(edit self, from: Str, target: Target) {
+  claim (old @list).is_prefix_of(@list) and @section == old @section
+  claim if succeeds { @list.has(target) }
+
+  if target.could_lie_beneath(@section) { fail Refusal.leads_into_itself(@section, from) }
+  edit seen = if target.keeps_rest { @starts } else { @singles }
+  if seen.add(target.address) { @list.push(target) }
 }
 
 // A lap follows the old forwards to their end, and then takes the new section forward from there.
@@ -116,14 +167,14 @@ spec fn new_hop(was: Forwards, new: SectionForward, address: Text) -> Text? {
   new.target.place(rest_of(address, new.section))
 }
 
-spec fn reaches(onward: [SectionForward], address: Text) -> Bool {
-  any it in onward { it.target.gives(address) }
+spec fn reaches(onward: [Target], address: Text) -> Bool {
+  any it in onward { it.gives(address) }
 }
 
-spec fn is_closed(was: Forwards, leading: [SectionForward], all: [SectionForward]) -> Bool {
+spec fn is_closed(was: Forwards, leading: [Target], all: [Target]) -> Bool {
   every it in leading {
     every section, target in was.sections {
-      if it.target.leads_beneath(section) { all.has(SectionForward { section, target }) }
+      if section.bytes.last() == '/' and it.leads_beneath(section) { all.has(target) }
     }
   }
 }
@@ -147,16 +198,24 @@ pub proof fn extending(was: Forwards, now: Rules, new: SectionForward) {
   claim extends(was, now, new)
 }
 
+// If no forward leads beneath a section, no journey from elsewhere ends there.
+proof fn staying_out(was: Forwards, section: Text, start: Text, hops: Int) {
+  require every _, target in was.sections { not target.leads_beneath(section) }
+  require every _, to in was.targets { not lies_beneath(to, section) }
+  require not lies_beneath(start, section) and hops >= 0 and ends_within(was.rules(), start, hops)
+  claim not lies_beneath(was.end_of(start), section)
+  decreases hops
+
+  if was.next(start) is some(next) {
+    first_hop(was, start, next)
+    staying_out(was, section, next, hops - 1)
+  }
+}
+
 // Whoever is sent on by the new section forward meets an ordinary forward, or never comes back.
-proof fn reaching(
-  was: Forwards,
-  new: SectionForward,
-  onward: [SectionForward],
-  start: Text,
-  hops: Int,
-) {
+proof fn reaching(was: Forwards, new: SectionForward, onward: [Target], start: Text, hops: Int) {
   require is_closed(was, onward, onward)
-  require every it in onward { not it.target.leads_beneath(new.section) }
+  require every it in onward { not it.leads_beneath(new.section) }
   require every from, _ in was.targets {
     if reaches(onward, from) { settles(was, new, from, was.targets.size) }
   }

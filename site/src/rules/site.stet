@@ -7,7 +7,7 @@ import ./section_forwards {
   Address, SectionForward, Target, deepest, deepest_first, is_beneath, lies_beneath, pattern,
 }
 import ./section_loops
-import ./section_samples { all_samples, samples }
+import ./section_samples
 
 pub data Page { title: Text, links: List<Text> = [] }
 
@@ -420,11 +420,8 @@ fn Site.refuse_section(self, new: SectionForward) {
 
   section_loops.refuse_clash(@forwards, new)
   if @short_links.is_empty() { return }
-  for start in samples(@forwards, @short_links, new.section, new.target) {
-    if @forwards.hop(start) is not none or @retired.has(start) { continue }
-    if new.target.send(new.section, start) is some(next) {
-      @refuse_short_link(@forwards.destination(next))
-    }
+  if section_samples.end_by_adding(@forwards, @short_links, new) is some(end) {
+    @refuse_short_link(end)
   }
 }
 
@@ -490,9 +487,13 @@ pub fn Site.remove_forwards(edit self, paths: [Text]) {
   }
 
   if not @short_links.is_empty() and not rest.sections.is_empty() {
-    for start in paths + all_samples(@forwards, @short_links) + all_samples(rest, @short_links) {
+    for start in paths {
       end = rest.destination(start)
       if end != @forwards.destination(start) { @refuse_short_link(end) }
+    }
+
+    if section_samples.end_by_removing(@forwards, rest, @short_links) is some(end) {
+      @refuse_short_link(end)
     }
   }
 
