@@ -85,6 +85,7 @@ test "a section forward's target is refused as any other is" {
     ("/lost", "/lost doesn't lead to a live page."),
     ("/new/*.html", "A pattern isn't an address."),
     ("https://shop.example/:splat/a", "A pattern isn't an address."),
+    ("https://find.example/?q=*", "The rest of an address can't go after a ?"),
     ("shop.example/*", "Start it with / or https://."),
     ("/new/*?a", "Leave off the part from ? or #"),
     ("new", "isn't an address."),

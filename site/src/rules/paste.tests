@@ -646,3 +646,29 @@ test "a section forward to a short link stays only if it came before that was kn
   expect remarks_of(read(pasted(Lists { printed }).site, Lists { redirects }))
     == ["1 out: {short_link_reason}"]
 }
+
+test "a rule that isn't a plain redirect is left out, with a remark that says why" {
+  (redirects, why) = each(
+    ("/app/*\t/index.html\t200", "Status 200 says that this isn't a redirect."),
+    ("/lost\t/index.html\t404", "Status 404 says that this isn't a redirect."),
+    ("ProxyPass\t/svc\thttps://svc.example/", "ProxyPass isn't a redirect."),
+    (`"/news/(.+)","/blog/$1",1,301`, "This looks like a regular expression"),
+    (`"/p/(\d+)","/blog",1,301`, "This looks like a regular expression"),
+    ("/q/* https://find.example/?q=*", "The rest of an address can't go after a ?"),
+  )
+  reading = pasted(Lists { pages: "/index.html\n/blog\n/new", redirects })
+  expect reading.site.forwards.count() == 0
+  expect remarks_of(reading) is [only] and only.starts_with("1 out: {why}")
+}
+
+test "a count or a bracket doesn't stop a line from being a plain redirect" {
+  redirects = each(
+    "/a\t/new\t301",
+    "/b\t/new\t57",
+    "/c,/new,410",
+    "/r(1).pdf /new",
+    "from\tto\thits\tcode\n/d\t/new\t404\t301",
+  )
+  reading = pasted(Lists { pages: "/index.html\n/blog\n/new", redirects })
+  expect reading.site.forwards.targets.values() == ["/new"] and reading.remarks.is_empty()
+}
