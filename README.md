@@ -33,6 +33,10 @@ It's written in Stet, whose pages are experimental. It has been tried only in Ch
 - **Two tabs that save within a few milliseconds can lose one of the changes,** since a browser has no lock on its storage.
 - **Signs are copied out as escapes.** `/it's` and `/Help:Me` go out as `/it%27s` and `/Help%3AMe`. Apache and nginx decode a path before they match it, but Netlify or a plugin that reads the CSV may not.
 - **Plain text can't settle a comma or a semicolon.** The page line `/story,12,3.html` is read as /story, which leaves the real page unprotected, and `/lost;404;Gone` as one live page. So a kept line gets a remark that gives the address as it was read, if that holds a semicolon or, in Pages, runs straight into a comma. A tab between the line's columns settles it, and so does any heading line above it, so those lines get no such remark.
+- **Only some rules are known not to be plain redirects,** by the signs in Rules that aren't plain redirects. Any other line with two addresses is kept, and is copied out as a 301.
+  - With no heading line, that includes `/app/*,/index.html,200` with commas, a status such as 403, a status after an empty column, as when several tabs line up a file, and another directive such as ScriptAlias.
+  - So it does a regular expression with none of those signs, such as `/(en|fr)/about`. One that's in a saved register stays until you remove it.
+  - A plain redirect that has those signs is left out, even from this page's own CSV or Netlify list. Write the sign as an escape, as in `/a.%2Bb`, or use Add a forward. If 200, 404 or 410 is a count, give the list a heading line.
 - **The Apache and nginx lists follow Trace for addresses as browsers send them.** They may not for these two spellings.
   - A plain rule sees a decoded path. So if the register has never heard of `/a%2Fb`, or of an address that ends in `%2F` or `%0A`, a server may take it for `/a/b`, or for the address without that ending.
   - The rule for a section forward, or for an address beneath one, tests what the visitor asked for. It misses a needless escape such as `/news/%6Fld`, and a doubled slash.
@@ -57,7 +61,7 @@ An address *works* if following its forwards ends at a live page or at another w
 
 ### Section forwards
 
-`/old/*` covers every address beneath /old, but not /old or /older. Its target, on your site or another, is either `/new/*` (or `/new/:splat`), which keeps the rest of the address, or one address for them all. There's none from `/*`. Any other pattern in its target is refused, even on another website.
+`/old/*` covers every address beneath /old, but not /old or /older. Its target, on your site or another, is either `/new/*` (or `/new/:splat`), which keeps the rest of the address, or one address for them all. There's none from `/*`. Any other pattern in its target is refused, even on another website, and so is a `*` after its `?`.
 
 - **An address's own forward wins, and a retired address stays gone.** Of nested section forwards, the deepest wins.
 - **One is refused** if a live page lies beneath it, if its section or one that holds it already has one, or if it would lead into itself, directly or through others. One leads into another if its target could lie beneath the other's section, whatever forwards single addresses have. No page can later be added, pasted or moved beneath one.
@@ -101,13 +105,13 @@ Of a paste that adds to the register, once its text has been read into rows:
 
 - **It never takes away a page, a forward, a section forward, a printed link or a known short link.** Nor does it change a page's title or a forward's target, or bring back a retired page.
 - **Every address that worked, in print or not, still ends where it did.**
-- **Each new page is from a row of Pages whose status doesn't say that it has moved or is missing.** Each new ordinary forward is from a printed link, or from a row of Redirects with a redirect's status or none. Neither is from an address with `*`, `/:`, `?` or `#`. Which rows give section forwards is only tested.
+- **Each new page is from a row of Pages whose status doesn't say that it has moved or is missing.** Each new ordinary forward is from a printed link, or from a row of Redirects that has a redirect's status or none, and wasn't found to be another kind of rule. Neither is from an address with `*`, `/:`, `?` or `#`. Which rows give section forwards is only tested.
 - **If a printed link is on another service or has a `?` or `#`, the target on your site that's pasted with it is protected,** unless either is a pattern.
 - **The short links that become known are just those that are pasted with a target on your site** that's no pattern. No address is sent to one that was known before the paste, unless it already ended there. If the paste adds a section forward, that last rule is only tested.
 - **A page, a redirect or a printed link with a plain address on your site is taken,** unless a quote hides its status, or for a reason below.
   - A printed link is always registered. That it also gets the forward that's pasted with it, which is what protects its page, is only tested.
   - A page is only left out for its status, or for a forward, a section forward or a retirement from before the paste.
-  - A redirect is only left out for its status, a pattern, a loop, a target with no `/` or `https://`, or a short link that was known before the paste. It's also left out if its old address has a page or is already sent on.
+  - A redirect is only left out for its status, a directive such as Alias, a regular expression, a pattern, a loop, a target with no `/` or `https://`, or a short link that was known before the paste. It's also left out if its old address has a page or is already sent on.
   - That's proved of a redirect with exactly two addresses, in columns or alone on its line. One with a third address is left out, with a remark. Other lines, such as Apache's, are only tested.
 
 Of a reload or a backup:
@@ -120,7 +124,7 @@ Of a reload or a backup:
 The claims are in site/src/rules, where promises.stet and paste_promises.stet spell out the longer ones. They cover the calls that finish, and say nothing of how long one takes.
 
 - They compare addresses as text, so a second domain for your own site counts as another website. The one about loops stops at another website, even at a known short link.
-- Those about a paste start from its rows. Finding the rows, addresses and statuses in the pasted text is only tested. A comma or a space can make an address be misread, and then the real page isn't protected. A status counts only under a heading that's listed in Pasting a report.
+- Those about a paste start from its rows. Finding the rows, addresses and statuses in the pasted text is only tested. A comma or a space can make an address be misread, and then the real page isn't protected. A status counts only under a heading that's listed in Pasting a report, or as Rules that aren't plain redirects says.
 - Those about a reload go as far as the JSON, and leave out the browser's storage and files.
 - Claims in app.stet and register.stet stop any screen but Paste in and Backup from going around the rules for changes, and Backup from going around the code that keeps a replaced register. That a change or a paste is given the current register is only tested.
 - Undo, opening a backup and starting a new register replace the whole register: the one that comes in has no loop or hidden page, but it needn't have the last one's pages or printed links.
@@ -131,7 +135,7 @@ A saved register or a backup is built again through the rules each time that it'
 
 ### Only tested
 
-- Giving each address and short link one spelling, and telling which are patterns or lack their `https://`.
+- Giving each address and short link one spelling, and telling which are patterns or regular expressions, or lack their `https://`.
 - Reading pasted lines and their headings, and their titles and remarks.
 - Pasting, combining and mending the links between pages.
 - Turning a dialog's fields into a change.
@@ -143,7 +147,7 @@ A saved register or a backup is built again through the rules each time that it'
 
 ### Pasting a report
 
-In Pages and Redirects, paste a report with its heading line. **With no heading line, a number could be a count, so no line is left out for one:** `/a,404,Tea` is a live page titled Tea, with a remark about its comma, and `/a,/b,410` is a forward. A 302 or 307 beside a redirect only earns a remark.
+In Pages and Redirects, paste a report with its heading line. **With no heading line, a number could be a count, so no line is left out for one,** apart from the tabbed rules below: `/a,404,Tea` is a live page titled Tea, with a remark about its comma, and `/a,/b,410` is a forward. A 302 or 307 beside a redirect only earns a remark.
 
 A heading line has columns (tabs, commas or semicolons, quoted or not), no address, and at least one of these headings, whatever its capitals. Of several of one kind, the first in this order counts.
 
@@ -159,6 +163,14 @@ A status is a whole number in the status column, or three digits and a space the
 - A new page's title is what its title column holds, even a number, an address or nothing. With no such column, it's the first that holds other text.
 - A redirect with 301 or 308 is kept. One with 302, 303 or 307 is kept as permanent, with a remark. Any other status leaves it out, with a remark.
 - A quoted cell may run over several lines. If a quote that's never closed hides a row's status, the row is left out, with a remark.
+
+### Rules that aren't plain redirects
+
+A line of Redirects is left out, with a remark that says why, in these cases.
+
+- It has tabs and no heading line, and either its first column is Alias or ProxyPass, whatever its capitals, or the column straight after its target is 200, 404 or 410, with or without `!`.
+- Its old address, as written, holds `\`, `.+` or `]+`, or ends in `$`, or its target holds `$1`.
+- It's a section forward with a `*` after its target's `?`.
 
 ### Other things that you may notice
 

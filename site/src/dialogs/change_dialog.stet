@@ -5,7 +5,7 @@ import ../register
 import ../rules/address
 import ../rules/changes { Change, Forward }
 import ../rules/impact { Impact }
-import ../rules/section_forwards { Target }
+import ../rules/section_forwards { Target, has_star_in_query, star_refusal }
 import ../rules/site { Refusal, is_outside }
 import ./jobs
 
@@ -35,6 +35,7 @@ pub fn read_optional_address(typed: Str) -> Text? {
 
 // Reads a section forward's target, which may be a whole section.
 pub fn read_target(typed: Str, prompt: Str) -> Target {
+  if has_star_in_query(typed) { fail Snag.mistake(star_refusal) }
   target = Target.read(typed, register.site.domain) else {
     // If this doesn't say what's wrong, it's a pattern on another website.
     _ = read_address(typed, prompt)

@@ -53,6 +53,15 @@ pub fn is_pattern(typed: Str, parsed: Str) -> Bool {
 
 pub fn has_wildcard(typed: Str) -> Bool { typed.has('*') or typed.contains("/:") }
 
+// Whether a redirect was written for a plugin or a server that takes regular expressions.
+pub fn is_regex_rule(from: Str, to: Str) -> Bool {
+  from.has('\\')
+    or from.contains(".+")
+    or from.contains("]+")
+    or from.ends_with("$")
+    or to.contains("$1")
+}
+
 // Whether `parse` had to guess that this is another website. It can't tell "bit.ly/x" from
 // "index.php/x", and a wrong guess would pass for an address that works.
 pub fn is_guess(typed: Str, parsed: Str) -> Bool {

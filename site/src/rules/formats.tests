@@ -53,8 +53,10 @@ test "a list that's copied out can be pasted back in" (a: Text, b: Text) {
     from,
     address.parse("/b{b.percent_encode()}", site.domain) else panic("it's a path"),
   )
-  expect site_of(redirects: write(site, each(Format.csv, Format.netlify))).forwards.targets
-    == site.forwards.targets
+  back = site_of(redirects: write(site, each(Format.csv, Format.netlify))).forwards.targets
+
+  // That's taken for a regular expression.
+  expect back == if from.contains(".+") { Map() } else { site.forwards.targets }
 }
 
 test "a renamed section takes two rules, except in CSV" {

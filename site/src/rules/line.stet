@@ -7,6 +7,10 @@ import ./heading { Heading }
 import ./quoting
 
 const apache_redirects: List<Text> = ["redirect", "redirectpermanent", "redirecttemp"]
+const other_directives: List<Text> = ["alias", "proxypass"]
+
+// Netlify's statuses for a rewrite and for a missing page.
+const other_statuses: List<Text> = ["200", "404", "410"]
 
 // `written` is an address as it was pasted, and `path` is its one spelling.
 pub data Found { written: Text, path: Text }
@@ -19,7 +23,10 @@ pub data Line {
   // The addresses, as they were read, that a comma or a semicolon puts in doubt.
   unsure: List<Text> = [],
   is_apache_redirect: Bool = false,
-  // The rest are known only for a line that a heading governs.
+  // Apache's word for a rule that isn't a redirect, as it was written.
+  other_directive: Text? = none,
+  // The rest are known only for a line that a heading governs, but a server's rule may have a
+  // status.
   title: Text? = none,
   has_status_column: Bool = false,
   status: Text? = none,
@@ -30,6 +37,8 @@ pub data Line {
 pub data Reader {
   domain: Text,
   takes_headings: Bool,
+  // Whether a line with tabs and no heading line may be a server's rule that isn't a redirect.
+  takes_server_rules: Bool = false,
   // Whether a line may be just one address, so that a comma needn't be the end of it.
   doubts_commas: Bool = false,
   // If the list has titles or notes, this is the most addresses that can come before one.
@@ -99,8 +108,22 @@ fn Reader.read(edit self, number: Size, text: Str) -> Line? {
     is_in_label = is_in_label or @is_rest_a_label(line, written)
   }
 
+  if @takes_server_rules and @heading is none and text.trim().has('\t') {
+    read_server_rule(edit line, text)
+  }
+
   line.is_apache_redirect = is_apache_redirect(text, line)
   line
+}
+
+fn read_server_rule(edit line: Line, text: Str) {
+  cells = text.trim().split('\t').list().map(cell => unicode.trim(cell))
+  if other_directives.has(cells[0].lower_ascii()) { line.other_directive = cells[0] }
+  [_, target] = line.addresses else return
+  column = cells.find_last_where(cell => cell == target.written) else return
+  after = cells.get(column + 1) else return
+  status = after.strip_suffix("!") else after
+  if other_statuses.has(status) { line.status = status }
 }
 
 // A report's first column may say "Redirect" too, but Apache's line ends with its target.

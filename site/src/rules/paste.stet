@@ -5,7 +5,7 @@ import ./paste_promises {
   adds_only, gives_forward, gives_page, has_taken, is_gone, learns_short_links, may_redirect,
   only_extends, protects_target, takes_nothing_away,
 }
-import ./section_forwards { SectionForward, Target, read_section }
+import ./section_forwards { SectionForward, Target, has_star_in_query, read_section, star_refusal }
 import ./section_samples
 import ./site { Refusal, Site, avoids_short_links, is_outside, is_path, keeps_ends, keeps_sections }
 
@@ -36,6 +36,9 @@ table meaning_of(status: Str) -> Meaning {
 }
 
 const pattern_remark = "A pattern can't be registered. Give each address a line."
+
+const regex_remark =
+  "This looks like a regular expression, which can't be registered. Keep that rule on your server."
 
 const unsure_advice = "A comma or a semicolon may or may not be part of an address, so put tabs between the columns to be sure."
 
@@ -86,8 +89,7 @@ pub fn read(take site: Site, lists: Lists) -> Reading {
       or any row in lists.rows(:pages, old site.domain) { gives_page(row, path) }
   }
 
-  // Each new forward is from a row of Redirects with a redirect's status or none, or a printed
-  // link.
+  // Each new forward is from a row of Redirects that's a plain redirect, or from a printed link.
   claim every from, to in result.site.forwards.targets {
     (old site.forwards.targets).has(from)
       or (any row in lists.rows(:redirects, old site.domain) {
@@ -147,6 +149,7 @@ fn Lists.rows(self, kind: Kind, domain: Str) -> List<Line> {
   var reader = line.Reader {
     domain,
     takes_headings: kind is :pages | :redirects,
+    takes_server_rules: kind is :redirects,
     doubts_commas: kind is :pages,
     addresses_before_label: kind.addresses_before_label,
   }
@@ -216,7 +219,7 @@ fn add_line(edit site: Site, kind: Kind, pasted: Line) -> Text? {
 
   claim if is_gone(pasted) and kind is :pages { fails and identical(site, old site) }
 
-  // A row whose status isn't a redirect's never becomes a forward.
+  // A row that isn't a plain redirect never becomes a forward.
   claim if kind is :redirects and not may_redirect(pasted) { fails and identical(site, old site) }
 
   // Except in a link between pages, no address loses its ? or # without a remark.
@@ -271,6 +274,8 @@ fn add_redirect(edit site: Site, pasted: Line) -> Text? {
     fail Unreadable { why: "Status {status} says that this isn't a redirect." }
   }
 
+  if pasted.other_directive is some(name) { fail Unreadable { why: "{name} isn't a redirect." } }
+
   words = pasted.words.map(word => word.lower_ascii())
   is_plain =
     pasted.has_columns or words.all(word => redirect_words.has(word) or temporary_words.has(word))
@@ -279,8 +284,11 @@ fn add_redirect(edit site: Site, pasted: Line) -> Text? {
   }
 
   (from, to) = (pasted.addresses[0], pasted.addresses[1])
+  if address.is_regex_rule(from.written, to.written) { fail Unreadable { why: regex_remark } }
+
   var caveat: Text? = none
   if read_section(from.written, site.domain) is some(section) {
+    if has_star_in_query(to.written) { fail Unreadable { why: star_refusal } }
     target = Target.read(to.written, site.domain) else fail Unreadable { why: pattern_remark }
     if not site.knows_link(target.address) { refuse_guess(to) }
     add_section(edit site, SectionForward { section, target })

@@ -22,8 +22,11 @@ pub spec fn is_gone(row: Line) -> Bool {
   row.status is some("301" | "302" | "303" | "307" | "308" | "404" | "410")
 }
 
+// The row has a redirect's status or none, and is no other kind of rule.
 pub spec fn may_redirect(row: Line) -> Bool {
   row.status is none | some("301" | "302" | "303" | "307" | "308")
+    and row.other_directive is none
+    and not (row.addresses is [from, to] and address.is_regex_rule(from.written, to.written))
 }
 
 pub spec fn gives_page(row: Line, path: Text) -> Bool {
@@ -46,9 +49,10 @@ spec fn is_readable(row: Line) -> Bool {
 // The site has what a readable row asks for, though this says nothing of links between pages.
 // - A page is only left out for its status, or for a forward, a section forward or a retirement
 //   from before the paste.
-// - A redirect, in columns or as just two addresses, is only left out for its status, a pattern, a
-//   target with no / or https://, a loop, a short link that was known before the paste, or a page
-//   or another forward at its address, which may be a section forward.
+// - A redirect, in columns or as just two addresses, is only left out for its status or directive,
+//   a regular expression, a pattern, a target with no / or https://, a loop, a short link that was
+//   known before the paste, or a page or another forward at its address, which may be a section
+//   forward.
 pub spec fn has_taken(was: Site, now: Site, kind: Kind, row: Line) -> Bool {
   if not is_readable(row) { return true }
   path = row.addresses[0].path

@@ -47,8 +47,17 @@ test "a register comes back, whatever addresses were typed" (a: Text, b: Text, c
 
 // Don't edit these spellings. If they're ever refused, so are the registers that people have saved.
 test "a register that was saved with today's spellings still opens" {
-  path =
-    each("/Café", "/a%20b.pdf", "/a%2Fb", "/100%25", "/old/%2A", "/%FF", "/a%2Cb", "/~a+b@c=d_e")
+  path = each(
+    "/Café",
+    "/a%20b.pdf",
+    "/a%2Fb",
+    "/100%25",
+    "/old/%2A",
+    "/%FF",
+    "/a%2Cb",
+    "/~a+b@c=d_e",
+    "/news/%28.+%29",
+  )
   saved = Saved {
     domain: "example.org",
     pages: Map(),
@@ -58,6 +67,12 @@ test "a register that was saved with today's spellings still opens" {
   }
 
   expect saved.restore() is not none
+}
+
+test "a section forward that was saved with a * after its target's ? still opens" {
+  var saved = Saved(sample.museum())
+  saved.sections["/q/"] = Target { address: "https://find.example/?q=*", keeps_rest: false }
+  expect saved.restore().map(site => Saved(site)) == saved
 }
 
 test "a short link comes back, but a register from before they were known has none" {

@@ -28,6 +28,7 @@ pub fn read_section(typed: Str, domain: Str) -> Text? {
 // Reads "/new/*", "/new/:splat" or one address. Returns none for any other pattern, even on another
 // website, where the editor's server may well put the rest of the address into it.
 pub fn Target.read(typed: Str, domain: Str) -> Target? {
+  if has_star_in_query(typed) { return none }
   path = without_ending(unicode.trim(typed))
   stem = path.strip_suffix("/*") else path.strip_suffix("/:splat")
   if has_wildcard(stem else path) { return none }
@@ -39,6 +40,11 @@ pub fn Target.read(typed: Str, domain: Str) -> Target? {
   if stem is none { return Target { address: found, keeps_rest: false } }
   Target { address: with_final_slash(found), keeps_rest: true }
 }
+
+pub fn has_star_in_query(typed: Str) -> Bool { typed.cut('?').1 is some(query) and query.has('*') }
+
+pub const star_refusal =
+  "The rest of an address can't go after a ?, so the target can't have a * there."
 
 // Sends everything beneath one address to the same place beneath another.
 pub fn SectionForward.between(from: Str, to: Str) -> SectionForward {

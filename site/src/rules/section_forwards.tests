@@ -24,7 +24,8 @@ test target_in {
   "/new/"                          => "/new"
   "/*"                             => "/*"
   "https://Shop.example/:splat"    => "https://shop.example/*"
-  "https://shop.example/?q=*"      => "https://shop.example/?q=*"
+  "https://shop.example/?q=*"      => none
+  "https://shop.example/?q=a"      => "https://shop.example/?q=a"
   "/new*"                          => none
   "/new/:slug"                     => none
   "/new/:splat/a"                  => none
