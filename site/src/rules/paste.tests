@@ -672,3 +672,23 @@ test "a count or a bracket doesn't stop a line from being a plain redirect" {
   reading = pasted(Lists { pages: "/index.html\n/blog\n/new", redirects })
   expect reading.site.forwards.targets.values() == ["/new"] and reading.remarks.is_empty()
 }
+
+test "a comma after a printed link's target is no part of it, and gets a remark" {
+  printed = "bit.ly/fair /events/fair, spring poster"
+  var reading = pasted(Lists { pages: "/events/fair", printed })
+  expect reading.site.printed.into_list() == [("/events/fair", "spring poster (as bit.ly/fair)")]
+  expect remarks_of(reading) == ["1 kept: {doubt_about("/events/fair")}"]
+  expect reading.site.delete_page("/events/fair") fails Refusal.strands_printed(_, _)
+
+  noted = pasted(Lists { pages: "/events/fair", printed: "/go /events/fair Tea, cakes" })
+  expect noted.site.printed.get("/go") == "Tea, cakes" and noted.remarks.is_empty()
+}
+
+test "a printed link with commas in it gets a remark, unless a tab settles it" {
+  pages = "/story\n/story,12,3.html\tStory"
+  expect remarks_of(pasted(Lists { pages, printed: "/story,12,3.html Poster" }))
+    == ["1 kept: {doubt_about("/story")}"]
+  tabbed = pasted(Lists { pages, printed: "/story,12,3.html\tPoster" })
+  expect tabbed.site.printed.keys().map(it => tabbed.site.pages[it].title) == ["Story"]
+  expect tabbed.remarks.is_empty()
+}
