@@ -692,3 +692,48 @@ test "a printed link with commas in it gets a remark, unless a tab settles it" {
   expect tabbed.site.printed.keys().map(it => tabbed.site.pages[it].title) == ["Story"]
   expect tabbed.remarks.is_empty()
 }
+
+test "a printed line protects the addresses that it has, and any that meets a comma gets a remark" {
+  (link, read_as) = each(("/go", "/go"), ("bit.ly/fair", "https://bit.ly/fair"))
+  (gap, ending) = each(
+    (
+      " ",
+      each("", " Poster", " Tea, cakes", " Cards for /fair, /go, and more", ", ", ", Tea, cakes"),
+    ),
+    (" -> ", each(" Poster", ", spring poster")),
+    (", ", each("", " Poster", ", Poster", " , Poster", ", Poster, /other, 12")),
+    (",", each("", ",Poster")),
+    (" , ", each("", ", Poster")),
+    ("\t", each("", "\tTea, cakes")),
+  )
+  reading = pasted(Lists { pages: "/fair", printed: "{link}{gap}/fair{ending}" })
+  expect reading.site.printed.keys().map(it => reading.site.forwards.destination(it)) == ["/fair"]
+  expect reading.site.short_links.keys().join("") == if link == "/go" { "" } else { link }
+
+  var doubted = List<Text>()
+  if gap.starts_with(",") { doubted.push(read_as) }
+  if ending.starts_with(",") { doubted.push("/fair") }
+  expect reading.remarks.map(it => it.message).join("")
+    == if doubted.is_empty() { "" } else { doubt_about(doubted.join(" and ")) }
+}
+
+test "a printed address with commas in it is read whole only with a tab, or else says how it was" (
+  picks: List<u8>,
+) {
+  written = "/a," + picks.map(pick => [",", "b", "12", ".html"][pick % 4]).join("")
+  for printed in [
+    written,
+    "{written} Tea",
+    `"` + written + `",Tea`,
+    "/go {written}",
+    "/go {written} Tea",
+  ] {
+    reading = pasted(Lists { printed })
+    [end] = reading.site.printed.keys().map(it => reading.site.forwards.destination(it))
+      else panic("the line has one link")
+    expect remarks_of(reading) == ["1 kept: {doubt_about(end)}"]
+  }
+
+  reading = pasted(Lists { printed: "{written}\tTea" })
+  expect reading.site.printed.keys() == [address.tidy_path(written)] and reading.remarks.is_empty()
+}
