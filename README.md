@@ -32,7 +32,7 @@ It's written in Stet, whose pages are experimental. It has been tried only in Ch
 - **A browser that's killed can lose its last minute of saves.**
 - **Two tabs that save within a few milliseconds can lose one of the changes,** since a browser has no lock on its storage.
 - **Signs are copied out as escapes.** `/it's` and `/Help:Me` go out as `/it%27s` and `/Help%3AMe`. Apache and nginx decode a path before they match it, but Netlify or a plugin that reads the CSV may not.
-- **Plain text can't settle a comma or a semicolon.** The page line `/story,12,3.html` is read as /story, which leaves the real page unprotected, and `/lost;404;Gone` as one live page. So a kept line gets a remark that gives the address as it was read, if that holds a semicolon or, in Pages, runs straight into a comma. A tab between the line's columns settles it, and so does any heading line above it, so those lines get no such remark.
+- **Plain text can't settle a comma or a semicolon.** The page line `/story,12,3.html` is read as /story, which leaves the real page unprotected, and `/lost;404;Gone` as one live page. So a kept line gets a remark that gives the address as it was read, if that holds a semicolon or, in Pages, runs straight into a comma. So does a printed line whose link or target holds a comma or runs straight into one. A tab between the line's columns settles it, and so does any heading line above it, so those lines get no such remark.
 - **Only some rules are known not to be plain redirects,** by the signs in Rules that aren't plain redirects. Any other line with two addresses is kept, and is copied out as a 301.
   - With no heading line, that includes `/app/*,/index.html,200` with commas, a status such as 403, a status after an empty column, as when several tabs line up a file, and another directive such as ScriptAlias.
   - So it does a regular expression with none of those signs, such as `/(en|fr)/about`. One that's in a saved register stays until you remove it.
@@ -177,7 +177,7 @@ A line of Redirects is left out, with a remark that says why, in these cases.
 - `www.`, a final slash and percent-escapes don't make an address different, but capital letters in its path do.
 - A line that earns several remarks shows them all, and is counted once. One that's kept counts as altered, unless it's a page that may be locked or down.
 - If pasted lines conflict, a page wins over a redirect in the same paste, and otherwise what came first stays. Links to other websites are ignored.
-- In plain text, a printed link's target comes straight after it. Any later address is part of its note, as it is of a page's title. In columns, the second address is the target.
+- In plain text, a printed link's target comes straight after it. Any later address is part of its note, as it is of a page's title. In columns, the second address is the target. With no tab, a comma that ends its link or target and is followed by a space is no part of that address.
 - A short link on another service is pasted with its target, and that target is what's protected. Do the same for one like `/?p=123`, which gets no forward.
 - A page can move onto an old address only if that led to the same page, or nowhere.
 - Every forward is copied out as permanent (301). For Apache and nginx, a page that was retired with no replacement is marked as gone (410).

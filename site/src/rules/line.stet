@@ -41,6 +41,8 @@ pub data Reader {
   takes_server_rules: Bool = false,
   // Whether a line may be just one address, so that a comma needn't be the end of it.
   doubts_commas: Bool = false,
+  // Whether a line is a printed link and its target, which a comma may part from their note.
+  is_printed: Bool = false,
   // If the list has titles or notes, this is the most addresses that can come before one.
   addresses_before_label: Size? = none,
   heading: Heading? = none,
@@ -93,13 +95,23 @@ fn Reader.read(edit self, number: Size, text: Str) -> Line? {
     line.is_status_cut_off = above.is_status_cut_off(text, cells)
   }
 
-  var is_in_label = false
+  has_tabs = text.trim().has('\t')
+  var is_in_label = false, following: Str = text
   for column, part in columns else text.words().list().map(word => "{word}") {
-    written = unicode.trim(part)
+    trimmed = unicode.trim(part)
+
+    // This part may be a printed link or its target, with no tab to say where it ends.
+    is_loose = @is_printed and not has_tabs and not is_in_label and line.addresses.size < 2
+    if is_loose and not trimmed.is_empty() {
+      following = following.cut_text(trimmed).1 else following
+    }
+
+    written = if is_loose { @without_comma(trimmed, following) } else { trimmed }
     if line.status is not none and @heading?.status_column == column { continue }
     is_title = line.has_columns and @heading?.title_column == column
     if not is_title and not is_in_label and address.parse(written, @domain) is some(path) {
-      if @is_unsure(text, line, written) { line.unsure.push(path) }
+      meets_comma = is_loose and (trimmed.has(',') or following.starts_with(","))
+      if meets_comma or @is_unsure(text, line, written) { line.unsure.push(path) }
       line.addresses.push(Found { written, path })
     } else if not written.is_empty() {
       line.words.push(written)
@@ -108,12 +120,20 @@ fn Reader.read(edit self, number: Size, text: Str) -> Line? {
     is_in_label = is_in_label or @is_rest_a_label(line, written)
   }
 
-  if @takes_server_rules and @heading is none and text.trim().has('\t') {
-    read_server_rule(edit line, text)
-  }
+  if @takes_server_rules and @heading is none and has_tabs { read_server_rule(edit line, text) }
 
   line.is_apache_redirect = is_apache_redirect(text, line)
   line
+}
+
+// A comma that ends an address and is followed by a space is no part of it.
+fn Reader.without_comma(self, part: Str, following: Str) -> Text {
+  start = part.strip_suffix(",") else return part
+  if following.starts_with(" ") and address.parse(start, @domain) is not none {
+    start
+  } else {
+    part
+  }
 }
 
 fn read_server_rule(edit line: Line, text: Str) {

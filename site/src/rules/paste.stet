@@ -151,6 +151,7 @@ fn Lists.rows(self, kind: Kind, domain: Str) -> List<Line> {
     takes_headings: kind is :pages | :redirects,
     takes_server_rules: kind is :redirects,
     doubts_commas: kind is :pages,
+    is_printed: kind is :printed,
     addresses_before_label: kind.addresses_before_label,
   }
 

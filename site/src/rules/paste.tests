@@ -72,8 +72,10 @@ test "a printed link may bring its forward, or belong to another service" {
   expect reading.site.printed.map((path, note) => "{path} {note}")
     == ["/go Poster", "/b Mug (as tiny.example/x)", "/c Flyer"]
   expect reading.site.forwards.targets.keys() == ["/go"]
-  expect remarks_of(reading)
-    == ["3 kept: This is registered without its forward. A forward would hide the live page at /c."]
+  expect remarks_of(reading) == [
+    "1 kept: {doubt_about("/go and /a")}",
+    "3 kept: This is registered without its forward. A forward would hide the live page at /c.",
+  ]
 }
 
 expect Lists { pages: "URL\nhttps://www.example.org/a" }.guess_domain() == "example.org"
@@ -170,7 +172,8 @@ test "a title is found among the other columns only if there's no title column" 
 
 test "links and printed links have no heading lines" {
   reading = pasted(Lists { links: "From,To,Status", printed: "URL,Status,Title\n/a,404,1984,Mug" })
-  expect reading.remarks.map(it => it.line_number) == [1, 1]
+  expect reading.remarks.map(it => it.line_number) == [1, 1, 2]
+  expect reading.remarks[2].message == doubt_about("/a")
   expect reading.site.printed.get("/a") == "Mug"
 }
 
@@ -500,13 +503,16 @@ test "a semicolon in any kept address gets a remark, unless a tab or a heading l
   gap = each(" ", ",", "\t")
   row = "{from}{gap}{to}"
   site = pasted(Lists { pages: "{from}\tTea" }).site
-  for reading in [
-    pasted(Lists { redirects: row }),
-    pasted(Lists { printed: row }),
-    read(site, Lists { links: row }),
+
+  // In a printed line, the link is in doubt too if it runs into a comma.
+  printed_as = if gap == "," and from == "/a" { "/a and {read_as}" } else { copy read_as }
+  for (reading, doubted) in [
+    (pasted(Lists { redirects: row }), read_as),
+    (pasted(Lists { printed: row }), printed_as),
+    (read(site, Lists { links: row }), read_as),
   ] {
     expect reading.remarks.map(it => it.message).join("")
-      == if gap == "\t" { "" } else { doubt_about(read_as) }
+      == if gap == "\t" { "" } else { doubt_about(doubted) }
   }
 
   expect pasted(Lists { redirects: "From,To,Status\n{row}" }).remarks.is_empty()
