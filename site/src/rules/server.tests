@@ -11,6 +11,9 @@ pub type Hosting = direct | index_file | hidden_extension | one_script
 // In a target, this stands for the first group that `asked` captured. No address has it.
 const group_mark = "\t"
 
+// In a target, this stands for the visitor's `?…`, if there's one.
+const query_mark = "\n"
+
 // `asked` tests the request as it was sent, and `path` tests its path once that's been decoded.
 data Rule { asked: Regex?, path: Regex?, answer: Answer }
 
@@ -26,7 +29,7 @@ pub fn Server.apache(list: Str, pages: [Text], hosting: Hosting) -> Server {
       ["RewriteRule", pattern, target, flags] if is_on => {
         answer: Answer = match flags {
           "[G]" => :gone
-          "[R=301,NE,L]" => :redirect(apache_target(target))
+          "[R=301,NE,L]" => :redirect(apache_target(target) + if target.has('?') or target.has('#') { "" } else { query_mark })
           else => panic("these flags aren't modeled")
         }
 
@@ -46,8 +49,7 @@ pub fn Server.nginx(list: Str, pages: [Text], hosting: Hosting) -> Server {
     (head, body) = line.cut_text(` { return `)
     answer: Answer = match words_of(body?.strip_suffix("; }") else "") {
       ["410"] => :gone
-      ["301", target] if not target.replace("$1", "").has('$') =>
-        :redirect(nginx_word(target).replace("$1", group_mark))
+      ["301", target] => :redirect(nginx_target(nginx_word(target)))
       else => panic("this answer isn't modeled")
     }
 
@@ -64,15 +66,17 @@ pub fn Server.nginx(list: Str, pages: [Text], hosting: Hosting) -> Server {
 }
 
 // Lists each place that a browser is sent to, and then how it ends: "200 /page", "404", "410",
-// "away" or "loop". Apache passes the query on to the next address, so the browser keeps it.
-pub fn Server.visit(self, start: Str, query: Str = "") -> List<Text> {
-  var stops = List<Text>(), here: Text = start
+// "away" or "loop". A place has a query only if the server has put one there.
+pub fn Server.visit(self, start: Str, first_query: Str = "") -> List<Text> {
+  var stops = List<Text>(), here = "{start}{first_query}"
   loop {
-    match @answer(here, query) {
+    path = "{here.cut('?').0}"
+    query = "{here[path.size..]}"
+    match @answer(path, query) {
       :page(page) => return stops + ["200 {page}"]
       :gone => return stops + ["410"]
       :missing => return stops + ["404"]
-      :redirect(next) => here = next
+      :redirect(next) => here = next.replace(query_mark, query)
     }
 
     if stops.has(here) { return stops + ["loop"] }
@@ -126,6 +130,13 @@ fn apache_target(written: Str) -> Text {
   }
 
   written.replace(`\%`, "%")
+}
+
+// Unlike Apache, nginx's `return` adds no query by itself.
+fn nginx_target(written: Str) -> Text {
+  target = written.replace("$1", group_mark).replace("$is_args$args", query_mark)
+  if target.has('$') { panic("this variable isn't modeled") }
+  target
 }
 
 fn nginx_word(written: Str) -> Text {

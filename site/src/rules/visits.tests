@@ -64,7 +64,7 @@ fn wrong_visits(site: Site, host: Server, paths: [Text]) -> List<Text> {
   for path in paths {
     expected = promised(site, path)
     for (sent, query) in requests_for(path) {
-      seen = host.visit(sent, query)
+      seen = host.visit(sent, query).map(stop => "{stop.strip_suffix(query) else stop}")
       if seen.size != expected.size or any i, stop in seen { not is_same_stop(stop, expected[i]) } {
         wrong.push("{sent}{query} gets {seen.join(" ")}, and not {expected.join(" ")}")
       }
@@ -204,6 +204,17 @@ fn visit(
   query: Str = "",
 ) -> Text {
   serve(site_of(pages: pages, redirects: redirects), format, hosting).visit(path, query).join(" ")
+}
+
+test "a visitor's query goes along, unless the target has its own" {
+  redirects = "/product /item\n/news/* /stories/*\n/tag/* /item\n/x https://shop.example/p?id=4"
+  site = site_of(pages: "/item\n/stories/a", redirects: redirects)
+  host = serve(site, each(Format.apache, Format.nginx), :direct)
+  expect host.visit("/product", "?id=4") == ["/item?id=4", "200 /item"]
+  expect host.visit("/product") == ["/item", "200 /item"]
+  expect host.visit("/news/a", "?utm_source=qr") == ["/stories/a?utm_source=qr", "200 /stories/a"]
+  expect host.visit("/tag/jazz", "?page=2") == ["/item?page=2", "200 /item"]
+  expect host.visit("/x", "?from=poster") == ["https://shop.example/p?id=4", "away"]
 }
 
 test "a forward between two addresses that a server decodes alike doesn't loop" {
