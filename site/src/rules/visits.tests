@@ -35,7 +35,10 @@ fn promised(site: Site, start: Text) -> List<Text> {
 const shop = "https://shop.example/%C3%A9/"
 
 // Any other website's address has to be exactly as it was given.
-fn is_same_stop(a: Str, b: Str) -> Bool {
+fn is_same_stop(seen: Str, b: Str, query: Str) -> Bool {
+  // The visitor's query goes along as it was sent, unless the target has its own ? or #.
+  if b.has('?') or b.has('#') { return seen == b }
+  a = seen.strip_suffix(query) else return false
   a == b
     or (a.starts_with("/") and server.parts_of(a) == server.parts_of(b))
     or (a.starts_with(shop) and a.bytes.percent_decode() == b.bytes.percent_decode())
@@ -55,7 +58,12 @@ fn requests_for(path: Str) -> List<(Text, Text)> {
     .replace("~", "%7E")
     .replace("%C3%A9", "%c3%a9")
     .replace("%2F", "%2f")
-  [(sent, ""), (casual, ""), (if path == "/" { sent } else { "{sent}/" }, "?from=/index.html")]
+  [
+    (sent, ""),
+    (casual, ""),
+    (sent, "?a=%2f+$1&b=?"),
+    (if path == "/" { sent } else { "{sent}/" }, "?from=/index.html"),
+  ]
 }
 
 // Describes each visit that doesn't go as the register says.
@@ -64,8 +72,10 @@ fn wrong_visits(site: Site, host: Server, paths: [Text]) -> List<Text> {
   for path in paths {
     expected = promised(site, path)
     for (sent, query) in requests_for(path) {
-      seen = host.visit(sent, query).map(stop => "{stop.strip_suffix(query) else stop}")
-      if seen.size != expected.size or any i, stop in seen { not is_same_stop(stop, expected[i]) } {
+      seen = host.visit(sent, query)
+      if seen.size != expected.size
+          or seen.last() != expected.last()
+          or any i, stop in seen[..seen.size - 1] { not is_same_stop(stop, expected[i], query) } {
         wrong.push("{sent}{query} gets {seen.join(" ")}, and not {expected.join(" ")}")
       }
     }
@@ -176,6 +186,13 @@ test "no sign in an address has a meaning of its own to a server" (text: Text, h
   for format in [Format.apache, :nginx] {
     expect wrong_visits(site, serve(site, format, hosting), [from, to, "/out"]) == []
   }
+}
+
+test "no rule adds a visitor's query to a target that has a ? or a #" {
+  to = "https://other.example/a{each("", "?", "?b", "#", "#c?d")}"
+  site = site_of(redirects: "/a {to}\n/a/* {to}\n/index.html {to}")
+  host = serve(site, each(Format.apache, Format.nginx), :direct)
+  expect wrong_visits(site, host, ["/a", "/a/b", "/index.html"]) == []
 }
 
 test "the model shows what careless rules would do" {
