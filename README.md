@@ -143,7 +143,7 @@ A saved register or a backup is built again through the rules each time that it'
 - Which forward or short link a section forward's refusal names. section_refusals.tests compares that with a plain search. test/large_lists.py times the built page.
 - The suggestions, and every figure, list, warning and preview on the screen. That includes the Overview's chains, and the count of those that were shortened.
 - Storing in the browser, backup files, keeping a replaced or unreadable register, Undo, asking before you leave, and keeping two tabs in step.
-- The text that's copied out. visits.tests follows the Apache and nginx lists through a model of each server, and expects every visitor to make the register's journey. The model has index files, hidden extensions and a site that's served by /index.php, but none of your server's other rules. The CSV and Netlify lists are only compared with text and pasted back in. **No list has been run on a real server.**
+- The text that's copied out. visits.tests follows the Apache and nginx lists through a model of each server, and expects every visitor to make the register's journey, with the `?…` that they sent. The model has index files, hidden extensions and a site that's served by /index.php, but none of your server's other rules. The CSV and Netlify lists are only compared with text and pasted back in. **No list has been run on a real server.**
 
 ### Pasting a report
 
@@ -181,6 +181,7 @@ A line of Redirects is left out, with a remark that says why, in these cases.
 - A short link on another service is pasted with its target, and that target is what's protected. Do the same for one like `/?p=123`, which gets no forward.
 - A page can move onto an old address only if that led to the same page, or nowhere.
 - Every forward is copied out as permanent (301). For Apache and nginx, a page that was retired with no replacement is marked as gone (410).
+- The nginx list passes on a visitor's `?…` as it was sent, unless the target has its own `?` or `#`.
 - Where Apache or nginx could mistake one address for another, its rule tests what the visitor asked for. That's so for an index file, for `/about.html` when `/about` is a live page, and for `/a%2Fb` and `/a/b`. Apache refuses any address with `%2F` unless AllowEncodedSlashes is on.
 - With 3,000 pages, 3,000 redirects and 20,000 links, an edit of the pasted text took about a second, and the other steps that were timed took a third of a second or less.
 - With 3,000 pages and 3,000 of Apache's Redirect lines, in any order, a paste, a key in Paste in, a reload or a removal took about a second, even where the lines go to the home page, or into a section and out of it. With sections that lead into each other several deep, or toward a known short link, the slowest step took 5 seconds. A chain of 200 section forwards took under a second, but that grows with the cube of the chain's length.

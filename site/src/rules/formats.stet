@@ -44,7 +44,7 @@ fn forward_line(format: Format, from: Str, to: Str, is_ambiguous: Bool) -> Text 
   match format {
     :csv => csv_line([from, to, "301"])
     :apache => apache_rule(from, is_ambiguous, "{target.replace("%", `\%`)} [R=301,NE,L]")
-    :nginx => nginx_rule(from, is_ambiguous, "301 \"{target}\"")
+    :nginx => nginx_rule(from, is_ambiguous, nginx_redirect(target))
     :netlify => "{address.to_ascii(from)} {target} 301"
   }
 }
@@ -63,7 +63,7 @@ fn section_line(format: Format, forward: SectionForward, ends_in_slash: Bool) ->
   match format {
     :csv => csv_line([from, "{to}{rest}", "301"])
     :apache => apache_request_rule(asked, "{start.replace("%", `\%`)}{rest} [R=301,NE,L]")
-    :nginx => "{nginx_request_test(asked)} \{ return 301 \"{start}{rest}\"; }"
+    :nginx => "{nginx_request_test(asked)} \{ return {nginx_redirect("{start}{rest}")}; }"
     :netlify => "{address.to_ascii(from)} {start}{rest} 301"
   }
 }
@@ -87,6 +87,12 @@ fn apache_rule(path: Str, is_ambiguous: Bool, answer: Str) -> Text {
 
 fn apache_request_rule(asked: Str, answer: Str) -> Text {
   `RewriteCond %{THE_REQUEST} \s` + "{asked}\nRewriteRule ^ {answer}"
+}
+
+// Unlike Apache, nginx passes on the visitor's query only if it's told to.
+fn nginx_redirect(target: Str) -> Text {
+  query = if address.has_ending(target) { "" } else { "$is_args$args" }
+  "301 \"{target}{query}\""
 }
 
 fn nginx_request_test(asked: Str) -> Text { "if ($request_uri ~ \"^{asked}\")" }

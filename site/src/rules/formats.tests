@@ -26,9 +26,9 @@ test "each format has every forward, in order" {
     `RewriteRule ^/?sale/?$ - [G]`,
   ]
   expect write(exported(), :nginx).lines() == [
-    `location ~ ^/old/?$ { return 301 "/tea.html"; }`,
+    `location ~ ^/old/?$ { return 301 "/tea.html$is_args$args"; }`,
     `location ~ ^/shop/?$ { return 301 "https://shop.example/?a=1,2"; }`,
-    `location ~ ^/tea\.html/?$ { return 301 "/caf%C3%A9"; }`,
+    `location ~ ^/tea\.html/?$ { return 301 "/caf%C3%A9$is_args$args"; }`,
     `location ~ ^/sale/?$ { return 410; }`,
   ]
 }
@@ -38,7 +38,7 @@ test "an index file is forwarded only when a visitor asks for it by name" {
   expect write(site, :apache).lines()[1..]
     == [`RewriteCond %{THE_REQUEST} \s/index\.html/?[?\s]`, `RewriteRule ^ / [R=301,NE,L]`]
   expect write(site, :nginx).lines()
-    == [`if ($request_uri ~ "^/index\.html/?(\?|$)") { return 301 "/"; }`]
+    == [`if ($request_uri ~ "^/index\.html/?(\?|$)") { return 301 "/$is_args$args"; }`]
 }
 
 test "a final slash goes on pages, but not on files, the home page or other sites" {
@@ -72,9 +72,9 @@ test "a renamed section takes two rules, except in CSV" {
     `RewriteRule ^ /stories/%1 [R=301,NE,L]`,
   ]
   expect write(renamed_news(), :nginx).lines() == [
-    `location ~ ^/news/?$ { return 301 "/stories"; }`,
+    `location ~ ^/news/?$ { return 301 "/stories$is_args$args"; }`,
     `if ($request_uri ~ "^/news/old/?(\?|$)") { return 410; }`,
-    `if ($request_uri ~ "^/news/+([^?\s]*[^/?\s])") { return 301 "/stories/$1"; }`,
+    `if ($request_uri ~ "^/news/+([^?\s]*[^/?\s])") { return 301 "/stories/$1$is_args$args"; }`,
   ]
 }
 

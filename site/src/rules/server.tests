@@ -29,7 +29,9 @@ pub fn Server.apache(list: Str, pages: [Text], hosting: Hosting) -> Server {
       ["RewriteRule", pattern, target, flags] if is_on => {
         answer: Answer = match flags {
           "[G]" => :gone
-          "[R=301,NE,L]" => :redirect(apache_target(target) + if target.has('?') or target.has('#') { "" } else { query_mark })
+          "[R=301,NE,L]" => :redirect(
+            apache_target(target) + if target.has('?') or target.has('#') { "" } else { query_mark }
+          )
           else => panic("these flags aren't modeled")
         }
 

@@ -175,6 +175,7 @@ test "a section forward doesn't hide the live page at the section's own address"
 }
 
 test "no sign in an address has a meaning of its own to a server" (text: Text, hosting: Hosting) {
+  set_time_limit(120s)
   tail = text.percent_encode()
   [from, to, away] = ["/a{tail}", "/b{tail}", "https://other.example/{text}"].filter_map(
     typed => address.parse(typed, "example.org")

@@ -49,6 +49,13 @@ test "the list can be written for pages that end in a slash" {
   expect (tab.copied() else "").lines().has("/friends,/support/,301")
 }
 
+test "the nginx list passes on a visitor's query" {
+  tab = open_tab("/?view=copy_out")
+  for button in ["nginx", "Copy the list"] { tab.click(button) }
+  expect (tab.copied() else "").lines()
+    .has(`location ~ ^/friends/?$ { return 301 "/support$is_args$args"; }`)
+}
+
 test "a backup opens in another browser, and any other file is refused" {
   tab = open_tab("/")
   for button in ["Shorten /open", "Copy out", "Download a backup"] { tab.click(button) }
