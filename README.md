@@ -22,10 +22,6 @@ It's written in Stet, whose pages are experimental. It has been tried only in Ch
     stet build && SITE=site/tmp/site slow/drawn_lists.py    # times drawn Apache lists, in a few minutes
     stet release                      # writes the site to site/dist
 
-## Open questions
-
-- **Should shortening a section forward add forwards, where it would otherwise move an address's end?** With `/a/*` → `/b/*` → `/c/*` and `/b/x` → /home, /a/x ends at /home, but `/a/*` → `/c/*` would send it to /c/x. Shortening never changes where an address ends, so for now that chain is left as it is, and the message names /a/x. Once /a/x has a forward of its own, the chain can be shortened.
-
 ## Limits
 
 - **A register has one domain.** An alias or an `xn--` spelling counts as another website, and so does a short link that isn't known. It's accepted as a replacement even if it leads back to the retired page, which loops. Changing a backup's domain by hand to `www.…` or to capitals has the same effect.
@@ -45,6 +41,7 @@ It's written in Stet, whose pages are experimental. It has been tried only in Ch
   - Netlify's `/old/*` may match /old itself, and a file that's still published beneath /old wins over it.
   - A plugin that reads the CSV may not know `*`, or may not take the first rule that matches.
   - A chain may end at another website's address that has a `*` or `:splat` of its own. A section forward that's pointed there keeps it as one address, but these lists can't tell it from a pattern.
+- **Shortening adds no forwards, so a chain that would move an address's end stays as it is.** With `/a/*` → `/b/*` → `/c/*` and `/b/x` → /home, /a/x ends at /home, but `/a/*` → `/c/*` would send it to /c/x. The message names /a/x, and once that has a forward of its own, the chain can be shortened.
 - **An earlier build of this page drops section forwards** from a register that it saves.
 
 ## The rules
