@@ -51,19 +51,23 @@ spec fn is_same_page(saved: SavedPage?, page: Page?) -> Bool {
 // same journey and works if it did. If it has no section forward, only an address's spelling can
 // stop it from coming back.
 pub proof fn survives_a_reload(site: Site) {
-  claim match Saved(site).restore() {
-    some(back) => every start: Address {
-      back.printed.get(start) == site.printed.get(start)
-        and (every name: Text {
-          back.has_short_link(name, start) == site.has_short_link(name, start)
-        })
-        and has_same_journey(site.forwards, back.forwards, start)
-        and back.works(start) == site.works(start)
+  claim if Saved(site) returns saved
+      and saved.restore() returns restored
+      and saved.is_well_spelled() returns is_well_spelled {
+    match restored {
+      some(back) => every start: Address {
+        back.printed.get(start) == site.printed.get(start)
+          and (every name: Text {
+            back.has_short_link(name, start) == site.has_short_link(name, start)
+          })
+          and has_same_journey(site.forwards, back.forwards, start)
+          and back.works(start) == site.works(start)
+      }
+      none => not is_well_spelled or not site.has_no_sections()
     }
-    none => not Saved(site).is_well_spelled() or not site.has_no_sections()
   }
 
-  if Saved(site).restore() is some(back) {
+  if Saved(site) returns saved and saved.restore() returns some(back) {
     walks.reordering(site.forwards.sections, back.forwards.sections)
     prove every stop: Address { back.forwards.next(stop) == site.forwards.next(stop) }
     untouched_journeys(site.forwards, back.forwards)
