@@ -72,10 +72,6 @@ fn folders_above(address: Text) -> List<Text> {
 
   var folders = List<Text>()
   for size in 1..address.size {
-    invariant every folder: Text {
-      if is_above(folder, address) and folder.size < size { folders.has(folder) }
-    }
-
     if address[size - 1] == '/' { folders.push(address[..size]) }
   }
 

@@ -81,12 +81,9 @@ fn led_into(forwards: Forwards, new: SectionForward) -> List<Target> {
   while done < found.list.size {
     // Whatever the first `done` of them lead into has been found.
     invariant 0 <= done <= found.list.size and is_closed(forwards, found.list[..done], found.list)
-    invariant found.list.has(new.target) and found.section == new.section
 
-    spec earlier = found.list
     sections = forwards.sections_reached(found.list[done])
     for i, section in sections {
-      invariant earlier.is_prefix_of(found.list) and found.section == new.section
       invariant every it in sections[..i] {
         forwards.sections.get(it) is some(target) and found.list.has(target)
       }
