@@ -31,7 +31,7 @@ It's written in Stet, whose pages are experimental. It has been tried only in Ch
 - **Plain text can't settle a comma or a semicolon.** The page line `/story,12,3.html` is read as /story, which leaves the real page unprotected, and `/lost;404;Gone` as one live page. So a kept line gets a remark that gives the address as it was read, if that holds a semicolon or, in Pages, runs straight into a comma. So does a printed line whose link or target holds a comma or runs straight into one. A tab between the line's columns settles it, and so does any heading line above it, so those lines get no such remark.
 - **Only some rules are known not to be plain redirects,** by the signs in Rules that aren't plain redirects. Any other line with two addresses is kept, and is copied out as a 301.
   - With no heading line, that includes `/app/*,/index.html,200` with commas, a status such as 403, a status after an empty column, as when several tabs line up a file, and another directive such as ScriptAlias.
-  - So it does a regular expression with none of those signs, such as `/(en|fr)/about`. One that's in a saved register stays until you remove it.
+  - It also includes a regular expression with none of those signs, such as `/(en|fr)/about`. One that's in a saved register stays until you remove it.
   - A plain redirect that has those signs is left out, even from this page's own CSV or Netlify list. Write the sign as an escape, as in `/a.%2Bb`, or use Add a forward. If 200, 404 or 410 is a count, give the list a heading line.
 - **The Apache and nginx lists follow Trace for addresses as browsers send them.** They may not for these two spellings.
   - A plain rule sees a decoded path. So if the register has never heard of `/a%2Fb`, or of an address that ends in `%2F` or `%0A`, a server may take it for `/a/b`, or for the address without that ending.
@@ -140,7 +140,7 @@ A saved register or a backup is built again through the rules each time that it'
 - Which forward or short link a section forward's refusal names. section_refusals.tests compares that with a plain search. test/large_lists.py times the built page.
 - The suggestions, and every figure, list, warning and preview on the screen. That includes the Overview's chains, and the count of those that were shortened.
 - Storing in the browser, backup files, keeping a replaced or unreadable register, Undo, asking before you leave, and keeping two tabs in step.
-- The text that's copied out. visits.tests follows the Apache and nginx lists through a model of each server, and expects every visitor to make the register's journey, with the `?…` that they sent. The model has index files, hidden extensions and a site that's served by /index.php, but none of your server's other rules. The CSV and Netlify lists are only compared with text and pasted back in. **No list has been run on a real server.**
+- The text that's copied out. visits.tests follows the Apache and nginx lists through a model of each server, and expects every visitor to make the register's journey, and to keep their `?…` unless the target has a `?` or `#`. The model has index files, hidden extensions and a site that's served by /index.php, but none of your server's other rules. The CSV and Netlify lists are only compared with text and pasted back in. **No list has been run on a real server.**
 
 ### Pasting a report
 
