@@ -245,3 +245,15 @@ test "a tab that couldn't save sets aside a text of another's that it can't read
   expect not says(tab, "can't be read") and tab.stored(:local, "register.unread") == "[]"
   expect tab.is_visible("Download the unreadable register")
 }
+
+test "a dropped version can be opened again, which keeps the other tab's work as replaced" {
+  set_time_limit(120s)
+  tab = tab_with_unsaved_page()
+  add_page(open_tab("/"), "/other")
+  tab.add_file("unsaved.json", "application/json", json.encode(unsaved_versions(tab)[0]).bytes)
+  tab.type("Open a backup", "unsaved.json")
+  expect outline(stored_in(tab)) == "example.org / /fair /visit /big"
+  expect not says(tab, failure_warning)
+  expect outline(fetch(tab, "Download the replaced register"))
+    == "example.org / /fair /visit /other"
+}
