@@ -1,7 +1,6 @@
-import json
-import test_tabs { BrowserTab, css, open_tab }
+import test_tabs { css, open_tab }
 import ./rules/helpers { site_of }
-import ./rules/saved { Saved }
+import ./tab_helpers { go_to, open_register }
 
 with test_tabs
 
@@ -14,7 +13,7 @@ test "every screen fits a phone" {
   tab = open_tab("/")
   tab.resize(360, 740)
   for screen in Screen.all {
-    tab.click(css("nav a", text: screen.title))
+    go_to(tab, screen.title)
     expect not tab.overflows_horizontally(css("html"))
   }
 }
@@ -35,19 +34,11 @@ test "random use doesn't break any screen" {
   tab.run_random_steps(40)
 }
 
-// Opens a site whose pages are all in one section, and whose redirects all lead nowhere.
-fn open_site(page_count: Size, redirect_count: Size) -> BrowserTab {
-  pages = List.filled_by(page_count, i => "/news/{i}").join("\n")
-  redirects = List.filled_by(redirect_count, i => "/old{i} /lost{i}").join("\n")
-  tab = open_tab("/")
-  tab.store(:local, "register", json.encode(Saved(site_of(pages: pages, redirects: redirects))))
-  tab.reload()
-  tab
-}
-
 test "a large site's lists say what they leave off, and a change still covers it all" {
   set_time_limit(120s)
-  tab = open_site(3000, 60)
+  pages = List.filled_by(3000, i => "/news/{i}").join("\n")
+  redirects = List.filled_by(60, i => "/old{i} /lost{i}").join("\n")
+  tab = open_register(site_of(pages: pages, redirects: redirects))
   expect tab.texts(css(".dots small")) == ["+2960", "+80"] and tab.is_visible("And 55 more.")
   tab.click("Mend several…")
   expect tab.is_visible("Mend 50 dead ends")
@@ -60,14 +51,14 @@ test "a large site's lists say what they leave off, and a change still covers it
 }
 
 test "each empty list says so" {
-  tab = open_site(0, 0)
+  tab = open_register(site_of())
   for (screen, sentence) in [
     ("Pages", "There are no pages yet. Paste some in."),
     ("Forwards", "There are no forwards yet."),
     ("In print", "No printed links are registered yet."),
     ("Links", "No links need editing."),
   ] {
-    tab.click(css("nav a", text: screen))
+    go_to(tab, screen)
     expect tab.is_visible(sentence)
   }
 }
@@ -81,7 +72,7 @@ test "the browser asks before a reload just if that would lose something" {
     ("pages", "Add a page…", "Page address", "Add page"),
   )
   (is_finished, is_full) = each((false, false), (true, false), (true, true))
-  tab = open_site(1, 0)
+  tab = open_register(site_of(pages: "/news/0"))
   tab.visit("/?view={screen}")
   tab.set_storage_full(is_full)
   tab.click(button)

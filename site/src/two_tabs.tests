@@ -1,41 +1,30 @@
 // Two tabs of one browser, whose storage may be full.
 import json
 import random
-import test_tabs { BrowserTab, css, open_tab, role, wait }
-import ./dialogs/helpers { paste_register, start_renaming }
+import test_tabs { BrowserTab, css, open_tab, wait }
 import ./rules/saved { Saved }
-import ./rules/site { Site }
+import ./tab_helpers {
+  add_page, empty_backup, fetch, fill, go_to, listed, open_backup, paste_register, start_renaming,
+}
 
 with test_tabs
 
 const failure_warning = "couldn't save your last change"
 const drop_warning = "unsaved change was dropped"
 
-fn go_to(tab: BrowserTab, screen: Str) { tab.click(css("nav a", text: screen)) }
-
-fn add_page(tab: BrowserTab, path: Str) {
-  go_to(tab, "Pages")
-  tab.click("Add a page…")
-  tab.type("Page address", path)
-  tab.click("Add page")
-}
-
-fn listed(tab: BrowserTab, screen: Str) -> List<Text> {
-  go_to(tab, screen)
-  tab.texts(css("tbody td:nth-child(2) a"))
-}
-
 fn says(tab: BrowserTab, words: Str) -> Bool { tab.has_text(css("main"), words) }
 
-fn fetch(tab: BrowserTab, button: Str) -> Saved {
-  wait(1s)
-  tab.click(button)
-  json.decode<Saved>((tab.downloads().last() else panic("nothing was downloaded")).text())
-}
-
-fn unsaved_versions(tab: BrowserTab) -> List<Saved> {
+fn unsaved_versions(tab: BrowserTab) -> List<Text> {
   go_to(tab, "Copy out")
   tab.texts(css(".dropped button")).map(button => fetch(tab, button))
+}
+
+fn stored_in(tab: BrowserTab) -> Text { tab.stored(:local, "register") else "" }
+
+// A saved register's domain and pages.
+fn outline(text: Text) -> Text {
+  saved = json.decode<Saved>(text)
+  ([saved.domain] + saved.pages.keys()).join(" ")
 }
 
 fn tab_with_unsaved_page() -> BrowserTab {
@@ -52,16 +41,15 @@ test "a tab that couldn't save takes up another's work, and offers its own as a 
   first = tab_with_unsaved_page()
   second = open_tab("/")
   start_renaming(second, "/fair", "/events/fair")
-  for button in ["Rename", "Paste in", role(:tab, "Printed short links")] { second.click(button) }
-  second.type("Printed short links to add", "/go /events/fair Poster")
+  for button in ["Rename", "Paste in"] { second.click(button) }
+  fill(second, "Printed short links", "/go /events/fair Poster")
   second.click("Add to the register")
 
   expect first.is_disabled("Undo") and first.is_disabled("Redo")
   expect listed(first, "Forwards") == ["/fair", "/go"]
   expect says(first, drop_warning) and not says(first, failure_warning)
   add_page(first, "/small")
-  expect unsaved_versions(first).map(it => it.pages.keys().sorted().join(" "))
-    == ["/ /big /fair /visit"]
+  expect unsaved_versions(first).map(outline) == ["example.org / /fair /visit /big"]
 
   for tab in [first, second] {
     tab.reload()
@@ -102,20 +90,6 @@ fn Expected.take_up(edit self, stored: Text) {
   self = Expected { current: stored, unsaved_replaced: @unsaved_replaced, dropped: @dropped }
 }
 
-fn outline(saved: Saved) -> Text { ([saved.domain] + saved.pages.keys()).join(" ") }
-
-fn stored_in(tab: BrowserTab) -> Saved {
-  json.decode<Saved>(tab.stored(:local, "register") else "")
-}
-
-fn file_of(domain: Str) -> Text { json.encode(Saved(Site(domain))) }
-
-fn open_backup(tab: BrowserTab, domain: Str) {
-  go_to(tab, "Copy out")
-  tab.add_file("backup.json", "application/json", file_of(domain).bytes)
-  tab.type("Open a backup", "backup.json")
-}
-
 // A tab that's frozen misses a save, and so is behind until it next looks.
 test "whatever is done, a tab only saves over a register that it has shown" {
   set_time_limit(120s)
@@ -140,7 +114,7 @@ test "whatever is done, a tab only saves over a register that it has shown" {
       :miss_a_save => {
         stored = "missed{i}.example"
         tabs[1].close()
-        tab.store(:local, "register", file_of(stored), is_heard: false)
+        tab.store(:local, "register", empty_backup(stored), is_heard: false)
         tabs[1] = open_tab("/")
         expected = [Expected { ..before, is_behind: true }, Expected { current: stored }]
         continue
@@ -152,7 +126,7 @@ test "whatever is done, a tab only saves over a register that it has shown" {
       }
       :open_backup => {
         next.current = "opened{i}.example"
-        open_backup(tab, next.current)
+        open_backup(tab, empty_backup(next.current))
         next.unsaved_replaced = if is_full and replaced != before.current {
           some(before.current)
         } else {
@@ -213,10 +187,10 @@ test "a tab that couldn't keep a replaced register shows the one that another ta
   set_time_limit(120s)
   first = paste_register(pages: "/", browser: "tab")
   first.set_storage_full(true)
-  open_backup(first, "a.example")
+  open_backup(first, empty_backup("a.example"))
   first.set_storage_full(false)
   second = open_tab("/")
-  for domain in ["b.example", "c.example"] { open_backup(second, domain) }
+  for domain in ["b.example", "c.example"] { open_backup(second, empty_backup(domain)) }
   expect first.texts(css(".replaced b")) == ["b.example"]
   expect not says(first, "couldn't keep the register")
   expect unsaved_versions(first).map(outline).sorted() == ["a.example", "example.org /"]
@@ -227,7 +201,7 @@ test "a paste that a frozen tab makes too late is still there to add" {
   tab = paste_register(pages: "/")
   go_to(tab, "Paste in")
   tab.type("Pages to add", "/late")
-  tab.store(:local, "register", file_of("example.net"), is_heard: false)
+  tab.store(:local, "register", empty_backup("example.net"), is_heard: false)
   tab.click("Add to the register")
   expect tab.is_visible("That wasn't done, since another tab had saved first.")
   expect outline(stored_in(tab)) == "example.net"
@@ -241,7 +215,7 @@ test "a tab that couldn't save sets aside a text of another's that it can't read
   tab = tab_with_unsaved_page()
   tab.store(:local, "register", "[]")
   expect says(tab, "can't be read") and says(tab, drop_warning)
-  open_backup(tab, "example.net")
+  open_backup(tab, empty_backup("example.net"))
   expect not says(tab, "can't be read") and tab.stored(:local, "register.unread") == "[]"
   expect tab.is_visible("Download the unreadable register")
 }
@@ -250,8 +224,7 @@ test "a dropped version can be opened again, which keeps the other tab's work as
   set_time_limit(120s)
   tab = tab_with_unsaved_page()
   add_page(open_tab("/"), "/other")
-  tab.add_file("unsaved.json", "application/json", json.encode(unsaved_versions(tab)[0]).bytes)
-  tab.type("Open a backup", "unsaved.json")
+  open_backup(tab, unsaved_versions(tab)[0])
   expect outline(stored_in(tab)) == "example.org / /fair /visit /big"
   expect not says(tab, failure_warning)
   expect outline(fetch(tab, "Download the replaced register"))

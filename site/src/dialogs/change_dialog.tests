@@ -1,18 +1,10 @@
-import json
-import test_tabs { BrowserTab, css, open_tab }
+import test_tabs { css, open_tab }
 import ../rules/helpers { site_of }
-import ../rules/saved { Saved }
+import ../tab_helpers { go_to, open_register }
 
 with test_tabs
 
 const pattern_refusal = "A pattern isn't an address. Give one address, without * or /:."
-
-fn open_register(redirects: Str = "") -> BrowserTab {
-  tab = open_tab("/?view=forwards")
-  tab.store(:local, "register", json.encode(Saved(site_of(pages: "/new", redirects: redirects))))
-  tab.reload()
-  tab
-}
 
 test "a pattern can't be forwarded, or be a page's new address" {
   (screen, button, fields) = each(
@@ -20,8 +12,8 @@ test "a pattern can't be forwarded, or be a page's new address" {
     ("Pages", "Rename a section…", [("Current address", "/new"), ("New address", "/news/*")]),
     ("Pages", "Rename a section…", [("Current address", "/new"), ("New address", "/news/:slug")]),
   )
-  tab = open_register()
-  tab.click(css("nav a", text: screen))
+  tab = open_register(site_of(pages: "/new"))
+  go_to(tab, screen)
   tab.click(button)
   for (field, text) in fields { tab.type(field, text) }
   tab.press("enter")
@@ -31,7 +23,8 @@ test "a pattern can't be forwarded, or be a page's new address" {
 }
 
 test "a saved forward that was typed as a pattern still opens, and can be changed" {
-  tab = open_register(redirects: "/old/%2A /new")
+  tab = open_register(site_of(pages: "/new", redirects: "/old/%2A /new"))
+  go_to(tab, "Forwards")
   tab.click("/old/%2A")
   expect tab.texts(css(".journey a")) == ["/old/%2A", "/new"]
   tab.click("Change this forward…")

@@ -1,5 +1,5 @@
 import test_tabs { css, open_tab }
-import ./helpers { act_on }
+import ../tab_helpers { act_on }
 
 with test_tabs
 

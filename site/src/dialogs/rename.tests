@@ -1,17 +1,11 @@
-import test_tabs { BrowserTab, css, open_tab }
+import test_tabs { css, open_tab }
+import ../tab_helpers { start_renaming }
 
 with test_tabs
 
-fn start_renaming(from: Str, to: Str) -> BrowserTab {
-  tab = open_tab("/?view=pages")
-  tab.click("Rename a section…")
-  tab.type("Current address", from)
-  tab.type("New address", to)
-  tab
-}
-
 test "a rename shows its forwards first, and then moves the pages" {
-  tab = start_renaming("/learn", "/discover")
+  tab = open_tab("/")
+  start_renaming(tab, "/learn", "/discover")
   expect tab.texts(css(".added li")) == [
     "/learn → /discover",
     "/learn/family-trail → /discover/family-trail",
@@ -30,7 +24,8 @@ test "a rename shows its forwards first, and then moves the pages" {
 }
 
 test "a page can move without those beneath it, onto its own old address" {
-  tab = start_renaming("/support", "/friends")
+  tab = open_tab("/")
+  start_renaming(tab, "/support", "/friends")
   tab.click("Move the pages beneath it too")
   expect tab.texts(css(".added li")) == ["/support → /friends"]
   expect tab.texts(css(".removed li")) == ["/friends → /support"]
@@ -46,7 +41,8 @@ test "a rename that can't be made says why, and Enter doesn't save it" {
     ("/learn", "https://other.example/a", "https://other.example/a is on another website."),
     ("/learn", "new name", "“new name” isn't an address. One starts with / or https://."),
   )
-  tab = start_renaming(from, to)
+  tab = open_tab("/")
+  start_renaming(tab, from, to)
   tab.press("enter")
   expect tab.is_visible(why) and tab.is_disabled("Rename")
   tab.click("Cancel")

@@ -1,28 +1,11 @@
-import test_tabs { BrowserTab, css }
-import ./helpers { journey, paste_register, start_renaming }
+import test_tabs { css }
+import ../tab_helpers {
+  expect_refusal, journey, paste_register, start_forwarding, start_renaming, start_retiring,
+}
 
 with test_tabs
 
 const rest_box = "Forward everything else beneath it too"
-
-fn start_forwarding(tab: BrowserTab, from: Str, to: Str) {
-  tab.visit("/?view=forwards")
-  tab.click("Add a forward…")
-  tab.type("Old address", from)
-  tab.type("Forward to", to)
-}
-
-fn start_retiring(tab: BrowserTab, page: Str, replacement: Str) {
-  tab.visit("/?trace={page}")
-  tab.click("Retire this page…")
-  tab.type("Replacement for {page}", replacement)
-}
-
-fn expect_refusal(tab: BrowserTab, why: Str) {
-  expect tab.has_text(css(".preview .danger"), why)
-    and tab.is_disabled(css(".change button.primary"))
-  tab.click("Cancel")
-}
 
 test "a rename can forward everything else beneath it, and one Undo takes it all back" {
   set_time_limit(120s)
@@ -47,11 +30,11 @@ test "a rename is refused if its section forward is, or if it moves a page benea
   set_time_limit(120s)
   tab = paste_register(pages: "/stories/a", redirects: "/news/* /stories/*")
   start_renaming(tab, "/stories", "/news")
-  expect_refusal(tab, "/news/a is beneath /news/*")
+  expect_refusal(tab, "/news/a is beneath /news/*, which already forwards to /stories/*.")
   for (from, to, why) in [
     ("/stories", "/stories/2026", "A forward would hide the live page at /stories/2026/a."),
-    ("/stories", "/", "/stories/* would lead into itself"),
-    ("/", "/en", "There can't be a forward from /*"),
+    ("/stories", "/", "/stories/* would lead into itself, which could loop."),
+    ("/", "/en", "There can't be a forward from /*, which is the whole site."),
   ] {
     start_renaming(tab, from, to)
     expect not tab.is_disabled("Rename")
@@ -81,14 +64,26 @@ test "a section forward's target is refused as any other is" {
   set_time_limit(120s)
   tab = paste_register(pages: "/fair", printed: "bit.ly/fair /fair Bus")
   for (to, why) in [
-    ("https://bit.ly/*", "bit.ly/fair is your short link"),
+    (
+      "https://bit.ly/*",
+      "bit.ly/fair is your short link to /fair, so a forward that ends there could loop.",
+    ),
     ("/lost", "/lost doesn't lead to a live page."),
-    ("/new/*.html", "A pattern isn't an address."),
-    ("https://shop.example/:splat/a", "A pattern isn't an address."),
-    ("https://find.example/?q=*", "The rest of an address can't go after a ?"),
-    ("shop.example/*", "Start it with / or https://."),
-    ("/new/*?a", "Leave off the part from ? or #"),
-    ("new", "isn't an address."),
+    ("/new/*.html", "A pattern isn't an address. Give one address, without * or /:."),
+    (
+      "https://shop.example/:splat/a",
+      "A pattern isn't an address. Give one address, without * or /:.",
+    ),
+    (
+      "https://find.example/?q=*",
+      "The rest of an address can't go after a ?, so the target can't have a * there.",
+    ),
+    (
+      "shop.example/*",
+      "“shop.example/*” could be a page here or another website. Start it with / or https://.",
+    ),
+    ("/new/*?a", "Leave off the part from ? or #, since only paths are told apart."),
+    ("new", "“new” isn't an address. One starts with / or https://."),
   ] {
     start_forwarding(tab, "/s/*", to)
     expect_refusal(tab, why)

@@ -1,8 +1,9 @@
 import json
 import random
-import test_tabs { BrowserTab, css, open_tab, wait }
+import test_tabs { BrowserTab, css, open_tab }
 import ../rules/saved { Saved }
 import ../rules/site { Site }
+import ../tab_helpers { empty_backup, fetch, open_backup }
 
 with test_tabs
 
@@ -16,17 +17,6 @@ fn start_register(tab: BrowserTab, domain: Str, page: Str, in_place_of: Str = ""
   tab.type("Pages to add", page)
   tab.click("Start the register")
   tab.click("Copy out")
-}
-
-fn fetch(tab: BrowserTab, button: Str) -> Text {
-  wait(1s)
-  tab.click(button)
-  (tab.downloads().last() else panic("nothing was downloaded")).text()
-}
-
-fn open_file(tab: BrowserTab, text: Str) {
-  tab.add_file("backup.json", "application/json", text.bytes)
-  tab.type("Open a backup", "backup.json")
 }
 
 fn offered(tab: BrowserTab) -> List<Text> { tab.texts(css(".replaced b")) }
@@ -44,7 +34,7 @@ test "a register that's replaced can be downloaded after a reload, and opened ag
   for button in ["Add to the register", "Copy out"] { tab.click(button) }
   tab.reload()
   expect offered(tab) == ["example.org"]
-  open_file(tab, fetch(tab, download_replaced))
+  open_backup(tab, fetch(tab, download_replaced))
   expect offered(tab) == ["example.net"]
   saved = json.decode<Saved>(fetch(tab, "Download a backup"))
   expect saved.domain == "example.org" and saved.pages.keys() == ["/a"]
@@ -84,7 +74,7 @@ test "Backup always has the last register that was replaced, apart from the samp
       :open(owner) => {
         var site = Site(owner.domain)
         site.add_page("/{i}", "Page {i}")
-        open_file(tabs[0], json.encode(Saved(site)))
+        open_backup(tabs[0], json.encode(Saved(site)))
         if current is not none { kept = current }
         current = if owner is :sample { none } else { Saved(site) }
       }
@@ -104,7 +94,7 @@ test "each text that couldn't be read can be downloaded, before the next save an
   for i, text in texts {
     tab.store(:local, "register", text)
     expect fetch_unreadable(tab) == texts[..=i]
-    open_file(tab, json.encode(Saved(Site("site{i}.example"))))
+    open_backup(tab, empty_backup("site{i}.example"))
     tab.reload()
     expect fetch_unreadable(tab) == texts[..=i]
   }
@@ -116,10 +106,10 @@ fn fetch_unreadable(tab: BrowserTab) -> List<Text> {
 
 test "a replaced register that the browser has no room for is still offered, with a warning" {
   tab = open_tab("/?view=copy_out")
-  first = json.encode(Saved(Site("example.org")))
-  open_file(tab, first)
+  first = empty_backup("example.org")
+  open_backup(tab, first)
   tab.set_storage_full(true)
-  open_file(tab, json.encode(Saved(Site("example.net"))))
+  open_backup(tab, empty_backup("example.net"))
   expect tab.has_text(css("main"), "couldn't keep the register that you replaced")
   expect fetch(tab, download_replaced) == first
 

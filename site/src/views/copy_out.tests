@@ -1,4 +1,5 @@
 import test_tabs { css, open_tab }
+import ../tab_helpers { fetch, open_backup }
 
 with test_tabs
 
@@ -58,12 +59,10 @@ test "the nginx list passes on a visitor's query" {
 
 test "a backup opens in another browser, and any other file is refused" {
   tab = open_tab("/")
-  for button in ["Shorten /open", "Copy out", "Download a backup"] { tab.click(button) }
-  other = open_tab("/?view=copy_out", browser: "colleague")
-  other.add_file("notes.json", "application/json", "[]".bytes)
-  other.type("Open a backup", "notes.json")
+  for button in ["Shorten /open", "Copy out"] { tab.click(button) }
+  other = open_tab("/", browser: "colleague")
+  open_backup(other, "[]")
   expect other.is_visible("That file isn't a valid backup.")
-  other.add_file("backup.json", "application/json", tab.downloads()[0].body)
-  other.type("Open a backup", "backup.json")
+  open_backup(other, fetch(tab, "Download a backup"))
   expect other.has_text(css(".alert"), "has 4 dead ends and 3 chains.")
 }

@@ -1,5 +1,5 @@
 import test_tabs { css, open_tab }
-import ../dialogs/helpers { paste_register }
+import ../tab_helpers { paste_register }
 
 with test_tabs
 

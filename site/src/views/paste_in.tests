@@ -1,11 +1,7 @@
 import test_tabs { BrowserTab, css, open_tab, role }
+import ../tab_helpers { fill }
 
 with test_tabs
-
-fn fill(tab: BrowserTab, list: Str, text: Str) {
-  tab.click(role(:tab, list))
-  tab.type("{list} to add", text)
-}
 
 fn bakery() -> BrowserTab {
   tab = open_tab("/")

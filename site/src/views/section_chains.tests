@@ -1,6 +1,6 @@
 // Shortening the chains that start with a section forward.
 import test_tabs { BrowserTab, css }
-import ../dialogs/helpers { journey, paste_register, start_renaming }
+import ../tab_helpers { journey, paste_register, start_renaming }
 
 with test_tabs
 

@@ -1,6 +1,6 @@
 // What the screens show of section forwards, in registers that are pasted in.
-import test_tabs { BrowserTab, css }
-import ../dialogs/helpers { journey, paste_register }
+import test_tabs { BrowserTab, css, open_tab }
+import ../tab_helpers { fetch, journey, open_backup, paste_register }
 
 with test_tabs
 
@@ -36,14 +36,14 @@ test "section forwards last through a reload, a backup and a pasted CSV" {
   expect_news_journeys(tab)
   tab.visit("/?view=copy_out")
   expect tab.has_text(css("main > header"), "The forwarding list has 4 forwards.")
-  for button in ["Copy the list", "Download a backup"] { tab.click(button) }
+  backup = fetch(tab, "Download a backup")
+  tab.click("Copy the list")
 
   csv = tab.copied() else panic("it was just copied")
   expect_news_journeys(paste_register(pages: "/stories/a\n/events", redirects: csv, browser: "new"))
 
-  other = test_tabs.open_tab("/?view=copy_out", browser: "colleague")
-  other.add_file("backup.json", "application/json", tab.downloads()[0].body)
-  other.type("Open a backup", "backup.json")
+  other = open_tab("/", browser: "colleague")
+  open_backup(other, backup)
   expect_news_journeys(other)
 }
 
