@@ -1,20 +1,5 @@
-fn pasted(lists: Lists) -> Reading { read(Site("example.org"), lists) }
-
-fn remarks_of(reading: Reading) -> List<Text> {
-  reading.remarks.map(
-    it => "{it.line_number} {if it.fate is :left_out { "out" } else { "kept" }}: {it.message}"
-  )
-}
-
-test "a page's title is found beside its address, however they're divided" {
-  pages = each(
-    "/cafe Tea, cake",
-    "/cafe\tTea, cake",
-    `/cafe,"Tea, cake"`,
-    `"Tea, cake",https://example.org/cafe/`,
-    "/cafe\t200\tTea, cake\r\n",
-  )
-  expect pasted(Lists { pages }).site.pages.get("/cafe")?.title == "Tea, cake"
+import ./pasting/helpers {
+  doubt_about, forwards_of, pasted, prose_of, remarks_of, sections_of, short_link_reason,
 }
 
 test "a redirect is read in its usual forms, and may be pasted twice" {
@@ -59,13 +44,6 @@ test "a link that's printed in several places keeps each note" {
   expect site.printed.get("/a") == "Poster; Flyer"
 }
 
-test "links are kept once each, on live pages, and only within the site" {
-  links = "/a /b\n/a /b#top\n/old /c\n/a https://other.example/\n/x /a"
-  reading = pasted(Lists { pages: "/a", redirects: "/old /a", links })
-  expect reading.site.pages["/a"].links == ["/b", "/c"]
-  expect remarks_of(reading) == ["5 out: /x isn't a live page."]
-}
-
 test "a printed link may bring its forward, or belong to another service" {
   printed = "/go, /a, Poster\ntiny.example/x /b Mug\n/c /a Flyer"
   reading = pasted(Lists { pages: "/a\n/b\n/c", printed })
@@ -86,138 +64,8 @@ test "any text can be pasted" (lists: Lists) {
   expect site.pages.all((path, _) => address.parse(path, "example.org") == path)
 }
 
-fn titles_of(site: Site) -> List<Text> { site.pages.map((path, page) => "{path} ({page.title})") }
-
-test "only a whole number in the status column is a page's status" {
-  pages = "Address,Visits,Status,Title\n/a,404,200,1984\n/b,7,403,Members\n/c,301,Published,\n/d,2,410,Sale"
-  reading = pasted(Lists { pages })
-  expect titles_of(reading.site) == ["/a (1984)", "/b (Members)", "/c ()"]
-  expect remarks_of(reading) == [
-    "3 kept: This page is kept, but with status 403 it may be locked or down.",
-    "5 out: Status 410 says that this page is missing.",
-  ]
-}
-
-test "with no heading line, a number could be a count" {
-  reading = pasted(Lists { pages: "/a,404,Tea" })
-  expect titles_of(reading.site) == ["/a (Tea)"]
-  expect remarks_of(reading) == ["1 kept: {doubt_about("/a")}"]
-}
-
-test "a heading governs the lines with columns below it, until the next heading" {
-  pages = """
-    /a,404,Tea
-    URL,Status
-    /b,404
-
-    # Added by hand
-    /c Tea, cake
-    /d\t404\t1,200
-    Address,Visits
-    /e,404
-    Title\tURL
-    404\t/f
-    \t/g h.pdf
-    """
-  reading = pasted(Lists { pages })
-  expect titles_of(reading.site) == ["/a (Tea)", "/c (Tea, cake)", "/f (404)", "/g%20h.pdf ()"]
-  expect reading.remarks.map(it => it.line_number) == [1, 3, 7, 8, 9]
-}
-
-test "a line with an address, or with no columns, isn't a heading" {
-  first = each("/x,Status", "Status", "URL Status", `"URL,Status"`)
-  expect pasted(Lists { pages: "{first}\n/a,404\n404,/b" }).site.pages
-    .keys()
-    .ends_with(["/a", "/b"])
-}
-
-test "a heading may start with # or a byte order mark, or have spaces around its quotes" {
-  first = each("#,URL,Status", "\u{feff}Row,URL,Status", `"Row", "URL", "Status" `)
-  expect remarks_of(pasted(Lists { pages: "{first}\r\n1,/a,404\r\n" }))
-    == ["2 out: Status 404 says that this page is missing."]
-}
-
-test "an untidy row's status is still found" {
-  row = each(
-    `/a,"Big,404`,
-    `/a,"1,200,000",404,"Not`,
-    "/a,Tea\tcake,404",
-    "/a,Tea,0404",
-    "/a?b,Tea,404",
-    "/a b, Tea, 404, 7",
-  )
-  expect remarks_of(pasted(Lists { pages: "URL,Title,Status\n{row}" }))
-    == ["2 out: Status 404 says that this page is missing."]
-}
-
-test "a row whose status may be on its next line is left out" {
-  (closing, why) = each(
-    (`"`, "Status 404 says that this page is missing."),
-    ("", "A quote isn't closed on this line, so its status can't be read."),
-  )
-  reading = pasted(Lists { pages: "URL,Title,Status\n/a,\"Not\nfound{closing},404\n/b" })
-  expect titles_of(reading.site) == ["/b ()"]
-  expect remarks_of(reading)[0] == "2 out: {why}"
-}
-
-test "a page stays live when another spelling of it has moved" {
-  rows = each("/a,301\n/a/,200", "/a/,200\n/a,301")
-  expect pasted(Lists { pages: "URL,Status\n{rows}" }).site.pages.keys() == ["/a"]
-}
-
-test "a title is found among the other columns only if there's no title column" {
-  pages = "URL,Status,Name\n/a,200,Tea\nURL,Type,Title\n/b,text/html"
-  expect titles_of(pasted(Lists { pages }).site) == ["/a (Tea)", "/b ()"]
-}
-
-test "links and printed links have no heading lines" {
-  reading = pasted(Lists { links: "From,To,Status", printed: "URL,Status,Title\n/a,404,1984,Mug" })
-  expect reading.remarks.map(it => it.line_number) == [1, 1, 2]
-  expect reading.remarks[2].message == doubt_about("/a")
-  expect reading.site.printed.get("/a") == "Mug"
-}
-
 expect Lists { pages: "Title,URL\nNode.js/Express,https://example.org/a" }.guess_domain()
   == "example.org"
-
-test "only a redirect's status column says whether it's a redirect, and of which kind" {
-  redirects = """
-    from,to,hits,status
-    /a,/new,302,301
-    /b,/new,5,303
-    /app,/new,9,200
-    /gone,/new,1,410
-    /d,/new,307,
-    """
-  reading = pasted(Lists { pages: "/new", redirects })
-  expect reading.site.forwards.targets.map((from, to) => "{from} {to}")
-    == ["/a /new", "/b /new", "/d /new"]
-  expect remarks_of(reading) == [
-    "3 kept: This temporary redirect is kept as a permanent one.",
-    "4 out: Status 200 says that this isn't a redirect.",
-    "5 out: Status 410 says that this isn't a redirect.",
-  ]
-}
-
-test "a redirect with no status may still say that it's temporary" {
-  redirects = each(
-    "From,To,Status\n/a,/b,temp",
-    "From,To,Type,Title\n/a,/b,302,Tea",
-    "From,To,Status\n/a /b 307",
-  )
-  expect remarks_of(pasted(Lists { redirects }))
-    == ["2 kept: This temporary redirect is kept as a permanent one."]
-}
-
-test "a row that's gone has its status given, though it has no target" {
-  expect remarks_of(pasted(Lists { redirects: "From,To,Code\n/a,,410" }))
-    == ["2 out: Status 410 says that this isn't a redirect."]
-}
-
-test "the heading of Pages doesn't govern Redirects" {
-  reading = pasted(Lists { pages: "URL,Title,Status", redirects: "/a,/b,410\n/c,/b,303" })
-  expect reading.site.forwards.targets.keys() == ["/a", "/c"] and reading.remarks.is_empty()
-}
 
 test "a pattern on this site never becomes a page, a printed link or either end of a forward" {
   pattern = each("/a/*", "/a*.html", "/a/:splat", "https://example.org/*?b")
@@ -294,18 +142,6 @@ test "a slash or a domain in a note isn't the printed link's target" {
   expect reading.site.pages["/faq"].title == "Questions / answers"
 }
 
-// Most of these could be mistaken for an address, or for an arrow to one.
-const prose: List<Text> = [
-  "/", "/shop", "example.org", "Node.js/Express", "https://other.example/a", "to", "->", "sale",
-]
-
-fn prose_of(picks: [u8]) -> Text { picks.map(pick => prose[pick % prose.size]).join(" ") }
-
-test "in plain text, all that follows a page's address is its title" (picks: List<u8>) {
-  reading = pasted(Lists { pages: "/a {prose_of(picks)}" })
-  expect titles_of(reading.site) == ["/a ({prose_of(picks)})"] and reading.remarks.is_empty()
-}
-
 test "in plain text, a printed link's note is kept whole, and has no say in where it leads" (
   picks: List<u8>,
 ) {
@@ -318,35 +154,10 @@ test "in plain text, a printed link's note is kept whole, and has no say in wher
     and noted.site.forwards.destination(link) == if start == "/go" { "/go" } else { "/a" }
 }
 
-test "the second line of a quoted cell isn't a row of its own" {
-  pages = """
-    URL,Status,Title,Canonical
-    /lost,404,"Not
-    found",https://example.org/lost
-    /a,200,"Tea
-    /cake",/a
-    /b,410
-    """
-  reading = pasted(Lists { pages })
-  expect titles_of(reading.site) == ["/a (Tea /cake)"]
-  expect reading.remarks.map(it => it.line_number) == [2, 6]
-}
-
-test "pasting the site's pages again doesn't bring back one that was retired" {
-  var site = pasted(Lists { pages: "/a\n/sale" }).site
-  site.delete_page("/sale")
-  reading = read(site, Lists { pages: "/a\n/sale\n/new" })
-  expect reading.site.pages.keys() == ["/a", "/new"] and reading.site.retired.has("/sale")
-  expect remarks_of(reading) == ["2 out: /sale was retired. To bring it back, use Add a page."]
-}
-
 test "a note is kept though an earlier one contains it" {
   site = pasted(Lists { printed: "/a Gallery 12\n/a Gallery 1" }).site
   expect site.printed.get("/a") == "Gallery 12; Gallery 1"
 }
-
-const short_link_reason =
-  "bit.ly/fair is your short link to /fair, so a forward that ends there could loop."
 
 test "a paste makes no forward that would end at a short link that's known" {
   go = "/go https://bit.ly/fair"
@@ -394,129 +205,7 @@ test "a short link's line names the forward that loops, beside its other remarks
   ]
 }
 
-fn forwards_of(site: Site) -> List<Text> { site.forwards.targets.map((from, to) => "{from} {to}") }
-
-fn sections_of(site: Site) -> List<Text> {
-  site.forwards.sections.map((section, target) => "{section}* {target.written()}")
-}
-
-test "a report may be divided by semicolons" {
-  pages = """
-    Address;Status Code;Title 1
-    /a;200;Tea, cakes
-    /b,2.html;200;"Buns; rolls"
-    /lost;404;Gone
-    """
-  reading = pasted(Lists { pages, redirects: "from;to;code\n/old;/a;301" })
-  expect titles_of(reading.site) == ["/a (Tea, cakes)", "/b%2C2.html (Buns; rolls)"]
-  expect forwards_of(reading.site) == ["/old /a"]
-  expect remarks_of(reading) == ["4 out: Status 404 says that this page is missing."]
-}
-
-test "a status may be followed by its name" {
-  pages = "URL,Status,Title\n/a,404 Not Found,Gone\n/b,200 OK,B\n/e,403 Forbidden,E\n/f,Published,F"
-  redirects = "from,to,status\n/c,/b,301 Moved Permanently\n/d,/b,410 Gone"
-  reading = pasted(Lists { pages, redirects })
-  expect reading.site.pages.keys() == ["/b", "/e", "/f"] and forwards_of(reading.site) == ["/c /b"]
-  expect remarks_of(reading) == [
-    "2 out: Status 404 says that this page is missing.",
-    "4 kept: This page is kept, but with status 403 it may be locked or down.",
-    "3 out: Status 410 says that this isn't a redirect.",
-  ]
-}
-
-test "semicolons alone divide the lines below their heading, and no others" {
-  pages = """
-    URL;Title;Status
-    /story,12,3.html
-    /a;Tea\tcake;404
-    /b;Tea,"big;200
-    /c;5";404
-    /d Tea; cake
-    URL,Title,Status
-    /e;f,Tea;"big,200
-    /g,5",404
-    """
-  reading = pasted(Lists { pages })
-  expect titles_of(reading.site)
-    == ["/story%2C12%2C3.html ()", `/b (Tea,"big)`, "/d (Tea; cake)", `/e%3Bf (Tea;"big)`]
-  expect reading.remarks.map(it => it.line_number) == [3, 5, 9]
-}
-
-test "a heading's own cells may hold the other sign, or a line break" {
-  (sign, other) = each((";", ","), (",", ";"))
-  name = each("Country{other} code", "\"Page{other}\nnotes\"")
-  pages = "URL{other}Status\nURL{sign}{name}{sign}Status\n/a{sign}200{sign}404"
-  expect pasted(Lists { pages }).remarks is [only]
-    and only.message == "Status 404 says that this page is missing."
-}
-
-test "a status's name isn't taken for a title" {
-  expect titles_of(pasted(Lists { pages: "URL,Status,Name\n/a,200 OK,Tea" }).site) == ["/a (Tea)"]
-}
-
 expect Lists { pages: "Status;URL\n200;https://example.org/a" }.guess_domain() == "example.org"
-
-test "an address that a comma or a semicolon puts in doubt gets a remark" {
-  pages = "/new\n/story,12,3.html\n/lost;404;Gone\n/c Tea, cakes; buns\n/tale,4.html\tTale"
-  reading = pasted(Lists { pages, redirects: "/x /new;\n/y,/new" })
-  expect reading.site.pages.keys()
-    == ["/new", "/story", "/lost%3B404%3BGone", "/c", "/tale%2C4.html"]
-  expect forwards_of(reading.site) == ["/x /new%3B", "/y /new"]
-  expect remarks_of(reading) == [
-    "2 kept: {doubt_about("/story")}",
-    "3 kept: {doubt_about("/lost%3B404%3BGone")}",
-    "1 kept: {doubt_about("/new%3B")}",
-  ]
-}
-
-fn doubt_about(read_as: Str) -> Text {
-  "This is read as {read_as}. A comma or a semicolon may or may not be part of an address, so put tabs between the columns to be sure."
-}
-
-test "an address with signs in it is read whole, or else a remark says how it was read" (
-  picks: List<u8>,
-) {
-  written = "/a" + picks.map(pick => [",", ";", "b", "12", ".html", `"`][pick % 6]).join("")
-  whole = address.tidy_path(written)
-  for ending in ["", " Tea", ",Tea", "\t"] {
-    reading = pasted(Lists { pages: "{written}{ending}" })
-    [page] = reading.site.pages.keys() else panic("the line has one page")
-    if written.has(',') or written.has(';') or ending == ",Tea" {
-      expect remarks_of(reading) == ["1 kept: {doubt_about(page)}"]
-    } else {
-      expect page == whole and reading.remarks.is_empty()
-    }
-  }
-
-  // A tab settles it.
-  reading = pasted(Lists { pages: "{written}\tTea" })
-  expect reading.site.pages.keys() == [whole] and reading.remarks.is_empty()
-}
-
-test "a semicolon in any kept address gets a remark, unless a tab or a heading line settles it" {
-  (from, to, read_as) = each(
-    ("/a;", "/b", "/a%3B"),
-    ("/a", "/b;c", "/b%3Bc"),
-    ("/a;", "https://b.example/;", "/a%3B and https://b.example/;"),
-  )
-  gap = each(" ", ",", "\t")
-  row = "{from}{gap}{to}"
-  site = pasted(Lists { pages: "{from}\tTea" }).site
-
-  // In a printed line, the link is in doubt too if it runs into a comma.
-  printed_as = if gap == "," and from == "/a" { "/a and {read_as}" } else { copy read_as }
-  for (reading, doubted) in [
-    (pasted(Lists { redirects: row }), read_as),
-    (pasted(Lists { printed: row }), printed_as),
-    (read(site, Lists { links: row }), read_as),
-  ] {
-    expect reading.remarks.map(it => it.message).join("")
-      == if gap == "\t" { "" } else { doubt_about(doubted) }
-  }
-
-  expect pasted(Lists { redirects: "From,To,Status\n{row}" }).remarks.is_empty()
-}
 
 fn beneath(path: Str) -> Text {
   "Apache's Redirect also forwards the addresses beneath {path}, but they aren't covered here."
@@ -677,69 +366,4 @@ test "a count or a bracket doesn't stop a line from being a plain redirect" {
   )
   reading = pasted(Lists { pages: "/index.html\n/blog\n/new", redirects })
   expect reading.site.forwards.targets.values() == ["/new"] and reading.remarks.is_empty()
-}
-
-test "a comma after a printed link's target is no part of it, and gets a remark" {
-  printed = "bit.ly/fair /events/fair, spring poster"
-  var reading = pasted(Lists { pages: "/events/fair", printed })
-  expect reading.site.printed.into_list() == [("/events/fair", "spring poster (as bit.ly/fair)")]
-  expect remarks_of(reading) == ["1 kept: {doubt_about("/events/fair")}"]
-  expect reading.site.delete_page("/events/fair") fails Refusal.strands_printed(_, _)
-
-  noted = pasted(Lists { pages: "/events/fair", printed: "/go /events/fair Tea, cakes" })
-  expect noted.site.printed.get("/go") == "Tea, cakes" and noted.remarks.is_empty()
-}
-
-test "a printed link with commas in it gets a remark, unless a tab settles it" {
-  pages = "/story\n/story,12,3.html\tStory"
-  expect remarks_of(pasted(Lists { pages, printed: "/story,12,3.html Poster" }))
-    == ["1 kept: {doubt_about("/story")}"]
-  tabbed = pasted(Lists { pages, printed: "/story,12,3.html\tPoster" })
-  expect tabbed.site.printed.keys().map(it => tabbed.site.pages[it].title) == ["Story"]
-  expect tabbed.remarks.is_empty()
-}
-
-test "a printed line protects the addresses that it has, and any that meets a comma gets a remark" {
-  (link, read_as) = each(("/go", "/go"), ("bit.ly/fair", "https://bit.ly/fair"))
-  (gap, ending) = each(
-    (
-      " ",
-      each("", " Poster", " Tea, cakes", " Cards for /fair, /go, and more", ", ", ", Tea, cakes"),
-    ),
-    (" -> ", each(" Poster", ", spring poster")),
-    (", ", each("", " Poster", ", Poster", " , Poster", ", Poster, /other, 12")),
-    (",", each("", ",Poster")),
-    (" , ", each("", ", Poster")),
-    ("\t", each("", "\tTea, cakes")),
-  )
-  reading = pasted(Lists { pages: "/fair", printed: "{link}{gap}/fair{ending}" })
-  expect reading.site.printed.keys().map(it => reading.site.forwards.destination(it)) == ["/fair"]
-  expect reading.site.short_links.keys().join("") == if link == "/go" { "" } else { link }
-
-  var doubted = List<Text>()
-  if gap.starts_with(",") { doubted.push(read_as) }
-  if ending.starts_with(",") { doubted.push("/fair") }
-  expect reading.remarks.map(it => it.message).join("")
-    == if doubted.is_empty() { "" } else { doubt_about(doubted.join(" and ")) }
-}
-
-test "a printed address with commas in it is read whole only with a tab, or else says how it was" (
-  picks: List<u8>,
-) {
-  written = "/a," + picks.map(pick => [",", "b", "12", ".html"][pick % 4]).join("")
-  for printed in [
-    written,
-    "{written} Tea",
-    `"` + written + `",Tea`,
-    "/go {written}",
-    "/go {written} Tea",
-  ] {
-    reading = pasted(Lists { printed })
-    [end] = reading.site.printed.keys().map(it => reading.site.forwards.destination(it))
-      else panic("the line has one link")
-    expect remarks_of(reading) == ["1 kept: {doubt_about(end)}"]
-  }
-
-  reading = pasted(Lists { printed: "{written}\tTea" })
-  expect reading.site.printed.keys() == [address.tidy_path(written)] and reading.remarks.is_empty()
 }
