@@ -22,7 +22,7 @@ test "a page that a printed link reaches can't be retired until it has a working
   expect tab.texts(css(".journey a")) == ["/fair", "/events/summer-fair-2027"]
 }
 
-test "another page can go with no replacement, after a warning of the dead end" {
+test "a page that isn't in print can go with no replacement, after a warning of the dead end" {
   tab = act_on("pages", ["/about/jobs"], "Retire…")
   expect tab.is_visible("This leaves 1 new dead end: /about/jobs")
   tab.click("Retire")

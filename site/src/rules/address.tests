@@ -22,7 +22,7 @@ expect read("/100%") == "/100%25" and read("/a%2Fb") == "/a%2Fb"
 expect read("https://Shop.example.org/Mugs/?a=$1") == "https://shop.example.org/Mugs/?a=%241"
 expect read("tiny.example/x") == "https://tiny.example/x"
 
-test "other text isn't an address" {
+test "text that's neither a path nor a URL isn't an address" {
   expect read(
     each(
       "",

@@ -23,7 +23,7 @@ test "renaming a section moves its pages, and older forwards follow in one hop" 
     == ["/blog /stories", "/flyer /stories/may", "/news /stories", "/news/may /stories/may"]
 }
 
-test "renaming it back drops the forwards that would hide its pages" {
+test "renaming a section back drops the forwards that would hide its pages" {
   site = renamed(renamed(newsroom(), "/news", "/stories"), "/stories", "/news")
   expect site.pages == newsroom().pages
   expect forwards_of(site)

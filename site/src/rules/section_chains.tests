@@ -61,7 +61,7 @@ test "a section forward is left if any address would end somewhere else" {
     == ["That would change where {moved} ends."]
 }
 
-test "but not if those that leave its chain end in the same place, or never take it" {
+test "a section forward is shortened if those who leave its chain end alike, or never take it" {
   (retired, redirects) = each(
     ("", "/b/x /c/x"),
     ("", "/b/x /home\n/c/x /home"),
@@ -81,7 +81,7 @@ test "a section forward is left if it would loop, unless the forward in its way 
   expect outcomes(site, ["/a/*", "/c/x"]) == ["/c/*", "/home"]
 }
 
-test "one is left if it would lead into itself, which no register could be opened with" {
+test "a section forward is left if it would lead into itself, which no register could open with" {
   expect outcomes(retired_site("/a/old", "/x /a/old\n/a/* /x"), ["/a/*"])
     == ["/a/* would lead into itself, which could loop."]
 

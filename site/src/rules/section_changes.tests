@@ -135,7 +135,7 @@ test "a forward can't be removed if the one that takes over would end at a known
   expect reason(site, :remove_forwards([from, "/s/*"])) == "accepted"
 }
 
-test "nor if that has a single target, which was there before the short link was known" {
+test "a forward can't be removed if the one that takes over has a known short link as its target" {
   site = site_of(redirects: "/s/a /x\n/s/* https://bit.ly/fair", printed: "bit.ly/fair /fair")
   expect reason(site, :remove_forwards(["/s/a"])).starts_with("bit.ly/fair is your short link")
 }

@@ -16,7 +16,7 @@ expect suggested("/visit/openning-hour")
 
 expect suggested("/pricse") == ["/visit/prices: similar name"]
 
-test "a title counts as well as an address" {
+test "a page is suggested for its title as well as for its address" {
   expect suggested("/tickets") == ["/visit/prices: similar name"]
 }
 

@@ -20,7 +20,7 @@ test "a new printed link protects its page" {
   expect act_on("pages", ["/about/jobs"], "Retire…").is_disabled("Retire")
 }
 
-test "a link that's out of print no longer does" {
+test "a link that's out of print no longer protects its page" {
   act_on("printed", ["/fair"], "Out of print…").click("Stop protecting")
   expect not act_on("pages", ["/events/summer-fair-2024"], "Retire…").is_disabled("Retire")
 }

@@ -39,7 +39,7 @@ test "a link that's printed in several places keeps each note" {
   expect site.printed.get("/a") == "Poster; Flyer"
 }
 
-test "a note is kept though an earlier one contains it" {
+test "a printed link's note is kept though an earlier one contains it" {
   site = pasted(Lists { printed: "/a Gallery 12\n/a Gallery 1" }).site
   expect site.printed.get("/a") == "Gallery 12; Gallery 1"
 }
