@@ -4,7 +4,7 @@ import random
 import ./address
 import ./formats { Format }
 import ./helpers { draw_site, pick, section_forward, site_of }
-import ./server { Hosting, Server }
+import ./server_model { Hosting, Server }
 import ./site { Refusal, Site }
 import ./survey { Survey }
 
@@ -40,7 +40,7 @@ fn is_same_stop(seen: Str, b: Str, query: Str) -> Bool {
   if b.has('?') or b.has('#') { return seen == b }
   a = seen.strip_suffix(query) else return false
   a == b
-    or (a.starts_with("/") and server.parts_of(a) == server.parts_of(b))
+    or (a.starts_with("/") and server_model.parts_of(a) == server_model.parts_of(b))
     or (a.starts_with(shop) and a.bytes.percent_decode() == b.bytes.percent_decode())
 }
 

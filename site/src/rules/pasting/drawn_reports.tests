@@ -1,7 +1,7 @@
 // Draws reports with their columns in any order, in each way of writing them, and works out from
 // the rows themselves what pasting them should give.
-import ./paste { Lists, Reading }
-import ./site { Site }
+import ../paste { Lists, Reading }
+import ../site { Site }
 
 type Meaning = ok | unsaid | doubtful | permanent | temporary | missing
 

@@ -1,7 +1,7 @@
 // Writes a line of Redirects from parts whose meanings are known, in each layout. It has to give a
 // forward if every part is a plain redirect's, and otherwise a remark and nothing else.
-import ./paste { Lists }
-import ./site { Site }
+import ../paste { Lists }
+import ../site { Site }
 
 table From  | written: Str                 | is_plain: Bool {
   page      | "/a"                         | true
