@@ -1,4 +1,6 @@
 import test_tabs { css, open_tab }
+import ./rules/helpers { site_of }
+import ./tab_helpers { add_page, listed, open_register }
 
 with test_tabs
 
@@ -50,4 +52,16 @@ test "when the browser is full, the change stays on the screen with a warning" {
   tab.click("Shorten all")
   expect tab.texts(css(".chains .badge")) == ["0"]
   expect tab.has_text(css(".alert.danger"), "couldn't save")
+}
+
+test "Undo goes back 50 changes, and no further" {
+  set_time_limit(120s)
+  tab = open_register(site_of(pages: "/"))
+  for i in 1..=51 { add_page(tab, "/p{i}") }
+  for _ in 0..50 {
+    expect not tab.is_disabled("Undo")
+    tab.click("Undo")
+  }
+
+  expect tab.is_disabled("Undo") and listed(tab, "Pages") == ["/", "/p1"]
 }

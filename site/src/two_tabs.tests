@@ -230,3 +230,23 @@ test "a dropped version can be opened again, which keeps the other tab's work as
   expect outline(fetch(tab, "Download the replaced register"))
     == "example.org / /fair /visit /other"
 }
+
+test "each version that's dropped is offered, oldest first" {
+  set_time_limit(120s)
+  first = paste_register(pages: "/", browser: "tab")
+  second = open_tab("/")
+  for i in 1..=2 {
+    first.set_storage_full(true)
+    add_page(first, "/big{i}")
+    first.set_storage_full(false)
+    add_page(second, "/other{i}")
+  }
+
+  expect unsaved_versions(first).map(outline)
+    == ["example.org / /big1", "example.org / /other1 /big2"]
+  expect first.texts(css(".dropped button"))
+    == ["Download the unsaved version", "Download unsaved version 2"]
+  expect first.downloads().map(file => file.name)
+    == ["example.org-unsaved.json", "example.org-unsaved.json"]
+  expect outline(stored_in(first)) == "example.org / /other1 /other2"
+}

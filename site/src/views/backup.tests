@@ -1,9 +1,10 @@
 import json
 import random
 import test_tabs { BrowserTab, css, open_tab }
+import ../rules/helpers { site_of }
 import ../rules/saved { Saved }
 import ../rules/site { Site }
-import ../tab_helpers { empty_backup, fetch, open_backup }
+import ../tab_helpers { empty_backup, fetch, listed, open_backup, open_register }
 
 with test_tabs
 
@@ -117,4 +118,37 @@ test "a replaced register that the browser has no room for is still offered, wit
   for button in ["Undo", "Redo"] { tab.click(button) }
   tab.reload()
   expect tab.browser_messages() == ["Leave site?"]
+}
+
+test "each list and backup is downloaded under its own name" {
+  tab = open_register(site_of(pages: "/\n/work"))
+  open_backup(tab, empty_backup("example.net"))
+  for format in ["CSV", "Apache", "nginx", "Netlify"] {
+    tab.click(format)
+    _ = fetch(tab, "Download")
+  }
+
+  for button in ["Download a backup", download_replaced] { _ = fetch(tab, button) }
+  expect tab.downloads().map(file => file.name) == [
+    "forwards.csv", "htaccess.txt", "forwards.conf", "_redirects", "example.net.json",
+    "example.org-replaced.json",
+  ]
+}
+
+test "a backup that's opened twice becomes the replaced register, but Undo has the earlier one" {
+  tab = open_register(site_of(pages: "/\n/work"))
+  for _ in 0..2 { open_backup(tab, empty_backup("example.net")) }
+  expect offered(tab) == ["example.net"]
+  for button in ["Undo", "Undo", "Overview"] { tab.click(button) }
+  expect tab.texts(css("h1")) == ["example.org"] and listed(tab, "Pages") == ["/", "/work"]
+}
+
+test "a saved register that's overwritten with an unreadable text isn't offered" {
+  tab = open_register(site_of(pages: "/\n/work"))
+  tab.store(:local, "register", "[]")
+  expect tab.texts(css("h1")) == [Owner.sample.domain]
+  expect tab.has_text(css(".alert.danger"), "can't be read, so this is the sample.")
+  tab.click("Copy out")
+  expect fetch_unreadable(tab) == ["[]"]
+  expect offered(tab).is_empty() and tab.count(css(".dropped")) == 0
 }

@@ -1,6 +1,6 @@
 // What the screens show of section forwards, in registers that are pasted in.
 import test_tabs { BrowserTab, css, open_tab }
-import ../tab_helpers { fetch, journey, open_backup, paste_register }
+import ../tab_helpers { fetch, journey, open_backup, paste_register, start_renaming }
 
 with test_tabs
 
@@ -107,4 +107,16 @@ test "ordinary forwards are shortened through a section forward, which can then 
   ]
   for button in ["Select /old/x", "Remove…", "Remove"] { tab.click(button) }
   expect journey(tab, "/old/x") == "/old/x /new/x /home"
+}
+
+test "Copy out gives the all-clear though a section forward leads to where no page is left" {
+  set_time_limit(120s)
+  tab = paste_register(pages: "/\n/news\n/news/a", printed: "bit.ly/a /news/a")
+  start_renaming(tab, "/news", "/stories")
+  for button in ["Forward everything else beneath it too", "Rename"] { tab.click(button) }
+  start_renaming(tab, "/stories", "/blog")
+  for button in ["Rename", "Copy out"] { tab.click(button) }
+  expect tab.is_visible("There are no dead ends or chains left.")
+  expect journey(tab, "/news/report.pdf") == "/news/report.pdf /stories/report.pdf"
+  expect tab.is_visible("Visitors find no page after 1 forward.")
 }

@@ -1,4 +1,6 @@
 import test_tabs { css, open_tab }
+import ../rules/helpers { site_of }
+import ../tab_helpers { journey, open_register }
 
 with test_tabs
 
@@ -58,4 +60,10 @@ test "only a page of this site is called a live page" {
   expect open_tab("/?trace=/visit").texts(css(".verdict")) == ["Live page Visitors arrive."]
   expect open_tab("/?trace=https://other.example/").texts(css(".verdict"))
     == ["Visitors leave for another website."]
+}
+
+test "a known short link is traced no further than any other website" {
+  tab = open_register(site_of(pages: "/news/a", printed: "bit.ly/a /news/a"))
+  expect journey(tab, "https://bit.ly/a") == "https://bit.ly/a"
+  expect tab.is_visible("Another website, which isn't checked")
 }

@@ -64,3 +64,17 @@ test "a count or a bracket doesn't stop a line from being a plain redirect" {
   reading = pasted(Lists { pages: "/index.html\n/blog\n/new", redirects })
   expect reading.site.forwards.targets.values() == ["/new"] and reading.remarks.is_empty()
 }
+
+test "a line that could be left out for several reasons is given just one" {
+  (redirects, why) = each(
+    ("ProxyPass\t/a$\t/new\t200", "Status 200 says that this isn't a redirect."),
+    ("Alias\t/b$\t/new", "Alias isn't a redirect."),
+    ("/c$ /new extra", "A redirect is an old address and then a new one."),
+    (
+      "/d/*\thttps://find.example/$1?q=*",
+      "This looks like a regular expression, which can't be registered. Keep that rule on your server.",
+    ),
+  )
+  reading = pasted(Lists { pages: "/new", redirects })
+  expect reading.site.forwards.count() == 0 and remarks_of(reading) == ["1 out: {why}"]
+}
