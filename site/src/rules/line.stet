@@ -1,10 +1,17 @@
-// Picks the addresses out of a pasted line, whether it has tabs, commas, semicolons or spaces
-// between its parts.
-import csv
+// Picks the addresses, the title and the status out of each pasted line. Each of the four lists has
+// a function here that says how its lines are read.
 import unicode
 import ./address
-import ./heading { Heading }
-import ./quoting
+import ./splitting { SplitLine, Splitter }
+
+// A paste takes the lists in this order, so that a live page wins over a redirect that would hide
+// it.
+pub table Kind | title: Str            | takes_headings: Bool {
+  pages        | "Pages"               | true
+  redirects    | "Redirects"           | true
+  links        | "Links between pages" | false
+  printed      | "Printed short links" | false
+}
 
 const apache_redirects: List<Text> = ["redirect", "redirectpermanent", "redirecttemp"]
 const other_directives: List<Text> = ["alias", "proxypass"]
@@ -33,150 +40,21 @@ pub data Line {
   is_status_cut_off: Bool = false,
 }
 
-// Reads one list from the top, and remembers the last heading line that it passed.
-pub data Reader {
-  domain: Text,
-  takes_headings: Bool,
-  // Whether a line with tabs and no heading line may be a server's rule that isn't a redirect.
-  takes_server_rules: Bool = false,
-  // Whether a line may be just one address, so that a comma needn't be the end of it.
-  doubts_commas: Bool = false,
-  // Whether a line is a printed link and its target, which a comma may part from their note.
-  is_printed: Bool = false,
-  // If the list has titles or notes, this is the most addresses that can come before one.
-  addresses_before_label: Size? = none,
-  heading: Heading? = none,
-  lines_read: Size = 0,
-}
-
-// Returns the next row of these lines. A line break in a quoted cell becomes a space.
-pub fn Reader.next_row(edit self, lines: [Str]) -> Line? {
-  while @lines_read < lines.size {
-    first = @lines_read
-    @lines_read += @lines_in_row(lines[first..])
-    if @read(first + 1, lines[first..@lines_read].join(" ")) is some(row) { return row }
-  }
-
-  none
-}
-
-fn Reader.lines_in_row(self, lines: [Str]) -> Int {
-  if not lines[0].has('"') { return 1 }
-  has_semicolons = @heading?.has_semicolons() else false
-
-  // This may be a heading line that changes the separator, and has line breaks of its own.
-  if @takes_headings {
-    count = quoting.lines_in_row(lines, not has_semicolons)
-    if count > 1
-        and Heading.read(lines[..count].join(" "), @domain) is some(next)
-        and next.has_semicolons() != has_semicolons {
-      return count
-    }
-  }
-
-  quoting.lines_in_row(lines, has_semicolons)
-}
-
-// Returns none for a heading line, a blank line or a comment.
-fn Reader.read(edit self, number: Size, text: Str) -> Line? {
-  // This comes before comments, since a report's first column may be headed "#".
-  if @takes_headings and Heading.read(text, @domain) is some(found) {
-    @heading = found
-    return none
-  }
-
-  if text.is_blank() or text.trim().starts_with("#") { return none }
-  columns = @columns_of(text)
-  var line = Line { number, has_columns: columns is not none }
-  if @heading is some(above) and columns is some(cells) {
-    line.title = above.title_in(cells)
+// Starts a line with what its heading says about it, if one governs it.
+fn Line.new(split: SplitLine) -> Line {
+  var line = Line { number: split.number, has_columns: split.has_columns }
+  if split.has_columns and split.heading is some(above) {
+    line.title = above.title_in(split.parts)
     line.has_status_column = above.status_column is not none
-    line.status = above.status_in(cells)
-    line.is_status_cut_off = above.is_status_cut_off(text, cells)
+    line.status = above.status_in(split.parts)
+    line.is_status_cut_off = above.is_status_cut_off(split.text, split.parts)
   }
 
-  has_tabs = text.trim().has('\t')
-  var is_in_label = false, following: Str = text
-  for column, part in columns else text.words().list().map(word => "{word}") {
-    trimmed = unicode.trim(part)
-
-    // This part may be a printed link or its target, with no tab to say where it ends.
-    is_loose = @is_printed and not has_tabs and not is_in_label and line.addresses.size < 2
-    if is_loose and not trimmed.is_empty() {
-      following = following.cut_text(trimmed).1 else following
-    }
-
-    written = if is_loose { @without_comma(trimmed, following) } else { trimmed }
-    if line.status is not none and @heading?.status_column == column { continue }
-    is_title = line.has_columns and @heading?.title_column == column
-    if not is_title and not is_in_label and address.parse(written, @domain) is some(path) {
-      meets_comma = is_loose and (trimmed.has(',') or following.starts_with(","))
-      if meets_comma or @is_unsure(text, line, written) { line.unsure.push(path) }
-      line.addresses.push(Found { written, path })
-    } else if not written.is_empty() {
-      line.words.push(written)
-    }
-
-    is_in_label = is_in_label or @is_rest_a_label(line, written)
-  }
-
-  if @takes_server_rules and @heading is none and has_tabs { read_server_rule(edit line, text) }
-
-  line.is_apache_redirect = is_apache_redirect(text, line)
   line
 }
 
-// A comma that ends an address and is followed by a space is no part of it.
-fn Reader.without_comma(self, part: Str, following: Str) -> Text {
-  start = part.strip_suffix(",") else return part
-  if following.starts_with(" ") and address.parse(start, @domain) is not none {
-    start
-  } else {
-    part
-  }
-}
-
-fn read_server_rule(edit line: Line, text: Str) {
-  cells = text.trim().split('\t').list().map(cell => unicode.trim(cell))
-  if other_directives.has(cells[0].lower_ascii()) { line.other_directive = cells[0] }
-  [_, target] = line.addresses else return
-  column = cells.find_last_where(cell => cell == target.written) else return
-  after = cells.get(column + 1) else return
-  status = after.strip_suffix("!") else after
-  if other_statuses.has(status) { line.status = status }
-}
-
-// A report's first column may say "Redirect" too, but Apache's line ends with its target.
-fn is_apache_redirect(text: Str, line: Line) -> Bool {
-  [_, target] = line.addresses else return false
-  directive = text.trim().cut(' ').0.cut('\t').0.lower_ascii()
-  apache_redirects.has(directive)
-    and (not line.has_columns or text.trim().ends_with(target.written))
-}
-
-fn Reader.columns_of(self, text: Str) -> List<Text>? {
-  above = @heading else return split_columns(text, @domain)
-  if above.split_row(text, @domain) is some(cells) { return cells }
-  if above.has_semicolons() { none } else { split_columns(text, @domain) }
-}
-
-// Only a tab between columns, or a heading line, settles whether a sign is part of an address.
-fn Reader.is_unsure(self, text: Str, line: Line, written: Str) -> Bool {
-  if @heading is not none or text.trim().has('\t') { return false }
-  meets_comma = if line.has_columns { text.contains("{written},") } else { written.has(',') }
-  written.has(';') or (@doubts_commas and meets_comma)
-}
-
-// In plain text, a title or a note such as "Spring / summer" runs to the end of the line. It begins
-// when the line has all its addresses, or at a word after the first that isn't an arrow or "to".
-fn Reader.is_rest_a_label(self, line: Line, last_part: Str) -> Bool {
-  most = @addresses_before_label else return false
-  last_address = line.addresses.last() else return false
-  if line.has_columns { return false }
-  line.addresses.size == most
-    or (last_part != last_address.written
-      and last_part != "to"
-      and last_part.chars.any(char => unicode.is_word_char(char)))
+fn Line.add_word(edit self, word: Str) {
+  if not word.is_empty() { @words.push(word) }
 }
 
 // The title or note that goes with the line's addresses. Unless it's the title column, a column
@@ -190,13 +68,143 @@ pub fn Line.label(self) -> Text {
   }
 }
 
-// A comma may be part of a title or of an address, so commas only divide a line if one of the
-// columns that they give is an address and nothing else.
-fn split_columns(text: Str, domain: Str) -> List<Text>? {
-  if text.trim().has('\t') { return text.split('\t').list().map(cell => "{cell}") }
-  rows = csv.rows(text, ',') catch csv.ParseError(_) { return none }
-  cells = try rows.first()
-  found = cells.filter(cell => address.parse(cell, domain) is not none)
-  if cells.size < 2 or found.is_empty() or found.any(cell => cell.trim().has(' ')) { return none }
-  cells
+// Reads one list from the top.
+pub type Reader { kind: Kind, splitter: Splitter }
+
+pub fn Reader.new(kind: Kind, domain: Str) -> Reader {
+  Reader { kind, splitter: Splitter { domain, takes_headings: kind.takes_headings } }
+}
+
+pub fn Reader.next_row(edit self, lines: [Str]) -> Line? {
+  split = try @splitter.next(lines)
+  match @kind {
+    :pages => @read_page(split)
+    :redirects => @read_redirect(split)
+    :links => @read_every_part(split)
+    :printed => @read_printed(split)
+  }
+}
+
+// In plain text, all that follows a page's address is its title, even "Questions / answers".
+fn Reader.read_page(self, split: SplitLine) -> Line {
+  if split.has_columns { return @read_every_part(split) }
+  var line = Line(split)
+  for column in 0..split.parts.size {
+    word = split.part(column)
+    if line.addresses.is_empty() {
+      @add_part(edit line, split, column, word)
+    } else {
+      line.add_word(word)
+    }
+  }
+
+  line
+}
+
+// With tabs and no heading line, this may be a server's rule that isn't a redirect.
+fn Reader.read_redirect(self, split: SplitLine) -> Line {
+  var line = @read_every_part(split)
+  line.is_apache_redirect = is_apache_redirect(split.text, line)
+  if split.has_tabs and split.heading is none {
+    line.other_directive = other_directive_in(split)
+    line.status = other_status_in(split, line.addresses)
+  }
+
+  line
+}
+
+// In plain text, a printed link's note runs to the end of the line, even "Spring / summer".
+fn Reader.read_printed(self, split: SplitLine) -> Line {
+  var line = Line(split), is_in_note = false
+  for column in 0..split.parts.size {
+    if is_in_note {
+      line.add_word(split.part(column))
+      continue
+    }
+
+    may_lose_comma = not split.has_tabs and lacks_target(line)
+    written = if may_lose_comma { @without_comma(split, column) } else { split.part(column) }
+    @add_part(edit line, split, column, written)
+    is_in_note = not split.has_columns and is_rest_a_note(line, written)
+  }
+
+  line
+}
+
+// Any part may be an address, apart from a status and the title column.
+fn Reader.read_every_part(self, split: SplitLine) -> Line {
+  var line = Line(split)
+  for column in 0..split.parts.size {
+    if line.status is not none and split.heading?.status_column == column { continue }
+    if split.has_columns and split.heading?.title_column == column {
+      line.add_word(split.part(column))
+    } else {
+      @add_part(edit line, split, column, split.part(column))
+    }
+  }
+
+  line
+}
+
+// Adds a part as an address if it's one, and otherwise as a word.
+fn Reader.add_part(self, edit line: Line, split: SplitLine, column: Size, written: Str) {
+  path = address.parse(written, @splitter.domain) else return line.add_word(written)
+  if @is_in_doubt(line, split, column) { line.unsure.push(path) }
+  line.addresses.push(Found { written, path })
+}
+
+// Whether the line's next address, which is in this column, may have been misread. Only a tab
+// between columns, or a heading line, settles whether a sign is part of an address.
+fn Reader.is_in_doubt(self, line: Line, split: SplitLine, column: Size) -> Bool {
+  if split.has_tabs or split.heading is not none { return false }
+  part = split.part(column)
+  part.has(';') or match @kind {
+    // These two lists may have just one address on a line, so a comma needn't be the end of it.
+    :pages => if split.has_columns { split.text.contains("{part},") } else { part.has(',') }
+    :printed => lacks_target(line) and (part.has(',') or split.text_after(column).starts_with(","))
+    :redirects | :links => false
+  }
+}
+
+// A report's first column may say "Redirect" too, but Apache's line ends with its target.
+fn is_apache_redirect(text: Str, line: Line) -> Bool {
+  [_, target] = line.addresses else return false
+  directive = text.trim().cut(' ').0.cut('\t').0.lower_ascii()
+  apache_redirects.has(directive)
+    and (not line.has_columns or text.trim().ends_with(target.written))
+}
+
+// The rule may be indented with tabs.
+fn other_directive_in(split: SplitLine) -> Text? {
+  name = split.part(try split.parts.find_where(part => not part.trim().is_empty()))
+  if other_directives.has(name.lower_ascii()) { name } else { none }
+}
+
+// A number only counts as a status straight after the target.
+fn other_status_in(split: SplitLine, addresses: [Found]) -> Text? {
+  [_, target] = addresses else return none
+  column = try split.parts.find_last_where(part => unicode.trim(part) == target.written)
+  after = unicode.trim(try split.parts.get(column + 1))
+  status = after.strip_suffix("!") else after
+  if other_statuses.has(status) { status } else { none }
+}
+
+// A printed line's first address is its link, and its second is that link's target.
+fn lacks_target(line: Line) -> Bool { line.addresses.size < 2 }
+
+// A comma that ends an address and is followed by a space is no part of it.
+fn Reader.without_comma(self, split: SplitLine, column: Size) -> Str {
+  part = split.part(column)
+  start = part.strip_suffix(",") else return part
+  if address.parse(start, @splitter.domain) is none { return part }
+  if split.text_after(column).starts_with(" ") { start } else { part }
+}
+
+// The note begins after the target, or at a word after the link that isn't an arrow or "to".
+fn is_rest_a_note(line: Line, last_part: Str) -> Bool {
+  last_address = line.addresses.last() else return false
+  not lacks_target(line)
+    or (last_part != last_address.written
+      and last_part != "to"
+      and last_part.chars.any(char => unicode.is_word_char(char)))
 }

@@ -1,6 +1,6 @@
 // Adds pasted lists to a site. A line that breaks a rule is left out, with a remark that says why.
 import ./address
-import ./line { Line }
+import ./line { Kind, Line }
 import ./paste_promises {
   adds_only, gives_forward, gives_page, has_taken, is_gone, learns_short_links, may_redirect,
   only_extends, protects_target, takes_nothing_away,
@@ -8,14 +8,6 @@ import ./paste_promises {
 import ./section_forwards { SectionForward, Target, has_star_in_query, read_section, star_refusal }
 import ./section_samples
 import ./site { Refusal, Site, avoids_short_links, is_outside, is_path, keeps_ends, keeps_sections }
-
-// The lists are read in this order, so that a live page wins over a redirect that would hide it.
-pub table Kind | title: Str            | addresses_before_label: Size? {
-  pages        | "Pages"               | 1
-  redirects    | "Redirects"           | none
-  links        | "Links between pages" | none
-  printed      | "Printed short links" | 2
-}
 
 // What becomes of a line that has a remark. A doubtful one is a page that may be locked or down.
 pub type Fate = left_out | doubtful | altered
@@ -48,8 +40,8 @@ const redirect_words: List<Text> = [
 
 const temporary_words: List<Text> = ["temp", "302", "302!", "307"]
 
-pub fn Kind.count_in(self, site: Site) -> Int {
-  match self {
+pub fn count_in(site: Site, kind: Kind) -> Int {
+  match kind {
     :pages => site.pages.size
     :redirects => site.forwards.count()
     :links => site.pages.map((_, page) => page.links.size).sum()
@@ -68,7 +60,7 @@ pub fn Lists.text(self, kind: Kind) -> Str {
 
 // The site's domain, if its pages were pasted as whole URLs.
 pub fn Lists.guess_domain(self) -> Text? {
-  var reader = line.Reader { domain: "", takes_headings: true }
+  var reader = line.Reader(:pages, "")
   lines = @pages.lines()
   while reader.next_row(lines) is some(row) {
     if row.addresses.first() is some(found) { return address.parse_domain(found.path) }
@@ -146,16 +138,7 @@ fn one_for_each_line(remarks: [Remark]) -> List<Remark> {
 
 // The lines of one list, apart from its headings, comments and blank lines.
 fn Lists.rows(self, kind: Kind, domain: Str) -> List<Line> {
-  var reader = line.Reader {
-    domain,
-    takes_headings: kind is :pages | :redirects,
-    takes_server_rules: kind is :redirects,
-    doubts_commas: kind is :pages,
-    is_printed: kind is :printed,
-    addresses_before_label: kind.addresses_before_label,
-  }
-
-  var rows = List<Line>()
+  var reader = line.Reader(kind, domain), rows = List<Line>()
   lines = @text(kind).lines()
   while reader.next_row(lines) is some(row) { rows.push(row) }
 

@@ -1,7 +1,6 @@
 // What the claims in paste.stet say of a paste. Nothing here runs.
 import ./address
-import ./line { Line }
-import ./paste { Kind }
+import ./line { Kind, Line }
 import ./section_forwards { Address }
 import ./site { Site, is_path, name_of }
 

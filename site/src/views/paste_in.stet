@@ -4,7 +4,8 @@ import widgets/tabs
 import ../navigation
 import ../register
 import ../rules/address
-import ../rules/paste { Kind, Lists, Remark }
+import ../rules/line { Kind }
+import ../rules/paste { Lists, Remark }
 import ../rules/saved { Saved }
 import ../rules/site { Site }
 
@@ -111,7 +112,7 @@ pub view PasteIn() {
     </tabs.Panel>
     <dl class="stats">
       for each_kind in Kind.all {
-        added = each_kind.count_in(@reading.site) - each_kind.count_in(@before)
+        added = paste.count_in(@reading.site, each_kind) - paste.count_in(@before, each_kind)
         <div><dt>{each_kind.title}</dt><dd>"+{added.with_commas()}"</dd></div>
       }
     </dl>
