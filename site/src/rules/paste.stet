@@ -16,8 +16,15 @@ pub data Lists { pages: Text = "", redirects: Text = "", links: Text = "", print
 pub data Remark { kind: Kind, line_number: Size, message: Text, fate: Fate }
 pub data Reading { site: Site, remarks: List<Remark> }
 
+// A doubt about a line that's kept, or a way in which it isn't kept quite as it was written.
+data Caveat { message: Text, fate: Fate = :altered }
+
+type Outcome = kept(List<Caveat>) | refused(why: Text)
 type Unreadable { why: Text }
 type Meaning = ok | permanent | temporary | missing | doubtful
+
+// A short link that this paste makes known.
+data NewShortLink { line_number: Size, name: Text, target: Text }
 
 table meaning_of(status: Str) -> Meaning {
   "200"                   => :ok
@@ -122,7 +129,7 @@ pub fn read(take site: Site, lists: Lists) -> Reading {
   Reading { site, remarks }
 }
 
-// Joins the remarks of each line in one list.
+// Joins the remarks of each line in one list. The first of them gives the line's fate.
 fn one_for_each_line(remarks: [Remark]) -> List<Remark> {
   var joined = List<Remark>()
   for remark in remarks.sorted_by(it => it.line_number) {
@@ -161,33 +168,46 @@ fn add_rows(edit site: Site, kind: Kind, rows: [Line]) -> List<Remark> {
     invariant adds_only(old site, site, kind, rows)
     invariant every done in rows[..i] { has_taken(old site, site, kind, done) }
 
-    caveat = add_line(edit site, kind, row) catch e {
-      message = match e {
-        Refusal(refusal) => refusal.message()
-        Unreadable(unreadable) => unreadable.why
-      }
-
-      remarks.push(Remark { kind, line_number: row.number, message, fate: :left_out })
-      continue
-    }
-
-    if caveat is some(message) {
-      // A page has a caveat only for its status.
-      fate: Fate = if kind is :pages { :doubtful } else { :altered }
-      remarks.push(Remark { kind, line_number: row.number, message, fate })
-    }
-
-    if not row.unsure.is_empty() {
-      message = "This is read as {row.unsure.join(" and ")}. {unsure_advice}"
-      remarks.push(Remark { kind, line_number: row.number, message, fate: :altered })
-    }
+    outcome = outcome_of(() => add_line(edit site, kind, row))
+    remarks.append(remarks_on(kind, row, outcome))
   }
 
   remarks
 }
 
-// Returns a caveat if the line was kept, but with a doubt or not quite as it was written.
-fn add_line(edit site: Site, kind: Kind, pasted: Line) -> Text? {
+// Puts any failure into words, whether it's the site's rules or the line's own text that's at
+// fault.
+fn outcome_of(add: fn() -> List<Caveat> fails Refusal | Unreadable) -> Outcome {
+  caveats = add() catch e {
+    return :refused(match e {
+      Refusal(refusal) => refusal.message()
+      Unreadable(unreadable) => unreadable.why
+    })
+  }
+
+  :kept(caveats)
+}
+
+fn remarks_on(kind: Kind, row: Line, outcome: Outcome) -> List<Remark> {
+  line_number = row.number
+  match outcome {
+    :refused(why) => [Remark { kind, line_number, message: why, fate: :left_out }]
+    :kept(caveats) => (caveats + doubts_about(row)).map(it => Remark {
+      kind,
+      line_number,
+      message: it.message,
+      fate: it.fate,
+    })
+  }
+}
+
+fn doubts_about(row: Line) -> List<Caveat> {
+  if row.unsure.is_empty() { return [] }
+  [Caveat { message: "This is read as {row.unsure.join(" and ")}. {unsure_advice}" }]
+}
+
+// Fails if the line is left out.
+fn add_line(edit site: Site, kind: Kind, pasted: Line) -> List<Caveat> {
   claim takes_nothing_away(old site, site) and keeps_ends(old site, site)
   claim only_extends(old site, site)
   claim if keeps_sections(old site, site) { avoids_short_links(old site, site) }
@@ -209,7 +229,7 @@ fn add_line(edit site: Site, kind: Kind, pasted: Line) -> Text? {
   // Except in a link between pages, no address loses its ? or # without a remark.
   claim every i, found in pasted.addresses {
     if succeeds and is_path(found.path) and address.has_ending(found.written) {
-      result is not none or kind is :links or i >= if kind is :pages { 1 } else { 2 }
+      not result.is_empty() or kind is :links or i >= if kind is :pages { 1 } else { 2 }
     }
   }
 
@@ -228,11 +248,11 @@ fn add_line(edit site: Site, kind: Kind, pasted: Line) -> Text? {
     :printed => return add_printed(edit site, pasted)
   }
 
-  none
+  []
 }
 
-fn add_page(edit site: Site, pasted: Line) -> Text? {
-  var caveat: Text? = none
+fn add_page(edit site: Site, pasted: Line) -> List<Caveat> {
+  var caveats = List<Caveat>()
   if pasted.status is some(status) {
     match meaning_of(status) {
       :permanent | :temporary => fail Unreadable {
@@ -240,7 +260,10 @@ fn add_page(edit site: Site, pasted: Line) -> Text? {
       }
       :missing => fail Unreadable { why: "Status {status} says that this page is missing." }
       :ok => {}
-      :doubtful => caveat = "This page is kept, but with status {status} it may be locked or down."
+      :doubtful => {
+        message = "This page is kept, but with status {status} it may be locked or down."
+        caveats.push(Caveat { message, fate: :doubtful })
+      }
     }
   }
 
@@ -250,53 +273,70 @@ fn add_page(edit site: Site, pasted: Line) -> Text? {
   }
 
   if not site.pages.has(path) { site.add_page(path, pasted.label()) }
-  caveat
+  caveats
 }
 
-fn add_redirect(edit site: Site, pasted: Line) -> Text? {
+fn add_redirect(edit site: Site, pasted: Line) -> List<Caveat> {
+  refuse_other_rule(pasted)
+  (from, to) = (pasted.addresses[0], pasted.addresses[1])
+  var caveats = List<Caveat>()
+  if is_temporary(pasted) {
+    caveats.push(Caveat { message: "This temporary redirect is kept as a permanent one." })
+  }
+
+  if read_section(from.written, site.domain) is some(section) {
+    caveats.append(add_section_redirect(edit site, section, to))
+  } else {
+    caveats.append(add_forward(edit site, exact_path(from), to))
+    if pasted.is_apache_redirect { caveats.append(cover_beneath(edit site, from.path, to.path)) }
+  }
+
+  caveats
+}
+
+// Refuses a line that isn't a plain redirect from one address to another, for the first reason that
+// applies.
+fn refuse_other_rule(pasted: Line) {
   if pasted.status is some(status) and meaning_of(status) is not :permanent | :temporary {
     fail Unreadable { why: "Status {status} says that this isn't a redirect." }
   }
 
   if pasted.other_directive is some(name) { fail Unreadable { why: "{name} isn't a redirect." } }
-
-  words = pasted.words.map(word => word.lower_ascii())
-  is_plain =
-    pasted.has_columns or words.all(word => redirect_words.has(word) or temporary_words.has(word))
+  is_plain = pasted.has_columns or pasted.words.all(word => is_redirect_word(word))
   if pasted.addresses.size != 2 or not is_plain {
     fail Unreadable { why: "A redirect is an old address and then a new one." }
   }
 
-  (from, to) = (pasted.addresses[0], pasted.addresses[1])
-  if address.is_regex_rule(from.written, to.written) { fail Unreadable { why: regex_remark } }
-
-  var caveat: Text? = none
-  if read_section(from.written, site.domain) is some(section) {
-    if has_star_in_query(to.written) { fail Unreadable { why: star_refusal } }
-    target = Target.read(to.written, site.domain) else fail Unreadable { why: pattern_remark }
-    if not site.knows_link(target.address) { refuse_guess(to) }
-    add_section(edit site, SectionForward { section, target })
-    caveat = lost_ending(to, target.written())
-  } else {
-    caveat = add_forward(edit site, exact_path(from), to)
-    if pasted.is_apache_redirect and cover_beneath(edit site, from.path, to.path) is some(why) {
-      caveat = "{caveat else ""} Apache's Redirect also forwards the addresses beneath {from.path}, but they aren't covered here. {why}".trim()
-    }
+  if address.is_regex_rule(pasted.addresses[0].written, pasted.addresses[1].written) {
+    fail Unreadable { why: regex_remark }
   }
-
-  // Where there's a status column, a number in any other is only a count.
-  clues = words.filter(word => not pasted.has_status_column or word.to_int() is none)
-  is_temporary = pasted.status.map(meaning_of) is some(:temporary)
-    or clues.any(word => temporary_words.has(word))
-  if not is_temporary { return caveat }
-  "This temporary redirect is kept as a permanent one. {caveat else ""}".trim()
 }
 
-fn add_forward(edit site: Site, from: Text, to: line.Found) -> Text? {
+fn is_redirect_word(word: Str) -> Bool {
+  lower = word.lower_ascii()
+  redirect_words.has(lower) or temporary_words.has(lower)
+}
+
+fn is_temporary(pasted: Line) -> Bool {
+  // Where there's a status column, a number in any other is only a count.
+  clues = pasted.words.filter(word => not pasted.has_status_column or word.to_int() is none)
+  pasted.status.map(meaning_of) is some(:temporary)
+    or clues.any(word => temporary_words.has(word.lower_ascii()))
+}
+
+fn add_forward(edit site: Site, from: Text, to: line.Found) -> List<Caveat> {
   refuse_pattern(to)
   if not site.knows_link(to.path) { refuse_guess(to) }
   if site.forwards.hop(from) != to.path { site.add_forward(from, to.path) }
   lost_ending(to, to.path)
+}
+
+fn add_section_redirect(edit site: Site, section: Text, to: line.Found) -> List<Caveat> {
+  if has_star_in_query(to.written) { fail Unreadable { why: star_refusal } }
+  target = Target.read(to.written, site.domain) else fail Unreadable { why: pattern_remark }
+  if not site.knows_link(target.address) { refuse_guess(to) }
+  add_section(edit site, SectionForward { section, target })
+  lost_ending(to, target.written())
 }
 
 fn add_section(edit site: Site, new: SectionForward) {
@@ -307,22 +347,29 @@ fn add_section(edit site: Site, new: SectionForward) {
   if site.forwards.sections.get(new.section) != new.target { site.add_section(new) }
 }
 
-// Adds the section forward that Apache's Redirect gives, or else returns why not. A file's address
-// needs no reason.
-fn cover_beneath(edit site: Site, from: Str, to: Str) -> Text? {
-  if from.has('.') { return "" }
-  new = SectionForward.between(from, to)
-  if Target.read(new.target.written(), site.domain) != new.target {
-    return "The rest of an address can't go after {to}."
+// Adds the section forward that Apache's Redirect gives too, or else returns a caveat.
+fn cover_beneath(edit site: Site, from: Str, to: Str) -> List<Caveat> {
+  uncovered = Caveat {
+    message: "Apache's Redirect also forwards the addresses beneath {from}, but they aren't covered here.",
   }
 
-  add_section(edit site, new) catch Refusal(refusal) { return refusal.message() }
-  none
+  // An address with a dot is taken for a file's, which needs no reason.
+  if from.has('.') { return [uncovered] }
+  new = SectionForward.between(from, to)
+  if Target.read(new.target.written(), site.domain) != new.target {
+    return [uncovered, Caveat { message: "The rest of an address can't go after {to}." }]
+  }
+
+  add_section(edit site, new) catch Refusal(refusal) {
+    return [uncovered, Caveat { message: refusal.message() }]
+  }
+
+  []
 }
 
-fn lost_ending(to: line.Found, kept: Str) -> Text? {
-  if is_outside(to.path) or not address.has_ending(to.written) { return none }
-  "This forwards to {kept}, without the part after ? or #."
+fn lost_ending(to: line.Found, kept: Str) -> List<Caveat> {
+  if is_outside(to.path) or not address.has_ending(to.written) { return [] }
+  [Caveat { message: "This forwards to {kept}, without the part after ? or #." }]
 }
 
 fn add_link(edit site: Site, pasted: Line) {
@@ -335,7 +382,7 @@ fn add_link(edit site: Site, pasted: Line) {
 }
 
 // A link that's in print is registered even if its forward is refused, since it still needs care.
-fn add_printed(edit site: Site, pasted: Line) -> Text? {
+fn add_printed(edit site: Site, pasted: Line) -> List<Caveat> {
   link = pasted.addresses[0]
   target = pasted.addresses.get(1)
 
@@ -343,19 +390,19 @@ fn add_printed(edit site: Site, pasted: Line) -> Text? {
   // has to last.
   target_note = "{pasted.label()} (as {link.written})"
   if is_outside(link.path) and target is some(to) { return protect(edit site, to, target_note) }
-  if protect(edit site, link, pasted.label()) is some(caveat) {
-    to = target else return caveat
-    _ = protect(edit site, to, target_note) catch _ { return "{caveat} It gets no forward." }
-    return "{caveat} It gets no forward, so {to.path} is protected too."
-  }
-
-  add_forward(edit site, exact_path(link), try target) catch e {
-    why = match e {
-      Refusal(refusal) => refusal.message()
-      Unreadable(unreadable) => unreadable.why
+  caveats = protect(edit site, link, pasted.label())
+  to = target else return caveats
+  if address.has_ending(link.written) {
+    _ = protect(edit site, to, target_note) catch _ {
+      return caveats + [Caveat { message: "It gets no forward." }]
     }
 
-    return "This is registered without its forward. {why}"
+    return caveats + [Caveat { message: "It gets no forward, so {to.path} is protected too." }]
+  }
+
+  match outcome_of(() => add_forward(edit site, exact_path(link), to)) {
+    :kept(of_forward) => of_forward
+    :refused(why) => [Caveat { message: "This is registered without its forward. {why}" }]
   }
 }
 
@@ -364,7 +411,7 @@ fn add_short_links(edit site: Site, rows: [Line]) -> List<Remark> {
   proved require every row in rows { protects_target(site, row) }
   claim learns_short_links(old site, site, rows)
 
-  var learned = List<(Size, Text, Text)>()
+  var learned = List<NewShortLink>()
   for i, row in rows {
     invariant learns_short_links(old site, site, rows[..i])
 
@@ -372,25 +419,27 @@ fn add_short_links(edit site: Site, rows: [Line]) -> List<Remark> {
     name = address.link_name(link.path) else continue
     if is_outside(to.path) or row.is_status_cut_off { continue }
     if address.is_pattern(to.written, to.path) { continue }
-    if not site.short_links.has(name) { learned.push((row.number, name, to.path)) }
+    if not site.short_links.has(name) {
+      learned.push(NewShortLink { line_number: row.number, name, target: to.path })
+    }
+
     site.add_short_link(name, to.path)
   }
 
   loop_remarks(site, learned)
 }
 
-// Each short link comes with its line's number and its target.
-fn loop_remarks(site: Site, learned: [(Size, Text, Text)]) -> List<Remark> {
+fn loop_remarks(site: Site, learned: [NewShortLink]) -> List<Remark> {
   var remarks = List<Remark>()
   if learned.is_empty() { return remarks }
   forwarded = section_samples.first_to_each(site.forwards, site.short_links)
-  for (line_number, name, to) in learned {
+  for link in learned {
+    NewShortLink { line_number, name, target } = link
     first = forwarded.get(name) else continue
 
     // If the target ends there too, it loops already.
-    start = if site.ends_at_link(to, name) { to } else { first }
-    message =
-      "{start} already ends at {name}, which leads to {to}. That forward stays, but it could loop."
+    start = if site.ends_at_link(target, name) { target } else { first }
+    message = "{start} already ends at {name}, which leads to {target}. That forward stays, but it could loop."
     remarks.push(Remark { kind: :printed, line_number, message, fate: :altered })
   }
 
@@ -398,11 +447,11 @@ fn loop_remarks(site: Site, learned: [(Size, Text, Text)]) -> List<Remark> {
 }
 
 // Puts an address in print, and returns a caveat if it has lost a ? or #.
-fn protect(edit site: Site, found: line.Found, note: Str) -> Text? {
+fn protect(edit site: Site, found: line.Found, note: Str) -> List<Caveat> {
   refuse_pattern(found)
   site.mark_printed(found.path, note.trim())
-  if not address.has_ending(found.written) { return none }
-  "This protects {found.path}, without the part after ? or #."
+  if not address.has_ending(found.written) { return [] }
+  [Caveat { message: "This protects {found.path}, without the part after ? or #." }]
 }
 
 fn refuse_pattern(found: line.Found) {
