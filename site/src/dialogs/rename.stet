@@ -1,7 +1,7 @@
 import ../register
 import ../rules/changes
 import ../rules/section_forwards { SectionForward }
-import ../rules/sections
+import ../rules/grouping
 import ../rules/site
 import ../views/parts { AddressField }
 import ./change_dialog { ChangeDialog, Proposal, Snag, draft_of, read_address }
@@ -11,7 +11,7 @@ pub view RenameDialog(section: Str) {
   var to = ""
   var moves_subpages = true
   var forwards_rest = false
-  live choices = sections.all_paths(register.page_paths)
+  live choices = grouping.all_paths(register.page_paths)
   live draft = draft_of(() => propose(@from, @to, @moves_subpages, @forwards_rest))
 
   <ChangeDialog

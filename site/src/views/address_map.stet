@@ -1,7 +1,7 @@
 // The whole site at a glance, with a dot for each address.
 import ../navigation
 import ../register
-import ../rules/sections
+import ../rules/grouping
 
 const max_groups = 15
 
@@ -10,7 +10,7 @@ const max_dots = 40
 
 pub view AddressMap() {
   <ul class="address-map" aria-label="Addresses by section">
-    for group in sections.group_routes(register.survey.routes, max_groups) {
+    for group in grouping.group_routes(register.survey.routes, max_groups) {
       <li>
         <span class="address muted">{group.name}</span>
         <div class="dots">
