@@ -4,9 +4,10 @@ import storage
 import extra/undo
 import widgets/toasts
 import ./rules/changes { Change }
+import ./rules/refusal { Refusal }
 import ./rules/sample
 import ./rules/saved { Saved }
-import ./rules/site { Refusal, Site }
+import ./rules/site { Site }
 import ./rules/suggest { Finder }
 import ./rules/survey { Survey }
 

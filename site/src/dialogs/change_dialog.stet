@@ -2,11 +2,11 @@
 // and shows either what it would do or why it's refused.
 import widgets/dialog
 import ../register
-import ../rules/address
+import ../rules/address { is_outside }
 import ../rules/changes { Change, Forward }
 import ../rules/impact { Impact }
+import ../rules/refusal { Refusal }
 import ../rules/section_forwards { Target, has_star_in_query, star_refusal }
-import ../rules/site { Refusal, is_outside }
 import ./jobs
 
 const max_listed = 100

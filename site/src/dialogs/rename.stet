@@ -1,8 +1,9 @@
 import ../register
+import ../rules/address { is_outside }
 import ../rules/changes
-import ../rules/section_forwards { SectionForward }
 import ../rules/grouping
-import ../rules/site
+import ../rules/refusal { Refusal }
+import ../rules/section_forwards { SectionForward }
 import ../views/parts { AddressField }
 import ./change_dialog { ChangeDialog, Proposal, Snag, draft_of, read_address }
 
@@ -55,7 +56,7 @@ fn propose(typed_from: Str, typed_to: Str, moves_subpages: Bool, forwards_rest: 
   from = read_address(typed_from, "Choose what to rename.")
   to = read_address(typed_to, "Give it a new address.")
   if to == from { fail Snag.unfinished("Give it a different address.") }
-  if site.is_outside(to) { fail Snag.mistake(site.Refusal.outside_site(to).message()) }
+  if is_outside(to) { fail Snag.mistake(Refusal.outside_site(to).message()) }
   moves = changes.section_moves(register.site, from, to)
     .filter(move => moves_subpages or move.from == from)
   if moves.is_empty() { fail Snag.mistake("There's no page to move at {from}.") }

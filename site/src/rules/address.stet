@@ -10,6 +10,15 @@ const plain_in_path = ascii_set_where(
 const plain_in_url =
   ascii_set_where(c => c is '!'..='~' and c is not '"' | '$' | '\\' | '{' | '}' | '<' | '>')
 
+// An address on this site is a path, and any other is a whole URL.
+pub spec fn is_path(address: Str) -> Bool { address.bytes.first() == '/' }
+
+pub fn is_outside(address: Str) -> Bool {
+  claim result == not is_path(address)
+
+  not address.starts_with("/")
+}
+
 pub fn parse(typed: Str, domain: Str) -> Text? {
   text = unicode.trim(typed)
   if text.starts_with("/") and not text.starts_with("//") { return tidy_path(text) }

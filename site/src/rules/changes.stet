@@ -3,10 +3,10 @@
 import ./address
 import ./forwards { untouched_journeys }
 import ./promises
+import ./refusal { Refusal }
 import ./section_forwards { Address, SectionForward }
 import ./site {
-  Refusal, Site, avoids_short_links, is_ordinary_edit, keeps_forwards, keeps_sections,
-  keeps_short_links,
+  Site, avoids_short_links, is_ordinary_edit, keeps_forwards, keeps_sections, keeps_short_links,
 }
 
 pub data Forward { from: Text, to: Text }

@@ -1,8 +1,8 @@
 // Writes the forwarding list for a web server or a spreadsheet.
 import csv
-import ./address
+import ./address { is_outside }
 import ./section_forwards { SectionForward, deepest, deepest_first, sent_on }
-import ./site { Site, is_outside }
+import ./site { Site }
 import ./survey
 
 // `rest` stands for the rest of an address, in a section forward's target.

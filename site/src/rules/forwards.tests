@@ -1,4 +1,4 @@
-import ./site
+import ./refusal { Refusal }
 
 fn chain_of(stops: [Text]) -> Forwards {
   var forwards = Forwards()
@@ -60,10 +60,7 @@ test "the rest of an address is spelled in ASCII on another website" {
 test "a section forward can't lead into itself, whatever forwards single addresses have" {
   forwards = with_sections(chain_of(["/a/own", "/x"]), [("/c/", "/a/c/"), ("/d/e/", "/c/k")])
   (target, through) = each(("/a/b/", "/a/"), ("/", "/a/"), ("/a/own", "/a/"), ("/d/", "/c/"))
-  expect with_sections(forwards, [("/a/", target)]) fails site.Refusal.leads_into_itself(
-    "/a/",
-    through,
-  )
+  expect with_sections(forwards, [("/a/", target)]) fails Refusal.leads_into_itself("/a/", through)
 }
 
 test "a visitor may take a section forward twice, but not for ever" {
@@ -71,7 +68,7 @@ test "a visitor may take a section forward twice, but not for ever" {
   expect with_sections(forwards, [("/old/", "/new/")]).journey("/old/x")
     == ["/old/x", "/new/x", "/old/y", "/new/y"]
   forwards.add("/new/y", "/old/x")
-  expect with_sections(forwards, [("/old/", "/new/")]) fails site.Refusal.section_loops(
+  expect with_sections(forwards, [("/old/", "/new/")]) fails Refusal.section_loops(
     "/old/",
     "/new/x",
   )

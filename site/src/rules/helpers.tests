@@ -1,8 +1,9 @@
 import random { Rng }
 import ./changes
 import ./paste { Lists }
+import ./refusal { Refusal }
 import ./section_forwards { SectionForward, Target }
-import ./site { Refusal, Site }
+import ./site { Site }
 
 pub fn site_of(pages: Str = "", redirects: Str = "", links: Str = "", printed: Str = "") -> Site {
   paste.read(Site("example.org"), Lists { pages, redirects, links, printed }).site

@@ -4,8 +4,9 @@ import random { Rng }
 import ./changes { Change, Forward, Retirement }
 import ./helpers { draw_site, other_site, pick, section_forward }
 import ./paste { Lists }
+import ./refusal { Refusal }
 import ./saved { Saved }
-import ./site { Refusal, Site }
+import ./site { Site }
 
 const flat_paths: List<Text> = ["/a", "/b", "/c", "/d", "/e", "/f"]
 

@@ -1,13 +1,14 @@
 // Adds pasted lists to a site. A line that breaks a rule is left out, with a remark that says why.
-import ./address
+import ./address { is_outside, is_path }
 import ./line { Kind, Line }
 import ./paste_promises {
   adds_only, gives_forward, gives_page, has_taken, is_gone, learns_short_links, may_redirect,
   only_extends, protects_target, takes_nothing_away,
 }
+import ./refusal { Refusal }
 import ./section_forwards { SectionForward, Target, has_star_in_query, read_section, star_refusal }
 import ./section_samples
-import ./site { Refusal, Site, avoids_short_links, is_outside, is_path, keeps_ends, keeps_sections }
+import ./site { Site, avoids_short_links, keeps_ends, keeps_sections }
 
 // What becomes of a line that has a remark. A doubtful one is a page that may be locked or down.
 pub type Fate = left_out | doubtful | altered

@@ -1,8 +1,8 @@
 // What the claims in paste.stet say of a paste. Nothing here runs.
-import ./address
+import ./address { is_path }
 import ./line { Kind, Line }
 import ./section_forwards { Address }
-import ./site { Site, is_path, name_of }
+import ./site { Site, name_of }
 
 // Every page is still there with its title, every forward with its target, and every printed link
 // and short link. A retired page stays retired, though it may be given a forward.

@@ -1,9 +1,10 @@
 // What `changes.apply` promises for each change: when it's accepted, and what it has then done.
 // Nothing here runs, and each promise compares just the sites before and after the whole change.
+import ./address { is_path }
 import ./changes { Change, Forward, Retirement }
 import ./section_chains { is_straight }
 import ./section_forwards { Address, SectionForward }
-import ./site { Site, adds_section, is_path, keeps_ends }
+import ./site { Site, adds_section, keeps_ends }
 
 // A valid change is always accepted. When a section forward is accepted is only tested.
 pub spec fn is_valid(site: Site, change: Change) -> Bool {

@@ -2,8 +2,9 @@
 import json { Json }
 import ./address
 import ./forwards { has_same_journey, part_has_no_loop, untouched_journeys }
+import ./refusal { Refusal }
 import ./section_forwards { Address, Target, deepest_first }
-import ./site { Page, Refusal, Site, lists_target }
+import ./site { Page, Site, lists_target }
 import ./walks
 
 pub data SavedPage { title: Text, links: List<Text> }

@@ -1,11 +1,12 @@
 // Shortens a section forward's chain. Its pattern shows how most of its addresses go, but some may
 // leave that chain on the way, and shortening mustn't change where any of them ends.
+import ./address { is_outside, is_path }
 import ./forwards { Forwards, first_hop }
+import ./refusal { Refusal }
 import ./section_forwards {
   Address, Target, deepest, deepest_first, is_deepest, lies_beneath, pattern, rest_of,
 }
 import ./section_loops
-import ./site { Refusal, is_outside, is_path }
 import ./walks { ends_within }
 
 // Points a section forward straight at where its pattern ends.

@@ -1,7 +1,8 @@
 // The rules that a section forward adds to the editor's changes.
 import ./changes { Change, Retirement, apply, section_moves }
 import ./helpers { section_forward, site_of }
-import ./site { Refusal, Site }
+import ./refusal { Refusal }
+import ./site { Site }
 
 fn forwarded(site: Site, from: Str, to: Str) -> Site {
   apply(site, :forward_section(section_forward(from, to)))

@@ -2,10 +2,10 @@
 // many. If it doesn't lead into itself, a visitor can only come back to it by way of an ordinary
 // forward, so it's enough to follow those.
 import ./forwards { Forwards, first_hop }
+import ./refusal { Refusal }
 import ./section_forwards {
   Address, SectionForward, Target, deepest, is_beneath, lies_beneath, pattern, rest_of,
 }
-import ./site { Refusal }
 import ./walks { Rules, ends_within }
 
 // Refuses a section forward that can't go with the forwards that there are.

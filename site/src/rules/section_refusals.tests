@@ -5,8 +5,9 @@ import ./address { link_name, with_final_slash }
 import ./forwards { Forwards }
 import ./helpers { pick, section_forward }
 import ./paste { Lists }
+import ./refusal { Refusal }
 import ./section_forwards { SectionForward, Target, pattern }
-import ./site { Refusal, Site }
+import ./site { Site }
 
 const links = "bit.ly/a /p\nbit.ly/b /p\nbit.ly/a/c /p\nbit.ly/c/b/a /p"
 

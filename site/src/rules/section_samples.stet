@@ -2,10 +2,9 @@
 // short links is checked by following a sample of each way. Sections that lead into each other
 // multiply those ways, so the search skips each folder that can't hold what it's looking for.
 // Here a Target also stands for the addresses that it gives, which are one, or a whole folder's.
-import ./address { link_name, with_final_slash }
+import ./address { is_outside, link_name, with_final_slash }
 import ./forwards { Forwards }
 import ./section_forwards { SectionForward, Target, pattern }
-import ./site { is_outside }
 
 type ShortLinks = Map<Text, List<Text>>
 

@@ -6,8 +6,9 @@ import ./address
 import ./changes { Change, Forward, Retirement }
 import ./helpers { draw_site, pick }
 import ./paste { Lists }
+import ./refusal { Refusal }
 import ./saved { Saved }
-import ./site { Refusal, Site }
+import ./site { Site }
 
 const paths: List<Text> = ["/a", "/b", "/c", "/d", "/e"]
 

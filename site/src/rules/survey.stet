@@ -1,7 +1,8 @@
 // Works out where every known address leads, and what leads to each page.
+import ./address { is_outside }
 import ./changes { Link }
 import ./section_forwards { is_section_pattern, pattern }
-import ./site { Site, is_outside }
+import ./site { Site }
 
 pub table Outcome | label: Str {
   live            | "Live page"

@@ -1,6 +1,6 @@
 import random
 import ./helpers { draw_site, pick, section_forward, site_of }
-import ./site { Refusal }
+import ./refusal { Refusal }
 
 fn surveyed() -> Survey {
   Survey(

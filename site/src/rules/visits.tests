@@ -4,8 +4,9 @@ import random
 import ./address
 import ./formats { Format }
 import ./helpers { draw_site, pick, section_forward, site_of }
+import ./refusal { Refusal }
 import ./server_model { Hosting, Server }
-import ./site { Refusal, Site }
+import ./site { Site }
 import ./survey { Survey }
 
 fn serve(site: Site, format: Format, hosting: Hosting, ends_in_slash: Bool = false) -> Server {

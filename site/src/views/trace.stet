@@ -6,9 +6,8 @@ import extra/viewers/trees
 import widgets/dialog
 import ../navigation
 import ../register
-import ../rules/address
+import ../rules/address { is_outside }
 import ../rules/section_forwards { is_section_pattern, pattern }
-import ../rules/site { is_outside }
 import ../rules/survey { Inbound, Route }
 import ./parts { AddressField, AddressLink, OutcomeLabel, PrintBadge }
 import ./trace_actions { TraceActions }

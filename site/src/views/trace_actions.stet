@@ -1,8 +1,8 @@
 // What can be done to the address that's being traced.
 import ../dialogs/jobs { Job }
 import ../register
+import ../rules/address { is_outside }
 import ../rules/section_forwards { pattern }
-import ../rules/site { is_outside }
 import ../rules/survey { Route }
 import ./to_do { QuickFixes }
 

@@ -1,7 +1,7 @@
 // Commas and semicolons, which may either divide a line or be part of an address.
 import ../address
 import ../paste { Lists }
-import ../site { Refusal }
+import ../refusal { Refusal }
 import ./helpers { doubt_about, forwards_of, pasted, remarks_of }
 
 test "an address that a comma or a semicolon puts in doubt gets a remark" {

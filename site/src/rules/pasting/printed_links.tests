@@ -1,6 +1,6 @@
 // Pasting printed links, their notes, and the short links on other services.
 import ../paste { Lists }
-import ../site { Refusal }
+import ../refusal { Refusal }
 import ./helpers { doubt_about, pasted, prose_of, remarks_of, short_link_reason }
 
 test "a printed link may bring its forward, or belong to another service" {
