@@ -1,7 +1,7 @@
 // The forwarding list, which can never hold a loop.
 import ./folders { Folders }
 import ./section_forwards {
-  Address, SectionForward, Target, deepest, is_beneath, lies_beneath, pattern, sent_on,
+  Address, SectionForward, Target, deepest, lies_beneath, pattern, sent_on,
 }
 import ./section_loops
 import ./walks { Rules, after, ends_within }
@@ -273,41 +273,31 @@ pub fn Forwards.add_section(edit self, new: SectionForward) {
   }
 }
 
-// Takes out every section forward, and returns them.
-pub fn Forwards.take_sections(edit self) -> Map<Text, Target> {
-  claim identical(result, old @sections) and @sections.is_empty()
-  claim identical(@targets, old @targets) and identical(@gone, old @gone)
-
-  spec before = @rules()
-  taken = replace(edit @sections, Map())
-  @section_folders = Folders()
-  spec now = Rules { targets: @targets, sections: @sections, gone: @gone }
-  prove every start: Address { ends_within(now, start, @max_hops.count) } by {
-    walks.thinning(before, now, start, @max_hops.count)
-  }
-
-  taken
-}
-
-// Takes out a section's forward and those of the sections that hold it, and returns them. So none
-// is left to take over its addresses.
-pub fn Forwards.take_holders(edit self, inner: Text) -> Map<Text, Target> {
-  claim identical(@targets, old @targets) and identical(@gone, old @gone)
-  claim every section: Text {
-    if lies_beneath(inner, section) {
-      result.get(section) == (old @sections).get(section) and not @sections.has(section)
-    } else {
-      @sections.get(section) == (old @sections).get(section) and not result.has(section)
+// Any section forward that holds one of these has to go too, so that none is left to take over its
+// addresses.
+pub fn Forwards.remove_sections(edit self, going: Map<Text, Target>) {
+  proved require every inner, _ in going {
+    every outer, _ in @sections {
+      if lies_beneath(inner, outer) { going.has(outer) }
     }
   }
 
-  spec before = @rules()
-  taken = @sections.filter((section, _) => is_beneath(inner, section))
-  @sections.retain((section, _) => not is_beneath(inner, section))
-  for section, _ in taken {
-    invariant every kept, _ in @sections { @section_folders.has(kept) }
+  claim identical(@targets, old @targets) and identical(@gone, old @gone)
+  claim every section: Text {
+    @sections.get(section) == if going.has(section) { none } else { (old @sections).get(section) }
+  }
 
-    @section_folders.remove(section)
+  spec before = @rules()
+  @sections.retain((section, _) => not going.has(section))
+  if @sections.is_empty() {
+    // It would be slow to take thousands out of one folder, one at a time.
+    @section_folders = Folders()
+  } else {
+    for section, _ in going {
+      invariant every kept, _ in @sections { @section_folders.has(kept) }
+
+      @section_folders.remove(section)
+    }
   }
 
   spec now = Rules { targets: @targets, sections: @sections, gone: @gone }
@@ -315,8 +305,6 @@ pub fn Forwards.take_holders(edit self, inner: Text) -> Map<Text, Target> {
   prove every start: Address { ends_within(now, start, @max_hops.count) } by {
     walks.thinning(before, now, start, @max_hops.count)
   }
-
-  taken
 }
 
 // No forward has been added, changed or removed along the journey from `start`.

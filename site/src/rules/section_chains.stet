@@ -1,12 +1,10 @@
 // Shortens a section forward's chain. Its pattern shows how most of its addresses go, but some may
 // leave that chain on the way, and shortening mustn't change where any of them ends.
 import ./address { is_outside, is_path }
+import ./forward_edits { repointed, repoints_only }
 import ./forwards { Forwards, first_hop }
 import ./refusal { Refusal }
-import ./section_forwards {
-  Address, Target, deepest, deepest_first, is_deepest, lies_beneath, pattern, rest_of,
-}
-import ./section_loops
+import ./section_forwards { Address, Target, deepest, is_deepest, lies_beneath, pattern, rest_of }
 import ./walks { ends_within }
 
 // Points a section forward straight at where its pattern ends.
@@ -32,31 +30,6 @@ pub fn shortened(all: Forwards, section: Text) -> Forwards {
   }
 
   now
-}
-
-// The section forward is added again as a reload would add it, which finds any loop.
-fn repointed(all: Forwards, section: Text, target: Target) -> Forwards {
-  proved require all.sections.has(section)
-  claim if succeeds {
-    repoints_only(all, result, section) and result.sections.get(section) == target
-  }
-
-  var rest = copy all
-  var holders = rest.take_holders(section)
-  holders[section] = target
-  order = deepest_first(holders)
-  for i, kept in order {
-    invariant identical(rest.targets, all.targets) and identical(rest.gone, all.gone)
-    invariant every it in order[..i] { rest.sections.get(it.section) == it.target }
-    invariant every other: Text {
-      holders.has(other) or rest.sections.get(other) == all.sections.get(other)
-    }
-
-    section_loops.refuse_clash(rest, kept)
-    rest.add_section(kept)
-  }
-
-  rest
 }
 
 // An end on another website may have a * of its own, so it's the hops that say if the rest is kept.
@@ -224,16 +197,6 @@ fn own_rests(all: Forwards, start: Str) -> List<Text> {
 // It's written just as Forwards shows the end of the section's pattern.
 pub spec fn is_straight(all: Forwards, section: Text, target: Target) -> Bool {
   all.end_of(section + "*") == if target.keeps_rest { target.address + "*" } else { target.address }
-}
-
-// Nothing has changed but this section forward's target.
-pub spec fn repoints_only(was: Forwards, now: Forwards, section: Text) -> Bool {
-  identical(now.targets, was.targets)
-    and identical(now.gone, was.gone)
-    and now.sections.has(section) == was.sections.has(section)
-    and every other: Text {
-      other == section or now.sections.get(other) == was.sections.get(other)
-    }
 }
 
 // The address has a forward of its own, or is retired.

@@ -1,12 +1,11 @@
 // A website's pages, forwards and printed links. Other modules can't write these fields, so the
 // claims below hold for whatever a dialog, a paste or a saved file does.
 import ./address { is_outside, is_path, link_name }
+import ./forward_edits { keeps_other_sections, lacks_only, repoints_only }
 import ./forwards { Forwards }
 import ./refusal { Refusal }
 import ./section_chains
-import ./section_forwards {
-  Address, SectionForward, Target, deepest, deepest_first, is_beneath, lies_beneath, pattern,
-}
+import ./section_forwards { Address, SectionForward, Target, deepest, is_beneath, pattern }
 import ./section_loops
 import ./section_samples
 
@@ -121,19 +120,6 @@ pub spec fn adds_section(was: Site, now: Site, new: SectionForward) -> Bool {
     now.forwards.sections.get(section)
       == if section == new.section { some(new.target) } else { was.forwards.sections.get(section) }
   }
-}
-
-// These forwards have gone, and the others are as they were.
-pub spec fn lacks_only(was: Forwards, now: Forwards, paths: [Text]) -> Bool {
-  every from: Text {
-    now.targets.get(from) == (if paths.has(from) { none } else { was.targets.get(from) })
-      and (now.sections.get(from) is none or now.sections.get(from) == was.sections.get(from))
-  }
-}
-
-// No section forward has gone but those that are named here.
-pub spec fn keeps_other_sections(was: Forwards, now: Forwards, paths: [Text]) -> Bool {
-  every section, _ in was.sections { now.sections.has(section) or paths.has(section + "*") }
 }
 
 // An address on this site that has no page, and isn't sent on.
@@ -445,7 +431,7 @@ pub fn Site.remove_forwards(edit self, paths: [Text]) {
   claim keeps_other_sections(old @forwards, @forwards, paths)
   claim identical(@pages, old @pages) and identical(@printed, old @printed)
 
-  rest = without(@forwards, paths)
+  rest = forward_edits.without(@forwards, paths)
   proof forwards.untouched_journeys(@forwards, rest)
   for link, _ in @printed {
     end = rest.destination(link)
@@ -474,51 +460,6 @@ pub fn Site.remove_forwards(edit self, paths: [Text]) {
   }
 
   @forwards = rest
-}
-
-// The section forwards are added again, which finds any loop that one makes as it takes over.
-fn without(all: Forwards, paths: [Text]) -> Forwards {
-  claim if succeeds {
-    lacks_only(all, result, paths) and keeps_other_sections(all, result, paths)
-  }
-
-  claim if succeeds {
-    every path: Text { result.gone.has(path) == all.gone.has(path) }
-  }
-
-  claim if all.sections.is_empty() {
-    succeeds and result.sections.is_empty() and stops_short(all, result)
-  }
-
-  var rest = copy all
-  sections = rest.take_sections()
-  proof forwards.untouched_journeys(all, rest)
-  for i, path in paths {
-    invariant rest.sections.is_empty() and lacks_only(all, rest, paths[..i])
-    invariant if all.sections.is_empty() { stops_short(all, rest) }
-
-    if rest.targets.has(path) { rest.remove(path) }
-  }
-
-  order = deepest_first(sections)
-  for i, kept in order {
-    invariant every it in order[..i] {
-      rest.sections.has(it.section) or paths.has(it.section + "*")
-    }
-
-    if paths.has(pattern(kept.section)) { continue }
-    section_loops.refuse_clash(rest, kept)
-    rest.add_section(kept)
-  }
-
-  rest
-}
-
-// Every journey ends where it did, or else at an address that has lost its forward.
-spec fn stops_short(was: Forwards, now: Forwards) -> Bool {
-  every start: Address {
-    now.end_of(start) == was.end_of(start) or was.targets.has(now.end_of(start))
-  }
 }
 
 // The first of these forwards that the link's journey takes.
@@ -554,7 +495,7 @@ pub fn Site.shorten(edit self, from: Text) {
 
 pub fn Site.shorten_section(edit self, section: Text) {
   claim every start: Address { @end_of(start) == (old self).end_of(start) }
-  claim section_chains.repoints_only(old @forwards, @forwards, section)
+  claim repoints_only(old @forwards, @forwards, section)
   claim if fails { identical(self, old self) }
   claim if succeeds and @forwards.sections.get(section) is some(target) {
     section_chains.is_straight(old @forwards, section, target)
