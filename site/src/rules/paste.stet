@@ -7,7 +7,7 @@ import ./paste_promises {
 }
 import ./refusal { Refusal }
 import ./section_forwards { SectionForward, Target, has_star_in_query, read_section, star_refusal }
-import ./section_samples
+import ./short_link_search
 import ./site { Site, avoids_short_links, keeps_ends, keeps_sections }
 
 // What becomes of a line that has a remark. A doubtful one is a page that may be locked or down.
@@ -433,7 +433,7 @@ fn add_short_links(edit site: Site, rows: [Line]) -> List<Remark> {
 fn loop_remarks(site: Site, learned: [NewShortLink]) -> List<Remark> {
   var remarks = List<Remark>()
   if learned.is_empty() { return remarks }
-  forwarded = section_samples.first_to_each(site.forwards, site.short_links)
+  forwarded = short_link_search.first_to_each(site.forwards, site.short_links)
   for link in learned {
     NewShortLink { line_number, name, target } = link
     first = forwarded.get(name) else continue

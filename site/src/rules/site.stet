@@ -7,7 +7,7 @@ import ./refusal { Refusal }
 import ./section_chains
 import ./section_forwards { Address, SectionForward, Target, deepest, is_beneath, pattern }
 import ./section_loops
-import ./section_samples
+import ./short_link_search
 
 pub data Page { title: Text, links: List<Text> = [] }
 
@@ -381,8 +381,7 @@ fn Site.refuse_section(self, new: SectionForward) {
   }
 
   section_loops.refuse_clash(@forwards, new)
-  if @short_links.is_empty() { return }
-  if section_samples.end_by_adding(@forwards, @short_links, new) is some(end) {
+  if short_link_search.end_by_adding(@forwards, @short_links, new) is some(end) {
     @refuse_short_link(end)
   }
 }
@@ -448,15 +447,8 @@ pub fn Site.remove_forwards(edit self, paths: [Text]) {
     }
   }
 
-  if not @short_links.is_empty() and not rest.sections.is_empty() {
-    for start in paths {
-      end = rest.destination(start)
-      if end != @forwards.destination(start) { @refuse_short_link(end) }
-    }
-
-    if section_samples.end_by_removing(@forwards, rest, @short_links) is some(end) {
-      @refuse_short_link(end)
-    }
+  if short_link_search.end_by_removing(@forwards, rest, @short_links, paths) is some(end) {
+    @refuse_short_link(end)
   }
 
   @forwards = rest
