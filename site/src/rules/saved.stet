@@ -171,6 +171,9 @@ fn Saved.rebuild(self) -> Site {
   }
 
   var site = Site(@domain)
+
+  // Site's rules only retire a live page, so each of these is added and then deleted. That comes
+  // first, since a printed link to the address would refuse the deletion.
   for path, title in @retired {
     invariant site.has_no_sections() and every other: Text { not site.forwards.targets.has(other) }
     invariant every other: Text {

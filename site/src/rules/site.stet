@@ -278,6 +278,9 @@ pub fn Site.point_forward(edit self, from: Text, to: Text) {
   @refuse_short_link(end)
   if @forwards.journey(to).has(from) { fail Refusal.makes_loop(from, to) }
   if not @arrives(to) { fail Refusal.leads_nowhere(to) }
+
+  // The old forward has to go before the new one is added. Marking the address as gone keeps a
+  // section forward from taking over in between, and adding clears that mark.
   @forwards.remove(from, is_gone: true)
   @forwards.add(from, end)
   @retired.swap_remove(from)
