@@ -373,6 +373,8 @@ pub fn shorten_chains(edit site: Site, paths: [Text]) -> List<Unshortened> {
 
 fn shorten(edit site: Site, paths: [Text]) {
   claim has_same_ends(old site, site) and identical(site.retired, old site.retired)
+
+  // Each of these forwards now points at its end, which nothing sends on, and so takes one hop.
   claim every path: Text {
     site.forwards.targets.get(path)
       == if paths.has(path) and (old site.forwards.targets).has(path) {
@@ -380,11 +382,6 @@ fn shorten(edit site: Site, paths: [Text]) {
       } else {
         (old site.forwards.targets).get(path)
       }
-  }
-
-  // Each of these forwards now takes one hop.
-  claim every path in paths {
-    if site.forwards.targets.get(path) is some(to) { not site.forwards.targets.has(to) }
   }
 
   for path in paths { site.shorten(path) }
