@@ -6,7 +6,7 @@ import widgets/toasts
 import ./rules/changes { Change }
 import ./rules/refusal { Refusal }
 import ./rules/sample
-import ./rules/saved { Saved }
+import ./rules/saved { Saved, reopen }
 import ./rules/site { Site }
 import ./rules/suggest { Finder }
 import ./rules/survey { Survey }
@@ -20,7 +20,9 @@ type Version { site: Site, summary: Text = "" }
 
 // The slots do the saving. One stops following other tabs once a save has failed, so this file does
 // that itself.
-live stored = storage.slot(storage_key, Saved(sample.museum()), from_text: read_valid)
+live stored =
+  storage.slot(storage_key, Saved(sample.museum()), from_text: text => reopen(text)?.saved)
+
 live kept = storage.slot<Saved?>(replaced_key, none, shows_notice: false)
 live register_saves = storage.watch(storage_key, on.outside_change: catch_up())
 live replaced_saves = storage.watch(replaced_key, on.outside_change: catch_up_on_replaced())
@@ -38,7 +40,7 @@ pub var unreadable_texts = List<Text>()
 // This tab's unsaved versions that gave way to another tab's work, oldest first.
 pub var dropped = List<Saved>()
 
-var current = Version { site: read_site(@seen) else sample.museum() }
+var current = Version { site: reopen(@seen else "")?.site else sample.museum() }
 var history = undo.History<Version>.new(max_undo_steps)
 
 pub live site = @current.site
@@ -121,7 +123,7 @@ fn catch_up() -> ignorable Bool {
   text = Storage.get(:local, storage_key)
   if replace(edit @seen, text) == text { return false }
   if @is_unsaved { @dropped.push(@stored.value) }
-  found = read_site(text)
+  found = reopen(text else "")?.site
   (@is_unsaved, @is_unreadable) = (false, text is not none and found is none)
   @current = Version { site: found else sample.museum() }
   @history.clear()
@@ -144,12 +146,4 @@ task find_unreadable_texts {
   var keys = Storage.keys(:local).filter(key => key.starts_with("{storage_key}.unread"))
   if @is_unreadable { keys.push(storage_key) }
   @unreadable_texts = Set.of(keys.filter_map(key => Storage.get(:local, key))).into_list()
-}
-
-fn read_site(text: Text?) -> Site? { (try json.try_decode<Saved>(try text)).restore() }
-
-fn read_valid(text: Str) -> Saved? {
-  found = try json.try_decode<Saved>(text)
-  _ = try found.restore()
-  found
 }

@@ -19,6 +19,8 @@ pub data Saved {
   sections: Map<Text, Target> = Map(),
 }
 
+pub data Reopened { saved: Saved, site: Site }
+
 pub SavedPage is Json
 pub Saved is Json
 
@@ -93,6 +95,13 @@ pub fn Saved.new(site: Site) -> Saved {
     short_links: site.short_links,
     sections: site.forwards.sections,
   }
+}
+
+// Reads the text of a stored register or a backup. Returns none if it isn't one, or breaks a rule.
+pub fn reopen(text: Str) -> Reopened? {
+  saved = try json.try_decode<Saved>(text)
+  site = try saved.restore()
+  Reopened { saved, site }
 }
 
 // A file may have been edited by hand, so the site is built again through its rules. Returns none

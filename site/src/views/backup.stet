@@ -3,13 +3,13 @@ import json
 import uploads
 import widgets/toasts
 import ../register
-import ../rules/saved { Saved }
+import ../rules/saved { Saved, reopen }
 
 action open_backup(file: File) {
   queue if running
 
   text = await Files.read_text(file) else ""
-  if json.try_decode<Saved>(text)?.restore() is some(site) {
+  if reopen(text)?.site is some(site) {
     register.start_over(site, "Opened the backup of {site.domain}.")
   } else {
     toasts.show("That file isn't a valid backup.", kind: :error)
