@@ -10,37 +10,40 @@ import ./rules/saved { Saved, reopen }
 import ./rules/site { Site }
 import ./rules/suggest { Finder }
 import ./rules/survey { Survey }
+import ./save_guard { OtherSave, SaveGuard }
 
 const max_undo_steps = 50
-const storage_key = "register"
+const register_key = "register"
 const replaced_key = "replaced"
 
 // `summary` says what was done to get this version.
 type Version { site: Site, summary: Text = "" }
 
-// The slots do the saving. One stops following other tabs once a save has failed, so this file does
-// that itself.
-live stored =
-  storage.slot(storage_key, Saved(sample.museum()), from_text: text => reopen(text)?.saved)
+live register_slot =
+  storage.slot(register_key, Saved(sample.museum()), from_text: text => reopen(text)?.saved)
 
-live kept = storage.slot<Saved?>(replaced_key, none, shows_notice: false)
-live register_saves = storage.watch(storage_key, on.outside_change: catch_up())
-live replaced_saves = storage.watch(replaced_key, on.outside_change: catch_up_on_replaced())
+live replaced_slot = storage.slot<Saved?>(replaced_key, none, shows_notice: false)
+var register_guard = SaveGuard<Saved>.new(register_key)
+var replaced_guard = SaveGuard<Saved?>.new(replaced_key)
 
-// The stored texts, as this tab last read or wrote them.
-var seen = Storage.get(:local, storage_key)
-var seen_replaced = Storage.get(:local, replaced_key)
+live register_watch =
+  storage.watch(register_key, on.outside_change: take_up(@register_guard.catch_up()))
 
-pub var is_unsaved = false
-pub var is_replaced_unsaved = false
-pub var replaced = @kept.value
-pub var is_unreadable = @stored.is_unreadable
+live replaced_watch =
+  storage.watch(replaced_key, on.outside_change: take_up_replaced(@replaced_guard.catch_up()))
+
+// The last register that another took the place of.
+pub var replaced = @replaced_slot.value
+
+pub live is_unsaved = @register_guard.unsaved is not none
+pub live is_replaced_unsaved = @replaced_guard.unsaved is not none
+pub var is_unreadable = @register_slot.is_unreadable
 pub var unreadable_texts = List<Text>()
 
 // This tab's unsaved versions that gave way to another tab's work, oldest first.
 pub var dropped = List<Saved>()
 
-var current = Version { site: reopen(@seen else "")?.site else sample.museum() }
+var current = Version { site: reopen(@register_guard.seen else "")?.site else sample.museum() }
 var history = undo.History<Version>.new(max_undo_steps)
 
 pub live site = @current.site
@@ -68,11 +71,11 @@ pub fn make_change(change: Change, summary: Str) {
 
 // Puts another register in this one's place, and keeps this one unless it's the sample.
 pub fn start_over(take next: Site, summary: Str) -> ignorable Bool {
-  outgoing: Saved? = if @is_sample { none } else { Saved(@site) }
+  newly_replaced: Saved? = if @is_sample { none } else { Saved(@site) }
 
   // This comes first, so that the browser never needs room for two copies of the old one.
   if not replace_site(next, summary) { return false }
-  if outgoing is some(saved) { keep(saved) }
+  if newly_replaced is some(saved) { save_replaced(saved) }
   true
 }
 
@@ -93,48 +96,40 @@ pub fn go_forward() {
 }
 
 fn save(news: Str) -> ignorable Bool {
-  version = Saved(@current.site)
-
-  // A tab that was frozen may not have heard of another's save.
-  if catch_up() {
-    @dropped.push(version)
+  (guard, other_save) = @register_guard.save(@register_slot, Saved(@current.site))
+  @register_guard = guard
+  if take_up(other_save) {
     toasts.show("That wasn't done, since another tab had saved first.", kind: :error)
     return false
   }
 
-  @stored.set(version)
-  @seen = Storage.get(:local, storage_key)
-  @is_unsaved = @stored.has_failed
   if not @is_unsaved { @is_unreadable = false }
   toasts.show(news, kind: :success)
   true
 }
 
-fn keep(take outgoing: Saved) {
-  if catch_up_on_replaced() { return @dropped.push(outgoing) }
-  @kept.set(outgoing)
-  @seen_replaced = Storage.get(:local, replaced_key)
-  (@replaced, @is_replaced_unsaved) = (outgoing, @kept.has_failed)
+fn save_replaced(take saved: Saved) {
+  (guard, other_save) = @replaced_guard.save(@replaced_slot, saved)
+  @replaced_guard = guard
+  if not take_up_replaced(other_save) { @replaced = saved }
 }
 
-// Takes up what another tab has saved, and returns false if none has. Undoing from here would erase
+// Shows what another tab has saved, and returns false if none has. Undoing from here would erase
 // its work.
-fn catch_up() -> ignorable Bool {
-  text = Storage.get(:local, storage_key)
-  if replace(edit @seen, text) == text { return false }
-  if @is_unsaved { @dropped.push(@stored.value) }
-  found = reopen(text else "")?.site
-  (@is_unsaved, @is_unreadable) = (false, text is not none and found is none)
+fn take_up(other_save: OtherSave<Saved>?) -> ignorable Bool {
+  other = other_save else return false
+  @dropped.extend(other.dropped)
+  found = reopen(other.text else "")?.site
+  @is_unreadable = other.text is not none and found is none
   @current = Version { site: found else sample.museum() }
   @history.clear()
   true
 }
 
-fn catch_up_on_replaced() -> ignorable Bool {
-  text = Storage.get(:local, replaced_key)
-  if replace(edit @seen_replaced, text) == text { return false }
-  if @is_replaced_unsaved and @replaced is some(saved) { @dropped.push(saved) }
-  (@replaced, @is_replaced_unsaved) = (json.try_decode<Saved>(text else ""), false)
+fn take_up_replaced(other_save: OtherSave<Saved?>?) -> ignorable Bool {
+  other = other_save else return false
+  @dropped.extend(other.dropped.filter_map(it => copy it))
+  @replaced = json.try_decode<Saved>(other.text else "")
   true
 }
 
@@ -143,7 +138,7 @@ fn catch_up_on_replaced() -> ignorable Bool {
 task find_unreadable_texts {
   restart on @is_unreadable
 
-  var keys = Storage.keys(:local).filter(key => key.starts_with("{storage_key}.unread"))
-  if @is_unreadable { keys.push(storage_key) }
+  var keys = Storage.keys(:local).filter(key => key.starts_with("{register_key}.unread"))
+  if @is_unreadable { keys.push(register_key) }
   @unreadable_texts = Set.of(keys.filter_map(key => Storage.get(:local, key))).into_list()
 }

@@ -196,6 +196,17 @@ test "a tab that couldn't keep a replaced register shows the one that another ta
   expect unsaved_versions(first).map(outline).sorted() == ["a.example", "example.org /"]
 }
 
+test "a frozen tab doesn't save over a replaced register that it hasn't shown" {
+  set_time_limit(120s)
+  tab = paste_register(pages: "/")
+  tab.store(:local, "replaced", empty_backup("missed.example"), is_heard: false)
+  open_backup(tab, empty_backup("example.net"))
+  expect outline(stored_in(tab)) == "example.net"
+  expect tab.stored(:local, "replaced") == empty_backup("missed.example")
+  expect tab.texts(css(".replaced b")) == ["missed.example"]
+  expect unsaved_versions(tab).map(outline) == ["example.org /"]
+}
+
 test "a paste that a frozen tab makes too late is still there to add" {
   set_time_limit(120s)
   tab = paste_register(pages: "/")
