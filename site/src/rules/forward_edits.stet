@@ -28,7 +28,9 @@ pub fn without(all: Forwards, paths: [Text]) -> Forwards {
     if rest.targets.has(path) { rest.remove(path) }
   }
 
-  add_again(edit rest, all.sections.filter((section, _) => not paths.has(pattern(section))))
+  staying = all.sections.filter((section, _) => not paths.has(pattern(section)))
+  prove every section, _ in all.sections { staying.has(section) or paths.has(section + "*") }
+  add_again(edit rest, staying)
   rest
 }
 
