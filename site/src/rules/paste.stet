@@ -146,6 +146,9 @@ fn one_for_each_line(remarks: [Remark]) -> List<Remark> {
 
 // The lines of one list, apart from its headings, comments and blank lines.
 fn Lists.rows(self, kind: Kind, domain: Str) -> List<Line> {
+  claim never panics
+  claim terminates
+
   var reader = line.Reader(kind, domain), rows = List<Line>()
   lines = @text(kind).lines()
   while reader.next_row(lines) is some(row) { rows.push(row) }
