@@ -1,4 +1,5 @@
-// Lines that are misread, as README.md says under Limits. If one is mended, change that too.
+// Lines that are misread, as README.md says in its limits on pasting. If one is mended, change that
+// too.
 import ../paste { Lists }
 import ./helpers { forwards_of, pasted, remarks_of, titles_of }
 
@@ -11,8 +12,8 @@ test "a space ends an address in plain text, but is part of it in a line that ha
   expect reading.remarks.is_empty()
 }
 
-test "a redirect with commas in both of its addresses may be left out" {
-  reading = pasted(Lists { redirects: "/news,2019.html /a,b" })
+test "with no tab, a comma in a redirect's old address divides the line, which is left out" {
+  reading = pasted(Lists { redirects: "/news,2019.html {each("/a,b", "/a")}" })
   expect reading.site.forwards.count() == 0
   expect remarks_of(reading) == ["1 out: A redirect is an old address and then a new one."]
 }
