@@ -1,6 +1,6 @@
 import test_tabs { css, open_tab }
 import ./rules/helpers { site_of }
-import ./tab_helpers { go_to, open_register }
+import ./tab_helpers { fill, go_to, open_register }
 
 with test_tabs
 
@@ -80,4 +80,46 @@ test "the browser asks before a reload just if that would lose something" {
   if is_finished { tab.click(finish) }
   tab.reload()
   expect tab.browser_messages().size == if is_finished and not is_full { 0 } else { 1 }
+}
+
+test "the cleanup in README.md runs as it's shown" {
+  set_time_limit(120s)
+  tab = open_tab("/")
+  go_to(tab, "Paste in")
+  tab.type(css(".domain input"), "example.org")
+  fill(
+    tab,
+    "Pages",
+    "/ Home\n/visit Visit us\n/news News\n/news/fair Summer fair\n/sale Winter sale",
+  )
+  fill(tab, "Redirects", "/hours.html /times\n/times /visit")
+  fill(tab, "Links between pages", "/visit /news")
+  fill(tab, "Printed short links", "/fair /news/fair Poster")
+  expect tab.count(css(".remarks")) == 0
+  for button in ["Start the register", "Pages", "Rename a section…"] { tab.click(button) }
+  tab.type("Current address", "/news")
+  tab.type("New address", "/stories")
+  for button in ["Forward everything else beneath it too", "Rename", "Select /sale", "Retire…"] {
+    tab.click(button)
+  }
+
+  tab.type("Replacement for /sale", "/")
+  for button in ["Retire", "Overview"] { tab.click(button) }
+  expect tab.texts(css(".chains .stops li")) == ["/hours.html", "/times", "/visit"]
+  tab.click("Shorten all")
+  tab.type("Address to trace", "/fair")
+  tab.click("Trace")
+  expect tab.texts(css(".journey a")) == ["/fair", "/stories/fair"]
+  for button in ["Close", "Links"] { tab.click(button) }
+  expect tab.texts(css("tbody a")) == ["/visit", "/news", "/stories"]
+  for button in ["Copy out", "Netlify", "Copy the list"] { tab.click(button) }
+  expect tab.copied() == """
+    /fair /stories/fair 301
+    /hours.html /visit 301
+    /news /stories 301
+    /sale / 301
+    /times /visit 301
+    /news/* /stories/:splat 301
+
+    """
 }
