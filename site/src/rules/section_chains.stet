@@ -1,6 +1,6 @@
 // Shortens a section forward's chain. Its pattern shows how most of its addresses go, but some may
 // leave that chain on the way, and shortening mustn't change where any of them ends.
-import ./address { is_outside, is_path }
+import ./address { is_outside }
 import ./forward_edits { repointed, repoints_only }
 import ./forwards { Forwards, first_hop }
 import ./refusal { Refusal }
