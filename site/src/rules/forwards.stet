@@ -288,20 +288,24 @@ pub fn Forwards.remove_sections(edit self, going: Map<Text, Target>) {
   }
 
   spec before = @rules()
-  @sections.retain((section, _) => not going.has(section))
-  if @sections.is_empty() {
-    // It would be slow to take thousands out of one folder, one at a time.
-    @section_folders = Folders()
+  if @sections.all((section, _) => going.has(section)) {
+    // It would be slow to take thousands out one at a time.
+    (@sections, @section_folders) = (Map(), Folders())
   } else {
     for section, _ in going {
       invariant every kept, _ in @sections { @section_folders.has(kept) }
+      invariant every it: Text {
+        @sections.get(it)
+          == if going.has(it) and not _rest.has(it) { none } else { (old @sections).get(it) }
+      }
 
+      @sections.retain((kept, _) => kept != section)
       @section_folders.remove(section)
     }
   }
 
   spec now = Rules { targets: @targets, sections: @sections, gone: @gone }
-  prove walks.is_part_of(now, before)
+  proof walks.uncovering(before, now)
   prove every start: Address { ends_within(now, start, @max_hops.count) } by {
     walks.thinning(before, now, start, @max_hops.count)
   }

@@ -1,6 +1,6 @@
 // What it means to follow forwards, and how each edit of the list changes where that ends. Nothing
 // here runs. Each lemma is an induction that takes the visitor's first hop and then calls itself.
-import ./section_forwards { Address, Target, is_deepest, rest_of }
+import ./section_forwards { Address, Target, is_deepest, lies_beneath, rest_of }
 
 pub spec data Rules { targets: Map<Text, Text>, sections: Map<Text, Target>, gone: Set<Text> }
 
@@ -61,6 +61,19 @@ pub spec fn is_part_of(some_of: Rules, whole: Rules) -> Bool {
 pub proof fn reordering(one: Map<Text, Target>, other: Map<Text, Target>) {
   require every section: Text { one.get(section) == other.get(section) }
   claim every address: Address { section_hop(one, address) == section_hop(other, address) }
+}
+
+// If each section forward that's left is as it was, and so are those beneath it, no hop is new.
+pub proof fn uncovering(was: Rules, now: Rules) {
+  require identical(now.targets, was.targets) and identical(now.gone, was.gone)
+  require every section, target in now.sections { was.sections.get(section) == target }
+  require every outer, _ in now.sections {
+    every inner, _ in was.sections {
+      if lies_beneath(inner, outer) { now.sections.has(inner) }
+    }
+  }
+
+  claim is_part_of(now, was)
 }
 
 // Once a journey has ended, more hops change nothing.
