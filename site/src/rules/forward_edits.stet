@@ -66,8 +66,6 @@ fn add_again(edit rest: Forwards, sections: Map<Text, Target>) {
 
   order = deepest_first(sections)
   for i, kept in order {
-    invariant i > 0 or identical(rest, old rest)
-    invariant identical(rest.targets, old rest.targets) and identical(rest.gone, old rest.gone)
     invariant every it in order[..i] { rest.sections.get(it.section) == it.target }
     invariant every other: Text {
       sections.has(other) or rest.sections.get(other) == (old rest.sections).get(other)

@@ -83,8 +83,9 @@ fn find_parting(all: Forwards, section: Text, fork: Fork) -> Text? {
     if parting_deeper(all, section, fork) is some(start) { return start }
   }
 
-  // Everyone else takes the next hop, which doesn't change where they end.
   ahead = Fork { ..fork, one: next }
+
+  // Everyone else takes the next hop, which doesn't change where they end.
   prove every rest: Address {
     if ahead.meets(all, section, rest) { fork.meets(all, section, rest) }
   } by {
