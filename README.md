@@ -1,6 +1,6 @@
 # Website Page Move Register
 
-This page helps an editor to clean up a website without breaking its old addresses or its printed links. You paste in the site's pages and redirects, and then rename, combine and retire pages. The page makes the *forwards* that send visitors on, and you copy them out as a list for your server.
+This page helps an editor to clean up a website without breaking its old addresses or its printed links. You paste the site's pages and redirects into a *register*, and then rename, combine and retire pages. The page makes the *forwards* that send visitors on, and you copy them out as a list for your server.
 
 It runs in the browser with no server, and keeps your work there. To open it, run `stet run` in this folder and go to http://127.0.0.1:8080. It opens on a sample site. It's written in Stet, whose pages are experimental, and it has been tried only in Chromium.
 
@@ -82,7 +82,7 @@ A rule that's proved holds for every input, and one that's tested holds for thos
 
 ### Proved of a reload or a backup
 
-- **A register that opens again has the same pages, forwards, printed links, known short links and retired addresses,** so every journey and every protection is as it was.
+- **A register that opens again has the same pages, forwards of both kinds, printed links, known short links and retired addresses,** so every journey and every protection is as it was.
 - **One with no section forward always opens again,** if its addresses and short links each have their one spelling. That the page saves them so is only tested, and so is opening one that has a section forward.
 
 A register is checked against the rules each time that it's opened. One with a loop, a hidden page or a second spelling of an address is refused whole.
